@@ -1,0 +1,80 @@
+// Who sits where, and the cold handprint that travels among them. The stranger's seat and the
+// print's place are private, so the rest of the page has to ask for them.
+import ./ring { SeatCount, Way, count_back, is_neighbour_seat, next_seat }
+
+// A print that has come up, with all that the players could have seen since it was left.
+pub data Sighting { seat: Int, seats: SeatCount, passes: List<Way>, sitters_at_gutter: List<Int> }
+
+// Whoever sat, when the lamp guttered, in the seat that counting back leads to.
+pub fn Sighting.suspect(self) -> Int { @sitters_at_gutter[count_back(@seat, @passes, @seats)] }
+
+// A sitter is known by the number of the seat in which they began the night.
+pub type Circle {
+  pub readonly seats: SeatCount,
+  pub readonly sitters: List<Int>,
+  // These are the passes since the lamp last guttered.
+  pub readonly passes: List<Way> = [],
+  // This is how many seats sunwise the cloth has moved in all.
+  pub readonly travel: Int = 0,
+  sitters_at_gutter: List<Int>,
+  stranger: Int,
+  stranger_seat: Int,
+  print: Int? = none,
+}
+  claim @sitters.size == @seats and @sitters_at_gutter.size == @seats
+  // There's exactly one stranger, who is never in a player's seat.
+  claim is_neighbour_seat(@stranger_seat, @seats)
+  claim every seat in 0..@seats { (@sitters[seat] == @stranger) == (seat == @stranger_seat) }
+  // Wherever the print has got to, counting back from there finds the stranger.
+  claim if @print is some(seat) {
+    0 <= seat < @seats and @sitters_at_gutter[count_back(seat, @passes, @seats)] == @stranger
+  }
+
+pub fn Circle.new(seats: SeatCount, stranger_seat: Int) -> Circle {
+  require is_neighbour_seat(stranger_seat, seats)
+
+  sitters = List.filled_by(seats, seat => seat)
+  Circle { seats, sitters, sitters_at_gutter: sitters, stranger: stranger_seat, stranger_seat }
+}
+
+pub fn Circle.is_stranger(self, sitter: Int) -> Bool { sitter == @stranger }
+
+pub fn Circle.has_print_at(self, seat: Int) -> Bool { @print == seat }
+
+// The stranger leaves a print. The last one has dried by now, so two can never be confused.
+pub fn Circle.gutter(edit self) {
+  claim every seat in 0..@seats { @has_print_at(seat) == @is_stranger(@sitters[seat]) }
+
+  @passes = []
+  @sitters_at_gutter = @sitters
+  @print = @stranger_seat
+}
+
+pub fn Circle.pass(edit self, way: Way) {
+  claim @travel == old @travel + way.step and @passes == old @passes + [way]
+  claim if old @print is some(seat) { @print == (seat + way.step).floor_mod(@seats) }
+
+  if @print is some(seat) { @print = next_seat(seat, way, @seats) }
+  @passes.push(way)
+  @travel += way.step
+}
+
+pub fn Circle.change_seats(edit self, first: Int, second: Int) {
+  require is_neighbour_seat(first, @seats) and is_neighbour_seat(second, @seats)
+
+  @sitters.swap(first, second)
+  if @stranger_seat == first {
+    @stranger_seat = second
+  } else if @stranger_seat == second {
+    @stranger_seat = first
+  }
+}
+
+// What a well-timed thump at this seat brings up.
+pub fn Circle.bring_up(self, seat: Int) -> Sighting? {
+  claim (result is not none) == @has_print_at(seat)
+  claim if result is some(sighting) { @is_stranger(sighting.suspect()) }
+
+  if not @has_print_at(seat) { return none }
+  Sighting { seat, seats: @seats, passes: @passes, sitters_at_gutter: @sitters_at_gutter }
+}
