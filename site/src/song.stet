@@ -1,0 +1,65 @@
+// A night's song, as the rules see it: which way each pass goes, and who changes seats. It's made
+// up without knowing who the stranger is, so nothing in it can give them away.
+import random { Rng }
+import ./night { Night }
+import ./ring { SeatCount, Way, neighbour_seats }
+
+const verse_count = 4
+const beats_in_bar = 4
+const first_swap_beat = 2
+const beats_between_swaps = 4
+
+// The sitters in these two seats change places just before this beat's thump.
+pub data Swap { beat: Int, first: Int, second: Int }
+
+// Each beat is a thump and then a pass. A verse opens with any passes that go to and fro, and the
+// rest of them all go one way, to carry the cloth on a lap of the table.
+pub data Verse { beats: Int, lap: Way, opening: List<Way> = [], swaps: List<Swap> = [] }
+
+pub fn Verse.way_after(self, beat: Int) -> Way { @opening.get(beat) else @lap }
+
+pub fn Verse.goes_right_round(self, seats: SeatCount) -> Bool { @beats >= @opening.size + seats }
+
+// The lamp gutters on the first beat of each verse.
+pub type Song { pub readonly seats: SeatCount, pub readonly verses: List<Verse> }
+  claim @verses.size >= 4
+  claim every verse in @verses { verse.goes_right_round(@seats) }
+
+pub fn Song.beats(self) -> Int { @verses.sum(verse => verse.beats) }
+
+pub fn compose(night: Night, edit rng: Rng) -> Song {
+  claim result.seats == night.seats
+
+  var verses = List<Verse>()
+  for _ in 0..verse_count {
+    way = verses.last()?.lap else :sunwise
+    verses.push(compose_verse(night, way, edit rng))
+  }
+
+  Song { seats: night.seats, verses }
+}
+
+fn compose_verse(night: Night, first_way: Way, edit rng: Rng) -> Verse {
+  claim result.goes_right_round(night.seats)
+
+  // The turns come early, while the print is likely to be still on its way to a player.
+  var opening = List<Way>(), way = first_way
+  for _ in 0..night.turns {
+    opening.grow_by(rng.between(2, 3), way)
+    way = way.opposite()
+  }
+
+  beats = (opening.size + night.seats + 1).ceil_div(beats_in_bar) * beats_in_bar
+  Verse { beats, lap: way, opening, swaps: compose_swaps(night, edit rng) }
+}
+
+// Nobody moves twice in one verse.
+fn compose_swaps(night: Night, edit rng: Rng) -> List<Swap> {
+  var seats = neighbour_seats(night.seats)
+  rng.shuffle(edit seats)
+  List.filled_by(night.swaps, index => Swap {
+    beat: first_swap_beat + index * beats_between_swaps,
+    first: seats[2 * index],
+    second: seats[2 * index + 1],
+  })
+}
