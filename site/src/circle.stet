@@ -41,6 +41,8 @@ pub fn Circle.is_stranger(self, sitter: Int) -> Bool { sitter == @stranger }
 
 pub fn Circle.has_print_at(self, seat: Int) -> Bool { @print == seat }
 
+pub spec fn Circle.print_seat(self) -> Int? { @print }
+
 // The stranger leaves a print. The last one has dried by now, so two can never be confused.
 pub fn Circle.gutter(edit self) {
   claim every seat in 0..@seats { @has_print_at(seat) == @is_stranger(@sitters[seat]) }

@@ -1,0 +1,104 @@
+// The song being sung at the table, a beat at a time: a count-in, the verses, and a closing chorus
+// once the stranger has been found. This knows nothing of clocks, keys or whispers.
+import ./circle { Circle }
+import ./ring { Player, SeatCount, Way }
+import ./song { Song, Verse }
+
+pub const count_in_beats = 4
+pub const chorus_beats = 12
+
+// The hush follows the last verse, and `done` follows the chorus.
+pub type Part = count_in | verses | hush | chorus | done
+
+// How many times a print has lain under each player's hands, for a thump to bring up.
+data Chances { left: Size = 0, right: Size = 0 }
+
+fn Chances.of(self, player: Player) -> Int {
+  if player == :left { @left } else { @right }
+}
+
+pub type Waulking {
+  pub readonly song: Song,
+  pub readonly circle: Circle,
+  pub readonly part: Part = :count_in,
+  pub readonly verse: Verse,
+  // This counts the verses that have begun, and so the times that the lamp has guttered.
+  pub readonly verse_number: Int = 0,
+  pub readonly beat: Int = 0,
+  chances: Chances = Chances {},
+}
+  claim @circle.seats == @song.seats and 0 <= @verse_number <= @song.verses.size
+  claim if @part == :count_in { @verse_number == 0 }
+  // Each verse's print has reached each player, or will before the verse is over.
+  claim if @part == :verses {
+    0 <= @beat < @verse.beats and @verse.goes_right_round(@song.seats) and every player: Player {
+      @chances.of(player) >= @verse_number
+        or (@chances.of(player) == @verse_number - 1 and is_coming(@circle, @verse, @beat, player))
+    }
+  }
+  // So the song can't run out until each player has had four chances.
+  claim if @part == :hush {
+    every player: Player { @chances.of(player) >= 4 }
+  }
+
+spec fn passes_between(from: Int, to: Int, way: Way, seats: SeatCount) -> Int {
+  ahead = if way == :sunwise { to - from } else { from - to }
+  if ahead < 0 { ahead + seats } else { ahead }
+}
+
+spec fn is_coming(circle: Circle, verse: Verse, beat: Int, player: Player) -> Bool {
+  print = circle.print_seat() else return false
+  passes = passes_between(print, player.seat(circle.seats), verse.lap, circle.seats)
+  passes > 0 and (beat < verse.opening.size or beat + passes < verse.beats)
+}
+
+pub fn Waulking.new(take song: Song, stranger_seat: Int) -> Waulking {
+  circle = Circle(song.seats, stranger_seat)
+  Waulking { song, circle, verse: Verse { beats: count_in_beats, lap: :sunwise } }
+}
+
+pub fn Waulking.is_over(self) -> Bool { @part is :hush | :done }
+
+// Which way the cloth goes after this beat's thump.
+pub fn Waulking.way(self) -> Way { @verse.way_after(@beat) }
+
+// Which way it came.
+pub fn Waulking.last_way(self) -> Way { @verse.way_after(max(@beat - 1, 0)) }
+
+pub fn Waulking.is_guttering(self) -> Bool { @part == :verses and @beat == 0 }
+
+// Passes the cloth, and begins the next beat.
+pub fn Waulking.pass(edit self) {
+  require not @is_over()
+  claim (@circle.travel - old @circle.travel).abs() == 1
+
+  @circle.pass(@way())
+  if @beat + 1 < @verse.beats {
+    @beat += 1
+    if @verse.swaps.first_where(swap => swap.beat == @beat) is some(swap) {
+      @circle.change_seats(swap.first, swap.second)
+    }
+  } else if @part == :chorus {
+    @part = :done
+  } else if @song.verses.get(@verse_number) is some(verse) {
+    @part = :verses
+    @verse = verse
+    @verse_number += 1
+    @beat = 0
+    @circle.gutter()
+  } else {
+    @part = :hush
+  }
+
+  if @part == :verses {
+    if @circle.has_print_at(Player.left.seat(@song.seats)) { @chances.left += 1 }
+    if @circle.has_print_at(Player.right.seat(@song.seats)) { @chances.right += 1 }
+  }
+}
+
+// Skips any verses that are left, since there's nothing more to count.
+pub fn Waulking.begin_chorus(edit self) {
+  @part = :chorus
+  @verse = Verse { beats: chorus_beats, lap: :sunwise }
+  @beat = 0
+}
