@@ -14,6 +14,10 @@ pub fn Way.opposite(self) -> Way {
 
 pub type Player = left | right
 
+pub fn Player.partner(self) -> Player {
+  if self == :left { :right } else { :left }
+}
+
 // The players face each other from the two ends of the table.
 pub fn Player.seat(self, seats: SeatCount) -> Int {
   if self == :left { 0 } else { seats / 2 }

@@ -1,0 +1,131 @@
+// One night, from the first thump until the stranger is named or slips away.
+import random
+import ./circle { Circle }
+import ./night { Night }
+import ./rhythm { Rhythm, Thump }
+import ./ring { Player, Way, neighbour_seats }
+import ./song { compose }
+import ./waulking { Part }
+import ./whispers { Whispers }
+
+// There's only so much water in the child's jar.
+pub const washes_a_night = 2
+
+// The song is held while a wash is looked at, whether it's `mistaken` or has `unmasked` the
+// stranger.
+pub type Stage = waiting | playing | mistaken | unmasked | won | lost
+
+pub type Shell = named | first_wash | kept_time
+
+pub type Game {
+  pub readonly stage: Stage = :waiting,
+  pub readonly rhythm: Rhythm,
+  pub readonly whispers: Whispers,
+  // These are the sitters who were named by mistake.
+  pub readonly cleared: List<Int> = [],
+  pub readonly found: Int? = none,
+}
+  // A wash never lies, about a neighbour or about the stranger.
+  claim every sitter in @cleared { not @rhythm.waulking.circle.is_stranger(sitter) }
+  claim if @found is some(sitter) { @rhythm.waulking.circle.is_stranger(sitter) }
+  // Finding the stranger is the only way to win, and running out of water the only way to lose.
+  claim if @stage is :unmasked | :won or @rhythm.waulking.part is :chorus | :done {
+    @found is not none
+  }
+  claim (@stage == :lost) == (@cleared.size >= washes_a_night)
+
+pub fn Game.new(night: Night, seed: Int) -> Game {
+  var rng = random.new(seed)
+  song = compose(night, edit rng)
+  stranger_seat = rng.choice(neighbour_seats(night.seats)) else panic("a table has neighbours")
+  Game { rhythm: Rhythm(night, song, stranger_seat), whispers: Whispers(night.seats) }
+}
+
+pub fn Game.night(self) -> Night { @rhythm.night }
+pub fn Game.part(self) -> Part { @rhythm.waulking.part }
+pub fn Game.circle(self) -> read Circle { @rhythm.waulking.circle }
+pub fn Game.is_singing(self) -> Bool { @stage == :playing and not @rhythm.waulking.is_over() }
+
+// The stranger, once there's no secret left to keep.
+pub fn Game.known_stranger(self) -> Int? {
+  if @stage != :lost { return @found }
+  @circle().sitters.first_where(sitter => @circle().is_stranger(sitter))
+}
+
+// Starts the song, or takes it up again after a wash.
+pub fn Game.sing(edit self) {
+  if @stage == :unmasked { @rhythm.begin_chorus() }
+  if @stage is :waiting | :mistaken | :unmasked { @stage = :playing }
+}
+
+pub fn Game.advance(edit self, time: Size) {
+  if not @is_singing() { return }
+  sitters_before = @circle().sitters
+  @rhythm.advance(time)
+
+  // A whisper was meant for whoever sat there, so it mustn't pass to the next one in the chair.
+  for seat, sitter in sitters_before {
+    if @circle().sitters[seat] != sitter { @whispers.forget(seat) }
+  }
+
+  if @part() == :done { @stage = :won }
+}
+
+pub fn Game.thump(edit self, player: Player, ago: Size = 0) -> Thump {
+  if @stage == :playing { @rhythm.thump(player, ago: ago) } else { :ignored }
+}
+
+// Nobody is named without a print to go by, unless the song has ended and there'll be no more.
+pub fn Game.can_whisper(self) -> Bool {
+  has_evidence = @part() == :verses and not @rhythm.sightings.is_empty()
+  @stage == :playing and (has_evidence or @part() == :hush)
+}
+
+pub fn Game.point(edit self, player: Player, way: Way) {
+  if @can_whisper() { @whispers.point(player, way) }
+}
+
+pub fn Game.whisper(edit self, player: Player) {
+  spec seat = old @whispers.finger(player).seat
+
+  // It takes both players to name a seat, and the wash goes over whoever is sitting in it.
+  claim if @found != old @found or @cleared != old @cleared {
+    old @whispers.named_by(player.partner()) == seat
+      and (@found == @circle().sitters[seat]
+        or @cleared == old @cleared + [@circle().sitters[seat]])
+  }
+
+  // When they both name the stranger's seat, the stranger is found.
+  claim if old @can_whisper()
+      and old @whispers.would_agree(player)
+      and @circle().is_stranger(@circle().sitters[seat]) {
+    @stage == :unmasked
+  }
+
+  if not @can_whisper() { return }
+  sitter = @circle().sitters[@whispers.finger(player).seat]
+  if @cleared.has(sitter) { return }
+  @whispers.whisper(player)
+  if @whispers.agreed_seat() is none { return }
+
+  @whispers = Whispers(@night().seats)
+  if @circle().is_stranger(sitter) {
+    @found = sitter
+    @stage = :unmasked
+  } else {
+    @cleared.push(sitter)
+    @stage = if @cleared.size < washes_a_night { :mistaken } else { :lost }
+  }
+}
+
+pub fn Game.has_earned(self, shell: Shell) -> Bool {
+  if @stage != :won { return false }
+  match shell {
+    :named => true
+    :first_wash => @cleared.is_empty()
+    :kept_time => 3 * @rhythm.thumps_in_time >= 2 * @thumps_due()
+  }
+}
+
+// Each beat calls for a thump from each player.
+pub fn Game.thumps_due(self) -> Int { 2 * @rhythm.beats_sung }

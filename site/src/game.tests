@@ -1,0 +1,133 @@
+fn begin(night: Night, seed: Int = 1) -> Game {
+  var game = Game(night, seed)
+  game.sing()
+  game
+}
+
+fn next_thump(edit game: Game) {
+  game.advance(game.rhythm.beat_length())
+  game.advance(max(-game.rhythm.since_thump(), 0))
+}
+
+fn play_until_print(edit game: Game) {
+  while not game.can_whisper() {
+    next_thump(edit game)
+    for player in Player.all { _ = game.thump(player) }
+  }
+}
+
+fn name(edit game: Game, player: Player, seat: Int) {
+  while game.whispers.finger(player).seat != seat { game.point(player, :sunwise) }
+  game.whisper(player)
+}
+
+fn name_together(edit game: Game, seat: Int) {
+  for player in Player.all { name(edit game, player, seat) }
+}
+
+fn stranger_seat(game: Game) -> Int {
+  game.circle().sitters.find_where(sitter => game.circle().is_stranger(sitter)) else panic("none")
+}
+
+fn innocent_seats(game: Game) -> List<Int> {
+  neighbour_seats(game.night().seats).filter(seat => seat != stranger_seat(game))
+}
+
+// This player goes only by what can be seen, and retraces the passes one at a time.
+test "one print from any verse is enough for an honest counter" (
+  night: Night,
+  seed: u32,
+  player: Player,
+  skipped: u8,
+) {
+  var game = begin(night, seed: seed)
+  while game.rhythm.waulking.verse_number <= skipped % 4 { next_thump(edit game) }
+  faces = game.circle().sitters
+  var seat = player.seat(night.seats)
+  while game.thump(player) != :raised_print {
+    seat += if game.rhythm.waulking.way() == :sunwise { night.seats - 1 } else { 1 }
+    next_thump(edit game)
+    expect game.is_singing() and not game.rhythm.waulking.is_guttering()
+  }
+
+  game.advance(600_000)
+  name_together(edit game, game.circle().sitters.find(faces[seat % night.seats]) else 0)
+  expect game.stage == :unmasked
+}
+
+test "nothing happens until the song is started, and nobody is named before a print" {
+  var game = Game(:monday, 1)
+  game.advance(5000)
+  expect game.thump(:left) == :ignored and game == Game(:monday, 1)
+  game.sing()
+  game.point(:left, :sunwise)
+  game.whisper(:left)
+  expect game.whispers == Whispers(8)
+}
+
+test "two different whispers name nobody, and nor does one said twice" {
+  var game = begin(:monday)
+  play_until_print(edit game)
+  name(edit game, :left, stranger_seat(game))
+  game.whisper(:left)
+  name(edit game, :right, innocent_seats(game)[0])
+  expect game.stage == :playing and game.known_stranger() is none
+  name(edit game, :right, stranger_seat(game))
+  expect game.stage == :unmasked and game.known_stranger() == stranger_seat(game)
+}
+
+test "the players can't name each other, or waste water on someone who's been cleared" {
+  var game = begin(:monday)
+  play_until_print(edit game)
+  name_together(edit game, each(0, 4))
+  expect game.stage == :playing
+  name_together(edit game, innocent_seats(game)[0])
+  expect game.stage == :mistaken
+  game.sing()
+  name_together(edit game, innocent_seats(game)[0])
+  expect game.stage == :playing and game.cleared.size == 1
+}
+
+test "a second mistake loses the night, and shows who it was" {
+  var game = begin(:monday)
+  play_until_print(edit game)
+  for seat in innocent_seats(game)[..2] {
+    name_together(edit game, seat)
+    game.sing()
+  }
+
+  expect game.stage == :lost and game.known_stranger() == stranger_seat(game)
+  expect not Shell.all.any(shell => game.has_earned(shell))
+}
+
+test "a whisper is taken back when its sitter changes seats" {
+  var game = begin(:thursday)
+  play_until_print(edit game)
+  while game.rhythm.waulking.verse_number < 2 { next_thump(edit game) }
+  swaps = game.rhythm.waulking.verse.swaps
+  name(edit game, :left, swaps[0].first)
+  name(edit game, :right, swaps[1].first)
+  for _ in 0..2 { next_thump(edit game) }
+  expect game.whispers.named_by(:left) is none and game.whispers.named_by(:right) == swaps[1].first
+}
+
+test "keeping time takes two thumps in three" {
+  (thumps, shells) = each((85, 2), (86, 3))
+  var game = begin(:monday)
+  game.advance(650)
+  while game.stage != :won {
+    for player in Player.all {
+      if game.rhythm.thumps_in_time < thumps { _ = game.thump(player) }
+    }
+
+    next_thump(edit game)
+    if game.part() == :hush {
+      name_together(edit game, stranger_seat(game))
+      game.sing()
+      game.advance(game.rhythm.beat_length() / 2)
+    }
+  }
+
+  expect game.thumps_due() == 128 and game.rhythm.tweed.inches() == 280
+  expect Shell.all.count(shell => game.has_earned(shell)) == shells
+}
