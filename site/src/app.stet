@@ -1,12 +1,15 @@
 // One Too Many Singing: a ghost story for two players at one keyboard.
 import browser
 import ./picture/scene
+import ./rules/game { Game }
+
+var game = Game(:saturday, 1)
 
 fn animate(canvas: HTMLCanvasElement) {
   pen = canvas.get_context("2d") else return
   loop {
-    _ = await Window.next_frame()
-    scene.draw(pen)
+    now = await Window.next_frame()
+    scene.draw(pen, @game, now / 1000.0)
   }
 }
 

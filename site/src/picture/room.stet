@@ -32,10 +32,10 @@ fn draw_shadows(pen: Pen) {
     corner = at(-40.0, F64(row) * 96.0 - 40.0)
     faded(
       pen,
-      0.42,
+      0.75,
       () => line(pen, scribble(corner, at(1480, 130), 6.0), colour: navy, width: 6.0),
     )
-    faded(pen, 0.3, () => {
+    faded(pen, 0.45, () => {
       line(
         pen,
         scribble(corner + at(3, 40), at(1480, 110), 9.0),

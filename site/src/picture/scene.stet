@@ -1,8 +1,12 @@
 // Puts the whole picture together, from the back to the front.
 import browser
+import ../rules/game { Game }
+import ./company
 import ./crayon { Pen }
+import ./motion
 import ./point { sheet_height, sheet_width }
 import ./room
+import ./tabletop
 
 // More pixels than this would cost time, and crayon gains nothing from them.
 const most_pixels_across = 2400
@@ -21,7 +25,14 @@ fn fit(pen: Pen) {
   pen.set_transform(scale, 0, 0, scale, 0, 0)
 }
 
-pub fn draw(pen: Pen) {
+pub fn draw(pen: Pen, game: Game, seconds: F64) {
+  poses = List.filled_by(
+    game.night().seats,
+    seat => company.pose_at(game, seat, motion.lift(game), seconds),
+  )
   fit(pen)
   room.draw(pen)
+  tabletop.draw(pen, game)
+  tabletop.draw_lamp(pen, 1.0, seconds)
+  company.draw(pen, game, poses)
 }

@@ -1,0 +1,78 @@
+// Everyone round the table, thumping and passing in time.
+import browser
+import math { pi }
+import ../rules/game { Game }
+import ../rules/ring { is_neighbour_seat }
+import ../story/islanders { Islander, islander }
+import ./colours
+import ./crayon { Pen }
+import ./figure { Pose }
+import ./lettering { write }
+import ./looks { look_of }
+import ./motion { layout_of }
+import ./point { at, wobble }
+
+pub fn islander_at(game: Game, seat: Int) -> Islander {
+  islander(game.night(), game.circle().sitters[seat])
+}
+
+// `lift` is how high this sitter's hands are, from 0 to 1.
+pub fn pose_at(game: Game, seat: Int, lift: F64, seconds: F64) -> Pose {
+  if motion.walker(game, seat) is some(place) {
+    hands = [place + at(-54, -30), place + at(54, -30)]
+    return Pose { place, hands, tilt: 0.2 * (seconds * 12.0).sin(), voice: 0.6 }
+  }
+
+  layout = layout_of(game)
+  spread = 0.011 * F64(layout.seats)
+  grip = F64(seat) + 0.035 * F64(layout.seats) * carry(game)
+  hands = [grip - spread, grip + spread].map(
+    place => layout.cloth(place, outward: 12) - at(0, 24.0 * lift)
+  )
+  beats = F64(game.rhythm.beats_sung) + motion.phase(game)
+  sway = if game.is_singing() {
+    0.11 * (beats * pi).cos()
+  } else {
+    0.05 * (seconds + F64(seat)).sin()
+  }
+
+  Pose {
+    place: layout.chair(seat) - at(0, 5.0 * lift),
+    hands: hands.sorted_by(hand => if is_neighbour_seat(seat, game.night().seats) {
+      hand.x
+    } else {
+      hand.y
+    }),
+    tilt: sway + 0.07 * wobble(F64(seat)),
+    voice: if game.is_singing() { 0.6 + 0.4 * (beats * 4.0 * pi).sin() } else { 0.0 },
+  }
+}
+
+// Hands go part of the way with the cloth, and then come back for the next stretch.
+fn carry(game: Game) -> F64 {
+  if motion.phase(game) < 0.0 { -motion.slide(game) } else { motion.slide(game) }
+}
+
+pub fn draw(pen: Pen, game: Game, poses: [Pose]) {
+  for seat in 0..poses.size { figure.draw_chair(pen, layout_of(game).chair(seat)) }
+  for seat, pose in poses {
+    look = look_of(islander_at(game, seat))
+    figure.draw_arms(pen, look, pose)
+    figure.draw_body(pen, look, pose)
+    figure.draw_head(pen, look, pose)
+    draw_name(pen, game, seat)
+  }
+}
+
+fn draw_name(pen: Pen, game: Game, seat: Int) {
+  sitter = islander_at(game, seat)
+  place = motion.walker(game, seat) else layout_of(game).chair(seat)
+  drop = if layout_of(game).is_far_side(seat) { -101.0 } else { 82.0 }
+  colour = if is_neighbour_seat(seat, game.night().seats) {
+    colours.black
+  } else {
+    look_of(sitter).clothes
+  }
+
+  write(pen, sitter.called, place + at(0, drop), 15, colour: colour)
+}
