@@ -45,3 +45,99 @@ canvas {
   background: var(--cream);
   box-shadow: 0 4px 30px #0009;
 }
+
+main > footer {
+  display: grid;
+  grid-template-columns: 14rem minmax(0, 48rem) 14rem;
+  gap: 0.8rem 1.5rem;
+  justify-content: center;
+}
+
+/* The caption has room for its longest words, so the picture doesn't jump as they change. */
+.story {
+  display: grid;
+  grid-template-rows: 1fr auto;
+  gap: 0.3rem;
+  min-height: 9.4rem;
+  text-align: center;
+}
+
+.story h2 {
+  color: var(--lamp);
+  font-size: 1.2rem;
+  letter-spacing: 0;
+}
+
+.story [role="status"] p {
+  margin-top: 0.15rem;
+  font-size: 1.1rem;
+  line-height: 1.35;
+  text-wrap: pretty;
+}
+
+.choices {
+  display: flex;
+  flex-wrap: wrap;
+  gap: 0.4rem 1.2rem;
+  align-items: center;
+  justify-content: center;
+  min-height: 2.4rem;
+  font-size: 1rem;
+}
+
+.choices button {
+  font-size: 1.05rem;
+}
+
+button.primary {
+  background: var(--lamp);
+  color: var(--night);
+  font-weight: 700;
+}
+
+/* A pad is laid out like the keys that it stands for. */
+.pad {
+  display: grid;
+  grid-template: "name name name" auto ". whisper ." 3.2rem "back thump on" 3.2rem / 1fr 1.15fr 1fr;
+  gap: 0.25rem;
+  align-content: start;
+  text-align: center;
+}
+
+.pad-left { --player: #ff8f80 }
+.pad-right { --player: #8dbaff }
+
+.pad h2 {
+  grid-area: name;
+  color: var(--player);
+  font-size: 1.05rem;
+  letter-spacing: 0;
+}
+
+.pad button {
+  display: grid;
+  gap: 0;
+  place-content: center;
+  padding: 0;
+  border: 1px solid var(--player);
+  border-bottom-width: 4px;
+  border-radius: 8px;
+  color: var(--cream);
+  font-size: 0.9rem;
+  line-height: 1.15;
+  text-align: center;
+  touch-action: none;
+  user-select: none;
+}
+
+.pad kbd {
+  all: unset;
+  font: 700 1.1rem/1.2 system-ui, sans-serif;
+}
+
+.pad button.due,
+.pad button:active {
+  background: color-mix(in srgb, var(--player) 40%, transparent);
+}
+
+.move-thump { grid-area: thump }

@@ -1,20 +1,30 @@
 // One Too Many Singing: a ghost story for two players at one keyboard.
 import browser
-import ./picture/scene
-import ./rules/game { Game }
+import ./controls { Pad }
+import ./picture/easel { CanvasEasel, Easel }
+import ./session
+import ./story/caption { Caption, caption_for }
 
-var game = Game(:saturday, 1)
+with Easel = CanvasEasel {}
+
+live words = if session.is_paused {
+  Caption {
+    heading: "A sip of tea",
+    words: "The song will go on from just where it stopped. Hold on to your count.",
+  }
+} else {
+  caption_for(session.game)
+}
 
 fn animate(canvas: HTMLCanvasElement) {
-  pen = canvas.get_context("2d") else return
   loop {
-    now = await Window.next_frame()
-    scene.draw(pen, @game, now / 1000.0)
+    session.catch_up(await Window.next_frame())
+    Easel.draw(canvas)
   }
 }
 
 view Page() {
-  <main>
+  <main on.keydown={controls.press(event)}>
     <header><h1>"One Too Many Singing"</h1></header>
     <div class="sheet">
       <canvas
@@ -23,5 +33,25 @@ view Page() {
         on.mount={await animate(element)}
       ></canvas>
     </div>
+    <footer>
+      <Pad player={:left}/>
+      <Story/>
+      <Pad player={:right}/>
+    </footer>
   </main>
+}
+
+view Story() {
+  <section class="story">
+    <div role="status"><h2>{@words.heading}</h2><p>{@words.words}</p></div>
+    <div class="choices">
+      if session.game.stage == :waiting {
+        <button class="primary" autofocus on.click={session.sing()}>"Start the song"</button>
+      } else if session.is_paused {
+        <button class="primary" autofocus on.click={session.sing()}>"Carry on"</button>
+      } else if session.game.is_singing() {
+        <button on.click={session.pause()}>"Pause"</button>
+      }
+    </div>
+  </section>
 }

@@ -1,9 +1,49 @@
-import test_tabs { css, open_tab, wait }
+import test_tabs { wait }
+import ./picture/easel { Easel }
+import ./players { NoEasel, heading, open_page, thump_next_beat, wait_for_beat }
 
-with test_tabs
+with test_tabs, Easel = NoEasel {}
 
-test "the page draws the kitchen" {
-  tab = open_tab("/")
-  wait(100ms)
-  expect tab.color_at(css("canvas"), 100.0, 100.0).a == 255
+test "the lamp gutters on the fifth beat, and thumping in time brings up a print" {
+  tab = open_page()
+  tab.click("Start the song")
+  for _ in 0..4 { thump_next_beat(tab) }
+  expect heading(tab) == "Find the beat"
+  thump_next_beat(tab)
+  expect heading(tab) == "Verse 1 of 4" and players.words(tab).starts_with("The lamp gutters!")
+  for _ in 0..3 { thump_next_beat(tab) }
+  expect players.words(tab).starts_with("A print came up")
+}
+
+test "hammering the keys, or holding them down, brings nothing up" {
+  tab = open_page()
+  tab.click("Start the song")
+  tab.key_down("down")
+  for _ in 0..5 { wait_for_beat(tab) }
+  for _ in 0..50 {
+    tab.press("s")
+    tab.key_repeat("down")
+    wait(200ms)
+  }
+
+  expect players.words(tab).starts_with("A cold print is going round unseen.")
+}
+
+test "the song waits while it's paused, or the tab is hidden" {
+  tab = open_page()
+  tab.click("Start the song")
+  for _ in 0..4 { wait_for_beat(tab) }
+  if each(true, false) {
+    tab.press("escape")
+  } else {
+    tab.hide()
+    tab.show()
+  }
+
+  wait(5s)
+  expect heading(tab) == "A sip of tea"
+  tab.press("space")
+  expect heading(tab) == "Find the beat"
+  wait(2200ms)
+  expect players.words(tab).starts_with("The lamp gutters!")
 }

@@ -4,6 +4,7 @@ pub Point is vector
 
 pub const sheet_width = 1400.0
 pub const sheet_height = 700.0
+pub const whole_sheet = "M0 0H{sheet_width}V{sheet_height}H0Z"
 
 pub fn at(x: F64, y: F64) -> Point { Point { x, y } }
 

@@ -4,7 +4,7 @@ import ./colours {
   black, brown, green, grey, navy, orange, paper, pink, red, rust, sky, tan, teal, white, yellow,
 }
 import ./crayon { Pen, faded, line, oval, placed, scribble, shade, shape, solid }
-import ./point { at, sheet_height, sheet_width }
+import ./point { at, sheet_height, sheet_width, whole_sheet }
 
 var kept: HTMLCanvasElement? = none
 
@@ -15,11 +15,13 @@ pub fn draw(pen: Pen) {
     @kept = sheet.canvas
   }
 
-  if @kept is some(kept) { pen.draw_image(kept, 0, 0, sheet_width, sheet_height) }
+  if @kept is some(kept) {
+    placed(pen, at(0, 0), scale: sheet_width / F64(kept.width), () => pen.draw_image(kept, 0, 0))
+  }
 }
 
 fn draw_afresh(pen: Pen) {
-  solid(pen, "M0 0H{sheet_width}V{sheet_height}H0Z", paper)
+  solid(pen, whole_sheet, paper)
   draw_shadows(pen)
   placed(pen, at(44, 34), tilt: -0.04, () => draw_window(pen))
   placed(pen, at(1302, 150), () => draw_hearth(pen))

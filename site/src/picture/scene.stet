@@ -1,11 +1,14 @@
 // Puts the whole picture together, from the back to the front.
 import browser
 import ../rules/game { Game }
+import ../rules/ring { Player }
+import ../session
 import ./company
 import ./crayon { Pen }
 import ./motion
-import ./point { sheet_height, sheet_width }
+import ./point { ease, sheet_height, sheet_width }
 import ./room
+import ./signs
 import ./tabletop
 
 // More pixels than this would cost time, and crayon gains nothing from them.
@@ -25,14 +28,33 @@ fn fit(pen: Pen) {
   pen.set_transform(scale, 0, 0, scale, 0, 0)
 }
 
-pub fn draw(pen: Pen, game: Game, seconds: F64) {
+pub fn draw(pen: Pen) {
+  game = session.game
   poses = List.filled_by(
     game.night().seats,
-    seat => company.pose_at(game, seat, motion.lift(game), seconds),
+    seat => company.pose_at(game, seat, lift_at(game, seat), seconds_since(0.0)),
   )
   fit(pen)
   room.draw(pen)
   tabletop.draw(pen, game)
-  tabletop.draw_lamp(pen, 1.0, seconds)
+  tabletop.draw_lamp(pen, 1.0 - signs.gloom(game), seconds_since(0.0))
   company.draw(pen, game, poses)
+  signs.draw_dark(pen, game, poses)
+  signs.draw_call(pen, game)
+  for player in Player.all { signs.draw_beat(pen, game, player) }
+  for player, blow in session.last_blows {
+    signs.draw_verdict(pen, game, player, blow.thump, seconds_since(blow.time))
+  }
+
+  signs.draw_print(pen, game, seconds_since(session.sighted_at))
+}
+
+fn seconds_since(time: F64) -> F64 { (session.now - time) / 1000.0 }
+
+// The neighbours never miss a beat, but a player's hands stay up until their key is pressed.
+fn lift_at(game: Game, seat: Int) -> F64 {
+  player = Player.all.first_where(player => player.seat(game.night().seats) == seat)
+    else return motion.lift(game)
+  blow = session.last_blows.get(player) else return 1.0
+  ease(seconds_since(blow.time), 0.15, 0.45)
 }

@@ -20,6 +20,7 @@ pub type Rhythm {
   pub readonly beats_sung: Int = 0,
   pub readonly thumps_in_time: Int = 0,
   pub readonly sightings: List<Sighting> = [],
+  last_sighting_verse: Int = 0,
   into_beat: Int = 0,
   have_thumped: List<Player> = [],
 }
@@ -35,6 +36,14 @@ pub fn Rhythm.beat_length(self) -> Int { @tweed.beat_length(@night) }
 
 // This is negative until this beat's thump is due.
 pub fn Rhythm.since_thump(self) -> Int { @into_beat - @beat_length() / 2 }
+
+pub fn Rhythm.is_thump_due(self) -> Bool { @since_thump().abs() <= leeway }
+
+// The latest print to come up, unless the lamp has guttered since.
+pub fn Rhythm.fresh_sighting(self) -> Sighting? {
+  is_fresh = @waulking.part is :verses | :hush and @last_sighting_verse == @waulking.verse_number
+  if is_fresh { @sightings.last() } else { none }
+}
 
 pub fn Rhythm.advance(edit self, time: Size) {
   @into_beat += time
@@ -64,6 +73,7 @@ pub fn Rhythm.thump(edit self, player: Player, ago: Size = 0) -> Thump {
   if @waulking.part != :verses { return :in_time }
   sighting = @waulking.circle.bring_up(player.seat(@night.seats)) else return :in_time
   @sightings.push(sighting)
+  @last_sighting_verse = @waulking.verse_number
   :raised_print
 }
 

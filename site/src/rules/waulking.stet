@@ -65,6 +65,8 @@ pub fn Waulking.way(self) -> Way { @verse.way_after(@beat) }
 // Which way it came.
 pub fn Waulking.last_way(self) -> Way { @verse.way_after(max(@beat - 1, 0)) }
 
+pub fn Waulking.is_turning(self) -> Bool { @way() != @last_way() }
+
 pub fn Waulking.is_guttering(self) -> Bool { @part == :verses and @beat == 0 }
 
 // Passes the cloth, and begins the next beat.

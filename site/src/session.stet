@@ -1,0 +1,57 @@
+// The night that's being played, and the clock that drives it. Times are in milliseconds, on the
+// clock that frames and key presses share.
+import ./rules/game { Game }
+import ./rules/night { Night }
+import ./rules/rhythm { Thump }
+import ./rules/ring { Player }
+
+// If the browser stalls, the song waits, so that no pass goes by uncounted.
+const longest_step = 250
+
+// After a pause, the players get this long to find their keys again.
+const breath = 1000.0
+
+pub data Blow { thump: Thump, time: F64 }
+
+pub var game = new_game(:monday)
+pub var is_paused = false
+pub var now = 0.0
+pub var last_blows = Map<Player, Blow>()
+pub var sighted_at = 0.0
+var held_until = 0.0
+
+pub live is_moving = @game.is_singing() and not @is_paused and @now >= @held_until
+
+fn new_game(night: Night) -> Game { Game(night, Random.below(1_000_000_000)) }
+
+pub fn catch_up(time: F64) {
+  step = (time.floor() - @now.floor()).to_int_clamped(0, longest_step)
+  if @is_moving { @game.advance(step) }
+  @now = max(@now, time)
+}
+
+// Starts the song, or takes it up again.
+pub fn sing() {
+  if @game.stage != :waiting { @held_until = @now + breath }
+  @is_paused = false
+  @game.sing()
+}
+
+pub fn pause() {
+  if @game.is_singing() { @is_paused = true }
+}
+
+task pause_when_left {
+  loop {
+    await Window.wait_for(["blur", "visibilitychange"])
+    pause()
+  }
+}
+
+pub fn thump(player: Player, time: F64) {
+  catch_up(time)
+  ago = (@now - time).to_int_clamped(0, longest_step)
+  thump = if @is_moving { @game.thump(player, ago: ago) } else { :ignored }
+  @last_blows[player] = Blow { thump, time: @now }
+  if thump == :raised_print { @sighted_at = @now }
+}
