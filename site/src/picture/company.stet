@@ -5,7 +5,8 @@ import ../rules/game { Game }
 import ../rules/ring { is_neighbour_seat }
 import ../story/islanders { Islander, islander }
 import ./colours
-import ./crayon { Pen }
+import ./crayon { Pen, placed }
+import ./cutout { paste }
 import ./figure { Pose }
 import ./lettering { write }
 import ./looks { look_of }
@@ -56,10 +57,7 @@ fn carry(game: Game) -> F64 {
 pub fn draw(pen: Pen, game: Game, poses: [Pose]) {
   for seat in 0..poses.size { figure.draw_chair(pen, layout_of(game).chair(seat)) }
   for seat, pose in poses {
-    look = look_of(islander_at(game, seat))
-    figure.draw_arms(pen, look, pose)
-    figure.draw_body(pen, look, pose)
-    figure.draw_head(pen, look, pose)
+    figure.draw(pen, islander_at(game, seat), pose)
     draw_name(pen, game, seat)
   }
 }
@@ -74,5 +72,12 @@ fn draw_name(pen: Pen, game: Game, seat: Int) {
     look_of(sitter).clothes
   }
 
-  write(pen, sitter.called, place + at(0, drop), 15, colour: colour)
+  placed(pen, place + at(0, drop), () => {
+    paste(
+      pen,
+      sitter.called,
+      at(48, 12),
+      sheet => write(sheet, sitter.called, at(0, 0), 15, colour: colour),
+    )
+  })
 }

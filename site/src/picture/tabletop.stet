@@ -29,7 +29,9 @@ pub fn draw(pen: Pen, game: Game) {
   // A pencil line is left where the table's edge began, to show how far everything has drawn in.
   first_edge = loop_through(Layout { ..layout, share: 1.0 }.ring(46))
   faded(pen, 0.5, () => line(pen, first_edge, colour: grey, width: 1.5))
-  shape(pen, loop_through(layout.ring(46)), tan, outline: brown)
+  edge = loop_through(layout.ring(46))
+  shade(pen, edge, tan)
+  line(pen, edge, colour: brown)
   draw_cloth(pen, layout, game.night(), F64(game.circle().travel) + motion.slide(game))
   draw_arrows(pen, layout, F64(game.rhythm.waulking.way().step))
 }
