@@ -135,9 +135,16 @@ button.primary {
   font: 700 1.1rem/1.2 system-ui, sans-serif;
 }
 
+.pad button.idle {
+  opacity: 0.55;
+}
+
 .pad button.due,
 .pad button:active {
   background: color-mix(in srgb, var(--player) 40%, transparent);
 }
 
 .move-thump { grid-area: thump }
+.move-whisper { grid-area: whisper }
+.move-back { grid-area: back }
+.move-on { grid-area: on }

@@ -3,7 +3,7 @@ import browser
 import ./controls { Pad }
 import ./picture/easel { CanvasEasel, Easel }
 import ./session
-import ./story/caption { Caption, caption_for }
+import ./story/caption { Caption, caption_for, describe_table }
 
 with Easel = CanvasEasel {}
 
@@ -13,7 +13,7 @@ live words = if session.is_paused {
     words: "The song will go on from just where it stopped. Hold on to your count.",
   }
 } else {
-  caption_for(session.game)
+  caption_for(session.game, session.counts_aloud)
 }
 
 fn animate(canvas: HTMLCanvasElement) {
@@ -29,7 +29,7 @@ view Page() {
     <div class="sheet">
       <canvas
         role="img"
-        aria-label="A child's crayon drawing of a kitchen"
+        aria-label={describe_table(session.game)}
         on.mount={await animate(element)}
       ></canvas>
     </div>

@@ -1,6 +1,6 @@
-import test_tabs { wait }
+import test_tabs { css, wait }
 import ./picture/easel { Easel }
-import ./players { NoEasel, heading, open_page, thump_next_beat, wait_for_beat }
+import ./players { NoEasel, count_honestly, heading, open_page, thump_next_beat, wait_for_beat }
 
 with test_tabs, Easel = NoEasel {}
 
@@ -46,4 +46,26 @@ test "the song waits while it's paused, or the tab is hidden" {
   expect heading(tab) == "Find the beat"
   wait(2200ms)
   expect players.words(tab).starts_with("The lamp gutters!")
+}
+
+test "on Monday, Eilidh's count agrees with the players' own" {
+  tab = open_page()
+  reckoning = count_honestly(tab)
+  expect players.words(tab).contains("{reckoning.finder}’s hands after {reckoning.sunwise} pass")
+}
+
+test "each player points and whispers, by keys or by buttons, once there's a print" {
+  tab = open_page()
+  tab.press("d")
+  _ = count_honestly(tab)
+  expect tab.texts(css(".pad h2")) == ["Ishbel", "Calum"]
+  tab.press("a")
+  tab.press("right")
+  expect tab.texts(css(".pad h2")) == ["Ishbel points at Flora", "Calum points at Kirsty"]
+  tab.click("Ishbel: whisper")
+  tab.press("up")
+  expect tab.texts(css(".pad h2")) == ["Ishbel whispers “Flora”", "Calum whispers “Kirsty”"]
+  tab.click("Calum: point on")
+  expect tab.texts(css(".pad h2")) == ["Ishbel whispers “Flora”", "Calum points at Donald"]
+  expect heading(tab) == "Verse 1 of 4"
 }

@@ -1,19 +1,36 @@
 // Each player's keys, and the buttons on the screen that do the same.
+import icons { Icon }
 import ./rules/ring { Player }
 import ./session
+import ./story/caption { finger_words }
 import ./story/islanders { played_by }
 
-type Move = thump
+table Move | label: Str {
+  whisper  | "whisper"
+  back     | "point back"
+  thump    | "thump"
+  on       | "point on"
+}
 
 // Keys go by where they are on the keyboard, so they stay together in any layout.
-table Key | code: Str   | cap: Str | player: Player | move: Move {
-  s       | "KeyS"      | "S"      | :left          | :thump
-  down    | "ArrowDown" | "↓"      | :right         | :thump
+table Key | code: Str    | cap: Str | player: Player | move: Move {
+  w       | "KeyW"       | "W"      | :left          | :whisper
+  a       | "KeyA"       | "A"      | :left          | :back
+  s       | "KeyS"       | "S"      | :left          | :thump
+  d       | "KeyD"       | "D"      | :left          | :on
+  up      | "ArrowUp"    | "↑"      | :right         | :whisper
+  left    | "ArrowLeft"  | "←"      | :right         | :back
+  down    | "ArrowDown"  | "↓"      | :right         | :thump
+  right   | "ArrowRight" | "→"      | :right         | :on
 }
 
 fn strike(key: Key, time: F64) {
+  session.catch_up(time)
   match key.move {
+    :whisper => session.whisper(key.player)
+    :back => session.point(key.player, :widdershins)
     :thump => session.thump(key.player, time)
+    :on => session.point(key.player, :sunwise)
   }
 }
 
@@ -27,7 +44,7 @@ pub fn press(event: KeyEvent) {
 
 pub view Pad(player: Player) {
   <section class="pad pad-{player.name}" aria-label="{played_by(player).called}'s keys">
-    <h2>{played_by(player).called}</h2>
+    <h2 aria-live="polite">{finger_words(session.game, player)}</h2>
     for key in Key.all.filter(key => key.player == player) { <KeyButton which={key}/> }
   </section>
 }
@@ -37,13 +54,20 @@ view KeyButton(which: Key) {
   <button
     class="plain move-{which.move.name}"
     class.due={which.move == :thump and session.is_moving and session.game.rhythm.is_thump_due()}
-    aria-label="{played_by(which.player).called}: thump"
+    class.idle={which.move != :thump and not session.game.can_whisper()}
+    aria-label="{played_by(which.player).called}: {which.move.label}"
     tabindex="-1"
     on.mousedown={event.prevent_default()}
     on.pointerdown={strike(which, event.time_stamp)}
     on.click={if event.click_count == 0 { strike(which, event.time_stamp) }}
   >
     <kbd>{which.cap}</kbd>
-    <span>"thump"</span>
+    <span>
+      match which.move {
+        :back => { <Icon name={icons.rotate_ccw}/>" point" }
+        :on => { "point "<Icon name={icons.rotate_cw}/> }
+        else => "{which.move.label}"
+      }
+    </span>
   </button>
 }

@@ -33,3 +33,42 @@ pub fn thump_next_beat(tab: BrowserTab) {
   tab.press("s")
   tab.press("down")
 }
+
+// The names round the table, sunwise from Ishbel.
+pub fn company(tab: BrowserTab) -> List<Text> {
+  label = tab.name_of(css("canvas"))
+  (_, names) = label.cut_text(": ")
+  (names else "").split_text(", ").list().map(name => "{name}")
+}
+
+pub fn seat_of(tab: BrowserTab, name: Str) -> Int {
+  company(tab).find(name) else panic("they aren't at the table")
+}
+
+pub data Reckoning { finder: Text, suspect: Text, sunwise: Int, widdershins: Int }
+
+// Starts the song, thumps until a print comes up, and counts back to whoever left it.
+pub fn count_honestly(tab: BrowserTab) -> Reckoning {
+  tab.click("Start the song")
+  while not words(tab).starts_with("The lamp gutters!") { thump_next_beat(tab) }
+  faces = company(tab)
+  var sunwise = 0, widdershins = 0, goes_sunwise = true
+  while not words(tab).starts_with("A print came up") {
+    if words(tab).contains("Turn!") { goes_sunwise = not goes_sunwise }
+    if goes_sunwise { sunwise += 1 } else { widdershins += 1 }
+    thump_next_beat(tab)
+  }
+
+  finder = if words(tab).contains("under Ishbel") { "Ishbel" } else { "Calum" }
+  suspect = faces[(seat_of(tab, finder) - sunwise + widdershins).floor_mod(faces.size)]
+  Reckoning { finder, suspect, sunwise, widdershins }
+}
+
+// Both fingers have to be at their own seats. Ishbel's goes sunwise, and Calum's the other way.
+pub fn name_together(tab: BrowserTab, name: Str) {
+  seat = seat_of(tab, name)
+  for _ in 0..seat { tab.press("d") }
+  for _ in 0..(seat_of(tab, "Calum") - seat).floor_mod(company(tab).size) { tab.press("left") }
+  tab.press("w")
+  tab.press("up")
+}

@@ -3,7 +3,7 @@
 import ./rules/game { Game }
 import ./rules/night { Night }
 import ./rules/rhythm { Thump }
-import ./rules/ring { Player }
+import ./rules/ring { Player, Way }
 
 // If the browser stalls, the song waits, so that no pass goes by uncounted.
 const longest_step = 250
@@ -21,6 +21,7 @@ pub var sighted_at = 0.0
 var held_until = 0.0
 
 pub live is_moving = @game.is_singing() and not @is_paused and @now >= @held_until
+pub live counts_aloud = @game.night() == :monday
 
 fn new_game(night: Night) -> Game { Game(night, Random.below(1_000_000_000)) }
 
@@ -49,9 +50,16 @@ task pause_when_left {
 }
 
 pub fn thump(player: Player, time: F64) {
-  catch_up(time)
   ago = (@now - time).to_int_clamped(0, longest_step)
   thump = if @is_moving { @game.thump(player, ago: ago) } else { :ignored }
   @last_blows[player] = Blow { thump, time: @now }
   if thump == :raised_print { @sighted_at = @now }
+}
+
+pub fn point(player: Player, way: Way) {
+  if not @is_paused { @game.point(player, way) }
+}
+
+pub fn whisper(player: Player) {
+  if not @is_paused { @game.whisper(player) }
 }

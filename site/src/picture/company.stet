@@ -3,7 +3,7 @@ import browser
 import math { pi }
 import ../rules/game { Game }
 import ../rules/ring { is_neighbour_seat }
-import ../story/islanders { Islander, islander }
+import ../story/islanders { islander_at }
 import ./colours
 import ./crayon { Pen, placed }
 import ./cutout { paste }
@@ -12,10 +12,6 @@ import ./lettering { write }
 import ./looks { look_of }
 import ./motion { layout_of }
 import ./point { at, wobble }
-
-pub fn islander_at(game: Game, seat: Int) -> Islander {
-  islander(game.night(), game.circle().sitters[seat])
-}
 
 // `lift` is how high this sitter's hands are, from 0 to 1.
 pub fn pose_at(game: Game, seat: Int, lift: F64, seconds: F64) -> Pose {

@@ -5,6 +5,8 @@ import ../rules/ring { Player }
 import ../session
 import ./company
 import ./crayon { Pen }
+import ./eilidh
+import ./marks
 import ./motion
 import ./point { ease, sheet_height, sheet_width }
 import ./room
@@ -36,9 +38,14 @@ pub fn draw(pen: Pen) {
   )
   fit(pen)
   room.draw(pen)
+  eilidh.draw(pen, game)
   tabletop.draw(pen, game)
+  marks.draw_trails(pen, game)
+  if session.counts_aloud { marks.draw_count(pen, game) }
   tabletop.draw_lamp(pen, 1.0 - signs.gloom(game), seconds_since(0.0))
   company.draw(pen, game, poses)
+  marks.draw_ticks(pen, game)
+  for player in Player.all { marks.draw_finger(pen, game, player) }
   signs.draw_dark(pen, game, poses)
   signs.draw_call(pen, game)
   for player in Player.all { signs.draw_beat(pen, game, player) }

@@ -46,6 +46,10 @@ pub fn Game.part(self) -> Part { @rhythm.waulking.part }
 pub fn Game.circle(self) -> read Circle { @rhythm.waulking.circle }
 pub fn Game.is_singing(self) -> Bool { @stage == :playing and not @rhythm.waulking.is_over() }
 
+pub fn Game.washes_left(self) -> Int {
+  washes_a_night - @cleared.size - if @found is none { 0 } else { 1 }
+}
+
 // The stranger, once there's no secret left to keep.
 pub fn Game.known_stranger(self) -> Int? {
   if @stage != :lost { return @found }

@@ -1,10 +1,12 @@
-// The people at the table.
+// The family, and then their neighbours.
+import ../rules/game { Game }
 import ../rules/night { Night }
 import ../rules/ring { Player }
 
 pub table Islander | called: Str {
   ishbel           | "Ishbel"
   calum            | "Calum"
+  eilidh           | "Eilidh"
   morag            | "Morag"
   angus            | "Angus"
   peigi            | "Peigi"
@@ -29,9 +31,13 @@ pub fn islander(night: Night, sitter: Int) -> Islander {
     if sitter == player.seat(night.seats) { return played_by(player) }
   }
 
-  neighbours = Islander.all[Player.all.size..]
+  neighbours = Islander.all[Int(Islander.morag)..]
   place = if sitter < Player.right.seat(night.seats) { sitter - 1 } else { sitter - 2 }
   neighbours[(place + 5 * Int(night)) % neighbours.size]
+}
+
+pub fn islander_at(game: Game, seat: Int) -> Islander {
+  islander(game.night(), game.circle().sitters[seat])
 }
 
 test "nobody is at the table twice" {

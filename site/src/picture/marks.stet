@@ -1,0 +1,71 @@
+// What the child adds to help with the reckoning: rings round suspects, her count, and who has
+// moved.
+import browser
+import ../rules/game { Game }
+import ../rules/ring { Player, Way }
+import ./colours { black, brown, green, paper, purple }
+import ./crayon { Pen, line, oval, placed, shape }
+import ./layout { centre }
+import ./lettering { write }
+import ./looks { colour_of }
+import ./motion { layout_of }
+import ./point { at }
+
+fn dashed_line(pen: Pen, path: Str, colour: Str, width: F64) {
+  pen.save()
+  pen.set_line_dash([2.0 * width, 2.4 * width])
+  line(pen, path, colour: colour, width: width)
+  pen.restore()
+}
+
+// The ring is dashed while the player is only pointing, and whole once they've whispered.
+pub fn draw_finger(pen: Pen, game: Game, player: Player) {
+  if not game.can_whisper() { return }
+  finger = game.whispers.finger(player)
+  colour = colour_of(player)
+  (side, reach) = if player == :left { (-1.0, 57.0) } else { (1.0, 66.0) }
+  ring = oval(0, -9, reach, 82)
+  placed(pen, layout_of(game).chair(finger.seat), () => {
+    if not finger.has_whispered { return dashed_line(pen, ring, colour, 5.5) }
+    line(pen, ring, colour: colour, width: 7.0)
+    shape(pen, oval(side * 76.0, -56, 35, 18), paper, outline: colour)
+    write(pen, "psst", at(side * 76.0, -56), 15, colour: colour)
+  })
+}
+
+pub fn draw_ticks(pen: Pen, game: Game) {
+  for seat, sitter in game.circle().sitters {
+    if not game.cleared.has(sitter) { continue }
+    place = motion.walker(game, seat) else layout_of(game).chair(seat)
+    placed(pen, place + at(0, 22), () => {
+      shape(pen, oval(0, 0, 17, 17), paper, outline: green)
+      line(pen, "M-9 0l6 8l12 -16", colour: green, width: 5.0)
+    })
+  }
+}
+
+// A trail joins each pair of seats whose sitters have changed places since the lamp guttered.
+pub fn draw_trails(pen: Pen, game: Game) {
+  waulking = game.rhythm.waulking
+  for swap in waulking.verse.swaps {
+    if swap.beat > waulking.beat { continue }
+    from = layout_of(game).cloth(F64(swap.first), outward: -30)
+    to = layout_of(game).cloth(F64(swap.second), outward: -30)
+    bend = from.toward(to, 0.5).toward(centre, 0.8)
+    dashed_line(pen, "M{from.xy()}Q{bend.xy()} {to.xy()}", purple, 3.5)
+    line(pen, "M{from.xy()}h.1M{to.xy()}h.1", colour: purple, width: 14.0)
+  }
+}
+
+// The passes since the lamp guttered, with the sunwise ones on the lamp's left.
+pub fn draw_count(pen: Pen, game: Game) {
+  if game.part() != :verses or not game.is_singing() { return }
+  for way in Way.all {
+    count = game.circle().passes.count(pass => pass == way)
+    if count == 0 and way != game.rhythm.waulking.last_way() { continue }
+    placed(pen, centre - at(128.0 * F64(way.step), 0), () => {
+      write(pen, "{count}", at(0, -10), 42, colour: black)
+      write(pen, way.name, at(0, 28), 12, colour: brown)
+    })
+  }
+}
