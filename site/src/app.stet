@@ -3,18 +3,10 @@ import browser
 import ./controls { Pad }
 import ./picture/easel { CanvasEasel, Easel }
 import ./session
-import ./story/caption { Caption, caption_for, describe_table }
+import ./story/caption { describe_table }
+import ./storybook { Story }
 
 with Easel = CanvasEasel {}
-
-live words = if session.is_paused {
-  Caption {
-    heading: "A sip of tea",
-    words: "The song will go on from just where it stopped. Hold on to your count.",
-  }
-} else {
-  caption_for(session.game, session.counts_aloud)
-}
 
 fn animate(canvas: HTMLCanvasElement) {
   loop {
@@ -39,19 +31,4 @@ view Page() {
       <Pad player={:right}/>
     </footer>
   </main>
-}
-
-view Story() {
-  <section class="story">
-    <div role="status"><h2>{@words.heading}</h2><p>{@words.words}</p></div>
-    <div class="choices">
-      if session.game.stage == :waiting {
-        <button class="primary" autofocus on.click={session.sing()}>"Start the song"</button>
-      } else if session.is_paused {
-        <button class="primary" autofocus on.click={session.sing()}>"Carry on"</button>
-      } else if session.game.is_singing() {
-        <button on.click={session.pause()}>"Pause"</button>
-      }
-    </div>
-  </section>
 }

@@ -1,6 +1,8 @@
 import test_tabs { css, wait }
 import ./picture/easel { Easel }
-import ./players { NoEasel, count_honestly, heading, open_page, thump_next_beat, wait_for_beat }
+import ./players {
+  NoEasel, count_honestly, heading, name_together, open_page, thump_next_beat, wait_for_beat,
+}
 
 with test_tabs, Easel = NoEasel {}
 
@@ -68,4 +70,34 @@ test "each player points and whispers, by keys or by buttons, once there's a pri
   tab.click("Calum: point on")
   expect tab.texts(css(".pad h2")) == ["Ishbel whispers “Flora”", "Calum points at Donald"]
   expect heading(tab) == "Verse 1 of 4"
+}
+
+test "naming the stranger brings the wash, and then the chorus" {
+  tab = open_page()
+  suspect = count_honestly(tab).suspect
+  name_together(tab, suspect)
+  tab.press("space")
+  expect heading(tab) == "You both whispered the same name"
+  wait(3s)
+  expect heading(tab).starts_with("That isn’t {suspect}")
+  tab.press("space")
+  expect heading(tab) == "All together now"
+  wait(16s)
+  expect heading(tab) == "The cloth is done"
+}
+
+test "one mistake is forgiven, and a second ends the night and shows the working" {
+  tab = open_page()
+  reckoning = count_honestly(tab)
+  innocents = ["Morag", "Angus", "Peigi"].filter(name => name != reckoning.suspect)
+  name_together(tab, innocents[0])
+  wait(3s)
+  expect heading(tab) == "It’s only {innocents[0]}"
+  tab.click("Say sorry and carry on")
+  name_together(tab, innocents[1])
+  wait(3s)
+  expect heading(tab) == "It was wearing {reckoning.suspect}’s face"
+  expect players.words(tab).contains("reached {reckoning.finder} after {reckoning.sunwise} pass")
+  tab.click("Try this night again")
+  expect tab.is_focused("Start the song")
 }

@@ -11,19 +11,32 @@ const longest_step = 250
 // After a pause, the players get this long to find their keys again.
 const breath = 1000.0
 
+// The words wait this long for the paint, so as not to spoil it.
+const wash_time = 2200.0
+
 pub data Blow { thump: Thump, time: F64 }
+pub data Wash { sitter: Int, time: F64 }
 
 pub var game = new_game(:monday)
 pub var is_paused = false
 pub var now = 0.0
 pub var last_blows = Map<Player, Blow>()
 pub var sighted_at = 0.0
+pub var last_wash: Wash? = none
+pub var sung_at = 0.0
 var held_until = 0.0
 
 pub live is_moving = @game.is_singing() and not @is_paused and @now >= @held_until
+pub live is_washing = @last_wash is some(wash) and @now < wash.time + wash_time
 pub live counts_aloud = @game.night() == :monday
 
 fn new_game(night: Night) -> Game { Game(night, Random.below(1_000_000_000)) }
+
+pub fn begin(night: Night) {
+  @game = new_game(night)
+  @is_paused = false
+  @last_wash = none
+}
 
 pub fn catch_up(time: F64) {
   step = (time.floor() - @now.floor()).to_int_clamped(0, longest_step)
@@ -34,6 +47,7 @@ pub fn catch_up(time: F64) {
 // Starts the song, or takes it up again.
 pub fn sing() {
   if @game.stage != :waiting { @held_until = @now + breath }
+  if not @is_paused { @sung_at = @now }
   @is_paused = false
   @game.sing()
 }
@@ -61,5 +75,8 @@ pub fn point(player: Player, way: Way) {
 }
 
 pub fn whisper(player: Player) {
-  if not @is_paused { @game.whisper(player) }
+  if @is_paused or not @game.can_whisper() { return }
+  sitter = @game.circle().sitters[@game.whispers.finger(player).seat]
+  @game.whisper(player)
+  if @game.stage != :playing { @last_wash = Wash { sitter, time: @now } }
 }

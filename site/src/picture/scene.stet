@@ -3,15 +3,20 @@ import browser
 import ../rules/game { Game }
 import ../rules/ring { Player }
 import ../session
+import ../story/islanders { islander }
 import ./company
 import ./crayon { Pen }
 import ./eilidh
+import ./figure { Pose }
+import ./layout { centre }
 import ./marks
 import ./motion
-import ./point { ease, sheet_height, sheet_width }
+import ./point { at, ease, sheet_height, sheet_width }
 import ./room
 import ./signs
 import ./tabletop
+import ./wash
+import ./white_crayon
 
 // More pixels than this would cost time, and crayon gains nothing from them.
 const most_pixels_across = 2400
@@ -37,6 +42,32 @@ pub fn draw(pen: Pen) {
     seat => company.pose_at(game, seat, lift_at(game, seat), seconds_since(0.0)),
   )
   fit(pen)
+  lean_in(pen, game)
+  draw_kitchen(pen, game, poses)
+  draw_washes(pen, game, poses)
+  draw_play(pen, game, poses)
+}
+
+// The view closes in on a sitter who's been named, and draws back when the song goes on.
+fn lean_in(pen: Pen, game: Game) {
+  named = session.last_wash else return
+  if game.stage == :lost or Window.matches_media("(prefers-reduced-motion: reduce)") { return }
+  closeness = if game.stage is :mistaken | :unmasked {
+    ease(seconds_since(named.time), 0.0, 0.8)
+  } else {
+    1.0 - ease(seconds_since(session.sung_at), 0.0, 0.7)
+  }
+
+  zoom = 1.0 + 0.85 * closeness
+  sheet = at(sheet_width, sheet_height)
+  subject = motion.layout_of(game).chair(game.circle().seat_of(named.sitter))
+  corner = subject.toward(centre, 0.15) - sheet / (2.0 * zoom)
+  furthest = sheet - sheet / zoom
+  pen.scale(zoom, zoom)
+  pen.translate(-corner.x.clamp(0.0, furthest.x), -corner.y.clamp(0.0, furthest.y))
+}
+
+fn draw_kitchen(pen: Pen, game: Game, poses: [Pose]) {
   room.draw(pen)
   eilidh.draw(pen, game)
   tabletop.draw(pen, game)
@@ -44,16 +75,45 @@ pub fn draw(pen: Pen) {
   if session.counts_aloud { marks.draw_count(pen, game) }
   tabletop.draw_lamp(pen, 1.0 - signs.gloom(game), seconds_since(0.0))
   company.draw(pen, game, poses)
+}
+
+fn draw_washes(pen: Pen, game: Game, poses: [Pose]) {
+  named = session.last_wash else return
+  var age = seconds_since(named.time)
+  if game.stage is :mistaken | :lost {
+    pose = poses[game.circle().seat_of(named.sitter)]
+    neighbour = islander(game.night(), named.sitter)
+    wash.over_seat(pen, pose.place, age, () => white_crayon.draw_secret(pen, neighbour, pose))
+
+    // On a night that's lost, the last drips find the stranger afterward.
+    age -= 1.6
+  }
+
+  stranger = game.known_stranger() else return
+  pose = poses[game.circle().seat_of(stranger)]
+  if game.stage != :lost {
+    wash.over_sheet(pen, age - 1.8, () => white_crayon.draw_sea(pen, age))
+  }
+
+  wash.over_seat(
+    pen,
+    pose.place,
+    age,
+    () => white_crayon.draw_visitor(pen, game.night(), pose, age),
+  )
+}
+
+fn draw_play(pen: Pen, game: Game, poses: [Pose]) {
+  if game.stage != :playing { return }
   marks.draw_ticks(pen, game)
   for player in Player.all { marks.draw_finger(pen, game, player) }
   signs.draw_dark(pen, game, poses)
   signs.draw_call(pen, game)
+  signs.draw_print(pen, game, seconds_since(session.sighted_at))
   for player in Player.all { signs.draw_beat(pen, game, player) }
   for player, blow in session.last_blows {
     signs.draw_verdict(pen, game, player, blow.thump, seconds_since(blow.time))
   }
-
-  signs.draw_print(pen, game, seconds_since(session.sighted_at))
 }
 
 fn seconds_since(time: F64) -> F64 { (session.now - time) / 1000.0 }

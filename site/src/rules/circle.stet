@@ -39,6 +39,10 @@ pub fn Circle.new(seats: SeatCount, stranger_seat: Int) -> Circle {
 
 pub fn Circle.is_stranger(self, sitter: Int) -> Bool { sitter == @stranger }
 
+pub fn Circle.seat_of(self, sitter: Int) -> Int {
+  @sitters.find(sitter) else panic("every sitter has a seat")
+}
+
 pub fn Circle.has_print_at(self, seat: Int) -> Bool { @print == seat }
 
 pub spec fn Circle.print_seat(self) -> Int? { @print }

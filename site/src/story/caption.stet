@@ -2,14 +2,60 @@
 import ../rules/circle { Sighting }
 import ../rules/game { Game }
 import ../rules/ring { Player, Way }
+import ./gossip { gossip_about }
 import ./islanders { islander, islander_at, played_by }
 
 pub data Caption { heading: Text, words: Text }
 
+pub const while_paused = Caption {
+  heading: "A sip of tea",
+  words: "The song will go on from just where it stopped. Hold on to your count.",
+}
+
+pub const while_washing = Caption {
+  heading: "You both whispered the same name",
+  words: "So I wet my brush…",
+}
+
 pub fn caption_for(game: Game, counts_aloud: Bool) -> Caption {
   match game.stage {
     :waiting => Caption { heading: game.night().title, words: "The tweed is wet and ready." }
-    else => while_playing(game, counts_aloud)
+    :playing => while_playing(game, counts_aloud)
+    :mistaken => after_mistake(game)
+    :unmasked => Caption {
+      heading: "That isn’t {stranger_name(game)}",
+      words: "It came up out of the sea.",
+    }
+    :won => Caption { heading: "The cloth is done", words: "" }
+    :lost => after_loss(game)
+  }
+}
+
+fn stranger_name(game: Game) -> Text {
+  islander(game.night(), game.known_stranger() else panic("the secret is out")).called
+}
+
+fn after_mistake(game: Game) -> Caption {
+  neighbour = islander(game.night(), game.cleared.last() else panic("someone was named"))
+  Caption {
+    heading: "It’s only {neighbour.called}",
+    words: "{gossip_about(neighbour)} I have water for one more wash.",
+  }
+}
+
+// This shows the working, so that the players can see where their count went astray.
+fn after_loss(game: Game) -> Caption {
+  name = stranger_name(game)
+  working = if game.rhythm.sightings.last() is some(sighting) {
+    "The last print reached {finder(game, sighting)} after {describe_passes(sighting.passes)}, "
+      + "from where {name} sat when the lamp guttered."
+  } else {
+    "No print came up, so we could only guess. A thump has to land just as the ring closes."
+  }
+
+  Caption {
+    heading: "It was wearing {name}’s face",
+    words: "My jar is empty, and it slips away to the shore unnamed. {working} Never mind. It’ll be back.",
   }
 }
 
@@ -24,7 +70,11 @@ fn while_playing(game: Game, counts_aloud: Bool) -> Caption {
       heading: "Verse {waulking.verse_number} of {waulking.song.verses.size}",
       words: verse_words(game, counts_aloud) + news(game),
     }
-    else => Caption {
+    :chorus | :done => Caption {
+      heading: "All together now",
+      words: "There’s nothing left to count. Keep up, and finish the cloth!",
+    }
+    :hush => Caption {
       heading: "The song has ended",
       words: "Nobody gets up. There will be no more prints, so talk it over, and both whisper the same seat.",
     }
