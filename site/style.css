@@ -148,3 +148,67 @@ button.primary {
 .move-whisper { grid-area: whisper }
 .move-back { grid-area: back }
 .move-on { grid-area: on }
+
+main > header {
+  display: flex;
+  flex-wrap: wrap;
+  gap: 0.3rem 1.5rem;
+  align-items: center;
+  justify-content: space-between;
+}
+
+.week {
+  display: flex;
+  gap: 0.2rem;
+}
+
+.week button {
+  display: grid;
+  gap: 0.1rem;
+  justify-content: center;
+  justify-items: center;
+  width: 3.3rem;
+  padding: 0.15rem 0 0.25rem;
+  border-radius: 6px;
+  font-size: 1rem;
+  line-height: 1.1;
+}
+
+.week button[aria-pressed="true"] {
+  background: #ffffff20;
+}
+
+.week .shells {
+  gap: 1px;
+  font-size: 0.7rem;
+}
+
+.shells {
+  display: flex;
+  flex-wrap: wrap;
+  gap: 0 1.4rem;
+  justify-content: center;
+  margin: 0;
+  padding: 0;
+  color: var(--dim);
+  font-size: 1rem;
+}
+
+.shells > * {
+  display: flex;
+  gap: 0.35rem;
+  align-items: center;
+}
+
+.shells > :not(.earned) svg {
+  opacity: 0.35;
+}
+
+.shells .earned {
+  color: var(--lamp);
+}
+
+.measure {
+  color: var(--dim);
+  font-style: italic;
+}

@@ -5,6 +5,7 @@ import ./picture/easel { CanvasEasel, Easel }
 import ./session
 import ./story/caption { describe_table }
 import ./storybook { Story }
+import ./week { Week }
 
 with Easel = CanvasEasel {}
 
@@ -17,7 +18,7 @@ fn animate(canvas: HTMLCanvasElement) {
 
 view Page() {
   <main on.keydown={controls.press(event)}>
-    <header><h1>"One Too Many Singing"</h1></header>
+    <header><h1>"One Too Many Singing"</h1><Week/></header>
     <div class="sheet">
       <canvas
         role="img"

@@ -1,7 +1,8 @@
 // What the page tests share: two players who go only by what the page shows.
 import browser
-import test_tabs { BrowserTab, becomes_true, css, open_blank_tab }
+import test_tabs { BrowserTab, becomes_true, css, open_blank_tab, wait }
 import ./picture/easel { Easel }
+import ./rules/night { Night }
 
 pub data NoEasel {}
 
@@ -10,10 +11,13 @@ pub NoEasel is Easel {
 }
 
 // Few frames keep a whole song quick to play.
-pub fn open_page() -> BrowserTab {
+pub fn open_page(night: Night = :monday) -> BrowserTab {
   tab = open_blank_tab()
+  won = Night.all[..Int(night)].map(earlier => "\"{earlier.name}\": 1")
+  tab.store(:local, "one-too-many-singing", "\{\"shells\": \{{won.join(", ")}}}")
   tab.set_frame_rate(10)
   tab.visit("/")
+  tab.click("Pull up two chairs")
   tab
 }
 
@@ -71,4 +75,14 @@ pub fn name_together(tab: BrowserTab, name: Str) {
   for _ in 0..(seat_of(tab, "Calum") - seat).floor_mod(company(tab).size) { tab.press("left") }
   tab.press("w")
   tab.press("up")
+}
+
+// Finds the stranger, and sits through the chorus without thumping.
+pub fn win_the_night(tab: BrowserTab) -> Reckoning {
+  reckoning = count_honestly(tab)
+  name_together(tab, reckoning.suspect)
+  wait(3s)
+  tab.click("Finish the cloth together")
+  wait(16s)
+  reckoning
 }

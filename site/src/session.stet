@@ -1,6 +1,7 @@
 // The night that's being played, and the clock that drives it. Times are in milliseconds, on the
 // clock that frames and key presses share.
-import ./rules/game { Game }
+import ./progress
+import ./rules/game { Game, Shell }
 import ./rules/night { Night }
 import ./rules/rhythm { Thump }
 import ./rules/ring { Player, Way }
@@ -17,6 +18,10 @@ const wash_time = 2200.0
 pub data Blow { thump: Thump, time: F64 }
 pub data Wash { sitter: Int, time: F64 }
 
+// Which page of the picture book is open.
+pub type Leaf = cover | kitchen | sunday
+
+pub var leaf = Leaf.cover
 pub var game = new_game(:monday)
 pub var is_paused = false
 pub var now = 0.0
@@ -33,14 +38,28 @@ pub live counts_aloud = @game.night() == :monday
 fn new_game(night: Night) -> Game { Game(night, Random.below(1_000_000_000)) }
 
 pub fn begin(night: Night) {
+  @leaf = :kitchen
   @game = new_game(night)
   @is_paused = false
   @last_wash = none
+  Window.focus("onward")
+}
+
+// After the last night comes Sunday.
+pub fn turn_to(night: Night?) {
+  begin(night else :monday)
+  if night is none { @leaf = :sunday }
 }
 
 pub fn catch_up(time: F64) {
   step = (time.floor() - @now.floor()).to_int_clamped(0, longest_step)
-  if @is_moving { @game.advance(step) }
+  if @is_moving {
+    @game.advance(step)
+    if @game.stage == :won {
+      progress.record(@game.night(), Shell.all.count(shell => @game.has_earned(shell)))
+    }
+  }
+
   @now = max(@now, time)
 }
 

@@ -1,11 +1,19 @@
 // The words under the picture. They're told by Eilidh, who is seven and drew it.
 import ../rules/circle { Sighting }
-import ../rules/game { Game }
+import ../rules/game { Game, Shell }
 import ../rules/ring { Player, Way }
 import ./gossip { gossip_about }
 import ./islanders { islander, islander_at, played_by }
+import ./tale
 
 pub data Caption { heading: Text, words: Text }
+
+pub const on_the_cover = Caption {
+  heading: "A ghost story for two at one keyboard",
+  words: tale.prologue,
+}
+
+pub const on_sunday = Caption { heading: "Sunday: Dad", words: tale.epilogue }
 
 pub const while_paused = Caption {
   heading: "A sip of tea",
@@ -18,16 +26,26 @@ pub const while_washing = Caption {
 }
 
 pub fn caption_for(game: Game, counts_aloud: Bool) -> Caption {
+  chapter = tale.chapter(game.night())
   match game.stage {
-    :waiting => Caption { heading: game.night().title, words: "The tweed is wet and ready." }
+    :waiting => Caption { heading: "{game.night().title}: {chapter.title}", words: chapter.opening }
     :playing => while_playing(game, counts_aloud)
     :mistaken => after_mistake(game)
     :unmasked => Caption {
-      heading: "That isn’t {stranger_name(game)}",
-      words: "It came up out of the sea.",
+      heading: "That isn’t {stranger_name(game)}. It’s {chapter.visitor}!",
+      words: chapter.request,
     }
-    :won => Caption { heading: "The cloth is done", words: "" }
+    :won => Caption { heading: "The cloth is done", words: chapter.parting }
     :lost => after_loss(game)
+  }
+}
+
+pub fn shell_words(game: Game, shell: Shell) -> Text {
+  thumps = "{game.rhythm.thumps_in_time} of {game.thumps_due()} thumps in time"
+  match shell {
+    :named => "Visitor named"
+    :first_wash => if game.has_earned(shell) { "Right first time" } else { "One wash wasted" }
+    :kept_time => if game.has_earned(shell) { thumps } else { "{thumps} (aim for two in three)" }
   }
 }
 
@@ -76,7 +94,8 @@ fn while_playing(game: Game, counts_aloud: Bool) -> Caption {
     }
     :hush => Caption {
       heading: "The song has ended",
-      words: "Nobody gets up. There will be no more prints, so talk it over, and both whisper the same seat.",
+      words: "Nobody gets up. There will be no more prints, so talk it over, and both whisper the same seat."
+        + reminder(game, counts_aloud),
     }
   }
 }
@@ -85,11 +104,20 @@ fn verse_words(game: Game, counts_aloud: Bool) -> Text {
   if game.rhythm.waulking.is_guttering() { return "The lamp gutters! Count the passes from now." }
   sighting = game.rhythm.fresh_sighting()
     else return "A cold print is going round unseen. Keep thumping, and count the passes."
+      + reminder(game, counts_aloud)
 
   name = finder(game, sighting)
   count = if counts_aloud { " after {describe_passes(sighting.passes)}" } else { "" }
   "A print came up under {name}’s hands{count}! "
     + "Go back the way it came from {name}, a seat for each pass, and both whisper who left it."
+}
+
+fn reminder(game: Game, counts_aloud: Bool) -> Text {
+  sighting = game.rhythm.sightings.last() else return ""
+
+  // Once anyone has changed seats, an old count on its own could lead to the wrong neighbour.
+  if not counts_aloud or sighting.sitters_at_gutter != game.circle().sitters { return "" }
+  " The last one reached {finder(game, sighting)} after {describe_passes(sighting.passes)}."
 }
 
 // What has happened on this beat that changes the count.

@@ -1,0 +1,26 @@
+// What's remembered between visits.
+import json { Json }
+import storage
+import ./rules/night { Night }
+
+type ShellCount = Int where 0 <= it <= 3
+
+// `shells` has the most that each night has earned, by the night's name.
+data Saved { shells: Map<Text, ShellCount> = Map() }
+Saved is Json
+
+live saved = storage.slot("one-too-many-singing", Saved {})
+
+pub fn shells(night: Night) -> Int { @saved.value.shells.get(night.name) else 0 }
+
+// The first night that hasn't been won, or none once it's Sunday.
+pub live next_night = Night.all.first_where(night => shells(night) == 0)
+
+pub fn is_open(night: Night) -> Bool {
+  next = @next_night else return true
+  Int(night) <= Int(next)
+}
+
+pub fn record(night: Night, earned: ShellCount) {
+  @saved.change(it => it.shells[night.name] = max(earned, it.shells.get(night.name) else 0))
+}

@@ -1,0 +1,37 @@
+// The days along the top of the page, with the shells that each has earned.
+import icons { Icon }
+import ./progress
+import ./rules/game { Shell }
+import ./rules/night { Night }
+import ./session
+
+pub view Week() {
+  <nav class="week" aria-label="The week">
+    for night in Night.all {
+      shells = progress.shells(night)
+      <button
+        class="plain"
+        aria-label="{night.title}, {shells.with_noun("shell", "shells")}"
+        aria-pressed={session.leaf == :kitchen and session.game.night() == night}
+        disabled={not progress.is_open(night)}
+        on.click={session.begin(night)}
+      >
+        {night.title.first_bytes(3)}
+        <span class="shells">
+          for index in 0..Shell.all.size {
+            <span class.earned={index < shells}><Icon name={icons.shell}/></span>
+          }
+        </span>
+      </button>
+    }
+    <button
+      class="plain"
+      aria-label="Sunday"
+      aria-pressed={session.leaf == :sunday}
+      disabled={progress.next_night is not none}
+      on.click={session.turn_to(none)}
+    >
+      "Sun"<span class="shells"><Icon name={icons.sunrise}/></span>
+    </button>
+  </nav>
+}
