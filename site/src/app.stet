@@ -9,6 +9,12 @@ import ./week { Week }
 
 with Easel = CanvasEasel {}
 
+live picture_words = match session.leaf {
+  :cover => "A crayon drawing of a house at night. Wet footprints lead up to it from the sea."
+  :kitchen => describe_table(session.game)
+  :sunday => "A crayon drawing of Dad sailing home under a tweed sail, with six visitors alongside."
+}
+
 fn animate(canvas: HTMLCanvasElement) {
   loop {
     session.catch_up(await Window.next_frame())
@@ -20,11 +26,7 @@ view Page() {
   <main on.keydown={controls.press(event)}>
     <header><h1>"One Too Many Singing"</h1><Week/></header>
     <div class="sheet">
-      <canvas
-        role="img"
-        aria-label={describe_table(session.game)}
-        on.mount={await animate(element)}
-      ></canvas>
+      <canvas role="img" aria-label={@picture_words} on.mount={await animate(element)}></canvas>
     </div>
     <footer>
       <Pad player={:left}/>

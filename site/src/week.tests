@@ -21,6 +21,7 @@ test "honest counting wins every night of the week, and brings Sunday" {
 
   expect crowds == [8, 12, 10, 10, 12, 14]
   expect heading(tab) == "Sunday: Dad" and tab.is_enabled("Sunday")
+  expect tab.name_of(css("canvas")).contains("Dad sailing home")
   tab.click("Tell it again")
   expect heading(tab) == "Monday: Cold hands"
 }

@@ -9,6 +9,7 @@ pub const tan = "#d9a55e"
 pub const peach = "#f5bf98"
 pub const pink = "#ea7f9b"
 pub const red = "#cf3428"
+pub const maroon = "#96303a"
 pub const rust = "#b5541f"
 pub const orange = "#f08a1d"
 pub const yellow = "#f8cd2e"

@@ -1,7 +1,7 @@
 // Crayon is slow to paint, so a small drawing that only moves about is made once and cut out.
 import browser
 import ./crayon { Pen }
-import ./point { Point }
+import ./point { Point, sheet_width }
 
 // Each is kept by its name, and by how many pixels it has to a unit of the sheet.
 var cutouts = Map<(Text, Int), HTMLCanvasElement>()
@@ -19,4 +19,20 @@ pub fn paste(pen: Pen, name: Str, reach: Point, draw: fn(Pen)) {
   }
 
   pen.draw_image(cutout, -reach.x, -reach.y, 2.0 * reach.x, 2.0 * reach.y)
+}
+
+var last_backdrop: (Text, HTMLCanvasElement)? = none
+
+// A drawing that fills the sheet. These are large, so only the latest is kept.
+pub fn backdrop(pen: Pen, name: Str, draw: fn(Pen)) {
+  scale = F64(pen.canvas.width) / sheet_width
+  label = "{name} at {scale}"
+  if @last_backdrop?.0 != label {
+    sheet = crayon.blank_sheet(pen.canvas.width, pen.canvas.height)
+    crayon.placed(sheet, Point {}, scale: scale, () => draw(sheet))
+    @last_backdrop = (label, sheet.canvas)
+  }
+
+  (_, canvas) = @last_backdrop else return
+  crayon.placed(pen, Point {}, scale: 1.0 / scale, () => pen.draw_image(canvas, 0, 0))
 }

@@ -40,6 +40,7 @@ pub table look_of(islander: Islander) -> Look {
   :ishbel => Look { clothes: red, hair: :plaits, hair_colour: rust }
   :calum  => Look { clothes: blue, hair: :tufts, hair_colour: rust }
   :eilidh => Look { clothes: yellow, hair: :bob, hair_colour: rust }
+  :dad    => Look { clothes: purple, hair: :bearded, hair_colour: rust, hat: :bonnet }
   :morag  => Look { clothes: green, hair: :bun, hair_colour: black }
   :angus  => Look { clothes: yellow, hair: :bearded, hair_colour: brown, hat: :souwester }
   :peigi  => Look { clothes: purple, hair: :curls, hair_colour: silver, has_glasses: true }

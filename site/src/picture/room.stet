@@ -4,21 +4,10 @@ import ./colours {
   black, brown, green, grey, navy, orange, paper, pink, red, rust, sky, tan, teal, white, yellow,
 }
 import ./crayon { Pen, faded, line, oval, placed, scribble, shade, shape, solid }
+import ./cutout { backdrop }
 import ./point { at, sheet_height, sheet_width, whole_sheet }
 
-var kept: HTMLCanvasElement? = none
-
-pub fn draw(pen: Pen) {
-  if @kept?.width != pen.canvas.width {
-    sheet = crayon.blank_sheet(pen.canvas.width, pen.canvas.height)
-    placed(sheet, at(0, 0), scale: F64(pen.canvas.width) / sheet_width, () => draw_afresh(sheet))
-    @kept = sheet.canvas
-  }
-
-  if @kept is some(kept) {
-    placed(pen, at(0, 0), scale: sheet_width / F64(kept.width), () => pen.draw_image(kept, 0, 0))
-  }
-}
+pub fn draw(pen: Pen) { backdrop(pen, "kitchen", draw_afresh) }
 
 fn draw_afresh(pen: Pen) {
   solid(pen, whole_sheet, paper)

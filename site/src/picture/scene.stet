@@ -13,6 +13,7 @@ import ./marks
 import ./motion
 import ./point { at, ease, sheet_height, sheet_width }
 import ./room
+import ./shore
 import ./signs
 import ./tabletop
 import ./wash
@@ -36,12 +37,19 @@ fn fit(pen: Pen) {
 }
 
 pub fn draw(pen: Pen) {
-  game = session.game
+  fit(pen)
+  match session.leaf {
+    :cover => shore.draw_cover(pen, seconds_since(0.0))
+    :kitchen => draw_night(pen, session.game)
+    :sunday => shore.draw_sunday(pen, seconds_since(0.0))
+  }
+}
+
+fn draw_night(pen: Pen, game: Game) {
   poses = List.filled_by(
     game.night().seats,
     seat => company.pose_at(game, seat, lift_at(game, seat), seconds_since(0.0)),
   )
-  fit(pen)
   lean_in(pen, game)
   draw_kitchen(pen, game, poses)
   draw_washes(pen, game, poses)

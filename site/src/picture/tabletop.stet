@@ -3,8 +3,8 @@ import browser
 import ../rules/game { Game }
 import ../rules/night { Night }
 import ./colours {
-  black, brown, green, grey, lilac, lime, navy, orange, paper, pink, purple, rust, silver, sky, tan,
-  teal, yellow,
+  black, brown, green, grey, lilac, lime, maroon, navy, orange, paper, pink, purple, rust, silver,
+  sky, tan, teal, yellow,
 }
 import ./crayon { Pen, faded, line, loop_through, oval, placed, shade, shape, solid }
 import ./layout { Layout, centre }
@@ -20,7 +20,7 @@ pub table dyes(night: Night) -> (Str, Str) {
   :wednesday => (teal, sky)
   :thursday  => (brown, yellow)
   :friday    => (navy, lilac)
-  :saturday  => (rust, paper)
+  :saturday  => (maroon, paper)
 }
 
 pub fn draw(pen: Pen, game: Game) {

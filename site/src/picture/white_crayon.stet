@@ -58,13 +58,7 @@ pub fn draw_secret(pen: Pen, islander: Islander, pose: Pose) {
 pub fn draw_visitor(pen: Pen, night: Night, pose: Pose, seconds: F64) {
   placed(pen, pose.place, scale: figure.size, () => trace(pen, body_of(night)))
   placed(pen, pose.face(), scale: figure.size, tilt: pose.tilt, () => {
-    trace(pen, head_of(night))
-    trace(pen, "M-14 8Q-44 -2 -72 4M-14 11Q-46 10 -72 22M-14 14Q-40 20 -58 38", width: 2.0)
-    trace(pen, "M14 8Q44 -2 72 4M14 11Q46 10 72 22M14 14Q40 20 58 38", width: 2.0)
-    for side in [-1.0, 1.0] {
-      draw_eye(pen, if night == :wednesday { at(side * 22.0, -62) } else { at(side * 14.0, -6) })
-      placed(pen, at(side * 32.0, -24), tilt: side * 2.45, () => draw_weed(pen, 6, seconds + side))
-    }
+    draw_head(pen, night, seconds)
   })
 
   for index, hand in pose.hands {
@@ -74,6 +68,16 @@ pub fn draw_visitor(pen: Pen, night: Night, pose: Pose, seconds: F64) {
       trace(pen, oval(0, 2, 9, 10))
       draw_long_fingers(pen, seconds + F64(index))
     })
+  }
+}
+
+pub fn draw_head(pen: Pen, night: Night, seconds: F64) {
+  trace(pen, head_of(night))
+  trace(pen, "M-14 8Q-44 -2 -72 4M-14 11Q-46 10 -72 22M-14 14Q-40 20 -58 38", width: 2.0)
+  trace(pen, "M14 8Q44 -2 72 4M14 11Q46 10 72 22M14 14Q40 20 58 38", width: 2.0)
+  for side in [-1.0, 1.0] {
+    draw_eye(pen, if night == :wednesday { at(side * 22.0, -62) } else { at(side * 14.0, -6) })
+    placed(pen, at(side * 32.0, -24), tilt: side * 2.45, () => draw_weed(pen, 6, seconds + side))
   }
 }
 

@@ -7,6 +7,7 @@ pub table Islander | called: Str {
   ishbel           | "Ishbel"
   calum            | "Calum"
   eilidh           | "Eilidh"
+  dad              | "Dad"
   morag            | "Morag"
   angus            | "Angus"
   peigi            | "Peigi"
