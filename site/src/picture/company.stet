@@ -54,13 +54,16 @@ pub fn draw(pen: Pen, game: Game, poses: [Pose]) {
   for seat in 0..poses.size { figure.draw_chair(pen, layout_of(game).chair(seat)) }
   for seat, pose in poses {
     figure.draw(pen, islander_at(game, seat), pose)
-    draw_name(pen, game, seat)
+    if motion.walker(game, seat) is none { draw_name(pen, game, seat) }
   }
 }
 
 fn draw_name(pen: Pen, game: Game, seat: Int) {
   sitter = islander_at(game, seat)
-  place = motion.walker(game, seat) else layout_of(game).chair(seat)
+  chair = layout_of(game).chair(seat)
+
+  // Names lean outward, to stay clear of the next head when the chairs have closed in.
+  place = chair + at(22.0 * -(2.0 * pi * F64(seat) / F64(game.night().seats)).cos().powi(9), 0)
   drop = if layout_of(game).is_far_side(seat) { -101.0 } else { 82.0 }
   colour = if is_neighbour_seat(seat, game.night().seats) {
     colours.black

@@ -3,7 +3,7 @@
 import browser
 import ../rules/game { Game }
 import ../rules/ring { Player, Way }
-import ./colours { black, brown, green, paper, purple }
+import ./colours { black, brown, green, paper, purple, white }
 import ./crayon { Pen, line, oval, placed, shape }
 import ./layout { centre }
 import ./lettering { write }
@@ -47,13 +47,14 @@ pub fn draw_ticks(pen: Pen, game: Game) {
 // A trail joins each pair of seats whose sitters have changed places since the lamp guttered.
 pub fn draw_trails(pen: Pen, game: Game) {
   waulking = game.rhythm.waulking
-  for swap in waulking.verse.swaps {
+  for index, swap in waulking.verse.swaps {
     if swap.beat > waulking.beat { continue }
     from = layout_of(game).cloth(F64(swap.first), outward: -30)
     to = layout_of(game).cloth(F64(swap.second), outward: -30)
     bend = from.toward(to, 0.5).toward(centre, 0.8)
-    dashed_line(pen, "M{from.xy()}Q{bend.xy()} {to.xy()}", purple, 3.5)
-    line(pen, "M{from.xy()}h.1M{to.xy()}h.1", colour: purple, width: 14.0)
+    colour = [purple, green, black, white][index % 4]
+    dashed_line(pen, "M{from.xy()}Q{bend.xy()} {to.xy()}", colour, 3.5)
+    line(pen, "M{from.xy()}h.1M{to.xy()}h.1", colour: colour, width: 14.0)
   }
 }
 

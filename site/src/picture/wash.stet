@@ -71,7 +71,7 @@ pub fn over_seat(pen: Pen, place: Point, age: F64, draw_wax: fn()) {
   for layer in 0..9 {
     puddle =
       blot(place.toward(centre, 0.11 - 0.012 * F64(layer)), 168.0 - 10.0 * F64(layer), F64(layer))
-    solid(pen, puddle, if layer % 3 == 0 { "#1f86b840" } else { "#173f8c30" })
+    solid(pen, puddle, if layer % 3 == 0 { "#1f86b836" } else { "#12348020" })
     pen.stroke(Path2D(puddle))
   }
 
