@@ -3,11 +3,13 @@ import browser
 import ./controls { Pad }
 import ./picture/easel { CanvasEasel, Easel }
 import ./session
+import ./sound/band { Band, BrowserBand }
 import ./story/caption { describe_table }
 import ./storybook { Story }
+import ./toolbar { Toolbar }
 import ./week { Week }
 
-with Easel = CanvasEasel {}
+with Easel = CanvasEasel {}, Band = BrowserBand {}
 
 live picture_words = match session.leaf {
   :cover => "A crayon drawing of a house at night. Wet footprints lead up to it from the sea."
@@ -24,7 +26,7 @@ fn animate(canvas: HTMLCanvasElement) {
 
 view Page() {
   <main on.keydown={controls.press(event)}>
-    <header><h1>"One Too Many Singing"</h1><Week/></header>
+    <header><h1>"One Too Many Singing"</h1><Week/><Toolbar/></header>
     <div class="sheet">
       <canvas role="img" aria-label={@picture_words} on.mount={await animate(element)}></canvas>
     </div>

@@ -1,10 +1,12 @@
 import test_tabs { css, wait }
 import ./picture/easel { Easel }
 import ./players {
-  NoEasel, count_honestly, heading, name_together, open_page, thump_next_beat, wait_for_beat,
+  NoBand, NoEasel, count_honestly, heading, name_together, open_page, thump_next_beat,
+  wait_for_beat,
 }
+import ./sound/band { Band }
 
-with test_tabs, Easel = NoEasel {}
+with test_tabs, Easel = NoEasel {}, Band = NoBand {}
 
 test "the lamp gutters on the fifth beat, and thumping in time brings up a print" {
   tab = open_page()

@@ -3,6 +3,16 @@ import browser
 import test_tabs { BrowserTab, becomes_true, css, open_blank_tab, wait }
 import ./picture/easel { Easel }
 import ./rules/night { Night }
+import ./sound/band { Band, Effect }
+import ./sound/tunes { Phrase }
+
+pub data NoBand {}
+
+pub NoBand is Band {
+  fn sing(self, _phrase: Phrase, _delay: Int, _beat_length: Int) {}
+  fn play(self, _effect: Effect) {}
+  fn hush(self) {}
+}
 
 pub data NoEasel {}
 

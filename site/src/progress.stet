@@ -6,10 +6,14 @@ import ./rules/night { Night }
 type ShellCount = Int where 0 <= it <= 3
 
 // `shells` has the most that each night has earned, by the night's name.
-data Saved { shells: Map<Text, ShellCount> = Map() }
+data Saved { shells: Map<Text, ShellCount> = Map(), is_muted: Bool = false }
 Saved is Json
 
 live saved = storage.slot("one-too-many-singing", Saved {})
+
+pub live is_muted = @saved.value.is_muted
+
+pub fn set_muted(wanted: Bool) { @saved.change(it => it.is_muted = wanted) }
 
 pub fn shells(night: Night) -> Int { @saved.value.shells.get(night.name) else 0 }
 

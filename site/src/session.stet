@@ -5,6 +5,7 @@ import ./rules/game { Game, Shell }
 import ./rules/night { Night }
 import ./rules/rhythm { Thump }
 import ./rules/ring { Player, Way }
+import ./sound/conductor
 
 // If the browser stalls, the song waits, so that no pass goes by uncounted.
 const longest_step = 250
@@ -42,6 +43,7 @@ pub fn begin(night: Night) {
   @game = new_game(night)
   @is_paused = false
   @last_wash = none
+  conductor.stop()
   Window.focus("onward")
 }
 
@@ -55,6 +57,7 @@ pub fn catch_up(time: F64) {
   step = (time.floor() - @now.floor()).to_int_clamped(0, longest_step)
   if @is_moving {
     @game.advance(step)
+    if @game.is_singing() { conductor.cue(@game) }
     if @game.stage == :won {
       progress.record(@game.night(), Shell.all.count(shell => @game.has_earned(shell)))
     }
@@ -72,7 +75,9 @@ pub fn sing() {
 }
 
 pub fn pause() {
-  if @game.is_singing() { @is_paused = true }
+  if not @game.is_singing() { return }
+  @is_paused = true
+  conductor.stop()
 }
 
 task pause_when_left {
@@ -86,16 +91,25 @@ pub fn thump(player: Player, time: F64) {
   ago = (@now - time).to_int_clamped(0, longest_step)
   thump = if @is_moving { @game.thump(player, ago: ago) } else { :ignored }
   @last_blows[player] = Blow { thump, time: @now }
-  if thump == :raised_print { @sighted_at = @now }
+  conductor.play(if thump is :early | :late { :fumble(player) } else { :thump(player) })
+  if thump == :raised_print {
+    @sighted_at = @now
+    conductor.play(:print)
+  }
 }
 
 pub fn point(player: Player, way: Way) {
-  if not @is_paused { @game.point(player, way) }
+  if @is_paused or not @game.can_whisper() { return }
+  @game.point(player, way)
+  conductor.play(:point)
 }
 
 pub fn whisper(player: Player) {
   if @is_paused or not @game.can_whisper() { return }
   sitter = @game.circle().sitters[@game.whispers.finger(player).seat]
   @game.whisper(player)
-  if @game.stage != :playing { @last_wash = Wash { sitter, time: @now } }
+  if @game.stage == :playing { return conductor.play(:whisper) }
+  @last_wash = Wash { sitter, time: @now }
+  conductor.stop()
+  conductor.play(:wash)
 }

@@ -1,12 +1,13 @@
 import test_tabs { css, open_blank_tab, wait }
 import ./picture/easel { Easel }
 import ./players {
-  NoEasel, company, count_honestly, heading, name_together, open_page, thump_next_beat,
+  NoBand, NoEasel, company, count_honestly, heading, name_together, open_page, thump_next_beat,
   win_the_night,
 }
 import ./rules/night { Night }
+import ./sound/band { Band }
 
-with test_tabs, Easel = NoEasel {}
+with test_tabs, Easel = NoEasel {}, Band = NoBand {}
 
 test "honest counting wins every night of the week, and brings Sunday" {
   set_time_limit(120s)

@@ -18,6 +18,8 @@ pub data Verse { beats: Int, lap: Way, opening: List<Way> = [], swaps: List<Swap
 
 pub fn Verse.way_after(self, beat: Int) -> Way { @opening.get(beat) else @lap }
 
+pub fn Verse.swap_on(self, beat: Int) -> Swap? { @swaps.first_where(swap => swap.beat == beat) }
+
 pub fn Verse.goes_right_round(self, seats: SeatCount) -> Bool { @beats >= @opening.size + seats }
 
 // The lamp gutters on the first beat of each verse.

@@ -2,7 +2,7 @@
 // once the stranger has been found. This knows nothing of clocks, keys or whispers.
 import ./circle { Circle }
 import ./ring { Player, SeatCount, Way }
-import ./song { Song, Verse }
+import ./song { Song, Swap, Verse }
 
 pub const count_in_beats = 4
 pub const chorus_beats = 12
@@ -67,6 +67,8 @@ pub fn Waulking.last_way(self) -> Way { @verse.way_after(max(@beat - 1, 0)) }
 
 pub fn Waulking.is_turning(self) -> Bool { @way() != @last_way() }
 
+pub fn Waulking.swap(self) -> Swap? { @verse.swap_on(@beat) }
+
 pub fn Waulking.is_guttering(self) -> Bool { @part == :verses and @beat == 0 }
 
 // Passes the cloth, and begins the next beat.
@@ -77,9 +79,7 @@ pub fn Waulking.pass(edit self) {
   @circle.pass(@way())
   if @beat + 1 < @verse.beats {
     @beat += 1
-    if @verse.swaps.first_where(swap => swap.beat == @beat) is some(swap) {
-      @circle.change_seats(swap.first, swap.second)
-    }
+    if @verse.swap_on(@beat) is some(swap) { @circle.change_seats(swap.first, swap.second) }
   } else if @part == :chorus {
     @part = :done
   } else if @song.verses.get(@verse_number) is some(verse) {

@@ -124,7 +124,7 @@ fn reminder(game: Game, counts_aloud: Bool) -> Text {
 fn news(game: Game) -> Text {
   waulking = game.rhythm.waulking
   turn = if waulking.is_turning() { " Turn!" } else { "" }
-  swap = waulking.verse.swaps.first_where(swap => swap.beat == waulking.beat) else return turn
+  swap = waulking.swap() else return turn
   "{turn} {islander_at(game, swap.first).called} and {islander_at(game, swap.second).called} change seats."
 }
 

@@ -1,0 +1,33 @@
+import test_tabs { wait }
+import ./picture/easel { Easel }
+import ./players { NoBand, NoEasel, count_honestly, open_page }
+import ./sound/band { Band }
+
+with test_tabs, Easel = NoEasel {}, Band = NoBand {}
+
+test "every beat is sung once, each quicker than the last, with one voice alone in the dark" {
+  tab = open_page()
+  tab.click("Start the song")
+  wait(70s)
+  beats = Band.sing.calls.map(call => call.args)
+  expect beats.size == 52 and beats[0].beat_length == 1300
+  for index, beat in beats {
+    expect (beat.phrase.singers == :stranger) == [4, 16, 28, 40].has(index)
+    expect index == 0 or beat.beat_length < beats[index - 1].beat_length
+
+    // The cue comes in the first frame of the beat, and aims at its middle.
+    expect beat.beat_length / 2 - 101 <= beat.delay <= beat.beat_length / 2
+  }
+}
+
+test "with the sound off nothing is played, even after a reload" {
+  tab = open_page()
+  tab.click("Sound is on")
+  tab.reload()
+  tab.click("Pull up two chairs")
+  _ = count_honestly(tab)
+  expect Band.sing.calls.is_empty() and Band.play.calls.is_empty()
+  tab.click("Sound is off")
+  tab.press("d")
+  expect Band.play.calls.map(call => call.args.effect) == [:point]
+}
