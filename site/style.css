@@ -85,7 +85,8 @@ main > footer {
   font-size: 1rem;
 }
 
-.choices button {
+.choices button,
+.choices label {
   font-size: 1.05rem;
 }
 
@@ -211,4 +212,100 @@ main > header {
 .measure {
   color: var(--dim);
   font-style: italic;
+}
+
+.toolbar {
+  display: flex;
+}
+
+.toolbar button {
+  font-size: 1rem;
+}
+
+dialog.help {
+  width: min(38rem, 100vw - 2rem);
+  max-width: none;
+  background: #222642;
+  color: var(--cream);
+  font-size: 1.1rem;
+  line-height: 1.45;
+}
+
+.help h2 {
+  font-size: 1.4rem;
+}
+
+.help h2,
+.help strong {
+  color: var(--lamp);
+}
+
+.help li + li {
+  margin-top: 0.5rem;
+}
+
+.help kbd {
+  border-color: var(--dim);
+  background: none;
+  color: var(--cream);
+  font: 700 0.85rem/1.4 system-ui, sans-serif;
+}
+
+/* On a narrow screen the caption goes above the pads, which sit under the players' thumbs. */
+@media (width < 60rem) and (orientation: portrait) {
+  main {
+    grid-template-rows: auto 50vw 1fr;
+    height: auto;
+    min-height: 100dvh;
+    padding-inline: 0.4rem;
+  }
+
+  main > header {
+    justify-content: center;
+  }
+
+  main > footer {
+    grid-template: 1fr auto / 1fr 1fr;
+    column-gap: 0.8rem;
+  }
+
+  .story {
+    grid-area: 1 / 1 / 2 / 3;
+  }
+
+  .week button {
+    width: 2.75rem;
+  }
+
+  .pad h2,
+  .pad button {
+    font-size: 0.8rem;
+  }
+}
+
+/* On a phone that's held sideways, the pads go on either side of the drawing. */
+@media (height < 34rem) and (orientation: landscape) {
+  :root {
+    font-size: 12px;
+  }
+
+  main {
+    grid-template: auto minmax(12rem, 1fr) auto / 13rem minmax(0, 1fr) 13rem;
+    row-gap: 0.2rem;
+  }
+
+  main > footer {
+    display: contents;
+  }
+
+  main > header { grid-area: 1 / 1 / 2 / 4 }
+  .pad-left { grid-area: 2 / 1 }
+  .sheet { grid-area: 2 / 2 }
+  .pad-right { grid-area: 2 / 3 }
+  .pad { align-content: center }
+
+  .story {
+    grid-area: 3 / 1 / 4 / 4;
+    min-height: 8rem;
+  }
 }

@@ -1,4 +1,4 @@
-import test_tabs { css, wait }
+import test_tabs { css, open_blank_tab, wait }
 import ./picture/easel { Easel }
 import ./players {
   NoBand, NoEasel, count_honestly, heading, name_together, open_page, thump_next_beat,
@@ -102,4 +102,36 @@ test "one mistake is forgiven, and a second ends the night and shows the working
   expect players.words(tab).contains("reached {reckoning.finder} after {reckoning.sunwise} pass")
   tab.click("Try this night again")
   expect tab.is_focused("Start the song")
+}
+
+test "after Monday, Eilidh counts only if she's asked, and then she counts both ways" {
+  tab = open_page(night: :wednesday)
+  is_asked = each(false, true)
+  if is_asked { tab.click("Ask Eilidh to count") }
+  reckoning = count_honestly(tab)
+  count = "after {reckoning.sunwise} passes sunwise and {reckoning.widdershins} widdershins"
+  expect players.words(tab).contains(if is_asked { "hands {count}!" } else { "hands!" })
+}
+
+test "a song that nobody thumps still shrinks the tweed, and ends with a chance to guess" {
+  tab = open_page()
+  tab.click("Start the song")
+  expect tab.is_visible("The tweed is 360 inches round")
+  wait(70s)
+
+  // That was 52 of the night's 64 passes, which take off 80 inches in all.
+  expect heading(tab) == "The song has ended" and tab.is_visible("The tweed is 295 inches round")
+  tab.press("d")
+  tab.press("w")
+  expect tab.texts(css(".pad h2")) == ["Ishbel whispers “Morag”", "Calum"]
+}
+
+test "a tap on a key on the screen counts once" {
+  tab = open_blank_tab()
+  tab.add_touch_screen()
+  tab.visit("/")
+  tab.tap("Pull up two chairs")
+  _ = count_honestly(tab)
+  tab.tap("Ishbel: point on")
+  expect tab.texts(css(".pad h2")) == ["Ishbel points at Morag", "Calum"]
 }

@@ -6,7 +6,12 @@ import ./rules/night { Night }
 type ShellCount = Int where 0 <= it <= 3
 
 // `shells` has the most that each night has earned, by the night's name.
-data Saved { shells: Map<Text, ShellCount> = Map(), is_muted: Bool = false }
+data Saved {
+  shells: Map<Text, ShellCount> = Map(),
+  is_muted: Bool = false,
+  wants_count: Bool = false,
+}
+
 Saved is Json
 
 live saved = storage.slot("one-too-many-singing", Saved {})
@@ -14,6 +19,10 @@ live saved = storage.slot("one-too-many-singing", Saved {})
 pub live is_muted = @saved.value.is_muted
 
 pub fn set_muted(wanted: Bool) { @saved.change(it => it.is_muted = wanted) }
+
+pub live wants_count = @saved.value.wants_count
+
+pub fn set_wants_count(wanted: Bool) { @saved.change(it => it.wants_count = wanted) }
 
 pub fn shells(night: Night) -> Int { @saved.value.shells.get(night.name) else 0 }
 

@@ -34,7 +34,7 @@ var held_until = 0.0
 
 pub live is_moving = @game.is_singing() and not @is_paused and @now >= @held_until
 pub live is_washing = @last_wash is some(wash) and @now < wash.time + wash_time
-pub live counts_aloud = @game.night() == :monday
+pub live counts_aloud = @game.night() == :monday or progress.wants_count
 
 fn new_game(night: Night) -> Game { Game(night, Random.below(1_000_000_000)) }
 

@@ -33,7 +33,19 @@ pub view Story() {
 
 view Choices(night: Night) {
   match session.game.stage {
-    :waiting => <Onward label="Start the song" on.press={session.sing()}/>
+    :waiting => {
+      <Onward label="Start the song" on.press={session.sing()}/>
+      if night != :monday {
+        <label>
+          <input
+            type="checkbox"
+            checked={progress.wants_count}
+            on.change={progress.set_wants_count(checked)}
+          />
+          "Ask Eilidh to count"
+        </label>
+      }
+    }
     :playing if session.is_paused => <Onward label="Carry on" on.press={session.sing()}/>
     :playing => {
       <span class="measure">"The tweed is {session.game.rhythm.tweed.inches()} inches round"</span>

@@ -1,6 +1,6 @@
 import test_tabs { wait }
 import ./picture/easel { Easel }
-import ./players { NoBand, NoEasel, count_honestly, open_page }
+import ./players { NoBand, NoEasel, count_honestly, heading, open_page }
 import ./sound/band { Band }
 
 with test_tabs, Easel = NoEasel {}, Band = NoBand {}
@@ -30,4 +30,17 @@ test "with the sound off nothing is played, even after a reload" {
   tab.click("Sound is off")
   tab.press("d")
   expect Band.play.calls.map(call => call.args.effect) == [:point]
+}
+
+test "reading the help holds the song, and silences it" {
+  tab = open_page()
+  tab.click("Start the song")
+  hushes = Band.hush.calls.size
+  tab.click("How to play")
+  expect Band.hush.calls.size == hushes + 1
+  wait(20s)
+  tab.press("escape")
+  expect tab.is_focused("Carry on")
+  tab.press("space")
+  expect heading(tab) == "Find the beat"
 }

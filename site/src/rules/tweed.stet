@@ -10,8 +10,9 @@ pub type Tweed { worked: Int = 0, passes_left: Int }
 
 pub fn Tweed.new(passes: Int) -> Tweed { Tweed { passes_left: passes } }
 
+// Its length, to the nearest inch.
 pub fn Tweed.inches(self) -> Int {
-  raw_inches - (raw_inches - finished_inches) * @worked / fully_worked
+  raw_inches - ((raw_inches - finished_inches) * @worked + fully_worked / 2) / fully_worked
 }
 
 // Its length as a share of what it was at first.
