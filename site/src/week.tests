@@ -66,3 +66,10 @@ test "a save that can't be read starts the week again" {
   tab.click("Pull up two chairs")
   expect heading(tab) == "Monday: Cold hands"
 }
+
+test "a double click turns only one page" {
+  tab = open_blank_tab()
+  tab.visit("/")
+  tab.double_click("Pull up two chairs")
+  expect heading(tab) == "Monday: Cold hands"
+}

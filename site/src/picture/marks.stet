@@ -58,9 +58,18 @@ pub fn draw_trails(pen: Pen, game: Game) {
   }
 }
 
+// The running count goes on, so the print that came up is labelled with its own.
+fn label_print(pen: Pen, game: Game) {
+  sighting = game.rhythm.fresh_sighting() else return
+  if Way.all.all(way => sighting.passes.has(way)) { return }
+  place = layout_of(game).cloth(F64(sighting.seat), outward: -112) + at(0, 48)
+  write(pen, "{sighting.passes.size} back", place, 16)
+}
+
 // The passes since the lamp guttered, with the sunwise ones on the lamp's left.
 pub fn draw_count(pen: Pen, game: Game) {
   if game.part() != :verses or not game.is_singing() { return }
+  label_print(pen, game)
   for way in Way.all {
     count = game.circle().passes.count(pass => pass == way)
     if count == 0 and way != game.rhythm.waulking.last_way() { continue }

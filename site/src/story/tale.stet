@@ -3,13 +3,13 @@ import ../rules/night { Night }
 
 pub const prologue =
   "I’m Eilidh, and I drew this. The neighbours come to thump our wet tweed until it shrinks. "
-    + "We’ve had a chair to spare since Dad’s boat didn’t come home. But this week every chair is full, "
+    + "We always put out a chair for Dad, though his boat never came home. But this week every chair is full, "
     + "and I know every face, and there’s one too many singing."
 
 pub const epilogue =
   "Nobody works on a Sunday, so we were all on the shore when a tweed sail came round the point. "
     + "They’d kept him alive on the far skerry since the storm, but nothing in the sea is warm, "
-    + "so they had to come and ask. Now we put out one chair too many on purpose."
+    + "so they had to come and ask. We still put out one chair too many."
 
 pub data Chapter { title: Text, opening: Text, visitor: Text, request: Text, parting: Text }
 

@@ -1,0 +1,101 @@
+// These read the canvas itself, so they run in a real browser, with the real sound too.
+import test_tabs { BrowserTab, TestColor, css, wait }
+import ./players { count_honestly, name_together, open_page, seat_of, wait_for_beat }
+
+with test_tabs
+
+// The average colour round a place on the 1400 by 700 sheet, since crayon is speckled.
+fn colour_near(tab: BrowserTab, x: F64, y: F64) -> TestColor {
+  scale = tab.bounding_box(css("canvas")).width / 1400.0
+  pixels = [-4.0, -2.0, 0.0, 2.0, 4.0].map(
+    step => tab.color_at(css("canvas"), (x + step) * scale, y * scale)
+  )
+  TestColor {
+    r: pixels.sum(it => it.r) / 5,
+    g: pixels.sum(it => it.g) / 5,
+    b: pixels.sum(it => it.b) / 5,
+  }
+}
+
+// The floor and the table are yellow and tan, so only a print or a wash makes them blue.
+fn is_cold(tab: BrowserTab, x: F64, y: F64) -> Bool {
+  colour = colour_near(tab, x, y)
+  colour.b > colour.r
+}
+
+// A patch of bare floor beside each of Monday's neighbours.
+const floor_beside = [
+  ("Morag", 470.0, 160.0),
+  ("Angus", 760.0, 120.0),
+  ("Peigi", 1050.0, 170.0),
+  ("Kirsty", 1050.0, 560.0),
+  ("Donald", 765.0, 620.0),
+  ("Flora", 345.0, 560.0),
+]
+
+fn washed(tab: BrowserTab) -> List<Text> {
+  floor_beside.filter(((_, x, y)) => is_cold(tab, x, y)).map(((name, _, _)) => "{name}")
+}
+
+test "the print is drawn by whoever found it, and the wash over whoever was named" {
+  set_time_limit(240s)
+  tab = open_page()
+  reckoning = count_honestly(tab)
+  wait(1200ms)
+  expect is_cold(tab, 421, 369) == (reckoning.finder == "Ishbel")
+  expect is_cold(tab, 979, 369) == (reckoning.finder == "Calum")
+  expect washed(tab) == []
+
+  innocent = if reckoning.suspect == "Peigi" { "Flora" } else { "Peigi" }
+  tab.set_reduced_motion(true)
+  name_together(tab, innocent)
+  wait(3s)
+  expect washed(tab) == [innocent]
+
+  tab.press("space")
+  name_together(tab, reckoning.suspect)
+  wait(1900ms)
+  expect washed(tab) == [reckoning.suspect]
+  wait(3s)
+  expect washed(tab).size == 6
+}
+
+test "the room goes dark for the gutter alone, and guests are drawn in the seats they move to" {
+  set_time_limit(240s)
+  tab = open_page(night: :thursday)
+  wait(200ms)
+
+  // These are the neighbours' jerseys at a table of ten, by seat.
+  jerseys = [
+    (1, 334.0, 213.0), (2, 588.0, 151.0), (3, 812.0, 151.0), (4, 1066.0, 213.0), (6, 1066.0, 543.0),
+    (7, 812.0, 605.0), (8, 588.0, 605.0), (9, 334.0, 543.0),
+  ]
+  names = players.company(tab)
+  worn = jerseys.map(((seat, x, y)) => (names[seat], colour_near(tab, x, y)))
+
+  tab.click("Start the song")
+  for beat in 0..10 {
+    wait_for_beat(tab)
+    expect (colour_near(tab, 700, 30).r < 100) == (beat == 4)
+  }
+
+  expect players.company(tab) != names
+
+  // By now the tweed has lost 3% of its length, and the chairs have come in with it.
+  for (seat, x, y) in jerseys {
+    seen = colour_near(tab, x + 0.03 * (700.0 - x), y + 0.015 * (362.0 - y))
+    (name, _) = worn.min_by(
+      ((_, it)) => (it.r - seen.r).abs() + (it.g - seen.g).abs() + (it.b - seen.b).abs()
+    ) else panic("there are jerseys")
+    expect seat_of(tab, name) == seat
+  }
+}
+
+test "the page fits a phone, and survives being poked at random" {
+  set_time_limit(240s)
+  tab = open_page()
+  tab.resize(390, 800)
+  expect not tab.overflows_horizontally(css("html"))
+  tab.set_frame_rate(1)
+  tab.run_random_steps(30)
+}
