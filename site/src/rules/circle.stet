@@ -50,6 +50,7 @@ pub spec fn Circle.print_seat(self) -> Int? { @print }
 // The stranger leaves a print. The last one has dried by now, so two can never be confused.
 pub fn Circle.gutter(edit self) {
   claim every seat in 0..@seats { @has_print_at(seat) == @is_stranger(@sitters[seat]) }
+  claim @passes.is_empty() and @sitters_at_gutter == @sitters
 
   @passes = []
   @sitters_at_gutter = @sitters
@@ -67,6 +68,7 @@ pub fn Circle.pass(edit self, way: Way) {
 
 pub fn Circle.change_seats(edit self, first: Int, second: Int) {
   require is_neighbour_seat(first, @seats) and is_neighbour_seat(second, @seats)
+  claim @print == old @print and @passes == old @passes and @stranger == old @stranger
 
   @sitters.swap(first, second)
   if @stranger_seat == first {
@@ -79,7 +81,9 @@ pub fn Circle.change_seats(edit self, first: Int, second: Int) {
 // What a well-timed thump at this seat brings up.
 pub fn Circle.bring_up(self, seat: Int) -> Sighting? {
   claim (result is not none) == @has_print_at(seat)
-  claim if result is some(sighting) { @is_stranger(sighting.suspect()) }
+  claim if result is some(sighting) {
+    sighting.seat == seat and sighting.passes == @passes and @is_stranger(sighting.suspect())
+  }
 
   if not @has_print_at(seat) { return none }
   Sighting { seat, seats: @seats, passes: @passes, sitters_at_gutter: @sitters_at_gutter }

@@ -24,10 +24,13 @@ pub type Rhythm {
   into_beat: Int = 0,
   have_thumped: List<Player> = [],
 }
+  claim @waulking.song.seats == @night.seats
   // No print that comes up ever points at an innocent neighbour.
   claim every sighting in @sightings { @waulking.circle.is_stranger(sighting.suspect()) }
 
 pub fn Rhythm.new(night: Night, take song: Song, stranger_seat: Int) -> Rhythm {
+  require song.seats == night.seats
+
   tweed = Tweed(count_in_beats + song.beats() + chorus_beats)
   Rhythm { night, tweed, waulking: Waulking(song, stranger_seat) }
 }

@@ -75,6 +75,10 @@ pub fn Waulking.is_guttering(self) -> Bool { @part == :verses and @beat == 0 }
 pub fn Waulking.pass(edit self) {
   require not @is_over()
   claim (@circle.travel - old @circle.travel).abs() == 1
+  claim every player: Player {
+    is_chance = @part == :verses and @circle.has_print_at(player.seat(@song.seats))
+    @chances.of(player) == (old @chances).of(player) + if is_chance { 1 } else { 0 }
+  }
 
   @circle.pass(@way())
   if @beat + 1 < @verse.beats {
