@@ -1,8 +1,12 @@
 // The rules move things a whole seat at a time. This works out how far along each move is.
 import math { pi }
 import ../rules/game { Game }
+import ../rules/ring { Way }
 import ./layout { Layout }
 import ./point { Point, at, ease }
+
+// The cloth lies still for this share of a beat on each side of the thump.
+const stillness = 0.22
 
 pub fn layout_of(game: Game) -> Layout {
   Layout { seats: game.night().seats, share: game.rhythm.tweed.share() }
@@ -19,11 +23,17 @@ pub fn phase(game: Game) -> F64 {
 pub fn slide(game: Game) -> F64 {
   waulking = game.rhythm.waulking
   if phase(game) >= 0.0 {
-    return F64(waulking.way().step) * ease(phase(game), 0.22, 0.78)
+    return F64(waulking.way().step) * ease(phase(game), stillness, 1.0 - stillness)
   }
 
   if game.rhythm.beats_sung == 0 { return 0.0 }
-  F64(waulking.last_way().step) * (ease(phase(game), -0.78, -0.22) - 1.0)
+  F64(waulking.last_way().step) * (ease(phase(game), stillness - 1.0, -stillness) - 1.0)
+}
+
+// The way the cloth is moving, or is about to if it's lying still.
+pub fn heading(game: Game) -> Way {
+  waulking = game.rhythm.waulking
+  if phase(game) < -stillness { waulking.last_way() } else { waulking.way() }
 }
 
 // How high the neighbours' hands are, from 0 to 1. They go up slowly and come down hard.
@@ -44,13 +54,14 @@ pub fn walker(game: Game, seat: Int) -> Point? {
   from + path * share + at(path.y, -path.x) * (44.0 * (share * pi).sin() / path.length())
 }
 
-test "the cloth never jumps, and lies square to the seats at each thump" (seed: u32) {
+test "the cloth follows the arrows, never jumps, and lies square at each thump" (seed: u32) {
   var game = Game(:saturday, seed), last = 0.0
   game.sing()
   while game.rhythm.waulking.verse_number < 3 {
     place = F64(game.circle().travel) + slide(game)
     expect (place - last).abs() < 0.2
     if phase(game).abs() < 0.2 { expect slide(game) == 0.0 }
+    if slide(game) != 0.0 { expect (place - last).sign() == F64(heading(game).step) }
     last = place
     game.advance(50)
   }

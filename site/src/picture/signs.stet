@@ -94,7 +94,7 @@ pub fn draw_dark(pen: Pen, game: Game, poses: [Pose]) {
 
 // A turn is called on the thump before the cloth goes back.
 pub fn draw_call(pen: Pen, game: Game) {
-  if not game.is_singing() or not game.rhythm.waulking.is_turning() { return }
+  if not game.is_singing() or motion.heading(game) == game.rhythm.waulking.last_way() { return }
   placed(pen, centre, tilt: -0.08, () => {
     shape(pen, oval(0, 0, 92, 46), paper, outline: red)
     write(pen, "turn!", at(0, 0), 36, colour: red)

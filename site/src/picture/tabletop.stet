@@ -9,7 +9,7 @@ import ./colours {
 import ./crayon { Pen, faded, line, loop_through, oval, placed, shade, shape, solid }
 import ./layout { Layout, centre }
 import ./motion { layout_of }
-import ./point { at }
+import ./point { Point, at }
 
 const half_band = 21.0
 
@@ -33,7 +33,7 @@ pub fn draw(pen: Pen, game: Game) {
   shade(pen, edge, tan)
   line(pen, edge, colour: brown)
   draw_cloth(pen, layout, game.night(), F64(game.circle().travel) + motion.slide(game))
-  draw_arrows(pen, layout, F64(game.rhythm.waulking.way().step))
+  draw_arrows(pen, layout, F64(motion.heading(game).step))
 }
 
 // The cloth is bunched into one stretch for each seat, and `travel` is how far they've all moved.
@@ -61,7 +61,7 @@ fn draw_cloth(pen: Pen, layout: Layout, night: Night, travel: F64) {
   line(pen, folds, width: 3.0)
 }
 
-fn cloth_edge(layout: Layout, travel: F64, outward: F64) -> List<point.Point> {
+fn cloth_edge(layout: Layout, travel: F64, outward: F64) -> List<Point> {
   List.filled_by(layout.seats * 6, index => {
     pinch = if index % 6 == 3 { 0.55 } else { 1.1 }
     layout.cloth(travel + F64(index) / 6.0, outward: outward * pinch)
@@ -72,9 +72,9 @@ fn cloth_edge(layout: Layout, travel: F64, outward: F64) -> List<point.Point> {
 fn draw_arrows(pen: Pen, layout: Layout, step: F64) {
   seats = F64(layout.seats)
   for share in [0.15, 0.35, 0.65, 0.85] {
-    [tail, middle, tip] = [-0.035, 0.0, 0.035].map(
-      ahead => layout.cloth((share + ahead * step) * seats, outward: -52)
-    )[..] else continue
+    tail = layout.cloth((share - 0.035 * step) * seats, outward: -52)
+    middle = layout.cloth(share * seats, outward: -52)
+    tip = layout.cloth((share + 0.035 * step) * seats, outward: -52)
     heading = tip - middle
     line(pen, "M{tail.xy()}L{middle.xy()}L{tip.xy()}", colour: brown, width: 4.0)
     placed(pen, tip, tilt: heading.y.atan2(heading.x), () => {
