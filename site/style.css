@@ -251,6 +251,17 @@ dialog.help {
   font: 700 0.85rem/1.4 system-ui, sans-serif;
 }
 
+@media (width < 76rem) {
+  main > footer {
+    grid-template-columns: 13rem minmax(0, 48rem) 13rem;
+    column-gap: 1rem;
+  }
+
+  .story {
+    min-height: 11rem;
+  }
+}
+
 /* On a narrow screen the caption goes above the pads, which sit under the players' thumbs. */
 @media (width < 60rem) and (orientation: portrait) {
   main {

@@ -9,9 +9,9 @@ import ./crayon { Pen, placed }
 import ./cutout { paste }
 import ./figure { Pose }
 import ./lettering { write }
-import ./looks { look_of }
+import ./looks { colour_of }
 import ./motion { layout_of }
-import ./point { at, wobble }
+import ./point { Point, at, wobble }
 
 // `lift` is how high this sitter's hands are, from 0 to 1.
 pub fn pose_at(game: Game, seat: Int, lift: F64, seconds: F64) -> Pose {
@@ -20,12 +20,6 @@ pub fn pose_at(game: Game, seat: Int, lift: F64, seconds: F64) -> Pose {
     return Pose { place, hands, tilt: 0.2 * (seconds * 12.0).sin(), voice: 0.6 }
   }
 
-  layout = layout_of(game)
-  spread = 0.011 * F64(layout.seats)
-  grip = F64(seat) + 0.035 * F64(layout.seats) * carry(game)
-  hands = [grip - spread, grip + spread].map(
-    place => layout.cloth(place, outward: 12) - at(0, 24.0 * lift)
-  )
   beats = F64(game.rhythm.beats_sung) + motion.phase(game)
   sway = if game.is_singing() {
     0.11 * (beats * pi).cos()
@@ -34,20 +28,22 @@ pub fn pose_at(game: Game, seat: Int, lift: F64, seconds: F64) -> Pose {
   }
 
   Pose {
-    place: layout.chair(seat) - at(0, 5.0 * lift),
-    hands: hands.sorted_by(hand => if is_neighbour_seat(seat, game.night().seats) {
-      hand.x
-    } else {
-      hand.y
-    }),
+    place: layout_of(game).chair(seat) - at(0, 5.0 * lift),
+    hands: grip(game, seat).map(hand => hand - at(0, 24.0 * lift)),
     tilt: sway + 0.07 * wobble(F64(seat)),
     voice: if game.is_singing() { 0.6 + 0.4 * (beats * 4.0 * pi).sin() } else { 0.0 },
   }
 }
 
 // Hands go part of the way with the cloth, and then come back for the next stretch.
-fn carry(game: Game) -> F64 {
-  if motion.phase(game) < 0.0 { -motion.slide(game) } else { motion.slide(game) }
+fn grip(game: Game, seat: Int) -> List<Point> {
+  layout = layout_of(game)
+  carried = if motion.phase(game) < 0.0 { -motion.slide(game) } else { motion.slide(game) }
+  middle = F64(seat) + 0.035 * F64(layout.seats) * carried
+  spread = 0.011 * F64(layout.seats)
+  hands = [middle - spread, middle + spread].map(place => layout.cloth(place, outward: 12))
+  is_at_end = not is_neighbour_seat(seat, game.night().seats)
+  hands.sorted_by(hand => if is_at_end { hand.y } else { hand.x })
 }
 
 pub fn draw(pen: Pen, game: Game, poses: [Pose]) {
@@ -60,23 +56,16 @@ pub fn draw(pen: Pen, game: Game, poses: [Pose]) {
 
 fn draw_name(pen: Pen, game: Game, seat: Int) {
   sitter = islander_at(game, seat)
-  chair = layout_of(game).chair(seat)
 
-  // Names lean outward, to stay clear of the next head when the chairs have closed in.
-  place = chair + at(22.0 * -(2.0 * pi * F64(seat) / F64(game.night().seats)).cos().powi(9), 0)
-  drop = if layout_of(game).is_far_side(seat) { -101.0 } else { 82.0 }
-  colour = if is_neighbour_seat(seat, game.night().seats) {
-    colours.black
-  } else {
-    look_of(sitter).clothes
+  // The players' names are set outward, to stay clear of the next head as the chairs close in.
+  (offset, colour) = match sitter {
+    :ishbel => (at(-22, 82), colour_of(:left))
+    :calum => (at(22, 82), colour_of(:right))
+    else => (at(0, if layout_of(game).is_far_side(seat) { -101.0 } else { 82.0 }), colours.black)
   }
 
-  placed(pen, place + at(0, drop), () => {
-    paste(
-      pen,
-      sitter.called,
-      at(48, 12),
-      sheet => write(sheet, sitter.called, at(0, 0), 15, colour: colour),
-    )
+  name = sitter.called
+  placed(pen, layout_of(game).chair(seat) + offset, () => {
+    paste(pen, name, at(48, 12), sheet => write(sheet, name, at(0, 0), 15, colour: colour))
   })
 }

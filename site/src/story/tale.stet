@@ -33,7 +33,7 @@ pub fn chapter(night: Night) -> Chapter {
         + "The thump in the dark is nought, and the next one is one.",
       visitor: "the Tangle Man",
       request: "He drips politely, and someone slides a bucket under him. He’d like enough for a bonnet, please, "
-        + "to fit a head with sticking-out ears. It has to be cloth that warm hands have worked. "
+        + "to fit a head much like Calum’s. It has to be cloth that warm hands have worked. "
         + "They’ve tried weaving weed, and it’s no use.",
       parting: "He takes a scone as well. He says it’s for a friend who is tired of limpets.",
     }
