@@ -41,7 +41,7 @@ These are **only tested**.
 - The tweed goes from 360 inches to 280, and every chair comes closer to every other.
 - A night earns a shell for naming the visitor, one for being right first time, and one for landing two thumps in three. The best is kept in the browser, and each win opens the next night.
 - The song waits while it's paused, the help is open or the tab is hidden.
-- The page shows what the rules say. Test players who go only by its words and its lit keys win the whole week. Other tests read the canvas for the dark, the print, the wash and who sits where.
+- The page shows what the rules say. Test players who go only by its words and its lit keys win the whole week. Other tests read the canvas for the dark, the print, a whisper, the wash and who sits where.
 
 The rest of the drawing was checked by eye. Tests check when each beat is cued, and the sound's pitches and levels were measured once, but nobody has listened to it.
 

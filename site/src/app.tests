@@ -135,3 +135,13 @@ test "a tap on a key on the screen counts once" {
   tab.tap("Ishbel: point on")
   expect tab.texts(css(".pad h2")) == ["Ishbel points at Morag", "Calum"]
 }
+
+test "nobody points or whispers while the song is paused" {
+  tab = open_page()
+  _ = count_honestly(tab)
+  tab.press("d")
+  tab.click("Pause")
+  tab.press("d")
+  tab.press("w")
+  expect tab.texts(css(".pad h2")) == ["Ishbel points at Morag", "Calum"]
+}

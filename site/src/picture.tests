@@ -99,3 +99,27 @@ test "the page fits a phone, and survives being poked at random" {
   tab.set_frame_rate(1)
   tab.run_random_steps(30)
 }
+
+fn pixels_across(tab: BrowserTab, from: F64, y: F64) -> List<TestColor> {
+  scale = tab.bounding_box(css("canvas")).width / 1400.0
+  List.filled_by(
+    16,
+    step => tab.color_at(css("canvas"), (from + 2.0 * F64(step)) * scale, y * scale),
+  )
+}
+
+test "Eilidh's count is drawn on the sunwise side, and a whisper rings its seat" {
+  set_time_limit(240s)
+  tab = open_page()
+  _ = count_honestly(tab)
+  tab.press("d")
+  tab.press("d")
+  tab.press("w")
+  wait(100ms)
+  expect pixels_across(tab, 556, 346).any(pixel => pixel.r < 110)
+  expect not pixels_across(tab, 812, 346).any(pixel => pixel.r < 110)
+
+  // Ishbel's red crayon goes round Angus, and not round Donald, who is opposite.
+  expect pixels_across(tab, 626, 125).any(pixel => pixel.r > 2 * pixel.g)
+  expect not pixels_across(tab, 626, 580).any(pixel => pixel.r > 2 * pixel.g)
+}
