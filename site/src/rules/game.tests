@@ -5,8 +5,9 @@ fn begin(night: Night, seed: Int = 1) -> Game {
 }
 
 fn next_thump(edit game: Game) {
-  game.advance(game.rhythm.beat_length())
-  game.advance(max(-game.rhythm.since_thump(), 0))
+  game.advance(game.rhythm.beat_length().ceil_div(2) - game.rhythm.since_thump())
+  game.advance(game.rhythm.beat_length() / 2)
+  expect game.rhythm.since_thump() == 0 or not game.is_singing()
 }
 
 fn play_until_print(edit game: Game) {
