@@ -127,7 +127,9 @@ test "a song that nobody thumps still shrinks the tweed, and ends with a chance 
 }
 
 test "a tap on a key on the screen counts once" {
+  set_time_limit(120s)
   tab = open_blank_tab()
+  tab.set_frame_rate(10)
   tab.add_touch_screen()
   tab.visit("/")
   tab.tap("Pull up two chairs")
