@@ -68,6 +68,9 @@ pub fn Rhythm.thump(edit self, player: Player, ago: Size = 0) -> Thump {
   claim @sightings.size == old @sightings.size + if result == :raised_print { 1 } else { 0 }
 
   if @waulking.is_over() or @have_thumped.has(player) { return :ignored }
+
+  // A press that was made before the cloth was passed mustn't use up the new beat.
+  if ago > @into_beat { return :ignored }
   @have_thumped.push(player)
   error = @since_thump() - ago
   if error < -leeway { return :early }

@@ -26,6 +26,14 @@ test "a key press that was slow to arrive is judged by when it was made" {
   expect rhythm.thump(:left, ago: 200) == :in_time
 }
 
+test "a key press that was made in the last beat doesn't use up this one" {
+  var rhythm = at_thump(5)
+  rhythm.advance(rhythm.beat_length().ceil_div(2) + 5)
+  _ = rhythm.thump(:right, ago: 6)
+  rhythm.advance(-rhythm.since_thump())
+  expect rhythm.thump(:right) == :raised_print
+}
+
 test "a print comes up only for the player it lies before, and only once" {
   var rhythm = at_thump(6)
   expect rhythm.thump(:left) == :in_time
