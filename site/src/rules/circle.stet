@@ -32,6 +32,7 @@ pub type Circle {
 
 pub fn Circle.new(seats: SeatCount, stranger_seat: Int) -> Circle {
   require is_neighbour_seat(stranger_seat, seats)
+  claim result.is_stranger(result.sitters[stranger_seat]) and result.print is none
 
   sitters = List.filled_by(seats, seat => seat)
   Circle { seats, sitters, sitters_at_gutter: sitters, stranger: stranger_seat, stranger_seat }
@@ -47,10 +48,37 @@ pub fn Circle.has_print_at(self, seat: Int) -> Bool { @print == seat }
 
 pub spec fn Circle.print_seat(self) -> Int? { @print }
 
+pub spec fn Circle.has_same_stranger(self, other: Circle) -> Bool { @stranger == other.stranger }
+
+// The print is in front of the stranger, and the count starts from here.
+pub spec fn Circle.has_new_print(self) -> Bool {
+  @passes.is_empty()
+    and @sitters_at_gutter == @sitters
+    and every seat in 0..@seats { @has_print_at(seat) == @is_stranger(@sitters[seat]) }
+}
+
+// The print has gone one seat this way, and the count has one more pass in it.
+pub spec fn Circle.has_carried_print(self, before: Circle, way: Way) -> Bool {
+  @passes == before.passes + [way]
+    and @sitters_at_gutter == before.sitters_at_gutter
+    and match before.print {
+      some(seat) => @print == (seat + way.step).floor_mod(@seats)
+      none => @print is none
+    }
+}
+
+// The sitters in these two seats have changed places, and nobody else has moved.
+pub spec fn Circle.has_swapped(self, before: Circle, first: Int, second: Int) -> Bool {
+  every seat in 0..@seats {
+    from = if seat == first { second } else if seat == second { first } else { seat }
+    @sitters.get(seat) == before.sitters.get(from)
+  }
+}
+
 // The stranger leaves a print. The last one has dried by now, so two can never be confused.
 pub fn Circle.gutter(edit self) {
-  claim every seat in 0..@seats { @has_print_at(seat) == @is_stranger(@sitters[seat]) }
-  claim @passes.is_empty() and @sitters_at_gutter == @sitters
+  claim @has_new_print()
+  claim @travel == old @travel and @sitters == old @sitters and @stranger == old @stranger
 
   @passes = []
   @sitters_at_gutter = @sitters
@@ -58,8 +86,8 @@ pub fn Circle.gutter(edit self) {
 }
 
 pub fn Circle.pass(edit self, way: Way) {
-  claim @travel == old @travel + way.step and @passes == old @passes + [way]
-  claim if old @print is some(seat) { @print == (seat + way.step).floor_mod(@seats) }
+  claim @travel == old @travel + way.step and @has_carried_print(old self, way)
+  claim @sitters == old @sitters and @stranger == old @stranger
 
   if @print is some(seat) { @print = next_seat(seat, way, @seats) }
   @passes.push(way)
@@ -69,6 +97,8 @@ pub fn Circle.pass(edit self, way: Way) {
 pub fn Circle.change_seats(edit self, first: Int, second: Int) {
   require is_neighbour_seat(first, @seats) and is_neighbour_seat(second, @seats)
   claim @print == old @print and @passes == old @passes and @stranger == old @stranger
+  claim @travel == old @travel and @sitters_at_gutter == old @sitters_at_gutter
+  claim @has_swapped(old self, first, second)
 
   @sitters.swap(first, second)
   if @stranger_seat == first {

@@ -2,7 +2,7 @@
 // up without knowing who the stranger is, so nothing in it can give them away.
 import random { Rng }
 import ./night { Night }
-import ./ring { SeatCount, Way, neighbour_seats }
+import ./ring { SeatCount, Way, is_neighbour_seat, neighbour_seats }
 
 const verse_count = 4
 const beats_in_bar = 4
@@ -22,10 +22,24 @@ pub fn Verse.swap_on(self, beat: Int) -> Swap? { @swaps.first_where(swap => swap
 
 pub fn Verse.goes_right_round(self, seats: SeatCount) -> Bool { @beats >= @opening.size + seats }
 
+// Only neighbours change seats, and never in the dark.
+pub spec fn Swap.is_fair(self, seats: SeatCount) -> Bool {
+  @beat > 0 and is_neighbour_seat(@first, seats) and is_neighbour_seat(@second, seats)
+}
+
 // The lamp gutters on the first beat of each verse.
 pub type Song { pub readonly seats: SeatCount, pub readonly verses: List<Verse> }
   claim @verses.size >= 4
   claim every verse in @verses { verse.goes_right_round(@seats) }
+  claim every verse in @verses {
+    every swap in verse.swaps { swap.is_fair(@seats) }
+  }
+  // The cloth never turns in the dark, so each verse sets off the way that it was already going.
+  claim every index, verse in @verses { verse.way_after(0) == way_into(@verses, index) }
+
+pub spec fn way_into(verses: [Verse], index: Int) -> Way {
+  verses.get(index - 1)?.lap else :sunwise
+}
 
 pub fn Song.beats(self) -> Int { @verses.sum(verse => verse.beats) }
 
@@ -42,7 +56,8 @@ pub fn compose(night: Night, edit rng: Rng) -> Song {
 }
 
 fn compose_verse(night: Night, first_way: Way, edit rng: Rng) -> Verse {
-  claim result.goes_right_round(night.seats)
+  claim result.goes_right_round(night.seats) and result.way_after(0) == first_way
+  claim every swap in result.swaps { swap.is_fair(night.seats) }
 
   // The turns come early, while the print is likely to be still on its way to a player.
   var opening = List<Way>(), way = first_way
@@ -57,6 +72,8 @@ fn compose_verse(night: Night, first_way: Way, edit rng: Rng) -> Verse {
 
 // Nobody moves twice in one verse.
 fn compose_swaps(night: Night, edit rng: Rng) -> List<Swap> {
+  claim every swap in result { swap.is_fair(night.seats) }
+
   var seats = neighbour_seats(night.seats)
   rng.shuffle(edit seats)
   List.filled_by(night.swaps, index => Swap {

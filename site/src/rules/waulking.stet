@@ -29,6 +29,12 @@ pub type Waulking {
 }
   claim @circle.seats == @song.seats and 0 <= @verse_number <= @song.verses.size
   claim if @part == :count_in { @verse_number == 0 }
+  claim 0 <= @beat < @verse.beats
+  claim if @part is :verses | :hush {
+    @song.verses.get(@verse_number - 1) == @verse
+  } else {
+    @verse.lap == :sunwise and @verse.opening.is_empty() and @verse.swaps.is_empty()
+  }
   // Each verse's print has reached each player, or will before the verse is over.
   claim if @part == :verses {
     0 <= @beat < @verse.beats and @verse.goes_right_round(@song.seats) and every player: Player {
@@ -75,6 +81,29 @@ pub fn Waulking.is_guttering(self) -> Bool { @part == :verses and @beat == 0 }
 pub fn Waulking.pass(edit self) {
   require not @is_over()
   claim (@circle.travel - old @circle.travel).abs() == 1
+
+  // The cloth goes the way that the players were shown, and never turns without a call.
+  claim @circle.travel == old @circle.travel + old @way().step
+  claim if not @is_over() {
+    @last_way() == old @way() and @is_turning() == (@way() != old @way())
+  }
+
+  // A print is left as each verse begins, when the lamp gutters. Otherwise it goes with the cloth.
+  claim @verse_number == old @verse_number + if @is_guttering() { 1 } else { 0 }
+  claim if @is_guttering() {
+    @circle.has_new_print()
+  } else {
+    @circle.has_carried_print(old @circle, old @way())
+  }
+
+  // Nobody moves unless the players are told, and the stranger is the same one all night.
+  claim if not @is_over() and @swap() is some(swap) {
+    @circle.has_swapped(old @circle, swap.first, swap.second)
+  } else {
+    @circle.sitters == old @circle.sitters
+  }
+
+  claim @circle.has_same_stranger(old @circle)
   claim every player: Player {
     is_chance = @part == :verses and @circle.has_print_at(player.seat(@song.seats))
     @chances.of(player) == (old @chances).of(player) + if is_chance { 1 } else { 0 }
