@@ -16,6 +16,8 @@ pub type Circle {
   pub readonly passes: List<Way> = [],
   // This is how many seats sunwise the cloth has moved in all.
   pub readonly travel: Int = 0,
+  // And this is how many passes that took, whichever way they went.
+  pub readonly passes_made: Int = 0,
   sitters_at_gutter: List<Int>,
   stranger: Int,
   stranger_seat: Int,
@@ -75,9 +77,15 @@ pub spec fn Circle.has_swapped(self, before: Circle, first: Int, second: Int) ->
   }
 }
 
+// The sighting is of the print that's on the cloth now, and not of one from an earlier verse.
+pub spec fn Circle.is_since_gutter(self, sighting: Sighting) -> Bool {
+  sighting.sitters_at_gutter == @sitters_at_gutter
+    and every index, way in sighting.passes { @passes.get(index) == way }
+}
+
 // The stranger leaves a print. The last one has dried by now, so two can never be confused.
 pub fn Circle.gutter(edit self) {
-  claim @has_new_print()
+  claim @has_new_print() and @passes_made == old @passes_made
   claim @travel == old @travel and @sitters == old @sitters and @stranger == old @stranger
 
   @passes = []
@@ -87,18 +95,20 @@ pub fn Circle.gutter(edit self) {
 
 pub fn Circle.pass(edit self, way: Way) {
   claim @travel == old @travel + way.step and @has_carried_print(old self, way)
+  claim @passes_made == old @passes_made + 1
   claim @sitters == old @sitters and @stranger == old @stranger
 
   if @print is some(seat) { @print = next_seat(seat, way, @seats) }
   @passes.push(way)
   @travel += way.step
+  @passes_made += 1
 }
 
 pub fn Circle.change_seats(edit self, first: Int, second: Int) {
   require is_neighbour_seat(first, @seats) and is_neighbour_seat(second, @seats)
   claim @print == old @print and @passes == old @passes and @stranger == old @stranger
   claim @travel == old @travel and @sitters_at_gutter == old @sitters_at_gutter
-  claim @has_swapped(old self, first, second)
+  claim @has_swapped(old self, first, second) and @passes_made == old @passes_made
 
   @sitters.swap(first, second)
   if @stranger_seat == first {

@@ -32,6 +32,7 @@ pub type Game {
   claim if @stage is :unmasked | :won or @rhythm.waulking.part is :chorus | :done {
     @found is not none
   }
+  claim if @stage == :unmasked { @rhythm.waulking.part is :verses | :hush }
   claim (@stage == :lost) == (@cleared.size >= washes_a_night)
 
 pub fn Game.new(night: Night, seed: Int) -> Game {

@@ -27,6 +27,15 @@ pub type Rhythm {
   claim @waulking.song.seats == @night.seats
   // No print that comes up ever points at an innocent neighbour.
   claim every sighting in @sightings { @waulking.circle.is_stranger(sighting.suspect()) }
+  // The cloth is passed once in each beat, unless that beat is cut short by the chorus.
+  claim @waulking.circle.passes_made == @beats_sung
+    or (@waulking.part is :chorus | :done and @waulking.circle.passes_made == @beats_sung - 1)
+  claim @into_beat >= 0
+  // A print that's still on show was left at the latest gutter, so it goes with the players' count.
+  claim @last_sighting_verse <= @waulking.verse_number
+  claim if @last_sighting_verse == @waulking.verse_number and @sightings.last() is some(sighting) {
+    @waulking.circle.is_since_gutter(sighting)
+  }
 
 pub fn Rhythm.new(night: Night, take song: Song, stranger_seat: Int) -> Rhythm {
   require song.seats == night.seats
@@ -40,17 +49,61 @@ pub fn Rhythm.beat_length(self) -> Int { @tweed.beat_length(@night) }
 // This is negative until this beat's thump is due.
 pub fn Rhythm.since_thump(self) -> Int { @into_beat - @beat_length() / 2 }
 
-pub fn Rhythm.is_thump_due(self) -> Bool { @since_thump().abs() <= leeway }
+pub fn Rhythm.is_thump_due(self) -> Bool {
+  claim result == (-170 <= @since_thump() <= 170)
+
+  @since_thump().abs() <= leeway
+}
 
 // The latest print to come up, unless the lamp has guttered since.
 pub fn Rhythm.fresh_sighting(self) -> Sighting? {
+  claim if result is some(sighting) { @waulking.circle.is_since_gutter(sighting) }
+
   is_fresh = @waulking.part is :verses | :hush and @last_sighting_verse == @waulking.verse_number
   if is_fresh { @sightings.last() } else { none }
 }
 
+spec fn Rhythm.is_beat_after(self, before: Rhythm) -> Bool {
+  if before.waulking.is_over() { return false }
+  var waulking = before.waulking, tweed = before.tweed
+  waulking.pass()
+  tweed.pass()
+  identical(@waulking, waulking)
+    and identical(@tweed, tweed)
+    and @beats_sung == before.beats_sung + 1
+    and @have_thumped.is_empty()
+}
+
 pub fn Rhythm.advance(edit self, time: Size) {
+  spec overrun = old @into_beat + time - old @beat_length()
+
+  // Nothing but the clock moves until the beat is over.
+  claim if overrun < 0 or old @waulking.is_over() {
+    identical(self, Rhythm { ..old self, into_beat: @into_beat })
+      and @into_beat == old @into_beat + time
+  }
+
+  // Then there's one pass, and each player may thump again. No beat is shorter than 500.
+  claim if 0 <= overrun < 500 and not old @waulking.is_over() {
+    @is_beat_after(old self) and @into_beat == overrun
+  }
+
+  claim @into_beat < @beat_length() or @waulking.is_over()
+  claim @sightings == old @sightings and @thumps_in_time == old @thumps_in_time
+  claim @waulking.circle.has_same_stranger(old @waulking.circle)
+
   @into_beat += time
   while @into_beat >= @beat_length() and not @waulking.is_over() {
+    invariant @beats_sung >= old @beats_sung
+    invariant if @beats_sung == old @beats_sung {
+      identical(self, Rhythm { ..old self, into_beat: @into_beat })
+        and @into_beat == old @into_beat + time
+    } else {
+      overrun >= 0
+        and not old @waulking.is_over()
+        and (overrun >= 500 or (@is_beat_after(old self) and @into_beat == overrun))
+    }
+
     @into_beat -= @beat_length()
     @waulking.pass()
     @tweed.pass()
@@ -62,10 +115,27 @@ pub fn Rhythm.advance(edit self, time: Size) {
 // Only a player's first thump in each beat counts, so hammering the key brings nothing up. `ago` is
 // how long the key press took to arrive.
 pub fn Rhythm.thump(edit self, player: Player, ago: Size = 0) -> Thump {
-  spec is_fair = (old @since_thump() - ago).abs() <= leeway and not old @have_thumped.has(player)
+  spec is_fair = (old @since_thump() - ago).abs() <= 170 and not old @have_thumped.has(player)
   spec is_cold = old @waulking.circle.has_print_at(player.seat(@night.seats))
   claim (result == :raised_print) == (is_fair and is_cold and old @waulking.part == :verses)
   claim @sightings.size == old @sightings.size + if result == :raised_print { 1 } else { 0 }
+  claim if result == :raised_print {
+    @fresh_sighting() == @waulking.circle.bring_up(player.seat(@night.seats))
+  } else {
+    @sightings == old @sightings and @fresh_sighting() == old @fresh_sighting()
+  }
+
+  spec counts = is_fair and not old @waulking.is_over()
+  claim (result is :in_time | :raised_print) == counts
+  claim @thumps_in_time == old @thumps_in_time + if counts { 1 } else { 0 }
+
+  // A thump uses up the beat that it was made in, for that player alone, and moves nothing.
+  claim @have_thumped.has(player)
+    == (old @have_thumped.has(player) or (ago <= @into_beat and not @waulking.is_over()))
+  claim @have_thumped.has(player.partner()) == old @have_thumped.has(player.partner())
+  claim identical(@waulking, old @waulking)
+    and @tweed == old @tweed
+    and @into_beat == old @into_beat
 
   if @waulking.is_over() or @have_thumped.has(player) { return :ignored }
 
@@ -84,6 +154,9 @@ pub fn Rhythm.thump(edit self, player: Player, ago: Size = 0) -> Thump {
 }
 
 pub fn Rhythm.begin_chorus(edit self) {
+  proved require @waulking.part is :verses | :hush
+  claim @waulking.part == :chorus and identical(@waulking.circle, old @waulking.circle)
+
   // A beat that's cut short still counts as sung, since it may have been thumped.
   if not @waulking.is_over() { @beats_sung += 1 }
   @waulking.begin_chorus()

@@ -81,6 +81,7 @@ pub fn Waulking.is_guttering(self) -> Bool { @part == :verses and @beat == 0 }
 pub fn Waulking.pass(edit self) {
   require not @is_over()
   claim (@circle.travel - old @circle.travel).abs() == 1
+  claim @circle.passes_made == old @circle.passes_made + 1
 
   // The cloth goes the way that the players were shown, and never turns without a call.
   claim @circle.travel == old @circle.travel + old @way().step
