@@ -29,13 +29,18 @@ pub type Game {
   claim every sitter in @cleared { not @rhythm.waulking.circle.is_stranger(sitter) }
   claim if @found is some(sitter) { @rhythm.waulking.circle.is_stranger(sitter) }
   // Finding the stranger is the only way to win, and running out of water the only way to lose.
-  claim if @stage is :unmasked | :won or @rhythm.waulking.part is :chorus | :done {
-    @found is not none
-  }
+  claim (@stage is :unmasked | :won or @rhythm.waulking.part is :chorus | :done)
+    == (@found is not none)
   claim if @stage == :unmasked { @rhythm.waulking.part is :verses | :hush }
   claim (@stage == :lost) == (@cleared.size >= washes_a_night)
+  // There are two washes a night.
+  claim (@stage == :lost) == (@cleared.size == 2) and @cleared.size <= 2
+  claim @whispers.seats == @rhythm.night.seats
 
 pub fn Game.new(night: Night, seed: Int) -> Game {
+  claim result.night() == night and result.stage == :waiting and result.washes_left() == 2
+  claim every player: Player { result.whispers.named_by(player) is none }
+
   var rng = random.new(seed)
   song = compose(night, edit rng)
   stranger_seat = rng.choice(neighbour_seats(night.seats)) else panic("a table has neighbours")
@@ -53,30 +58,84 @@ pub fn Game.washes_left(self) -> Int {
 
 // The stranger, once there's no secret left to keep.
 pub fn Game.known_stranger(self) -> Int? {
+  claim (result is not none) == (@found is not none or @stage == :lost)
+  claim if result is some(sitter) { @circle().is_stranger(sitter) }
+
   if @stage != :lost { return @found }
   @circle().sitters.first_where(sitter => @circle().is_stranger(sitter))
 }
 
+spec fn Game.has_same_washes(self, other: Game) -> Bool {
+  @found == other.found and @cleared == other.cleared
+}
+
 // Starts the song, or takes it up again after a wash.
 pub fn Game.sing(edit self) {
+  claim @has_same_washes(old self) and @whispers == old @whispers
+  claim identical(@circle(), old @circle())
+
   if @stage == :unmasked { @rhythm.begin_chorus() }
   if @stage is :waiting | :mistaken | :unmasked { @stage = :playing }
 }
 
+spec fn advanced(rhythm: Rhythm, time: Size) -> Rhythm {
+  var after = rhythm
+  after.advance(time)
+  after
+}
+
 pub fn Game.advance(edit self, time: Size) {
+  claim if old @is_singing() {
+    identical(@rhythm, advanced(old @rhythm, time))
+  } else {
+    identical(self, old self)
+  }
+
+  claim @has_same_washes(old self)
+
+  // A whisper lasts for just as long as its sitter stays in that seat.
+  claim every player: Player {
+    @whispers.named_by(player) == match (old @whispers).named_by(player) {
+      some(seat) if @circle().sitters[seat] == (old @circle().sitters)[seat] => some(seat)
+      else => none
+    }
+  }
+
   if not @is_singing() { return }
   sitters_before = @circle().sitters
   @rhythm.advance(time)
 
   // A whisper was meant for whoever sat there, so it mustn't pass to the next one in the chair.
   for seat, sitter in sitters_before {
+    invariant every player: Player {
+      @whispers.named_by(player) == match (old @whispers).named_by(player) {
+        some(named) if named >= seat or @circle().sitters[named] == sitters_before[named] =>
+          some(named)
+        else => none
+      }
+    }
+
     if @circle().sitters[seat] != sitter { @whispers.forget(seat) }
   }
 
   if @part() == :done { @stage = :won }
 }
 
+spec fn thumped(rhythm: Rhythm, player: Player, ago: Size) -> (Rhythm, Thump) {
+  var after = rhythm
+  thump = after.thump(player, ago: ago)
+  (after, thump)
+}
+
 pub fn Game.thump(edit self, player: Player, ago: Size = 0) -> Thump {
+  claim identical(self, Game { ..old self, rhythm: @rhythm })
+  claim (@rhythm, result)
+    == if @stage == :playing {
+      thumped(old @rhythm, player, ago)
+    } else {
+      (old @rhythm, Thump.ignored)
+    }
+
   if @stage == :playing { @rhythm.thump(player, ago: ago) } else { :ignored }
 }
 
@@ -87,6 +146,17 @@ pub fn Game.can_whisper(self) -> Bool {
 }
 
 pub fn Game.point(edit self, player: Player, way: Way) {
+  // Pointing names nobody, and moves only that player's finger.
+  claim identical(self, Game { ..old self, whispers: @whispers })
+  claim if @can_whisper() {
+    @whispers.named_by(player) is none
+      and @whispers.finger(player).seat
+        == (old @whispers.finger(player).seat + way.step).floor_mod(@night().seats)
+      and @whispers.finger(player.partner()) == old @whispers.finger(player.partner())
+  } else {
+    @whispers == old @whispers
+  }
+
   if @can_whisper() { @whispers.point(player, way) }
 }
 
@@ -105,6 +175,18 @@ pub fn Game.whisper(edit self, player: Player) {
       and old @whispers.would_agree(player)
       and @circle().is_stranger(@circle().sitters[seat]) {
     @stage == :unmasked
+  }
+
+  // Nobody whispers for the other player, or out of turn, and a wash uses up both whispers.
+  claim identical(@rhythm, old @rhythm)
+  claim if not old @can_whisper() { identical(self, old self) }
+  claim if @has_same_washes(old self) {
+    @stage == old @stage
+      and @whispers.named_by(player.partner()) == old @whispers.named_by(player.partner())
+      and (@whispers.named_by(player) is none or @whispers.named_by(player) == seat)
+  } else {
+    @washes_left() == old @washes_left() - 1
+      and every either: Player { @whispers.named_by(either) is none }
   }
 
   if not @can_whisper() { return }

@@ -91,6 +91,7 @@ pub fn Rhythm.advance(edit self, time: Size) {
   claim @into_beat < @beat_length() or @waulking.is_over()
   claim @sightings == old @sightings and @thumps_in_time == old @thumps_in_time
   claim @waulking.circle.has_same_stranger(old @waulking.circle)
+  claim (@waulking.part is :chorus | :done) == (old @waulking.part is :chorus | :done)
 
   @into_beat += time
   while @into_beat >= @beat_length() and not @waulking.is_over() {

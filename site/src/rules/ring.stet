@@ -15,6 +15,8 @@ pub fn Way.opposite(self) -> Way {
 pub type Player = left | right
 
 pub fn Player.partner(self) -> Player {
+  claim result != self
+
   if self == :left { :right } else { :left }
 }
 
