@@ -1,9 +1,12 @@
 // Who sits where, and the cold handprint that travels among them. The stranger's seat and the
 // print's place are private, so the rest of the page has to ask for them.
+must only panic explicitly
+
 import ./ring { SeatCount, Way, count_back, is_neighbour_seat, next_seat }
 
 // A print that has come up, with all that the players could have seen since it was left.
 pub data Sighting { seat: Int, seats: SeatCount, passes: List<Way>, sitters_at_gutter: List<Int> }
+  where 0 <= seat < seats and sitters_at_gutter.size == seats
 
 // Whoever sat, when the lamp guttered, in the seat that counting back leads to.
 pub fn Sighting.suspect(self) -> Int { @sitters_at_gutter[count_back(@seat, @passes, @seats)] }
@@ -17,13 +20,14 @@ pub type Circle {
   // This is how many seats sunwise the cloth has moved in all.
   pub readonly travel: Int = 0,
   // And this is how many passes that took, whichever way they went.
-  pub readonly passes_made: Int = 0,
+  pub readonly passes_made: Size = 0,
   sitters_at_gutter: List<Int>,
   stranger: Int,
   stranger_seat: Int,
   print: Int? = none,
 }
   claim @sitters.size == @seats and @sitters_at_gutter.size == @seats
+  claim -@passes_made <= @travel <= @passes_made
   // There's exactly one stranger, who is never in a player's seat.
   claim is_neighbour_seat(@stranger_seat, @seats)
   claim every seat in 0..@seats { (@sitters[seat] == @stranger) == (seat == @stranger_seat) }

@@ -1,4 +1,6 @@
 // One night, from the first thump until the stranger is named or slips away.
+must only panic explicitly
+
 import random
 import ./circle { Circle }
 import ./night { Night }

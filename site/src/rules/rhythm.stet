@@ -1,9 +1,11 @@
 // The waulking set to a clock, with the players' thumps judged against it. Times are in
 // milliseconds. The thump falls in the middle of each beat, and the cloth is passed as one beat
 // becomes the next.
+must only panic explicitly
+
 import ./circle { Sighting }
 import ./night { Night }
-import ./ring { Player }
+import ./ring { Player, is_neighbour_seat }
 import ./song { Song }
 import ./tweed { Tweed }
 import ./waulking { Waulking, chorus_beats, count_in_beats }
@@ -17,11 +19,11 @@ pub type Rhythm {
   pub readonly night: Night,
   pub readonly waulking: Waulking,
   pub readonly tweed: Tweed,
-  pub readonly beats_sung: Int = 0,
-  pub readonly thumps_in_time: Int = 0,
+  pub readonly beats_sung: Size = 0,
+  pub readonly thumps_in_time: Size = 0,
   pub readonly sightings: List<Sighting> = [],
   last_sighting_verse: Int = 0,
-  into_beat: Int = 0,
+  into_beat: Size = 0,
   have_thumped: List<Player> = [],
 }
   claim @waulking.song.seats == @night.seats
@@ -30,7 +32,6 @@ pub type Rhythm {
   // The cloth is passed once in each beat, unless that beat is cut short by the chorus.
   claim @waulking.circle.passes_made == @beats_sung
     or (@waulking.part is :chorus | :done and @waulking.circle.passes_made == @beats_sung - 1)
-  claim @into_beat >= 0
   // A print that's still on show was left at the latest gutter, so it goes with the players' count.
   claim @last_sighting_verse <= @waulking.verse_number
   claim if @last_sighting_verse == @waulking.verse_number and @sightings.last() is some(sighting) {
@@ -38,7 +39,7 @@ pub type Rhythm {
   }
 
 pub fn Rhythm.new(night: Night, take song: Song, stranger_seat: Int) -> Rhythm {
-  require song.seats == night.seats
+  require song.seats == night.seats and is_neighbour_seat(stranger_seat, song.seats)
 
   tweed = Tweed(count_in_beats + song.beats() + chorus_beats)
   Rhythm { night, tweed, waulking: Waulking(song, stranger_seat) }
@@ -77,6 +78,8 @@ spec fn Rhythm.is_beat_after(self, before: Rhythm) -> Bool {
 pub fn Rhythm.advance(edit self, time: Size) {
   spec overrun = old @into_beat + time - old @beat_length()
 
+  claim terminates
+
   // Nothing but the clock moves until the beat is over.
   claim if overrun < 0 or old @waulking.is_over() {
     identical(self, Rhythm { ..old self, into_beat: @into_beat })
@@ -93,7 +96,7 @@ pub fn Rhythm.advance(edit self, time: Size) {
   claim @waulking.circle.has_same_stranger(old @waulking.circle)
   claim (@waulking.part is :chorus | :done) == (old @waulking.part is :chorus | :done)
 
-  @into_beat += time
+  @into_beat = Size.of(@into_beat + time) else panic("no song lasts two million years")
   while @into_beat >= @beat_length() and not @waulking.is_over() {
     invariant @beats_sung >= old @beats_sung
     invariant if @beats_sung == old @beats_sung {

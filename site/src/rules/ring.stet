@@ -1,5 +1,6 @@
 // The seats round the table, and how to count along them. They're numbered sunwise, which is
 // clockwise in the picture, from the left player's seat.
+must only panic explicitly
 
 pub type SeatCount = Int where 4 <= it <= 14
 
@@ -49,6 +50,8 @@ pub fn next_seat(seat: Int, way: Way, seats: SeatCount) -> Int {
 // This is the sum that the players do in their heads: a seat back for each sunwise pass, and a seat
 // forward for each pass that went the other way.
 pub fn count_back(seat: Int, passes: [Way], seats: SeatCount) -> Int {
+  require 0 <= seat < seats
+
   sunwise = passes.count(way => way == :sunwise)
   widdershins = passes.count(way => way == :widdershins)
   (seat - sunwise + widdershins).floor_mod(seats)

@@ -1,5 +1,7 @@
 // A night's song, as the rules see it: which way each pass goes, and who changes seats. It's made
 // up without knowing who the stranger is, so nothing in it can give them away.
+must only panic explicitly
+
 import random { Rng }
 import ./night { Night }
 import ./ring { SeatCount, Way, is_neighbour_seat, neighbour_seats }
@@ -14,7 +16,7 @@ pub data Swap { beat: Int, first: Int, second: Int }
 
 // Each beat is a thump and then a pass. A verse opens with any passes that go to and fro, and the
 // rest of them all go one way, to carry the cloth on a lap of the table.
-pub data Verse { beats: Int, lap: Way, opening: List<Way> = [], swaps: List<Swap> = [] }
+pub data Verse { beats: Size, lap: Way, opening: List<Way> = [], swaps: List<Swap> = [] }
 
 pub fn Verse.way_after(self, beat: Int) -> Way { @opening.get(beat) else @lap }
 
@@ -29,7 +31,7 @@ pub spec fn Swap.is_fair(self, seats: SeatCount) -> Bool {
 
 // The lamp gutters on the first beat of each verse.
 pub type Song { pub readonly seats: SeatCount, pub readonly verses: List<Verse> }
-  claim @verses.size >= 4
+  claim @verses.size == 4
   claim every verse in @verses { verse.goes_right_round(@seats) }
   claim every verse in @verses {
     every swap in verse.swaps { swap.is_fair(@seats) }

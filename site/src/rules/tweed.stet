@@ -1,4 +1,6 @@
 // How far the work has come, which sets both the length of the tweed and the speed of the song.
+must only panic explicitly
+
 import ./night { BeatLength, Night }
 
 const fully_worked = 10_000

@@ -1,7 +1,9 @@
 // The song being sung at the table, a beat at a time: a count-in, the verses, and a closing chorus
 // once the stranger has been found. This knows nothing of clocks, keys or whispers.
+must only panic explicitly
+
 import ./circle { Circle }
-import ./ring { Player, SeatCount, Way }
+import ./ring { Player, SeatCount, Way, is_neighbour_seat }
 import ./song { Song, Swap, Verse }
 
 pub const count_in_beats = 4
@@ -59,6 +61,8 @@ spec fn is_coming(circle: Circle, verse: Verse, beat: Int, player: Player) -> Bo
 }
 
 pub fn Waulking.new(take song: Song, stranger_seat: Int) -> Waulking {
+  require is_neighbour_seat(stranger_seat, song.seats)
+
   circle = Circle(song.seats, stranger_seat)
   Waulking { song, circle, verse: Verse { beats: count_in_beats, lap: :sunwise } }
 }

@@ -1,4 +1,6 @@
 // The seat that each player is pointing at, and whether they've whispered it.
+must only panic explicitly
+
 import ./ring { Player, SeatCount, Way, is_neighbour_seat, next_seat }
 
 pub data Finger { seat: Int, has_whispered: Bool = false }
