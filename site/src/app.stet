@@ -2,6 +2,9 @@
 import browser
 import ./controls { Pad }
 import ./picture/easel { CanvasEasel, Easel }
+import ./rules/circle { Circle }
+import ./rules/game { Game }
+import ./rules/waulking { Waulking }
 import ./session
 import ./sound/band { Band, BrowserBand }
 import ./story/caption { describe_table }
@@ -10,6 +13,15 @@ import ./toolbar { Toolbar }
 import ./week { Week }
 
 with Easel = CanvasEasel {}, Band = BrowserBand {}
+
+// The picture, the words and the sound can't ask who the stranger is or where the print lies, even
+// by trying a move on a copy of the game.
+claim never uses Circle.is_stranger except [session.whisper, Game.known_stranger]
+claim never uses Circle.has_print_at except [session.thump, Waulking.pass]
+
+// And the session can ask only by making a player's move.
+claim never uses Circle.is_stranger except [Game.whisper, Game.known_stranger]
+claim never uses Circle.has_print_at except [Game.thump, Waulking.pass]
 
 live picture_words = match session.leaf {
   :cover => "A crayon drawing of a house at night. Wet footprints lead up to it from the sea."
