@@ -1,9 +1,9 @@
 // The night that's being played, and the clock that drives it. Times are in milliseconds, on the
 // clock that frames and key presses share.
+import ./picture/frame { Blow, Frame, Leaf, Wash }
 import ./progress
 import ./rules/game { Game, Shell }
 import ./rules/night { Night }
-import ./rules/rhythm { Thump }
 import ./rules/ring { Player, Way }
 import ./sound/conductor
 
@@ -16,25 +16,33 @@ const breath = 1000.0
 // The words wait this long for the paint, so as not to spoil it.
 const wash_time = 2200.0
 
-pub data Blow { thump: Thump, time: F64 }
-pub data Wash { sitter: Int, time: F64 }
-
-// Which page of the picture book is open.
-pub type Leaf = cover | kitchen | sunday
-
 pub var leaf = Leaf.cover
 pub var game = new_game(:monday)
 pub var is_paused = false
-pub var now = 0.0
-pub var last_blows = Map<Player, Blow>()
-pub var sighted_at = 0.0
-pub var last_wash: Wash? = none
-pub var sung_at = 0.0
+var now = 0.0
+var last_blows = Map<Player, Blow>()
+var sighted_at = 0.0
+var last_wash: Wash? = none
+var sung_at = 0.0
 var held_until = 0.0
 
 pub live is_moving = @game.is_singing() and not @is_paused and @now >= @held_until
 pub live is_washing = @last_wash is some(wash) and @now < wash.time + wash_time
 pub live counts_aloud = @game.night() == :monday or progress.wants_count
+
+pub fn this_frame() -> Frame {
+  Frame {
+    game: @game,
+    leaf: @leaf,
+    now: @now,
+    last_blows: @last_blows,
+    sighted_at: @sighted_at,
+    last_wash: @last_wash,
+    sung_at: @sung_at,
+    counts_aloud: @counts_aloud,
+    may_zoom: not Window.matches_media("(prefers-reduced-motion: reduce)"),
+  }
+}
 
 fn new_game(night: Night) -> Game { Game(night, Random.below(1_000_000_000)) }
 

@@ -1,5 +1,6 @@
 // The drawing is behind a port, so that a test can play a whole week without painting each frame.
 import browser
+import ../session
 import ./scene
 
 pub port Easel {
@@ -10,6 +11,6 @@ pub data CanvasEasel {}
 
 pub CanvasEasel is Easel {
   fn draw(self, canvas: HTMLCanvasElement) {
-    if canvas.get_context("2d") is some(pen) { scene.draw(pen) }
+    if canvas.get_context("2d") is some(pen) { scene.draw(pen, session.this_frame()) }
   }
 }

@@ -1,13 +1,12 @@
 // Puts the whole picture together, from the back to the front.
 import browser
-import ../rules/game { Game }
 import ../rules/ring { Player }
-import ../session
 import ../story/islanders { islander }
 import ./company
 import ./crayon { Pen }
 import ./eilidh
 import ./figure { Pose }
+import ./frame { Frame }
 import ./layout { centre }
 import ./marks
 import ./motion
@@ -36,34 +35,36 @@ fn fit(pen: Pen) {
   pen.set_transform(scale, 0, 0, scale, 0, 0)
 }
 
-pub fn draw(pen: Pen) {
+pub fn draw(pen: Pen, frame: Frame) {
   fit(pen)
-  match session.leaf {
-    :cover => shore.draw_cover(pen, seconds_since(0.0))
-    :kitchen => draw_night(pen, session.game)
-    :sunday => shore.draw_sunday(pen, seconds_since(0.0))
+  match frame.leaf {
+    :cover => shore.draw_cover(pen, frame.seconds_since(0.0))
+    :kitchen => draw_night(pen, frame)
+    :sunday => shore.draw_sunday(pen, frame.seconds_since(0.0))
   }
 }
 
-fn draw_night(pen: Pen, game: Game) {
+fn draw_night(pen: Pen, frame: Frame) {
+  game = frame.game
   poses = List.filled_by(
     game.night().seats,
-    seat => company.pose_at(game, seat, lift_at(game, seat), seconds_since(0.0)),
+    seat => company.pose_at(game, seat, lift_at(frame, seat), frame.seconds_since(0.0)),
   )
-  lean_in(pen, game)
-  draw_kitchen(pen, game, poses)
-  draw_washes(pen, game, poses)
-  draw_play(pen, game, poses)
+  lean_in(pen, frame)
+  draw_kitchen(pen, frame, poses)
+  draw_washes(pen, frame, poses)
+  draw_play(pen, frame, poses)
 }
 
 // The view closes in on a sitter who's been named, and draws back when the song goes on.
-fn lean_in(pen: Pen, game: Game) {
-  named = session.last_wash else return
+fn lean_in(pen: Pen, frame: Frame) {
+  game = frame.game
+  named = frame.last_wash else return
   if game.stage == :lost or Window.matches_media("(prefers-reduced-motion: reduce)") { return }
   closeness = if game.stage is :mistaken | :unmasked {
-    ease(seconds_since(named.time), 0.0, 0.8)
+    ease(frame.seconds_since(named.time), 0.0, 0.8)
   } else {
-    1.0 - ease(seconds_since(session.sung_at), 0.0, 0.7)
+    1.0 - ease(frame.seconds_since(frame.sung_at), 0.0, 0.7)
   }
 
   zoom = 1.0 + 0.85 * closeness
@@ -75,19 +76,21 @@ fn lean_in(pen: Pen, game: Game) {
   pen.translate(-corner.x.clamp(0.0, furthest.x), -corner.y.clamp(0.0, furthest.y))
 }
 
-fn draw_kitchen(pen: Pen, game: Game, poses: [Pose]) {
+fn draw_kitchen(pen: Pen, frame: Frame, poses: [Pose]) {
+  game = frame.game
   room.draw(pen)
   eilidh.draw(pen, game)
   tabletop.draw(pen, game)
   marks.draw_trails(pen, game)
-  if session.counts_aloud { marks.draw_count(pen, game) }
-  tabletop.draw_lamp(pen, 1.0 - signs.gloom(game), seconds_since(0.0))
+  if frame.counts_aloud { marks.draw_count(pen, game) }
+  tabletop.draw_lamp(pen, 1.0 - signs.gloom(game), frame.seconds_since(0.0))
   company.draw(pen, game, poses)
 }
 
-fn draw_washes(pen: Pen, game: Game, poses: [Pose]) {
-  named = session.last_wash else return
-  var age = seconds_since(named.time)
+fn draw_washes(pen: Pen, frame: Frame, poses: [Pose]) {
+  game = frame.game
+  named = frame.last_wash else return
+  var age = frame.seconds_since(named.time)
   if game.stage is :mistaken | :lost {
     pose = poses[game.circle().seat_of(named.sitter)]
     neighbour = islander(game.night(), named.sitter)
@@ -111,25 +114,25 @@ fn draw_washes(pen: Pen, game: Game, poses: [Pose]) {
   )
 }
 
-fn draw_play(pen: Pen, game: Game, poses: [Pose]) {
+fn draw_play(pen: Pen, frame: Frame, poses: [Pose]) {
+  game = frame.game
   if game.stage != :playing { return }
   marks.draw_ticks(pen, game)
   for player in Player.all { marks.draw_finger(pen, game, player) }
   signs.draw_dark(pen, game, poses)
   signs.draw_call(pen, game)
-  signs.draw_print(pen, game, seconds_since(session.sighted_at))
+  signs.draw_print(pen, game, frame.seconds_since(frame.sighted_at))
   for player in Player.all { signs.draw_beat(pen, game, player) }
-  for player, blow in session.last_blows {
-    signs.draw_verdict(pen, game, player, blow.thump, seconds_since(blow.time))
+  for player, blow in frame.last_blows {
+    signs.draw_verdict(pen, game, player, blow.thump, frame.seconds_since(blow.time))
   }
 }
 
-fn seconds_since(time: F64) -> F64 { (session.now - time) / 1000.0 }
-
 // The neighbours never miss a beat, but a player's hands stay up until their key is pressed.
-fn lift_at(game: Game, seat: Int) -> F64 {
+fn lift_at(frame: Frame, seat: Int) -> F64 {
+  game = frame.game
   player = Player.all.first_where(player => player.seat(game.night().seats) == seat)
     else return motion.lift(game)
-  blow = session.last_blows.get(player) else return 1.0
-  ease(seconds_since(blow.time), 0.15, 0.45)
+  blow = frame.last_blows.get(player) else return 1.0
+  ease(frame.seconds_since(blow.time), 0.15, 0.45)
 }
