@@ -1,7 +1,9 @@
 // One Too Many Singing: a ghost story for two players at one keyboard.
 import browser
 import ./controls { Pad }
+import ./picture/canvas_paper { CanvasPaper }
 import ./picture/easel { CanvasEasel, Easel }
+import ./picture/surface { Paper }
 import ./rules/circle { Circle }
 import ./rules/game { Game }
 import ./rules/waulking { Waulking }
@@ -12,7 +14,7 @@ import ./storybook { Story }
 import ./toolbar { Toolbar }
 import ./week { Week }
 
-with Easel = CanvasEasel {}, Band = BrowserBand {}
+with Paper = CanvasPaper {}, Easel = CanvasEasel {}, Band = BrowserBand {}
 
 // The picture, the words and the sound can't ask who the stranger is or where the print lies, even
 // by trying a move on a copy of the game.

@@ -1,17 +1,17 @@
 // Everyone round the table, thumping and passing in time.
-import browser
 import math { pi }
 import ../rules/game { Game }
 import ../rules/ring { is_neighbour_seat }
 import ../story/islanders { islander_at }
 import ./colours
-import ./crayon { Pen, placed }
+import ./crayon { placed }
 import ./cutout { paste }
 import ./figure { Pose }
 import ./lettering { write }
 import ./looks { colour_of }
 import ./motion { layout_of }
 import ./point { Point, at, wobble }
+import ./surface { Pen }
 
 // `lift` is how high this sitter's hands are, from 0 to 1.
 pub fn pose_at(game: Game, seat: Int, lift: F64, seconds: F64) -> Pose {

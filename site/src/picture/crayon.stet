@@ -1,97 +1,17 @@
-// Wax crayon on rough paper. Shapes are written as SVG paths, and are drawn with tiles of colour
-// that have the paper's grain knocked out of them.
-import browser
+// Wax crayon on rough paper. Shapes are written as SVG paths.
 import math { tau }
-import random
 import ./colours
 import ./point { Point, at, wobble }
-
-pub type Pen = CanvasRenderingContext2D
-
-const tile_size = 256
-
-// An outline is pressed hard, and colouring-in is lighter and streaky.
-type Pressure = hard | light
-
-var grains = Map<Pressure, HTMLCanvasElement>()
-var waxes = Map<(Text, Pressure), CanvasPattern>()
-
-pub fn blank_sheet(width: Int, height: Int) -> Pen {
-  canvas = document.create_element("canvas")
-  canvas.width = width
-  canvas.height = height
-  canvas.get_context("2d") else panic("a new canvas has a 2D context")
-}
-
-fn make_grain(pressure: Pressure) -> HTMLCanvasElement {
-  var rng = random.new(7)
-  size = F64(tile_size)
-  pen = blank_sheet(tile_size, tile_size)
-  pen.global_alpha = if pressure == :hard { 1.0 } else { 0.6 }
-  pen.fill_rect(0, 0, size, size)
-
-  // Each streak is drawn three times, a tile apart, so that the tiles join up.
-  for _ in 0..70 {
-    x = rng.float() * size
-    pen.global_alpha = 0.25 + 0.5 * rng.float()
-    pen.line_width = 1.5 + 4.0 * rng.float()
-    for start in [x - size, x, x + size] {
-      pen.stroke(Path2D("M{start + 9.0} -9 l{-size - 18.0} {size + 18.0}"))
-    }
-  }
-
-  pen.global_composite_operation = :destination_out
-  for _ in 0..3600 {
-    pen.global_alpha = 0.2 + 0.7 * rng.float()
-    pen.fill_rect(
-      rng.float() * size,
-      rng.float() * size,
-      1.0 + 2.5 * rng.float(),
-      1.0 + 2.0 * rng.float(),
-    )
-  }
-
-  pen.canvas
-}
-
-fn wax(colour: Str, pressure: Pressure) -> CanvasPattern {
-  if @waxes.get((colour, pressure)) is some(pattern) { return pattern }
-  grain = @grains.get(pressure) else make_grain(pressure)
-  pen = blank_sheet(tile_size, tile_size)
-  pen.draw_image(grain, 0, 0)
-  pen.global_composite_operation = :source_in
-  pen.fill_style = colour
-  pen.fill_rect(0, 0, tile_size, tile_size)
-  pattern = pen.create_pattern(pen.canvas, "repeat") else panic("a tile makes a pattern")
-  pattern.set_transform(a: 0.62, d: 0.62)
-  @grains[pressure] = grain
-  @waxes[(colour, pressure)] = pattern
-  pattern
-}
-
-// Chooses the crayon for the strokes that follow.
-pub fn pick_up(pen: Pen, colour: Str, width: F64) {
-  pen.stroke_style = wax(colour, :hard)
-  pen.line_width = width
-  pen.line_cap = :round
-  pen.line_join = :round
-}
+import ./surface { Paper, Pen }
 
 pub fn line(pen: Pen, path: Str, colour: Str = colours.black, width: F64 = 2.6) {
-  pick_up(pen, colour, width)
-  pen.stroke(Path2D(path))
+  Paper.line(pen, path, colour, width)
 }
 
 // Colours in lightly, so that what's underneath shows through.
-pub fn shade(pen: Pen, path: Str, colour: Str) {
-  pen.fill_style = wax(colour, :light)
-  pen.fill(Path2D(path))
-}
+pub fn shade(pen: Pen, path: Str, colour: Str) { Paper.shade(pen, path, colour) }
 
-pub fn solid(pen: Pen, path: Str, colour: Str) {
-  pen.fill_style = colour
-  pen.fill(Path2D(path))
-}
+pub fn solid(pen: Pen, path: Str, colour: Str) { Paper.solid(pen, path, colour) }
 
 // An outlined shape that hides what's behind it. The colouring doesn't quite keep inside the line.
 pub fn shape(pen: Pen, path: Str, colour: Str, outline: Str = colours.black) {
@@ -102,20 +22,18 @@ pub fn shape(pen: Pen, path: Str, colour: Str, outline: Str = colours.black) {
 
 // Draws with the origin moved to a place.
 pub fn placed(pen: Pen, place: Point, scale: F64 = 1.0, tilt: F64 = 0.0, draw: fn()) {
-  pen.save()
-  pen.translate(place.x, place.y)
-  pen.rotate(tilt)
-  pen.scale(scale, scale)
+  Paper.save(pen)
+  Paper.move(pen, place, scale, tilt)
   draw()
-  pen.restore()
+  Paper.restore(pen)
 }
 
 pub fn faded(pen: Pen, opacity: F64, draw: fn()) {
   if opacity <= 0.0 { return }
-  pen.save()
-  pen.global_alpha = pen.global_alpha * min(opacity, 1.0)
+  Paper.save(pen)
+  Paper.fade(pen, min(opacity, 1.0))
   draw()
-  pen.restore()
+  Paper.restore(pen)
 }
 
 // A closed path that rounds off these corners.

@@ -1,12 +1,12 @@
 // The artist has put herself in the corner, with her jar of water.
-import browser
 import ../rules/game { Game, washes_a_night }
 import ./colours { black, brown, paper, teal }
-import ./crayon { Pen, line, oval, placed, shade, shape }
+import ./crayon { line, oval, placed, shade, shape }
 import ./cutout { paste }
 import ./figure { Pose }
 import ./lettering { write }
 import ./point { at }
+import ./surface { Pen }
 
 pub fn draw(pen: Pen, game: Game) {
   washes = game.washes_left()

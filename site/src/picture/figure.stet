@@ -1,11 +1,11 @@
 // One person, who faces us wherever they sit, as everyone does in a child's drawing.
-import browser
 import ../story/islanders { Islander }
 import ./colours { black, brown, peach, pink, red, white }
-import ./crayon { Pen, line, oval, placed, shade, shape, solid }
+import ./crayon { line, oval, placed, shade, shape, solid }
 import ./cutout { paste }
 import ./looks { Look, look_of }
 import ./point { Point, at }
+import ./surface { Pen }
 
 pub const size = 1.1
 

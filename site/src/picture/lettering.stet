@@ -1,8 +1,8 @@
 // The child's capital letters, which are drawn stroke by stroke and so need no font.
 import browser
 import ./colours
-import ./crayon { Pen }
-import ./point { Point, at, wobble }
+import ./point { Point, wobble }
+import ./surface { Paper, Pen }
 
 const letter_height = 10.0
 const letter_gap = 2.8
@@ -51,6 +51,11 @@ table glyph(letter: Char) -> (F64, Str) {
 
 // Writes a line of text, centred on a place. `height` is that of a letter.
 pub fn write(pen: Pen, text: Str, place: Point, height: F64, colour: Str = colours.black) {
+  Paper.write(pen, text, place, height, colour)
+}
+
+// The strokes of a line of text from its top left corner, and how wide it is.
+pub fn strokes_of(text: Str, height: F64) -> (Path2D, F64) {
   scale = height / letter_height
   strokes = Path2D()
   var x = 0.0
@@ -62,10 +67,7 @@ pub fn write(pen: Pen, text: Str, place: Point, height: F64, colour: Str = colou
     x += width + letter_gap
   }
 
-  crayon.placed(pen, place - at((x - letter_gap) * scale, height) / 2.0, () => {
-    crayon.pick_up(pen, colour, 1.0 + height * 0.11)
-    pen.stroke(strokes)
-  })
+  (strokes, (x - letter_gap) * scale)
 }
 
 expect "ABCDEFGHIJKLMNOPQRSTUVWXYZ0123456789".bytes.all(letter => glyph(Char(letter)).1 != "")

@@ -1,21 +1,21 @@
 // What the child adds to help with the reckoning: rings round suspects, her count, and who has
 // moved.
-import browser
 import ../rules/game { Game }
 import ../rules/ring { Player, Way }
 import ./colours { black, brown, green, paper, purple, white }
-import ./crayon { Pen, line, oval, placed, shape }
+import ./crayon { line, oval, placed, shape }
 import ./layout { centre }
 import ./lettering { write }
 import ./looks { colour_of }
 import ./motion { layout_of }
 import ./point { at }
+import ./surface { Paper, Pen }
 
 fn dashed_line(pen: Pen, path: Str, colour: Str, width: F64) {
-  pen.save()
-  pen.set_line_dash([2.0 * width, 2.4 * width])
+  Paper.save(pen)
+  Paper.dash(pen, 2.0 * width, 2.4 * width)
   line(pen, path, colour: colour, width: width)
-  pen.restore()
+  Paper.restore(pen)
 }
 
 // The ring is dashed while the player is only pointing, and whole once they've whispered.

@@ -3,9 +3,11 @@ import browser
 import ./colours {
   black, brown, green, grey, navy, orange, paper, pink, red, rust, sky, tan, teal, white, yellow,
 }
-import ./crayon { Pen, faded, line, oval, placed, scribble, shade, shape, solid }
+import ./crayon { faded, line, oval, placed, scribble, shade, shape, solid }
 import ./cutout { backdrop }
 import ./point { at, sheet_height, sheet_width, whole_sheet }
+import ./surface { Pen }
+import ./wax { Context }
 
 pub fn draw(pen: Pen) { backdrop(pen, "kitchen", draw_afresh) }
 
@@ -36,6 +38,13 @@ fn draw_shadows(pen: Pen) {
     })
   }
 
+  if pen.context is some(context) { clear_lamplight(context) }
+  for reach in [500.0, 570.0, 630.0] {
+    faded(pen, 0.13, () => shade(pen, oval(700, 350, reach, reach * 0.54), yellow))
+  }
+}
+
+fn clear_lamplight(pen: Context) {
   pen.save()
   pen.translate(sheet_width / 2.0, sheet_height / 2.0)
   pen.scale(1.0, 0.6)
@@ -45,9 +54,6 @@ fn draw_shadows(pen: Pen) {
   pen.fill_style = light
   pen.fill_rect(-900, -900, 1800, 1800)
   pen.restore()
-  for reach in [500.0, 570.0, 630.0] {
-    faded(pen, 0.13, () => shade(pen, oval(700, 350, reach, reach * 0.54), yellow))
-  }
 }
 
 fn draw_window(pen: Pen) {

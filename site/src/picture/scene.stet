@@ -1,9 +1,7 @@
 // Puts the whole picture together, from the back to the front.
-import browser
 import ../rules/ring { Player }
 import ../story/islanders { islander }
 import ./company
-import ./crayon { Pen }
 import ./eilidh
 import ./figure { Pose }
 import ./frame { Frame }
@@ -11,6 +9,7 @@ import ./layout { centre }
 import ./marks
 import ./motion
 import ./point { at, ease, sheet_height, sheet_width }
+import ./surface { Paper, Pen }
 import ./room
 import ./shore
 import ./signs
@@ -18,25 +17,7 @@ import ./tabletop
 import ./wash
 import ./white_crayon
 
-// More pixels than this would cost time, and crayon gains nothing from them.
-const most_pixels_across = 2400
-
-// Gives the canvas a pixel for each one on the screen, and scales the pen to the sheet.
-fn fit(pen: Pen) {
-  canvas = pen.canvas
-  width =
-    (F64(canvas.client_width) * window.device_pixel_ratio).to_int_clamped(2, most_pixels_across)
-  scale = F64(width) / sheet_width
-  if canvas.width != width {
-    canvas.width = width
-    canvas.height = (sheet_height * scale).round()
-  }
-
-  pen.set_transform(scale, 0, 0, scale, 0, 0)
-}
-
 pub fn draw(pen: Pen, frame: Frame) {
-  fit(pen)
   match frame.leaf {
     :cover => shore.draw_cover(pen, frame.seconds_since(0.0))
     :kitchen => draw_night(pen, frame)
@@ -72,8 +53,8 @@ fn lean_in(pen: Pen, frame: Frame) {
   subject = motion.layout_of(game).chair(game.circle().seat_of(named.sitter))
   corner = subject.toward(centre, 0.15) - sheet / (2.0 * zoom)
   furthest = sheet - sheet / zoom
-  pen.scale(zoom, zoom)
-  pen.translate(-corner.x.clamp(0.0, furthest.x), -corner.y.clamp(0.0, furthest.y))
+  in_view = at(corner.x.clamp(0.0, furthest.x), corner.y.clamp(0.0, furthest.y))
+  Paper.move(pen, in_view * -zoom, zoom, 0.0)
 }
 
 fn draw_kitchen(pen: Pen, frame: Frame, poses: [Pose]) {

@@ -1,16 +1,16 @@
 // The house by the sea: at night on the cover, and in the sun when the week is over.
-import browser
 import ../rules/night { Night }
 import ../story/islanders { Islander }
 import ./colours {
   black, blue, brown, green, grey, ice, lime, navy, orange, paper, red, silver, sky, tan, teal,
   white, yellow,
 }
-import ./crayon { Pen, faded, line, oval, placed, shade, shape, solid }
+import ./crayon { faded, line, oval, placed, shade, shape, solid }
 import ./cutout { backdrop, paste }
 import ./figure { Pose }
 import ./lettering { write }
 import ./point { Point, at, whole_sheet, wobble }
+import ./surface { Pen }
 import ./tabletop
 import ./white_crayon
 

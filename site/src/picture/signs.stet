@@ -1,16 +1,16 @@
 // What the players watch for: the beat, the dark when the lamp gutters, and the print coming up.
-import browser
 import ../rules/game { Game }
 import ../rules/rhythm { Thump }
 import ../rules/ring { Player }
 import ./colours { black, ice, navy, paper, red, teal, white }
-import ./crayon { Pen, faded, line, oval, placed, shade, shape, solid }
+import ./crayon { faded, line, oval, placed, shade, shape, solid }
 import ./figure { Pose }
 import ./layout { centre }
 import ./lettering { write }
 import ./looks { colour_of }
 import ./motion { layout_of, phase }
 import ./point { Point, at, ease, whole_sheet }
+import ./surface { Pen }
 
 fn hands_of(game: Game, player: Player) -> Point {
   layout_of(game).cloth(F64(player.seat(game.night().seats)), outward: 8)

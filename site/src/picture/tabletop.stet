@@ -1,15 +1,15 @@
 // The table, with the loop of tweed and the lamp on it.
-import browser
 import ../rules/game { Game }
 import ../rules/night { Night }
 import ./colours {
   black, brown, green, grey, lilac, lime, maroon, navy, orange, paper, pink, purple, rust, silver,
   sky, tan, teal, yellow,
 }
-import ./crayon { Pen, faded, line, loop_through, oval, placed, shade, shape, solid }
+import ./crayon { faded, line, loop_through, oval, placed, shade, shape, solid }
 import ./layout { Layout, centre }
 import ./motion { layout_of }
 import ./point { Point, at }
+import ./surface { Pen }
 
 const half_band = 21.0
 

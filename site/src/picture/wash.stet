@@ -2,9 +2,11 @@
 import browser
 import math { tau }
 import random
-import ./crayon { Pen, faded, loop_through, solid }
+import ./crayon { faded, loop_through, solid }
 import ./layout { centre }
 import ./point { Point, at, ease, sheet_height, sheet_width, whole_sheet, wobble }
+import ./surface { Paper, Pen }
+import ./wax
 
 var paint: HTMLCanvasElement? = none
 
@@ -15,26 +17,32 @@ fn blot(middle: Point, reach: F64, seed: F64) -> Text {
   }))
 }
 
+fn draw_rim(pen: Pen, path: Str, colour: Str, width: F64) {
+  context = pen.context else return
+  context.stroke_style = colour
+  context.line_width = width
+  context.stroke(Path2D(path))
+}
+
 // Watercolour dries in overlapping blooms, each a little darker at its rim.
 fn mix_paint() -> HTMLCanvasElement {
   var rng = random.new(3)
-  pen = crayon.blank_sheet(700, 350)
-  pen.scale(0.5, 0.5)
+  context = wax.blank_sheet(700, 350)
+  context.scale(0.5, 0.5)
+  pen = Pen { context }
   solid(pen, whole_sheet, "#5aa5d6")
-  pen.stroke_style = "#1c4f9418"
-  pen.line_width = 3
   for index in 0..150 {
     middle = at(rng.float() * sheet_width, rng.float() * sheet_height)
     bloom = blot(middle, 40.0 + 130.0 * rng.float(), F64(index))
     solid(pen, bloom, ["#2b62c01c", "#35b9b81c", "#b4e4f81c"][index % 3])
-    pen.stroke(Path2D(bloom))
+    draw_rim(pen, bloom, "#1c4f9418", 3.0)
   }
 
-  pen.canvas
+  context.canvas
 }
 
 // Everything above a wet edge that has run this far down, with drips running ahead of it.
-fn wet_above(depth: F64) -> Path2D {
+fn wet_above(depth: F64) -> Text {
   var path = "M0 -400V{depth}"
   for drip in 0..50 {
     x = 28.0 * F64(drip)
@@ -44,15 +52,16 @@ fn wet_above(depth: F64) -> Path2D {
     )
   }
 
-  Path2D(path + "V-400Z")
+  path + "V-400Z"
 }
 
 fn lay_paint(pen: Pen) {
+  context = pen.context else return
   mixed = @paint else mix_paint()
   if @paint is none { @paint = mixed }
-  pen.global_composite_operation = :multiply
-  pen.draw_image(mixed, 0, 0, sheet_width, sheet_height)
-  pen.global_composite_operation = :source_over
+  context.global_composite_operation = :multiply
+  context.draw_image(mixed, 0, 0, sheet_width, sheet_height)
+  context.global_composite_operation = :source_over
   solid(pen, whole_sheet, "#2f8fe638")
 }
 
@@ -60,33 +69,31 @@ fn lay_paint(pen: Pen) {
 // wet.
 pub fn over_seat(pen: Pen, place: Point, age: F64, draw_wax: fn()) {
   if age <= 0.0 { return }
-  pen.save()
+  Paper.save(pen)
   if age < 2.8 {
-    pen.clip(wet_above(place.y - 300.0 + 560.0 * ease(age, 0.0, 2.8)))
+    Paper.clip(pen, wet_above(place.y - 300.0 + 560.0 * ease(age, 0.0, 2.8)))
   }
 
   // The paint gathers over the sitter, which dims their colours so that the white stands out.
-  pen.stroke_style = "#17407a30"
-  pen.line_width = 2
   for layer in 0..9 {
     puddle =
       blot(place.toward(centre, 0.11 - 0.012 * F64(layer)), 168.0 - 10.0 * F64(layer), F64(layer))
     solid(pen, puddle, if layer % 3 == 0 { "#1f86b836" } else { "#12348020" })
-    pen.stroke(Path2D(puddle))
+    draw_rim(pen, puddle, "#17407a30", 2.0)
   }
 
   draw_wax()
-  pen.restore()
+  Paper.restore(pen)
 }
 
 pub fn over_sheet(pen: Pen, age: F64, draw_wax: fn()) {
   if age <= 0.0 { return }
-  pen.save()
+  Paper.save(pen)
   if age < 3.0 {
-    pen.clip(wet_above((sheet_height + 90.0) * ease(age, 0.0, 3.0) - 90.0))
+    Paper.clip(pen, wet_above((sheet_height + 90.0) * ease(age, 0.0, 3.0) - 90.0))
   }
 
   faded(pen, 0.75, () => lay_paint(pen))
   draw_wax()
-  pen.restore()
+  Paper.restore(pen)
 }

@@ -1,12 +1,12 @@
 // What was there all along, in white crayon on white paper.
-import browser
 import ../rules/night { Night }
 import ../story/islanders { Islander }
 import ./colours { navy, white }
-import ./crayon { Pen, line, oval, placed, shade, solid }
+import ./crayon { line, oval, placed, shade, solid }
 import ./cutout { paste }
 import ./figure { Pose }
 import ./point { Point, at, sheet_height, wobble }
+import ./surface { Pen }
 
 const fish = "M-20 0Q0 -18 20 0L32 -9V9L20 0Q0 18 -20 0ZM-10 -2h.1M0 -6q4 6 0 12"
 
