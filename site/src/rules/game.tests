@@ -1,37 +1,5 @@
-fn begin(night: Night, seed: Int = 1) -> Game {
-  var game = Game(night, seed)
-  game.sing()
-  game
-}
-
-fn next_thump(edit game: Game) {
-  game.advance(game.rhythm.beat_length().ceil_div(2) - game.rhythm.since_thump())
-  game.advance(game.rhythm.beat_length() / 2)
-  expect game.rhythm.since_thump() == 0 or not game.is_singing()
-}
-
-fn play_until_print(edit game: Game) {
-  while not game.can_whisper() {
-    next_thump(edit game)
-    for player in Player.all { _ = game.thump(player) }
-  }
-}
-
-fn name(edit game: Game, player: Player, seat: Int) {
-  while game.whispers.finger(player).seat != seat { game.point(player, :sunwise) }
-  game.whisper(player)
-}
-
-fn name_together(edit game: Game, seat: Int) {
-  for player in Player.all { name(edit game, player, seat) }
-}
-
-fn stranger_seat(game: Game) -> Int {
-  game.circle().sitters.find_where(sitter => game.circle().is_stranger(sitter)) else panic("none")
-}
-
-fn innocent_seats(game: Game) -> List<Int> {
-  neighbour_seats(game.night().seats).filter(seat => seat != stranger_seat(game))
+import ./playing {
+  begin, innocent_seats, name, name_together, next_thump, play_until_print, stranger_seat,
 }
 
 // This player goes only by what can be seen, and retraces the passes one at a time.

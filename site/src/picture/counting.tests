@@ -1,0 +1,134 @@
+// The players count by the picture, so it mustn't lie to them.
+import ../rules/game { Game }
+import ../rules/night { Night }
+import ../rules/playing { begin, name_together, next_thump }
+import ../rules/ring { Player }
+import ./frame { Frame }
+import ./onlooker { Picture, look_at }
+
+fn picture_of(game: Game) -> Picture { look_at(Frame { game, now: 60_000.0 }) }
+
+fn at_first_thump(night: Night) -> Game {
+  var game = begin(night)
+  game.advance(game.rhythm.beat_length() / 2)
+  game
+}
+
+test "the seats go clockwise, and each sitter holds the cloth in front of their own chair" {
+  for night in Night.all {
+    picture = picture_of(Game(night, 1))
+    expect picture.chairs() == List.filled_by(night.seats, seat => picture.ruler.chair(seat))
+    arms = picture.marks.filter(mark => mark.kind == :line and mark.width == 11.0)
+    expect arms.size == 2 * night.seats
+    for arm in arms {
+      [shoulder, _, hand] = arm.points() else panic("an arm has an elbow")
+      expect picture.chair_near(shoulder) == picture.seat_before(hand)
+      expect (hand - shoulder).length() < 170.0
+    }
+  }
+}
+
+test "the cloth is drawn moving one seat between thumps, the way that the arrows point" {
+  for night in Night.all {
+    var game = at_first_thump(night), fold = 0.5
+    while game.is_singing() {
+      picture = picture_of(game)
+      drift = picture.drift_from(fold)
+      fold += drift
+      expect drift.abs() < 0.4
+      if drift.abs() > 0.01 and game.rhythm.since_thump().abs() > game.rhythm.beat_length() / 4 {
+        expect picture.arrows().map(way => F64(way.step)) == [drift.sign(); 4]
+      }
+
+      if game.rhythm.since_thump().abs() < game.rhythm.beat_length() / 5 {
+        expect (fold - 0.5 - F64(game.circle().travel)).abs() < 0.01
+        expect picture.folds().size == night.seats
+        expect picture.arrows() == [game.rhythm.waulking.way(); 4]
+      }
+
+      game.advance(game.rhythm.beat_length() / 9)
+    }
+  }
+}
+
+test "a turn is called on the thump before the cloth goes back, and on no other" {
+  for night in Night.all {
+    var game = at_first_thump(night), last_step = 1, calls = 0
+    while game.is_singing() {
+      is_called = picture_of(game).calls_turn()
+      travel = game.circle().travel
+      next_thump(edit game)
+      step = game.circle().travel - travel
+      expect is_called == (step != last_step)
+      if is_called { calls += 1 }
+      last_step = step
+    }
+
+    expect calls == [0, 0, 4, 0, 4, 8][Int(night)]
+  }
+}
+
+test "each ring closes steadily, and meets the hands just as the thump is due" {
+  for night in Night.all {
+    var game = begin(night)
+    while game.is_singing() {
+      length = game.rhythm.beat_length()
+      var last_width = 9.0
+
+      // A thump that's 171 ms before the beat is early, so the ring has to be well open then.
+      for (lead, least_width) in [(220, 1.4), (171, 1.3), (80, 1.1), (10, 1.01), (0, 1.0)] {
+        game.advance(-lead - game.rhythm.since_thump())
+        picture = picture_of(game)
+        width = picture.ring(:left) else panic("the ring shows")
+        expect least_width <= width < last_width and picture.ring(:right) == width
+        last_width = width
+      }
+
+      expect last_width == 1.0
+      game.advance(length - length / 2)
+    }
+
+    expect picture_of(game).ring(:left) is none
+  }
+}
+
+test "the room is dark for the thump at which a print is left, and for no other" {
+  for night in Night.all {
+    var game = at_first_thump(night), gutters = 0
+    while game.is_singing() {
+      is_dark = picture_of(game).is_dark()
+      expect is_dark == (game.part() == :verses and game.circle().passes.is_empty())
+      if is_dark { gutters += 1 }
+      next_thump(edit game)
+    }
+
+    expect gutters == 4
+  }
+}
+
+test "a player who goes only by the picture finds the stranger, in any verse" (
+  night: Night,
+  seed: u32,
+  player: Player,
+  skipped: u8,
+) {
+  set_time_limit(120s)
+  var game = begin(night, seed: seed)
+  while game.rhythm.waulking.verse_number <= skipped % 4 { next_thump(edit game) }
+  var picture = picture_of(game), moved = 0.0
+  expect picture.is_dark()
+  faces = picture.faces()
+  fold = picture.folds()[0]
+  while picture.prints().is_empty() {
+    expect game.is_singing()
+    if picture.ring(player) == 1.0 { _ = game.thump(player) }
+    game.advance(80)
+    picture = picture_of(game)
+    moved += picture.drift_from(fold + moved)
+  }
+
+  suspect = faces[(picture.prints()[0] - moved.round().to_int_clamped()).floor_mod(faces.size)]
+  game.advance(600_000)
+  name_together(edit game, picture_of(game).faces().find(suspect) else panic("nobody leaves"))
+  expect game.stage == :unmasked
+}
