@@ -123,3 +123,21 @@ pub fn Picture.faces(self) -> List<Text> {
   places = heads.map(head => head.grip.origin)
   @chairs().map(chair => heads[nearest(places, chair)].text.replace("'s head", ""))
 }
+
+pub fn Picture.words(self) -> List<Mark> { @marks.filter(mark => mark.kind == :words) }
+
+// The number that's written just above the name of this way.
+pub fn Picture.count_of(self, way: Way) -> Int? {
+  label = try @all(:words, way.name).first()
+  number = try @words()
+    .first_where(mark => mark != label and (mark.grip.origin - label.grip.origin).length() < 45.0)
+  number.text.to_int()
+}
+
+// The seats at the two ends of each dashed trail.
+pub fn Picture.trails(self) -> List<List<Int>> {
+  @marks.filter(mark => mark.grip.is_dashed and not mark.text.ends_with("Z")).map(trail => {
+    [from, _, to] = trail.points() else panic("a trail has one bend")
+    [@seat_before(from), @seat_before(to)].sorted()
+  })
+}

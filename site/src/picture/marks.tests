@@ -1,0 +1,170 @@
+import ../rules/night { Night }
+import ../rules/playing { begin, innocent_seats, name_together, next_thump, play_until_print }
+import ../rules/rhythm { Thump }
+import ../rules/ring { is_neighbour_seat }
+import ../story/islanders { islander }
+import ./frame { Blow, Frame }
+import ./onlooker { Picture, crayon_of, look_at }
+
+fn picture_of(game: Game, counts_aloud: Bool = true) -> Picture {
+  look_at(Frame { game, now: 60_000.0, counts_aloud })
+}
+
+fn labels(picture: Picture) -> List<Text> {
+  picture.words().map(mark => mark.text).filter(text => text.ends_with(" back"))
+}
+
+test "Eilidh's count, the print and its label agree with a tally of the passes" (
+  night: Night,
+  seed: u32,
+) {
+  set_time_limit(120s)
+  var game = begin(night, seed: seed), sunwise = 0, widdershins = 0
+  var prints = List<Int>(), label = List<Text>()
+  while game.part() != :verses { next_thump(edit game) }
+  while game.is_singing() {
+    if game.rhythm.waulking.is_guttering() {
+      sunwise = 0
+      widdershins = 0
+      prints = []
+      label = []
+    }
+
+    for player in Player.all {
+      if game.thump(player) != :raised_print { continue }
+      prints = [player.seat(night.seats)]
+
+      // No one number is right for a print that has gone both ways.
+      label = if sunwise > 0 and widdershins > 0 { [] } else { ["{sunwise + widdershins} back"] }
+    }
+
+    picture = picture_of(game)
+    expect (picture.count_of(:sunwise) else 0) == sunwise
+    expect (picture.count_of(:widdershins) else 0) == widdershins
+    expect picture.prints() == prints and labels(picture) == label
+    for text in label {
+      expect picture.all(:words, text).map(mark => mark.grip.origin.x < centre.x) == [prints == [0]]
+    }
+
+    travel = game.circle().travel
+    next_thump(edit game)
+    if game.circle().travel > travel { sunwise += 1 } else { widdershins += 1 }
+  }
+
+  expect picture_of(game).prints() == prints
+}
+
+test "Eilidh writes no count unless she's counting aloud" {
+  var game = begin(:tuesday)
+  play_until_print(edit game)
+  is_asked = each(false, true)
+  picture = picture_of(game, counts_aloud: is_asked)
+  expect (picture.count_of(:sunwise) is not none) == is_asked
+  expect labels(picture).is_empty() != is_asked and picture.prints().size == 1
+}
+
+test "a trail joins just the seats whose guests have changed places since the gutter" (seed: u32) {
+  set_time_limit(120s)
+  var game = begin([Night.thursday, :friday, :saturday][seed % 3], seed: seed)
+  var moves = List<List<Int>>()
+  while game.rhythm.waulking.verse_number < 3 {
+    sitters = game.circle().sitters
+    next_thump(edit game)
+    moved = List
+      .filled_by(sitters.size, seat => seat)
+      .filter(seat => game.circle().sitters[seat] != sitters[seat])
+    if game.rhythm.waulking.is_guttering() {
+      expect moves.size >= 3 or game.rhythm.waulking.verse_number == 1
+      moves = []
+    }
+
+    if not moved.is_empty() { moves.push(moved) }
+    expect picture_of(game).trails() == moves
+  }
+}
+
+test "a guest can be followed from chair to chair, and is seated and named by the next gutter" {
+  night = each(Night.thursday, :friday, :saturday)
+  var game = begin(night), last_places = Map<Int, point.Point>()
+  while game.rhythm.waulking.verse_number < 3 {
+    picture = picture_of(game)
+    for seat, sitter in game.circle().sitters {
+      guest = islander(night, sitter)
+      [body] = picture.all(:cutout, "{guest.name}'s body") else panic("each is drawn once")
+      place = body.grip.origin
+      expect (place - (last_places.get(sitter) else place)).length() < 100.0
+      last_places[sitter] = place
+      if game.rhythm.waulking.is_guttering() {
+        expect (place - picture.chairs()[seat]).length() < 6.0
+        expect picture.faces()[seat] == guest.name
+        expect picture.all(:cutout, guest.called).map(name => picture.chair_near(name.grip.origin))
+          == [seat]
+      }
+    }
+
+    game.advance(game.rhythm.beat_length() / 10)
+  }
+}
+
+test "a ring goes round the seat that a player points at, and is whole once they've whispered" {
+  (night, player) = (each(Night.monday, :saturday), each(Player.left, :right))
+  var game = begin(night)
+  game.advance(600_000)
+  for presses in 1..=night.seats {
+    seat = (player.seat(night.seats) + presses) % night.seats
+    game.point(player, :sunwise)
+    for has_whispered in [false, is_neighbour_seat(seat, night.seats)] {
+      picture = picture_of(game)
+      rings = picture.lines(crayon_of(player))
+        .filter(mark => mark.width > 5.0 and mark.text.ends_with("Z"))
+      expect rings.map(ring => (picture.chair_near(ring.grip.origin), ring.grip.is_dashed))
+        == [(seat, not has_whispered)]
+      expect picture.all(:words, "psst").is_empty() != has_whispered
+      game.whisper(player)
+    }
+  }
+}
+
+test "a cleared neighbour keeps their tick wherever they sit, and the jar has one wash left" (
+  seed: u32,
+) {
+  var game = begin(:saturday, seed: seed)
+  play_until_print(edit game)
+  expect look_at(Frame { game }, is_detailed: true).all(:words, "2 washes").size == 1
+  seat = innocent_seats(game)[0]
+  neighbour = islander(:saturday, game.circle().sitters[seat])
+  name_together(edit game, seat)
+  game.sing()
+  game.advance(600_000)
+
+  picture = look_at(Frame { game }, is_detailed: true)
+  ticks = picture.lines(green).filter(mark => mark.width == 5.0)
+  expect ticks.map(tick => picture.faces()[picture.chair_near(tick.grip.origin)])
+    == [neighbour.name]
+  expect picture.all(:words, "1 wash").size == 1
+  expect picture.all(:words, neighbour.called).size == 1
+}
+
+test "a thump's verdict is written beside whoever made it, and fades" {
+  (thump, word) =
+    each((Thump.early, "early"), (:late, "late"), (:in_time, "thump!"), (:raised_print, "cold!"))
+  player = each(Player.left, :right)
+  var moment = Frame { game: begin(:monday), now: 100.0 }
+  moment.last_blows[player] = Blow { thump, time: 0.0 }
+  expect look_at(moment).all(:words, word).map(mark => mark.grip.origin.x < centre.x)
+    == [player == :left]
+  moment.now = 600.0
+  expect look_at(moment).all(:words, word) == []
+}
+
+test "the chairs are drawn closer together with every pass" {
+  var game = begin(each(Night.monday, :saturday))
+  while game.is_singing() {
+    before = picture_of(game).chairs()
+    next_thump(edit game)
+    after = picture_of(game).chairs()
+    for seat in 1..after.size {
+      expect (after[seat] - after[seat - 1]).length() < (before[seat] - before[seat - 1]).length()
+    }
+  }
+}
