@@ -6,6 +6,7 @@ import ./picture/easel { CanvasEasel, Easel }
 import ./picture/surface { Paper }
 import ./rules/circle { Circle }
 import ./rules/game { Game }
+import ./rules/ring { count_back }
 import ./rules/waulking { Waulking }
 import ./session
 import ./sound/band { Band, BrowserBand }
@@ -24,6 +25,9 @@ claim never uses Circle.has_print_at except [session.thump, Waulking.pass]
 // And the session can ask only by making a player's move.
 claim never uses Circle.is_stranger except [Game.whisper, Game.known_stranger]
 claim never uses Circle.has_print_at except [Game.thump, Waulking.pass]
+
+// Counting back is the players' job, so a print that has come up can't single anyone out either.
+claim never uses count_back
 
 live picture_words = match session.leaf {
   :cover => "A crayon drawing of a house at night. Wet footprints lead up to it from the sea."

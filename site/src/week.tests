@@ -73,3 +73,14 @@ test "a double click turns only one page" {
   tab.double_click("Pull up two chairs")
   expect heading(tab) == "Monday: Cold hands"
 }
+
+test "a night that's played again doesn't always have the same stranger" {
+  tab = open_page()
+  var suspects = Set<Text>()
+  for _ in 0..4 {
+    suspects.add(count_honestly(tab).suspect)
+    tab.click("Monday, 0 shells")
+  }
+
+  expect suspects.size > 1
+}

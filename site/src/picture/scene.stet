@@ -41,7 +41,7 @@ fn draw_night(pen: Pen, frame: Frame) {
 fn lean_in(pen: Pen, frame: Frame) {
   game = frame.game
   named = frame.last_wash else return
-  if game.stage == :lost or Window.matches_media("(prefers-reduced-motion: reduce)") { return }
+  if game.stage == :lost or not frame.may_zoom { return }
   closeness = if game.stage is :mistaken | :unmasked {
     ease(frame.seconds_since(named.time), 0.0, 0.8)
   } else {

@@ -100,3 +100,17 @@ test "keeping time takes two thumps in three" {
   expect game.thumps_due() == 128 and game.rhythm.tweed.inches() == 280
   expect Shell.all.count(shell => game.has_earned(shell)) == shells
 }
+
+test "any neighbour may be the stranger, and none is much likelier than another" {
+  for night in Night.all {
+    neighbours = neighbour_seats(night.seats)
+    strangers = List.filled_by(200 * neighbours.size, seed => stranger_seat(Game(night, seed)))
+    for seat in neighbours { expect 140 < strangers.count(it => it == seat) < 260 }
+  }
+}
+
+// The same night and the same song, with the stranger in this seat.
+pub fn with_stranger(game: Game, seat: Int) -> Game {
+  night = game.night()
+  Game { rhythm: Rhythm(night, game.rhythm.waulking.song, seat), whispers: Whispers(night.seats) }
+}

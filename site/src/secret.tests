@@ -1,0 +1,87 @@
+// Two nights that differ only in who the stranger is have to look, read and sound the same.
+import ./picture/frame { Blow, Frame, Wash }
+import ./picture/tracing { marks_of }
+import ./rules/game { Game, with_stranger }
+import ./rules/night { Night }
+import ./rules/playing { name }
+import ./rules/ring { Player, neighbour_seats }
+import ./sound/tunes { phrase_for }
+import ./story/caption { caption_for, describe_table, finger_words }
+
+fn expect_alike(worlds: [Frame], is_detailed: Bool = false) {
+  expect marks_of(worlds[0], is_detailed: is_detailed)
+    == marks_of(worlds[1], is_detailed: is_detailed)
+
+  (one, other) = (worlds[0].game, worlds[1].game)
+  expect describe_table(one) == describe_table(other)
+  expect phrase_for(one.night(), one.rhythm.waulking)
+    == phrase_for(other.night(), other.rhythm.waulking)
+  for player in Player.all {
+    expect finger_words(one, player) == finger_words(other, player)
+  }
+
+  for counts_aloud in [false, true] {
+    expect caption_for(one, counts_aloud) == caption_for(other, counts_aloud)
+  }
+}
+
+fn wait(edit worlds: List<Frame>, time: Int) {
+  for edit world in worlds {
+    world.game.advance(time)
+    world.now += F64(time)
+  }
+}
+
+// A thump that would bring a print up in either world is left out, since that's meant to tell.
+fn thump_in_vain(edit worlds: List<Frame>, player: Player) {
+  var tried = worlds
+  for edit world in tried {
+    thump = world.game.thump(player)
+    if thump == :raised_print { return }
+    world.last_blows[player] = Blow { thump, time: world.now }
+  }
+
+  worlds = tried
+}
+
+test "nothing gives the stranger or the print away, through a whole song and a wasted wash" {
+  set_time_limit(120s)
+  night = each(Night.monday, :tuesday, :wednesday, :thursday, :friday, :saturday)
+  for seed, strangers in neighbour_seats(night.seats).chunks(2) {
+    var worlds = strangers.map(seat => Frame {
+      game: with_stranger(Game(night, seed), seat),
+      counts_aloud: true,
+      may_zoom: true,
+    })
+
+    expect worlds[0].game != worlds[1].game
+    expect_alike(worlds, is_detailed: true)
+
+    for edit world in worlds { world.game.sing() }
+    var frames = 0
+    while worlds[0].game.is_singing() {
+      wait(edit worlds, 230)
+      frames += 1
+      if frames % 3 == 0 { thump_in_vain(edit worlds, Player.all[frames % 2]) }
+      expect_alike(worlds)
+    }
+
+    innocent = neighbour_seats(night.seats).filter(sitter => not strangers.has(sitter))[0]
+    for player in Player.all {
+      expect_alike(worlds)
+      for edit world in worlds {
+        name(edit world.game, player, world.game.circle().seat_of(innocent))
+      }
+    }
+
+    expect worlds[0].game.stage == :mistaken and worlds[0].game.rhythm.thumps_in_time > 0
+    for edit world in worlds { world.last_wash = Wash { sitter: innocent, time: world.now } }
+    for _ in 0..8 {
+      wait(edit worlds, 1000)
+      expect_alike(worlds, is_detailed: true)
+    }
+
+    for edit world in worlds { world.game.sing() }
+    expect_alike(worlds)
+  }
+}
