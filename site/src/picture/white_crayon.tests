@@ -1,0 +1,109 @@
+import ../rules/game { Game }
+import ../rules/playing { begin, innocent_seats, name_together, stranger_seat }
+import ../story/islanders { islander_at }
+import ./frame { Frame, Wash }
+import ./onlooker { Picture, look_at }
+import ./point { sheet_width }
+import ./tracing { marks_of }
+
+// By now most guests have changed seats, on the nights when they do.
+fn after_song(night: Night, seed: Int) -> Frame {
+  var game = begin(night, seed: seed)
+  game.advance(600_000)
+  Frame { game }
+}
+
+fn wash_over(edit moment: Frame, seat: Int) {
+  moment.last_wash = Wash { sitter: moment.game.circle().sitters[seat], time: moment.now }
+  name_together(edit moment.game, seat)
+  moment.now += 6000.0
+}
+
+// Each visitor who's drawn, and the chair that they're in.
+fn visitors(picture: Picture) -> List<(Night, Int)> {
+  Night.all.flat_map(night => {
+    heads = picture.all(:line, head_of(night)).map(mark => picture.chair_near(mark.grip.origin))
+    expect picture.all(:line, body_of(night)).map(mark => picture.chair_near(mark.grip.origin))
+      == heads
+    heads.map(seat => (night, seat))
+  })
+}
+
+// The chairs that have a puddle of paint over them.
+fn puddles(picture: Picture) -> Set<Int> {
+  Set.of(picture.marks.filter(mark => mark.colour.starts_with("#1f86b8")).map(puddle => {
+    var total = Point {}
+    for corner in puddle.points() { total += corner }
+    picture.chair_near(total / F64(puddle.points().size))
+  }))
+}
+
+test "no two visitors have the same head or body, and no two neighbours the same secret" {
+  expect Set.of(Night.all.flat_map(night => ["{head_of(night)}", "{body_of(night)}"])).size == 12
+  expect Set.of(Islander.all[Int(Islander.morag)..].map(it => "{secret_of(it)}")).size == 12
+}
+
+test "the wash shows that night's visitor in the stranger's chair, to the end" (
+  night: Night,
+  seed: u32,
+) {
+  var moment = after_song(night, seed)
+  seat = stranger_seat(moment.game)
+  expect visitors(look_at(moment)) == [] and puddles(look_at(moment)).size == 0
+  wash_over(edit moment, seat)
+  for stage in [game.Stage.unmasked, :playing, :playing, :won] {
+    picture = look_at(moment)
+    expect moment.game.stage == stage
+    expect visitors(picture) == [(night, seat)] and puddles(picture) == Set.of([seat])
+    expect picture.lines(white).any(mark => mark.text == head_of(night) and mark.grip.clip == "")
+
+    // These are the tips of ten long fingers, and the fish that were there all along.
+    expect picture.lines(white).count(mark => mark.width == 7.0) == 10
+    expect picture.all(:cutout, "fish").size > 0
+    moment.game.sing()
+    moment.game.advance(if stage == :unmasked { 1000 } else { 5500 })
+  }
+}
+
+test "a wasted wash shows a neighbour's own secret, and a second shows the stranger too" (
+  night: Night,
+  seed: u32,
+) {
+  var moment = after_song(night, seed)
+  stranger = stranger_seat(moment.game)
+  for wasted, seat in innocent_seats(moment.game)[..2] {
+    wash_over(edit moment, seat)
+    picture = look_at(moment)
+    [secret] = picture.all(:line, secret_of(islander_at(moment.game, seat))) else panic("it shows")
+    expect (secret.grip.origin - picture.chairs()[seat]).length() < 100.0
+    expect visitors(picture) == if wasted == 0 { [] } else { [(night, stranger)] }
+    expect puddles(picture) == if wasted == 0 { Set.of([seat]) } else { Set.of([seat, stranger]) }
+    expect picture.all(:cutout, "fish") == []
+    moment.game.sing()
+    expect (puddles(look_at(moment)).size == 0) == (wasted == 0)
+  }
+}
+
+test "the view closes in on whoever is washed, and keeps them on the sheet" (
+  night: Night,
+  seed: u32,
+) {
+  var moment = Frame { ..after_song(night, seed), may_zoom: true }
+  wash_over(edit moment, stranger_seat(moment.game))
+  [head] = look_at(moment).all(:line, head_of(night)) else panic("there's one visitor")
+  expect head.grip.scale > 1.5
+  expect 100.0 < head.grip.origin.x < sheet_width - 100.0
+  expect 100.0 < head.grip.origin.y < sheet_height - 100.0
+}
+
+test "Dad and all six visitors are drawn on Sunday, and the cover gives only the first away" {
+  (leaf, nights) = each((frame.Leaf.cover, 1), (:sunday, 6))
+  marks = marks_of(Frame { game: Game(:monday, 1), leaf }, is_detailed: true).filter(
+    mark => 0.0 < mark.grip.origin.x < sheet_width and 0.0 < mark.grip.origin.y < sheet_height
+  )
+  expect Night.all.filter(night => marks.any(mark => mark.text == head_of(night)))
+    == Night.all[..nights]
+  for name in ["dad's head", "sail", "Just enough"] {
+    expect marks.any(mark => mark.text == name) == (leaf == :sunday)
+  }
+}
