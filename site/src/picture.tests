@@ -1,6 +1,8 @@
 // These read the canvas itself, so they run in a real browser, with the real sound too.
 import test_tabs { BrowserTab, TestColor, css, wait }
+import ./picture/layout { Layout }
 import ./players { count_honestly, name_together, open_page, seat_of, wait_for_beat }
+import ./rules/night { Night }
 
 with test_tabs
 
@@ -122,4 +124,81 @@ test "Eilidh's count is drawn on the sunwise side, and a whisper rings its seat"
   // Ishbel's red crayon goes round Angus, and not round Donald, who is opposite.
   expect pixels_across(tab, 626, 125).any(pixel => pixel.r > 2 * pixel.g)
   expect not pixels_across(tab, 626, 580).any(pixel => pixel.r > 2 * pixel.g)
+}
+
+fn layout_shown(tab: BrowserTab) -> Layout {
+  inches = tab.texts(css(".measure"))[0].words().list()[3].to_float() else panic("it's a length")
+  Layout { seats: players.company(tab).size, share: inches / 360.0 }
+}
+
+// Once paint has run over a face, only white crayon is still white there. This looks for the
+// visitor's eyes, and Auntie Partan's are on stalks.
+fn shows_visitor(tab: BrowserTab, layout: Layout, name: Str) -> Bool {
+  height = if players.heading(tab).contains("Partan") { 110.0 } else { 42.0 }
+  chair = layout.chair(seat_of(tab, name))
+  pixels = [chair.x - 32.0, chair.x].flat_map(x => pixels_across(tab, x, chair.y - height))
+  pixels.count(pixel => pixel.r > 235 and pixel.b > 235) >= 3
+    and pixels.count(pixel => pixel.b > pixel.r + 20) >= 12
+}
+
+test "each night's visitor shows through the paint, and the last of them brings Sunday's sail" {
+  set_time_limit(480s)
+  night = each(Night.monday, :tuesday, :wednesday, :thursday, :friday, :saturday)
+  tab = open_page(night: night)
+  tab.set_reduced_motion(true)
+  tab.set_frame_rate(5)
+  suspect = count_honestly(tab).suspect
+  layout = layout_shown(tab)
+  expect not shows_visitor(tab, layout, suspect)
+
+  name_together(tab, suspect)
+  tab.set_frame_rate(1)
+  wait(6s)
+  opposite = players.company(tab)[(seat_of(tab, suspect) + night.seats / 2) % night.seats]
+  expect shows_visitor(tab, layout, suspect) and not shows_visitor(tab, layout, opposite)
+  if night != :saturday { return }
+
+  tab.set_frame_rate(4)
+  tab.click("Finish the cloth together")
+  wait(13s)
+  tab.click("On to Sunday")
+  wait(500ms)
+  (sail, sun) = (colour_near(tab, 1060, 300), colour_near(tab, 1296, 96))
+  expect sail.r > sail.b + 40 and sail.r > sail.g + 40 and sun.g > sun.b + 60
+  expect is_cold(tab, 850, 250) and is_cold(tab, 1350, 450)
+}
+
+test "on a lost night the last drips find the stranger, and the rest of the kitchen stays dry" {
+  set_time_limit(240s)
+  tab = open_page()
+  suspect = count_honestly(tab).suspect
+  layout = layout_shown(tab)
+  innocents = ["Morag", "Peigi", "Flora"].filter(name => name != suspect)
+  tab.set_frame_rate(2)
+  name_together(tab, innocents[0])
+  wait(3s)
+  tab.click("Say sorry and carry on")
+  name_together(tab, innocents[1])
+  wait(7s)
+  expect Set.of(washed(tab)) == Set.of([suspect, "{innocents[1]}"])
+  expect shows_visitor(tab, layout, suspect) and not shows_visitor(tab, layout, innocents[1])
+}
+
+fn has_red_crayon(tab: BrowserTab, from: F64, y: F64) -> Bool {
+  pixels_across(tab, from, y).any(pixel => pixel.r > 2 * pixel.g)
+}
+
+test "the turn sign and a thump's verdict reach the canvas" {
+  set_time_limit(240s)
+  tab = open_page(night: :wednesday)
+  tab.click("Start the song")
+  while not players.words(tab).contains("Turn!") {
+    expect not has_red_crayon(tab, 630, 356)
+    wait_for_beat(tab)
+  }
+
+  expect has_red_crayon(tab, 630, 356) and not has_red_crayon(tab, 110, 250)
+  tab.press("s")
+  wait(100ms)
+  expect has_red_crayon(tab, 110, 250)
 }
