@@ -147,3 +147,15 @@ test "nobody points or whispers while the song is paused" {
   tab.press("w")
   expect tab.texts(css(".pad h2")) == ["Ishbel points at Morag", "Calum"]
 }
+
+test "the song waits for a browser that stalls, so that no pass goes by unseen" {
+  tab = open_page()
+  tab.click("Start the song")
+  tab.set_frame_rate(1)
+
+  // The count-in is five seconds of song, which takes twenty frames at the least.
+  wait(18s)
+  expect heading(tab) == "Find the beat"
+  wait(4s)
+  expect heading(tab) == "Verse 1 of 4"
+}

@@ -44,3 +44,12 @@ test "reading the help holds the song, and silences it" {
   tab.press("space")
   expect heading(tab) == "Find the beat"
 }
+
+test "each turn and each change of seats is heard once" {
+  tab = open_page(night: :friday)
+  tab.click("Start the song")
+  wait(90s)
+  effects = Band.play.calls.map(call => call.args.effect)
+  expect effects.count(effect => effect == :turn) == 4
+  expect effects.count(effect => effect == :chairs) == 12 and effects.size == 16
+}

@@ -1,0 +1,56 @@
+import ../rules/night { Night }
+import ../rules/playing { begin, next_thump, stranger_seat }
+
+test "the words tell of each gutter, turn and change of seats, and of no others" (
+  night: Night,
+  seed: u32,
+) {
+  var game = begin(night, seed: seed), last_step = 1, sitters = game.circle().sitters
+  while game.is_singing() {
+    words = caption_for(game, false).words
+    expect words.contains("gutters") == (game.part() == :verses and game.circle().passes.is_empty())
+    expect words.contains("change seats") == (game.circle().sitters != sitters)
+    for seat, sitter in sitters {
+      expect words.contains(islander(night, sitter).called)
+        == (game.circle().sitters[seat] != sitter)
+    }
+
+    sitters = game.circle().sitters
+    travel = game.circle().travel
+    next_thump(edit game)
+    step = game.circle().travel - travel
+    expect words.contains("Turn!") == (step != last_step)
+    last_step = step
+  }
+}
+
+// Where a reader gets to from words such as "reached Calum after 2 passes sunwise and 3
+// widdershins."
+fn follow(reminder: Str, seats: Int) -> Int {
+  var seat = if reminder.contains("Calum") { seats / 2 } else { 0 }, count = 0
+  for word in reminder.words() {
+    count = word.to_int() else count
+    if word.starts_with("sunwise") { seat -= count }
+    if word.starts_with("widdershins") { seat += count }
+  }
+
+  seat.floor_mod(seats)
+}
+
+test "Eilidh's reminder of an old print always leads to where the stranger is now" (
+  night: Night,
+  seed: u32,
+  player: Player,
+) {
+  var game = begin(night, seed: seed), reminders = 0
+  while game.thump(player) != :raised_print { next_thump(edit game) }
+  while game.is_singing() {
+    next_thump(edit game)
+    expect not caption_for(game, false).words.contains("The last one")
+    (_, some(rest)) = caption_for(game, true).words.cut_text("The last one") else continue
+    expect follow(rest.cut('.').0, night.seats) == stranger_seat(game)
+    reminders += 1
+  }
+
+  expect reminders > 0 or night.swaps > 0
+}
