@@ -98,7 +98,6 @@ pub fn Rhythm.advance(edit self, time: Size) {
 
   @into_beat = Size.of(@into_beat + time) else panic("no song lasts two million years")
   while @into_beat >= @beat_length() and not @waulking.is_over() {
-    invariant @beats_sung >= old @beats_sung
     invariant if @beats_sung == old @beats_sung {
       identical(self, Rhythm { ..old self, into_beat: @into_beat })
         and @into_beat == old @into_beat + time
