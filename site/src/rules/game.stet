@@ -35,6 +35,8 @@ pub type Game {
     == (@found is not none)
   claim if @stage == :unmasked { @rhythm.waulking.part is :verses | :hush }
   claim (@stage == :lost) == (@cleared.size >= washes_a_night)
+  // Once the chorus is over, the night is won.
+  claim (@stage == :won) == (@rhythm.waulking.part == :done)
   // There are two washes a night.
   claim (@stage == :lost) == (@cleared.size == 2) and @cleared.size <= 2
   claim @whispers.seats == @rhythm.night.seats
@@ -75,6 +77,8 @@ spec fn Game.has_same_washes(self, other: Game) -> Bool {
 pub fn Game.sing(edit self) {
   claim @has_same_washes(old self) and @whispers == old @whispers
   claim identical(@circle(), old @circle())
+  claim @stage == if old @stage is :won | :lost { old @stage } else { :playing }
+  claim if old @stage == :unmasked { @part() == :chorus } else { identical(@rhythm, old @rhythm) }
 
   if @stage == :unmasked { @rhythm.begin_chorus() }
   if @stage is :waiting | :mistaken | :unmasked { @stage = :playing }
@@ -106,6 +110,7 @@ pub fn Game.advance(edit self, time: Size) {
   if not @is_singing() { return }
   sitters_before = @circle().sitters
   @rhythm.advance(time)
+  if @rhythm.waulking.part == :done { @stage = :won }
 
   // A whisper was meant for whoever sat there, so it mustn't pass to the next one in the chair.
   for seat, sitter in sitters_before {
@@ -119,8 +124,6 @@ pub fn Game.advance(edit self, time: Size) {
 
     if @circle().sitters[seat] != sitter { @whispers.forget(seat) }
   }
-
-  if @part() == :done { @stage = :won }
 }
 
 spec fn thumped(rhythm: Rhythm, player: Player, ago: Size) -> (Rhythm, Thump) {
@@ -143,6 +146,10 @@ pub fn Game.thump(edit self, player: Player, ago: Size = 0) -> Thump {
 
 // Nobody is named without a print to go by, unless the song has ended and there'll be no more.
 pub fn Game.can_whisper(self) -> Bool {
+  // The players are never left with neither a song to thump to nor a chance to whisper.
+  claim if @stage == :playing and not @is_singing() { result }
+  claim if result { @part() == :hush or not @rhythm.sightings.is_empty() }
+
   has_evidence = @part() == :verses and not @rhythm.sightings.is_empty()
   @stage == :playing and (has_evidence or @part() == :hush)
 }

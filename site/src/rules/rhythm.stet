@@ -48,7 +48,12 @@ pub fn Rhythm.new(night: Night, take song: Song, stranger_seat: Int) -> Rhythm {
 pub fn Rhythm.beat_length(self) -> Int { @tweed.beat_length(@night) }
 
 // This is negative until this beat's thump is due.
-pub fn Rhythm.since_thump(self) -> Int { @into_beat - @beat_length() / 2 }
+pub fn Rhythm.since_thump(self) -> Int {
+  // All the time in which a thump counts lies between one pass and the next.
+  claim if -170 <= result <= 170 { 0 < @into_beat < @beat_length() }
+
+  @into_beat - @beat_length() / 2
+}
 
 pub fn Rhythm.is_thump_due(self) -> Bool {
   claim result == (-170 <= @since_thump() <= 170)
