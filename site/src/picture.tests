@@ -184,6 +184,24 @@ test "on a lost night the last drips find the stranger, and the rest of the kitc
   expect shows_visitor(tab, layout, suspect) and not shows_visitor(tab, layout, innocents[1])
 }
 
+test "a wasted wash goes over the chair that a guest has moved to" {
+  set_time_limit(240s)
+  tab = open_page(night: :thursday)
+  tab.set_reduced_motion(true)
+  tab.set_frame_rate(5)
+  at_first = players.company(tab)
+  suspect = count_honestly(tab).suspect
+  while players.company(tab) == at_first { wait_for_beat(tab) }
+  old_seat = at_first.find_where(
+    name => name != suspect and at_first.find(name) != seat_of(tab, name)
+  ) else panic("two guests have moved")
+  guest = at_first[old_seat]
+  (from, to) = (layout_shown(tab).chair(old_seat), layout_shown(tab).chair(seat_of(tab, guest)))
+  name_together(tab, guest)
+  wait(3s)
+  expect is_cold(tab, to.x + 60.0, to.y - 30.0) and not is_cold(tab, from.x + 60.0, from.y - 30.0)
+}
+
 fn has_red_crayon(tab: BrowserTab, from: F64, y: F64) -> Bool {
   pixels_across(tab, from, y).any(pixel => pixel.r > 2 * pixel.g)
 }

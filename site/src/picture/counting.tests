@@ -4,7 +4,9 @@ import ../rules/night { Night }
 import ../rules/playing { begin, name_together, next_thump }
 import ../rules/ring { Player }
 import ./frame { Frame }
-import ./onlooker { Picture, look_at }
+import ./motion
+import ./onlooker { Picture, look_at, way_round }
+import ./point { Point }
 
 fn picture_of(game: Game) -> Picture { look_at(Frame { game, now: 60_000.0 }) }
 
@@ -48,6 +50,25 @@ test "the cloth is drawn moving one seat between thumps, the way that the arrows
 
       game.advance(game.rhythm.beat_length() / 9)
     }
+  }
+}
+
+fn hands(game: Game) -> List<Point> {
+  picture_of(game).all(:cutout, "hand").map(hand => hand.grip.origin)
+}
+
+test "everyone who's seated pushes the cloth the way that it goes" {
+  var game = at_first_thump(:saturday)
+  while game.is_singing() {
+    (before, way) = (hands(game), game.rhythm.waulking.way())
+    is_seated = List.filled_by(14, seat => motion.walker(game, seat) is none)
+    game.advance(game.rhythm.beat_length() * 2 / 5)
+    expect before.size == 28
+    for index, hand in hands(game) {
+      if is_seated[index / 2] { expect way_round(before[index], hand) == way }
+    }
+
+    next_thump(edit game)
   }
 }
 

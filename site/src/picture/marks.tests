@@ -130,7 +130,8 @@ test "a cleared neighbour keeps their tick wherever they sit, and the jar has on
 ) {
   var game = begin(:saturday, seed: seed)
   play_until_print(edit game)
-  expect look_at(Frame { game }, is_detailed: true).all(:words, "2 washes").size == 1
+  before = look_at(Frame { game }, is_detailed: true)
+  expect before.all(:words, "2 washes").size == 1
   seat = innocent_seats(game)[0]
   neighbour = islander(:saturday, game.circle().sitters[seat])
   name_together(edit game, seat)
@@ -143,6 +144,9 @@ test "a cleared neighbour keeps their tick wherever they sit, and the jar has on
     == [neighbour.name]
   expect picture.all(:words, "1 wash").size == 1
   expect picture.all(:words, neighbour.called).size == 1
+
+  // A cutout is kept by its name, so the emptier jar needs a new one.
+  expect picture.marks.any(mark => mark.kind == :cutout and before.all(:cutout, mark.text) == [])
 }
 
 test "a thump's verdict is written beside whoever made it, and fades" {

@@ -71,7 +71,7 @@ pub fn Picture.drift_from(self, fold: F64) -> F64 {
   drifts.min_by(drift => (100.0 * drift.abs()).to_int_clamped()) else panic("the cloth has folds")
 }
 
-fn way_round(from: Point, to: Point) -> Way {
+pub fn way_round(from: Point, to: Point) -> Way {
   (first, second) = (from - centre, to - centre)
   if first.x * second.y > first.y * second.x { :sunwise } else { :widdershins }
 }
