@@ -5,7 +5,7 @@ import random
 import ./circle { Circle }
 import ./night { Night }
 import ./rhythm { Rhythm, Thump }
-import ./ring { Player, Way, neighbour_seats }
+import ./ring { Player, Way, is_neighbour_seat, neighbour_seats }
 import ./song { compose }
 import ./waulking { Part }
 import ./whispers { Whispers }
@@ -148,6 +148,7 @@ pub fn Game.thump(edit self, player: Player, ago: Size = 0) -> Thump {
 pub fn Game.can_whisper(self) -> Bool {
   // The players are never left with neither a song to thump to nor a chance to whisper.
   claim if @stage == :playing and not @is_singing() { result }
+  claim if @stage == :playing and @found is none and not @rhythm.sightings.is_empty() { result }
   claim if result { @part() == :hush or not @rhythm.sightings.is_empty() }
 
   has_evidence = @part() == :verses and not @rhythm.sightings.is_empty()
@@ -177,6 +178,13 @@ pub fn Game.whisper(edit self, player: Player) {
     old @whispers.named_by(player.partner()) == seat
       and (@found == @circle().sitters[seat]
         or @cleared == old @cleared + [@circle().sitters[seat]])
+  }
+
+  // A whisper is always heard, unless it's of a player or of a neighbour who's been cleared.
+  claim if old @can_whisper()
+      and is_neighbour_seat(seat, @night().seats)
+      and @has_same_washes(old self) {
+    @whispers.named_by(player) == seat or @cleared.has(@circle().sitters[seat])
   }
 
   // When they both name the stranger's seat, the stranger is found.

@@ -27,6 +27,7 @@ pub type Rhythm {
   have_thumped: List<Player> = [],
 }
   claim @waulking.song.seats == @night.seats
+  claim if @waulking.part == :count_in { @sightings.is_empty() }
   // No print that comes up ever points at an innocent neighbour.
   claim every sighting in @sightings { @waulking.circle.is_stranger(sighting.suspect()) }
   // The cloth is passed once in each beat, unless that beat is cut short by the chorus.
