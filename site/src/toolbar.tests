@@ -53,3 +53,16 @@ test "each turn and each change of seats is heard once" {
   expect effects.count(effect => effect == :turn) == 4
   expect effects.count(effect => effect == :chairs) == 12 and effects.size == 16
 }
+
+test "keys that are pressed in the help name nobody, even once the song has ended" {
+  tab = open_page()
+  tab.click("Start the song")
+  wait(70s)
+  for key in ["d", "d", "d", "w", "left"] { tab.press(key) }
+  tab.click("How to play")
+  tab.press("up")
+  tab.click("Close")
+  expect heading(tab) == "The song has ended"
+  tab.press("up")
+  expect heading(tab) == "You both whispered the same name"
+}
