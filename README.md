@@ -22,31 +22,45 @@ Space moves the story on, and Esc pauses. The keys on the screen can be tapped t
 
 ## The rules that it keeps
 
-These are **proved**, of the code in site/src/rules, for calls that return. That it never panics isn't proved.
+### Proved
 
-- The cloth moves exactly one seat with each pass, and the print moves with it.
-- There's exactly one stranger, who is never in a player's seat, and the print is left in front of them.
+These are proved of the code in site/src/rules, for calls that return.
+
+- The cloth is passed once as each beat ends, and at no other time. Each pass moves it exactly one seat, the way that the rules gave for that beat, and the print moves with it.
+- The cloth never turns back, and nobody changes seats, unless the rules call it on that beat. The exception is the chorus, which sets off sunwise when there's nothing left to count.
+- There's exactly one stranger, who is the same sitter all night and is never in a player's seat. The lamp gutters as each verse begins, and only then, and the print is left in front of them.
 - Honest counting always finds the stranger. Counting back from any print that comes up leads to where the stranger sat when the lamp guttered, whatever turns and changes of seat there have been.
 - There are enough prints. One is enough to be sure, and the song can't run out until a print has lain under each player's hands at least four times.
-- During the verses, a print comes up exactly when it's in front of a player whose first thump of that beat is in time.
-- Nobody is washed over unless both players name their seat. If whispering is open and both name the stranger's, the stranger is found.
-- A real neighbour is never unmasked, and the stranger is never cleared. A night is won only by finding the stranger, and lost only by using up the washes.
+- During the verses, a print comes up exactly when it's in front of a player whose first thump of that beat is within 170 ms of when it's due. A key press that only arrives after the next pass counts for neither beat.
+- Whispering opens with the first print, or when the song ends. Only a player's own whisper names a seat for them, and it's the one that they're pointing at. Pointing again takes it back, and so does its sitter's changing seats.
+- Nobody is washed over unless both players name their seat, though a lost night ends by showing the stranger. If whispering is open and both name the stranger's seat, the stranger is found.
+- A real neighbour is never unmasked, and the stranger is never cleared. A night is won only by finding the stranger, and lost only by wasting both of its two washes. The rules give the stranger's name out only when they've been found or the night is lost.
 - A pass never lengthens the tweed or slows the song.
 
-These are **only tested**.
+No index, sum or requirement in the rules can fail either, short of a count running out of numbers. That leaves three calls of `panic`, which are **checked at run time**: a table has neighbours, every sitter has a seat, and no song lasts two million years. The rest of the page isn't proved not to panic.
 
-- The lamp gutters on the first beat of each of four verses, and each night has its own number of seats, turns and changes of seat.
-- A thump is in time within 170 ms of the beat. Hammering or holding a key brings nothing up.
-- Whispering opens with the first print, or when the song ends, after which there's no time limit. There are two washes a night. A whisper is taken back if its sitter changes seats.
+The **compiler checks**, by the claims in app.stet, that the picture, the words and the sound never call the functions that say who the stranger is or where the print lies, and never use the rules' own counting back. A new way to ask would need a claim of its own there.
+
+The proofs stop at the rules. That the page gives them the right keys and times, and shows what they say, is only tested.
+
+### Only tested
+
+- Each night has its own number of seats, turns and changes of seat, and any neighbour may be the stranger.
+- The thump is due in the middle of the beat. Hammering or holding a key brings nothing up.
 - The tweed goes from 360 inches to 280, and every chair comes closer to every other.
 - A night earns a shell for naming the visitor, one for being right first time, and one for landing two thumps in three. The best is kept in the browser, and each win opens the next night.
-- The song waits while it's paused, the help is open or the tab is hidden.
-- The page shows what the rules say. Test players who go only by its words and its lit keys win the whole week. Other tests read the canvas for the dark, the print, a whisper, the wash and who sits where.
+- The song waits while it's paused, the help is open, the tab is hidden or the browser stalls.
+- The words tell of every gutter, turn and change of seats. Test players who go only by the words and the lit keys win the whole week.
+- The picture can be counted by. The cloth is drawn moving one seat a pass, the way that the arrows and the hands go. Each turn has its sign, the dark falls on the gutter, and the ring closes just as the thump is due. Eilidh's count, a print's label, the trails, the ticks and the whispers' rings are true. A test player who goes only by the picture finds the stranger.
+- Nothing gives away the stranger, or a print that hasn't come up. Two nights that differ only in who the stranger is have the same marks, words and tune, through a whole song and a wasted wash.
+- The wash shows each night's own visitor in the stranger's chair, or a neighbour's own secret. A lost night shows both, and Sunday has Dad and all six visitors.
 
-The rest of the drawing was checked by eye. Tests check when each beat is cued, and the sound's pitches and levels were measured once, but nobody has listened to it.
+Most tests of the picture run the real drawing code on tracing paper (picture/tracing.tests), which keeps each mark but mostly can't tell if another covers it. picture.tests reads pixels from the real canvas, for the dark, the print, the turn sign, a whisper, who sits where, each visitor, a lost night and Sunday.
+
+Whether the drawing looks right was checked by eye. Tests check when each beat is cued and that each turn and change of seats is sounded. The sound's pitches and levels were measured once, but nobody has listened to it.
 
 ## The code
 
-In site/src, rules/ is the game, with no vars or views. picture/ draws it, sound/ sings it, and story/ has the words. session.stet holds the night that's being played, and the other files there are views and saved progress. There are no picture, font or sound files, apart from the tab's icon.
+In site/src, rules/ is the game, with no vars or views. picture/ draws it, from a Frame and through the Paper port, sound/ sings it, and story/ has the words. session.stet holds the night that's being played, and the other files there are views and saved progress. There are no picture, font or sound files, apart from the tab's icon.
 
 The page uses Stet's look, icons and dialog. It leaves out widgets/shortcuts, since the players' keys go by their place on the keyboard and not by their letters, and widgets/tabs, since choosing a day starts that night again rather than showing a panel, and the arrow keys belong to Calum.
