@@ -1,7 +1,7 @@
 // The players count by the picture, so it mustn't lie to them.
 import ../rules/game { Game }
 import ../rules/night { Night }
-import ../rules/playing { begin, name_together, next_thump }
+import ../rules/playing { begin, name_together, next_thump, play_until_print, stranger_seat }
 import ../rules/ring { Player }
 import ./frame { Frame }
 import ./motion
@@ -152,4 +152,16 @@ test "a player who goes only by the picture finds the stranger, in any verse" (
   game.advance(600_000)
   name_together(edit game, picture_of(game).faces().find(suspect) else panic("nobody leaves"))
   expect game.stage == :unmasked
+}
+
+test "naming the stranger just as they get up to change chairs doesn't waste a wash" {
+  var game = begin(:saturday)
+  play_until_print(edit game)
+  seat = stranger_seat(game)
+  face = picture_of(game).faces()[seat]
+  while stranger_seat(game) == seat { game.advance(100) }
+
+  expect picture_of(game).faces()[seat] == face
+  name_together(edit game, seat)
+  expect game.cleared == []
 }
