@@ -3,6 +3,7 @@ import ../rules/game { Game }
 import ../rules/night { Night }
 import ../rules/playing { begin, name_together, next_thump, play_until_print, stranger_seat }
 import ../rules/ring { Player }
+import ../story/islanders { islander }
 import ./frame { Frame }
 import ./motion
 import ./onlooker { Picture, look_at, way_round }
@@ -164,4 +165,26 @@ test "naming the stranger just as they get up to change chairs doesn't waste a w
   expect picture_of(game).faces()[seat] == face
   name_together(edit game, seat)
   expect game.cleared == []
+}
+
+test "a wash goes over the guest who's drawn at that chair, and not one who's on the way" (
+  seed: u32,
+  delay: u16,
+) {
+  set_time_limit(120s)
+  var game = begin([Night.thursday, :friday, :saturday][seed % 3], seed: seed)
+  play_until_print(edit game)
+  while not game.rhythm.waulking.is_guttering() { next_thump(edit game) }
+  faces = picture_of(game).faces()
+  game.advance(delay % 8000)
+  picture = picture_of(game)
+  for seat, chair in picture.chairs() {
+    var tried = copy game
+    name_together(edit tried, seat)
+    sitter = tried.found else tried.cleared.last() else continue
+    name = islander(game.night(), sitter).name
+    place = picture.all(:cutout, "{name}'s body")[0].grip.origin
+    old_chair = picture.chairs()[faces.find(name) else panic("nobody comes in late")]
+    expect (place - chair).length() <= (place - old_chair).length()
+  }
 }

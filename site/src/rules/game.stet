@@ -40,6 +40,10 @@ pub type Game {
   // There are two washes a night.
   claim (@stage == :lost) == (@cleared.size == 2) and @cleared.size <= 2
   claim @whispers.seats == @rhythm.night.seats
+  // No seat is named while it could mean either of two guests, so no wash goes over the wrong one.
+  claim every player: Player {
+    if @whispers.named_by(player) is some(seat) { not @rhythm.waulking.is_changing(seat) }
+  }
 
 pub fn Game.new(night: Night, seed: Int) -> Game {
   claim result.night() == night and result.stage == :waiting and result.washes_left() == 2

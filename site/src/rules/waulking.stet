@@ -79,6 +79,11 @@ pub fn Waulking.is_turning(self) -> Bool { @way() != @last_way() }
 
 pub fn Waulking.swap(self) -> Swap? { @verse.swap_on(@beat) }
 
+// On the beat in which two guests change places, neither has got to their new seat yet.
+pub fn Waulking.is_changing(self, seat: Int) -> Bool {
+  not @is_over() and @swap() is some(swap) and (seat == swap.first or seat == swap.second)
+}
+
 pub fn Waulking.is_guttering(self) -> Bool { @part == :verses and @beat == 0 }
 
 // Passes the cloth, and begins the next beat.
