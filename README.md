@@ -32,7 +32,7 @@ These are proved of the code in site/src/rules, for calls that return.
 - Honest counting always finds the stranger. Counting back from any print that comes up leads to where the stranger sat when the lamp guttered, whatever turns and changes of seat there have been.
 - There are enough prints. One is enough to be sure, and the song can't run out until a print has lain under each player's hands at least four times.
 - During the verses, a print comes up exactly when it's in front of a player whose first thump of that beat is within 170 ms of when it's due. A key press that only arrives after the next pass counts for neither beat.
-- Whispering opens with the first print, or when the song ends. Only a player's own whisper names a seat for them, and it's the one that they're pointing at. Pointing again takes it back, and so does its sitter's changing seats.
+- Whispering opens with the first print, or when the song ends. Only a player's own whisper names a seat for them, and it's the one that they're pointing at. Pointing again takes it back, and so does its sitter's changing seats. On the beat in which two guests change places, neither seat can be named.
 - Nobody is washed over unless both players name their seat, though a lost night ends by showing the stranger. If whispering is open and both name the stranger's seat, the stranger is found.
 - A real neighbour is never unmasked, and the stranger is never cleared. A night is won only by finding the stranger, and lost only by wasting both of its two washes. The rules give the stranger's name out only when they've been found or the night is lost.
 - A pass never lengthens the tweed or slows the song.

@@ -31,7 +31,7 @@ pub view Help(on.close) {
       </li>
     </ol>
     <p>
-      "Sunwise is clockwise, and a pass widdershins undoes one. If someone changes chairs, name the seat they’re in now."
+      "Sunwise is clockwise, and a pass widdershins undoes one. If someone changes chairs, wait till they sit, and name their new seat."
     </p>
     <p>
       <kbd>"Esc"</kbd>" pauses, and "<kbd>"Space"</kbd>

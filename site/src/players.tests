@@ -83,6 +83,7 @@ pub fn name_together(tab: BrowserTab, name: Str) {
   seat = seat_of(tab, name)
   for _ in 0..seat { tab.press("d") }
   for _ in 0..(seat_of(tab, "Calum") - seat).floor_mod(company(tab).size) { tab.press("left") }
+  if tab.has_text(css(".pad h2"), "wait till they sit") { wait_for_beat(tab) }
   tab.press("w")
   tab.press("up")
 }

@@ -134,6 +134,7 @@ test "a cleared neighbour keeps their tick wherever they sit, and the jar has on
   expect before.all(:words, "2 washes").size == 1
   seat = innocent_seats(game)[0]
   neighbour = islander(:saturday, game.circle().sitters[seat])
+  if game.is_changing(seat) { next_thump(edit game) }
   name_together(edit game, seat)
   game.sing()
   game.advance(600_000)

@@ -59,6 +59,7 @@ pub fn Game.night(self) -> Night { @rhythm.night }
 pub fn Game.part(self) -> Part { @rhythm.waulking.part }
 pub fn Game.circle(self) -> read Circle { @rhythm.waulking.circle }
 pub fn Game.is_singing(self) -> Bool { @stage == :playing and not @rhythm.waulking.is_over() }
+pub fn Game.is_changing(self, seat: Int) -> Bool { @rhythm.waulking.is_changing(seat) }
 
 pub fn Game.washes_left(self) -> Int {
   washes_a_night - @cleared.size - if @found is none { 0 } else { 1 }
@@ -106,6 +107,7 @@ pub fn Game.advance(edit self, time: Size) {
   // A whisper lasts for just as long as its sitter stays in that seat.
   claim every player: Player {
     @whispers.named_by(player) == match (old @whispers).named_by(player) {
+      some(seat) if @is_changing(seat) => none
       some(seat) if @circle().sitters[seat] == (old @circle().sitters)[seat] => some(seat)
       else => none
     }
@@ -117,16 +119,18 @@ pub fn Game.advance(edit self, time: Size) {
   if @rhythm.waulking.part == :done { @stage = :won }
 
   // A whisper was meant for whoever sat there, so it mustn't pass to the next one in the chair.
+  waulking = @rhythm.waulking
   for seat, sitter in sitters_before {
     invariant every player: Player {
       @whispers.named_by(player) == match (old @whispers).named_by(player) {
-        some(named) if named >= seat or @circle().sitters[named] == sitters_before[named] =>
+        some(named) if named < seat and waulking.is_changing(named) => none
+        some(named) if named >= seat or waulking.circle.sitters[named] == sitters_before[named] =>
           some(named)
         else => none
       }
     }
 
-    if @circle().sitters[seat] != sitter { @whispers.forget(seat) }
+    if waulking.circle.sitters[seat] != sitter or waulking.is_changing(seat) { @whispers.forget(seat) }
   }
 }
 
@@ -184,9 +188,11 @@ pub fn Game.whisper(edit self, player: Player) {
         or @cleared == old @cleared + [@circle().sitters[seat]])
   }
 
-  // A whisper is always heard, unless it's of a player or of a neighbour who's been cleared.
+  // A whisper is always heard, unless it's of a player, of a neighbour who's been cleared, or of a
+  // seat that's changing on this beat.
   claim if old @can_whisper()
       and is_neighbour_seat(seat, @night().seats)
+      and not @is_changing(seat)
       and @has_same_washes(old self) {
     @whispers.named_by(player) == seat or @cleared.has(@circle().sitters[seat])
   }
@@ -211,8 +217,9 @@ pub fn Game.whisper(edit self, player: Player) {
   }
 
   if not @can_whisper() { return }
-  sitter = @circle().sitters[@whispers.finger(player).seat]
-  if @cleared.has(sitter) { return }
+  pointed_at = @whispers.finger(player).seat
+  sitter = @circle().sitters[pointed_at]
+  if @cleared.has(sitter) or @is_changing(pointed_at) { return }
   @whispers.whisper(player)
   if @whispers.agreed_seat() is none { return }
 
