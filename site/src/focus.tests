@@ -1,9 +1,9 @@
 // A key that's pressed while nothing has the focus is sent on to the page as a new event, which is
 // stamped with when it arrived. So a thump is judged by when it was made only while the page has
 // the focus. A test's browser can't deliver a key late, so these look at the focus.
-import test_tabs { BrowserTab, css }
+import test_tabs { BrowserTab, css, wait }
 import ./picture/easel { Easel }
-import ./players { NoBand, NoEasel, open_page }
+import ./players { NoBand, NoEasel, count_honestly, name_together, open_page }
 import ./sound/band { Band }
 
 with test_tabs, Easel = NoEasel {}, Band = NoBand {}
@@ -15,4 +15,63 @@ test "once the song has started, a thump is still judged by when its key was pre
   expect keys_keep_their_time(tab)
   tab.press("space")
   expect keys_keep_their_time(tab)
+}
+
+type Fidget = nothing | picture | title | words | locked_day | pad | sound | help
+
+fn fidget_with(tab: BrowserTab, fidget: Fidget) {
+  match fidget {
+    :nothing => {}
+    :picture => tab.click(css("canvas"))
+    :title => tab.click(css("h1"))
+    :words => tab.click(css(".story h2"))
+    :locked_day => {
+      tab.hover("Sunday")
+      tab.pointer_down()
+      tab.pointer_up()
+    }
+    :pad => tab.click("Calum: thump")
+    :sound => {
+      tab.click("Sound is on")
+      tab.click("Sound is off")
+    }
+    :help => {
+      tab.click("How to play")
+      tab.click("Close")
+    }
+  }
+}
+
+// Plays a night with a pause, a fresh start and a wasted wash. `go_on` has to press the button each
+// time that the story waits for it.
+fn play_tuesday(tab: BrowserTab, go_on: fn()) {
+  go_on()
+  tab.click("Pause")
+  go_on()
+  tab.click("Tuesday, 0 shells")
+  suspect = count_honestly(tab).suspect
+  for name in [if suspect == "Una" { "Flora" } else { "Una" }, suspect] {
+    name_together(tab, name)
+    wait(3s)
+    go_on()
+  }
+
+  wait(16s)
+  go_on()
+  expect players.heading(tab) == "Wednesday: Widdershins"
+}
+
+test "keys keep their time all night, whatever is clicked" {
+  set_time_limit(240s)
+  fidget = each(Fidget.all)
+  tab = open_page(night: :tuesday)
+  play_tuesday(tab, () => {
+    tab.click(css("#onward"))
+    expect keys_keep_their_time(tab)
+    fidget_with(tab, fidget)
+    expect keys_keep_their_time(tab)
+
+    // The help pauses the song.
+    if tab.is_visible("Carry on") { tab.click("Carry on") }
+  })
 }
