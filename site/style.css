@@ -25,6 +25,12 @@ main {
   padding: 0.5rem 1rem 0.7rem;
 }
 
+/* These only hold the focus for the players' keys. */
+main:focus,
+.choices:focus {
+  outline: none;
+}
+
 h1 {
   font-size: 1.25rem;
   font-style: italic;

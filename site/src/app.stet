@@ -42,8 +42,10 @@ fn animate(canvas: HTMLCanvasElement) {
   }
 }
 
+// The page has to hold the focus when no control does, since a key that's pressed with nothing
+// focused loses its time stamp.
 view Page() {
-  <main on.keydown={controls.press(event)}>
+  <main tabindex="-1" on.keydown={controls.press(event)}>
     <header><h1>"One Too Many Singing"</h1><Week/><Toolbar/></header>
     <div class="sheet">
       <canvas role="img" aria-label={@picture_words} on.mount={await animate(element)}></canvas>

@@ -17,6 +17,13 @@ test "once the song has started, a thump is still judged by when its key was pre
   expect keys_keep_their_time(tab)
 }
 
+test "Tab leads from the start of the song to Pause" {
+  tab = open_page()
+  tab.press("space")
+  tab.press("tab")
+  expect tab.is_focused("Pause")
+}
+
 type Fidget = nothing | picture | title | words | locked_day | pad | sound | help
 
 fn fidget_with(tab: BrowserTab, fidget: Fidget) {

@@ -18,7 +18,8 @@ pub view Story() {
   <section class="story">
     <div role="status"><h2>{@words.heading}</h2><p>{@words.words}</p></div>
     if session.leaf == :kitchen and session.game.stage == :won { <Shells game={session.game}/> }
-    <div class="choices">
+    // This keeps the focus when its button goes, so that Tab leads to Pause.
+    <div class="choices" tabindex="-1">
       match session.leaf {
         :cover => <Onward
           label="Pull up two chairs"
