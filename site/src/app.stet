@@ -37,7 +37,7 @@ live picture_words = match session.leaf {
 
 fn animate(canvas: HTMLCanvasElement) {
   loop {
-    session.catch_up(await Window.next_frame())
+    session.catch_up_to_frame(await Window.next_frame())
     Easel.draw(canvas)
   }
 }

@@ -25,7 +25,7 @@ table Key | code: Str    | cap: Str | player: Player | move: Move {
 }
 
 fn strike(key: Key, time: F64) {
-  session.catch_up(time)
+  session.catch_up_to_press(time)
   match key.move {
     :whisper => session.whisper(key.player)
     :back => session.point(key.player, :widdershins)

@@ -5,10 +5,8 @@ import ./progress
 import ./rules/game { Game, Shell }
 import ./rules/night { Night }
 import ./rules/ring { Player, Way }
+import ./rules/timekeeper { Timekeeper, longest_step }
 import ./sound/conductor
-
-// If the browser stalls, the song waits, so that no pass goes by uncounted.
-const longest_step = 250
 
 // After a pause, the players get this long to find their keys again.
 const breath = 1000.0
@@ -19,13 +17,14 @@ const wash_time = 2200.0
 pub var leaf = Leaf.cover
 pub var game = new_game(:monday)
 pub var is_paused = false
-var now = 0.0
+var clock = Timekeeper()
 var last_blows = Map<Player, Blow>()
 var sighted_at = 0.0
 var last_wash: Wash? = none
 var sung_at = 0.0
 var held_until = 0.0
 
+live now = @clock.now
 pub live is_moving = @game.is_singing() and not @is_paused and @now >= @held_until
 pub live is_washing = @last_wash is some(wash) and @now < wash.time + wash_time
 pub live counts_aloud = @game.night() == :monday or progress.wants_count
@@ -61,17 +60,16 @@ pub fn turn_to(night: Night?) {
   if night is none { @leaf = :sunday }
 }
 
-pub fn catch_up(time: F64) {
-  step = (time.floor() - @now.floor()).to_int_clamped(0, longest_step)
-  if @is_moving {
-    @game.advance(step)
-    if @game.is_singing() { conductor.cue(@game) }
-    if @game.stage == :won {
-      progress.record(@game.night(), Shell.all.count(shell => @game.has_earned(shell)))
-    }
-  }
+pub fn catch_up_to_frame(time: F64) { advance(@clock.step_to_frame(time)) }
+pub fn catch_up_to_press(time: F64) { advance(@clock.step_to_press(time)) }
 
-  @now = max(@now, time)
+fn advance(step: Size) {
+  if not @is_moving { return }
+  @game.advance(step)
+  if @game.is_singing() { conductor.cue(@game) }
+  if @game.stage == :won {
+    progress.record(@game.night(), Shell.all.count(shell => @game.has_earned(shell)))
+  }
 }
 
 // Starts the song, or takes it up again.

@@ -1,0 +1,9 @@
+test "frames and presses share one clock, which never goes back" {
+  var timekeeper = Timekeeper()
+  expect timekeeper.step_to_frame(16.7) == 16
+  expect timekeeper.step_to_press(20.0) == 4
+  expect timekeeper.step_to_press(12.0) == 0
+  expect timekeeper.step_to_frame(33.4) == 13
+  expect timekeeper.step_to_frame(5000.0) == 250
+  expect timekeeper.step_to_frame(5016.0) == 16
+}
