@@ -7,3 +7,11 @@ test "frames and presses share one clock, which never goes back" {
   expect timekeeper.step_to_frame(5000.0) == 250
   expect timekeeper.step_to_frame(5016.0) == 16
 }
+
+test "the song waits for a browser that stalls, even if the players go on thumping" {
+  var timekeeper = Timekeeper(), sung = 0
+  for press in 1..24 { sung += timekeeper.step_to_press(250.0 * F64(press)) }
+  sung += timekeeper.step_to_frame(6000.0)
+  expect sung == 250
+  expect timekeeper.step_to_frame(6016.0) == 16
+}
