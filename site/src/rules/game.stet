@@ -130,7 +130,9 @@ pub fn Game.advance(edit self, time: Size) {
       }
     }
 
-    if waulking.circle.sitters[seat] != sitter or waulking.is_changing(seat) { @whispers.forget(seat) }
+    if waulking.circle.sitters[seat] != sitter or waulking.is_changing(seat) {
+      @whispers.forget(seat)
+    }
   }
 }
 
