@@ -7,6 +7,7 @@ import ./picture/surface { Paper }
 import ./rules/circle { Circle }
 import ./rules/game { Game }
 import ./rules/ring { count_back }
+import ./rules/timekeeper { Timekeeper }
 import ./rules/waulking { Waulking }
 import ./session
 import ./sound/band { Band, BrowserBand }
@@ -28,6 +29,9 @@ claim never uses Circle.has_print_at except [Game.thump, Waulking.pass]
 
 // Counting back is the players' job, so a print that has come up can't single anyone out either.
 claim never uses count_back
+
+// Only drawing a picture lets the song go further on.
+claim never uses Timekeeper.step_to_frame except [animate]
 
 live picture_words = match session.leaf {
   :cover => "A crayon drawing of a house at night. Wet footprints lead up to it from the sea."
