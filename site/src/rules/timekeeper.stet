@@ -14,7 +14,7 @@ pub fn Timekeeper.new() -> Timekeeper { Timekeeper {} }
 pub fn Timekeeper.step_to_press(edit self, time: F64) -> Size {
   claim @unseen == old @unseen + result
 
-  step = (time.floor() - @now.floor()).to_int_clamped(0, longest_step)
+  step = (time.floor() - @now.floor()).to_int_clamped(0, longest_step - @unseen)
   @now = max(@now, time)
   @unseen += step
   step
