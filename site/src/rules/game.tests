@@ -114,3 +114,29 @@ pub fn with_stranger(game: Game, seat: Int) -> Game {
   night = game.night()
   Game { rhythm: Rhythm(night, game.rhythm.waulking.song, seat), whispers: Whispers(night.seats) }
 }
+
+fn thump_together(edit game: Game) {
+  for player in Player.all { _ = game.thump(player) }
+}
+
+fn finish_in_time(edit game: Game) {
+  name_together(edit game, stranger_seat(game))
+  game.sing()
+  game.advance(game.rhythm.beat_length() / 2)
+  while game.is_singing() {
+    thump_together(edit game)
+    next_thump(edit game)
+  }
+
+  expect game.stage == :won
+}
+
+test "players who never miss aren't marked down for naming the stranger just after a pass" {
+  var game = begin(:monday)
+  game.advance(650)
+  thump_together(edit game)
+  play_until_print(edit game)
+  game.advance(game.rhythm.beat_length().ceil_div(2))
+  finish_in_time(edit game)
+  expect game.rhythm.thumps_in_time == game.thumps_due()
+}
