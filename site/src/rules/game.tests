@@ -140,3 +140,30 @@ test "players who never miss aren't marked down for naming the stranger just aft
   finish_in_time(edit game)
   expect game.rhythm.thumps_in_time == game.thumps_due()
 }
+
+// Monday's first print comes up while a beat is still longer than this.
+type IntoBeat = Int where 0 <= it < 1200
+
+test "a thump is missed only if it's mistimed or its time goes by, whenever the song is stopped" (
+  seed: u32,
+  left_at: IntoBeat,
+  right_at: IntoBeat,
+  named_at: IntoBeat,
+) {
+  var game = begin(:monday, seed: seed), missed = 0
+  game.advance(650)
+  thump_together(edit game)
+  play_until_print(edit game)
+  game.advance(game.rhythm.beat_length().ceil_div(2) + named_at)
+  due_at = game.rhythm.beat_length() / 2
+  for (player, thumped_at) in [(Player.left, left_at), (Player.right, right_at)] {
+    if thumped_at <= named_at {
+      if game.thump(player, ago: named_at - thumped_at) is :early | :late { missed += 1 }
+    } else if named_at > due_at + 170 {
+      missed += 1
+    }
+  }
+
+  finish_in_time(edit game)
+  expect game.thumps_due() - game.rhythm.thumps_in_time == missed
+}
