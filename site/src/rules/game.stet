@@ -244,5 +244,4 @@ pub fn Game.has_earned(self, shell: Shell) -> Bool {
   }
 }
 
-// Each beat calls for a thump from each player.
-pub fn Game.thumps_due(self) -> Int { 2 * @rhythm.beats_sung }
+pub fn Game.thumps_due(self) -> Int { @rhythm.thumps_due() }

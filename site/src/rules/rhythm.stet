@@ -25,14 +25,15 @@ pub type Rhythm {
   last_sighting_verse: Int = 0,
   into_beat: Size = 0,
   have_thumped: List<Player> = [],
+  // These are the thumps that were made or missed in the beat that the chorus cut short.
+  thumps_in_cut_beat: Size = 0,
 }
   claim @waulking.song.seats == @night.seats
   claim if @waulking.part == :count_in { @sightings.is_empty() }
   // No print that comes up ever points at an innocent neighbour.
   claim every sighting in @sightings { @waulking.circle.is_stranger(sighting.suspect()) }
-  // The cloth is passed once in each beat, unless that beat is cut short by the chorus.
+  // The cloth is passed once for each beat that's sung to its end.
   claim @waulking.circle.passes_made == @beats_sung
-    or (@waulking.part is :chorus | :done and @waulking.circle.passes_made == @beats_sung - 1)
   // A print that's still on show was left at the latest gutter, so it goes with the players' count.
   claim @last_sighting_verse <= @waulking.verse_number
   claim if @last_sighting_verse == @waulking.verse_number and @sightings.last() is some(sighting) {
@@ -61,6 +62,9 @@ pub fn Rhythm.is_thump_due(self) -> Bool {
 
   @since_thump().abs() <= leeway
 }
+
+// Each beat calls for a thump from each player.
+pub fn Rhythm.thumps_due(self) -> Int { 2 * @beats_sung + @thumps_in_cut_beat }
 
 // The latest print to come up, unless the lamp has guttered since.
 pub fn Rhythm.fresh_sighting(self) -> Sighting? {
@@ -166,8 +170,8 @@ pub fn Rhythm.begin_chorus(edit self) {
   proved require @waulking.part is :verses | :hush
   claim @waulking.part == :chorus and identical(@waulking.circle, old @waulking.circle)
 
-  // A beat that's cut short still counts as sung, since it may have been thumped.
-  if not @waulking.is_over() { @beats_sung += 1 }
+  has_gone_by = not @waulking.is_over() and @since_thump() > leeway
+  @thumps_in_cut_beat = if has_gone_by { 2 } else { @have_thumped.size }
   @waulking.begin_chorus()
   @tweed.finish_in(chorus_beats)
   @into_beat = 0
