@@ -82,3 +82,10 @@ test "keys keep their time all night, whatever is clicked" {
     if tab.is_visible("Carry on") { tab.click("Carry on") }
   })
 }
+
+test "Space starts the song after a click on the picture" {
+  tab = open_page()
+  tab.click(css("canvas"))
+  tab.press("space")
+  expect players.heading(tab) == "Find the beat"
+}
