@@ -24,7 +24,17 @@ test "Tab leads from the start of the song to Pause" {
   expect tab.is_focused("Pause")
 }
 
-type Fidget = nothing | picture | title | words | locked_day | pad | sound | help
+type Fidget =
+  | nothing
+  | picture
+  | title
+  | words
+  | beside_button
+  | locked_day
+  | pad
+  | counting
+  | sound
+  | help
 
 fn fidget_with(tab: BrowserTab, fidget: Fidget) {
   match fidget {
@@ -32,12 +42,20 @@ fn fidget_with(tab: BrowserTab, fidget: Fidget) {
     :picture => tab.click(css("canvas"))
     :title => tab.click(css("h1"))
     :words => tab.click(css(".story h2"))
+    :beside_button => {
+      tab.point_at(css(".choices"), 2, 2)
+      tab.pointer_down()
+      tab.pointer_up()
+    }
     :locked_day => {
       tab.hover("Sunday")
       tab.pointer_down()
       tab.pointer_up()
     }
     :pad => tab.click("Calum: thump")
+    :counting => if tab.is_visible("Ask Eilidh to count") {
+      tab.click(each(css(".choices label"), css(".choices input")))
+    }
     :sound => {
       tab.click("Sound is on")
       tab.click("Sound is off")
@@ -88,4 +106,24 @@ test "Space starts the song after a click on the picture" {
   tab.click(css("canvas"))
   tab.press("space")
   expect players.heading(tab) == "Find the beat"
+}
+
+test "Space moves the story on all night, whatever is clicked" {
+  set_time_limit(240s)
+  fidget = each(Fidget.all)
+  tab = open_page(night: :tuesday)
+  play_tuesday(tab, () => {
+    before = players.heading(tab)
+    fidget_with(tab, fidget)
+    tab.press("space")
+    expect players.heading(tab) != before
+  })
+}
+
+test "Space still works a control that was reached by Tab" {
+  tab = open_page(night: :tuesday)
+  tab.press("tab")
+  tab.press("space")
+  expect tab.is_checked("Ask Eilidh to count") and tab.is_focused("Ask Eilidh to count")
+  expect players.heading(tab) == "Tuesday: A crowded table"
 }
