@@ -12,7 +12,7 @@ import ./rules/waulking { Waulking }
 import ./session
 import ./sound/band { Band, BrowserBand }
 import ./story/caption { describe_table }
-import ./storybook { Story }
+import ./storybook { Story, focus_onward }
 import ./toolbar { Toolbar }
 import ./week { Week }
 
@@ -49,7 +49,7 @@ fn animate(canvas: HTMLCanvasElement) {
 // The page has to hold the focus when no control does, since a key that's pressed with nothing
 // focused loses its time stamp.
 view Page() {
-  <main tabindex="-1" on.keydown={controls.press(event)}>
+  <main tabindex="-1" on.pointerup={focus_onward()} on.keydown={controls.press(event)}>
     <header><h1>"One Too Many Singing"</h1><Week/><Toolbar/></header>
     <div class="sheet">
       <canvas role="img" aria-label={@picture_words} on.mount={await animate(element)}></canvas>

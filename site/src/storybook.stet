@@ -41,6 +41,7 @@ view Choices(night: Night) {
           <input
             type="checkbox"
             checked={progress.wants_count}
+            on.click={if event.click_count > 0 { focus_onward() }}
             on.change={progress.set_wants_count(checked)}
           />
           "Ask Eilidh to count"
@@ -66,6 +67,10 @@ view Choices(night: Night) {
 view Onward(label: Str, on.press) {
   <button id="onward" class="primary" autofocus on.click={on.press()}>{label}</button>
 }
+
+// Gives it the focus back after a click elsewhere. Doing so any sooner would stop a drag from
+// selecting the words.
+pub fn focus_onward() { Window.focus("onward") }
 
 view Shells(game: Game) {
   <ul class="shells" aria-label="Shells left on the doorstep">
