@@ -1,7 +1,9 @@
 // The players count by the picture, so it mustn't lie to them.
 import ../rules/game { Game }
 import ../rules/night { Night }
-import ../rules/playing { begin, name_together, next_thump, play_until_print, stranger_seat }
+import ../rules/playing {
+  begin, innocent_seats, name_together, next_thump, play_until_print, stranger_seat,
+}
 import ../rules/ring { Player }
 import ../story/islanders { islander }
 import ./frame { Frame }
@@ -187,4 +189,14 @@ test "a wash goes over the guest who's drawn at that chair, and not one who's on
     old_chair = picture.chairs()[faces.find(name) else panic("nobody comes in late")]
     expect (place - chair).length() <= (place - old_chair).length()
   }
+}
+
+test "the cloth isn't drawn making a pass again after a wasted wash" {
+  var game = begin(:monday)
+  play_until_print(edit game)
+  game.advance(game.rhythm.beat_length() * 3 / 5)
+  name_together(edit game, innocent_seats(game)[0])
+  folds = picture_of(game).folds()
+  game.sing()
+  expect picture_of(game).folds() == folds
 }
