@@ -1,5 +1,5 @@
 // The players count by the picture, so it mustn't lie to them.
-import ../rules/game { Game }
+import ../rules/game { Game, Stage }
 import ../rules/night { Night }
 import ../rules/playing {
   begin, innocent_seats, name_together, next_thump, play_until_print, stranger_seat,
@@ -199,4 +199,34 @@ test "the cloth isn't drawn making a pass again after a wasted wash" {
   folds = picture_of(game).folds()
   game.sing()
   expect picture_of(game).folds() == folds
+}
+
+test "the cloth lies still through a wasted wash, and doesn't jump when the song is taken up" (
+  night: Night,
+  seed: u32,
+  delay: u16,
+) {
+  var game = begin(night, seed: seed)
+  play_until_print(edit game)
+  game.advance(delay)
+  if game.rhythm.waulking.swap() is not none { game.advance(game.rhythm.beat_length()) }
+  before = picture_of(game)
+
+  name_together(edit game, innocent_seats(game)[0])
+  for stage in [Stage.mistaken, :playing] {
+    picture = picture_of(game)
+    expect game.stage == stage
+    expect picture.folds() == before.folds() and picture.arrows() == before.arrows()
+    game.sing()
+  }
+
+  // Finding the stranger ends the count, so the cloth is laid square until the chorus's first pass.
+  name_together(edit game, stranger_seat(game))
+  laid_square = picture_of(game).folds()
+  game.sing()
+  expect game.part() == :chorus
+  while game.rhythm.since_thump() <= 0 {
+    expect picture_of(game).folds() == laid_square
+    game.advance(150)
+  }
 }
