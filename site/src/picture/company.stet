@@ -38,7 +38,7 @@ pub fn pose_at(game: Game, seat: Int, lift: F64, seconds: F64) -> Pose {
 // Hands go part of the way with the cloth, and then come back for the next stretch.
 fn grip(game: Game, seat: Int) -> List<Point> {
   layout = layout_of(game)
-  carried = if motion.phase(game) < 0.0 { -motion.slide(game) } else { motion.slide(game) }
+  carried = if motion.cloth_phase(game) < 0.0 { -motion.slide(game) } else { motion.slide(game) }
   middle = F64(seat) + 0.035 * F64(layout.seats) * carried
   spread = 0.011 * F64(layout.seats)
   hands = [middle - spread, middle + spread].map(place => layout.cloth(place, outward: 12))

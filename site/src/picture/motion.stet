@@ -15,25 +15,35 @@ pub fn layout_of(game: Game) -> Layout {
 // This runs from -0.5 to 0.5 in each beat, and is 0 at the thump. Between songs, everyone rests
 // there.
 pub fn phase(game: Game) -> F64 {
-  if not game.is_singing() { return 0.0 }
+  if game.is_singing() { share_of_beat(game) } else { 0.0 }
+}
+
+fn share_of_beat(game: Game) -> F64 {
   F64(game.rhythm.since_thump()) / F64(game.rhythm.beat_length())
+}
+
+// The song goes on after a wasted wash, so that leaves the cloth where it was, even in mid-pass.
+pub fn cloth_phase(game: Game) -> F64 {
+  is_held = game.stage == :mistaken and game.part() == :verses
+  if is_held { share_of_beat(game) } else { phase(game) }
 }
 
 // How far sunwise the cloth is from where it lies at this beat's thump, in seats.
 pub fn slide(game: Game) -> F64 {
   waulking = game.rhythm.waulking
-  if phase(game) >= 0.0 {
-    return F64(waulking.way().step) * ease(phase(game), stillness, 1.0 - stillness)
+  if cloth_phase(game) >= 0.0 {
+    return F64(waulking.way().step) * ease(cloth_phase(game), stillness, 1.0 - stillness)
   }
 
-  if game.rhythm.beats_sung == 0 { return 0.0 }
-  F64(waulking.last_way().step) * (ease(phase(game), stillness - 1.0, -stillness) - 1.0)
+  // No pass leads into the count-in or the chorus.
+  if waulking.beat == 0 and waulking.part is :count_in | :chorus { return 0.0 }
+  F64(waulking.last_way().step) * (ease(cloth_phase(game), stillness - 1.0, -stillness) - 1.0)
 }
 
 // The way the cloth is moving, or is about to if it's lying still.
 pub fn heading(game: Game) -> Way {
   waulking = game.rhythm.waulking
-  if phase(game) < -stillness { waulking.last_way() } else { waulking.way() }
+  if cloth_phase(game) < -stillness { waulking.last_way() } else { waulking.way() }
 }
 
 // How high the neighbours' hands are, from 0 to 1. They go up slowly and come down hard.
