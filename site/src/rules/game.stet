@@ -159,6 +159,7 @@ pub fn Game.can_whisper(self) -> Bool {
   // The players are never left with neither a song to thump to nor a chance to whisper.
   claim if @stage == :playing and not @is_singing() { result }
   claim if @stage == :playing and @found is none and not @rhythm.sightings.is_empty() { result }
+  claim if result { @stage == :playing and @found is none }
   claim if result { @part() == :hush or not @rhythm.sightings.is_empty() }
 
   has_evidence = @part() == :verses and not @rhythm.sightings.is_empty()
@@ -198,6 +199,12 @@ pub fn Game.whisper(edit self, player: Player) {
       and @has_same_washes(old self) {
     @whispers.named_by(player) == seat or @cleared.has(@circle().sitters[seat])
   }
+
+  // No guess is free, and no neighbour costs two washes.
+  claim (not @has_same_washes(old self))
+    == (old @can_whisper()
+      and old @whispers.would_agree(player)
+      and not (old @cleared).has(@circle().sitters[seat]))
 
   // When they both name the stranger's seat, the stranger is found.
   claim if old @can_whisper()

@@ -51,6 +51,9 @@ pub fn Rhythm.beat_length(self) -> Int { @tweed.beat_length(@night) }
 
 // This is negative until this beat's thump is due.
 pub fn Rhythm.since_thump(self) -> Int {
+  // It's due in the middle of the beat.
+  claim 0 <= @beat_length() - 2 * (@into_beat - result) <= 1
+
   // All the time in which a thump counts lies between one pass and the next.
   claim if -170 <= result <= 170 { 0 < @into_beat < @beat_length() }
 

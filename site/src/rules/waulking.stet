@@ -62,6 +62,7 @@ spec fn is_coming(circle: Circle, verse: Verse, beat: Int, player: Player) -> Bo
 
 pub fn Waulking.new(take song: Song, stranger_seat: Int) -> Waulking {
   require is_neighbour_seat(stranger_seat, song.seats)
+  claim result.part == :count_in and every player: Player { result.chances.of(player) == 0 }
 
   circle = Circle(song.seats, stranger_seat)
   Waulking { song, circle, verse: Verse { beats: count_in_beats, lap: :sunwise } }
@@ -81,6 +82,8 @@ pub fn Waulking.swap(self) -> Swap? { @verse.swap_on(@beat) }
 
 // On the beat in which two guests change places, neither has got to their new seat yet.
 pub fn Waulking.is_changing(self, seat: Int) -> Bool {
+  claim if result { @part == :verses and @swap() is not none }
+
   not @is_over() and @swap() is some(swap) and (seat == swap.first or seat == swap.second)
 }
 
