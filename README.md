@@ -9,6 +9,18 @@ It's written in Stet, whose pages are experimental. It has only been tried in Ch
     stet test           # some tests need Chromium
     stet release        # writes the site to site/dist
 
+## Open questions for the owner
+
+The spec doesn't settle these. Each says what the page does today.
+
+1. Should a night be saved as soon as the stranger is named? It's saved after the chorus, so a reload in between loses it. Choosing a day also drops the night that's being played, without asking.
+2. Should Eilidh's count outlast the song? From Thursday on it goes when the song ends, just as the players are told to talk it over, because guests have moved since the gutter. The last print and the trails stay, and her count could stay with them.
+3. Should a print travel until it's thumped up? One that's missed dries at the next gutter, so that two are never confused, and the help doesn't say so.
+4. Should a thump still count if the browser only delivers it after the next pass? It's lost, and the print travels on. Counting it would bring a print up a pass late.
+5. Should the thump's window shrink with the beat? It's always 170 ms each way, so late on Saturday, hammering four times a second sometimes lands in it and brings a print up.
+6. Should the chorus call its turn? It always sets off sunwise, with no call.
+7. Should a pause repeat a call? If the song is held just as a turn or a change of seats is sounded, it's sounded again on going on, which someone counting by ear could take for two.
+
 ## How to play
 
 | | Thump | Point round the table | Whisper |
@@ -26,34 +38,36 @@ Space moves the story on, and Esc pauses. The keys on the screen can be tapped t
 
 These are proved of the code in site/src/rules, for calls that return.
 
-- The cloth is passed once as each beat ends, and at no other time. Each pass moves it exactly one seat, the way that the rules gave for that beat, and the print moves with it.
+- However the browser stalls, and whatever is pressed, the clock gives out at most 250 ms of song between one frame and the next.
+- In steps of that size, the cloth is passed once as each beat ends, and at no other time. Each pass moves it exactly one seat, the way that the rules gave for that beat, and the print moves with it.
 - The cloth never turns back, and nobody changes seats, unless the rules call it on that beat. The exception is the chorus, which sets off sunwise when there's nothing left to count.
 - There's exactly one stranger, who is the same sitter all night and is never in a player's seat. The lamp gutters as each verse begins, and only then, and the print is left in front of them.
 - Honest counting always finds the stranger. Counting back from any print that comes up leads to where the stranger sat when the lamp guttered, whatever turns and changes of seat there have been.
 - There are enough prints. One is enough to be sure, and the song can't run out until a print has lain under each player's hands at least four times.
-- During the verses, a print comes up exactly when it's in front of a player whose first thump of that beat is within 170 ms of when it's due. A key press that only arrives after the next pass counts for neither beat.
+- During the verses, a print comes up exactly when it's in front of a player whose first thump of that beat is within 170 ms of its middle. A key press that only arrives after the next pass counts for neither beat.
 - Whispering opens with the first print, or when the song ends. Only a player's own whisper names a seat for them, and it's the one that they're pointing at. Pointing again takes it back, and so does its sitter's changing seats. On the beat in which two guests change places, neither seat can be named.
-- Nobody is washed over unless both players name their seat, though a lost night ends by showing the stranger. If whispering is open and both name the stranger's seat, the stranger is found.
+- Nobody is washed over unless both players name their seat, though a lost night ends by showing the stranger. If whispering is open and both name the stranger's seat, the stranger is found. If both name a real neighbour it costs a wash, but never a second for the same one.
 - A real neighbour is never unmasked, and the stranger is never cleared. A night is won only by finding the stranger, and lost only by wasting both of its two washes. The rules give the stranger's name out only when they've been found or the night is lost.
 - A pass never lengthens the tweed or slows the song.
 
 No index, sum or requirement in the rules can fail either, short of a count running out of numbers. That leaves three calls of `panic`, which are **checked at run time**: a table has neighbours, every sitter has a seat, and no song lasts two million years. The rest of the page isn't proved not to panic.
 
-The **compiler checks**, by the claims in app.stet, that the picture, the words and the sound never call the functions that say who the stranger is or where the print lies, and never use the rules' own counting back. A new way to ask would need a claim of its own there.
+The **compiler checks**, by the claims in app.stet, that the picture, the words and the sound never call the functions that say who the stranger is or where the print lies, and never use the rules' own counting back. A new way to ask, such as comparing the table with a made-up one, is left to the tests. The compiler also checks that only the drawing loop tells the clock of a frame.
 
 The proofs stop at the rules. That the page gives them the right keys and times, and shows what they say, is only tested.
 
 ### Only tested
 
 - Each night has its own number of seats, turns and changes of seat, and any neighbour may be the stranger.
-- The thump is due in the middle of the beat. Hammering or holding a key brings nothing up.
+- Holding a key brings nothing up, and nor does hammering it on Monday.
+- The page keeps the focus all night, which a thump needs if it's to be judged by when its key was pressed. Space moves the story on whatever was clicked last. A test's browser can't deliver a key late or during a stall, so those two were tried by hand.
 - The tweed goes from 360 inches to 280, and every chair comes closer to every other.
-- A night earns a shell for naming the visitor, one for being right first time, and one for landing two thumps in three. The best is kept in the browser, and each win opens the next night.
-- The song waits while it's paused, the help is open, the tab is hidden or the browser stalls.
+- A night earns a shell for naming the visitor, one for being right first time, and one for landing two thumps in three. Naming the stranger before a beat's thump isn't a miss. The best is kept in the browser, and each win opens the next night.
+- The song waits while it's paused, the help is open, the tab is hidden or frames are slow to come.
 - The words tell of every gutter, turn and change of seats. Test players who go only by the words and the lit keys win the whole week.
-- The picture can be counted by. The cloth is drawn moving one seat a pass, the way that the arrows and the hands go. Each turn has its sign, the dark falls on the gutter, and the ring closes just as the thump is due. Eilidh's count, a print's label, the trails, the ticks and the whispers' rings are true. A test player who goes only by the picture finds the stranger.
+- The picture can be counted by. The cloth is drawn moving one seat a pass, the way that the arrows and the hands go, and lies still through a wasted wash. Each turn has its sign, the dark falls on the gutter, and the ring closes just as the thump is due. Eilidh's count, a print's label, the trails, the ticks and the whispers' rings are true. A test player who goes only by the picture finds the stranger.
 - Nothing gives away the stranger, or a print that hasn't come up. Two nights that differ only in who the stranger is have the same marks, words and tune, through a whole song and a wasted wash.
-- The wash shows each night's own visitor in the stranger's chair, or a neighbour's own secret. A lost night shows both, and Sunday has Dad and all six visitors.
+- The wash shows each night's own visitor in the stranger's chair, or a neighbour's own secret. It never goes over a guest who's still drawn nearer the chair that they left. A lost night shows both, and Sunday has Dad and all six visitors.
 
 Most tests of the picture run the real drawing code on tracing paper (picture/tracing.tests), which keeps each mark but mostly can't tell if another covers it. picture.tests reads pixels from the real canvas, for the dark, the print, the turn sign, a whisper, who sits where, each visitor, a lost night and Sunday.
 

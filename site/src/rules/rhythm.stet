@@ -128,8 +128,8 @@ pub fn Rhythm.advance(edit self, time: Size) {
   }
 }
 
-// Only a player's first thump in each beat counts, so hammering the key brings nothing up. `ago` is
-// how long the key press took to arrive.
+// Only a player's first thump in each beat counts, so hammering the key is no way to keep time.
+// `ago` is how long the key press took to arrive.
 pub fn Rhythm.thump(edit self, player: Player, ago: Size = 0) -> Thump {
   spec is_fair = (old @since_thump() - ago).abs() <= 170 and not old @have_thumped.has(player)
   spec is_cold = old @waulking.circle.has_print_at(player.seat(@night.seats))
