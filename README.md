@@ -9,18 +9,6 @@ It's written in Stet, whose pages are experimental. It has only been tried in Ch
     stet test           # some tests need Chromium
     stet release        # writes the site to site/dist
 
-## Open questions for the owner
-
-The spec doesn't settle these. Each says what the page does today.
-
-1. Should a night be saved as soon as the stranger is named? It's saved after the chorus, so a reload in between loses it. Choosing a day also drops the night that's being played, without asking.
-2. Should Eilidh's count outlast the song? From Thursday on it goes when the song ends, just as the players are told to talk it over, because guests have moved since the gutter. The last print and the trails stay, and her count could stay with them.
-3. Should a print travel until it's thumped up? One that's missed dries at the next gutter, so that two are never confused, and the help doesn't say so.
-4. Should a thump still count if the browser only delivers it after the next pass? It's lost, and the print travels on. Counting it would bring a print up a pass late.
-5. Should the thump's window shrink with the beat? It's always 170 ms each way, so late on Saturday, hammering four times a second sometimes lands in it and brings a print up.
-6. Should the chorus call its turn? It always sets off sunwise, with no call.
-7. Should a pause repeat a call? If the song is held just as a turn or a change of seats is sounded, it's sounded again on going on, which someone counting by ear could take for two.
-
 ## How to play
 
 | | Thump | Point round the table | Whisper |
@@ -31,6 +19,16 @@ The spec doesn't settle these. Each says what the page does today.
 Thump as the ring closes on your hands. When the lamp gutters, start counting passes. When a cold print comes up under one of you, count back that many seats, and both whisper who left it. Later nights crowd the table, turn the cloth back and have guests change chairs.
 
 Space moves the story on, and Esc pauses. The keys on the screen can be tapped too. Eilidh counts with you on Monday, and on other nights if you ask.
+
+## The finer points
+
+- **A night is saved as soon as both name the stranger,** with its shell for naming and any for being right first time. The shell for keeping time waits for the chorus's end. The days along the top show the win only once the words do. Choosing a day starts it without asking.
+- **When a print has gone both ways,** the words say that opposite passes cancel. If Eilidh is counting, she adds how many seats to go from the finder, and which way. She never names the sitter. If any guests have changed seats since that print's gutter, the words say to follow whoever sat there then.
+- **A print from the last verse outlasts the song.** Its count, its advice and any label stay until the night is settled, and come back on carrying on from a wasted wash. For an earlier verse's print Eilidh repeats just the passes, and only while everyone sits where they did at its gutter.
+- **Each turn and each change of seats is sounded once,** whether the song is held by a pause, the help, a hidden tab or a wasted wash. The chorus sets off sunwise with no call.
+- **The picture and the keys keep their place and size** from the count-in until the night is settled. They and all the words fit on a screen of 360×640, 800×600 or 1280×800.
+- **A missed print dries at the next gutter,** so that two are never confused.
+- **The thump's window is always 170 ms each way,** so late on Saturday, hammering sometimes lands in it. A thump that the browser delivers after the next pass counts for neither beat.
 
 ## The rules that it keeps
 
