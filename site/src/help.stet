@@ -13,7 +13,7 @@ pub view Help(on.close) {
       </li>
       <li>
         <strong>"Count"</strong>
-        " from when the lamp gutters. The thump in the dark is nought, and that’s when the stranger leaves a print. It travels unseen until one of you thumps it up."
+        " from when the lamp gutters. The thump in the dark is nought, and that’s when the stranger leaves a print. It travels unseen until one of you thumps it up. A missed print dries at the next gutter."
       </li>
       <li>
         <strong>"Point"</strong>

@@ -1,4 +1,4 @@
-import test_tabs { wait }
+import test_tabs { css, wait }
 import ./picture/easel { Easel }
 import ./players { NoBand, NoEasel, count_honestly, heading, open_page }
 import ./sound/band { Band }
@@ -43,6 +43,12 @@ test "reading the help holds the song, and silences it" {
   expect tab.is_focused("Carry on")
   tab.press("space")
   expect heading(tab) == "Find the beat"
+}
+
+test "the help says what becomes of a missed print" {
+  tab = open_page()
+  tab.click("How to play")
+  expect tab.has_text(css("dialog"), "A missed print dries at the next gutter.")
 }
 
 test "each turn and each change of seats is heard once" {
