@@ -1,4 +1,4 @@
-import test_tabs { css, open_blank_tab, wait }
+import test_tabs { BrowserTab, css, open_blank_tab, wait }
 import ./picture/easel { Easel }
 import ./players {
   NoBand, NoEasel, company, count_honestly, heading, name_together, open_page, thump_next_beat,
@@ -83,4 +83,60 @@ test "a night that's played again doesn't always have the same stranger" {
   }
 
   expect suspects.size > 1
+}
+
+fn waste_a_wash(tab: BrowserTab, suspect: Str, wash: Int = 0) {
+  innocents = company(tab).filter(name => not ["Ishbel", "Calum", suspect].has(name))
+  name_together(tab, innocents.sorted()[wash])
+  wait(3s)
+}
+
+type Scene = washing | told | chorus
+
+test "a win is kept from when the stranger is named, and shown from when the words tell it" {
+  scene = each(Scene.all)
+  tab = open_page()
+  name_together(tab, count_honestly(tab).suspect)
+  expect heading(tab) == "You both whispered the same name"
+  expect tab.is_enabled("Monday, 0 shells") and tab.is_disabled("Tuesday, 0 shells")
+  if scene != :washing {
+    wait(3s)
+    expect heading(tab).starts_with("That isn’t")
+    expect tab.is_enabled("Monday, 2 shells") and tab.is_enabled("Tuesday, 0 shells")
+  }
+
+  if scene == :chorus {
+    tab.press("space")
+    for _ in 0..11 { thump_next_beat(tab) }
+    expect heading(tab) == "All together now"
+  }
+
+  if each(true, false) { tab.reload() } else { tab.click(css(".week [aria-pressed=true]")) }
+  expect tab.is_enabled("Monday, 2 shells") and tab.is_enabled("Tuesday, 0 shells")
+}
+
+test "a win after a wasted wash is kept as one shell, unless the night has done better" {
+  (saved, shown) = each((0, "Monday, 1 shell"), (3, "Monday, 3 shells"))
+  tab = open_page()
+  if saved > 0 {
+    tab.store(:local, "one-too-many-singing", `{"shells": {"monday": 3}}`)
+  }
+
+  suspect = count_honestly(tab).suspect
+  waste_a_wash(tab, suspect)
+  tab.press("space")
+  name_together(tab, suspect)
+  tab.reload()
+  expect tab.is_enabled(shown) and tab.is_enabled("Tuesday, 0 shells")
+}
+
+test "a lost night keeps no shells" {
+  tab = open_page()
+  suspect = count_honestly(tab).suspect
+  waste_a_wash(tab, suspect)
+  tab.press("space")
+  waste_a_wash(tab, suspect, wash: 1)
+  expect tab.is_visible("Try this night again")
+  tab.reload()
+  expect tab.is_enabled("Monday, 0 shells") and tab.is_disabled("Tuesday, 0 shells")
 }
