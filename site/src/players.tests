@@ -20,14 +20,16 @@ pub NoEasel is Easel {
   fn draw(self, _canvas: HTMLCanvasElement) {}
 }
 
-// Few frames keep a whole song quick to play.
-pub fn open_page(night: Night = :monday) -> BrowserTab {
+// Few frames keep a whole song quick to play. `best` is the shells that this night already has.
+pub fn open_page(night: Night = :monday, best: Int = 0) -> BrowserTab {
   tab = open_blank_tab()
-  won = Night.all[..Int(night)].map(earlier => "\"{earlier.name}\": 1")
+  var won = Night.all[..Int(night)].map(earlier => "\"{earlier.name}\": 1")
+  if best > 0 { won.push("\"{night.name}\": {best}") }
   tab.store(:local, "one-too-many-singing", "\{\"shells\": \{{won.join(", ")}}}")
   tab.set_frame_rate(10)
   tab.visit("/")
   tab.click("Pull up two chairs")
+  if best > 0 { tab.click("{night.title}, {best.with_noun("shell", "shells")}") }
   tab
 }
 

@@ -243,6 +243,11 @@ pub fn Game.whisper(edit self, player: Player) {
 }
 
 pub fn Game.has_earned(self, shell: Shell) -> Bool {
+  // Naming the stranger earns its shells at once. Only keeping time waits for the chorus's end.
+  claim if shell == :named { result == (@found is not none) }
+  claim if shell == :first_wash { result == (@found is not none and @washes_left() == 1) }
+  claim if shell == :kept_time and result { @part() == :done }
+
   if @stage != :won { return false }
   match shell {
     :named => true
