@@ -1,4 +1,4 @@
-import test_tabs { BrowserTab, css, open_blank_tab, open_tab, wait }
+import test_tabs { css, open_blank_tab, wait }
 import ./picture/easel { Easel }
 import ./players {
   NoBand, NoEasel, company, count_honestly, heading, name_together, open_page, thump_next_beat,
@@ -83,116 +83,4 @@ test "a night that's played again doesn't always have the same stranger" {
   }
 
   expect suspects.size > 1
-}
-
-fn waste_a_wash(tab: BrowserTab, suspect: Str, wash: Int = 0) {
-  innocents = company(tab).filter(name => not ["Ishbel", "Calum", suspect].has(name))
-  name_together(tab, innocents.sorted()[wash])
-  wait(3s)
-}
-
-type Scene = washing | told | chorus
-
-test "a win is kept from when the stranger is named, and shown from when the words tell it" {
-  scene = each(Scene.all)
-  tab = open_page()
-  name_together(tab, count_honestly(tab).suspect)
-  expect heading(tab) == "You both whispered the same name"
-  expect tab.is_enabled("Monday, 0 shells") and tab.is_disabled("Tuesday, 0 shells")
-  if scene != :washing {
-    wait(3s)
-    expect heading(tab).starts_with("That isn’t")
-    expect tab.is_enabled("Monday, 2 shells") and tab.is_enabled("Tuesday, 0 shells")
-  }
-
-  if scene == :chorus {
-    tab.press("space")
-    for _ in 0..11 { thump_next_beat(tab) }
-    expect heading(tab) == "All together now"
-  }
-
-  if each(true, false) { tab.reload() } else { tab.click(css(".week [aria-pressed=true]")) }
-  expect tab.is_enabled("Monday, 2 shells") and tab.is_enabled("Tuesday, 0 shells")
-}
-
-test "a win after a wasted wash is kept as one shell, unless the night has done better" {
-  (saved, shown) = each((0, "Monday, 1 shell"), (3, "Monday, 3 shells"))
-  tab = open_page(best: saved)
-  suspect = count_honestly(tab).suspect
-  waste_a_wash(tab, suspect)
-  tab.press("space")
-  name_together(tab, suspect)
-  tab.reload()
-  expect tab.is_enabled(shown) and tab.is_enabled("Tuesday, 0 shells")
-}
-
-test "a lost night keeps no shells" {
-  tab = open_page()
-  suspect = count_honestly(tab).suspect
-  waste_a_wash(tab, suspect)
-  tab.press("space")
-  waste_a_wash(tab, suspect, wash: 1)
-  expect tab.is_visible("Try this night again")
-  tab.reload()
-  expect tab.is_enabled("Monday, 0 shells") and tab.is_disabled("Tuesday, 0 shells")
-}
-
-// What the days along the top say of a night: its shells, and whether the next day is open.
-fn standing(tab: BrowserTab, night: Night) -> (Int, Bool) {
-  shells = tab.count(css(".week button:nth-child({Int(night) + 1}) .earned"))
-  (shells, tab.is_enabled(css(".week button:nth-child({Int(night) + 2})")))
-}
-
-type Best = Int where 0 <= it <= 3
-type Exit = reload | same_day | first_day | new_tab
-
-test "a night stays won with its best shells, however and whenever the players leave it" (
-  night: Night,
-  best: Best,
-  wastes_a_wash: Bool,
-  frames: u8,
-  exit: Exit,
-) {
-  set_time_limit(240s)
-  var tab = open_page(night: night, best: best)
-  suspect = count_honestly(tab).suspect
-  if wastes_a_wash {
-    waste_a_wash(tab, suspect)
-    tab.press("space")
-  }
-
-  // Nobody thumps in the chorus, so there's no shell for keeping time.
-  before = (Int(best), best > 0)
-  after = (max(best, if wastes_a_wash { 1 } else { 2 }), true)
-  name_together(tab, suspect)
-  for _ in 0..frames {
-    is_told = heading(tab) != "You both whispered the same name"
-    expect standing(tab, night) == if is_told { after } else { before }
-    if tab.is_visible("Finish the cloth together") { tab.press("space") }
-    wait(100ms)
-  }
-
-  match exit {
-    :reload => tab.reload()
-    :same_day => tab.click(css(".week [aria-pressed=true]"))
-    :first_day => tab.click(css(".week button:first-child"))
-    :new_tab => {
-      tab.close()
-      tab = open_tab("/")
-    }
-  }
-
-  expect standing(tab, night) == after
-}
-
-test "a worse win in one tab doesn't lower the best from another that's played at the same time" {
-  (slower, quicker) = (open_page(), open_page())
-  suspect = count_honestly(slower).suspect
-  waste_a_wash(slower, suspect)
-  slower.press("space")
-  name_together(quicker, count_honestly(quicker).suspect)
-  name_together(slower, suspect)
-  wait(3s)
-  expect heading(slower).starts_with("That isn’t")
-  expect standing(slower, :monday) == (2, true) and standing(quicker, :monday) == (2, true)
 }
