@@ -14,6 +14,15 @@ data Saved {
 
 Saved is Json
 
+fn Saved.record(edit self, night: Night, earned: ShellCount) {
+  claim @shells.get(night.name) == max(earned, (old @shells).get(night.name) else 0)
+
+  // No night's best ever falls.
+  claim every name, best in old @shells { (@shells.get(name) else 0) >= best }
+
+  @shells[night.name] = max(earned, @shells.get(night.name) else 0)
+}
+
 live saved = storage.slot("one-too-many-singing", Saved {})
 
 pub live is_muted = @saved.value.is_muted
@@ -29,11 +38,4 @@ pub fn shells(night: Night) -> Int { @saved.value.shells.get(night.name) else 0 
 // The first night that hasn't been won, or none once it's Sunday.
 pub live next_night = Night.all.first_where(night => shells(night) == 0)
 
-pub fn is_open(night: Night) -> Bool {
-  next = @next_night else return true
-  Int(night) <= Int(next)
-}
-
-pub fn record(night: Night, earned: ShellCount) {
-  @saved.change(it => it.shells[night.name] = max(earned, it.shells.get(night.name) else 0))
-}
+pub fn record(night: Night, earned: ShellCount) { @saved.change(it => it.record(night, earned)) }

@@ -23,11 +23,17 @@ var sighted_at = 0.0
 var last_wash: Wash? = none
 var sung_at = 0.0
 var held_until = 0.0
+var shells_before_wash = 0
 
 live now = @clock.now
 pub live is_moving = @game.is_singing() and not @is_paused and @now >= @held_until
 pub live is_washing = @last_wash is some(wash) and @now < wash.time + wash_time
 pub live counts_aloud = @game.night() == :monday or progress.wants_count
+
+// A win is saved as the wash begins, but mustn't show before the words tell of it.
+pub fn shells_shown(night: Night) -> Int {
+  if @is_washing and night == @game.night() { @shells_before_wash } else { progress.shells(night) }
+}
 
 pub fn this_frame() -> Frame {
   Frame {
@@ -67,9 +73,11 @@ fn advance(step: Size) {
   if not @is_moving { return }
   @game.advance(step)
   if @game.is_singing() { conductor.cue(@game) }
-  if @game.stage == :won {
-    progress.record(@game.night(), Shell.all.count(shell => @game.has_earned(shell)))
-  }
+  if @game.stage == :won { save_shells() }
+}
+
+fn save_shells() {
+  progress.record(@game.night(), Shell.all.count(shell => @game.has_earned(shell)))
 }
 
 // Starts the song, or takes it up again.
@@ -116,6 +124,8 @@ pub fn whisper(player: Player) {
   @game.whisper(player)
   if @game.stage == :playing { return conductor.play(:whisper) }
   @last_wash = Wash { sitter, time: @now }
+  @shells_before_wash = progress.shells(@game.night())
+  if @game.stage == :unmasked { save_shells() }
   conductor.stop()
   conductor.play(:wash)
 }

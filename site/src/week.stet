@@ -1,19 +1,20 @@
 // The days along the top of the page, with the shells that each has earned.
 import icons { Icon }
-import ./progress
 import ./rules/game { Shell }
 import ./rules/night { Night }
 import ./session
 
+fn are_won(nights: [Night]) -> Bool { nights.all(night => session.shells_shown(night) > 0) }
+
 pub view Week() {
   <nav class="week" aria-label="The week">
     for night in Night.all {
-      shells = progress.shells(night)
+      shells = session.shells_shown(night)
       <button
         class="plain"
         aria-label="{night.title}, {shells.with_noun("shell", "shells")}"
         aria-pressed={session.leaf == :kitchen and session.game.night() == night}
-        disabled={not progress.is_open(night)}
+        disabled={not are_won(Night.all[..Int(night)])}
         on.click={session.begin(night)}
       >
         {night.title.first_bytes(3)}
@@ -28,7 +29,7 @@ pub view Week() {
       class="plain"
       aria-label="Sunday"
       aria-pressed={session.leaf == :sunday}
-      disabled={progress.next_night is not none}
+      disabled={not are_won(Night.all)}
       on.click={session.turn_to(none)}
     >
       "Sun"<span class="shells"><Icon name={icons.sunrise}/></span>

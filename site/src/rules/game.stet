@@ -248,11 +248,11 @@ pub fn Game.has_earned(self, shell: Shell) -> Bool {
   claim if shell == :first_wash { result == (@found is not none and @washes_left() == 1) }
   claim if shell == :kept_time and result { @part() == :done }
 
-  if @stage != :won { return false }
+  if @found is none { return false }
   match shell {
     :named => true
     :first_wash => @cleared.is_empty()
-    :kept_time => 3 * @rhythm.thumps_in_time >= 2 * @thumps_due()
+    :kept_time => @stage == :won and 3 * @rhythm.thumps_in_time >= 2 * @thumps_due()
   }
 }
 
