@@ -70,3 +70,22 @@ test "a player who points at a seat as it changes is told to wait, and is heard 
   game.whisper(:left)
   expect finger_words(game, :left) == "Ishbel whispers “{newcomer}”"
 }
+
+// Calum alone thumps, and only in this verse.
+fn with_print_under_calum(night: Night, seed: Int, verse: Int) -> Game {
+  var game = begin(night, seed: seed)
+  while game.rhythm.waulking.verse_number < verse { next_thump(edit game) }
+  while game.thump(:right) != :raised_print { next_thump(edit game) }
+  game
+}
+
+test "after a turn, the advice is that opposite passes cancel" {
+  game = with_print_under_calum(:friday, 70, 1)
+  ending = ", then follow whoever sat there at the gutter, and both whisper who left it."
+  expect caption_for(game, true).words
+    == "A print came up under Calum’s hands after 2 passes sunwise and 5 widdershins! "
+      + "Opposite passes cancel, so go 3 seats sunwise from Calum{ending}"
+  expect caption_for(game, false).words
+    == "A print came up under Calum’s hands! "
+      + "Opposite passes cancel, so go back from Calum by those that are left{ending}"
+}
