@@ -1,5 +1,7 @@
+import random
 import ../rules/night { Night }
 import ../rules/playing { begin, name, next_thump, play_until_print, stranger_seat }
+import ../rules/ring { neighbour_seats }
 
 test "the words tell of each gutter, turn and change of seats, and of no others" (
   night: Night,
@@ -88,4 +90,70 @@ test "after a turn, the advice is that opposite passes cancel" {
   expect caption_for(game, false).words
     == "A print came up under Calum’s hands! "
       + "Opposite passes cancel, so go back from Calum by those that are left{ending}"
+}
+
+// The chair that a reader gets to by doing just what Eilidh says, with no thought of their own.
+fn chair_advised(words: Str, seats: Int) -> Int {
+  start = if words.contains("from Calum") { seats / 2 } else { 0 }
+  if words.cut_text("so go ") is (_, some(rest)) {
+    [number, _, way, ..] = rest.words().list() else panic("she says how far, and which way")
+    count = number.to_int() else panic("it's a number of seats")
+    return (start + if way == "sunwise" { count } else { -count }).floor_mod(seats)
+  }
+
+  expect words.contains("Go back the way it came") and words.contains("a seat for each pass")
+  count = words.words().list().filter_map(word => word.to_int()).sum()
+  (start + if words.contains("widdershins") { count } else { -count }).floor_mod(seats)
+}
+
+// A print as the players saw it: who found it, its passes, and who sat where at its gutter.
+data Seen { finder: Player, steps: List<Int>, faces: List<Int> }
+
+fn expect_good_advice(game: Game, seen: Seen) {
+  has_turned = seen.steps.has(1) and seen.steps.has(-1)
+  for counts_aloud in [false, true] {
+    whole = caption_for(game, counts_aloud).words
+    words = whole.strip_suffix(news(game)) else whole
+    says_to_follow = words.contains("follow whoever sat there at the gutter")
+    expect says_to_follow == (seen.faces != game.circle().sitters)
+    expect words.contains("Opposite passes cancel") == has_turned
+    expect words.contains("a seat for each pass") != has_turned
+    expect words.contains("from {played_by(seen.finder).called}")
+    for seat in neighbour_seats(seen.faces.size) {
+      expect not words.contains(islander_at(game, seat).called)
+    }
+
+    expect words.bytes.any(byte => byte.is_digit()) == counts_aloud
+    if not counts_aloud { continue }
+    chair = chair_advised(words, seen.faces.size)
+    seat = if says_to_follow { game.circle().seat_of(seen.faces[chair]) } else { chair }
+    expect seat == stranger_seat(game)
+  }
+}
+
+test "doing what Eilidh says leads to the stranger, for as long as a print is on show" (
+  night: Night,
+  seed: u32,
+) {
+  var game = begin(night, seed: seed), rng = random.new(seed)
+  var faces = game.circle().sitters, steps = List<Int>()
+  var on_show: Seen? = none
+  while game.is_singing() {
+    if game.rhythm.waulking.is_guttering() {
+      faces = game.circle().sitters
+      steps = []
+      on_show = none
+    }
+
+    for player in Player.all {
+      if rng.below(3) > 0 and game.thump(player) == :raised_print {
+        on_show = Seen { finder: player, steps, faces }
+      }
+    }
+
+    if on_show is some(seen) { expect_good_advice(game, seen) }
+    travel = game.circle().travel
+    next_thump(edit game)
+    steps.push(game.circle().travel - travel)
+  }
 }
