@@ -61,7 +61,7 @@ pub fn draw_trails(pen: Pen, game: Game) {
 // The running count goes on, so the print that came up is labelled with its own.
 fn label_print(pen: Pen, game: Game) {
   sighting = game.rhythm.fresh_sighting() else return
-  if Way.all.all(way => sighting.passes.has(way)) { return }
+  if sighting.has_gone_both_ways() { return }
   place = layout_of(game).cloth(F64(sighting.seat), outward: -112) + at(0, 48)
   write(pen, "{sighting.passes.size} back", place, 16)
 }

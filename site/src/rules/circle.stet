@@ -11,6 +11,17 @@ pub data Sighting { seat: Int, seats: SeatCount, passes: List<Way>, sitters_at_g
 // Whoever sat, when the lamp guttered, in the seat that counting back leads to.
 pub fn Sighting.suspect(self) -> Int { @sitters_at_gutter[count_back(@seat, @passes, @seats)] }
 
+pub fn Sighting.has_gone_both_ways(self) -> Bool { Way.all.all(way => @passes.has(way)) }
+
+// What's left once opposite passes cancel: how many seats to go from the finder, and which way.
+pub fn Sighting.way_back(self) -> (Int, Way) {
+  claim 0 <= result.0 <= @passes.size
+  claim (@seat + result.0 * result.1.step).floor_mod(@seats) == count_back(@seat, @passes, @seats)
+
+  ahead = @passes.count(way => way == :sunwise) - @passes.count(way => way == :widdershins)
+  if ahead > 0 { (ahead, :widdershins) } else { (-ahead, :sunwise) }
+}
+
 // A sitter is known by the number of the seat in which they began the night.
 pub type Circle {
   pub readonly seats: SeatCount,

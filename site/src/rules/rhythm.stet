@@ -73,6 +73,13 @@ pub fn Rhythm.thumps_due(self) -> Int { 2 * @beats_sung + @thumps_in_cut_beat }
 pub fn Rhythm.fresh_sighting(self) -> Sighting? {
   claim if result is some(sighting) { @waulking.circle.is_since_gutter(sighting) }
 
+  // Going the way back, and following whoever sat there, never leads to a real neighbour.
+  claim if result is some(sighting) {
+    (count, way) = sighting.way_back()
+    chair = (sighting.seat + count * way.step).floor_mod(sighting.seats)
+    @waulking.circle.is_stranger(sighting.sitters_at_gutter[chair])
+  }
+
   is_fresh = @waulking.part is :verses | :hush and @last_sighting_verse == @waulking.verse_number
   if is_fresh { @sightings.last() } else { none }
 }

@@ -106,10 +106,25 @@ fn verse_words(game: Game, counts_aloud: Bool) -> Text {
     else return "A cold print is going round unseen. Keep thumping, and count the passes."
       + reminder(game, counts_aloud)
 
-  name = finder(game, sighting)
   count = if counts_aloud { " after {describe_passes(sighting.passes)}" } else { "" }
-  "A print came up under {name}’s hands{count}! "
-    + "Go back the way it came from {name}, a seat for each pass, and both whisper who left it."
+  "A print came up under {finder(game, sighting)}’s hands{count}! "
+    + "{advice(game, sighting, counts_aloud)}, and both whisper who left it."
+}
+
+// How to get from a print to whoever left it.
+fn advice(game: Game, sighting: Sighting, counts_aloud: Bool) -> Text {
+  name = finder(game, sighting)
+  (seats, way) = sighting.way_back()
+  route = if not sighting.has_gone_both_ways() {
+    "Go back the way it came from {name}, a seat for each pass"
+  } else if counts_aloud {
+    "Opposite passes cancel, so go {seats.with_noun("seat", "seats")} {way.name} from {name}"
+  } else {
+    "Opposite passes cancel, so go back from {name} by those that are left"
+  }
+
+  if sighting.sitters_at_gutter == game.circle().sitters { return route }
+  "{route}, then follow whoever sat there at the gutter"
 }
 
 fn reminder(game: Game, counts_aloud: Bool) -> Text {
