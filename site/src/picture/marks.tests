@@ -1,5 +1,7 @@
 import ../rules/night { Night }
-import ../rules/playing { begin, innocent_seats, name_together, next_thump, play_until_print }
+import ../rules/playing {
+  begin, innocent_seats, name_together, next_thump, play_until_print, with_print_under_calum,
+}
 import ../rules/rhythm { Thump }
 import ../rules/ring { is_neighbour_seat }
 import ../story/islanders { islander }
@@ -52,6 +54,13 @@ test "Eilidh's count, the print and its label agree with a tally of the passes" 
   }
 
   expect picture_of(game).prints() == prints
+}
+
+test "the last verse's print still has its label when the song has ended" {
+  var game = with_print_under_calum(:monday, 0, 4)
+  expect labels(picture_of(game)) == ["2 back"]
+  game.advance(600_000)
+  expect game.part() == :hush and labels(picture_of(game)) == ["2 back"]
 }
 
 test "Eilidh writes no count unless she's counting aloud" {

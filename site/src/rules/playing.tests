@@ -22,6 +22,14 @@ pub fn play_until_print(edit game: Game) {
   }
 }
 
+// Calum alone thumps, and only in this verse.
+pub fn with_print_under_calum(night: Night, seed: Int, verse: Int) -> Game {
+  var game = begin(night, seed: seed)
+  while game.rhythm.waulking.verse_number < verse { next_thump(edit game) }
+  while game.thump(:right) != :raised_print { next_thump(edit game) }
+  game
+}
+
 pub fn name(edit game: Game, player: Player, seat: Int) {
   while game.whispers.finger(player).seat != seat { game.point(player, :sunwise) }
   game.whisper(player)

@@ -1,6 +1,9 @@
 import random
 import ../rules/night { Night }
-import ../rules/playing { begin, name, next_thump, play_until_print, stranger_seat }
+import ../rules/playing {
+  begin, innocent_seats, name, name_together, next_thump, play_until_print, stranger_seat,
+  with_print_under_calum,
+}
 import ../rules/ring { neighbour_seats }
 
 test "the words tell of each gutter, turn and change of seats, and of no others" (
@@ -71,14 +74,6 @@ test "a player who points at a seat as it changes is told to wait, and is heard 
   expect finger_words(game, :left) == "Ishbel points at {newcomer}"
   game.whisper(:left)
   expect finger_words(game, :left) == "Ishbel whispers “{newcomer}”"
-}
-
-// Calum alone thumps, and only in this verse.
-fn with_print_under_calum(night: Night, seed: Int, verse: Int) -> Game {
-  var game = begin(night, seed: seed)
-  while game.rhythm.waulking.verse_number < verse { next_thump(edit game) }
-  while game.thump(:right) != :raised_print { next_thump(edit game) }
-  game
 }
 
 test "after a turn, the advice is that opposite passes cancel" {
@@ -156,4 +151,35 @@ test "doing what Eilidh says leads to the stranger, for as long as a print is on
     next_thump(edit game)
     steps.push(game.circle().travel - travel)
   }
+}
+
+test "the last verse's count and advice outlast the song, and a wasted wash" {
+  var game = with_print_under_calum(:friday, 28, 4)
+  game.advance(600_000)
+  kept = " The last print reached Calum after 2 passes widdershins and 5 sunwise. "
+    + "Opposite passes cancel, so go 3 seats widdershins from Calum, "
+    + "then follow whoever sat there at the gutter."
+  expect caption_for(game, true).heading == "The song has ended"
+  expect caption_for(game, true).words.ends_with(kept)
+  name_together(edit game, innocent_seats(game)[0])
+  expect caption_for(game, true).words.ends_with("I have water for one more wash.{kept}")
+  game.sing()
+  expect caption_for(game, true).words.ends_with(kept)
+}
+
+test "once guests have moved, the song ends with no count for an earlier verse's print" {
+  var game = with_print_under_calum(:thursday, 1, 3)
+  game.advance(600_000)
+  expect game.rhythm.sightings[0].sitters_at_gutter != game.circle().sitters
+  expect caption_for(game, true).words
+    == "Nobody gets up. There will be no more prints, so talk it over, and both whisper the same seat."
+}
+
+test "if Eilidh wasn't asked to count, the song ends with her advice and no count" {
+  var game = with_print_under_calum(:thursday, 1, 4)
+  game.advance(600_000)
+  expect caption_for(game, false).words
+    == "Nobody gets up. There will be no more prints, so talk it over, and both whisper the same seat. "
+      + "The last print reached Calum. Go back the way it came from Calum, a seat for each pass, "
+      + "then follow whoever sat there at the gutter."
 }
