@@ -113,6 +113,25 @@ test "after Monday, Eilidh counts only if she's asked, and then she counts both 
   expect players.words(tab).contains(if is_asked { "hands {count}!" } else { "hands!" })
 }
 
+test "on Friday, Eilidh's last count is still there to win by when the song has ended" {
+  set_time_limit(120s)
+  tab = open_page(night: :friday)
+  tab.click("Ask Eilidh to count")
+  tab.click("Start the song")
+  while heading(tab) != "Verse 4 of 4" { wait_for_beat(tab) }
+  faces = players.company(tab)
+  while not players.words(tab).starts_with("A print came up") { thump_next_beat(tab) }
+  wait(20s)
+  words = players.words(tab)
+  expect heading(tab) == "The song has ended" and words.contains("follow whoever sat there")
+  advice = words.cut_text("so go ").1 else panic("she says where to go")
+  [number, _, way, _, finder] = advice.cut(',').0.words().list() else panic("and from whom")
+  seats = (number.to_int() else panic("it's a count")) * if way == "sunwise" { 1 } else { -1 }
+  name_together(tab, faces[(players.seat_of(tab, finder) + seats).floor_mod(12)])
+  wait(3s)
+  expect heading(tab).ends_with("It’s the Lantern Widow!")
+}
+
 test "a song that nobody thumps still shrinks the tweed, and ends with a chance to guess" {
   tab = open_page()
   tab.click("Start the song")

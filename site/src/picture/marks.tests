@@ -1,6 +1,7 @@
 import ../rules/night { Night }
 import ../rules/playing {
-  begin, innocent_seats, name_together, next_thump, play_until_print, with_print_under_calum,
+  begin, innocent_seats, name_together, next_thump, play_until_print, stranger_seat,
+  with_print_under_calum,
 }
 import ../rules/rhythm { Thump }
 import ../rules/ring { is_neighbour_seat }
@@ -53,7 +54,16 @@ test "Eilidh's count, the print and its label agree with a tally of the passes" 
     if game.circle().travel > travel { sunwise += 1 } else { widdershins += 1 }
   }
 
-  expect picture_of(game).prints() == prints
+  // The last verse's print and its label stay until the night is settled, whether it's won or lost.
+  expect picture_of(game).prints() == prints and labels(picture_of(game)) == label
+  expect labels(picture_of(game, counts_aloud: false)) == []
+  name_together(edit game, innocent_seats(game)[0])
+  game.sing()
+  expect picture_of(game).prints() == prints and labels(picture_of(game)) == label
+  name_together(edit game, [stranger_seat(game), innocent_seats(game)[1]][seed % 2])
+  expect labels(picture_of(game)) == []
+  game.sing()
+  expect labels(picture_of(game)) == []
 }
 
 test "the last verse's print still has its label when the song has ended" {

@@ -107,8 +107,10 @@ data Seen { finder: Player, steps: List<Int>, faces: List<Int> }
 fn expect_good_advice(game: Game, seen: Seen) {
   has_turned = seen.steps.has(1) and seen.steps.has(-1)
   for counts_aloud in [false, true] {
+    // Neighbours are named in the gossip before the advice, and in the news after it.
     whole = caption_for(game, counts_aloud).words
-    words = whole.strip_suffix(news(game)) else whole
+    rest = whole.cut_text("one more wash.").1 else whole
+    words = rest.strip_suffix(news(game)) else rest
     says_to_follow = words.contains("follow whoever sat there at the gutter")
     expect says_to_follow == (seen.faces != game.circle().sitters)
     expect words.contains("Opposite passes cancel") == has_turned
@@ -151,6 +153,14 @@ test "doing what Eilidh says leads to the stranger, for as long as a print is on
     next_thump(edit game)
     steps.push(game.circle().travel - travel)
   }
+
+  // The last verse's print is on show until the night is settled.
+  last = on_show else return
+  expect_good_advice(game, last)
+  name_together(edit game, innocent_seats(game)[0])
+  expect_good_advice(game, last)
+  game.sing()
+  expect_good_advice(game, last)
 }
 
 test "the last verse's count and advice outlast the song, and a wasted wash" {
