@@ -68,8 +68,9 @@ fn label_print(pen: Pen, game: Game) {
 
 // The passes since the lamp guttered, with the sunwise ones on the lamp's left.
 pub fn draw_count(pen: Pen, game: Game) {
-  if game.part() != :verses or not game.is_singing() { return }
+  if game.stage != :playing { return }
   label_print(pen, game)
+  if game.part() != :verses { return }
   for way in Way.all {
     count = game.circle().passes.count(pass => pass == way)
     if count == 0 and way != game.rhythm.waulking.last_way() { continue }

@@ -30,7 +30,7 @@ pub fn caption_for(game: Game, counts_aloud: Bool) -> Caption {
   match game.stage {
     :waiting => Caption { heading: "{game.night().title}: {chapter.title}", words: chapter.opening }
     :playing => while_playing(game, counts_aloud)
-    :mistaken => after_mistake(game)
+    :mistaken => after_mistake(game, counts_aloud)
     :unmasked => Caption {
       heading: "That isn’t {stranger_name(game)}. It’s {chapter.visitor}!",
       words: chapter.request,
@@ -53,11 +53,12 @@ fn stranger_name(game: Game) -> Text {
   islander(game.night(), game.known_stranger() else panic("the secret is out")).called
 }
 
-fn after_mistake(game: Game) -> Caption {
+fn after_mistake(game: Game, counts_aloud: Bool) -> Caption {
   neighbour = islander(game.night(), game.cleared.last() else panic("someone was named"))
   Caption {
     heading: "It’s only {neighbour.called}",
-    words: "{gossip_about(neighbour)} I have water for one more wash.",
+    words: "{gossip_about(neighbour)} I have water for one more wash."
+      + (closing_advice(game, counts_aloud) else ""),
   }
 }
 
@@ -95,7 +96,7 @@ fn while_playing(game: Game, counts_aloud: Bool) -> Caption {
     :hush => Caption {
       heading: "The song has ended",
       words: "Nobody gets up. There will be no more prints, so talk it over, and both whisper the same seat."
-        + reminder(game, counts_aloud),
+        + (closing_advice(game, counts_aloud) else reminder(game, counts_aloud)),
     }
   }
 }
@@ -106,9 +107,20 @@ fn verse_words(game: Game, counts_aloud: Bool) -> Text {
     else return "A cold print is going round unseen. Keep thumping, and count the passes."
       + reminder(game, counts_aloud)
 
-  count = if counts_aloud { " after {describe_passes(sighting.passes)}" } else { "" }
-  "A print came up under {finder(game, sighting)}’s hands{count}! "
+  "A print came up under {finder(game, sighting)}’s hands{count_words(sighting, counts_aloud)}! "
     + "{advice(game, sighting, counts_aloud)}, and both whisper who left it."
+}
+
+// Once the song has ended, a print from its last verse is still there to go by.
+fn closing_advice(game: Game, counts_aloud: Bool) -> Text? {
+  if game.part() != :hush { return none }
+  sighting = try game.rhythm.fresh_sighting()
+  " The last print reached {finder(game, sighting)}{count_words(sighting, counts_aloud)}. "
+    + "{advice(game, sighting, counts_aloud)}."
+}
+
+fn count_words(sighting: Sighting, counts_aloud: Bool) -> Text {
+  if counts_aloud { " after {describe_passes(sighting.passes)}" } else { "" }
 }
 
 // How to get from a print to whoever left it.
