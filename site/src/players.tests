@@ -90,6 +90,14 @@ pub fn name_together(tab: BrowserTab, name: Str) {
   tab.press("up")
 }
 
+// Names a real neighbour who isn't changing seats, so that there's no wait. A night's second wash
+// has to be for another.
+pub fn waste_a_wash(tab: BrowserTab, suspect: Str, wash: Int = 0) {
+  innocents = company(tab).filter(name => not ["Ishbel", "Calum", suspect].has(name) and not words(tab).contains(name))
+  name_together(tab, innocents.sorted()[wash])
+  wait(3s)
+}
+
 // Finds the stranger, and sits through the chorus without thumping.
 pub fn win_the_night(tab: BrowserTab) -> Reckoning {
   reckoning = count_honestly(tab)

@@ -3,18 +3,12 @@ import random
 import test_tabs { BrowserTab, css, open_tab, wait }
 import ./picture/easel { Easel }
 import ./players {
-  NoBand, NoEasel, company, count_honestly, heading, name_together, open_page, thump_next_beat,
+  NoBand, NoEasel, count_honestly, heading, name_together, open_page, thump_next_beat, waste_a_wash,
 }
 import ./rules/night { Night }
 import ./sound/band { Band }
 
 with test_tabs, Easel = NoEasel {}
-
-fn waste_a_wash(tab: BrowserTab, suspect: Str, wash: Int = 0) {
-  innocents = company(tab).filter(name => not ["Ishbel", "Calum", suspect].has(name))
-  name_together(tab, innocents.sorted()[wash])
-  wait(3s)
-}
 
 type Scene = washing | told | chorus
 
