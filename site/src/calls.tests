@@ -1,7 +1,9 @@
 // Someone who counts by ear goes by the calls, so holding the song mustn't change them.
+import random
 import test_tabs { BrowserTab, wait }
 import ./picture/easel { Easel }
-import ./players { NoBand, NoEasel, count_honestly, heading, open_page, waste_a_wash }
+import ./players { NoBand, NoEasel, count_honestly, heading, open_page, waste_a_wash, words }
+import ./rules/night { Night }
 import ./sound/band { Band, Effect }
 
 with test_tabs, Easel = NoEasel {}, Band = NoBand {}
@@ -43,4 +45,57 @@ test "a wasted wash just after a call doesn't repeat it" {
   waste_a_wash(tab, suspect)
   tab.click("Say sorry and carry on")
   expect_fridays_calls(tab)
+}
+
+type Hold = pause | help | hidden_tab | sound_off_and_on
+
+fn interrupt(tab: BrowserTab, hold: Hold) {
+  match hold {
+    :pause => tab.click("Pause")
+    :help => {
+      tab.click("How to play")
+      tab.click("Close")
+    }
+    :hidden_tab => {
+      tab.hide()
+      wait(2s)
+      tab.show()
+    }
+    :sound_off_and_on => {
+      tab.click("Sound is on")
+      tab.click("Sound is off")
+    }
+  }
+
+  if hold != :sound_off_and_on { tab.press("space") }
+}
+
+test "a call is sounded just when the words first tell of it, however the song is held" {
+  set_time_limit(240s)
+  night = each(Night.wednesday, :thursday, :friday, :saturday)
+  tab = open_page(night: night)
+  var rng = random.new(Int(night))
+
+  // A try that's given up at its first call mustn't take that call from the next try.
+  tab.click("Start the song")
+  wait_for_call(tab)
+  tab.click("{night.title}, 0 shells")
+  tab.click("Start the song")
+
+  var told = calls_heard()
+  while heading(tab) != "The song has ended" {
+    before = words(tab)
+    wait(100ms)
+    now = words(tab)
+    for (news, call) in [("Turn!", Effect.turn), ("change seats", :chairs)] {
+      if now.contains(news) and not before.contains(news) { told.push(call) }
+    }
+
+    expect calls_heard() == told
+
+    // Holds come at any time, but most often as the words change.
+    if rng.below(if now == before { 30 } else { 2 }) == 0 {
+      interrupt(tab, Hold.all[rng.below(Hold.all.size)])
+    }
+  }
 }
