@@ -71,9 +71,12 @@ pub fn catch_up_to_press(time: F64) { advance(@clock.step_to_press(time)) }
 
 fn advance(step: Size) {
   if not @is_moving { return }
+  beats_before = @game.rhythm.beats_sung
   @game.advance(step)
-  if @game.is_singing() { conductor.cue(@game) }
   if @game.stage == :won { save_shells() }
+  if not @game.is_singing() { return }
+  conductor.cue(@game)
+  if @game.rhythm.beats_sung > beats_before { conductor.begin_beat(@game) }
 }
 
 fn save_shells() {

@@ -13,8 +13,12 @@ pub fn cue(game: Game) {
   @last_cued_beat = rhythm.beats_sung
   if progress.is_muted { return }
   Band.sing(phrase_for(game.night(), rhythm.waulking), -rhythm.since_thump(), rhythm.beat_length())
-  if rhythm.waulking.is_turning() { Band.play(:turn) }
-  if rhythm.waulking.swap() is not none { Band.play(:chairs) }
+}
+
+// A beat is cued again if it was held, but its calls are made only as it begins.
+pub fn begin_beat(game: Game) {
+  if game.rhythm.waulking.is_turning() { play(:turn) }
+  if game.rhythm.waulking.swap() is not none { play(:chairs) }
 }
 
 pub fn play(effect: Effect) {
