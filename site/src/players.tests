@@ -29,7 +29,10 @@ pub fn open_page(night: Night = :monday, best: Int = 0) -> BrowserTab {
   tab.set_frame_rate(10)
   tab.visit("/")
   tab.click("Pull up two chairs")
-  if best > 0 { tab.click("{night.title}, {best.with_noun("shell", "shells")}") }
+  if best > 0 {
+    tab.click("{night.title}, {best.with_noun("shell", "shells")}")
+  }
+
   tab
 }
 
@@ -93,7 +96,8 @@ pub fn name_together(tab: BrowserTab, name: Str) {
 // Names a real neighbour who isn't changing seats, so that there's no wait. A night's second wash
 // has to be for another.
 pub fn waste_a_wash(tab: BrowserTab, suspect: Str, wash: Int = 0) {
-  innocents = company(tab).filter(name => not ["Ishbel", "Calum", suspect].has(name) and not words(tab).contains(name))
+  innocents = company(tab)
+    .filter(name => not ["Ishbel", "Calum", suspect].has(name) and not words(tab).contains(name))
   name_together(tab, innocents.sorted()[wash])
   wait(3s)
 }

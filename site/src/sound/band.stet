@@ -98,8 +98,10 @@ fn play_effect(synth: Synth, effect: Effect, now: F64) {
     :whisper =>
       synth.rush(now, 5000, 6800, Swell { level: 0.13, attack: 0.06, hold: 0.16, length: 0.32 })
     :wash => synth.rush(now, 250, 1900, Swell { level: 0.35, attack: 1.3, hold: 1.8, length: 5.0 })
-    :turn => synth.voice(now, 587, :ee, Swell { level: 0.2, attack: 0.02, hold: 0.14, length: 0.3 })
-    :chairs =>
-      synth.rush(now, 260, 520, Swell { level: 0.5, attack: 0.05, hold: 0.18, length: 0.3 })
+    // A call is made only once, so holding the song mustn't cut it off.
+    :turn => synth.unhushed()
+      .voice(now, 587, :ee, Swell { level: 0.2, attack: 0.02, hold: 0.14, length: 0.3 })
+    :chairs => synth.unhushed()
+      .rush(now, 260, 520, Swell { level: 0.5, attack: 0.05, hold: 0.18, length: 0.3 })
   }
 }

@@ -2,7 +2,7 @@
 import browser
 import random
 
-pub type Synth { context: AudioContext, room: AudioNode, noise: AudioBuffer, bus: GainNode }
+pub type Synth { context: AudioContext, room: GainNode, noise: AudioBuffer, bus: GainNode }
 
 // A vowel is told by the two pitches, in hertz, at which the mouth rings.
 pub table Vowel | low: F64 | high: F64 {
@@ -61,6 +61,9 @@ pub fn Synth.hush(edit self) {
   @bus = GainNode(@context)
   @bus.connect(@room)
 }
+
+// For a sound that's to be heard out, even if there's a hush meanwhile.
+pub fn Synth.unhushed(self) -> Synth { Synth { ..self, bus: @room } }
 
 // The rise and fall of a sound. It's at its `level` from `attack` until `hold`, and gone by
 // `length`.
