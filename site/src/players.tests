@@ -40,7 +40,7 @@ pub fn heading(tab: BrowserTab) -> Text { tab.texts(css(".story h2")).join("") }
 
 pub fn words(tab: BrowserTab) -> Text { tab.texts(css(".story [role=status] p")).join("") }
 
-fn is_thump_lit(tab: BrowserTab) -> Bool { tab.count(css(".due")) > 0 }
+pub fn is_thump_lit(tab: BrowserTab) -> Bool { tab.count(css(".due")) > 0 }
 
 pub fn wait_for_beat(tab: BrowserTab) {
   expect becomes_true(3s, () => not is_thump_lit(tab))
