@@ -1,9 +1,12 @@
 // From the count-in until the night is settled, the page holds still and fits the screen.
 import test_tabs { BoundingBox, BrowserTab, css, wait }
 import ./picture/easel { Easel }
-import ./players { NoBand, NoEasel, heading, open_page }
+import ./players { NoBand, NoEasel, heading, is_thump_lit, name_together, open_page, words }
 import ./rules/night { Night }
+import ./rules/playing
+import ./rules/ring { Player }
 import ./sound/band { Band }
+import ./story/caption { caption_for }
 
 with test_tabs, Easel = NoEasel {}, Band = NoBand {}
 
@@ -52,7 +55,7 @@ fn thump_to_the_end(tab: BrowserTab, look: fn()) {
   var was_lit = false
   while heading(tab) != "The song has ended" {
     wait(250ms)
-    is_lit = players.is_thump_lit(tab)
+    is_lit = is_thump_lit(tab)
     if is_lit and not was_lit {
       for key in ["s", "down"] { tab.press(key) }
       look()
@@ -72,6 +75,69 @@ test "the picture and the keys hold still, and the words fit, while Eilidh count
     expect_to_fit(tab, screen)
   })
 
-  expect players.words(tab).contains("Opposite passes cancel")
+  expect words(tab).contains("Opposite passes cancel")
   expect_to_fit(tab, screen)
+}
+
+// This is in characters. The page is tried below with a caption that's all but as long.
+const longest_caption = 330
+
+test "no caption is longer than the page has room for, until the night is settled" (
+  night: Night,
+  seed: u32,
+  player: Player,
+) {
+  var game = playing.begin(night, seed: seed)
+  while game.is_singing() {
+    playing.next_thump(edit game)
+    _ = game.thump(player)
+    expect caption_for(game, true).words.char_count() <= longest_caption
+  }
+
+  for seat in playing.innocent_seats(game) {
+    var tried = copy game
+    playing.name_together(edit tried, seat)
+    expect caption_for(tried, true).words.char_count() <= longest_caption
+  }
+}
+
+// There's at least one for each of the style sheet's layouts.
+const sizes = [
+  (360, 640), (800, 600), (1280, 800), (390, 844), (768, 1024), (1024, 768), (640, 360),
+]
+
+fn expect_to_fit_all(tab: BrowserTab, screens: [Screen]) {
+  for screen in screens {
+    tab.resize(screen.width, screen.height)
+    expect_to_fit(tab, screen)
+  }
+}
+
+test "nothing that's said or done before the night is settled moves the page, on any layout" {
+  set_time_limit(480s)
+  tab = start_with_count(:saturday)
+  screens = sizes.map(((width, height)) => measure(tab, width, height))
+  for button in ["Pause", "Sound is on", "Sound is off", "Carry on"] {
+    tab.click(button)
+    expect_to_fit_all(tab, screens)
+  }
+
+  thump_to_the_end(tab, () => {})
+
+  // Each player points at every neighbour, and whispers them, from across the table.
+  for _ in 0..Night.saturday.seats {
+    for keys in [["d", "right"], ["w", "up"]] {
+      for key in keys { tab.press(key) }
+      expect_to_fit_all(tab, screens)
+    }
+  }
+
+  // There's most to say about Angus.
+  name_together(tab, "Angus")
+  expect_to_fit_all(tab, screens)
+  wait(3s)
+  expect words(tab).char_count() >= longest_caption - 10
+  expect_to_fit_all(tab, screens)
+  tab.click("Say sorry and carry on")
+  expect_to_fit_all(tab, screens)
 }
