@@ -19,7 +19,7 @@ body {
 
 main {
   display: grid;
-  grid-template: auto minmax(16rem, 1fr) auto / minmax(0, 1fr);
+  grid-template: auto minmax(12rem, 1fr) auto / minmax(0, 1fr);
   gap: 0.6rem;
   height: 100dvh;
   padding: 0.5rem 1rem 0.7rem;
@@ -59,19 +59,26 @@ main > footer {
   justify-content: center;
 }
 
-/* The caption has room for its longest words, so the picture doesn't jump as they change. */
+/* The words have no say in the caption's size, so nothing jumps as they change. Each layout gives
+   it room for the longest, and they scroll if a wider font needs more. */
 .story {
+  contain: size;
   display: grid;
-  grid-template-rows: 1fr auto;
+  grid-template-rows: minmax(0, 1fr) auto;
   gap: 0.3rem;
-  min-height: 9.4rem;
+  min-height: 10.9rem;
   text-align: center;
+}
+
+.story [role="status"] {
+  overflow-y: auto;
 }
 
 .story h2 {
   color: var(--lamp);
   font-size: 1.2rem;
   letter-spacing: 0;
+  line-height: 1.2;
 }
 
 .story [role="status"] p {
@@ -114,11 +121,14 @@ button.primary {
 .pad-left { --player: #ff8f80 }
 .pad-right { --player: #8dbaff }
 
+/* A long name mustn't push the keys down or apart. */
 .pad h2 {
+  contain: inline-size;
   grid-area: name;
   color: var(--player);
   font-size: 1.05rem;
   letter-spacing: 0;
+  white-space: nowrap;
 }
 
 .pad button {
@@ -264,16 +274,54 @@ dialog.help {
   }
 
   .story {
-    min-height: 11rem;
+    min-height: 13.9rem;
+  }
+}
+
+/* A small window or a short phone makes room for the caption by closing up everything else. */
+@media (width < 60rem) and (height >= 34rem) and (orientation: landscape),
+  (height < 48rem) and (orientation: portrait) {
+  main {
+    gap: 0.3rem;
+    padding-block: 0.3rem;
+  }
+
+  h1 {
+    font-size: 1.1rem;
+  }
+
+  main > header {
+    gap: 0 0.4rem;
+  }
+
+  main > footer {
+    grid-template-columns: 11rem minmax(0, 48rem) 11rem;
+    row-gap: 0.2rem;
+  }
+
+  .story [role="status"] p {
+    font-size: 0.95rem;
+    line-height: 1.25;
+  }
+
+  .week button {
+    width: 2.75rem;
+  }
+
+  .pad {
+    grid-template-rows: auto 2.75rem 2.75rem;
+  }
+
+  .pad h2,
+  .pad button {
+    font-size: 0.85rem;
   }
 }
 
 /* On a narrow screen the caption goes above the pads, which sit under the players' thumbs. */
 @media (width < 60rem) and (orientation: portrait) {
   main {
-    grid-template-rows: auto 50vw 1fr;
-    height: auto;
-    min-height: 100dvh;
+    grid-template-rows: auto minmax(9rem, 50vw) 1fr;
     padding-inline: 0.4rem;
   }
 
@@ -323,6 +371,6 @@ dialog.help {
 
   .story {
     grid-area: 3 / 1 / 4 / 4;
-    min-height: 8rem;
+    min-height: 10.3rem;
   }
 }

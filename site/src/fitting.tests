@@ -37,9 +37,17 @@ fn expect_to_fit(tab: BrowserTab, screen: Screen) {
     expect is_inside(box, whole) and not boxes[..index].any(other => box.overlaps(other))
   }
 
-  // Nor may any of the caption be cut off by its own box.
+  // Nor may any words run out of their own box.
+  expect not Player.all.any(player => tab.overflows_horizontally(css(".pad-{player.name} h2")))
   room = tab.bounding_box(css(".story [role=status]"))
   expect caption.all(box => is_inside(box, room))
+}
+
+fn expect_to_fit_all(tab: BrowserTab, screens: [Screen]) {
+  for screen in screens {
+    tab.resize(screen.width, screen.height)
+    expect_to_fit(tab, screen)
+  }
 }
 
 fn start_with_count(night: Night) -> BrowserTab {
@@ -68,19 +76,18 @@ fn thump_to_the_end(tab: BrowserTab, look: fn()) {
 test "the picture and the keys hold still, and the words fit, while Eilidh counts a whole song" {
   set_time_limit(480s)
   tab = start_with_count(each(Night.friday, :saturday))
-  (width, height) = each((800, 600), (360, 640), (1280, 800))
-  screen = measure(tab, width, height)
+  screens = [measure(tab, 800, 600), measure(tab, 360, 640), measure(tab, 1280, 800)]
   thump_to_the_end(tab, () => {
     for key in ["d", "left"] { tab.press(key) }
-    expect_to_fit(tab, screen)
+    expect_to_fit_all(tab, screens)
   })
 
   expect words(tab).contains("Opposite passes cancel")
-  expect_to_fit(tab, screen)
+  expect_to_fit_all(tab, screens)
 }
 
 // This is in characters. The page is tried below with a caption that's all but as long.
-const longest_caption = 330
+const longest_caption = 320
 
 test "no caption is longer than the page has room for, until the night is settled" (
   night: Night,
@@ -106,13 +113,6 @@ const sizes = [
   (360, 640), (800, 600), (1280, 800), (390, 844), (768, 1024), (1024, 768), (640, 360),
 ]
 
-fn expect_to_fit_all(tab: BrowserTab, screens: [Screen]) {
-  for screen in screens {
-    tab.resize(screen.width, screen.height)
-    expect_to_fit(tab, screen)
-  }
-}
-
 test "nothing that's said or done before the night is settled moves the page, on any layout" {
   set_time_limit(480s)
   tab = start_with_count(:saturday)
@@ -122,6 +122,7 @@ test "nothing that's said or done before the night is settled moves the page, on
     expect_to_fit_all(tab, screens)
   }
 
+  while heading(tab) != "Verse 4 of 4" { wait(2s) }
   thump_to_the_end(tab, () => {})
 
   // Each player points at every neighbour, and whispers them, from across the table.
