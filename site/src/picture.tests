@@ -1,7 +1,10 @@
 // These read the canvas itself, so they run in a real browser, with the real sound too.
+import codec
 import test_tabs { BrowserTab, TestColor, css, wait }
-import ./picture/layout { Layout }
-import ./players { count_honestly, name_together, open_page, seat_of, wait_for_beat }
+import ./picture/colours
+import ./picture/layout { Layout, centre }
+import ./picture/point { Point, at }
+import ./players { count_honestly, name_together, open_page, seat_of, wait_for_beat, waste_a_wash }
 import ./rules/night { Night }
 
 with test_tabs
@@ -219,4 +222,55 @@ test "the turn sign and a thump's verdict reach the canvas" {
   tab.press("s")
   wait(100ms)
   expect has_red_crayon(tab, 110, 250)
+}
+
+// How many of these places on the sheet plainly have this crayon's colour.
+fn count_in(tab: BrowserTab, crayon: Str, places: [Point]) -> Int {
+  wanted = codec.from_hex(crayon[1..]) else panic("it's a colour")
+  scale = tab.bounding_box(css("canvas")).width / 1400.0
+  places.count(place => {
+    seen = tab.color_at(css("canvas"), place.x * scale, place.y * scale)
+    (seen.r - wanted[0]).abs() + (seen.g - wanted[1]).abs() + (seen.b - wanted[2]).abs() < 60
+  })
+}
+
+fn forty_along(path: fn(F64) -> Point) -> List<Point> {
+  List.filled_by(40, step => path(F64(step) / 40.0))
+}
+
+test "nothing covers a trail, a closing ring or a cleared neighbour's tick" {
+  set_time_limit(240s)
+  tab = open_page(night: :thursday)
+  waste_a_wash(tab, count_honestly(tab).suspect)
+  cleared = players.heading(tab).replace("It’s only ", "")
+  tab.click("Say sorry and carry on")
+  before = players.company(tab)
+  while players.company(tab) == before { wait_for_beat(tab) }
+
+  // The keys light up before the thump is due.
+  wait(200ms)
+  layout = layout_shown(tab)
+  [from, to] = before
+      .filter(name => before.find(name) != seat_of(tab, name))
+      .map(name => layout.cloth(F64(seat_of(tab, name)), outward: -30))
+    else panic("two guests have moved")
+  bend = from.toward(to, 0.5).toward(centre, 0.8)
+  trail = forty_along(share => from.toward(bend, share).toward(bend.toward(to, share), share))
+  expect [colours.purple, colours.green, colours.black].any(
+    crayon => count_in(tab, crayon, trail) >= 10
+  )
+
+  // A ring crosses the cloth on each side of the hands. This keeps clear of the player's sleeves.
+  for (seat, crayon) in [(0.0, colours.red), (5.0, colours.blue)] {
+    for side in [-1.0, 1.0] {
+      cloth = forty_along(share => layout.cloth(seat + side * (0.2 + 0.2 * share), outward: -5))
+      expect count_in(tab, crayon, cloth) >= 4
+    }
+  }
+
+  // The disc of paper behind it tells a tick from a green jersey.
+  badge = layout.chair(seat_of(tab, cleared)) + at(0, 22)
+  stroke = forty_along(share => badge + at(-3, 8).toward(at(9, -8), share))
+  disc = forty_along(share => badge + at(-9, -8).toward(at(1, -8), share))
+  expect count_in(tab, colours.green, stroke) >= 20 and count_in(tab, colours.paper, disc) >= 20
 }

@@ -192,3 +192,30 @@ test "the chairs are drawn closer together with every pass" {
     }
   }
 }
+
+test "all that the players go by is drawn after the table, and what's on a guest after the guests" (
+  seed: u32,
+) {
+  var game = with_print_under_calum(:thursday, seed, 4)
+  while game.rhythm.waulking.beat < 3 or game.rhythm.waulking.swap() is not none {
+    next_thump(edit game)
+  }
+
+  name_together(edit game, innocent_seats(game)[0])
+  game.sing()
+  whole = picture_of(game)
+  table_end = whole.marks.find_last_where(mark => mark.text == "M-13 -9L0 0L-13 9")
+    else panic("the arrows finish the table")
+  over_table = Picture { ..whole, marks: whole.marks[table_end..] }
+  expect over_table.trails() == whole.trails() and over_table.trails() != []
+  expect labels(over_table).size == 1 and over_table.count_of(:sunwise) is not none
+
+  guests_end = whole.marks.find_last_where(mark => mark.text.ends_with("'s head"))
+    else panic("there are guests")
+  over_guests = Picture { ..whole, marks: whole.marks[max(table_end, guests_end)..] }
+  expect over_guests.prints().size == 1 and over_guests.lines(green).any(mark => mark.width == 5.0)
+  for player in Player.all {
+    expect over_guests.ring(player) == 1.0
+    expect over_guests.lines(crayon_of(player)).any(mark => mark.grip.is_dashed)
+  }
+}
