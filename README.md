@@ -24,9 +24,9 @@ Space moves the story on, and Esc pauses. The keys on the screen can be tapped t
 
 - **A night is saved as soon as both name the stranger,** with its shell for naming and any for being right first time. The shell for keeping time waits for the chorus's end. The days along the top show the win only once the words do. Choosing a day starts it without asking.
 - **When a print has gone both ways,** the words say that opposite passes cancel. If Eilidh is counting, she adds how many seats to go from the finder, and which way. She never names the sitter. If any guests have changed seats since that print's gutter, the words say to follow whoever sat there then.
-- **A print from the last verse outlasts the song.** Its count, its advice and any label stay until the night is settled, and come back on carrying on from a wasted wash. For an earlier verse's print Eilidh repeats just the passes, and only while everyone sits where they did at its gutter.
-- **Each turn and each change of seats is sounded once,** whether the song is held by a pause, the help, a hidden tab or a wasted wash. The chorus sets off sunwise with no call.
-- **The picture and the keys keep their place and size** from the count-in until the night is settled. They and all the words fit on a screen of 360×640, 800×600 or 1280×800.
+- **A print from the last verse outlasts the song.** Its count, its advice and any label stay until the night is settled. After a wasted wash, the words give them again as soon as they've said who it was, and the label comes back with the print on carrying on. For an earlier verse's print Eilidh repeats just the passes, and only while everyone sits where they did at its gutter.
+- **Each turn and each change of seats is sounded once,** whether the song is held by a pause, the help, a hidden tab or a wasted wash, and a call that has begun rings out. The chorus sets off sunwise with no call.
+- **The picture and the keys keep their place and size** from the count-in until the night is settled. They and all the words fit on a screen of 360×640, 800×600 or 1280×800. If a smaller screen or a wider font leaves the caption too little room, it scrolls.
 - **A missed print dries at the next gutter,** so that two are never confused.
 - **The thump's window is always 170 ms each way,** so late on Saturday, hammering sometimes lands in it. A thump that the browser delivers after the next pass counts for neither beat.
 
@@ -34,18 +34,21 @@ Space moves the story on, and Esc pauses. The keys on the screen can be tapped t
 
 ### Proved
 
-These are proved of the code in site/src/rules, for calls that return.
+These are proved of the code in site/src/rules and progress.stet, for calls that return.
 
 - However the browser stalls, and whatever is pressed, the clock gives out at most 250 ms of song between one frame and the next.
 - In steps of that size, the cloth is passed once as each beat ends, and at no other time. Each pass moves it exactly one seat, the way that the rules gave for that beat, and the print moves with it.
 - The cloth never turns back, and nobody changes seats, unless the rules call it on that beat. The exception is the chorus, which sets off sunwise when there's nothing left to count.
 - There's exactly one stranger, who is the same sitter all night and is never in a player's seat. The lamp gutters as each verse begins, and only then, and the print is left in front of them.
 - Honest counting always finds the stranger. Counting back from any print that comes up leads to where the stranger sat when the lamp guttered, whatever turns and changes of seat there have been.
+- For the print that's on show, the seats and the way that are left once opposite passes cancel lead to where the stranger sat at its gutter. Putting that into words is only tested.
 - There are enough prints. One is enough to be sure, and the song can't run out until a print has lain under each player's hands at least four times.
 - During the verses, a print comes up exactly when it's in front of a player whose first thump of that beat is within 170 ms of its middle. A key press that only arrives after the next pass counts for neither beat.
 - Whispering opens with the first print, or when the song ends. Only a player's own whisper names a seat for them, and it's the one that they're pointing at. Pointing again takes it back, and so does its sitter's changing seats. On the beat in which two guests change places, neither seat can be named.
 - Nobody is washed over unless both players name their seat, though a lost night ends by showing the stranger. If whispering is open and both name the stranger's seat, the stranger is found. If both name a real neighbour it costs a wash, but never a second for the same one.
 - A real neighbour is never unmasked, and the stranger is never cleared. A night is won only by finding the stranger, and lost only by wasting both of its two washes. The rules give the stranger's name out only when they've been found or the night is lost.
+- The shell for naming is earned exactly when the stranger has been found, and the one for being right first time when that wasted no wash. The one for keeping time is never earned before the chorus ends.
+- Recording a night's shells keeps the better of the old and the new, and lowers no night's best. That the page records them when it should is only tested.
 - A pass never lengthens the tweed or slows the song.
 
 No index, sum or requirement in the rules can fail either, short of a count running out of numbers. That leaves three calls of `panic`, which are **checked at run time**: a table has neighbours, every sitter has a seat, and no song lasts two million years. The rest of the page isn't proved not to panic.
@@ -60,16 +63,18 @@ The proofs stop at the rules. That the page gives them the right keys and times,
 - Holding a key brings nothing up, and nor does hammering it on Monday.
 - The page keeps the focus all night, which a thump needs if it's to be judged by when its key was pressed. Space moves the story on whatever was clicked last. A test's browser can't deliver a key late or during a stall, so those two were tried by hand.
 - The tweed goes from 360 inches to 280, and every chair comes closer to every other.
-- A night earns a shell for naming the visitor, one for being right first time, and one for landing two thumps in three. Naming the stranger before a beat's thump isn't a miss. The best is kept in the browser, and each win opens the next night.
+- A night earns a shell for naming the visitor, one for being right first time, and one for landing two thumps in three. Naming the stranger before a beat's thump isn't a miss. The best is kept in the browser, and each win opens the next night. A win outlasts a reload or a choice of day from the moment that the stranger is named, and the days don't show it before the words do.
 - The song waits while it's paused, the help is open, the tab is hidden or frames are slow to come.
 - The words tell of every gutter, turn and change of seats. Test players who go only by the words and the lit keys win the whole week.
+- A reader who does just what Eilidh says gets to the stranger, on every beat that a print is on show, once the song has ended and after a wasted wash.
+- The picture and the keys hold still, and the words fit, through Friday and Saturday on those three screens. A pause, a wash and the longest caption are tried on four more as well. That's with the font that the test's browser has.
 - The picture can be counted by. The cloth is drawn moving one seat a pass, the way that the arrows and the hands go, and lies still through a wasted wash. Each turn has its sign, the dark falls on the gutter, and the ring closes just as the thump is due. Eilidh's count, a print's label, the trails, the ticks and the whispers' rings are true. A test player who goes only by the picture finds the stranger.
 - Nothing gives away the stranger, or a print that hasn't come up. Two nights that differ only in who the stranger is have the same marks, words and tune, through a whole song and a wasted wash.
 - The wash shows each night's own visitor in the stranger's chair, or a neighbour's own secret. It never goes over a guest who's still drawn nearer the chair that they left. A lost night shows both, and Sunday has Dad and all six visitors.
 
-Most tests of the picture run the real drawing code on tracing paper (picture/tracing.tests), which keeps each mark but mostly can't tell if another covers it. picture.tests reads pixels from the real canvas, for the dark, the print, the turn sign, a whisper, who sits where, each visitor, a lost night and Sunday.
+Most tests of the picture run the real drawing code on tracing paper (picture/tracing.tests), which keeps each mark in order. It shows that what the players go by is drawn after the table or the guest that it lies on, but not what else may cover it. picture.tests reads pixels from the real canvas, for the dark, the print, the turn sign, a trail, the closing rings, a tick, a whisper, who sits where, each visitor, a lost night and Sunday.
 
-Whether the drawing looks right was checked by eye. Tests check when each beat is cued and that each turn and change of seats is sounded. The sound's pitches and levels were measured once, but nobody has listened to it.
+Whether the drawing looks right was checked by eye. Tests check when each beat is cued and that each turn and change of seats is sounded once, however the song is held. The sound's pitches and levels were measured once, and so was a turn's ringing out through a pause, but nobody has listened to it.
 
 ## The code
 
