@@ -29,6 +29,22 @@ Space moves the story on, and Esc pauses. The keys on the screen can be tapped t
 - **The picture and the keys keep their place and size** from the count-in until the night is settled. They and all the words fit on a screen of 360×640, 800×600 or 1280×800. If a smaller screen or a wider font leaves the caption too little room, it scrolls.
 - **A missed print dries at the next gutter,** so that two are never confused.
 - **The thump's window is always 170 ms each way,** so late on Saturday, hammering sometimes lands in it. A thump that the browser delivers after the next pass counts for neither beat.
+- **A lost night draws its working.** The print's path runs from the chair where it was left to its finder, with each pass numbered and each turn marked. If its maker has moved since, a dashed arrow joins that chair to where they sit now. With no print to go by there's no path.
+- **A trail keeps clear of the lamp, the arrows and Eilidh's count,** and a player's ring never strikes through a name.
+
+## The spring tide
+
+Once all six nights are won, Sunday tells of the spring tide, and each day's opening page offers it. It has that day's seats, turns, changes of seat and tune, and every rule of a night holds but these.
+
+- **Three neighbours are strangers.** They're that day's visitor and the next two days', going round from Saturday to Monday. The visitors are met in that order, whichever seat is named first, so that who one is says nothing about the others.
+- **The song has six verses.** The tweed is down to 280 inches, and the beat at its quickest, as the fourth ends.
+- **The hidden strangers take turns** to leave the print, in a secret order.
+- **Whispering is open** while any print that has come up was left by a stranger who's still hidden, and once the song has ended.
+- **Naming any hidden stranger finds them,** and uses no water. The song carries on from where it stopped, and only the third brings the sea and the chorus. Two wasted washes lose the night, which then shows all three.
+- **A named visitor stays at the table** in white crayon, under their borrowed name, and whispering their seat does nothing. If the print on the cloth is theirs it dries at once, whether or not it has come up, and the words say so. Eilidh's running count of passes goes on.
+- **A named visitor's prints count for nothing.** Eilidh, and a lost night's working, go by the latest print to come up whose maker is still hidden.
+- **A tide earns up to three pearls:** for naming all three, for wasting no wash, and for two thumps in three from each player. They're saved as shells are, with the third naming as the win, and each day's best is on every button that offers its tide. Pearls and shells never change each other.
+- **Winning offers the next day's tide,** or Sunday, and losing offers the same tide again. The days along the top always start an ordinary night.
 
 ## The rules that it keeps
 
