@@ -3,7 +3,7 @@ must only panic explicitly
 
 import random
 import ./circle { Circle }
-import ./night { Night }
+import ./night { Kind, Night }
 import ./rhythm { Rhythm, Thump }
 import ./ring { Player, Way, is_neighbour_seat, neighbour_seats }
 import ./song { compose }
@@ -45,17 +45,19 @@ pub type Game {
     if @whispers.named_by(player) is some(seat) { not @rhythm.waulking.is_changing(seat) }
   }
 
-pub fn Game.new(night: Night, seed: Int) -> Game {
+pub fn Game.new(night: Night, seed: Int, kind: Kind = :ordinary) -> Game {
+  claim result.kind() == kind
   claim result.night() == night and result.stage == :waiting and result.washes_left() == 2
   claim every player: Player { result.whispers.named_by(player) is none }
 
   var rng = random.new(seed)
-  song = compose(night, edit rng)
+  song = compose(night, edit rng, kind: kind)
   stranger_seat = rng.choice(neighbour_seats(night.seats)) else panic("a table has neighbours")
   Game { rhythm: Rhythm(night, song, stranger_seat), whispers: Whispers(night.seats) }
 }
 
 pub fn Game.night(self) -> Night { @rhythm.night }
+pub fn Game.kind(self) -> Kind { @rhythm.waulking.song.kind }
 pub fn Game.part(self) -> Part { @rhythm.waulking.part }
 pub fn Game.circle(self) -> read Circle { @rhythm.waulking.circle }
 pub fn Game.is_singing(self) -> Bool { @stage == :playing and not @rhythm.waulking.is_over() }

@@ -17,3 +17,9 @@ pub table Night | title: Str | seats: SeatCount | turns: u8 | swaps: u8 | slowes
 }
 
 pub fn Night.next(self) -> Night? { Night.all.get(Int(self) + 1) }
+
+// Each day has an ordinary night, and a longer one on the spring tide.
+pub table Kind | verses: Size {
+  ordinary     | 4
+  tide         | 6
+}

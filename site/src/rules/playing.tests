@@ -1,10 +1,10 @@
 // Moves that tests make in a game, with no page.
 import ./game { Game }
-import ./night { Night }
+import ./night { Kind, Night }
 import ./ring { Player, neighbour_seats }
 
-pub fn begin(night: Night, seed: Int = 1) -> Game {
-  var game = Game(night, seed)
+pub fn begin(night: Night, seed: Int = 1, kind: Kind = :ordinary) -> Game {
+  var game = Game(night, seed, kind: kind)
   game.sing()
   game
 }

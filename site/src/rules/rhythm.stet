@@ -43,7 +43,9 @@ pub type Rhythm {
 pub fn Rhythm.new(night: Night, take song: Song, stranger_seat: Int) -> Rhythm {
   require song.seats == night.seats and is_neighbour_seat(stranger_seat, song.seats)
 
-  tweed = Tweed(count_in_beats + song.beats() + chorus_beats)
+  // A tide's cloth is done as the fourth verse ends, and an ordinary night's as the chorus does.
+  last_passes = if song.kind == :tide { 0 } else { chorus_beats }
+  tweed = Tweed(count_in_beats + song.beats_in_four_verses() + last_passes)
   Rhythm { night, tweed, waulking: Waulking(song, stranger_seat) }
 }
 

@@ -3,10 +3,9 @@
 must only panic explicitly
 
 import random { Rng }
-import ./night { Night }
+import ./night { Kind, Night }
 import ./ring { SeatCount, Way, is_neighbour_seat, neighbour_seats }
 
-const verse_count = 4
 const beats_in_bar = 4
 const first_swap_beat = 2
 const beats_between_swaps = 4
@@ -30,8 +29,12 @@ pub spec fn Swap.is_fair(self, seats: SeatCount) -> Bool {
 }
 
 // The lamp gutters on the first beat of each verse.
-pub type Song { pub readonly seats: SeatCount, pub readonly verses: List<Verse> }
-  claim @verses.size == 4
+pub type Song {
+  pub readonly kind: Kind,
+  pub readonly seats: SeatCount,
+  pub readonly verses: List<Verse>,
+}
+  claim @verses.size == if @kind == :tide { 6 } else { 4 }
   claim every verse in @verses { verse.goes_right_round(@seats) }
   claim every verse in @verses {
     every swap in verse.swaps { swap.is_fair(@seats) }
@@ -43,18 +46,18 @@ pub spec fn way_into(verses: [Verse], index: Int) -> Way {
   verses.get(index - 1)?.lap else :sunwise
 }
 
-pub fn Song.beats(self) -> Int { @verses.sum(verse => verse.beats) }
+pub fn Song.beats_in_four_verses(self) -> Int { @verses[..4].sum(verse => verse.beats) }
 
-pub fn compose(night: Night, edit rng: Rng) -> Song {
-  claim result.seats == night.seats
+pub fn compose(night: Night, edit rng: Rng, kind: Kind = :ordinary) -> Song {
+  claim result.seats == night.seats and result.kind == kind
 
   var verses = List<Verse>()
-  for _ in 0..verse_count {
+  for _ in 0..kind.verses {
     way = verses.last()?.lap else :sunwise
     verses.push(compose_verse(night, way, edit rng))
   }
 
-  Song { seats: night.seats, verses }
+  Song { kind, seats: night.seats, verses }
 }
 
 fn compose_verse(night: Night, first_way: Way, edit rng: Rng) -> Verse {
