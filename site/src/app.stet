@@ -18,17 +18,19 @@ import ./week { Week }
 
 with Paper = CanvasPaper {}, Easel = CanvasEasel {}, Band = BrowserBand {}
 
-// The picture, the words and the sound can't ask who the stranger is or where the print lies, even
+// The picture, the words and the sound can't ask who a stranger is or where the print lies, even
 // by trying a move on a copy of the game.
-claim never uses Circle.is_stranger except [session.whisper, Game.known_stranger]
+claim never uses Circle.is_stranger except [session.whisper, Game.known_strangers]
 claim never uses Circle.has_print_at except [session.thump, Waulking.pass]
 
 // And the session can ask only by making a player's move.
-claim never uses Circle.is_stranger except [Game.whisper, Game.known_stranger]
+claim never uses Circle.is_stranger except [Game.whisper, Game.known_strangers]
 claim never uses Circle.has_print_at except [Game.thump, Waulking.pass]
 
 // Counting back is the players' job, so a print that has come up can't single anyone out either.
-claim never uses count_back
+// The rules do it only to forget a named visitor's prints, and for a lost night's working.
+claim never uses count_back except [session.whisper, Game.known_maker]
+claim never uses count_back except [Game.whisper, Game.known_maker]
 
 // Only drawing a picture lets the song go further on.
 claim never uses Timekeeper.step_to_frame except [animate]

@@ -1,7 +1,7 @@
 // Two nights that differ only in who the stranger is have to look, read and sound the same.
 import ./picture/frame { Blow, Frame, Wash }
 import ./picture/tracing { marks_of }
-import ./rules/game { Game, with_stranger }
+import ./rules/game { Game, with_strangers }
 import ./rules/night { Night }
 import ./rules/playing { name }
 import ./rules/ring { Player, neighbour_seats }
@@ -49,7 +49,7 @@ test "nothing gives the stranger or the print away, through a whole song and a w
   night = each(Night.monday, :tuesday, :wednesday, :thursday, :friday, :saturday)
   for seed, strangers in neighbour_seats(night.seats).chunks(2) {
     var worlds = strangers.map(seat => Frame {
-      game: with_stranger(Game(night, seed), seat),
+      game: with_strangers(Game(night, seed), [seat]),
       counts_aloud: true,
       may_zoom: true,
     })

@@ -54,6 +54,7 @@ view Choices(night: Night) {
       if session.game.is_singing() { <button on.click={session.pause()}>"Pause"</button> }
     }
     :mistaken => <Onward label="Say sorry and carry on" on.press={session.sing()}/>
+    :met => <Onward label="Make room and carry on" on.press={session.sing()}/>
     :unmasked => <Onward label="Finish the cloth together" on.press={session.sing()}/>
     :won => <Onward
       label="On to {night.next()?.title else "Sunday"}"

@@ -183,7 +183,7 @@ test "a wash goes over the guest who's drawn at that chair, and not one who's on
   for seat, chair in picture.chairs() {
     var tried = copy game
     name_together(edit tried, seat)
-    sitter = tried.found else tried.cleared.last() else continue
+    sitter = tried.circle().named.last() else tried.cleared.last() else continue
     name = islander(game.night(), sitter).name
     place = picture.all(:cutout, "{name}'s body")[0].grip.origin
     old_chair = picture.chairs()[faces.find(name) else panic("nobody comes in late")]

@@ -81,7 +81,7 @@ fn draw_washes(pen: Pen, frame: Frame, poses: [Pose]) {
     age -= 1.6
   }
 
-  stranger = game.known_stranger() else return
+  stranger = game.known_strangers().last() else return
   pose = poses[game.circle().seat_of(stranger)]
   if game.stage != :lost {
     wash.over_sheet(pen, age - 1.8, () => white_crayon.draw_sea(pen, age))

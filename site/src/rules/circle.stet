@@ -1,4 +1,4 @@
-// Who sits where, and the cold handprint that travels among them. The stranger's seat and the
+// Who sits where, and the cold handprint that travels among them. The strangers' seats and the
 // print's place are private, so the rest of the page has to ask for them.
 must only panic explicitly
 
@@ -32,30 +32,76 @@ pub type Circle {
   pub readonly travel: Int = 0,
   // And this is how many passes that took, whichever way they went.
   pub readonly passes_made: Size = 0,
+  // These are the strangers who've been found, in the order that they were named.
+  pub readonly named: List<Int> = [],
   sitters_at_gutter: List<Int>,
-  stranger: Int,
-  stranger_seat: Int,
+  strangers: List<Int>,
+  // These are the rest of the strangers, in the order that they'll leave their next prints.
+  hidden: List<Int>,
+  // This is who left each print so far.
+  makers: List<Int> = [],
   print: Int? = none,
 }
   claim @sitters.size == @seats and @sitters_at_gutter.size == @seats
   claim -@passes_made <= @travel <= @passes_made
-  // There's exactly one stranger, who is never in a player's seat.
-  claim is_neighbour_seat(@stranger_seat, @seats)
-  claim every seat in 0..@seats { (@sitters[seat] == @stranger) == (seat == @stranger_seat) }
-  // Wherever the print has got to, counting back from there finds the stranger.
+  // Each stranger has exactly one seat, which is never a player's.
+  claim are_different(@sitters) and every sitter in @strangers { @sitters.has(sitter) }
+  claim every seat, sitter in @sitters {
+    if @strangers.has(sitter) { is_neighbour_seat(seat, @seats) }
+  }
+  // Each of them is either hidden or named.
+  claim are_different(@hidden) and @hidden.size + @named.size == @strangers.size
+  claim every sitter: Int {
+    @strangers.has(sitter) == (@hidden.has(sitter) or @named.has(sitter))
+      and not (@hidden.has(sitter) and @named.has(sitter))
+  }
+  claim every maker in @makers { @strangers.has(maker) }
+  // The latest print stays on the cloth for just as long as its maker is hidden.
+  claim (@print is not none) == (@makers.last() is some(maker) and @hidden.has(maker))
+  // Wherever it has got to, counting back from there finds the stranger who left it.
   claim if @print is some(seat) {
-    0 <= seat < @seats and @sitters_at_gutter[count_back(seat, @passes, @seats)] == @stranger
+    0 <= seat < @seats and @makers.last() == @sitters_at_gutter[count_back(seat, @passes, @seats)]
+  }
+  // Nobody who's hidden goes more than three gutters without leaving a print.
+  claim @strangers.size <= 3
+  claim every place, sitter in @hidden {
+    @makers.size + place < 3 * (@makers.count(maker => maker == sitter) + 1)
   }
 
-pub fn Circle.new(seats: SeatCount, stranger_seat: Int) -> Circle {
-  require is_neighbour_seat(stranger_seat, seats)
-  claim result.is_stranger(result.sitters[stranger_seat]) and result.print is none
-
-  sitters = List.filled_by(seats, seat => seat)
-  Circle { seats, sitters, sitters_at_gutter: sitters, stranger: stranger_seat, stranger_seat }
+pub spec fn are_different(sitters: [Int]) -> Bool {
+  every later in 0..sitters.size {
+    every earlier in 0..later { sitters[earlier] != sitters[later] }
+  }
 }
 
-pub fn Circle.is_stranger(self, sitter: Int) -> Bool { sitter == @stranger }
+pub spec fn can_be_strangers(sitters: [Int], seats: SeatCount) -> Bool {
+  are_different(sitters) and every sitter in sitters { is_neighbour_seat(sitter, seats) }
+}
+
+// The strangers take turns in this order.
+pub fn Circle.new(seats: SeatCount, strangers: [Int]) -> Circle {
+  proved require can_be_strangers(strangers, seats) and strangers.size <= 3
+  claim result.turns() == strangers and result.named.is_empty() and result.print is none
+
+  sitters = List.filled_by(seats, seat => seat)
+  Circle { seats, sitters, sitters_at_gutter: sitters, strangers, hidden: strangers }
+}
+
+pub fn Circle.is_stranger(self, sitter: Int) -> Bool { @strangers.has(sitter) }
+
+pub spec fn Circle.is_hidden(self, sitter: Int) -> Bool {
+  @is_stranger(sitter) and not @named.has(sitter)
+}
+
+pub fn Circle.hidden_count(self) -> Int { @hidden.size }
+
+// The visitor whose naming dried the latest print, if it has dried.
+pub fn Circle.dried_by(self) -> Int? {
+  claim if result is some(sitter) { @named.has(sitter) and @print is none }
+
+  maker = try @makers.last()
+  if @named.has(maker) { maker } else { none }
+}
 
 pub fn Circle.seat_of(self, sitter: Int) -> Int {
   @sitters.find(sitter) else panic("every sitter has a seat")
@@ -65,18 +111,38 @@ pub fn Circle.has_print_at(self, seat: Int) -> Bool { @print == seat }
 
 pub spec fn Circle.print_seat(self) -> Int? { @print }
 
-pub spec fn Circle.has_same_stranger(self, other: Circle) -> Bool { @stranger == other.stranger }
+pub spec fn Circle.turns(self) -> [Int] { @hidden }
 
-// The print is in front of the stranger, and the count starts from here.
-pub spec fn Circle.has_new_print(self) -> Bool {
+pub spec fn Circle.print_makers(self) -> [Int] { @makers }
+
+pub spec fn Circle.has_same_strangers(self, other: Circle) -> Bool { @strangers == other.strangers }
+
+// The print is in front of the stranger whose turn it was, who goes to the back of the queue, and
+// the count starts from here.
+pub spec fn Circle.has_new_print(self, before: Circle) -> Bool {
+  maker = before.hidden.first() else return @passes.is_empty() and @print is none
   @passes.is_empty()
     and @sitters_at_gutter == @sitters
-    and every seat in 0..@seats { @has_print_at(seat) == @is_stranger(@sitters[seat]) }
+    and @makers == before.makers + [maker]
+    and @hidden == before.hidden[1..] + [maker]
+    and every seat in 0..@seats { @has_print_at(seat) == (@sitters[seat] == maker) }
+}
+
+// This stranger has been found. Their own print has dried, and nothing else has changed.
+pub spec fn Circle.has_unmasked(self, before: Circle, sitter: Int) -> Bool {
+  identical(self, Circle { ..before, named: @named, hidden: @hidden, print: @print })
+    and @named == before.named + [sitter]
+    and (any place, turn in before.hidden {
+      turn == sitter and @hidden == before.hidden[..place] + before.hidden[place + 1..]
+    })
+    and @print == if @makers.last() == sitter { none } else { before.print }
 }
 
 // The print has gone one seat this way, and the count has one more pass in it.
 pub spec fn Circle.has_carried_print(self, before: Circle, way: Way) -> Bool {
   @passes == before.passes + [way]
+    and @makers == before.makers
+    and @hidden == before.hidden
     and @sitters_at_gutter == before.sitters_at_gutter
     and match before.print {
       some(seat) => @print == (seat + way.step).floor_mod(@seats)
@@ -98,20 +164,36 @@ pub spec fn Circle.is_since_gutter(self, sighting: Sighting) -> Bool {
     and every index, way in sighting.passes { @passes.get(index) == way }
 }
 
-// The stranger leaves a print. The last one has dried by now, so two can never be confused.
+// The next hidden stranger leaves a print. The last one has dried by now, so two can never be
+// confused.
 pub fn Circle.gutter(edit self) {
-  claim @has_new_print() and @passes_made == old @passes_made
-  claim @travel == old @travel and @sitters == old @sitters and @stranger == old @stranger
+  claim @has_new_print(old self) and @passes_made == old @passes_made
+  claim @travel == old @travel and @sitters == old @sitters
+  claim @has_same_strangers(old self) and @named == old @named
 
   @passes = []
   @sitters_at_gutter = @sitters
-  @print = @stranger_seat
+  if @hidden.is_empty() { return }
+  seat = @seat_of(@hidden[0])
+  maker = @hidden.remove(0)
+  @hidden.push(maker)
+  @makers.push(maker)
+  @print = seat
+}
+
+pub fn Circle.unmask(edit self, sitter: Int) {
+  proved require @is_hidden(sitter)
+  claim @has_unmasked(old self, sitter)
+
+  _ = @hidden.remove(@hidden.find(sitter) else panic("they're hidden"))
+  @named.push(sitter)
+  if @makers.last() == sitter { @print = none }
 }
 
 pub fn Circle.pass(edit self, way: Way) {
   claim @travel == old @travel + way.step and @has_carried_print(old self, way)
   claim @passes_made == old @passes_made + 1
-  claim @sitters == old @sitters and @stranger == old @stranger
+  claim @sitters == old @sitters and @has_same_strangers(old self) and @named == old @named
 
   if @print is some(seat) { @print = next_seat(seat, way, @seats) }
   @passes.push(way)
@@ -121,23 +203,20 @@ pub fn Circle.pass(edit self, way: Way) {
 
 pub fn Circle.change_seats(edit self, first: Int, second: Int) {
   require is_neighbour_seat(first, @seats) and is_neighbour_seat(second, @seats)
-  claim @print == old @print and @passes == old @passes and @stranger == old @stranger
-  claim @travel == old @travel and @sitters_at_gutter == old @sitters_at_gutter
-  claim @has_swapped(old self, first, second) and @passes_made == old @passes_made
+  claim identical(self, Circle { ..old self, sitters: @sitters })
+  claim @has_swapped(old self, first, second)
 
   @sitters.swap(first, second)
-  if @stranger_seat == first {
-    @stranger_seat = second
-  } else if @stranger_seat == second {
-    @stranger_seat = first
-  }
 }
 
 // What a well-timed thump at this seat brings up.
 pub fn Circle.bring_up(self, seat: Int) -> Sighting? {
   claim (result is not none) == @has_print_at(seat)
   claim if result is some(sighting) {
-    sighting.seat == seat and sighting.passes == @passes and @is_stranger(sighting.suspect())
+    sighting.seat == seat
+      and sighting.passes == @passes
+      and @makers.last() == sighting.suspect()
+      and @is_hidden(sighting.suspect())
   }
 
   if not @has_print_at(seat) { return none }

@@ -3,7 +3,7 @@ fn seats_with_print(circle: Circle) -> List<Int> {
 }
 
 test "a print is left when the lamp gutters, and moves a seat with each pass" {
-  var circle = Circle(8, 7)
+  var circle = Circle(8, [7])
   expect seats_with_print(circle) == []
   circle.gutter()
   expect seats_with_print(circle) == [7]
@@ -15,7 +15,7 @@ test "a print is left when the lamp gutters, and moves a seat with each pass" {
 }
 
 test "a print names whoever left it, even if they've changed seats since" {
-  var circle = Circle(8, 2)
+  var circle = Circle(8, [2])
   circle.gutter()
   circle.pass(:sunwise)
   circle.change_seats(2, 6)

@@ -1,8 +1,8 @@
-// One night, from the first thump until the stranger is named or slips away.
+// One night, from the first thump until the strangers are named or slip away.
 must only panic explicitly
 
-import random
-import ./circle { Circle }
+import random { Rng }
+import ./circle { Circle, can_be_strangers }
 import ./night { Kind, Night }
 import ./rhythm { Rhythm, Thump }
 import ./ring { Player, Way, is_neighbour_seat, neighbour_seats }
@@ -13,9 +13,9 @@ import ./whispers { Whispers }
 // There's only so much water in the child's jar.
 pub const washes_a_night = 2
 
-// The song is held while a wash is looked at, whether it's `mistaken` or has `unmasked` the
-// stranger.
-pub type Stage = waiting | playing | mistaken | unmasked | won | lost
+// The song is held while a wash is looked at, whether it's `mistaken`, has `met` a visitor while
+// others are still hidden, or has `unmasked` the last of them.
+pub type Stage = waiting | playing | mistaken | met | unmasked | won | lost
 
 pub type Shell = named | first_wash | kept_time
 
@@ -25,15 +25,16 @@ pub type Game {
   pub readonly whispers: Whispers,
   // These are the sitters who were named by mistake.
   pub readonly cleared: List<Int> = [],
-  pub readonly found: Int? = none,
 }
-  // A wash never lies, about a neighbour or about the stranger.
+  // A wash never lies, about a neighbour or about a stranger.
   claim every sitter in @cleared { not @rhythm.waulking.circle.is_stranger(sitter) }
-  claim if @found is some(sitter) { @rhythm.waulking.circle.is_stranger(sitter) }
-  // Finding the stranger is the only way to win, and running out of water the only way to lose.
+  claim every sitter in @rhythm.waulking.circle.named {
+    @rhythm.waulking.circle.is_stranger(sitter)
+  }
+  // Finding every stranger is the only way to win, and running out of water the only way to lose.
   claim (@stage is :unmasked | :won or @rhythm.waulking.part is :chorus | :done)
-    == (@found is not none)
-  claim if @stage == :unmasked { @rhythm.waulking.part is :verses | :hush }
+    == (@rhythm.waulking.circle.hidden_count() == 0)
+  claim if @stage is :met | :unmasked { @rhythm.waulking.part is :verses | :hush }
   claim (@stage == :lost) == (@cleared.size >= washes_a_night)
   // Once the chorus is over, the night is won.
   claim (@stage == :won) == (@rhythm.waulking.part == :done)
@@ -52,8 +53,20 @@ pub fn Game.new(night: Night, seed: Int, kind: Kind = :ordinary) -> Game {
 
   var rng = random.new(seed)
   song = compose(night, edit rng, kind: kind)
-  stranger_seat = rng.choice(neighbour_seats(night.seats)) else panic("a table has neighbours")
-  Game { rhythm: Rhythm(night, song, stranger_seat), whispers: Whispers(night.seats) }
+  strangers = choose_strangers(night, kind, edit rng)
+  Game { rhythm: Rhythm(night, song, strangers), whispers: Whispers(night.seats) }
+}
+
+fn choose_strangers(night: Night, kind: Kind, edit rng: Rng) -> List<Int> {
+  claim result.size == kind.strangers and can_be_strangers(result, night.seats)
+
+  var strangers = List<Int>()
+  for _ in 0..kind.strangers {
+    others = neighbour_seats(night.seats).filter(seat => not strangers.has(seat))
+    strangers.push(rng.choice(others) else panic("a table has neighbours"))
+  }
+
+  strangers
 }
 
 pub fn Game.night(self) -> Night { @rhythm.night }
@@ -63,21 +76,41 @@ pub fn Game.circle(self) -> read Circle { @rhythm.waulking.circle }
 pub fn Game.is_singing(self) -> Bool { @stage == :playing and not @rhythm.waulking.is_over() }
 pub fn Game.is_changing(self, seat: Int) -> Bool { @rhythm.waulking.is_changing(seat) }
 
-pub fn Game.washes_left(self) -> Int {
-  washes_a_night - @cleared.size - if @found is none { 0 } else { 1 }
+pub fn Game.has_named_all(self) -> Bool {
+  claim result == every sitter: Int { not @circle().is_hidden(sitter) }
+
+  @circle().hidden_count() == 0
 }
 
-// The stranger, once there's no secret left to keep.
-pub fn Game.known_stranger(self) -> Int? {
-  claim (result is not none) == (@found is not none or @stage == :lost)
-  claim if result is some(sitter) { @circle().is_stranger(sitter) }
+// On a tide, finding a stranger uses no water.
+pub fn Game.washes_left(self) -> Int {
+  washes_a_night - @cleared.size - if @kind() == :tide { 0 } else { @circle().named.size }
+}
 
-  if @stage != :lost { return @found }
-  @circle().sitters.first_where(sitter => @circle().is_stranger(sitter))
+// The strangers who've been named, and then the rest once the night is lost.
+pub fn Game.known_strangers(self) -> List<Int> {
+  claim if @stage != :lost { result == @circle().named }
+  claim every sitter: Int {
+    result.has(sitter)
+      == (@circle().named.has(sitter) or (@stage == :lost and @circle().is_stranger(sitter)))
+  }
+
+  circle = @circle()
+  if @stage != :lost { return circle.named }
+  circle.named
+    + circle.sitters.filter(sitter => circle.is_stranger(sitter) and not circle.named.has(sitter))
+}
+
+// Who left the latest print that still counts, once the night is lost.
+pub fn Game.known_maker(self) -> Int? {
+  claim (result is not none) == (@stage == :lost and not @rhythm.sightings.is_empty())
+  claim if result is some(sitter) { @circle().is_hidden(sitter) }
+
+  if @stage == :lost { @rhythm.sightings.last()?.suspect() } else { none }
 }
 
 spec fn Game.has_same_washes(self, other: Game) -> Bool {
-  @found == other.found and @cleared == other.cleared
+  @circle().named == other.circle().named and @cleared == other.cleared
 }
 
 // Starts the song, or takes it up again after a wash.
@@ -88,7 +121,7 @@ pub fn Game.sing(edit self) {
   claim if old @stage == :unmasked { @part() == :chorus } else { identical(@rhythm, old @rhythm) }
 
   if @stage == :unmasked { @rhythm.begin_chorus() }
-  if @stage is :waiting | :mistaken | :unmasked { @stage = :playing }
+  if @stage is :waiting | :mistaken | :met | :unmasked { @stage = :playing }
 }
 
 spec fn advanced(rhythm: Rhythm, time: Size) -> Rhythm {
@@ -160,8 +193,11 @@ pub fn Game.thump(edit self, player: Player, ago: Size = 0) -> Thump {
 pub fn Game.can_whisper(self) -> Bool {
   // The players are never left with neither a song to thump to nor a chance to whisper.
   claim if @stage == :playing and not @is_singing() { result }
-  claim if @stage == :playing and @found is none and not @rhythm.sightings.is_empty() { result }
-  claim if result { @stage == :playing and @found is none }
+  claim if @stage == :playing and not @has_named_all() and not @rhythm.sightings.is_empty() {
+    result
+  }
+
+  claim if result { @stage == :playing and not @has_named_all() }
   claim if result { @part() == :hush or not @rhythm.sightings.is_empty() }
 
   has_evidence = @part() == :verses and not @rhythm.sightings.is_empty()
@@ -183,61 +219,77 @@ pub fn Game.point(edit self, player: Player, way: Way) {
   if @can_whisper() { @whispers.point(player, way) }
 }
 
+pub fn Game.has_washed(self, sitter: Int) -> Bool {
+  @cleared.has(sitter) or @circle().named.has(sitter)
+}
+
 pub fn Game.whisper(edit self, player: Player) {
   spec seat = old @whispers.finger(player).seat
 
   // It takes both players to name a seat, and the wash goes over whoever is sitting in it.
-  claim if @found != old @found or @cleared != old @cleared {
+  claim if not @has_same_washes(old self) {
     old @whispers.named_by(player.partner()) == seat
-      and (@found == @circle().sitters[seat]
-        or @cleared == old @cleared + [@circle().sitters[seat]])
+      and if @circle().is_stranger(@circle().sitters[seat]) {
+        @circle().named == old @circle().named + [@circle().sitters[seat]]
+          and @cleared == old @cleared
+      } else {
+        @cleared == old @cleared + [@circle().sitters[seat]]
+          and @circle().named == old @circle().named
+      }
   }
 
-  // A whisper is always heard, unless it's of a player, of a neighbour who's been cleared, or of a
+  // A whisper is always heard, unless it's of a player, of someone who's been washed, or of a
   // seat that's changing on this beat.
   claim if old @can_whisper()
       and is_neighbour_seat(seat, @night().seats)
       and not @is_changing(seat)
       and @has_same_washes(old self) {
-    @whispers.named_by(player) == seat or @cleared.has(@circle().sitters[seat])
+    @whispers.named_by(player) == seat or @has_washed(@circle().sitters[seat])
   }
 
-  // No guess is free, and no neighbour costs two washes.
+  // No guess is free, and nobody is washed twice.
   claim (not @has_same_washes(old self))
     == (old @can_whisper()
       and old @whispers.would_agree(player)
-      and not (old @cleared).has(@circle().sitters[seat]))
+      and not (old self).has_washed(@circle().sitters[seat]))
 
-  // When they both name the stranger's seat, the stranger is found.
+  // When they both name a hidden stranger's seat, that stranger is found.
   claim if old @can_whisper()
       and old @whispers.would_agree(player)
-      and @circle().is_stranger(@circle().sitters[seat]) {
-    @stage == :unmasked
+      and (old @circle()).is_hidden(@circle().sitters[seat]) {
+    @stage == if @has_named_all() { :unmasked } else { :met }
+  }
+
+  // The song stays where it was, and only a stranger who's found has their prints forgotten.
+  claim if @circle().named == old @circle().named {
+    identical(@rhythm, old @rhythm)
+  } else {
+    @rhythm.has_unmasked(old @rhythm, @circle().sitters[seat])
   }
 
   // Nobody whispers for the other player, or out of turn, and a wash uses up both whispers.
-  claim identical(@rhythm, old @rhythm)
   claim if not old @can_whisper() { identical(self, old self) }
   claim if @has_same_washes(old self) {
     @stage == old @stage
       and @whispers.named_by(player.partner()) == old @whispers.named_by(player.partner())
       and (@whispers.named_by(player) is none or @whispers.named_by(player) == seat)
   } else {
-    @washes_left() == old @washes_left() - 1
+    is_free = @kind() == :tide and @cleared == old @cleared
+    @washes_left() == old @washes_left() - (if is_free { 0 } else { 1 })
       and every either: Player { @whispers.named_by(either) is none }
   }
 
   if not @can_whisper() { return }
   pointed_at = @whispers.finger(player).seat
   sitter = @circle().sitters[pointed_at]
-  if @cleared.has(sitter) or @is_changing(pointed_at) { return }
+  if @has_washed(sitter) or @is_changing(pointed_at) { return }
   @whispers.whisper(player)
   if @whispers.agreed_seat() is none { return }
 
   @whispers = Whispers(@night().seats)
   if @circle().is_stranger(sitter) {
-    @found = sitter
-    @stage = :unmasked
+    @rhythm.unmask(sitter)
+    @stage = if @rhythm.waulking.circle.hidden_count() == 0 { :unmasked } else { :met }
   } else {
     @cleared.push(sitter)
     @stage = if @cleared.size < washes_a_night { :mistaken } else { :lost }
@@ -245,12 +297,16 @@ pub fn Game.whisper(edit self, player: Player) {
 }
 
 pub fn Game.has_earned(self, shell: Shell) -> Bool {
-  // Naming the stranger earns its shells at once. Only keeping time waits for the chorus's end.
-  claim if shell == :named { result == (@found is not none) }
-  claim if shell == :first_wash { result == (@found is not none and @washes_left() == 1) }
+  // Naming the last stranger earns its shells at once. Only keeping time waits for the chorus's
+  // end.
+  claim if shell == :named { result == @has_named_all() }
+  claim if shell == :first_wash {
+    result == (@has_named_all() and @washes_left() == if @kind() == :tide { 2 } else { 1 })
+  }
+
   claim if shell == :kept_time and result { @part() == :done }
 
-  if @found is none { return false }
+  if not @has_named_all() { return false }
   match shell {
     :named => true
     :first_wash => @cleared.is_empty()

@@ -40,9 +40,9 @@ test "two different whispers name nobody, and nor does one said twice" {
   name(edit game, :left, stranger_seat(game))
   game.whisper(:left)
   name(edit game, :right, innocent_seats(game)[0])
-  expect game.stage == :playing and game.known_stranger() is none
+  expect game.stage == :playing and game.known_strangers() == []
   name(edit game, :right, stranger_seat(game))
-  expect game.stage == :unmasked and game.known_stranger() == stranger_seat(game)
+  expect game.stage == :unmasked and game.known_strangers() == [stranger_seat(game)]
 }
 
 test "the players can't name each other, or waste water on someone who's been cleared" {
@@ -65,7 +65,7 @@ test "a second mistake loses the night, and shows who it was" {
     game.sing()
   }
 
-  expect game.stage == :lost and game.known_stranger() == stranger_seat(game)
+  expect game.stage == :lost and game.known_strangers() == [stranger_seat(game)]
   expect not Shell.all.any(shell => game.has_earned(shell))
 }
 
@@ -109,10 +109,10 @@ test "any neighbour may be the stranger, and none is much likelier than another"
   }
 }
 
-// The same night and the same song, with the stranger in this seat.
-pub fn with_stranger(game: Game, seat: Int) -> Game {
+// The same night and the same song, with strangers who take turns from these seats.
+pub fn with_strangers(game: Game, seats: [Int]) -> Game {
   night = game.night()
-  Game { rhythm: Rhythm(night, game.rhythm.waulking.song, seat), whispers: Whispers(night.seats) }
+  Game { rhythm: Rhythm(night, game.rhythm.waulking.song, seats), whispers: Whispers(night.seats) }
 }
 
 fn thump_together(edit game: Game) {

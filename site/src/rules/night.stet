@@ -19,7 +19,7 @@ pub table Night | title: Str | seats: SeatCount | turns: u8 | swaps: u8 | slowes
 pub fn Night.next(self) -> Night? { Night.all.get(Int(self) + 1) }
 
 // Each day has an ordinary night, and a longer one on the spring tide.
-pub table Kind | verses: Size {
-  ordinary     | 4
-  tide         | 6
+pub table Kind | verses: Size | strangers: Size {
+  ordinary     | 4            | 1
+  tide         | 6            | 3
 }

@@ -1,5 +1,5 @@
 // Moves that tests make in a game, with no page.
-import ./game { Game }
+import ./game { Game, with_strangers }
 import ./night { Kind, Night }
 import ./ring { Player, neighbour_seats }
 
@@ -39,10 +39,39 @@ pub fn name_together(edit game: Game, seat: Int) {
   for player in Player.all { name(edit game, player, seat) }
 }
 
+// The seats of the strangers who are still hidden.
+pub fn hidden_seats(game: Game) -> List<Int> {
+  neighbour_seats(game.night().seats).filter(seat => {
+    sitter = game.circle().sitters[seat]
+    game.circle().is_stranger(sitter) and not game.circle().named.has(sitter)
+  })
+}
+
 pub fn stranger_seat(game: Game) -> Int {
   game.circle().sitters.find_where(sitter => game.circle().is_stranger(sitter)) else panic("none")
 }
 
 pub fn innocent_seats(game: Game) -> List<Int> {
-  neighbour_seats(game.night().seats).filter(seat => seat != stranger_seat(game))
+  circle = game.circle()
+  neighbour_seats(game.night().seats).filter(seat => not circle.is_stranger(circle.sitters[seat]))
+}
+
+// Monday's tide, with strangers who take turns from seats 2, 7 and 5.
+pub fn mondays_tide() -> Game {
+  var game = with_strangers(Game(:monday, 1, kind: :tide), [2, 7, 5])
+  game.sing()
+  game
+}
+
+// Goes on to the thump that comes after this many of this verse's passes.
+pub fn go_to(edit game: Game, verse: Int, passes: Int) {
+  while (game.rhythm.waulking.verse_number, game.circle().passes.size) != (verse, passes) {
+    expect game.is_singing()
+    next_thump(edit game)
+  }
+}
+
+pub fn bring_up(edit game: Game, player: Player, verse: Int, passes: Int) {
+  go_to(edit game, verse, passes)
+  expect game.thump(player) == :raised_print
 }

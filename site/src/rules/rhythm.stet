@@ -3,9 +3,9 @@
 // becomes the next.
 must only panic explicitly
 
-import ./circle { Sighting }
+import ./circle { Sighting, can_be_strangers }
 import ./night { Night }
-import ./ring { Player, is_neighbour_seat }
+import ./ring { Player }
 import ./song { Song }
 import ./tweed { Tweed }
 import ./waulking { Waulking, chorus_beats, count_in_beats }
@@ -21,6 +21,7 @@ pub type Rhythm {
   pub readonly tweed: Tweed,
   pub readonly beats_sung: Size = 0,
   pub readonly thumps_in_time: Size = 0,
+  // These are the prints that have come up, and whose makers are still hidden.
   pub readonly sightings: List<Sighting> = [],
   last_sighting_verse: Int = 0,
   into_beat: Size = 0,
@@ -30,23 +31,25 @@ pub type Rhythm {
 }
   claim @waulking.song.seats == @night.seats
   claim if @waulking.part == :count_in { @sightings.is_empty() }
-  // No print that comes up ever points at an innocent neighbour.
-  claim every sighting in @sightings { @waulking.circle.is_stranger(sighting.suspect()) }
+  // No print that comes up ever points at an innocent neighbour, or at a visitor who's been named.
+  claim every sighting in @sightings { @waulking.circle.is_hidden(sighting.suspect()) }
   // The cloth is passed once for each beat that's sung to its end.
   claim @waulking.circle.passes_made == @beats_sung
   // A print that's still on show was left at the latest gutter, so it goes with the players' count.
   claim @last_sighting_verse <= @waulking.verse_number
   claim if @last_sighting_verse == @waulking.verse_number and @sightings.last() is some(sighting) {
     @waulking.circle.is_since_gutter(sighting)
+      and @waulking.circle.print_makers().last() == sighting.suspect()
   }
 
-pub fn Rhythm.new(night: Night, take song: Song, stranger_seat: Int) -> Rhythm {
-  require song.seats == night.seats and is_neighbour_seat(stranger_seat, song.seats)
+pub fn Rhythm.new(night: Night, take song: Song, strangers: [Int]) -> Rhythm {
+  require song.seats == night.seats
+  proved require can_be_strangers(strangers, song.seats) and strangers.size == song.kind.strangers
 
   // A tide's cloth is done as the fourth verse ends, and an ordinary night's as the chorus does.
   last_passes = if song.kind == :tide { 0 } else { chorus_beats }
   tweed = Tweed(count_in_beats + song.beats_in_four_verses() + last_passes)
-  Rhythm { night, tweed, waulking: Waulking(song, stranger_seat) }
+  Rhythm { night, tweed, waulking: Waulking(song, strangers) }
 }
 
 pub fn Rhythm.beat_length(self) -> Int { @tweed.beat_length(@night) }
@@ -71,15 +74,15 @@ pub fn Rhythm.is_thump_due(self) -> Bool {
 // Each beat calls for a thump from each player.
 pub fn Rhythm.thumps_due(self) -> Int { 2 * @beats_sung + @thumps_in_cut_beat }
 
-// The latest print to come up, unless the lamp has guttered since.
+// The latest print to come up, unless the lamp has guttered or its maker has been named since.
 pub fn Rhythm.fresh_sighting(self) -> Sighting? {
   claim if result is some(sighting) { @waulking.circle.is_since_gutter(sighting) }
 
-  // Going the way back, and following whoever sat there, never leads to a real neighbour.
+  // Going the way back, and following whoever sat there, always leads to a hidden stranger.
   claim if result is some(sighting) {
     (count, way) = sighting.way_back()
     chair = (sighting.seat + count * way.step).floor_mod(sighting.seats)
-    @waulking.circle.is_stranger(sighting.sitters_at_gutter[chair])
+    @waulking.circle.is_hidden(sighting.sitters_at_gutter[chair])
   }
 
   is_fresh = @waulking.part is :verses | :hush and @last_sighting_verse == @waulking.verse_number
@@ -115,7 +118,8 @@ pub fn Rhythm.advance(edit self, time: Size) {
 
   claim @into_beat < @beat_length() or @waulking.is_over()
   claim @sightings == old @sightings and @thumps_in_time == old @thumps_in_time
-  claim @waulking.circle.has_same_stranger(old @waulking.circle)
+  claim @waulking.circle.has_same_strangers(old @waulking.circle)
+  claim @waulking.circle.named == old @waulking.circle.named
   claim (@waulking.part is :chorus | :done) == (old @waulking.part is :chorus | :done)
 
   @into_beat = Size.of(@into_beat + time) else panic("no song lasts two million years")
@@ -176,6 +180,33 @@ pub fn Rhythm.thump(edit self, player: Player, ago: Size = 0) -> Thump {
   @sightings.push(sighting)
   @last_sighting_verse = @waulking.verse_number
   :raised_print
+}
+
+// Only this stranger's prints are forgotten, and the song stays just where it is.
+pub spec fn Rhythm.has_unmasked(self, before: Rhythm, sitter: Int) -> Bool {
+  circle = @waulking.circle
+  circle.has_unmasked(before.waulking.circle, sitter)
+    and @sightings == before.sightings.filter(sighting => sighting.suspect() != sitter)
+    and @fresh_sighting()
+      == (if before.fresh_sighting()?.suspect() == sitter { none } else { before.fresh_sighting() })
+    and @waulking.is_same_beat(before.waulking)
+    and identical(self, Rhythm {
+      ..before,
+      waulking: @waulking,
+      sightings: @sightings,
+      last_sighting_verse: @last_sighting_verse,
+    })
+}
+
+pub fn Rhythm.unmask(edit self, sitter: Int) {
+  proved require @waulking.circle.is_hidden(sitter) and @waulking.part is :verses | :hush
+  claim @has_unmasked(old self, sitter)
+
+  @sightings.retain(sighting => sighting.suspect() != sitter)
+  @waulking.unmask(sitter)
+
+  // An earlier verse's print mustn't go on show in place of one that has dried.
+  if @waulking.circle.dried_by() is not none { @last_sighting_verse = 0 }
 }
 
 pub fn Rhythm.begin_chorus(edit self) {

@@ -4,7 +4,7 @@ import ./song { compose }
 // The stranger sits two seats before the right player, so the first print gets there on beat 6.
 fn monday() -> Rhythm {
   var rng = random.new(1)
-  Rhythm(:monday, compose(:monday, edit rng), 2)
+  Rhythm(:monday, compose(:monday, edit rng), [2])
 }
 
 fn at_thump(beat: Int, error: Int = 0) -> Rhythm {

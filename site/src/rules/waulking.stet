@@ -1,9 +1,9 @@
 // The song being sung at the table, a beat at a time: a count-in, the verses, and a closing chorus
-// once the stranger has been found. This knows nothing of clocks, keys or whispers.
+// once every stranger has been found. This knows nothing of clocks, keys or whispers.
 must only panic explicitly
 
-import ./circle { Circle }
-import ./ring { Player, SeatCount, Way, is_neighbour_seat }
+import ./circle { Circle, can_be_strangers }
+import ./ring { Player, SeatCount, Way }
 import ./song { Song, Swap, Verse }
 
 pub const count_in_beats = 4
@@ -12,12 +12,8 @@ pub const chorus_beats = 12
 // The hush follows the last verse, and `done` follows the chorus.
 pub type Part = count_in | verses | hush | chorus | done
 
-// How many times a print has lain under each player's hands, for a thump to bring up.
-data Chances { left: Size = 0, right: Size = 0 }
-
-fn Chances.of(self, player: Player) -> Int {
-  if player == :left { @left } else { @right }
-}
+// This verse's print has lain under this player's hands, for a thump to bring up.
+data Chance { verse_number: Int, player: Player }
 
 pub type Waulking {
   pub readonly song: Song,
@@ -27,7 +23,7 @@ pub type Waulking {
   // This counts the verses that have begun, and so the times that the lamp has guttered.
   pub readonly verse_number: Int = 0,
   pub readonly beat: Int = 0,
-  chances: Chances = Chances {},
+  chances: List<Chance> = [],
 }
   claim @circle.seats == @song.seats and 0 <= @verse_number <= @song.verses.size
   claim if @part == :count_in { @verse_number == 0 }
@@ -37,16 +33,29 @@ pub type Waulking {
   } else {
     @verse.lap == :sunwise and @verse.opening.is_empty() and @verse.swaps.is_empty()
   }
-  // Each verse's print has reached each player, or will before the verse is over.
-  claim if @part == :verses {
-    0 <= @beat < @verse.beats and @verse.goes_right_round(@song.seats) and every player: Player {
-      @chances.of(player) >= @verse_number
-        or (@chances.of(player) == @verse_number - 1 and is_coming(@circle, @verse, @beat, player))
+  claim @circle.hidden_count() + @circle.named.size == if @song.kind == :tide { 3 } else { 1 }
+  // Each verse has had its print, while there's anyone to leave one.
+  claim @circle.print_makers().size == @verse_number or @circle.hidden_count() == 0
+  claim if @part == :verses { @verse.goes_right_round(@song.seats) }
+  // Each hidden stranger's print has reached each player, or will before its verse is over.
+  claim if @part is :verses | :hush {
+    every index, maker in @circle.print_makers() {
+      every player: Player {
+        not @circle.is_hidden(maker)
+          or @chances.has(Chance { verse_number: index + 1, player })
+          or (@part == :verses
+            and index + 1 == @verse_number
+            and is_coming(@circle, @verse, @beat, player))
+      }
     }
   }
-  // So the song can't run out until each player has had four chances.
+  // So the song can't run out until each stranger who's still hidden has had a print under each
+  // player's hands in two different verses, or in all four of an ordinary night's.
   claim if @part == :hush {
-    every player: Player { @chances.of(player) >= 4 }
+    @verse_number == @song.verses.size and every sitter in @circle.turns() {
+      @circle.print_makers().count(maker => maker == sitter)
+        >= if @song.kind == :tide { 2 } else { 4 }
+    }
   }
 
 spec fn passes_between(from: Int, to: Int, way: Way, seats: SeatCount) -> Int {
@@ -60,11 +69,11 @@ spec fn is_coming(circle: Circle, verse: Verse, beat: Int, player: Player) -> Bo
   passes > 0 and (beat < verse.opening.size or beat + passes < verse.beats)
 }
 
-pub fn Waulking.new(take song: Song, stranger_seat: Int) -> Waulking {
-  require is_neighbour_seat(stranger_seat, song.seats)
-  claim result.part == :count_in and every player: Player { result.chances.of(player) == 0 }
+pub fn Waulking.new(take song: Song, strangers: [Int]) -> Waulking {
+  proved require can_be_strangers(strangers, song.seats) and strangers.size == song.kind.strangers
+  claim result.part == :count_in and result.chances.is_empty()
 
-  circle = Circle(song.seats, stranger_seat)
+  circle = Circle(song.seats, strangers)
   Waulking { song, circle, verse: Verse { beats: count_in_beats, lap: :sunwise } }
 }
 
@@ -104,22 +113,24 @@ pub fn Waulking.pass(edit self) {
   // A print is left as each verse begins, when the lamp gutters. Otherwise it goes with the cloth.
   claim @verse_number == old @verse_number + if @is_guttering() { 1 } else { 0 }
   claim if @is_guttering() {
-    @circle.has_new_print()
+    @circle.has_new_print(old @circle)
   } else {
     @circle.has_carried_print(old @circle, old @way())
   }
 
-  // Nobody moves unless the players are told, and the stranger is the same one all night.
+  // Nobody moves unless the players are told, and the strangers are the same ones all night.
   claim if not @is_over() and @swap() is some(swap) {
     @circle.has_swapped(old @circle, swap.first, swap.second)
   } else {
     @circle.sitters == old @circle.sitters
   }
 
-  claim @circle.has_same_stranger(old @circle)
-  claim every player: Player {
-    is_chance = @part == :verses and @circle.has_print_at(player.seat(@song.seats))
-    @chances.of(player) == (old @chances).of(player) + if is_chance { 1 } else { 0 }
+  claim @circle.has_same_strangers(old @circle) and @circle.named == old @circle.named
+  claim every chance: Chance {
+    is_now = @part == :verses
+      and chance.verse_number == @verse_number
+      and @circle.has_print_at(chance.player.seat(@song.seats))
+    @chances.has(chance) == ((old @chances).has(chance) or is_now)
   }
 
   @circle.pass(@way())
@@ -138,10 +149,25 @@ pub fn Waulking.pass(edit self) {
     @part = :hush
   }
 
-  if @part == :verses {
-    if @circle.has_print_at(Player.left.seat(@song.seats)) { @chances.left += 1 }
-    if @circle.has_print_at(Player.right.seat(@song.seats)) { @chances.right += 1 }
+  if @part != :verses { return }
+  if @circle.has_print_at(Player.left.seat(@song.seats)) {
+    @chances.push(Chance { verse_number: @verse_number, player: :left })
   }
+
+  if @circle.has_print_at(Player.right.seat(@song.seats)) {
+    @chances.push(Chance { verse_number: @verse_number, player: :right })
+  }
+}
+
+pub spec fn Waulking.is_same_beat(self, other: Waulking) -> Bool {
+  identical(self, Waulking { ..other, circle: @circle })
+}
+
+pub fn Waulking.unmask(edit self, sitter: Int) {
+  proved require @circle.is_hidden(sitter)
+  claim @is_same_beat(old self) and @circle.has_unmasked(old @circle, sitter)
+
+  @circle.unmask(sitter)
 }
 
 // Skips any verses that are left, since there's nothing more to count.

@@ -5,7 +5,7 @@ import ./song { compose }
 
 fn begin(night: Night, stranger_seat: Int, seed: Int = 1) -> Waulking {
   var rng = random.new(seed)
-  Waulking(compose(night, edit rng), stranger_seat)
+  Waulking(compose(night, edit rng), [stranger_seat])
 }
 
 test "on Monday the lamp gutters after a count of four, and then every twelve beats" {

@@ -31,7 +31,7 @@ pub fn caption_for(game: Game, counts_aloud: Bool) -> Caption {
     :waiting => Caption { heading: "{game.night().title}: {chapter.title}", words: chapter.opening }
     :playing => while_playing(game, counts_aloud)
     :mistaken => after_mistake(game, counts_aloud)
-    :unmasked => Caption {
+    :met | :unmasked => Caption {
       heading: "That isn’t {stranger_name(game)}. It’s {chapter.visitor}!",
       words: chapter.request,
     }
@@ -50,7 +50,7 @@ pub fn shell_words(game: Game, shell: Shell) -> Text {
 }
 
 fn stranger_name(game: Game) -> Text {
-  islander(game.night(), game.known_stranger() else panic("the secret is out")).called
+  islander(game.night(), game.known_strangers().last() else panic("the secret is out")).called
 }
 
 fn after_mistake(game: Game, counts_aloud: Bool) -> Caption {
