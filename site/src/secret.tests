@@ -74,7 +74,7 @@ test "nothing gives the stranger or the print away, through a whole song and a w
       }
     }
 
-    expect worlds[0].game.stage == :mistaken and worlds[0].game.rhythm.thumps_in_time > 0
+    expect worlds[0].game.stage == :mistaken and worlds[0].game.rhythm.thumps_in_time.total() > 0
     for edit world in worlds { world.last_wash = Wash { sitter: innocent, time: world.now } }
     for _ in 0..8 {
       wait(edit worlds, 1000)

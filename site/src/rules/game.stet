@@ -17,6 +17,7 @@ pub const washes_a_night = 2
 // others are still hidden, or has `unmasked` the last of them.
 pub type Stage = waiting | playing | mistaken | met | unmasked | won | lost
 
+// On a tide, the same three things earn pearls.
 pub type Shell = named | first_wash | kept_time
 
 pub type Game {
@@ -306,12 +307,28 @@ pub fn Game.has_earned(self, shell: Shell) -> Bool {
 
   claim if shell == :kept_time and result { @part() == :done }
 
+  // On a tide, neither player can carry the other.
+  claim if shell == :kept_time and @kind() == :tide {
+    result
+      == (@stage == :won and every player: Player {
+        3 * @rhythm.thumps_in_time.of(player) >= 2 * @rhythm.thumps_due().of(player)
+      })
+  }
+
   if not @has_named_all() { return false }
   match shell {
     :named => true
     :first_wash => @cleared.is_empty()
-    :kept_time => @stage == :won and 3 * @rhythm.thumps_in_time >= 2 * @thumps_due()
+    :kept_time => @stage == :won and @has_kept_time()
   }
 }
 
-pub fn Game.thumps_due(self) -> Int { @rhythm.thumps_due() }
+fn Game.has_kept_time(self) -> Bool {
+  (landed, due) = (@rhythm.thumps_in_time, @rhythm.thumps_due())
+  match @kind() {
+    :ordinary => 3 * landed.total() >= 2 * due.total()
+    :tide => 3 * landed.left >= 2 * due.left and 3 * landed.right >= 2 * due.right
+  }
+}
+
+pub fn Game.thumps_due(self) -> Int { @rhythm.thumps_due().total() }

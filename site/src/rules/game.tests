@@ -86,7 +86,7 @@ test "keeping time takes two thumps in three" {
   game.advance(650)
   while game.stage != :won {
     for player in Player.all {
-      if game.rhythm.thumps_in_time < thumps { _ = game.thump(player) }
+      if game.rhythm.thumps_in_time.total() < thumps { _ = game.thump(player) }
     }
 
     next_thump(edit game)
@@ -138,7 +138,7 @@ test "players who never miss aren't marked down for naming the stranger just aft
   play_until_print(edit game)
   game.advance(game.rhythm.beat_length().ceil_div(2))
   finish_in_time(edit game)
-  expect game.rhythm.thumps_in_time == game.thumps_due()
+  expect game.rhythm.thumps_in_time.total() == game.thumps_due()
 }
 
 // Monday's first print comes up while a beat is still longer than this.
@@ -165,5 +165,5 @@ test "a thump is missed only if it's mistimed or its time goes by, whenever the 
   }
 
   finish_in_time(edit game)
-  expect game.thumps_due() - game.rhythm.thumps_in_time == missed
+  expect game.thumps_due() - game.rhythm.thumps_in_time.total() == missed
 }

@@ -15,19 +15,28 @@ const leeway = 170
 
 pub type Thump = early | late | in_time | raised_print | ignored
 
+// A number of thumps for each player.
+pub data Tally { left: Size = 0, right: Size = 0 }
+
+pub fn Tally.of(self, player: Player) -> Int {
+  if player == :left { @left } else { @right }
+}
+
+pub fn Tally.total(self) -> Int { @left + @right }
+
 pub type Rhythm {
   pub readonly night: Night,
   pub readonly waulking: Waulking,
   pub readonly tweed: Tweed,
   pub readonly beats_sung: Size = 0,
-  pub readonly thumps_in_time: Size = 0,
+  pub readonly thumps_in_time: Tally = Tally {},
   // These are the prints that have come up, and whose makers are still hidden.
   pub readonly sightings: List<Sighting> = [],
   last_sighting_verse: Int = 0,
   into_beat: Size = 0,
   have_thumped: List<Player> = [],
-  // These are the thumps that were made or missed in the beat that the chorus cut short.
-  thumps_in_cut_beat: Size = 0,
+  // These players made or missed their thump in the beat that the chorus cut short.
+  due_in_cut_beat: List<Player> = [],
 }
   claim @waulking.song.seats == @night.seats
   claim if @waulking.part == :count_in { @sightings.is_empty() }
@@ -72,7 +81,12 @@ pub fn Rhythm.is_thump_due(self) -> Bool {
 }
 
 // Each beat calls for a thump from each player.
-pub fn Rhythm.thumps_due(self) -> Int { 2 * @beats_sung + @thumps_in_cut_beat }
+pub fn Rhythm.thumps_due(self) -> Tally {
+  Tally {
+    left: @beats_sung + if @due_in_cut_beat.has(:left) { 1 } else { 0 },
+    right: @beats_sung + if @due_in_cut_beat.has(:right) { 1 } else { 0 },
+  }
+}
 
 // The latest print to come up, unless the lamp has guttered or its maker has been named since.
 pub fn Rhythm.fresh_sighting(self) -> Sighting? {
@@ -156,7 +170,8 @@ pub fn Rhythm.thump(edit self, player: Player, ago: Size = 0) -> Thump {
 
   spec counts = is_fair and not old @waulking.is_over()
   claim (result is :in_time | :raised_print) == counts
-  claim @thumps_in_time == old @thumps_in_time + if counts { 1 } else { 0 }
+  claim @thumps_in_time.of(player) == old @thumps_in_time.of(player) + if counts { 1 } else { 0 }
+  claim @thumps_in_time.of(player.partner()) == old @thumps_in_time.of(player.partner())
 
   // A thump uses up the beat that it was made in, for that player alone, and moves nothing.
   claim @have_thumped.has(player)
@@ -174,7 +189,7 @@ pub fn Rhythm.thump(edit self, player: Player, ago: Size = 0) -> Thump {
   error = @since_thump() - ago
   if error < -leeway { return :early }
   if error > leeway { return :late }
-  @thumps_in_time += 1
+  if player == :left { @thumps_in_time.left += 1 } else { @thumps_in_time.right += 1 }
   if @waulking.part != :verses { return :in_time }
   sighting = @waulking.circle.bring_up(player.seat(@night.seats)) else return :in_time
   @sightings.push(sighting)
@@ -214,7 +229,7 @@ pub fn Rhythm.begin_chorus(edit self) {
   claim @waulking.part == :chorus and identical(@waulking.circle, old @waulking.circle)
 
   has_gone_by = not @waulking.is_over() and @since_thump() > leeway
-  @thumps_in_cut_beat = if has_gone_by { 2 } else { @have_thumped.size }
+  @due_in_cut_beat = if has_gone_by { [:left, :right] } else { @have_thumped }
   @waulking.begin_chorus()
   @tweed.finish_in(chorus_beats)
   @into_beat = 0

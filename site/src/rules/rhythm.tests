@@ -40,7 +40,7 @@ test "a print comes up only for the player it lies before, and only once" {
   expect rhythm.thump(:right) == :raised_print
   expect rhythm.thump(:right) == :ignored
   expect rhythm.sightings.map(sighting => (sighting.seat, sighting.passes.size)) == [(4, 2)]
-  expect rhythm.thumps_in_time == 2
+  expect rhythm.thumps_in_time.total() == 2
 }
 
 test "an early thump uses up the beat, and the print goes on to the other player" {

@@ -1,10 +1,9 @@
 // The spring tide's rules, with no page.
 import random
-import ./game { Game, Stage, with_strangers }
-import ./night { Night }
-import ./playing { begin, bring_up, go_to, mondays_tide, name_together, next_thump }
+import ./game { Game, Shell, Stage, with_strangers }
+import ./night { Kind, Night }
+import ./playing { begin, bring_up, go_to, hidden_seats, mondays_tide, name_together, next_thump }
 import ./ring { Player, neighbour_seats }
-import ./whispers { Whispers }
 
 test "a tide has six verses, and its tweed and its beat stop changing as the fourth ends" (
   night: Night,
@@ -177,4 +176,53 @@ test "a tide agrees with a plain model, whoever is named and when" (night: Night
     cloth = cloth[cut..] + cloth[..cut]
     next_thump(edit game)
   }
+}
+
+fn earned(game: Game) -> List<Shell> { Shell.all.filter(shell => game.has_earned(shell)) }
+
+// Plays Monday to its end, with each player landing the thumps that `lands` picks by their number.
+fn play_out(kind: Kind, lands: fn(Player, Int) -> Bool) -> Game {
+  var game = begin(:monday, kind: kind)
+  while game.stage != :won {
+    game.advance(-game.rhythm.since_thump())
+    for player in Player.all {
+      if lands(player, game.rhythm.beats_sung) { _ = game.thump(player) }
+    }
+
+    game.advance(game.rhythm.beat_length().ceil_div(2))
+    while game.part() == :hush {
+      name_together(edit game, hidden_seats(game)[0])
+      game.sing()
+    }
+  }
+
+  game
+}
+
+test "one player can carry the other on an ordinary night, but not on a tide" {
+  (kind, count) = each((Kind.ordinary, 3), (:tide, 2))
+  steady = each(Player.all)
+  expect earned(play_out(kind, (player, beat) => player == steady or beat % 2 == 0)).size == count
+  expect earned(play_out(kind, (_, _) => true)).size == 3
+}
+
+test "keeping time on a tide takes two thumps in three from each player" {
+  (thumps, count) = each((58, 2), (59, 3))
+  unsteady = each(Player.all)
+  game = play_out(:tide, (player, beat) => player != unsteady or beat < thumps)
+  expect game.rhythm.thumps_due().of(unsteady) == 88 and earned(game).size == count
+}
+
+test "a tide earns nothing until its third naming, whose beat counts only for whoever has thumped" {
+  var game = mondays_tide()
+  bring_up(edit game, :right, 1, 2)
+  wastes_a_wash = each(false, true)
+  for seat in if wastes_a_wash { [5, 7, 1, 2] } else { [5, 7, 7, 2] } {
+    expect earned(game) == []
+    name_together(edit game, seat)
+    game.sing()
+  }
+
+  expect earned(game) == if wastes_a_wash { [:named] } else { [:named, :first_wash] }
+  expect Player.all.map(player => game.rhythm.thumps_due().of(player)) == [6, 7]
 }

@@ -41,7 +41,7 @@ pub fn caption_for(game: Game, counts_aloud: Bool) -> Caption {
 }
 
 pub fn shell_words(game: Game, shell: Shell) -> Text {
-  thumps = "{game.rhythm.thumps_in_time} of {game.thumps_due()} thumps in time"
+  thumps = "{game.rhythm.thumps_in_time.total()} of {game.thumps_due()} thumps in time"
   match shell {
     :named => "Visitor named"
     :first_wash => if game.has_earned(shell) { "Right first time" } else { "One wash wasted" }
