@@ -2,7 +2,7 @@
 import test_tabs { BoundingBox, BrowserTab, css, wait }
 import ./picture/easel { Easel }
 import ./players { NoBand, NoEasel, heading, is_thump_lit, name_together, open_page, words }
-import ./rules/night { Night }
+import ./rules/night { Kind, Night }
 import ./rules/playing
 import ./rules/ring { Player }
 import ./sound/band { Band }
@@ -91,10 +91,11 @@ const longest_caption = 320
 
 test "no caption is longer than the page has room for, until the night is settled" (
   night: Night,
+  kind: Kind,
   seed: u32,
   player: Player,
 ) {
-  var game = playing.begin(night, seed: seed)
+  var game = playing.begin(night, seed: seed, kind: kind)
   while game.is_singing() {
     playing.next_thump(edit game)
     _ = game.thump(player)
@@ -105,6 +106,13 @@ test "no caption is longer than the page has room for, until the night is settle
     var tried = copy game
     playing.name_together(edit tried, seat)
     expect caption_for(tried, true).words.char_count() <= longest_caption
+  }
+
+  // Each visitor but the last has their say while the night is still to be settled.
+  for seat in playing.hidden_seats(game)[1..] {
+    playing.name_together(edit game, seat)
+    expect caption_for(game, true).words.char_count() <= longest_caption
+    game.sing()
   }
 }
 

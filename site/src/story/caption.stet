@@ -4,6 +4,7 @@ import ../rules/game { Game, Shell }
 import ../rules/ring { Player, Way }
 import ./gossip { gossip_about }
 import ./islanders { islander, islander_at, played_by }
+import ./spring_tide { tide }
 import ./tale
 
 pub data Caption { heading: Text, words: Text }
@@ -26,17 +27,23 @@ pub const while_washing = Caption {
 }
 
 pub fn caption_for(game: Game, counts_aloud: Bool) -> Caption {
-  chapter = tale.chapter(game.night())
+  night = game.night()
+  is_tide = game.kind() == :tide
+  chapter = tale.chapter(night)
   match game.stage {
-    :waiting => Caption { heading: "{game.night().title}: {chapter.title}", words: chapter.opening }
+    :waiting if is_tide => Caption {
+      heading: "{night.title}’s tide: {tide(night).title}",
+      words: tide(night).opening,
+    }
+    :waiting => Caption { heading: "{night.title}: {chapter.title}", words: chapter.opening }
     :playing => while_playing(game, counts_aloud)
     :mistaken => after_mistake(game, counts_aloud)
-    :met | :unmasked => Caption {
-      heading: "That isn’t {stranger_name(game)}. It’s {chapter.visitor}!",
-      words: chapter.request,
+    :met | :unmasked => after_naming(game, counts_aloud)
+    :won => Caption {
+      heading: "The cloth is done",
+      words: if is_tide { tide(night).parting } else { chapter.parting },
     }
-    :won => Caption { heading: "The cloth is done", words: chapter.parting }
-    :lost => after_loss(game)
+    :lost => if is_tide { after_lost_tide(game) } else { after_loss(game) }
   }
 }
 
@@ -49,32 +56,95 @@ pub fn shell_words(game: Game, shell: Shell) -> Text {
   }
 }
 
-fn stranger_name(game: Game) -> Text {
-  islander(game.night(), game.known_strangers().last() else panic("the secret is out")).called
+pub fn pearl_words(game: Game, pearl: Shell) -> Text {
+  (landed, due) = (game.rhythm.thumps_in_time, game.rhythm.thumps_due())
+  thumps = "In time: Ishbel {landed.left} of {due.left}, Calum {landed.right} of {due.right}"
+  match pearl {
+    :named => "All three named"
+    :first_wash => if game.has_earned(pearl) { "No wash wasted" } else { "One wash wasted" }
+    :kept_time => if game.has_earned(pearl) {
+      thumps
+    } else {
+      "{thumps} (aim for two in three each)"
+    }
+  }
+}
+
+table in_words(count: Int) -> Str {
+  1    => "one"
+  2    => "two"
+  else => "three"
+}
+
+// On a tide, a heading keeps count of the strangers.
+fn with_count(game: Game, heading: Str) -> Text {
+  if game.kind() != :tide { return heading }
+  "{heading} ({in_words(game.circle().hidden_count())} still hidden)"
+}
+
+fn name_of(game: Game, sitter: Int) -> Text { islander(game.night(), sitter).called }
+
+fn after_naming(game: Game, counts_aloud: Bool) -> Caption {
+  circle = game.circle()
+  others = circle.named.size - 1
+  sitter = circle.named[others]
+  chapter = tale.chapter(game.night().visitor_after(others))
+  heading = "That isn’t {name_of(game, sitter)}. It’s {chapter.visitor}!"
+  if game.kind() != :tide { return Caption { heading, words: chapter.request } }
+
+  drying = if circle.dried_by() == sitter {
+    " The print on the cloth was theirs, and dries at once."
+  } else {
+    ""
+  }
+
+  count = match circle.hidden_count() {
+    0 => " That’s all three."
+    1 => " One is still hidden."
+    else => " Two are still hidden."
+  }
+
+  Caption {
+    heading,
+    words: tide(game.night()).greetings[others]
+      + drying
+      + count
+      + (closing_advice(game, counts_aloud) else ""),
+  }
 }
 
 fn after_mistake(game: Game, counts_aloud: Bool) -> Caption {
   neighbour = islander(game.night(), game.cleared.last() else panic("someone was named"))
   Caption {
-    heading: "It’s only {neighbour.called}",
+    heading: with_count(game, "It’s only {neighbour.called}"),
     words: "{gossip_about(neighbour)} I have water for one more wash."
       + (closing_advice(game, counts_aloud) else ""),
   }
 }
 
-// This shows the working, so that the players can see where their count went astray.
-fn after_loss(game: Game) -> Caption {
-  name = stranger_name(game)
-  working = if game.rhythm.sightings.last() is some(sighting) {
-    "The last print reached {finder(game, sighting)} after {describe_passes(sighting.passes)}, "
-      + "from where {name} sat when the lamp guttered."
-  } else {
-    "No print came up, so we could only guess. A thump has to land just as the ring closes."
-  }
+// The players can see from this where their count went astray.
+fn working(game: Game, print: Str) -> Text? {
+  sighting = try game.rhythm.sightings.last()
+  "{print} reached {finder(game, sighting)} after {describe_passes(sighting.passes)}, "
+    + "from where {name_of(game, try game.known_maker())} sat when the lamp guttered."
+}
 
+fn after_loss(game: Game) -> Caption {
+  lesson = working(game, "The last print")
+    else "No print came up, so we could only guess. A thump has to land just as the ring closes."
   Caption {
-    heading: "It was wearing {name}’s face",
-    words: "My jar is empty, and it slips away to the shore unnamed. {working} Never mind. It’ll be back.",
+    heading: "It was wearing {name_of(game, game.known_strangers()[0])}’s face",
+    words: "My jar is empty, and it slips away to the shore unnamed. {lesson} Never mind. It’ll be back.",
+  }
+}
+
+fn after_lost_tide(game: Game) -> Caption {
+  names = game.known_strangers().map(sitter => name_of(game, sitter))
+  lesson = working(game, "The last print that counted")
+    else "We had no print to go by, so we could only guess."
+  Caption {
+    heading: "The tide goes out with {in_words(game.circle().hidden_count())} unnamed",
+    words: "My jar is empty. They were wearing the faces of {names[0]}, {names[1]} and {names[2]}. {lesson} Never mind. It always comes in again.",
   }
 }
 
@@ -86,7 +156,7 @@ fn while_playing(game: Game, counts_aloud: Bool) -> Caption {
       words: "Thump just as the ring closes on your hands. Then the cloth is passed on one seat.",
     }
     :verses => Caption {
-      heading: "Verse {waulking.verse_number} of {waulking.song.verses.size}",
+      heading: with_count(game, "Verse {waulking.verse_number} of {waulking.song.verses.size}"),
       words: verse_words(game, counts_aloud) + news(game),
     }
     :chorus | :done => Caption {
@@ -94,7 +164,7 @@ fn while_playing(game: Game, counts_aloud: Bool) -> Caption {
       words: "There’s nothing left to count. Keep up, and finish the cloth!",
     }
     :hush => Caption {
-      heading: "The song has ended",
+      heading: with_count(game, "The song has ended"),
       words: "Nobody gets up. There will be no more prints, so talk it over, and both whisper the same seat."
         + (closing_advice(game, counts_aloud) else reminder(game, counts_aloud)),
     }
@@ -102,6 +172,11 @@ fn while_playing(game: Game, counts_aloud: Bool) -> Caption {
 }
 
 fn verse_words(game: Game, counts_aloud: Bool) -> Text {
+  if game.circle().dried_by() is not none {
+    return "This verse’s print has dried, now that its maker is named. Keep thumping."
+      + reminder(game, counts_aloud)
+  }
+
   if game.rhythm.waulking.is_guttering() { return "The lamp gutters! Count the passes from now." }
   sighting = game.rhythm.fresh_sighting()
     else return "A cold print is going round unseen. Keep thumping, and count the passes."
@@ -144,7 +219,10 @@ fn reminder(game: Game, counts_aloud: Bool) -> Text {
 
   // Once anyone has changed seats, an old count on its own could lead to the wrong neighbour.
   if not counts_aloud or sighting.sitters_at_gutter != game.circle().sitters { return "" }
-  " The last one reached {finder(game, sighting)} after {describe_passes(sighting.passes)}."
+
+  // On a tide, a later print may have come up and stopped counting.
+  print = if game.kind() == :tide { "An earlier print" } else { "The last one" }
+  " {print} reached {finder(game, sighting)} after {describe_passes(sighting.passes)}."
 }
 
 // What has happened on this beat that changes the count.
@@ -176,7 +254,14 @@ expect describe_passes([:widdershins, :sunwise, :widdershins])
 
 // The picture, for someone who can't see it.
 pub fn describe_table(game: Game) -> Text {
-  names = List.filled_by(game.night().seats, seat => islander_at(game, seat).called)
+  names = game.circle().sitters.map(sitter => {
+    if game.kind() == :tide and game.known_strangers().find(sitter) is some(others) {
+      "{name_of(game, sitter)} ({tale.chapter(game.night().visitor_after(others)).visitor})"
+    } else {
+      name_of(game, sitter)
+    }
+  })
+
   "A child’s crayon drawing of the table. Sunwise from the left: {names.join(", ")}"
 }
 
@@ -188,5 +273,6 @@ pub fn finger_words(game: Game, player: Player) -> Text {
   if game.is_changing(finger.seat) { return "{name}: wait till they sit" }
   suspect = islander_at(game, finger.seat).called
   if game.cleared.has(game.circle().sitters[finger.seat]) { return "{name}: it isn’t {suspect}" }
+  if game.circle().named.has(game.circle().sitters[finger.seat]) { return "{name}: already named" }
   if finger.has_whispered { "{name} whispers “{suspect}”" } else { "{name} points at {suspect}" }
 }

@@ -1,16 +1,17 @@
 import random
-import ../rules/night { Night }
+import ../rules/night { Kind, Night }
 import ../rules/playing {
-  begin, innocent_seats, name, name_together, next_thump, play_until_print, stranger_seat,
-  with_print_under_calum,
+  begin, bring_up, go_to, hidden_seats, innocent_seats, mondays_tide, name, name_together,
+  next_thump, play_until_print, stranger_seat, with_print_under_calum,
 }
 import ../rules/ring { neighbour_seats }
 
 test "the words tell of each gutter, turn and change of seats, and of no others" (
   night: Night,
+  kind: Kind,
   seed: u32,
 ) {
-  var game = begin(night, seed: seed), last_step = 1, sitters = game.circle().sitters
+  var game = begin(night, seed: seed, kind: kind), last_step = 1, sitters = game.circle().sitters
   while game.is_singing() {
     words = caption_for(game, false).words
     expect words.contains("gutters") == (game.part() == :verses and game.circle().passes.is_empty())
@@ -104,12 +105,17 @@ fn chair_advised(words: Str, seats: Int) -> Int {
 // A print as the players saw it: who found it, its passes, and who sat where at its gutter.
 data Seen { finder: Player, steps: List<Int>, faces: List<Int> }
 
+// Whoever left it, by retracing its passes.
+fn Seen.maker(self) -> Int {
+  @faces[(@finder.seat(@faces.size) - @steps.sum()).floor_mod(@faces.size)]
+}
+
 fn expect_good_advice(game: Game, seen: Seen) {
   has_turned = seen.steps.has(1) and seen.steps.has(-1)
   for counts_aloud in [false, true] {
     // Neighbours are named in the gossip before the advice, and in the news after it.
     whole = caption_for(game, counts_aloud).words
-    rest = whole.cut_text("one more wash.").1 else whole
+    rest = whole.cut_text("one more wash.").1 else whole.cut_text("still hidden.").1 else whole
     words = rest.strip_suffix(news(game)) else rest
     says_to_follow = words.contains("follow whoever sat there at the gutter")
     expect says_to_follow == (seen.faces != game.circle().sitters)
@@ -124,7 +130,7 @@ fn expect_good_advice(game: Game, seen: Seen) {
     if not counts_aloud { continue }
     chair = chair_advised(words, seen.faces.size)
     seat = if says_to_follow { game.circle().seat_of(seen.faces[chair]) } else { chair }
-    expect seat == stranger_seat(game)
+    expect seat == game.circle().seat_of(seen.maker()) and hidden_seats(game).has(seat)
   }
 }
 
@@ -192,4 +198,150 @@ test "if Eilidh wasn't asked to count, the song ends with her advice and no coun
     == "Nobody gets up. There will be no more prints, so talk it over, and both whisper the same seat. "
       + "The last print reached Calum. Go back the way it came from Calum, a seat for each pass, "
       + "then follow whoever sat there at the gutter."
+}
+
+test "on a tide, Eilidh goes by the latest print whose maker is hidden, and leads to that maker" (
+  night: Night,
+  seed: u32,
+) {
+  var game = begin(night, seed: seed, kind: :tide), rng = random.new(seed)
+  var faces = game.circle().sitters, steps = List<Int>(), prints = List<(Int, Seen)>()
+  while true {
+    verse = game.rhythm.waulking.verse_number
+    if game.rhythm.waulking.is_guttering() {
+      faces = game.circle().sitters
+      steps = []
+    }
+
+    for player in Player.all {
+      if rng.below(2) > 0 and game.thump(player) == :raised_print {
+        prints.push((verse, Seen { finder: player, steps, faces }))
+      }
+    }
+
+    seat = rng.choice(hidden_seats(game)) else panic("someone is hidden")
+    is_last = game.circle().named.size == 2
+    if game.can_whisper()
+        and not is_last
+        and rng.below(if game.is_singing() { 40 } else { 1 }) == 0 {
+      name_together(edit game, seat)
+      prints.retain(((_, seen)) => not game.circle().named.has(seen.maker()))
+      if game.part() == :hush and prints.last() is some((6, seen)) {
+        expect_good_advice(game, seen)
+      }
+
+      game.sing()
+    }
+
+    words = caption_for(game, true).words
+    match prints.last() {
+      some((left_in, seen)) if left_in == verse => expect_good_advice(game, seen)
+      some((_, seen)) if seen.faces == game.circle().sitters and not words.contains("gutters!") => {
+        reminder = words.cut_text("An earlier print").1 else panic("she remembers it")
+        expect follow(reminder.cut('.').0, night.seats) == game.circle().seat_of(seen.maker())
+      }
+      else => expect not words.contains("reached") and not words.contains("came up")
+    }
+
+    if is_last and not game.is_singing() { return }
+    travel = game.circle().travel
+    next_thump(edit game)
+    steps.push(game.circle().travel - travel)
+  }
+}
+
+test "the words keep count of those still hidden, and say when a print has dried" {
+  var game = mondays_tide()
+  bring_up(edit game, :right, 1, 2)
+  expect caption_for(game, true).heading == "Verse 1 of 6 (three still hidden)"
+  name_together(edit game, 7)
+  expect caption_for(game, true).heading == "That isn’t Flora. It’s the Seal Wife!"
+  expect caption_for(game, true).words.ends_with("the end of it. Two are still hidden.")
+  game.sing()
+  expect caption_for(game, true).heading == "Verse 1 of 6 (two still hidden)"
+  expect caption_for(game, true).words
+    .starts_with("A print came up under Calum’s hands after 2 passes")
+  name(edit game, :left, 7)
+  expect finger_words(game, :left) == "Ishbel: already named"
+  expect describe_table(game)
+    .ends_with("Angus, Peigi, Calum, Kirsty, Donald, Flora (the Seal Wife)")
+
+  // Verse 2's print is Kirsty's, and hasn't come up.
+  go_to(edit game, 2, each(0, 1))
+  name_together(edit game, 5)
+  expect caption_for(game, true).words
+    .ends_with("was theirs, and dries at once. One is still hidden.")
+  game.sing()
+  expect caption_for(game, true).words
+    == "This verse’s print has dried, now that its maker is named. Keep thumping. "
+      + "An earlier print reached Calum after 2 passes sunwise."
+  name_together(edit game, 1)
+  expect caption_for(game, true).heading == "It’s only Morag (one still hidden)"
+  game.sing()
+  name_together(edit game, 2)
+  expect caption_for(game, true).heading == "That isn’t Angus. It’s Auntie Partan!"
+  expect caption_for(game, true).words.ends_with("both claws. That’s all three.")
+}
+
+test "naming the last print's maker once the song has ended takes away its count" {
+  var game = mondays_tide()
+  bring_up(edit game, :right, 5, 5)
+  bring_up(edit game, :right, 6, 7)
+  game.advance(600_000)
+  expect caption_for(game, true).words.contains("The last print reached Calum after 7 passes")
+  name_together(edit game, 5)
+  expect not caption_for(game, true).words.contains("reached")
+  game.sing()
+  expect caption_for(game, true).heading == "The song has ended (two still hidden)"
+  expect caption_for(game, true).words
+    .ends_with("same seat. An earlier print reached Calum after 5 passes sunwise.")
+}
+
+test "the reminder and a lost tide's working pass over a named visitor's print" {
+  var game = mondays_tide()
+  bring_up(edit game, :right, 1, 2)
+  bring_up(edit game, :left, 2, 1)
+  name_together(edit game, 7)
+  game.sing()
+  go_to(edit game, 3, 1)
+  expect caption_for(game, true).words
+    == "A cold print is going round unseen. Keep thumping, and count the passes. "
+      + "An earlier print reached Calum after 2 passes sunwise."
+  for seat in [1, 3] {
+    name_together(edit game, seat)
+    game.sing()
+  }
+
+  expect game.stage == :lost and not Shell.all.any(pearl => game.has_earned(pearl))
+  expect caption_for(game, true).heading == "The tide goes out with two unnamed"
+  expect caption_for(game, true).words.contains(
+    "Flora, Angus and Kirsty. The last print that counted reached Calum after 2 passes sunwise, from where Angus sat"
+  )
+}
+
+test "each tide has its day's visitor and the next two days', and nothing in it is said twice" {
+  visitors = [
+    "the Seal Wife", "the Tangle Man", "Auntie Partan", "the Conger Boy", "the Lantern Widow",
+    "Grandmother Ebb", "the Seal Wife", "the Tangle Man",
+  ]
+  var said = Set<Text>()
+  for night in Night.all {
+    for kind in Kind.all {
+      var game = Game(night, 1, kind: kind)
+      said.add(caption_for(game, false).words)
+      game.sing()
+      game.advance(600_000)
+      for index, seat in hidden_seats(game) {
+        name_together(edit game, seat)
+        expect caption_for(game, false).heading.ends_with("It’s {visitors[Int(night) + index]}!")
+        said.add(caption_for(game, false).words.first_bytes(30))
+        game.sing()
+      }
+
+      game.advance(600_000)
+      said.add(caption_for(game, false).words)
+    }
+  }
+
+  expect said.size == 6 * (3 + 5)
 }
