@@ -225,6 +225,25 @@ main > header {
   color: var(--lamp);
 }
 
+.pearls {
+  display: inline-flex;
+  gap: 0.15rem;
+}
+
+.pearl {
+  flex: none;
+  width: 0.7em;
+  height: 0.7em;
+  border: 1px solid;
+  border-radius: 50%;
+  opacity: 0.5;
+}
+
+.pearl.earned {
+  background: radial-gradient(circle at 35% 30%, #fff 25%, #b9d4ea);
+  opacity: 1;
+}
+
 .measure {
   color: var(--dim);
   font-style: italic;

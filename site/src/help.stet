@@ -34,6 +34,10 @@ pub view Help(on.close) {
       "Sunwise is clockwise, and a pass widdershins undoes one. If someone changes chairs, wait till they sit, and name their new seat."
     </p>
     <p>
+      <strong>"The spring tide"</strong>
+      " comes once all six nights are won, and each day offers it. Three strangers take turns to leave the print, through six verses. Naming one uses no water, and their prints stop counting. You earn a pearl for naming all three, one for wasting no wash, and one if you each land two thumps in three."
+    </p>
+    <p>
       <kbd>"Esc"</kbd>" pauses, and "<kbd>"Space"</kbd>
       " moves the story on. You can tap the keys on the screen instead, or play alone with a hand for each."
     </p>

@@ -36,6 +36,19 @@ pub fn open_page(night: Night = :monday, best: Int = 0) -> BrowserTab {
   tab
 }
 
+// A save in which all six nights are won, with two shells each.
+pub const won_week = `{"shells": {"monday": 2, "tuesday": 2, "wednesday": 2, "thursday": 2, "friday": 2, "saturday": 2}}`
+
+pub fn open_tide(night: Night = :monday) -> BrowserTab {
+  tab = open_blank_tab()
+  tab.store(:local, "one-too-many-singing", won_week)
+  tab.set_frame_rate(10)
+  tab.visit("/")
+  tab.click("{night.title}, 2 shells")
+  tab.click("Spring tide, 0 pearls")
+  tab
+}
+
 pub fn heading(tab: BrowserTab) -> Text { tab.texts(css(".story h2")).join("") }
 
 pub fn words(tab: BrowserTab) -> Text { tab.texts(css(".story [role=status] p")).join("") }
@@ -69,6 +82,11 @@ pub data Reckoning { finder: Text, suspect: Text, sunwise: Int, widdershins: Int
 // Starts the song, thumps until a print comes up, and counts back to whoever left it.
 pub fn count_honestly(tab: BrowserTab) -> Reckoning {
   tab.click("Start the song")
+  count_next_print(tab)
+}
+
+// The cloth has to be going sunwise at the gutter, as it is unless each verse has one turn.
+pub fn count_next_print(tab: BrowserTab) -> Reckoning {
   while not words(tab).starts_with("The lamp gutters!") { thump_next_beat(tab) }
   faces = company(tab)
   var sunwise = 0, widdershins = 0, goes_sunwise = true

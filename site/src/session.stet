@@ -3,7 +3,7 @@
 import ./picture/frame { Blow, Frame, Leaf, Wash }
 import ./progress
 import ./rules/game { Game, Shell }
-import ./rules/night { Night }
+import ./rules/night { Kind, Night }
 import ./rules/ring { Player, Way }
 import ./rules/timekeeper { Timekeeper, longest_step }
 import ./sound/conductor
@@ -15,7 +15,7 @@ const breath = 1000.0
 const wash_time = 2200.0
 
 pub var leaf = Leaf.cover
-pub var game = new_game(:monday)
+pub var game = new_game(:monday, :ordinary)
 pub var is_paused = false
 var clock = Timekeeper()
 var last_blows = Map<Player, Blow>()
@@ -49,11 +49,13 @@ pub fn this_frame() -> Frame {
   }
 }
 
-fn new_game(night: Night) -> Game { Game(night, Random.below(1_000_000_000)) }
+fn new_game(night: Night, kind: Kind) -> Game {
+  Game(night, Random.below(1_000_000_000), kind: kind)
+}
 
-pub fn begin(night: Night) {
+pub fn begin(night: Night, kind: Kind = :ordinary) {
   @leaf = :kitchen
-  @game = new_game(night)
+  @game = new_game(night, kind)
   @is_paused = false
   @last_wash = none
   conductor.stop()
@@ -80,7 +82,7 @@ fn advance(step: Size) {
 }
 
 fn save_shells() {
-  progress.record(@game.night(), Shell.all.count(shell => @game.has_earned(shell)))
+  progress.record(@game.night(), @game.kind(), Shell.all.count(shell => @game.has_earned(shell)))
 }
 
 // Starts the song, or takes it up again.

@@ -33,6 +33,8 @@ pub view Story() {
 }
 
 view Choices(night: Night) {
+  is_tide = session.game.kind() == :tide
+
   match session.game.stage {
     :waiting => {
       <Onward label="Start the song" on.press={session.sing()}/>
@@ -47,6 +49,18 @@ view Choices(night: Night) {
           "Ask Eilidh to count"
         </label>
       }
+      if is_tide {
+        <span class="measure" role="img" aria-label="Best so far, {pearls_in_words(night)}">
+          "Best so far "<Pearls night={night}/>
+        </span>
+      } else if progress.next_night is none {
+        <button
+          aria-label="Spring tide, {pearls_in_words(night)}"
+          on.click={session.begin(night, kind: :tide)}
+        >
+          "Spring tide"<Pearls night={night}/>
+        </button>
+      }
     }
     :playing if session.is_paused => <Onward label="Carry on" on.press={session.sing()}/>
     :playing => {
@@ -56,10 +70,15 @@ view Choices(night: Night) {
     :mistaken => <Onward label="Say sorry and carry on" on.press={session.sing()}/>
     :met => <Onward label="Make room and carry on" on.press={session.sing()}/>
     :unmasked => <Onward label="Finish the cloth together" on.press={session.sing()}/>
+    :won if is_tide and night.next() is some(next) => <OnToTide
+      label="On to {next.title}’s tide"
+      night={next}
+    />
     :won => <Onward
       label="On to {night.next()?.title else "Sunday"}"
       on.press={session.turn_to(night.next())}
     />
+    :lost if is_tide => <OnToTide label="Try this tide again" night={night}/>
     :lost => <Onward label="Try this night again" on.press={session.begin(night)}/>
   }
 }
@@ -69,16 +88,46 @@ view Onward(label: Str, on.press) {
   <button id="onward" class="primary" autofocus on.click={on.press()}>{label}</button>
 }
 
+view OnToTide(label: Str, night: Night) {
+  <button
+    id="onward"
+    class="primary"
+    autofocus
+    aria-label="{label}, {pearls_in_words(night)}"
+    on.click={session.begin(night, kind: :tide)}
+  >
+    {label}<Pearls night={night}/>
+  </button>
+}
+
+fn pearls_in_words(night: Night) -> Text { progress.pearls(night).with_noun("pearl", "pearls") }
+
+// The best that this day's tide has earned.
+view Pearls(night: Night) {
+  <span class="pearls">
+    for index in 0..Shell.all.size {
+      <span class="pearl" class.earned={index < progress.pearls(night)}></span>
+    }
+  </span>
+}
+
 // Gives it the focus back after a click elsewhere. Doing so any sooner would stop a drag from
 // selecting the words.
 pub fn focus_onward() { Window.focus("onward") }
 
 view Shells(game: Game) {
-  <ul class="shells" aria-label="Shells left on the doorstep">
+  is_tide = game.kind() == :tide
+
+  <ul class="shells" aria-label="{if is_tide { "Pearls" } else { "Shells" }} left on the doorstep">
     for shell in Shell.all {
       <li class.earned={game.has_earned(shell)}>
-        <Icon name={icons.shell}/>
-        {caption.shell_words(game, shell)}
+        if is_tide {
+          <span class="pearl" class.earned={game.has_earned(shell)}></span>
+          {caption.pearl_words(game, shell)}
+        } else {
+          <Icon name={icons.shell}/>
+          {caption.shell_words(game, shell)}
+        }
       </li>
     }
   </ul>

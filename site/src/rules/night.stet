@@ -20,7 +20,9 @@ pub fn Night.next(self) -> Night? { Night.all.get(Int(self) + 1) }
 
 // The night whose visitor is met after this many others. They go by the order of naming, so that
 // who one turns out to be says nothing of the rest.
-pub fn Night.visitor_after(self, others: Int) -> Night { Night.all[(Int(self) + others) % Night.all.size] }
+pub fn Night.visitor_after(self, others: Int) -> Night {
+  Night.all[(Int(self) + others) % Night.all.size]
+}
 
 // Each day has an ordinary night, and a longer one on the spring tide.
 pub table Kind | verses: Size | strangers: Size {
