@@ -3,7 +3,7 @@ import ./picture/frame { Blow, Frame, Wash }
 import ./picture/tracing { marks_of }
 import ./rules/game { Game, with_strangers }
 import ./rules/night { Night }
-import ./rules/playing { name }
+import ./rules/playing { name, name_together, next_thump, play_until_print }
 import ./rules/ring { Player, neighbour_seats }
 import ./sound/tunes { phrase_for }
 import ./story/caption { caption_for, describe_table, finger_words }
@@ -84,4 +84,62 @@ test "nothing gives the stranger or the print away, through a whole song and a w
     for edit world in worlds { world.game.sing() }
     expect_alike(worlds)
   }
+}
+
+// Both tides have one stranger in common, who is named. They differ in the other two, and so in
+// where the named one's seat comes among the three.
+test "naming one stranger gives nothing away about the others" {
+  set_time_limit(120s)
+  night = each(Night.all)
+  seats = neighbour_seats(night.seats)
+  (known, innocent) = (seats[2], seats[5])
+  var worlds = [[known, seats[0], seats[1]], [known, seats[4], seats[3]]].map(strangers => Frame {
+    game: with_strangers(Game(night, 1, kind: :tide), strangers),
+    counts_aloud: true,
+    may_zoom: true,
+  })
+
+  for edit world in worlds {
+    world.game.sing()
+    play_until_print(edit world.game)
+    if world.game.rhythm.waulking.swap() is not none { next_thump(edit world.game) }
+  }
+
+  wash_alike(edit worlds, known)
+  var frames = 0
+  while worlds[0].game.is_singing() {
+    wait(edit worlds, 430)
+    frames += 1
+    thump_in_vain(edit worlds, Player.all[frames % 2])
+    expect_alike(worlds)
+  }
+
+  wash_alike(edit worlds, innocent)
+  expect worlds[0].game.circle().named == [known] and worlds[0].game.cleared == [innocent]
+}
+
+test "nor does it tell where that stranger came in the order, beyond whose the last print was" {
+  var worlds = [[2, 7, 5], [7, 2, 5]].map(strangers => Frame {
+    game: with_strangers(Game(:monday, 1, kind: :tide), strangers),
+    counts_aloud: true,
+  })
+
+  for edit world in worlds { world.game.sing() }
+  wait(edit worlds, 600_000)
+  for sitter in each([2, 7], [5, 2]) { wash_alike(edit worlds, sitter) }
+}
+
+fn wash_alike(edit worlds: List<Frame>, sitter: Int) {
+  for edit world in worlds {
+    name_together(edit world.game, world.game.circle().seat_of(sitter))
+    world.last_wash = Wash { sitter, time: world.now }
+  }
+
+  for _ in 0..4 {
+    wait(edit worlds, 1000)
+    expect_alike(worlds, is_detailed: true)
+  }
+
+  for edit world in worlds { world.game.sing() }
+  expect_alike(worlds)
 }

@@ -22,9 +22,10 @@ fn share_of_beat(game: Game) -> F64 {
   F64(game.rhythm.since_thump()) / F64(game.rhythm.beat_length())
 }
 
-// The song goes on after a wasted wash, so that leaves the cloth where it was, even in mid-pass.
+// The song goes on after any wash but the last, so that leaves the cloth where it was, even in
+// mid-pass.
 pub fn cloth_phase(game: Game) -> F64 {
-  is_held = game.stage == :mistaken and game.part() == :verses
+  is_held = game.stage is :mistaken | :met and game.part() == :verses
   if is_held { share_of_beat(game) } else { phase(game) }
 }
 

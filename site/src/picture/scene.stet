@@ -1,10 +1,11 @@
 // Puts the whole picture together, from the back to the front.
+import ../rules/night { Night }
 import ../rules/ring { Player }
-import ../story/islanders { islander }
+import ../story/islanders { Islander, islander }
 import ./company
 import ./eilidh
 import ./figure { Pose }
-import ./frame { Frame }
+import ./frame { Frame, Wash }
 import ./layout { centre }
 import ./marks
 import ./motion
@@ -16,6 +17,9 @@ import ./signs
 import ./tabletop
 import ./wash
 import ./white_crayon
+
+// In seconds. Any wash has finished running by then.
+const long_ago = 60.0
 
 pub fn draw(pen: Pen, frame: Frame) {
   match frame.leaf {
@@ -42,7 +46,7 @@ fn lean_in(pen: Pen, frame: Frame) {
   game = frame.game
   named = frame.last_wash else return
   if game.stage == :lost or not frame.may_zoom { return }
-  closeness = if game.stage is :mistaken | :unmasked {
+  closeness = if game.stage is :mistaken | :met | :unmasked {
     ease(frame.seconds_since(named.time), 0.0, 0.8)
   } else {
     1.0 - ease(frame.seconds_since(frame.sung_at), 0.0, 0.7)
@@ -68,31 +72,62 @@ fn draw_kitchen(pen: Pen, frame: Frame, poses: [Pose]) {
   company.draw(pen, game, poses)
 }
 
-fn draw_washes(pen: Pen, frame: Frame, poses: [Pose]) {
+type Secret = neighbour(Islander) | visitor(Night)
+
+// The paint that went over one sitter, `age` seconds ago.
+data Brushful { secret: Secret, pose: Pose, age: F64, spread: F64 = 1.0 }
+
+fn brushfuls(frame: Frame, poses: [Pose], last: Wash) -> List<Brushful> {
   game = frame.game
-  named = frame.last_wash else return
-  var age = frame.seconds_since(named.time)
+  age = frame.seconds_since(last.time)
+  var all = List<Brushful>()
   if game.stage is :mistaken | :lost {
-    pose = poses[game.circle().seat_of(named.sitter)]
-    neighbour = islander(game.night(), named.sitter)
-    wash.over_seat(pen, pose.place, age, () => white_crayon.draw_secret(pen, neighbour, pose))
-
-    // On a night that's lost, the last drips find the stranger afterward.
-    age -= 1.6
+    secret = Secret.neighbour(islander(game.night(), last.sitter))
+    all.push(Brushful { secret, pose: poses[game.circle().seat_of(last.sitter)], age })
   }
 
-  stranger = game.known_strangers().last() else return
-  pose = poses[game.circle().seat_of(stranger)]
-  if game.stage != :lost {
-    wash.over_sheet(pen, age - 1.8, () => white_crayon.draw_sea(pen, age))
+  for others, sitter in game.known_strangers() {
+    secret = Secret.visitor(game.night().visitor_after(others))
+    var brushful = Brushful { secret, pose: poses[game.circle().seat_of(sitter)], age }
+    if not game.circle().named.has(sitter) {
+      // On a night that's lost, the last drips find the strangers afterward.
+      brushful.age -= 1.6
+    } else if sitter != last.sitter {
+      brushful.age = long_ago
+      brushful.spread = 0.0
+    } else if game.stage == :playing and not game.has_named_all() {
+      brushful.spread = 1.0 - ease(frame.seconds_since(frame.sung_at), 0.0, 0.7)
+    }
+
+    all.push(brushful)
   }
 
-  wash.over_seat(
-    pen,
-    pose.place,
-    age,
-    () => white_crayon.draw_visitor(pen, game.night(), pose, age),
-  )
+  all
+}
+
+fn draw_washes(pen: Pen, frame: Frame, poses: [Pose]) {
+  last = frame.last_wash else return
+  seconds = frame.seconds_since(0.0)
+  if frame.game.has_named_all() {
+    wash.over_sheet(
+      pen,
+      frame.seconds_since(last.time) - 1.8,
+      () => white_crayon.draw_sea(pen, seconds),
+    )
+  }
+
+  // Wax won't take paint, so one sitter's puddle mustn't dim the next one's crayon.
+  all = brushfuls(frame, poses, last)
+  for it in all {
+    wash.where_wet(pen, it.pose.place, it.age, () => wash.puddle(pen, it.pose.place, it.spread))
+  }
+
+  for it in all {
+    wash.where_wet(pen, it.pose.place, it.age, () => match it.secret {
+      :neighbour(neighbour) => white_crayon.draw_secret(pen, neighbour, it.pose)
+      :visitor(night) => white_crayon.draw_visitor(pen, night, it.pose, seconds, spread: it.spread)
+    })
+  }
 }
 
 fn draw_play(pen: Pen, frame: Frame, poses: [Pose]) {

@@ -65,25 +65,28 @@ fn lay_paint(pen: Pen) {
   solid(pen, whole_sheet, "#2f8fe638")
 }
 
-// A brushful over one sitter. `age` is in seconds, and `draw_wax` shows only where the paper is
-// wet.
-pub fn over_seat(pen: Pen, place: Point, age: F64, draw_wax: fn()) {
+// Draws just where a brushful over this place has run to. `age` is in seconds.
+pub fn where_wet(pen: Pen, place: Point, age: F64, draw: fn()) {
   if age <= 0.0 { return }
   Paper.save(pen)
   if age < 2.8 {
     Paper.clip(pen, wet_above(place.y - 300.0 + 560.0 * ease(age, 0.0, 2.8)))
   }
 
-  // The paint gathers over the sitter, which dims their colours so that the white stands out.
-  for layer in 0..9 {
-    puddle =
-      blot(place.toward(centre, 0.11 - 0.012 * F64(layer)), 168.0 - 10.0 * F64(layer), F64(layer))
-    solid(pen, puddle, if layer % 3 == 0 { "#1f86b836" } else { "#12348020" })
-    draw_rim(pen, puddle, "#17407a30", 2.0)
-  }
-
-  draw_wax()
+  draw()
   Paper.restore(pen)
+}
+
+// The paint gathers over a sitter, which dims their colours so that the white stands out. As
+// `spread` goes from 1 to 0, it draws in until it's on nobody else.
+pub fn puddle(pen: Pen, place: Point, spread: F64) {
+  for layer in 0..9 {
+    middle = (place - at(0, 8)).toward(place.toward(centre, 0.11 - 0.012 * F64(layer)), spread)
+    reach = 78.0 - 2.5 * F64(layer) + spread * (90.0 - 7.5 * F64(layer))
+    pool = blot(middle, reach, F64(layer))
+    solid(pen, pool, if layer % 3 == 0 { "#1f86b836" } else { "#12348020" })
+    draw_rim(pen, pool, "#17407a30", 2.0)
+  }
 }
 
 pub fn over_sheet(pen: Pen, age: F64, draw_wax: fn()) {

@@ -55,18 +55,24 @@ pub fn draw_secret(pen: Pen, islander: Islander, pose: Pose) {
   }
 }
 
-pub fn draw_visitor(pen: Pen, night: Night, pose: Pose, seconds: F64) {
-  placed(pen, pose.place, scale: figure.size, () => trace(pen, body_of(night)))
-  placed(pen, pose.face(), scale: figure.size, tilt: pose.tilt, () => {
-    draw_head(pen, night, seconds)
-  })
+// A visitor who sits on at the table has no `spread`, and keeps clear of their neighbours and
+// of what's drawn on it.
+pub fn draw_visitor(pen: Pen, night: Night, pose: Pose, seconds: F64, spread: F64 = 1.0) {
+  size = figure.size * (0.8 + 0.2 * spread)
+  placed(pen, pose.place, scale: size, () => trace(pen, body_of(night)))
+  placed(pen, pose.face(), scale: size, tilt: pose.tilt, () => { draw_head(pen, night, seconds) })
 
   for index, hand in pose.hands {
     forearm = hand - pose.elbow(index)
     splayed = forearm * (60.0 / forearm.length()) + (hand - pose.hands[1 - index]) * 0.7
     placed(pen, hand, tilt: splayed.x.atan2(-splayed.y), () => {
       trace(pen, oval(0, 2, 9, 10))
-      draw_long_fingers(pen, seconds + F64(index))
+      placed(
+        pen,
+        at(0, 0),
+        scale: 0.4 + 0.6 * spread,
+        () => draw_long_fingers(pen, seconds + F64(index)),
+      )
     })
   }
 }

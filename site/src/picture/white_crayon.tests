@@ -1,6 +1,10 @@
 import ../rules/game { Game }
-import ../rules/playing { begin, innocent_seats, name_together, stranger_seat }
-import ../story/islanders { islander_at }
+import ../rules/playing {
+  begin, bring_up, hidden_seats, innocent_seats, mondays_tide, name_together, next_thump,
+  play_until_print, stranger_seat,
+}
+import ../rules/ring { Player }
+import ../story/islanders { islander, islander_at }
 import ./frame { Frame, Wash }
 import ./onlooker { Picture, look_at }
 import ./point { sheet_width }
@@ -105,5 +109,105 @@ test "Dad and all six visitors are drawn on Sunday, and the cover gives only the
     == Night.all[..nights]
   for name in ["dad's head", "sail", "Just enough"] {
     expect marks.any(mark => mark.text == name) == (leaf == :sunday)
+  }
+}
+
+fn carry_on(edit moment: Frame) {
+  moment.game.sing()
+  moment.sung_at = moment.now
+  moment.now += 1000.0
+}
+
+test "each wash on a tide adds one visitor, and only the third brings the sea" (
+  night: Night,
+  seed: u32,
+) {
+  var moment = Frame { game: begin(night, seed: seed, kind: :tide) }, shown = Set<(Night, Int)>()
+  moment.game.advance(600_000)
+  for others, seat in hidden_seats(moment.game) {
+    wash_over(edit moment, seat)
+    shown.add((Night.all[(Int(night) + others) % 6], seat))
+    for _ in 0..2 {
+      picture = look_at(moment, is_detailed: true)
+      expect Set.of(visitors(picture)) == shown
+        and puddles(picture) == Set.of(visitors(picture).map(it => it.1))
+      expect picture.all(:cutout, "fish").is_empty() == (others < 2)
+      expect picture.all(:words, "2 washes").size == 1
+      carry_on(edit moment)
+    }
+  }
+}
+
+test "a lost tide shows all three, and those who were named are there all along" {
+  var moment = Frame { game: mondays_tide() }
+  bring_up(edit moment.game, :right, 1, 2)
+  for seat in [7, 1, 3] {
+    carry_on(edit moment)
+    wash_over(edit moment, seat)
+  }
+
+  expect visitors(look_at(moment)) == [(:monday, 7), (:tuesday, 2), (:wednesday, 5)]
+  expect look_at(moment).all(:cutout, "fish") == []
+  moment.now -= 5900.0
+  expect visitors(look_at(moment)) == [(:monday, 7)]
+}
+
+test "the cloth lies still while a visitor is met, and the print stays only if it's another's" {
+  (seat, prints) = each((2, List<Int>()), (7, [4]))
+  var moment = Frame { game: mondays_tide(), counts_aloud: true, now: 9000.0 }
+  bring_up(edit moment.game, :right, 1, 2)
+  moment.game.advance(500)
+  folds = look_at(moment).folds()
+  wash_over(edit moment, seat)
+  expect look_at(moment).folds() == folds
+  carry_on(edit moment)
+  expect look_at(moment).folds() == folds and look_at(moment).prints() == prints
+  expect look_at(moment).all(:words, "2 back").size == prints.size
+}
+
+test "a named visitor takes their white crayon to a new seat, and leaves the old one as it was" {
+  var moment = Frame { game: begin(:thursday, kind: :tide) }
+  moment.game.advance(40_000)
+  play_until_print(edit moment.game)
+  next_thump(edit moment.game)
+  wash_over(edit moment, hidden_seats(moment.game)[0])
+  carry_on(edit moment)
+  visitor = moment.game.circle().named[0]
+  var old_seat = moment.game.circle().seat_of(visitor)
+  while not innocent_seats(moment.game).has(old_seat) {
+    old_seat = moment.game.circle().seat_of(visitor)
+    next_thump(edit moment.game)
+    for player in Player.all { _ = moment.game.thump(player) }
+    picture = look_at(moment)
+    [body] = picture.all(:line, body_of(:thursday)) else panic("they're drawn once")
+    [guest] = picture.all(:cutout, "{islander(:thursday, visitor).name}'s body")
+      else panic("so is the guest")
+    expect body.grip.origin == guest.grip.origin
+  }
+
+  for _ in 0..2 { next_thump(edit moment.game) }
+  new_seat = moment.game.circle().seat_of(visitor)
+  picture = look_at(moment)
+  expect visitors(picture) == [(:thursday, new_seat)] and puddles(picture) == Set.of([new_seat])
+  expect picture.faces()[old_seat] == islander_at(moment.game, old_seat).name
+
+  expect moment.game.can_whisper()
+  name_together(edit moment.game, new_seat)
+  expect moment.game.stage == :playing and moment.game.washes_left() == 2
+  name_together(edit moment.game, old_seat)
+  expect moment.game.stage == :mistaken and moment.game.washes_left() == 1
+}
+
+test "a visitor who sits on keeps their paint off everyone else" (seed: u32) {
+  var moment = Frame { game: begin(:saturday, seed: seed, kind: :tide) }
+  moment.game.advance(600_000)
+  seat = hidden_seats(moment.game)[seed % 3]
+  wash_over(edit moment, seat)
+  carry_on(edit moment)
+  picture = look_at(moment)
+  for paint in picture.marks.filter(mark => mark.colour.starts_with("#1f86b8")) {
+    for other, chair in picture.chairs() {
+      expect other == seat or paint.points().all(point => (point - chair).length() > 20.0)
+    }
   }
 }
