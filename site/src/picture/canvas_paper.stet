@@ -78,7 +78,7 @@ pub CanvasPaper is Paper {
 
   fn write(self, pen: Pen, text: Str, place: Point, height: F64, colour: Str) {
     context = context_of(pen)
-    (strokes, width) = lettering.strokes_of(text, height)
+    (strokes, width) = (lettering.strokes_of(text, height), lettering.width_of(text, height))
     context.save()
     move_origin(context, place - at(width, height) / 2.0, 1.0, 0.0)
     wax.pick_up(context, colour, 1.0 + height * 0.11)

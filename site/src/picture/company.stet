@@ -4,10 +4,10 @@ import ../rules/game { Game }
 import ../rules/ring { is_neighbour_seat }
 import ../story/islanders { islander_at }
 import ./colours
-import ./crayon { placed }
+import ./crayon { placed, solid }
 import ./cutout { paste }
 import ./figure { Pose }
-import ./lettering { write }
+import ./lettering { width_of, write }
 import ./looks { colour_of }
 import ./motion { layout_of }
 import ./point { Point, at, wobble }
@@ -48,8 +48,11 @@ fn grip(game: Game, seat: Int) -> List<Point> {
 
 pub fn draw(pen: Pen, game: Game, poses: [Pose]) {
   for seat in 0..poses.size { figure.draw_chair(pen, layout_of(game).chair(seat)) }
-  for seat, pose in poses {
-    figure.draw(pen, islander_at(game, seat), pose)
+  for seat, pose in poses { figure.draw(pen, islander_at(game, seat), pose) }
+}
+
+pub fn draw_names(pen: Pen, game: Game) {
+  for seat in 0..game.night().seats {
     if motion.walker(game, seat) is none { draw_name(pen, game, seat) }
   }
 }
@@ -66,6 +69,11 @@ fn draw_name(pen: Pen, game: Game, seat: Int) {
 
   name = sitter.called
   placed(pen, layout_of(game).chair(seat) + offset, () => {
-    paste(pen, name, at(48, 12), sheet => write(sheet, name, at(0, 0), 15, colour: colour))
+    paste(pen, name, at(52, 14), sheet => {
+      // A strip of clean paper keeps it readable, whatever passes behind.
+      reach = width_of(name, 15) / 2.0 - 5.0
+      solid(sheet, "M{-reach} -12H{reach}a12 12 0 0 1 0 24H{-reach}a12 12 0 0 1 0 -24Z", colours.paper)
+      write(sheet, name, at(0, 0), 15, colour: colour)
+    })
   })
 }

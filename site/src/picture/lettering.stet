@@ -54,8 +54,14 @@ pub fn write(pen: Pen, text: Str, place: Point, height: F64, colour: Str = colou
   Paper.write(pen, text, place, height, colour)
 }
 
-// The strokes of a line of text from its top left corner, and how wide it is.
-pub fn strokes_of(text: Str, height: F64) -> (Path2D, F64) {
+pub fn width_of(text: Str, height: F64) -> F64 {
+  var width = -letter_gap
+  for letter in text.upper_ascii().chars { width += glyph(letter).0 + letter_gap }
+  width * height / letter_height
+}
+
+// The strokes of a line of text, from its top left corner.
+pub fn strokes_of(text: Str, height: F64) -> Path2D {
   scale = height / letter_height
   strokes = Path2D()
   var x = 0.0
@@ -67,7 +73,7 @@ pub fn strokes_of(text: Str, height: F64) -> (Path2D, F64) {
     x += width + letter_gap
   }
 
-  (strokes, (x - letter_gap) * scale)
+  strokes
 }
 
 expect "ABCDEFGHIJKLMNOPQRSTUVWXYZ0123456789".bytes.all(letter => glyph(Char(letter)).1 != "")

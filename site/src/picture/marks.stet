@@ -24,7 +24,9 @@ pub fn draw_finger(pen: Pen, game: Game, player: Player) {
   finger = game.whispers.finger(player)
   colour = colour_of(player)
   (side, reach) = if player == :left { (-1.0, 57.0) } else { (1.0, 66.0) }
-  ring = oval(0, -9, reach, 82)
+
+  // It fits between a name that's written above and one that's written below.
+  ring = oval(0, -10, reach, 70)
   placed(pen, layout_of(game).chair(finger.seat), () => {
     if not finger.has_whispered { return dashed_line(pen, ring, colour, 5.5) }
     line(pen, ring, colour: colour, width: 7.0)

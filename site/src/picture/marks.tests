@@ -1,4 +1,4 @@
-import ../rules/night { Night }
+import ../rules/night { Kind, Night }
 import ../rules/playing {
   begin, innocent_seats, name_together, next_thump, play_until_print, stranger_seat,
   with_print_under_calum,
@@ -7,7 +7,7 @@ import ../rules/rhythm { Thump }
 import ../rules/ring { is_neighbour_seat }
 import ../story/islanders { islander }
 import ./frame { Blow, Frame }
-import ./onlooker { Picture, crayon_of, look_at }
+import ./onlooker { Picture, along, clearance, crayon_of, look_at }
 
 fn picture_of(game: Game, counts_aloud: Bool = true) -> Picture {
   look_at(Frame { game, now: 60_000.0, counts_aloud })
@@ -217,5 +217,31 @@ test "all that the players go by is drawn after the table, and what's on a guest
   for player in Player.all {
     expect over_guests.ring(player) == 1.0
     expect over_guests.lines(crayon_of(player)).any(mark => mark.grip.is_dashed)
+  }
+}
+
+test "a ring misses its own sitter's name, and every name is on clean paper in front of the rings" {
+  (night, kind) = (each(Night.monday, :wednesday, :saturday), each(Kind.all))
+  var game = begin(night, kind: kind)
+  game.advance(600_000)
+  for _ in 0..night.seats {
+    for player in Player.all { game.point(player, :sunwise) }
+    game.whisper(:left)
+    picture = look_at(Frame { game }, is_detailed: true)
+    for player in Player.all {
+      front = picture.marks.find_last_where(
+        mark => mark.colour == crayon_of(player) and mark.kind == :line and mark.width > 5.0
+      ) else panic("there's a ring")
+      ring = picture.marks[front]
+      expect ring.text.ends_with("Z")
+      for seat, sitter in game.circle().sitters {
+        name = picture.marks.find_where(
+          mark => mark.kind == :words and mark.text == islander(night, sitter).called
+        ) else panic("everyone has a name")
+        expect name > front and picture.marks[name - 1].colour == paper
+        if seat != game.whispers.finger(player).seat { continue }
+        expect along(ring).all(point => clearance(picture.marks[name], point) > ring.width)
+      }
+    }
   }
 }

@@ -3,6 +3,7 @@ import ../rules/ring { Player, Way }
 import ./colours
 import ./frame { Frame }
 import ./layout { Layout, centre }
+import ./lettering
 import ./point { Point, whole_sheet }
 import ./tracing { Kind, Mark, marks_of }
 
@@ -35,6 +36,29 @@ pub fn Picture.chairs(self) -> List<Point> {
   )
   first = round.find_where(place => places.all(other => place.x <= other.x)) else panic("no chairs")
   round[first..] + round[..first]
+}
+
+// Points all along a path that starts with an M, and goes on by Ls alone or by Qs alone.
+pub fn along(mark: Mark) -> List<Point> {
+  points = mark.points()
+  stride = if mark.text.contains("Q") { 2 } else { 1 }
+  var found = List<Point>()
+  for start in 0..points.size - stride by stride {
+    (from, bend, to) = (points[start], points[start + 1], points[start + stride])
+    for step in 0..=8 {
+      share = F64(step) / 8.0
+      found.push(from.toward(bend, share).toward(bend.toward(to, share), share))
+    }
+  }
+
+  found
+}
+
+// How far a point is outside the box that these words fill.
+pub fn clearance(words: Mark, point: Point) -> F64 {
+  offset = point - words.grip.origin
+  width = lettering.width_of(words.text, words.width)
+  max(offset.x.abs() - width / 2.0, offset.y.abs() - words.width / 2.0)
 }
 
 pub fn nearest(places: [Point], point: Point) -> Int {

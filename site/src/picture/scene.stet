@@ -37,8 +37,16 @@ fn draw_night(pen: Pen, frame: Frame) {
   )
   lean_in(pen, frame)
   draw_kitchen(pen, frame, poses)
+
+  // A wash goes over the names, but nothing does while there's a seat to choose.
+  is_choosing = game.stage == :playing and not game.has_named_all()
+  if not is_choosing { company.draw_names(pen, game) }
   draw_washes(pen, frame, poses)
-  draw_play(pen, frame, poses)
+  if game.stage != :playing { return }
+  marks.draw_ticks(pen, game)
+  for player in Player.all { marks.draw_finger(pen, game, player) }
+  if is_choosing { company.draw_names(pen, game) }
+  draw_signs(pen, frame, poses)
 }
 
 // The view closes in on a sitter who's been named, and draws back when the song goes on.
@@ -130,11 +138,8 @@ fn draw_washes(pen: Pen, frame: Frame, poses: [Pose]) {
   }
 }
 
-fn draw_play(pen: Pen, frame: Frame, poses: [Pose]) {
+fn draw_signs(pen: Pen, frame: Frame, poses: [Pose]) {
   game = frame.game
-  if game.stage != :playing { return }
-  marks.draw_ticks(pen, game)
-  for player in Player.all { marks.draw_finger(pen, game, player) }
   signs.draw_dark(pen, game, poses)
   signs.draw_call(pen, game)
   signs.draw_print(pen, game, frame.seconds_since(frame.sighted_at))
