@@ -2,8 +2,9 @@
 import codec
 import test_tabs { BrowserTab, TestColor, css, wait }
 import ./picture/colours
-import ./picture/layout { Layout, centre }
+import ./picture/layout { Layout }
 import ./picture/point { Point, at }
+import ./picture/trails { Lane, route }
 import ./players { count_honestly, name_together, open_page, seat_of, wait_for_beat, waste_a_wash }
 import ./rules/night { Night }
 
@@ -252,13 +253,18 @@ test "nothing covers a trail, a closing ring or a cleared neighbour's tick" {
   layout = layout_shown(tab)
   [from, to] = before
       .filter(name => before.find(name) != seat_of(tab, name))
-      .map(name => layout.cloth(F64(seat_of(tab, name)), outward: -30))
+      .map(name => seat_of(tab, name))
     else panic("two guests have moved")
-  bend = from.toward(to, 0.5).toward(centre, 0.8)
-  trail = forty_along(share => from.toward(bend, share).toward(bend.toward(to, share), share))
-  expect [colours.purple, colours.green, colours.black].any(
-    crayon => count_in(tab, crayon, trail) >= 10
-  )
+  expect Lane.all.any(lane => {
+    points = route(layout, lane, from, to)
+    trail = forty_along(share => {
+      place = share * F64(points.size - 1)
+      index = place.floor().to_int_clamped()
+      points[index].toward(points[index + 1], place - place.floor())
+    })
+
+    count_in(tab, lane.colour, trail) >= 20
+  })
 
   // A ring crosses the cloth on each side of the hands. This keeps clear of the player's sleeves.
   for (seat, crayon) in [(0.0, colours.red), (5.0, colours.blue)] {

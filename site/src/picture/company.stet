@@ -72,7 +72,11 @@ fn draw_name(pen: Pen, game: Game, seat: Int) {
     paste(pen, name, at(52, 14), sheet => {
       // A strip of clean paper keeps it readable, whatever passes behind.
       reach = width_of(name, 15) / 2.0 - 5.0
-      solid(sheet, "M{-reach} -12H{reach}a12 12 0 0 1 0 24H{-reach}a12 12 0 0 1 0 -24Z", colours.paper)
+      solid(
+        sheet,
+        "M{-reach} -12H{reach}a12 12 0 0 1 0 24H{-reach}a12 12 0 0 1 0 -24Z",
+        colours.paper,
+      )
       write(sheet, name, at(0, 0), 15, colour: colour)
     })
   })

@@ -42,13 +42,13 @@ test "the cloth is drawn moving one seat between thumps, the way that the arrows
       fold += drift
       expect drift.abs() < 0.4
       if drift.abs() > 0.01 and game.rhythm.since_thump().abs() > game.rhythm.beat_length() / 4 {
-        expect picture.arrows().map(way => F64(way.step)) == [drift.sign(); 4]
+        expect picture.arrows().map(way => F64(way.step)) == List.filled(night.seats, drift.sign())
       }
 
       if game.rhythm.since_thump().abs() < game.rhythm.beat_length() / 5 {
         expect (fold - 0.5 - F64(game.circle().travel)).abs() < 0.01
         expect picture.folds().size == night.seats
-        expect picture.arrows() == [game.rhythm.waulking.way(); 4]
+        expect picture.arrows() == List.filled(night.seats, game.rhythm.waulking.way())
       }
 
       game.advance(game.rhythm.beat_length() / 9)

@@ -8,6 +8,12 @@ pub fn line(pen: Pen, path: Str, colour: Str = colours.black, width: F64 = 2.6) 
   Paper.line(pen, path, colour, width)
 }
 
+// A line with a pale border, which stands out from whatever it crosses.
+pub fn bordered(pen: Pen, path: Str, colour: Str, width: F64) {
+  line(pen, path, colour: colours.paper, width: width + 4.4)
+  line(pen, path, colour: colour, width: width)
+}
+
 // Colours in lightly, so that what's underneath shows through.
 pub fn shade(pen: Pen, path: Str, colour: Str) { Paper.shade(pen, path, colour) }
 
@@ -44,6 +50,17 @@ pub fn loop_through(corners: [Point]) -> Text {
   }
 
   path + "Z"
+}
+
+// A path from the first point to the last, which rounds off the corners between.
+pub fn curve_through(points: [Point]) -> Text {
+  var path = "M{points[0].xy()}"
+  for index in 1..points.size - 1 {
+    share = if index == points.size - 2 { 1.0 } else { 0.5 }
+    path.add("Q{points[index].xy()} {points[index].toward(points[index + 1], share).xy()}")
+  }
+
+  path
 }
 
 // An oval as a seven-year-old would draw it.

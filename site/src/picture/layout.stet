@@ -24,6 +24,14 @@ pub fn Layout.cloth(self, place: F64, outward: F64 = 0.0) -> Point {
   @on_oval(place, 385.0 + outward, 125.0 + outward)
 }
 
+// How far across and down the table reaches from its centre, up to this far inside the cloth.
+pub fn Layout.inside_cloth(self, inward: F64) -> Point {
+  at(
+    centre.x - @cloth(0.0, outward: -inward).x,
+    centre.y - @cloth(F64(@seats) / 4.0, outward: -inward).y,
+  )
+}
+
 // Points all the way round the table, at the same distance from the cloth.
 pub fn Layout.ring(self, outward: F64) -> List<Point> {
   List.filled_by(28, index => @cloth(F64(index * @seats) / 28.0, outward: outward))

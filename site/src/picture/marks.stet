@@ -1,8 +1,7 @@
-// What the child adds to help with the reckoning: rings round suspects, her count, and who has
-// moved.
+// What the child adds to help with the reckoning: rings round suspects, ticks, and her count.
 import ../rules/game { Game }
 import ../rules/ring { Player, Way }
-import ./colours { black, brown, green, paper, purple, white }
+import ./colours { black, brown, green, paper }
 import ./crayon { line, oval, placed, shape }
 import ./layout { centre }
 import ./lettering { write }
@@ -46,26 +45,12 @@ pub fn draw_ticks(pen: Pen, game: Game) {
   }
 }
 
-// A trail joins each pair of seats whose sitters have changed places since the lamp guttered.
-pub fn draw_trails(pen: Pen, game: Game) {
-  waulking = game.rhythm.waulking
-  for index, swap in waulking.verse.swaps {
-    if swap.beat > waulking.beat { continue }
-    from = layout_of(game).cloth(F64(swap.first), outward: -30)
-    to = layout_of(game).cloth(F64(swap.second), outward: -30)
-    bend = from.toward(to, 0.5).toward(centre, 0.8)
-    colour = [purple, green, black, white][index % 4]
-    dashed_line(pen, "M{from.xy()}Q{bend.xy()} {to.xy()}", colour, 3.5)
-    line(pen, "M{from.xy()}h.1M{to.xy()}h.1", colour: colour, width: 14.0)
-  }
-}
-
 // The running count goes on, so the print that came up is labelled with its own.
 fn label_print(pen: Pen, game: Game) {
   sighting = game.rhythm.fresh_sighting() else return
   if sighting.has_gone_both_ways() { return }
-  place = layout_of(game).cloth(F64(sighting.seat), outward: -112) + at(0, 48)
-  write(pen, "{sighting.passes.size} back", place, 16)
+  place = layout_of(game).cloth(F64(sighting.seat), outward: -96) + at(0, 31)
+  write(pen, "{sighting.passes.size} back", place, 14)
 }
 
 // The passes since the lamp guttered, with the sunwise ones on the lamp's left.
@@ -76,7 +61,7 @@ pub fn draw_count(pen: Pen, game: Game) {
   for way in Way.all {
     count = game.circle().passes.count(pass => pass == way)
     if count == 0 and way != game.rhythm.waulking.last_way() { continue }
-    placed(pen, centre - at(128.0 * F64(way.step), 0), () => {
+    placed(pen, centre - at(135.0 * F64(way.step), 0), () => {
       write(pen, "{count}", at(0, -10), 42, colour: black)
       write(pen, way.name, at(0, 28), 12, colour: brown)
     })

@@ -158,10 +158,14 @@ pub fn Picture.count_of(self, way: Way) -> Int? {
   number.text.to_int()
 }
 
-// The seats at the two ends of each dashed trail.
+pub fn Picture.trail_lines(self) -> List<Mark> {
+  @marks.filter(mark => mark.kind == :line and mark.width == 4.8)
+}
+
+// The seats at the two ends of each trail.
 pub fn Picture.trails(self) -> List<List<Int>> {
-  @marks.filter(mark => mark.grip.is_dashed and not mark.text.ends_with("Z")).map(trail => {
-    [from, _, to] = trail.points() else panic("a trail has one bend")
-    [@seat_before(from), @seat_before(to)].sorted()
+  @trail_lines().map(trail => {
+    points = trail.points()
+    [@seat_before(points[0]), @seat_before(points[points.size - 1])].sorted()
   })
 }

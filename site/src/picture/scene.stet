@@ -15,6 +15,7 @@ import ./room
 import ./shore
 import ./signs
 import ./tabletop
+import ./trails
 import ./wash
 import ./white_crayon
 
@@ -74,9 +75,9 @@ fn draw_kitchen(pen: Pen, frame: Frame, poses: [Pose]) {
   room.draw(pen)
   eilidh.draw(pen, game)
   tabletop.draw(pen, game)
-  marks.draw_trails(pen, game)
   if frame.counts_aloud { marks.draw_count(pen, game) }
   tabletop.draw_lamp(pen, 1.0 - signs.gloom(game), frame.seconds_since(0.0))
+  trails.draw(pen, game)
   company.draw(pen, game, poses)
 }
 

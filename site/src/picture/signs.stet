@@ -58,8 +58,8 @@ pub fn draw_verdict(pen: Pen, game: Game, player: Player, thump: Thump, age: F64
 pub fn draw_print(pen: Pen, game: Game, age: F64) {
   sighting = game.rhythm.fresh_sighting() else return
   settled = ease(age, 0.6, 1.1)
-  place = layout_of(game).cloth(F64(sighting.seat), outward: -98.0 * settled)
-  placed(pen, place, scale: 0.9 + 0.7 * ease(age, 0.0, 0.12) - 0.95 * settled, () => {
+  place = layout_of(game).cloth(F64(sighting.seat), outward: -98.0 * settled) - at(0, 9.0 * settled)
+  placed(pen, place, scale: 0.9 + 0.7 * ease(age, 0.0, 0.12) - 1.02 * settled, () => {
     shape(pen, oval(0, 0, 48, 50), navy, outline: teal)
     line(
       pen,

@@ -68,17 +68,20 @@ fn cloth_edge(layout: Layout, travel: F64, outward: F64) -> List<Point> {
   })
 }
 
-// Four arrows, chalked inside the loop, point the way of the next pass.
+// Arrows point the way of the next pass. They're chalked between the seats and outside the loop,
+// which leaves the inside to the trails.
 fn draw_arrows(pen: Pen, layout: Layout, step: F64) {
-  seats = F64(layout.seats)
-  for share in [0.15, 0.35, 0.65, 0.85] {
-    tail = layout.cloth((share - 0.035 * step) * seats, outward: -52)
-    middle = layout.cloth(share * seats, outward: -52)
-    tip = layout.cloth((share + 0.035 * step) * seats, outward: -52)
-    heading = tip - middle
-    line(pen, "M{tail.xy()}L{middle.xy()}L{tip.xy()}", colour: brown, width: 4.0)
+  reach = 0.012 * F64(layout.seats) * step
+  for seat in 0..layout.seats {
+    place = F64(seat) + 0.5
+    (tail, tip) =
+      (layout.cloth(place - reach, outward: 38), layout.cloth(place + reach, outward: 38))
+    heading = tip - tail
+    arrow = "M{-heading.length()} 0L0 0M-13 -9L0 0L-13 9"
     placed(pen, tip, tilt: heading.y.atan2(heading.x), () => {
-      line(pen, "M-13 -9L0 0L-13 9", colour: brown, width: 4.0)
+      line(pen, arrow, colour: paper, width: 13.0)
+      line(pen, "M{-heading.length()} 0L0 0", width: 5.0)
+      line(pen, "M-13 -9L0 0L-13 9", width: 5.0)
     })
   }
 }
