@@ -8,6 +8,13 @@ pub fn line(pen: Pen, path: Str, colour: Str = colours.black, width: F64 = 2.6) 
   Paper.line(pen, path, colour, width)
 }
 
+pub fn dashed_line(pen: Pen, path: Str, colour: Str, width: F64) {
+  Paper.save(pen)
+  Paper.dash(pen, 2.0 * width, 2.4 * width)
+  line(pen, path, colour: colour, width: width)
+  Paper.restore(pen)
+}
+
 // A line with a pale border, which stands out from whatever it crosses.
 pub fn bordered(pen: Pen, path: Str, colour: Str, width: F64) {
   line(pen, path, colour: colours.paper, width: width + 4.4)

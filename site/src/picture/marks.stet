@@ -2,20 +2,13 @@
 import ../rules/game { Game }
 import ../rules/ring { Player, Way }
 import ./colours { black, brown, green, paper }
-import ./crayon { line, oval, placed, shape }
+import ./crayon { dashed_line, line, oval, placed, shape }
 import ./layout { centre }
 import ./lettering { write }
 import ./looks { colour_of }
 import ./motion { layout_of }
 import ./point { at }
-import ./surface { Paper, Pen }
-
-fn dashed_line(pen: Pen, path: Str, colour: Str, width: F64) {
-  Paper.save(pen)
-  Paper.dash(pen, 2.0 * width, 2.4 * width)
-  line(pen, path, colour: colour, width: width)
-  Paper.restore(pen)
-}
+import ./surface { Pen }
 
 // The ring is dashed while the player is only pointing, and whole once they've whispered.
 pub fn draw_finger(pen: Pen, game: Game, player: Player) {

@@ -3,6 +3,7 @@ import ../rules/night { Night }
 import ../rules/ring { Player }
 import ../story/islanders { Islander, islander }
 import ./company
+import ./crayon { faded }
 import ./eilidh
 import ./figure { Pose }
 import ./frame { Frame, Wash }
@@ -18,6 +19,7 @@ import ./tabletop
 import ./trails
 import ./wash
 import ./white_crayon
+import ./working
 
 // In seconds. Any wash has finished running by then.
 const long_ago = 60.0
@@ -43,11 +45,22 @@ fn draw_night(pen: Pen, frame: Frame) {
   is_choosing = game.stage == :playing and not game.has_named_all()
   if not is_choosing { company.draw_names(pen, game) }
   draw_washes(pen, frame, poses)
+  faded(pen, working_shown(frame), () => working.draw(pen, game))
   if game.stage != :playing { return }
   marks.draw_ticks(pen, game)
   for player in Player.all { marks.draw_finger(pen, game, player) }
   if is_choosing { company.draw_names(pen, game) }
   draw_signs(pen, frame, poses)
+}
+
+// From 0 to 1. A lost night's working waits for the paint, as the words do.
+fn working_shown(frame: Frame) -> F64 {
+  last = frame.last_wash else return 0.0
+  if frame.game.known_maker() is none {
+    0.0
+  } else {
+    ease(frame.seconds_since(last.time), 2.2, 3.0)
+  }
 }
 
 // The view closes in on a sitter who's been named, and draws back when the song goes on.
@@ -75,9 +88,15 @@ fn draw_kitchen(pen: Pen, frame: Frame, poses: [Pose]) {
   room.draw(pen)
   eilidh.draw(pen, game)
   tabletop.draw(pen, game)
-  if frame.counts_aloud { marks.draw_count(pen, game) }
   tabletop.draw_lamp(pen, 1.0 - signs.gloom(game), frame.seconds_since(0.0))
-  trails.draw(pen, game)
+
+  // These are about the latest verse, and the working may be about an earlier one.
+  faded(pen, 1.0 - working_shown(frame), () => {
+    tabletop.draw_arrows(pen, game)
+    trails.draw(pen, game)
+  })
+
+  if frame.counts_aloud { marks.draw_count(pen, game) }
   company.draw(pen, game, poses)
 }
 

@@ -59,16 +59,23 @@ pub fn draw_print(pen: Pen, game: Game, age: F64) {
   sighting = game.rhythm.fresh_sighting() else return
   settled = ease(age, 0.6, 1.1)
   place = layout_of(game).cloth(F64(sighting.seat), outward: -98.0 * settled) - at(0, 9.0 * settled)
-  placed(pen, place, scale: 0.9 + 0.7 * ease(age, 0.0, 0.12) - 1.02 * settled, () => {
-    shape(pen, oval(0, 0, 48, 50), navy, outline: teal)
-    line(
-      pen,
-      "M-9 20Q-24 16 -32 2M-8 10Q-18 -8 -20 -30M-1 8Q-5 -16 -3 -39M5 9Q11 -12 14 -34M10 14Q22 2 28 -18",
-      colour: ice,
-      width: 7.0,
-    )
-    solid(pen, oval(0, 20, 15, 16), ice)
-  })
+  placed(
+    pen,
+    place,
+    scale: 0.9 + 0.7 * ease(age, 0.0, 0.12) - 1.02 * settled,
+    () => draw_handprint(pen),
+  )
+}
+
+pub fn draw_handprint(pen: Pen) {
+  shape(pen, oval(0, 0, 48, 50), navy, outline: teal)
+  line(
+    pen,
+    "M-9 20Q-24 16 -32 2M-8 10Q-18 -8 -20 -30M-1 8Q-5 -16 -3 -39M5 9Q11 -12 14 -34M10 14Q22 2 28 -18",
+    colour: ice,
+    width: 7.0,
+  )
+  solid(pen, oval(0, 20, 15, 16), ice)
 }
 
 // How far the lamp has sunk, from 0 to 1. It's darkest just at the first thump of a verse.

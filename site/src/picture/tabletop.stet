@@ -33,7 +33,6 @@ pub fn draw(pen: Pen, game: Game) {
   shade(pen, edge, tan)
   line(pen, edge, colour: brown)
   draw_cloth(pen, layout, game.night(), F64(game.circle().travel) + motion.slide(game))
-  draw_arrows(pen, layout, F64(motion.heading(game).step))
 }
 
 // The cloth is bunched into one stretch for each seat, and `travel` is how far they've all moved.
@@ -70,8 +69,9 @@ fn cloth_edge(layout: Layout, travel: F64, outward: F64) -> List<Point> {
 
 // Arrows point the way of the next pass. They're chalked between the seats and outside the loop,
 // which leaves the inside to the trails.
-fn draw_arrows(pen: Pen, layout: Layout, step: F64) {
-  reach = 0.012 * F64(layout.seats) * step
+pub fn draw_arrows(pen: Pen, game: Game) {
+  layout = layout_of(game)
+  reach = 0.012 * F64(layout.seats * motion.heading(game).step)
   for seat in 0..layout.seats {
     place = F64(seat) + 0.5
     (tail, tip) =

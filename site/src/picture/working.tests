@@ -1,0 +1,187 @@
+import ../rules/night { Kind, Night }
+import ../rules/playing {
+  begin, bring_up, innocent_seats, mondays_tide, name_together, next_thump, with_print_under_calum,
+}
+import ../rules/ring { Player, is_neighbour_seat, neighbour_seats }
+import ./frame { Frame, Wash }
+import ./onlooker { Picture, along, look_at, nearest }
+import ./tracing { Mark }
+
+// Wastes both washes, and looks at the picture this many milliseconds later.
+fn lose(take game: Game, after: F64 = 6000.0) -> Picture {
+  seats = innocent_seats(game).filter(seat => not game.is_changing(seat))
+  for seat in seats[..2] {
+    name_together(edit game, seat)
+    game.sing()
+  }
+
+  expect game.stage == :lost
+  look_at(Frame { game, now: after, last_wash: Wash { sitter: game.cleared[1], time: 0.0 } })
+}
+
+fn passes_drawn(picture: Picture) -> List<Mark> {
+  picture.marks.filter(mark => mark.kind == :line and mark.width == 6.5 and mark.text.contains("Q"))
+}
+
+// Whatever lane it's in, a pass starts and ends in line with a seat.
+fn seat_at(picture: Picture, point: Point) -> Int {
+  seats = picture.ruler.seats
+  spokes = List.filled_by(
+    seats * 41,
+    index => picture.ruler.cloth(F64(index % seats), outward: F64(index / seats) * 4.0 - 90.0),
+  )
+  nearest(spokes, point) % seats
+}
+
+// The seats that the path runs through. Each pass has its number on it, and an arrowhead at its
+// end.
+fn seats_passed(picture: Picture) -> List<Int> {
+  var seats = List<Int>()
+  for index, pass in passes_drawn(picture) {
+    points = along(pass)
+    (from, to) = (points[0], points[points.size - 1])
+    if index == 0 { seats.push(seat_at(picture, from)) }
+    expect seats.last() == seat_at(picture, from)
+    seats.push(seat_at(picture, to))
+    [number] = picture.all(:words, "{index + 1}") else panic("each pass is numbered once")
+    expect points.any(point => (point - number.grip.origin).length() < 6.0)
+    expect picture.lines(pass.colour)
+      .any(head => head.width == 5.2 and (head.grip.origin - to).length() < 0.1)
+  }
+
+  seats
+}
+
+fn expect_apart(labels: [Label]) {
+  for index, label in labels {
+    for other in labels[..index] {
+      offset = label.place - other.place
+      widths = width_of(label.text, label.height) + width_of(other.text, other.height)
+      expect offset.x.abs() > widths / 2.0 + 5.0
+        or offset.y.abs() > (label.height + other.height) / 2.0 + 3.0
+    }
+  }
+}
+
+// No words touch any others, and nothing is drawn after them.
+fn expect_readable(picture: Picture) {
+  first = picture.marks.find_where(mark => mark.kind == :words and mark.text == "1")
+    else panic("it's numbered")
+  marks = picture.marks[first..]
+  expect marks.all(mark => mark.kind == :words and mark.grip.opacity == 1.0)
+  expect_apart(marks.map(mark => Label {
+    text: mark.text,
+    place: mark.grip.origin,
+    height: mark.width,
+    colour: mark.colour,
+  }))
+}
+
+// The chairs at the two ends of each dashed line.
+fn moves(picture: Picture) -> List<(Int, Int)> {
+  picture.marks.filter(mark => mark.grip.is_dashed).map(mark => {
+    [from, _, to] = mark.points() else panic("it has one bend")
+    (picture.chair_near(from), picture.chair_near(to))
+  })
+}
+
+test "a lost Friday shows the print's path, with its turn, and all seven numbers" {
+  picture = lose(with_print_under_calum(:friday, 70, 1))
+  expect seats_passed(picture) == [9, 10, 11, 10, 9, 8, 7, 6]
+  expect picture.all(:words, "turn").size == 1
+  expect_readable(picture)
+}
+
+test "there's no path without a print, or before the paint has run" {
+  var game = begin(:friday)
+  game.advance(600_000)
+  picture = lose(game)
+  expect passes_drawn(picture) == [] and picture.words() == [] and picture.trails().size == 3
+  expect passes_drawn(lose(with_print_under_calum(:friday, 70, 1), after: 2200.0)) == []
+}
+
+test "a lost tide's path is of the latest print whose maker is hidden" {
+  var game = mondays_tide()
+  bring_up(edit game, :right, 1, 2)
+  if each(true, false) { bring_up(edit game, :left, 2, 1) }
+  name_together(edit game, 7)
+  game.sing()
+  expect seats_passed(lose(game)) == [2, 3, 4]
+}
+
+test "there's no path if the only print was a named visitor's" {
+  var game = mondays_tide()
+  bring_up(edit game, :right, 1, 2)
+  name_together(edit game, 2)
+  game.sing()
+  game.advance(600_000)
+  expect passes_drawn(lose(game)) == []
+}
+
+test "the path is the one that the print took, however long, and leads on to where its maker is now" (
+  night: Night,
+  kind: Kind,
+  seed: u32,
+) {
+  set_time_limit(120s)
+  var game = begin(night, seed: seed, kind: kind), path = List<Int>(), maker = 0, turns = 0
+  while game.part() != :verses { next_thump(edit game) }
+  while game.is_singing() {
+    if game.rhythm.waulking.is_guttering() {
+      path = []
+      turns = 0
+    }
+
+    path.push(
+      List
+          .filled_by(night.seats, seat => seat)
+          .first_where(seat => game.circle().has_print_at(seat))
+        else panic("there's a print")
+    )
+    if path.size == 1 { maker = game.circle().sitters[path[0]] }
+    if Player.all.any(player => game.thump(player) == :raised_print) {
+      var later = copy game
+      if seed % 2 == 0 { later.advance(600_000) }
+      picture = lose(later)
+      expect seats_passed(picture) == path and picture.all(:words, "turn").size == turns
+      seat = later.circle().seat_of(maker)
+      expect moves(picture) == if seat == path[0] { [] } else { [(path[0], seat)] }
+      expect picture.trails() == [] and picture.arrows() == []
+      expect_readable(picture)
+    }
+
+    if game.rhythm.waulking.is_turning() { turns += 1 }
+    next_thump(edit game)
+  }
+}
+
+test "every path that a song can give has room for its words, however far the tweed has shrunk" {
+  set_time_limit(120s)
+  night = each(Night.all)
+  var verses = Set<List<Way>>()
+  for seed in 0..40 {
+    for verse in Game(night, seed).rhythm.waulking.song.verses {
+      verses.add(List.filled_by(verse.beats - 1, beat => verse.way_after(beat)))
+    }
+  }
+
+  for ways in verses {
+    for origin in neighbour_seats(night.seats) {
+      for count in 1..=ways.size {
+        seat = (origin + ways[..count].sum(way => way.step)).floor_mod(night.seats)
+        if is_neighbour_seat(seat, night.seats) { continue }
+        legs = legs_of(Sighting {
+          seat,
+          seats: night.seats,
+          passes: ways[..count],
+          sitters_at_gutter: List.filled(night.seats, 0),
+        })
+
+        for inches in 280..=360 by 4 {
+          layout = Layout { seats: night.seats, share: F64(inches) / 360.0 }
+          expect_apart(labels_of(Track { layout, last_lane: legs[count - 1].last_lane }, legs))
+        }
+      }
+    }
+  }
+}
