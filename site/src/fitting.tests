@@ -1,7 +1,10 @@
 // From the count-in until the night is settled, the page holds still and fits the screen.
 import test_tabs { BoundingBox, BrowserTab, css, wait }
 import ./picture/easel { Easel }
-import ./players { NoBand, NoEasel, heading, is_thump_lit, name_together, open_page, words }
+import ./players {
+  NoBand, NoEasel, count_and_look, heading, is_thump_lit, name_together, open_page, open_tide,
+  words,
+}
 import ./rules/night { Kind, Night }
 import ./rules/playing
 import ./rules/ring { Player }
@@ -61,7 +64,7 @@ fn start_with_count(night: Night) -> BrowserTab {
 // Thumps every beat until the song ends, and calls `look` after each.
 fn thump_to_the_end(tab: BrowserTab, look: fn()) {
   var was_lit = false
-  while heading(tab) != "The song has ended" {
+  while not heading(tab).starts_with("The song has ended") {
     wait(250ms)
     is_lit = is_thump_lit(tab)
     if is_lit and not was_lit {
@@ -149,4 +152,57 @@ test "nothing that's said or done before the night is settled moves the page, on
   expect_to_fit_all(tab, screens)
   tab.click("Say sorry and carry on")
   expect_to_fit_all(tab, screens)
+}
+
+// Measuring is slow, so it's left out when the words are the same as last time.
+fn expect_new_words_to_fit(tab: BrowserTab, screens: [Screen], edit last: Text) {
+  now = heading(tab) + words(tab)
+  if now != last { expect_to_fit_all(tab, screens) }
+  last = now
+}
+
+test "the page holds still and fits through Saturday's tide, with two named and a wash wasted" {
+  set_time_limit(480s)
+  tab = open_tide(night: :saturday)
+  tab.set_frame_rate(5)
+  tab.click("Ask Eilidh to count")
+  tab.click("Start the song")
+  screens = [measure(tab, 800, 600), measure(tab, 360, 640), measure(tab, 1280, 800)]
+  var last = "", suspects = List<Text>()
+  for _ in 0..3 {
+    suspects.push(
+      count_and_look(tab, () => expect_new_words_to_fit(tab, screens, edit last)).suspect
+    )
+  }
+
+  name_together(tab, suspects[2])
+  expect_to_fit_all(tab, screens)
+  wait(3s)
+  expect heading(tab) == "That isn’t {suspects[2]}. It’s Grandmother Ebb!"
+    and words(tab).contains("dries")
+  expect_to_fit_all(tab, screens)
+  tab.click("Make room and carry on")
+  thump_to_the_end(tab, () => expect_new_words_to_fit(tab, screens, edit last))
+  expect_to_fit_all(tab, screens)
+
+  // The last verse's print is the first suspect's, so its advice follows all that's said.
+  innocent = ["Angus", "Roddy", "Peigi", "Donald"].first_where(name => not suspects.has(name))
+    else panic("one is real")
+  for (name, told) in [("{innocent}", "It’s only"), (suspects[1], "the Seal Wife!")] {
+    name_together(tab, name)
+    wait(3s)
+    expect heading(tab).contains(told) and words(tab).contains("The last print reached")
+    expect_to_fit_all(tab, screens)
+    tab.press("space")
+    expect_to_fit_all(tab, screens)
+  }
+
+  for _ in 0..Night.saturday.seats {
+    for key in ["d", "right"] { tab.press(key) }
+    if tab.has_text(css(".pad h2"), "already named") { expect_to_fit_all(tab, screens) }
+  }
+
+  name_together(tab, suspects[0])
+  wait(3s)
+  expect heading(tab).ends_with("It’s the Tangle Man!")
 }

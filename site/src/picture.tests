@@ -5,7 +5,10 @@ import ./picture/colours
 import ./picture/layout { Layout }
 import ./picture/point { Point, at }
 import ./picture/trails { Lane, route }
-import ./players { count_honestly, name_together, open_page, seat_of, wait_for_beat, waste_a_wash }
+import ./players {
+  count_honestly, count_next_print, name_together, open_page, open_tide, seat_of, wait_for_beat,
+  waste_a_wash,
+}
 import ./rules/night { Night }
 
 with test_tabs
@@ -137,8 +140,8 @@ fn layout_shown(tab: BrowserTab) -> Layout {
 
 // Once paint has run over a face, only white crayon is still white there. This looks for the
 // visitor's eyes, and Auntie Partan's are on stalks.
-fn shows_visitor(tab: BrowserTab, layout: Layout, name: Str) -> Bool {
-  height = if players.heading(tab).contains("Partan") { 110.0 } else { 42.0 }
+fn shows_visitor(tab: BrowserTab, layout: Layout, name: Str, has_stalks: Bool = false) -> Bool {
+  height = if has_stalks or players.heading(tab).contains("Partan") { 110.0 } else { 42.0 }
   chair = layout.chair(seat_of(tab, name))
   pixels = [chair.x - 32.0, chair.x].flat_map(x => pixels_across(tab, x, chair.y - height))
   pixels.count(pixel => pixel.r > 235 and pixel.b > 235) >= 3
@@ -279,4 +282,46 @@ test "nothing covers a trail, a closing ring or a cleared neighbour's tick" {
   stroke = forty_along(share => badge + at(-3, 8).toward(at(9, -8), share))
   disc = forty_along(share => badge + at(-9, -8).toward(at(1, -8), share))
   expect count_in(tab, colours.green, stroke) >= 20 and count_in(tab, colours.paper, disc) >= 20
+}
+
+test "a visitor stays at the table in white crayon, and a lost tide has all three and a path" {
+  set_time_limit(240s)
+  tab = open_tide()
+  tab.set_reduced_motion(true)
+  tab.set_frame_rate(5)
+  tab.click("Start the song")
+  prints = List.filled_by(3, _ => count_next_print(tab))
+  suspects = prints.map(print => print.suspect)
+  layout = layout_shown(tab)
+  name_together(tab, suspects[0])
+  tab.set_frame_rate(2)
+  wait(3s)
+  tab.click("Make room and carry on")
+  tab.click("Pause")
+  wait(1s)
+  neighbours = floor_beside.map(((name, _, _)) => "{name}")
+  expect neighbours.filter(name => shows_visitor(tab, layout, name)) == [suspects[0]]
+
+  for innocent in neighbours.filter(name => not suspects.has(name))[..2] {
+    tab.press("space")
+    name_together(tab, innocent)
+    wait(6s)
+  }
+
+  // Auntie Partan is met third, and her eyes are on stalks.
+  for name in suspects {
+    expect shows_visitor(
+      tab,
+      layout,
+      name,
+      has_stalks: tab.name_of(css("canvas")).contains("{name} (Auntie"),
+    )
+  }
+
+  origin = F64(seat_of(tab, suspects[2]))
+  for pass in 0..prints[2].sunwise {
+    stretch =
+      forty_along(share => layout.cloth(origin + F64(pass) + 0.6 + 0.25 * share, outward: -40))
+    expect count_in(tab, colours.navy, stretch) >= 15
+  }
 }

@@ -66,11 +66,11 @@ pub fn thump_next_beat(tab: BrowserTab) {
   tab.press("down")
 }
 
-// The names round the table, sunwise from Ishbel.
+// The names round the table, sunwise from Ishbel. A visitor goes by the one that they borrowed.
 pub fn company(tab: BrowserTab) -> List<Text> {
   label = tab.name_of(css("canvas"))
   (_, names) = label.cut_text(": ")
-  (names else "").split_text(", ").list().map(name => "{name}")
+  (names else "").split_text(", ").list().map(name => "{name.cut_text(" (").0}")
 }
 
 pub fn seat_of(tab: BrowserTab, name: Str) -> Int {
@@ -87,13 +87,23 @@ pub fn count_honestly(tab: BrowserTab) -> Reckoning {
 
 // The cloth has to be going sunwise at the gutter, as it is unless each verse has one turn.
 pub fn count_next_print(tab: BrowserTab) -> Reckoning {
-  while not words(tab).starts_with("The lamp gutters!") { thump_next_beat(tab) }
+  count_and_look(tab, () => {})
+}
+
+// This calls `look` after each thump.
+pub fn count_and_look(tab: BrowserTab, look: fn()) -> Reckoning {
+  while not words(tab).starts_with("The lamp gutters!") {
+    thump_next_beat(tab)
+    look()
+  }
+
   faces = company(tab)
   var sunwise = 0, widdershins = 0, goes_sunwise = true
   while not words(tab).starts_with("A print came up") {
     if words(tab).contains("Turn!") { goes_sunwise = not goes_sunwise }
     if goes_sunwise { sunwise += 1 } else { widdershins += 1 }
     thump_next_beat(tab)
+    look()
   }
 
   finder = if words(tab).contains("under Ishbel") { "Ishbel" } else { "Calum" }

@@ -38,7 +38,7 @@ fn legs_of(sighting: Sighting) -> List<Leg> {
   legs
 }
 
-// The lanes are spread to each side of the cloth.
+// The lanes keep as far in as they can, away from the visitors' heads.
 data Track { layout: Layout, last_lane: F64 }
 
 // `share` runs from 0 to 1 along the leg, and `shift` is in lanes.
@@ -46,7 +46,7 @@ fn Track.at(self, leg: Leg, share: F64, shift: F64 = 0.0) -> Point {
   lane = leg.first_lane + (leg.last_lane - leg.first_lane) * max(share, 0.0) + shift
   @layout.cloth(
     leg.from + share * F64(leg.way.step),
-    outward: lane_width * (@last_lane / 2.0 - lane) - 10.0,
+    outward: lane_width * (0.74 * @last_lane - lane) - 40.0,
   )
 }
 

@@ -10,7 +10,7 @@ pub const epilogue =
   "Nobody works on a Sunday, so we were all on the shore when a tweed sail came round the point. "
     + "They’d kept him alive on the far skerry since the storm, but nothing in the sea is warm, "
     + "so they had to come and ask. We still put out one chair too many. "
-    + "Now it’s the spring tide, and they’re back every day for the singing."
+    + "Now it’s the spring tide, and they’re back for the singing. Choose a day to join them."
 
 pub data Chapter { title: Text, opening: Text, visitor: Text, request: Text, parting: Text }
 
