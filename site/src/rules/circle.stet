@@ -62,7 +62,7 @@ pub type Circle {
   claim if @print is some(seat) {
     0 <= seat < @seats and @makers.last() == @sitters_at_gutter[count_back(seat, @passes, @seats)]
   }
-  // Nobody who's hidden goes more than three gutters without leaving a print.
+  // Each hidden stranger gets at least one turn in three.
   claim @strangers.size <= 3
   claim every place, sitter in @hidden {
     @makers.size + place < 3 * (@makers.count(maker => maker == sitter) + 1)
@@ -171,14 +171,13 @@ pub fn Circle.gutter(edit self) {
   claim @travel == old @travel and @sitters == old @sitters
   claim @has_same_strangers(old self) and @named == old @named
 
+  @print = if @hidden.first() is some(next) { @seat_of(next) } else { none }
   @passes = []
   @sitters_at_gutter = @sitters
   if @hidden.is_empty() { return }
-  seat = @seat_of(@hidden[0])
   maker = @hidden.remove(0)
   @hidden.push(maker)
   @makers.push(maker)
-  @print = seat
 }
 
 pub fn Circle.unmask(edit self, sitter: Int) {

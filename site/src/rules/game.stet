@@ -311,7 +311,7 @@ pub fn Game.has_earned(self, shell: Shell) -> Bool {
   claim if shell == :kept_time and @kind() == :tide {
     result
       == (@stage == :won and every player: Player {
-        3 * @rhythm.thumps_in_time.of(player) >= 2 * @rhythm.thumps_due().of(player)
+        3 * @rhythm.thumps_in_time.of(player) >= 2 * @rhythm.thumps_due(player)
       })
   }
 
@@ -324,11 +324,12 @@ pub fn Game.has_earned(self, shell: Shell) -> Bool {
 }
 
 fn Game.has_kept_time(self) -> Bool {
-  (landed, due) = (@rhythm.thumps_in_time, @rhythm.thumps_due())
+  landed = @rhythm.thumps_in_time
   match @kind() {
-    :ordinary => 3 * landed.total() >= 2 * due.total()
-    :tide => 3 * landed.left >= 2 * due.left and 3 * landed.right >= 2 * due.right
+    :ordinary => 3 * landed.total() >= 2 * @thumps_due()
+    :tide => 3 * landed.left >= 2 * @rhythm.thumps_due(:left)
+      and 3 * landed.right >= 2 * @rhythm.thumps_due(:right)
   }
 }
 
-pub fn Game.thumps_due(self) -> Int { @rhythm.thumps_due().total() }
+pub fn Game.thumps_due(self) -> Int { @rhythm.thumps_due(:left) + @rhythm.thumps_due(:right) }

@@ -81,11 +81,8 @@ pub fn Rhythm.is_thump_due(self) -> Bool {
 }
 
 // Each beat calls for a thump from each player.
-pub fn Rhythm.thumps_due(self) -> Tally {
-  Tally {
-    left: @beats_sung + if @due_in_cut_beat.has(:left) { 1 } else { 0 },
-    right: @beats_sung + if @due_in_cut_beat.has(:right) { 1 } else { 0 },
-  }
+pub fn Rhythm.thumps_due(self, player: Player) -> Int {
+  Int(@beats_sung) + if @due_in_cut_beat.has(player) { 1 } else { 0 }
 }
 
 // The latest print to come up, unless the lamp has guttered or its maker has been named since.

@@ -210,7 +210,7 @@ test "keeping time on a tide takes two thumps in three from each player" {
   (thumps, count) = each((58, 2), (59, 3))
   unsteady = each(Player.all)
   game = play_out(:tide, (player, beat) => player != unsteady or beat < thumps)
-  expect game.rhythm.thumps_due().of(unsteady) == 88 and earned(game).size == count
+  expect game.rhythm.thumps_due(unsteady) == 88 and earned(game).size == count
 }
 
 test "a tide earns nothing until its third naming, whose beat counts only for whoever has thumped" {
@@ -224,5 +224,5 @@ test "a tide earns nothing until its third naming, whose beat counts only for wh
   }
 
   expect earned(game) == if wastes_a_wash { [:named] } else { [:named, :first_wash] }
-  expect Player.all.map(player => game.rhythm.thumps_due().of(player)) == [6, 7]
+  expect Player.all.map(player => game.rhythm.thumps_due(player)) == [6, 7]
 }

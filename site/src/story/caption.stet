@@ -57,8 +57,10 @@ pub fn shell_words(game: Game, shell: Shell) -> Text {
 }
 
 pub fn pearl_words(game: Game, pearl: Shell) -> Text {
-  (landed, due) = (game.rhythm.thumps_in_time, game.rhythm.thumps_due())
-  thumps = "In time: Ishbel {landed.left} of {due.left}, Calum {landed.right} of {due.right}"
+  counts = Player.all.map(
+    player => "{played_by(player).called} {game.rhythm.thumps_in_time.of(player)} of {game.rhythm.thumps_due(player)}"
+  )
+  thumps = "In time: {counts.join(", ")}"
   match pearl {
     :named => "All three named"
     :first_wash => if game.has_earned(pearl) { "No wash wasted" } else { "One wash wasted" }
