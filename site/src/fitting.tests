@@ -22,7 +22,7 @@ fn fixtures_of(tab: BrowserTab) -> List<BoundingBox> {
 
 fn measure(tab: BrowserTab, width: Int, height: Int) -> Screen {
   tab.resize(width, height)
-  expect heading(tab) == "Find the beat" and fixtures_of(tab).size == 9
+  expect heading(tab).starts_with("Find the beat") and fixtures_of(tab).size == 9
   Screen { width, height, fixtures: fixtures_of(tab) }
 }
 

@@ -154,7 +154,7 @@ fn while_playing(game: Game, counts_aloud: Bool) -> Caption {
   waulking = game.rhythm.waulking
   match waulking.part {
     :count_in => Caption {
-      heading: "Find the beat",
+      heading: with_count(game, "Find the beat"),
       words: "Thump just as the ring closes on your hands. Then the cloth is passed on one seat.",
     }
     :verses => Caption {

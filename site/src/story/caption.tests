@@ -252,6 +252,7 @@ test "on a tide, Eilidh goes by the latest print whose maker is hidden, and lead
 
 test "the words keep count of those still hidden, and say when a print has dried" {
   var game = mondays_tide()
+  expect caption_for(game, true).heading == "Find the beat (three still hidden)"
   bring_up(edit game, :right, 1, 2)
   expect caption_for(game, true).heading == "Verse 1 of 6 (three still hidden)"
   name_together(edit game, 7)
