@@ -18,7 +18,7 @@ It's written in Stet, whose pages are experimental. It has only been tried in Ch
 
 Thump as the ring closes on your hands. When the lamp gutters, start counting passes. When a cold print comes up under one of you, count back that many seats, and both whisper who left it. Later nights crowd the table, turn the cloth back and have guests change chairs.
 
-Space moves the story on, and Esc pauses. The keys on the screen can be tapped too. Eilidh counts with you on Monday, and on other nights if you ask.
+Space moves the story on, and Esc pauses. On a tide, N goes on to the next verse once a visitor is named. The keys on the screen can be tapped too. Eilidh counts with you on Monday, and on other nights if you ask.
 
 ## The finer points
 
@@ -30,6 +30,7 @@ Space moves the story on, and Esc pauses. The keys on the screen can be tapped t
 - **A missed print dries at the next gutter,** so that two are never confused.
 - **The thump's window is always 170 ms each way,** so late on Saturday, hammering sometimes lands in it. A thump that the browser delivers after the next pass counts for neither beat.
 - **A lost night draws its working.** The print's path runs from the chair where it was left to its finder, with each pass numbered and each turn marked. If its maker has moved since, a dashed arrow joins that chair to where they sit now. It appears with the words, in place of the arrows and the trails. With no print to go by there's no path.
+- **Every name can be read once a night is lost,** in front of the paint and the path, and clear of the path's numbers.
 - **Each trail has its own colour and lane,** clear of the lamp and Eilidh's count. The arrows are outside the loop, between the seats.
 - **Names are written in front of the players' rings,** and a ring stops short of its own sitter's name.
 
@@ -38,6 +39,7 @@ Space moves the story on, and Esc pauses. The keys on the screen can be tapped t
 Once all six nights are won, Sunday tells of the spring tide, and each day's opening page offers it. It has that day's seats, turns, changes of seat and tune, and every rule of a night holds but these.
 
 - **Three neighbours are strangers.** They're that day's visitor and the next two days', going round from Saturday to Monday. The visitors are met in that order, whichever seat is named first, so that who one is says nothing about the others.
+- **The moon in the window is full.** An ordinary night's is a crescent.
 - **The song has six verses.** The tweed is down to 280 inches, and the beat at its quickest, as the fourth ends.
 - **The hidden strangers take turns** to leave the print, in a secret order.
 - **Whispering is open** while any print that has come up was left by a stranger who's still hidden, and once the song has ended.
@@ -46,6 +48,14 @@ Once all six nights are won, Sunday tells of the spring tide, and each day's ope
 - **A named visitor's prints count for nothing.** Eilidh, and a lost night's working, go by the latest print to come up whose maker is still hidden.
 - **A tide earns up to three pearls:** for naming all three, for wasting no wash, and for two thumps in three from each player. They're saved as shells are, with the third naming as the win, and each day's best is on every button that offers its tide. Pearls and shells never change each other.
 - **Winning offers the next day's tide,** or Sunday, and losing offers the same tide again. The days along the top always start an ordinary night.
+
+### On to the next verse
+
+- **It's offered beside "Make room and carry on",** once the words tell of a visitor who was named in one of a tide's first five verses, with others still hidden. N chooses it, by its letter and not its place, and does nothing at any other time.
+- **The verse ends with the bar of four beats that's being sung,** to that bar's own tune. Until the lamp gutters, the words say that a new verse is coming. A pause or a wash doesn't undo it.
+- **The beats that are cut never happen.** They have no passes, turns, changes of seat or thumps due. The tweed and the beat still get to their ends as the fourth verse does, in larger steps. A pair who never choose it get the whole song.
+- **The cloth still never turns in the dark.** If Saturday's verse is cut between its two turns, the next sets off the way that the cloth is going, and has both of its own.
+- **It's held back if it might leave a hidden stranger short of prints,** since each is owed one under each player's hands in two verses. That's only when the first visitor is named in verse 3 or 5, while another's print is on the cloth. Even then it's offered if that print is sure to have reached both players by the bar's end: either the cloth will have gone right round, or the print has come up and can be followed. So the offer says nothing of a print that's unseen.
 
 ## The rules that it keeps
 
