@@ -125,6 +125,14 @@ pub fn Game.sing(edit self) {
   if @stage is :waiting | :mistaken | :met | :unmasked { @stage = :playing }
 }
 
+// Only a tide has a visitor who's met while others are still hidden.
+pub fn Game.can_cut_verse(self) -> Bool { @stage == :met and @rhythm.can_cut_verse() }
+
+// Once the song is taken up again, this verse will end with the bar that's being sung.
+pub fn Game.cut_verse(edit self) {
+  if @can_cut_verse() { @rhythm.cut_verse() }
+}
+
 spec fn advanced(rhythm: Rhythm, time: Size) -> Rhythm {
   var after = rhythm
   after.advance(time)

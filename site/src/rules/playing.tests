@@ -56,11 +56,21 @@ pub fn innocent_seats(game: Game) -> List<Int> {
   neighbour_seats(game.night().seats).filter(seat => not circle.is_stranger(circle.sitters[seat]))
 }
 
-// Monday's tide, with strangers who take turns from seats 2, 7 and 5.
-pub fn mondays_tide() -> Game {
-  var game = with_strangers(Game(:monday, 1, kind: :tide), [2, 7, 5])
+// The strangers take turns in this order.
+pub fn tide_with(night: Night, strangers: [Int], seed: Int = 1) -> Game {
+  var game = with_strangers(Game(night, seed, kind: :tide), strangers)
   game.sing()
   game
+}
+
+pub fn mondays_tide() -> Game { tide_with(:monday, [2, 7, 5]) }
+
+// Names a visitor, and goes on to the next verse.
+pub fn name_and_cut(edit game: Game, seat: Int) {
+  name_together(edit game, seat)
+  expect game.can_cut_verse()
+  game.cut_verse()
+  game.sing()
 }
 
 // Goes on to the thump that comes after this many of this verse's passes.

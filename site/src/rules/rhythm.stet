@@ -57,7 +57,7 @@ pub fn Rhythm.new(night: Night, take song: Song, strangers: [Int]) -> Rhythm {
 
   // A tide's cloth is done as the fourth verse ends, and an ordinary night's as the chorus does.
   last_passes = if song.kind == :tide { 0 } else { chorus_beats }
-  tweed = Tweed(count_in_beats + song.beats_in_four_verses() + last_passes)
+  tweed = Tweed(count_in_beats + song.beats_to_fourth_end(0) + last_passes)
   Rhythm { night, tweed, waulking: Waulking(song, strangers) }
 }
 
@@ -219,6 +219,15 @@ pub fn Rhythm.unmask(edit self, sitter: Int) {
 
   // An earlier verse's print mustn't go on show in place of one that has dried.
   if @waulking.circle.dried_by() is not none { @last_sighting_verse = 0 }
+}
+
+pub fn Rhythm.can_cut_verse(self) -> Bool { @waulking.can_cut_verse() }
+
+pub fn Rhythm.cut_verse(edit self) {
+  proved require @can_cut_verse()
+
+  @waulking.cut_verse()
+  if @waulking.verse_number <= 4 { @tweed.finish_in(@waulking.passes_to_fourth_end()) }
 }
 
 pub fn Rhythm.begin_chorus(edit self) {

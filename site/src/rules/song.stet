@@ -6,7 +6,7 @@ import random { Rng }
 import ./night { Kind, Night }
 import ./ring { SeatCount, Way, is_neighbour_seat, neighbour_seats }
 
-const beats_in_bar = 4
+pub const beats_in_bar = 4
 const first_swap_beat = 2
 const beats_between_swaps = 4
 
@@ -22,6 +22,12 @@ pub fn Verse.way_after(self, beat: Int) -> Way { @opening.get(beat) else @lap }
 pub fn Verse.swap_on(self, beat: Int) -> Swap? { @swaps.first_where(swap => swap.beat == beat) }
 
 pub fn Verse.goes_right_round(self, seats: SeatCount) -> Bool { @beats >= @opening.size + seats }
+
+// The verse as it was composed, or else with every pass going the other way.
+pub fn Verse.setting_off(self, way: Way) -> Verse {
+  if @way_after(0) == way { return self }
+  Verse { ..self, lap: @lap.opposite(), opening: @opening.map(it => it.opposite()) }
+}
 
 // Only neighbours change seats, and never in the dark.
 pub spec fn Swap.is_fair(self, seats: SeatCount) -> Bool {
@@ -46,7 +52,12 @@ pub spec fn way_into(verses: [Verse], index: Int) -> Way {
   verses.get(index - 1)?.lap else :sunwise
 }
 
-pub fn Song.beats_in_four_verses(self) -> Int { @verses[..4].sum(verse => verse.beats) }
+// The beats from the end of this verse to the end of the fourth. The count-in is verse 0.
+pub fn Song.beats_to_fourth_end(self, verse_number: Int) -> Int {
+  require 0 <= verse_number <= 4
+
+  @verses[verse_number..4].sum(verse => verse.beats)
+}
 
 pub fn compose(night: Night, edit rng: Rng, kind: Kind = :ordinary) -> Song {
   claim result.seats == night.seats and result.kind == kind

@@ -4,7 +4,7 @@ must only panic explicitly
 
 import ./circle { Circle, can_be_strangers }
 import ./ring { Player, SeatCount, Way }
-import ./song { Song, Swap, Verse }
+import ./song { Song, Swap, Verse, beats_in_bar }
 
 pub const count_in_beats = 4
 pub const chorus_beats = 12
@@ -23,13 +23,18 @@ pub type Waulking {
   // This counts the verses that have begun, and so the times that the lamp has guttered.
   pub readonly verse_number: Int = 0,
   pub readonly beat: Int = 0,
+  // This is the number of the latest verse that the players chose to cut short.
+  pub readonly last_cut: Int? = none,
   chances: List<Chance> = [],
 }
   claim @circle.seats == @song.seats and 0 <= @verse_number <= @song.verses.size
   claim if @part == :count_in { @verse_number == 0 }
   claim 0 <= @beat < @verse.beats
   claim if @part is :verses | :hush {
-    @song.verses.get(@verse_number - 1) == @verse
+    // Until a verse is cut, each is sung just as it was composed.
+    @song.verses.get(@verse_number - 1) is some(composed)
+      and @verse
+        == if @last_cut is none { composed } else { composed.setting_off(@verse.way_after(0)) }
   } else {
     @verse.lap == :sunwise and @verse.opening.is_empty() and @verse.swaps.is_empty()
   }
@@ -98,6 +103,32 @@ pub fn Waulking.is_changing(self, seat: Int) -> Bool {
 
 pub fn Waulking.is_guttering(self) -> Bool { @part == :verses and @beat == 0 }
 
+pub fn Waulking.is_cut(self) -> Bool { @part == :verses and @last_cut == @verse_number }
+
+fn Waulking.bar_end(self) -> Int { (@beat / beats_in_bar + 1) * beats_in_bar }
+
+// How many of this verse's beats will have been sung when it ends.
+pub fn Waulking.verse_end(self) -> Int {
+  if @is_cut() { @bar_end() } else { @verse.beats }
+}
+
+pub fn Waulking.passes_to_fourth_end(self) -> Int {
+  require @verse_number <= 4
+
+  @verse_end() - @beat + @song.beats_to_fourth_end(@verse_number)
+}
+
+pub fn Waulking.can_cut_verse(self) -> Bool {
+  @part == :verses and @verse_number < @song.verses.size
+}
+
+// Has the verse end with the bar that's being sung.
+pub fn Waulking.cut_verse(edit self) {
+  proved require @can_cut_verse()
+
+  @last_cut = @verse_number
+}
+
 // Passes the cloth, and begins the next beat.
 pub fn Waulking.pass(edit self) {
   require not @is_over()
@@ -134,14 +165,15 @@ pub fn Waulking.pass(edit self) {
   }
 
   @circle.pass(@way())
-  if @beat + 1 < @verse.beats {
+  if @beat + 1 < @verse_end() {
     @beat += 1
     if @verse.swap_on(@beat) is some(swap) { @circle.change_seats(swap.first, swap.second) }
   } else if @part == :chorus {
     @part = :done
   } else if @song.verses.get(@verse_number) is some(verse) {
+    // A cut may have taken out a turn, and the cloth mustn't make up for it in the dark.
+    @verse = verse.setting_off(@way())
     @part = :verses
-    @verse = verse
     @verse_number += 1
     @beat = 0
     @circle.gutter()
