@@ -6,6 +6,7 @@ import ./picture/easel { CanvasEasel, Easel }
 import ./picture/surface { Paper }
 import ./rules/circle { Circle }
 import ./rules/game { Game }
+import ./rules/rhythm { Rhythm }
 import ./rules/ring { count_back }
 import ./rules/timekeeper { Timekeeper }
 import ./rules/waulking { Waulking }
@@ -26,6 +27,9 @@ claim never uses Circle.has_print_at except [session.thump, Waulking.pass]
 // And the session can ask only by making a player's move.
 claim never uses Circle.is_stranger except [Game.whisper, Game.known_strangers]
 claim never uses Circle.has_print_at except [Game.thump, Waulking.pass]
+
+// The offer of the next verse looks where the print lies, but only once it has come up.
+claim never uses Circle.print_seat except [Rhythm.can_cut_verse]
 
 // Counting back is the players' job, so a print that has come up can't single anyone out either.
 // The rules do it only to forget a named visitor's prints, and for a lost night's working.

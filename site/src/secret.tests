@@ -3,7 +3,7 @@ import ./picture/frame { Blow, Frame, Wash }
 import ./picture/tracing { marks_of }
 import ./rules/game { Game, with_strangers }
 import ./rules/night { Night }
-import ./rules/playing { name, name_together, next_thump, play_until_print }
+import ./rules/playing { go_to, name, name_together, next_thump, play_until_print, tide_with }
 import ./rules/ring { Player, neighbour_seats }
 import ./sound/tunes { phrase_for }
 import ./story/caption { caption_for, describe_table, finger_words }
@@ -14,6 +14,7 @@ fn expect_alike(worlds: [Frame], is_detailed: Bool = false) {
 
   (one, other) = (worlds[0].game, worlds[1].game)
   expect describe_table(one) == describe_table(other)
+  expect one.can_cut_verse() == other.can_cut_verse()
   expect phrase_for(one.night(), one.rhythm.waulking)
     == phrase_for(other.night(), other.rhythm.waulking)
   for player in Player.all {
@@ -127,6 +128,43 @@ test "nor does it tell where that stranger came in the order, beyond whose the l
   for edit world in worlds { world.game.sing() }
   wait(edit worlds, 600_000)
   for sitter in each([2, 7], [5, 2]) { wash_alike(edit worlds, sitter) }
+}
+
+// The first print comes up. Those who are still hidden after each naming may be anyone, in any
+// order, so the offer has to go by just what the players have been told.
+test "the offer of the next verse gives away neither a stranger nor a print that hasn't come up" {
+  set_time_limit(120s)
+  night = each(Night.monday, :tuesday, :saturday)
+  var offers = Map<Text, Bool>()
+  seats = neighbour_seats(night.seats)
+  for first in 0..seats.size {
+    strangers = [0, 1, 3].map(step => seats[(first + step) % seats.size])
+    var game = tide_with(night, strangers)
+    play_until_print(edit game)
+    expect_offers_alike(game, strangers, "", edit offers)
+  }
+
+  expect offers.any((_, is_offered) => is_offered) and offers.any((_, is_offered) => not is_offered)
+}
+
+// Names each stranger as each later bar begins, and then each of the other two.
+fn expect_offers_alike(take game: Game, strangers: [Int], told: Str, edit offers: Map<Text, Bool>) {
+  while game.is_singing() {
+    next_thump(edit game)
+    waulking = game.rhythm.waulking
+    if waulking.beat % 4 != 0 or not game.can_whisper() { continue }
+    if game.rhythm.fresh_sighting() is not none { continue }
+    for sitter in strangers.filter(it => not game.has_washed(it)) {
+      var named = copy game
+      name_together(edit named, game.circle().seat_of(sitter))
+      now = "{told} {waulking.verse_number}:{waulking.beat} {named.circle().dried_by() == sitter}"
+      expect offers.get_or_insert(now, named.can_cut_verse()) == named.can_cut_verse()
+      if named.circle().named.size == 2 { continue }
+      named.cut_verse()
+      named.sing()
+      expect_offers_alike(named, strangers, now, edit offers)
+    }
+  }
 }
 
 fn wash_alike(edit worlds: List<Frame>, sitter: Int) {

@@ -2,6 +2,7 @@
 // print's place are private, so the rest of the page has to ask for them.
 must only panic explicitly
 
+import ./night { Kind }
 import ./ring { SeatCount, Way, count_back, is_neighbour_seat, next_seat }
 
 // A print that has come up, with all that the players could have seen since it was left.
@@ -40,6 +41,8 @@ pub type Circle {
   hidden: List<Int>,
   // This is who left each print so far.
   makers: List<Int> = [],
+  // And so is this, but with none for a print that a cut verse may have kept from a player.
+  sure_makers: List<Int?> = [],
   print: Int? = none,
 }
   claim @sitters.size == @seats and @sitters_at_gutter.size == @seats
@@ -62,10 +65,16 @@ pub type Circle {
   claim if @print is some(seat) {
     0 <= seat < @seats and @makers.last() == @sitters_at_gutter[count_back(seat, @passes, @seats)]
   }
-  // Each hidden stranger gets at least one turn in three.
+  claim @sure_makers.size == @makers.size
+    and every index, sure in @sure_makers { sure is none or sure == @makers[index] }
+  // Each hidden stranger has left two sure prints, or has the turns to do so in six verses.
   claim @strangers.size <= 3
   claim every place, sitter in @hidden {
-    @makers.size + place < 3 * (@makers.count(maker => maker == sitter) + 1)
+    match @sure_makers.count(maker => maker == sitter) {
+      0 => @makers.size + place + @hidden.size < 6
+      1 => @makers.size + place < 6
+      else => true
+    }
   }
 
 pub spec fn are_different(sitters: [Int]) -> Bool {
@@ -109,11 +118,13 @@ pub fn Circle.seat_of(self, sitter: Int) -> Int {
 
 pub fn Circle.has_print_at(self, seat: Int) -> Bool { @print == seat }
 
-pub spec fn Circle.print_seat(self) -> Int? { @print }
+pub fn Circle.print_seat(self) -> Int? { @print }
 
 pub spec fn Circle.turns(self) -> [Int] { @hidden }
 
 pub spec fn Circle.print_makers(self) -> [Int] { @makers }
+
+pub spec fn Circle.sure_print_makers(self) -> [Int?] { @sure_makers }
 
 pub spec fn Circle.has_same_strangers(self, other: Circle) -> Bool { @strangers == other.strangers }
 
@@ -124,6 +135,7 @@ pub spec fn Circle.has_new_print(self, before: Circle) -> Bool {
   @passes.is_empty()
     and @sitters_at_gutter == @sitters
     and @makers == before.makers + [maker]
+    and @sure_makers == before.sure_makers + [some(maker)]
     and @hidden == before.hidden[1..] + [maker]
     and every seat in 0..@seats { @has_print_at(seat) == (@sitters[seat] == maker) }
 }
@@ -142,6 +154,7 @@ pub spec fn Circle.has_unmasked(self, before: Circle, sitter: Int) -> Bool {
 pub spec fn Circle.has_carried_print(self, before: Circle, way: Way) -> Bool {
   @passes == before.passes + [way]
     and @makers == before.makers
+    and @sure_makers == before.sure_makers
     and @hidden == before.hidden
     and @sitters_at_gutter == before.sitters_at_gutter
     and match before.print {
@@ -178,6 +191,23 @@ pub fn Circle.gutter(edit self) {
   maker = @hidden.remove(0)
   @hidden.push(maker)
   @makers.push(maker)
+  @sure_makers.push(maker)
+}
+
+// Whether every hidden stranger would still leave two sure prints on a tide, without the latest.
+// They take turns, so the answer doesn't depend on who they are.
+pub fn Circle.can_spare_print(self) -> Bool {
+  if @print is none { return true }
+  latest = @makers.size - 1
+  earlier = @sure_makers[..latest].count(maker => maker == @makers[latest])
+  earlier + (Kind.tide.verses - @makers.size) / @hidden.size >= 2
+}
+
+// The latest print goes on round the table, but is no longer relied on to reach anyone.
+pub fn Circle.spare_print(edit self) {
+  proved require @can_spare_print()
+
+  if @print is not none { @sure_makers[@makers.size - 1] = none }
 }
 
 pub fn Circle.unmask(edit self, sitter: Int) {

@@ -1,9 +1,10 @@
 // Going on to the next verse once a visitor is named, with no page.
+import random
 import ./game { Game, Shell }
 import ./night { Night }
 import ./playing {
-  begin, bring_up, go_to, mondays_tide, name_and_cut, name_together, next_thump, play_until_print,
-  stranger_seat, tide_with,
+  begin, bring_up, go_to, hidden_seats, mondays_tide, name_and_cut, name_together, next_thump,
+  play_until_print, stranger_seat, tide_with,
 }
 import ./ring { Player, Way, neighbour_seats }
 
@@ -171,4 +172,81 @@ test "it isn't offered while singing, after a wasted wash, in the last verse or 
   expect_no_offer(tide)
   tide.sing()
   expect_no_offer(tide)
+}
+
+test "it's held back while the print on the cloth is one that its maker can't spare" {
+  // The makers of the first five prints are in seats 2, 7, 5, 2 and 7.
+  (verse, held_for) = each((1, List<Int>()), (2, []), (3, [2, 7]), (4, []), (5, [2, 5]))
+  (seat, passes) = (each(2, 7, 5), each(3, 4))
+  var game = mondays_tide()
+  bring_up(edit game, :right, 1, 2)
+  go_to(edit game, verse, passes)
+  name_together(edit game, seat)
+
+  // Monday's second bar takes the cloth right round.
+  expect game.can_cut_verse() == (passes == 4 or not held_for.has(seat))
+}
+
+test "a print that has come up holds it back only until the bar in which it reaches both" {
+  (thumps, passes, is_offered) = each((true, 3, false), (true, 4, true), (false, 7, false))
+  var game = tide_with(:tuesday, [4, 9, 5])
+  bring_up(edit game, :right, 1, 2)
+  if thumps { bring_up(edit game, :right, 3, 1) }
+  go_to(edit game, 3, passes)
+  name_together(edit game, 4)
+  expect game.can_cut_verse() == is_offered
+}
+
+// Whether everyone who's hidden has had a print under each player's hands in two verses, once the
+// song has ended. `chances` has each print's maker, the player and the verse so far.
+fn has_enough_prints(take game: Game, take chances: Set<(Int, Player, Int)>, maker: Int) -> Bool {
+  var latest = maker
+  while game.is_singing() {
+    next_thump(edit game)
+    note_chances(game, edit chances, edit latest)
+  }
+
+  hidden_seats(game).all(seat => Player.all.all(player => {
+    sitter = game.circle().sitters[seat]
+    [1, 2, 3, 4, 5, 6].count(verse => chances.has((sitter, player, verse))) >= 2
+  }))
+}
+
+fn note_chances(game: Game, edit chances: Set<(Int, Player, Int)>, edit maker: Int) {
+  if not game.is_singing() { return }
+  if game.rhythm.waulking.is_guttering() { maker = game.circle().sitters[print_seats(game)[0]] }
+  for player in Player.all {
+    if game.circle().has_print_at(player.seat(game.night().seats)) {
+      chances.add((maker, player, game.rhythm.waulking.verse_number))
+    }
+  }
+}
+
+test "whenever it's chosen there are enough prints, and only a first naming is ever held back" (
+  night: Night,
+  seed: u32,
+) {
+  set_time_limit(120s)
+  var rng = random.new(seed), game = begin(night, seed: seed, kind: :tide)
+  var chances = Set<(Int, Player, Int)>(), maker = 0
+  while game.rhythm.waulking.verse_number < 6 {
+    next_thump(edit game)
+    note_chances(game, edit chances, edit maker)
+    if rng.below(2) == 0 { _ = game.thump(Player.all[rng.below(2)]) }
+    seat = rng.choice(hidden_seats(game)) else panic("someone is hidden")
+    if not game.can_whisper() or game.is_changing(seat) or rng.below(4) > 0 { continue }
+    var tried = copy game
+    name_together(edit tried, seat)
+    waulking = tried.rhythm.waulking
+    if waulking.verse_number == 6 { return }
+    if not tried.can_cut_verse() {
+      expect tried.circle().named.size == 1 and tried.circle().named != [maker]
+      expect waulking.verse_number is 3 | 5 and waulking.beat < waulking.verse.beats - 4
+    }
+
+    tried.cut_verse()
+    tried.sing()
+    expect has_enough_prints(tried, chances, maker)
+    if game.circle().named.is_empty() and rng.below(6) == 0 { game = tried }
+  }
 }

@@ -221,7 +221,7 @@ pub fn Rhythm.unmask(edit self, sitter: Int) {
   if @waulking.circle.dried_by() is not none { @last_sighting_verse = 0 }
 }
 
-pub fn Rhythm.can_cut_verse(self) -> Bool { @waulking.can_cut_verse() }
+pub fn Rhythm.can_cut_verse(self) -> Bool { @waulking.can_cut_verse(@fresh_sighting() is not none) }
 
 pub fn Rhythm.cut_verse(edit self) {
   proved require @can_cut_verse()

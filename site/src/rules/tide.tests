@@ -114,12 +114,16 @@ test "any neighbour may have any turn, and none is much likelier than another" {
 
 // The model is a real loop of cloth, with the maker's name on its print, and a turn that goes
 // round.
-test "a tide agrees with a plain model, whoever is named and when" (night: Night, seed: u32) {
+test "a tide agrees with a plain model, whoever is named and when" (
+  night: Night,
+  seed: u32,
+  cuts_verses: Bool,
+) {
   var rng = random.new(seed)
   order = rng.sample(neighbour_seats(night.seats), 3)
   var game = with_strangers(Game(night, seed, kind: :tide), order)
   var cloth = List<Int?>(), turn = 0, seen = List<(Int, Int)>(), chances = Set<(Int, Player, Int)>()
-  var named = List<Int>(), wasted = List<Int>()
+  var named = List<Int>(), wasted = List<Int>(), is_cut = false
   game.sing()
   go_to(edit game, 1, 0)
   while named.size < 3 and wasted.size < 2 {
@@ -129,7 +133,11 @@ test "a tide agrees with a plain model, whoever is named and when" (night: Night
       while named.has(order[turn % 3]) { turn += 1 }
       cloth = sitters.map(sitter => if sitter == order[turn % 3] { some(sitter) } else { none })
       turn += 1
+      is_cut = false
     }
+
+    expect (game.rhythm.tweed.inches() == 280) == (verse > 4)
+    expect (game.rhythm.beat_length() == night.quickest) == (verse > 4)
 
     for player in Player.all {
       if not game.is_singing() { break }
@@ -169,12 +177,25 @@ test "a tide agrees with a plain model, whoever is named and when" (night: Night
       expect game.stage == expected and game.washes_left() == 2 - wasted.size
       expect game.known_strangers().sorted()
         == (if expected == :lost { order } else { named }).sorted()
+      if cuts_verses and game.can_cut_verse() {
+        expect expected == :met and verse < 6
+        game.cut_verse()
+        is_cut = true
+      }
+
       game.sing()
     }
 
     cut = if game.rhythm.waulking.way() == :sunwise { cloth.size - 1 } else { 1 }
     cloth = cloth[cut..] + cloth[..cut]
+    passes = game.circle().passes.size + 1
+    is_last =
+      passes == game.rhythm.waulking.song.verses[verse - 1].beats or (is_cut and passes % 4 == 0)
+    was_singing = game.is_singing() and game.part() == :verses
     next_thump(edit game)
+    if was_singing {
+      expect game.rhythm.waulking.is_guttering() == (is_last and verse < 6)
+    }
   }
 }
 

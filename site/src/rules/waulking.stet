@@ -42,15 +42,16 @@ pub type Waulking {
   // Each verse has had its print, while there's anyone to leave one.
   claim @circle.print_makers().size == @verse_number or @circle.hidden_count() == 0
   claim if @part == :verses { @verse.goes_right_round(@song.seats) }
-  // Each hidden stranger's print has reached each player, or will before its verse is over.
+  // Each hidden stranger's sure print has reached each player, or will before its verse is over.
   claim if @part is :verses | :hush {
-    every index, maker in @circle.print_makers() {
+    every index, sure in @circle.sure_print_makers() {
       every player: Player {
-        not @circle.is_hidden(maker)
-          or @chances.has(Chance { verse_number: index + 1, player })
-          or (@part == :verses
-            and index + 1 == @verse_number
-            and is_coming(@circle, @verse, @beat, player))
+        if sure is some(maker) and @circle.is_hidden(maker) {
+          @chances.has(Chance { verse_number: index + 1, player })
+            or (@part == :verses
+              and index + 1 == @verse_number
+              and is_coming(@circle, @verse, @beat, @verse_end(), player))
+        }
       }
     }
   }
@@ -58,20 +59,23 @@ pub type Waulking {
   // player's hands in two different verses, or in all four of an ordinary night's.
   claim if @part == :hush {
     @verse_number == @song.verses.size and every sitter in @circle.turns() {
-      @circle.print_makers().count(maker => maker == sitter)
+      @circle.sure_print_makers().count(maker => maker == sitter)
         >= if @song.kind == :tide { 2 } else { 4 }
     }
   }
 
-spec fn passes_between(from: Int, to: Int, way: Way, seats: SeatCount) -> Int {
+fn passes_between(from: Int, to: Int, way: Way, seats: SeatCount) -> Int {
   ahead = if way == :sunwise { to - from } else { from - to }
   if ahead < 0 { ahead + seats } else { ahead }
 }
 
-spec fn is_coming(circle: Circle, verse: Verse, beat: Int, player: Player) -> Bool {
+// Whether the verse's lap will bring the print to this player before the beat `end`.
+fn is_coming(circle: Circle, verse: Verse, beat: Int, end: Int, player: Player) -> Bool {
   print = circle.print_seat() else return false
   passes = passes_between(print, player.seat(circle.seats), verse.lap, circle.seats)
-  passes > 0 and (beat < verse.opening.size or beat + passes < verse.beats)
+  lap_end = verse.opening.size + circle.seats
+  passes > 0
+    and if beat < verse.opening.size { lap_end <= end } else { beat + passes < min(lap_end, end) }
 }
 
 pub fn Waulking.new(take song: Song, strangers: [Int]) -> Waulking {
@@ -118,14 +122,27 @@ pub fn Waulking.passes_to_fourth_end(self) -> Int {
   @verse_end() - @beat + @song.beats_to_fourth_end(@verse_number)
 }
 
-pub fn Waulking.can_cut_verse(self) -> Bool {
-  @part == :verses and @verse_number < @song.verses.size
+fn Waulking.reaches_both_by_bar_end(self) -> Bool {
+  Player.all.all(
+    player => @chances.has(Chance { verse_number: @verse_number, player })
+      or is_coming(@circle, @verse, @beat, @bar_end(), player)
+  )
+}
+
+// A cut mustn't leave a hidden stranger short of prints. Nor may the answer give away a print that
+// isn't on show, so one of those is taken to need the whole lap.
+pub fn Waulking.can_cut_verse(self, is_print_on_show: Bool) -> Bool {
+  if @song.kind != :tide or @part != :verses or @verse_number == @song.verses.size { return false }
+  @circle.can_spare_print()
+    or @bar_end() >= @verse.opening.size + @song.seats
+    or (is_print_on_show and @reaches_both_by_bar_end())
 }
 
 // Has the verse end with the bar that's being sung.
 pub fn Waulking.cut_verse(edit self) {
-  proved require @can_cut_verse()
+  proved require @can_cut_verse(true)
 
+  if @circle.can_spare_print() { @circle.spare_print() }
   @last_cut = @verse_number
 }
 
