@@ -36,6 +36,9 @@ claim never uses Circle.print_seat except [Rhythm.can_cut_verse]
 claim never uses count_back except [session.whisper, Game.known_maker]
 claim never uses count_back except [Game.whisper, Game.known_maker]
 
+// Only the players' own choice cuts a verse short.
+claim never uses Waulking.cut_verse except [session.go_to_next_verse]
+
 // Only drawing a picture lets the song go further on.
 claim never uses Timekeeper.step_to_frame except [animate]
 

@@ -37,6 +37,9 @@ fn strike(key: Key, time: F64) {
 pub fn press(event: KeyEvent) {
   if event.ctrl or event.alt or event.meta { return }
   if event.key == "Escape" { session.pause() }
+
+  // This one goes by its letter, which is on its button.
+  if event.key is "n" | "N" and not event.repeat { session.go_to_next_verse() }
   key = Key.all.first_where(key => key.code == event.code) else return
   event.prevent_default()
   if not event.repeat { strike(key, event.time_stamp) }

@@ -38,6 +38,10 @@ pub view Help(on.close) {
       " comes once all six nights are won, and each day offers it. Three strangers take turns to leave the print, through six verses. Naming one uses no water, and their prints stop counting. You earn a pearl for naming all three, one for wasting no wash, and one if you each land two thumps in three."
     </p>
     <p>
+      "When you’ve named a visitor and others are still hidden, "<kbd>"N"</kbd>
+      " goes on to the next verse as soon as the bar is sung. The beats that are cut don’t count for or against you. It isn’t offered in the last verse, or while you may need the print that’s going round."
+    </p>
+    <p>
       <kbd>"Esc"</kbd>" pauses, and "<kbd>"Space"</kbd>
       " moves the story on. You can tap the keys on the screen instead, or play alone with a hand for each."
     </p>

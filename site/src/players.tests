@@ -139,3 +139,11 @@ pub fn win_the_night(tab: BrowserTab) -> Reckoning {
   wait(16s)
   reckoning
 }
+
+// A tab seeds its own random numbers from these, so a test can choose who the strangers are.
+pub data LoadedDice { seed: Int }
+
+pub LoadedDice is Random {
+  fn below(self, n: Int) -> Int { @seed % max(n, 1) }
+  fn bytes(self, n: Int) -> List<u8> { List.filled(n, u8(0)) }
+}

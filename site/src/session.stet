@@ -28,6 +28,7 @@ var shells_before_wash = 0
 live now = @clock.now
 pub live is_moving = @game.is_singing() and not @is_paused and @now >= @held_until
 pub live is_washing = @last_wash is some(wash) and @now < wash.time + wash_time
+pub live offers_next_verse = @game.can_cut_verse() and not @is_washing
 pub live counts_aloud = @game.night() == :monday or progress.wants_count
 
 // A win is saved as the wash begins, but mustn't show before the words tell of it.
@@ -91,6 +92,12 @@ pub fn sing() {
   if not @is_paused { @sung_at = @now }
   @is_paused = false
   @game.sing()
+}
+
+pub fn go_to_next_verse() {
+  if not @offers_next_verse { return }
+  @game.cut_verse()
+  sing()
 }
 
 pub fn pause() {

@@ -9,7 +9,7 @@ import ./story/caption { caption_for }
 live words = match session.leaf {
   :cover => caption.on_the_cover
   :sunday => caption.on_sunday
-  :kitchen if session.is_paused => caption.while_paused
+  :kitchen if session.is_paused => caption.while_paused(session.game)
   :kitchen if session.is_washing => caption.while_washing
   :kitchen => caption_for(session.game, session.counts_aloud)
 }
@@ -68,7 +68,14 @@ view Choices(night: Night) {
       if session.game.is_singing() { <button on.click={session.pause()}>"Pause"</button> }
     }
     :mistaken => <Onward label="Say sorry and carry on" on.press={session.sing()}/>
-    :met => <Onward label="Make room and carry on" on.press={session.sing()}/>
+    :met => {
+      <Onward label="Make room and carry on" on.press={session.sing()}/>
+      if session.offers_next_verse {
+        <button aria-keyshortcuts="N" on.click={session.go_to_next_verse()}>
+          "On to the next verse"<kbd aria-hidden="true">"N"</kbd>
+        </button>
+      }
+    }
     :unmasked => <Onward label="Finish the cloth together" on.press={session.sing()}/>
     :won if is_tide and night.next() is some(next) => <OnToTide
       label="On to {next.title}’s tide"

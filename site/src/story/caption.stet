@@ -16,9 +16,12 @@ pub const on_the_cover = Caption {
 
 pub const on_sunday = Caption { heading: "Sunday: Dad", words: tale.epilogue }
 
-pub const while_paused = Caption {
-  heading: "A sip of tea",
-  words: "The song will go on from just where it stopped. Hold on to your count.",
+pub fn while_paused(game: Game) -> Caption {
+  Caption {
+    heading: "A sip of tea",
+    words: "The song will go on from just where it stopped. Hold on to your count."
+      + coming_verse(game),
+  }
 }
 
 pub const while_washing = Caption {
@@ -111,6 +114,7 @@ fn after_naming(game: Game, counts_aloud: Bool) -> Caption {
     words: tide(game.night()).greetings[others]
       + drying
       + count
+      + coming_verse(game)
       + (closing_advice(game, counts_aloud) else ""),
   }
 }
@@ -120,6 +124,7 @@ fn after_mistake(game: Game, counts_aloud: Bool) -> Caption {
   Caption {
     heading: with_count(game, "It’s only {neighbour.called}"),
     words: "{gossip_about(neighbour)} I have water for one more wash."
+      + coming_verse(game)
       + (closing_advice(game, counts_aloud) else ""),
   }
 }
@@ -159,7 +164,7 @@ fn while_playing(game: Game, counts_aloud: Bool) -> Caption {
     }
     :verses => Caption {
       heading: with_count(game, "Verse {waulking.verse_number} of {waulking.song.verses.size}"),
-      words: verse_words(game, counts_aloud) + news(game),
+      words: verse_words(game, counts_aloud) + coming_verse(game) + news(game),
     }
     :chorus | :done => Caption {
       heading: "All together now",
@@ -186,6 +191,15 @@ fn verse_words(game: Game, counts_aloud: Bool) -> Text {
 
   "A print came up under {finder(game, sighting)}’s hands{count_words(sighting, counts_aloud)}! "
     + "{advice(game, sighting, counts_aloud)}, and both whisper who left it."
+}
+
+// Once all three are named, it's the chorus that's coming.
+fn coming_verse(game: Game) -> Str {
+  if game.rhythm.waulking.is_cut() and not game.has_named_all() {
+    " A new verse is coming."
+  } else {
+    ""
+  }
 }
 
 // Once the song has ended, a print from its last verse is still there to go by.
