@@ -258,7 +258,7 @@ main > header {
 }
 
 dialog.help {
-  width: min(38rem, 100vw - 2rem);
+  width: min(52rem, 100vw - 2rem);
   max-width: none;
   background: #222642;
   color: var(--cream);
@@ -279,8 +279,9 @@ dialog.help {
   margin-top: 0.5rem;
 }
 
-.help kbd {
-  border-color: var(--dim);
+.help kbd,
+.choices kbd {
+  border: 1px solid var(--dim);
   background: none;
   color: var(--cream);
   font: 700 0.85rem/1.4 system-ui, sans-serif;

@@ -2,8 +2,8 @@
 import test_tabs { BoundingBox, BrowserTab, css, wait }
 import ./picture/easel { Easel }
 import ./players {
-  NoBand, NoEasel, count_and_look, heading, is_thump_lit, name_together, open_page, open_tide,
-  words,
+  LoadedDice, NoBand, NoEasel, count_and_look, count_next_print, heading, is_thump_lit,
+  name_together, open_page, open_tide, words,
 }
 import ./rules/night { Kind, Night }
 import ./rules/playing
@@ -119,6 +119,32 @@ test "no caption is longer than the page has room for, until the night is settle
   }
 }
 
+// The second choice may take a row from the caption. The page is tried below with one that's all
+// but as long as this.
+const longest_beside_two_choices = 190
+
+test "the words still have room once the next verse is offered or chosen" (
+  night: Night,
+  seed: u32,
+) {
+  var game = playing.begin(night, seed: seed, kind: :tide)
+  while game.is_singing() {
+    playing.next_thump(edit game)
+    _ = game.thump(Player.all[seed % 2])
+    if not game.can_whisper() { continue }
+    var tried = copy game
+    for seat in playing.hidden_seats(game).reversed()[..2] + playing.innocent_seats(game)[..1] {
+      if not tried.can_whisper() { break }
+      playing.name_together(edit tried, seat)
+      room = if tried.can_cut_verse() { longest_beside_two_choices } else { longest_caption }
+      expect caption_for(tried, true).words.char_count() <= room
+      tried.cut_verse()
+      tried.sing()
+      expect caption_for(tried, true).words.char_count() <= longest_caption
+    }
+  }
+}
+
 // There's at least one for each of the style sheet's layouts.
 const sizes = [
   (360, 640), (800, 600), (1280, 800), (390, 844), (768, 1024), (1024, 768), (640, 360),
@@ -205,4 +231,40 @@ test "the page holds still and fits through Saturday's tide, with two named and 
   name_together(tab, suspects[0])
   wait(3s)
   expect heading(tab).ends_with("It’s the Tangle Man!")
+}
+
+test "both choices and all the words fit once Grandmother Ebb is named by her own print"
+    with Random = LoadedDice { seed: 2 } {
+  set_time_limit(240s)
+  tab = open_tide(night: :saturday)
+  tab.set_frame_rate(5)
+  tab.click("Start the song")
+  screens = sizes.map(((width, height)) => measure(tab, width, height))
+  reckoning = count_next_print(tab)
+  expect heading(tab).starts_with("Verse 1") and reckoning.sunwise + reckoning.widdershins == 8
+  name_together(tab, reckoning.suspect)
+  wait(3s)
+  expect heading(tab).ends_with("Grandmother Ebb!") and tab.count(css(".choices button")) == 2
+  expect_to_fit_all(tab, screens)
+  tab.click("On to the next verse")
+  expect words(tab).contains("A new verse is coming.")
+  expect_to_fit_all(tab, screens)
+}
+
+// Monday's first print is Angus's, and Flora is a stranger too.
+test "both choices fit beside a second visitor's words, with a new verse already coming"
+    with Random = LoadedDice { seed: 74 } {
+  set_time_limit(240s)
+  tab = open_tide()
+  tab.click("Start the song")
+  screens = sizes.map(((width, height)) => measure(tab, width, height))
+  _ = count_next_print(tab)
+  name_together(tab, "Flora")
+  wait(3s)
+  tab.press("n")
+  name_together(tab, "Angus")
+  wait(3s)
+  expect words(tab).char_count() >= longest_beside_two_choices - 15
+  expect tab.count(css(".choices button")) == 2
+  expect_to_fit_all(tab, screens)
 }
