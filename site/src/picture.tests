@@ -325,3 +325,23 @@ test "a visitor stays at the table in white crayon, and a lost tide has all thre
     expect count_in(tab, colours.navy, stretch) >= 15
   }
 }
+
+// The window is dark blue, so only the moon is yellow there.
+fn moon_in_window(tab: BrowserTab) -> Text {
+  wait(300ms)
+  [left, right] = [75.0, 96.0].map(x => colour_near(tab, x, 66).r > 180) else panic("there are two")
+  if not left { "none" } else if right { "full" } else { "crescent" }
+}
+
+test "every tide has a full moon, and an ordinary night keeps its crescent" {
+  set_time_limit(240s)
+  tab = open_tide()
+  for night in Night.all {
+    expect moon_in_window(tab) == "full"
+    tab.click("{night.title}, 2 shells")
+    expect moon_in_window(tab) == "crescent"
+    tab.click("Spring tide, 0 pearls")
+  }
+
+  expect moon_in_window(tab) == "full"
+}

@@ -1,5 +1,6 @@
 // The kitchen behind the table. It never moves, so it's drawn once and kept.
 import browser
+import ../rules/night { Kind }
 import ./colours {
   black, brown, green, grey, navy, orange, paper, pink, red, rust, sky, tan, teal, white, yellow,
 }
@@ -9,12 +10,15 @@ import ./point { at, sheet_height, sheet_width, whole_sheet }
 import ./surface { Pen }
 import ./wax { Context }
 
-pub fn draw(pen: Pen) { backdrop(pen, "kitchen", draw_afresh) }
+// It's kept by its name, so each moon needs its own.
+pub fn draw(pen: Pen, kind: Kind) {
+  backdrop(pen, "{kind.name} kitchen", sheet => draw_afresh(sheet, kind))
+}
 
-fn draw_afresh(pen: Pen) {
+fn draw_afresh(pen: Pen, kind: Kind) {
   solid(pen, whole_sheet, paper)
   draw_shadows(pen)
-  placed(pen, at(44, 34), tilt: -0.04, () => draw_window(pen))
+  placed(pen, at(44, 34), tilt: -0.04, () => draw_window(pen, kind))
   placed(pen, at(1302, 150), () => draw_hearth(pen))
   placed(pen, at(130, 630), () => draw_cat(pen))
 }
@@ -56,11 +60,18 @@ fn clear_lamplight(pen: Context) {
   pen.restore()
 }
 
-fn draw_window(pen: Pen) {
+fn moon(kind: Kind) -> Text {
+  match kind {
+    :ordinary => "M52 14C18 14 18 58 54 54C36 46 36 22 52 14Z"
+    :tide => oval(42, 34, 21, 21)
+  }
+}
+
+fn draw_window(pen: Pen, kind: Kind) {
   frame = "M0 2L172 0L175 128L2 131Z"
   shape(pen, frame, navy)
   shade(pen, frame, navy)
-  shape(pen, "M52 14C18 14 18 58 54 54C36 46 36 22 52 14Z", yellow, outline: yellow)
+  shape(pen, moon(kind), yellow, outline: yellow)
   line(pen, "M112 22h8M116 18v8M146 44h8M150 40v8M102 50h.5M140 16h.5M70 34h.5", colour: white)
   shape(
     pen,

@@ -85,7 +85,7 @@ fn lean_in(pen: Pen, frame: Frame) {
 
 fn draw_kitchen(pen: Pen, frame: Frame, poses: [Pose]) {
   game = frame.game
-  room.draw(pen)
+  room.draw(pen, game.kind())
   eilidh.draw(pen, game)
   tabletop.draw(pen, game)
   tabletop.draw_lamp(pen, 1.0 - signs.gloom(game), frame.seconds_since(0.0))
