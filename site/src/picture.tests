@@ -2,6 +2,7 @@
 import codec
 import test_tabs { BrowserTab, TestColor, css, wait }
 import ./picture/colours
+import ./picture/company { name_place }
 import ./picture/layout { Layout }
 import ./picture/point { Point, at }
 import ./picture/trails { Lane, route }
@@ -189,6 +190,13 @@ test "on a lost night the last drips find the stranger, and the rest of the kitc
   wait(7s)
   expect Set.of(washed(tab)) == Set.of([suspect, "{innocents[1]}"])
   expect shows_visitor(tab, layout, suspect) and not shows_visitor(tab, layout, innocents[1])
+
+  // Their names are still on clean paper.
+  for name in [suspect, "{innocents[1]}"] {
+    place = name_place(layout, seat_of(tab, name))
+    strip = forty_along(share => place + at(44.0 * share - 22.0, 0))
+    expect count_in(tab, colours.paper, strip) >= 10
+  }
 }
 
 test "a wasted wash goes over the chair that a guest has moved to" {

@@ -7,6 +7,7 @@ import ./colours
 import ./crayon { placed, solid }
 import ./cutout { paste }
 import ./figure { Pose }
+import ./layout { Layout }
 import ./lettering { width_of, write }
 import ./looks { colour_of }
 import ./motion { layout_of }
@@ -51,24 +52,39 @@ pub fn draw(pen: Pen, game: Game, poses: [Pose]) {
   for seat, pose in poses { figure.draw(pen, islander_at(game, seat), pose) }
 }
 
-pub fn draw_names(pen: Pen, game: Game) {
+// `unmasked` goes from 0 to 1 as the paint shows a lost night's strangers.
+pub fn draw_names(pen: Pen, game: Game, unmasked: F64 = 0.0) {
   for seat in 0..game.night().seats {
-    if motion.walker(game, seat) is none { draw_name(pen, game, seat) }
+    if motion.walker(game, seat) is none { draw_name(pen, game, seat, unmasked) }
   }
 }
 
-fn draw_name(pen: Pen, game: Game, seat: Int) {
-  sitter = islander_at(game, seat)
-
+pub fn name_place(layout: Layout, seat: Int) -> Point {
   // The players' names are set outward, to stay clear of the next head as the chairs close in.
-  (offset, colour) = match sitter {
-    :ishbel => (at(-22, 82), colour_of(:left))
-    :calum => (at(22, 82), colour_of(:right))
-    else => (at(0, if layout_of(game).is_far_side(seat) { -101.0 } else { 82.0 }), colours.black)
+  if not is_neighbour_seat(seat, layout.seats) {
+    return layout.chair(seat) + at(if seat == 0 { -22.0 } else { 22.0 }, 82)
+  }
+
+  layout.chair(seat) + at(0, if layout.is_far_side(seat) { -101.0 } else { 82.0 })
+}
+
+// Auntie Partan's eyes are on stalks, just where a name is written on the far side.
+fn has_eyes_behind_name(game: Game, seat: Int) -> Bool {
+  others = game.known_strangers().find(game.circle().sitters[seat]) else return false
+  game.night().visitor_after(others) == :wednesday and layout_of(game).is_far_side(seat)
+}
+
+fn draw_name(pen: Pen, game: Game, seat: Int, unmasked: F64) {
+  sitter = islander_at(game, seat)
+  colour = match sitter {
+    :ishbel => colour_of(:left)
+    :calum => colour_of(:right)
+    else => colours.black
   }
 
   name = sitter.called
-  placed(pen, layout_of(game).chair(seat) + offset, () => {
+  drop = if unmasked > 0.0 and has_eyes_behind_name(game, seat) { 43.0 * unmasked } else { 0.0 }
+  placed(pen, name_place(layout_of(game), seat) + at(0, drop), () => {
     paste(pen, name, at(52, 14), sheet => {
       // A strip of clean paper keeps it readable, whatever passes behind.
       reach = width_of(name, 15) / 2.0 - 5.0

@@ -41,11 +41,13 @@ fn draw_night(pen: Pen, frame: Frame) {
   lean_in(pen, frame)
   draw_kitchen(pen, frame, poses)
 
-  // A wash goes over the names, but nothing does while there's a seat to choose.
+  // A wash goes over the names, but nothing does while there's a seat to choose, or once the night
+  // is lost and the words give them.
   is_choosing = game.stage == :playing and not game.has_named_all()
-  if not is_choosing { company.draw_names(pen, game) }
+  if not is_choosing and game.stage != :lost { company.draw_names(pen, game) }
   draw_washes(pen, frame, poses)
   faded(pen, working_shown(frame), () => working.draw(pen, game))
+  if game.stage == :lost { company.draw_names(pen, game, unmasked: words_shown(frame)) }
   if game.stage != :playing { return }
   marks.draw_ticks(pen, game)
   for player in Player.all { marks.draw_finger(pen, game, player) }
@@ -53,14 +55,14 @@ fn draw_night(pen: Pen, frame: Frame) {
   draw_signs(pen, frame, poses)
 }
 
-// From 0 to 1. A lost night's working waits for the paint, as the words do.
-fn working_shown(frame: Frame) -> F64 {
+// From 0 to 1. The words wait for the paint, and so does whatever goes with them.
+fn words_shown(frame: Frame) -> F64 {
   last = frame.last_wash else return 0.0
-  if frame.game.known_maker() is none {
-    0.0
-  } else {
-    ease(frame.seconds_since(last.time), 2.2, 3.0)
-  }
+  ease(frame.seconds_since(last.time), 2.2, 3.0)
+}
+
+fn working_shown(frame: Frame) -> F64 {
+  if frame.game.known_maker() is none { 0.0 } else { words_shown(frame) }
 }
 
 // The view closes in on a sitter who's been named, and draws back when the song goes on.

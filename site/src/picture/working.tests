@@ -1,10 +1,13 @@
 import ../rules/night { Kind, Night }
 import ../rules/playing {
   begin, bring_up, innocent_seats, mondays_tide, name_together, next_thump, with_print_under_calum,
+  tide_with,
 }
 import ../rules/ring { Player, is_neighbour_seat, neighbour_seats }
+import ../story/islanders { Islander }
+import ./company
 import ./frame { Frame, Wash }
-import ./onlooker { Picture, along, look_at, nearest }
+import ./onlooker { Picture, along, clearance, look_at, nearest }
 import ./tracing { Mark }
 
 // Wastes both washes, and looks at the picture this many milliseconds later.
@@ -63,18 +66,32 @@ fn expect_apart(labels: [Label]) {
   }
 }
 
-// No words touch any others, and nothing is drawn after them.
+fn is_name(mark: Mark) -> Bool {
+  mark.kind == :cutout and Islander.all.any(it => it.called == mark.text)
+}
+
+// Every chair has its name, and nothing at all is drawn after them.
+fn names_in_front(picture: Picture) -> List<Label> {
+  names = picture.marks[picture.marks.size - picture.ruler.seats..]
+  expect names.all(mark => is_name(mark) and mark.grip.opacity == 1.0 and mark.grip.clip == "")
+  expect names.map(name => name.text.lower_ascii()) == picture.faces()
+  names.map(mark => Label { text: mark.text, place: mark.grip.origin, height: 15.0, colour: "" })
+}
+
+// No words touch any others, and nothing but the names is drawn after them.
 fn expect_readable(picture: Picture) {
   first = picture.marks.find_where(mark => mark.kind == :words and mark.text == "1")
     else panic("it's numbered")
-  marks = picture.marks[first..]
+  marks = picture.marks[first..picture.marks.size - picture.ruler.seats]
   expect marks.all(mark => mark.kind == :words and mark.grip.opacity == 1.0)
-  expect_apart(marks.map(mark => Label {
-    text: mark.text,
-    place: mark.grip.origin,
-    height: mark.width,
-    colour: mark.colour,
-  }))
+  expect_apart(
+    names_in_front(picture) + marks.map(mark => Label {
+      text: mark.text,
+      place: mark.grip.origin,
+      height: mark.width,
+      colour: mark.colour,
+    })
+  )
 }
 
 // The chairs at the two ends of each dashed line.
@@ -90,6 +107,45 @@ test "a lost Friday shows the print's path, with its turn, and all seven numbers
   expect seats_passed(picture) == [9, 10, 11, 10, 9, 8, 7, 6]
   expect picture.all(:words, "turn").size == 1
   expect_readable(picture)
+}
+
+test "all twelve names and the path's numbers can be read on a lost Friday's tide" {
+  var game = tide_with(:friday, [2, 4, 10], seed: 1485)
+  bring_up(edit game, :left, 1, 8)
+  for seat in [8, 3] {
+    name_together(edit game, seat)
+    game.sing()
+  }
+
+  expect game.stage == :lost and playing.hidden_seats(game) == [2, 4, 10]
+  wash = Wash { sitter: game.cleared[1], time: 0.0 }
+  for now in [0.0, 2200.0, 3000.0, 9000.0] {
+    picture = look_at(Frame { game, now, last_wash: wash })
+    expect names_in_front(picture).size == 12
+    if now >= 3000.0 { expect_readable(picture) }
+  }
+}
+
+test "a lost night's names are in front with no path too, and keep off the visitors' eyes" (
+  night: Night,
+  kind: Kind,
+  seed: u32,
+) {
+  var game = begin(night, seed: seed, kind: kind)
+  game.advance(600_000)
+  if kind == :tide {
+    name_together(edit game, playing.hidden_seats(game)[seed % 3])
+    game.sing()
+  }
+
+  picture = lose(game)
+  expect_apart(names_in_front(picture))
+  pupils = picture.marks.filter(mark => mark.kind == :solid and mark.colour == navy)
+  expect pupils.size == 2 * kind.strangers
+  for name in picture.marks.filter(is_name) {
+    written = Mark { ..name, width: 15.0 }
+    expect pupils.all(pupil => pupil.points().all(point => clearance(written, point) > 5.0))
+  }
 }
 
 test "there's no path without a print, or before the paint has run" {
@@ -155,13 +211,25 @@ test "the path is the one that the print took, however long, and leads on to whe
   }
 }
 
+// The widest name's strip of paper reaches 47 to each side, and 12 above and below.
+fn expect_off_name(labels: [Label], name: Point) {
+  for label in labels {
+    offset = label.place - name
+    expect offset.x.abs() > 49.0 + width_of(label.text, label.height) / 2.0
+      or offset.y.abs() > 14.0 + label.height / 2.0
+  }
+}
+
 test "every path that a song can give has room for its words, however far the tweed has shrunk" {
   set_time_limit(120s)
   night = each(Night.all)
   var verses = Set<List<Way>>()
   for seed in 0..40 {
     for verse in Game(night, seed).rhythm.waulking.song.verses {
-      verses.add(List.filled_by(verse.beats - 1, beat => verse.way_after(beat)))
+      // After a cut, Saturday's verses may be sung the other way round.
+      for sung in Way.all.map(way => verse.setting_off(way)) {
+        verses.add(List.filled_by(sung.beats - 1, beat => sung.way_after(beat)))
+      }
     }
   }
 
@@ -179,7 +247,10 @@ test "every path that a song can give has room for its words, however far the tw
 
         for inches in 280..=360 by 4 {
           layout = Layout { seats: night.seats, share: F64(inches) / 360.0 }
-          expect_apart(labels_of(Track { layout, last_lane: legs[count - 1].last_lane }, legs))
+          labels = labels_of(Track { layout, last_lane: legs[count - 1].last_lane }, legs)
+
+          expect_apart(labels)
+          for chair in 0..night.seats { expect_off_name(labels, company.name_place(layout, chair)) }
         }
       }
     }
