@@ -1,7 +1,7 @@
 import ../rules/night { Kind, Night }
 import ../rules/playing {
-  begin, innocent_seats, name_together, next_thump, play_until_print, stranger_seat,
-  with_print_under_calum,
+  begin, bring_up, name_and_cut, tide_with, innocent_seats, name_together, next_thump,
+  play_until_print, stranger_seat, with_print_under_calum,
 }
 import ../rules/rhythm { Thump }
 import ../rules/ring { is_neighbour_seat }
@@ -99,6 +99,40 @@ test "a trail joins just the seats whose guests have changed places since the gu
 
     if not moved.is_empty() { moves.push(moved) }
     expect picture_of(game).trails() == moves
+  }
+}
+
+test "the changes of seat that are cut have no trails, and nobody gets up for them" {
+  var game = tide_with(:thursday, [4, 7, 2]), trails = List<Int>()
+  bring_up(edit game, :right, 1, 1)
+  name_and_cut(edit game, 4)
+  for _ in 2..16 {
+    next_thump(edit game)
+    picture = picture_of(game)
+    trails.push(picture.trails().size)
+
+    // A guest has no name while they're on their feet.
+    named =
+      game.circle().sitters.count(it => picture.all(:cutout, islander(:thursday, it).called) != [])
+    expect named == if game.circle().passes.size % 4 < 2 { 10 } else { 8 }
+  }
+
+  expect trails == [1, 1, 0, 0, 1, 1, 1, 1, 2, 2, 2, 2, 3, 3]
+}
+
+test "the cloth is drawn going straight on through the dark, after a cut between two turns" (
+  seed: u32,
+) {
+  var game = tide_with(:saturday, [6, 9, 2], seed: seed)
+  bring_up(edit game, :right, 1, 1)
+  name_and_cut(edit game, 6)
+  playing.go_to(edit game, 1, 3)
+  var last = F64(game.circle().travel)
+  while game.circle().passes.size != 1 {
+    game.advance(50)
+    place = F64(game.circle().travel) + motion.slide(game)
+    expect -0.2 < place - last <= 0.0 and motion.heading(game) == :widdershins
+    last = place
   }
 }
 

@@ -1,5 +1,6 @@
 // Going on to the next verse once a visitor is named, with no page.
 import random
+import ../sound/tunes { phrase_for }
 import ./game { Game, Shell }
 import ./night { Night }
 import ./playing {
@@ -31,6 +32,21 @@ test "the verse ends with the bar in which the visitor was named" {
   expect game.circle().passes.size == named_after and game.rhythm.since_thump() == 0
   expect finish_verse(edit game) == gutter and game.rhythm.waulking.verse_number == 2
   bring_up(edit game, :left, 2, 1)
+}
+
+test "the bar keeps its own tune when it becomes the verse's last" {
+  var cut = mondays_tide()
+  bring_up(edit cut, :right, 1, 2)
+  go_to(edit cut, 1, 4)
+  var whole = copy cut
+  name_and_cut(edit cut, 2)
+  for _ in 0..4 {
+    expect phrase_for(:monday, cut.rhythm.waulking) == phrase_for(:monday, whole.rhythm.waulking)
+    next_thump(edit cut)
+    next_thump(edit whole)
+  }
+
+  expect phrase_for(:monday, cut.rhythm.waulking).singers == :stranger
 }
 
 test "the verses after a cut are whole, and the cloth is still done as the fourth ends" {
