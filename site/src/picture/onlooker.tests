@@ -13,7 +13,8 @@ pub data Picture { marks: List<Mark>, ruler: Layout }
 
 pub fn look_at(frame: Frame, is_detailed: Bool = false) -> Picture {
   marks = marks_of(frame, is_detailed: is_detailed)
-  backdrop = marks.find_last_where(mark => mark.text.ends_with(" kitchen")) else panic("it's the kitchen")
+  backdrop =
+    marks.find_last_where(mark => mark.text.ends_with(" kitchen")) else panic("it's the kitchen")
   Picture {
     marks: marks[backdrop..].filter(mark => mark.grip.opacity > 0.3),
     ruler: Layout { seats: frame.game.night().seats, share: frame.game.rhythm.tweed.share() },

@@ -171,6 +171,11 @@ pub spec fn Circle.has_swapped(self, before: Circle, first: Int, second: Int) ->
   }
 }
 
+// Nothing differs but which prints are relied on.
+pub spec fn Circle.has_same_table(self, other: Circle) -> Bool {
+  identical(self, Circle { ..other, sure_makers: @sure_makers })
+}
+
 // The sighting is of the print that's on the cloth now, and not of one from an earlier verse.
 pub spec fn Circle.is_since_gutter(self, sighting: Sighting) -> Bool {
   sighting.sitters_at_gutter == @sitters_at_gutter
@@ -206,6 +211,7 @@ pub fn Circle.can_spare_print(self) -> Bool {
 // The latest print goes on round the table, but is no longer relied on to reach anyone.
 pub fn Circle.spare_print(edit self) {
   proved require @can_spare_print()
+  claim @has_same_table(old self)
 
   if @print is not none { @sure_makers[@makers.size - 1] = none }
 }

@@ -125,11 +125,32 @@ pub fn Game.sing(edit self) {
   if @stage is :waiting | :mistaken | :met | :unmasked { @stage = :playing }
 }
 
-// Only a tide has a visitor who's met while others are still hidden.
-pub fn Game.can_cut_verse(self) -> Bool { @stage == :met and @rhythm.can_cut_verse() }
+pub fn Game.can_cut_verse(self) -> Bool {
+  spec is_met_in_time =
+    @kind() == :tide and @stage == :met and @part() == :verses and @rhythm.waulking.verse_number < 6
+  claim if result { is_met_in_time and not @has_named_all() }
+
+  // It's never held back once the verse's print has dried.
+  claim if is_met_in_time and @circle().dried_by() is not none { result }
+
+  @stage == :met and @rhythm.can_cut_verse()
+}
 
 // Once the song is taken up again, this verse will end with the bar that's being sung.
 pub fn Game.cut_verse(edit self) {
+  claim identical(self, Game { ..old self, rhythm: @rhythm })
+  claim if old @can_cut_verse() {
+    @rhythm.has_cut_verse(old @rhythm)
+  } else {
+    identical(self, old self)
+  }
+
+  // The beats that are cut count neither for nor against keeping time.
+  claim every player: Player {
+    @rhythm.thumps_due(player) == (old @rhythm).thumps_due(player)
+      and @rhythm.thumps_in_time.of(player) == (old @rhythm).thumps_in_time.of(player)
+  }
+
   if @can_cut_verse() { @rhythm.cut_verse() }
 }
 

@@ -44,6 +44,14 @@ pub type Rhythm {
   claim every sighting in @sightings { @waulking.circle.is_hidden(sighting.suspect()) }
   // The cloth is passed once for each beat that's sung to its end.
   claim @waulking.circle.passes_made == @beats_sung
+  // Whichever verses are cut, a tide's cloth is done by the end of the fourth.
+  claim if @waulking.song.kind == :tide and @waulking.part is :count_in | :verses | :hush {
+    if @waulking.verse_number <= 4 {
+      @tweed.is_done_in(@waulking.passes_to_fourth_end())
+    } else {
+      @tweed.is_done_in(0) and @tweed.inches() == 280 and @beat_length() == @night.quickest
+    }
+  }
   // A print that's still on show was left at the latest gutter, so it goes with the players' count.
   claim @last_sighting_verse <= @waulking.verse_number
   claim if @last_sighting_verse == @waulking.verse_number and @sightings.last() is some(sighting) {
@@ -223,8 +231,17 @@ pub fn Rhythm.unmask(edit self, sitter: Int) {
 
 pub fn Rhythm.can_cut_verse(self) -> Bool { @waulking.can_cut_verse(@fresh_sighting() is not none) }
 
+// The clock, the tweed and the tally of thumps stay as they were.
+pub spec fn Rhythm.has_cut_verse(self, before: Rhythm) -> Bool {
+  @waulking.has_cut_verse(before.waulking)
+    and identical(self, Rhythm { ..before, waulking: @waulking, tweed: @tweed })
+    and @tweed.inches() == before.tweed.inches()
+    and @beat_length() == before.beat_length()
+}
+
 pub fn Rhythm.cut_verse(edit self) {
   proved require @can_cut_verse()
+  claim @has_cut_verse(old self)
 
   @waulking.cut_verse()
   if @waulking.verse_number <= 4 { @tweed.finish_in(@waulking.passes_to_fourth_end()) }

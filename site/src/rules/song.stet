@@ -25,6 +25,9 @@ pub fn Verse.goes_right_round(self, seats: SeatCount) -> Bool { @beats >= @openi
 
 // The verse as it was composed, or else with every pass going the other way.
 pub fn Verse.setting_off(self, way: Way) -> Verse {
+  claim result.way_after(0) == way
+  claim result.beats == @beats and result.swaps == @swaps and result.opening.size == @opening.size
+
   if @way_after(0) == way { return self }
   Verse { ..self, lap: @lap.opposite(), opening: @opening.map(it => it.opposite()) }
 }
@@ -41,7 +44,7 @@ pub type Song {
   pub readonly verses: List<Verse>,
 }
   claim @verses.size == if @kind == :tide { 6 } else { 4 }
-  claim every verse in @verses { verse.goes_right_round(@seats) }
+  claim every verse in @verses { verse.goes_right_round(@seats) and verse.beats % 4 == 0 }
   claim every verse in @verses {
     every swap in verse.swaps { swap.is_fair(@seats) }
   }
@@ -73,6 +76,7 @@ pub fn compose(night: Night, edit rng: Rng, kind: Kind = :ordinary) -> Song {
 
 fn compose_verse(night: Night, first_way: Way, edit rng: Rng) -> Verse {
   claim result.goes_right_round(night.seats) and result.way_after(0) == first_way
+  claim result.beats % 4 == 0
   claim every swap in result.swaps { swap.is_fair(night.seats) }
 
   // The turns come early, while the print is likely to be still on its way to a player.

@@ -26,11 +26,19 @@ pub fn Tweed.beat_length(self, night: Night) -> BeatLength {
   night.slowest - (night.slowest - night.quickest) * @worked / fully_worked
 }
 
+// It'll be done after just this many passes, or is already if that's none.
+pub spec fn Tweed.is_done_in(self, passes: Int) -> Bool {
+  if passes > 0 { @passes_left == passes } else { @worked == fully_worked }
+}
+
 // Each pass does an equal share of the work that's left.
 pub fn Tweed.pass(edit self) {
   claim @inches() <= old @inches()
   claim every night: Night { @beat_length(night) <= (old self).beat_length(night) }
   claim if old @passes_left == 1 { @inches() == finished_inches }
+  claim every passes: Int {
+    if (old self).is_done_in(passes) { @is_done_in(passes - 1) }
+  }
 
   if @passes_left <= 0 { return }
   @worked += (fully_worked - @worked) / @passes_left

@@ -29,7 +29,14 @@ pub type Waulking {
 }
   claim @circle.seats == @song.seats and 0 <= @verse_number <= @song.verses.size
   claim if @part == :count_in { @verse_number == 0 }
-  claim 0 <= @beat < @verse.beats
+  claim 0 <= @beat < @verse.beats and @verse.beats % 4 == 0
+  // Only a tide's verses are cut, and never its last.
+  claim if @last_cut is some(number) {
+    @song.kind == :tide and 1 <= number <= @verse_number and number < 6
+  }
+  claim if @song.kind != :tide {
+    every sure in @circle.sure_print_makers() { sure is not none }
+  }
   claim if @part is :verses | :hush {
     // Until a verse is cut, each is sung just as it was composed.
     @song.verses.get(@verse_number - 1) is some(composed)
@@ -64,13 +71,13 @@ pub type Waulking {
     }
   }
 
-fn passes_between(from: Int, to: Int, way: Way, seats: SeatCount) -> Int {
+fn passes_between(from: Size, to: Size, way: Way, seats: SeatCount) -> Int {
   ahead = if way == :sunwise { to - from } else { from - to }
   if ahead < 0 { ahead + seats } else { ahead }
 }
 
 // Whether the verse's lap will bring the print to this player before the beat `end`.
-fn is_coming(circle: Circle, verse: Verse, beat: Int, end: Int, player: Player) -> Bool {
+fn is_coming(circle: Circle, verse: Verse, beat: Size, end: Int, player: Player) -> Bool {
   print = circle.print_seat() else return false
   passes = passes_between(print, player.seat(circle.seats), verse.lap, circle.seats)
   lap_end = verse.opening.size + circle.seats
@@ -80,7 +87,7 @@ fn is_coming(circle: Circle, verse: Verse, beat: Int, end: Int, player: Player) 
 
 pub fn Waulking.new(take song: Song, strangers: [Int]) -> Waulking {
   proved require can_be_strangers(strangers, song.seats) and strangers.size == song.kind.strangers
-  claim result.part == :count_in and result.chances.is_empty()
+  claim result.part == :count_in and result.chances.is_empty() and result.last_cut is none
 
   circle = Circle(song.seats, strangers)
   Waulking { song, circle, verse: Verse { beats: count_in_beats, lap: :sunwise } }
@@ -138,9 +145,17 @@ pub fn Waulking.can_cut_verse(self, is_print_on_show: Bool) -> Bool {
     or (is_print_on_show and @reaches_both_by_bar_end())
 }
 
+// The song stays just where it is, and so does all that's on the table.
+pub spec fn Waulking.has_cut_verse(self, before: Waulking) -> Bool {
+  @is_cut()
+    and @circle.has_same_table(before.circle)
+    and identical(self, Waulking { ..before, circle: @circle, last_cut: @last_cut })
+}
+
 // Has the verse end with the bar that's being sung.
 pub fn Waulking.cut_verse(edit self) {
   proved require @can_cut_verse(true)
+  claim @has_cut_verse(old self)
 
   if @circle.can_spare_print() { @circle.spare_print() }
   @last_cut = @verse_number
@@ -156,6 +171,24 @@ pub fn Waulking.pass(edit self) {
   claim @circle.travel == old @circle.travel + old @way().step
   claim if not @is_over() {
     @last_way() == old @way() and @is_turning() == (@way() != old @way())
+  }
+
+  // A verse runs to its last beat unless it's been cut, and then to the end of the bar.
+  claim @last_cut == old @last_cut and @song == old @song
+  claim if old @part == :verses {
+    is_last = if old @is_cut() { old @beat % 4 == 3 } else { old @beat + 1 == old @verse.beats }
+    if not is_last {
+      @part == :verses and @beat == old @beat + 1 and @verse == old @verse
+    } else if old @verse_number < @song.verses.size {
+      @is_guttering() and not @is_cut() and @way() == old @way()
+    } else {
+      @part == :hush
+    }
+  }
+
+  claim if old @part is :count_in | :verses and old @verse_number <= 4 {
+    old @passes_to_fourth_end() - 1
+      == if @verse_number <= 4 and @part != :hush { @passes_to_fourth_end() } else { 0 }
   }
 
   // A print is left as each verse begins, when the lamp gutters. Otherwise it goes with the cloth.
@@ -181,15 +214,16 @@ pub fn Waulking.pass(edit self) {
     @chances.has(chance) == ((old @chances).has(chance) or is_now)
   }
 
-  @circle.pass(@way())
-  if @beat + 1 < @verse_end() {
+  (way, end) = (@way(), @verse_end())
+  @circle.pass(way)
+  if @beat + 1 < end {
     @beat += 1
     if @verse.swap_on(@beat) is some(swap) { @circle.change_seats(swap.first, swap.second) }
   } else if @part == :chorus {
     @part = :done
   } else if @song.verses.get(@verse_number) is some(verse) {
     // A cut may have taken out a turn, and the cloth mustn't make up for it in the dark.
-    @verse = verse.setting_off(@way())
+    @verse = verse.setting_off(way)
     @part = :verses
     @verse_number += 1
     @beat = 0
