@@ -71,13 +71,13 @@ pub type Waulking {
     }
   }
 
-fn passes_between(from: Size, to: Size, way: Way, seats: SeatCount) -> Int {
+spec fn passes_between(from: Int, to: Int, way: Way, seats: SeatCount) -> Int {
   ahead = if way == :sunwise { to - from } else { from - to }
   if ahead < 0 { ahead + seats } else { ahead }
 }
 
 // Whether the verse's lap will bring the print to this player before the beat `end`.
-fn is_coming(circle: Circle, verse: Verse, beat: Size, end: Int, player: Player) -> Bool {
+spec fn is_coming(circle: Circle, verse: Verse, beat: Int, end: Int, player: Player) -> Bool {
   print = circle.print_seat() else return false
   passes = passes_between(print, player.seat(circle.seats), verse.lap, circle.seats)
   lap_end = verse.opening.size + circle.seats
@@ -129,11 +129,12 @@ pub fn Waulking.passes_to_fourth_end(self) -> Int {
   @verse_end() - @beat + @song.beats_to_fourth_end(@verse_number)
 }
 
-fn Waulking.reaches_both_by_bar_end(self) -> Bool {
-  Player.all.all(
-    player => @chances.has(Chance { verse_number: @verse_number, player })
-      or is_coming(@circle, @verse, @beat, @bar_end(), player)
-  )
+// A print can't get to both players in the bars that have a turn, so only the lap is followed.
+fn Waulking.reaches_by_bar_end(self, player: Player) -> Bool {
+  if @chances.has(Chance { verse_number: @verse_number, player }) { return true }
+  print = @circle.print_seat() else return false
+  passes = ((player.seat(@song.seats) - print) * @verse.lap.step).floor_mod(@song.seats)
+  @beat >= @verse.opening.size and 0 < passes < @bar_end() - @beat
 }
 
 // A cut mustn't leave a hidden stranger short of prints. Nor may the answer give away a print that
@@ -142,7 +143,7 @@ pub fn Waulking.can_cut_verse(self, is_print_on_show: Bool) -> Bool {
   if @song.kind != :tide or @part != :verses or @verse_number == @song.verses.size { return false }
   @circle.can_spare_print()
     or @bar_end() >= @verse.opening.size + @song.seats
-    or (is_print_on_show and @reaches_both_by_bar_end())
+    or (is_print_on_show and Player.all.all(player => @reaches_by_bar_end(player)))
 }
 
 // The song stays just where it is, and so does all that's on the table.
