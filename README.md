@@ -30,7 +30,7 @@ Space moves the story on, and Esc pauses. On a tide, N goes on to the next verse
 - **A missed print dries at the next gutter,** so that two are never confused.
 - **The thump's window is always 170 ms each way,** so late on Saturday, hammering sometimes lands in it. A thump that the browser delivers after the next pass counts for neither beat.
 - **A lost night draws its working.** The print's path runs from the chair where it was left to its finder, with each pass numbered and each turn marked. If its maker has moved since, a dashed arrow joins that chair to where they sit now. It appears with the words, in place of the arrows and the trails. With no print to go by there's no path.
-- **Every name can be read once a night is lost,** in front of the paint and the path, and clear of the path's numbers.
+- **Every name can be read once a night is lost,** in front of the paint and the path, and clear of the path's numbers. If Auntie Partan is on the far side, hers slides down below her eyes.
 - **Each trail has its own colour and lane,** clear of the lamp and Eilidh's count. The arrows are outside the loop, between the seats.
 - **Names are written in front of the players' rings,** and a ring stops short of its own sitter's name.
 
@@ -69,7 +69,9 @@ These are proved of the code in site/src/rules and progress.stet, for calls that
 - There's exactly one stranger, or three different ones on a tide. They're the same sitters all night, and are never in a player's seat. The lamp gutters as each verse begins, and only then, and the print is left in front of the hidden stranger whose turn it is.
 - Honest counting always finds the stranger who left the print. Counting back from any print that comes up leads to where its maker sat when the lamp guttered, whatever turns and changes of seat there have been.
 - For the print that's on show, the seats and the way that are left once opposite passes cancel lead to where a hidden stranger sat at its gutter. No print that's kept for Eilidh to go by is a named visitor's. Putting that into words is only tested.
-- There are enough prints. One is enough to be sure of its maker. The song can't run out until each stranger who's still hidden has had a print under each player's hands in two different verses of a tide, or in all four of an ordinary night.
+- There are enough prints. One is enough to be sure of its maker. The song can't run out until each stranger who's still hidden has had a print under each player's hands in two different verses of a tide, or in all four of an ordinary night. That holds whichever verses are cut.
+- A verse can be cut only while a tide's visitor is being met, in one of the first five verses, with others still hidden. It always can be then, if the verse's print has dried. That it can in the other cases above is only tested.
+- Choosing the next verse moves nothing on the table, and changes neither the clock nor any count of thumps landed or due. That verse then ends with its bar, and the next sets off the way that the cloth was going. Every other verse runs to its last beat, and until one is cut, each is sung just as it was composed.
 - During the verses, a print comes up exactly when it's in front of a player whose first thump of that beat is within 170 ms of its middle. A key press that only arrives after the next pass counts for neither beat.
 - While the song isn't held for a wash, whispering is open just when a hidden stranger's print has come up, or the song has ended. Only a player's own whisper names a seat for them, and it's the one that they're pointing at. Pointing again takes it back, and so does its sitter's changing seats. On the beat in which two guests change places, neither seat can be named.
 - Nobody is washed over unless both players name their seat, though a lost night ends by showing the strangers. If whispering is open and both name a hidden stranger's seat, that stranger is found, which uses no water on a tide. If both name a real neighbour it costs a wash. Nobody is washed twice.
@@ -77,18 +79,19 @@ These are proved of the code in site/src/rules and progress.stet, for calls that
 - A real neighbour is never unmasked, and a stranger is never cleared. A night is won only by finding every stranger, and lost only by wasting both of its two washes. The rules give a stranger's name out only when they've been found or the night is lost.
 - The shell or pearl for naming is earned exactly when every stranger has been found, and the second when that wasted no wash. The one for keeping time is never earned before the chorus ends, and on a tide it's earned just when each player has landed two in three of the thumps that were due. Counting how many were due is only tested.
 - Recording shells or pearls keeps the better of the old and the new, lowers no day's best, and leaves the other kind alone. That the page records them when it should is only tested.
-- A pass never lengthens the tweed or slows the song.
+- A pass never lengthens the tweed or slows the song. Once a tide's fourth verse has ended, and until its chorus, the tweed is 280 inches and the beat is at its quickest, whichever verses were cut.
 
 No index, sum or requirement in the rules can fail either, short of a count running out of numbers. That leaves four calls of `panic`, which are **checked at run time**: a table has neighbours, every sitter has a seat, a stranger who's being named is among the hidden, and no song lasts two million years. The rest of the page isn't proved not to panic.
 
-The **compiler checks**, by the claims in app.stet, that the picture, the words and the sound never call the functions that say who a stranger is or where the print lies, and never use the rules' own counting back. The exceptions give out only those who've been named, and a lost night's strangers and its print's maker. A new way to ask, such as comparing the table with a made-up one, is left to the tests. The compiler also checks that only the drawing loop tells the clock of a frame.
+The **compiler checks**, by the claims in app.stet, that the picture, the words and the sound never call the functions that say who a stranger is or where the print lies, and never use the rules' own counting back. The exceptions give out only those who've been named, a lost night's strangers and its print's maker, and whether the next verse is on offer. That the offer gives nothing away is only tested. A new way to ask, such as comparing the table with a made-up one, is left to the tests. The compiler also checks that only the drawing loop tells the clock of a frame, and that only the players' choice of the next verse cuts one short.
 
 The proofs stop at the rules. That the page gives them the right keys and times, and shows what they say, is only tested.
 
 ### Only tested
 
 - Each night has its own number of seats, turns and changes of seat, and any neighbour may be the stranger, or have any turn on a tide.
-- A tide agrees with a plain model of a loop of cloth, whoever is named and when. Its tweed and its beat stop changing as the fourth verse ends.
+- A tide agrees with a plain model of a loop of cloth, whoever is named and when, with verses cut or not. Its tweed and its beat don't get to their ends before the fourth verse does.
+- The next verse is offered once the words tell of the visitor, and is held back only where the rules above say. N and its button do the same. The words tell of the new verse until its gutter, through a pause or a wash, and a change of seats that's cut is never told, sounded or drawn.
 - Tides are offered only once the week is won, and a save from before them still opens. Pearls are saved at the third naming, even with another tab playing.
 - Holding a key brings nothing up, and nor does hammering it on Monday.
 - The page keeps the focus all night, which a thump needs if it's to be judged by when its key was pressed. Space moves the story on whatever was clicked last. A test's browser can't deliver a key late or during a stall, so those two were tried by hand.
@@ -97,13 +100,13 @@ The proofs stop at the rules. That the page gives them the right keys and times,
 - The song waits while it's paused, the help is open, the tab is hidden or frames are slow to come.
 - The words tell of every gutter, turn and change of seats. Test players who go only by the words and the lit keys win the whole week.
 - A reader who does just what Eilidh says gets to the stranger, on every beat that a print is on show, once the song has ended and after a wasted wash. On a tide she goes by the latest print whose maker is hidden, and the words keep count of the hidden.
-- The picture and the keys hold still, and the words fit, through Friday, Saturday and Saturday's tide on those three screens. A pause, a wash and the longest caption are tried on four more as well. That's with the font that the test's browser has.
+- The picture and the keys hold still, and the words fit, through Friday, Saturday and Saturday's tide on those three screens. A pause, a wash, the longest caption and the two choices after a naming are tried on four more as well. That's with the font that the test's browser has.
 - The picture can be counted by. The cloth is drawn moving one seat a pass, the way that the arrows and the hands go, and lies still through a wasted wash. Each turn has its sign, the dark falls on the gutter, and the ring closes just as the thump is due. Eilidh's count, a print's label, the trails, the ticks and the whispers' rings are true. A test player who goes only by the picture finds the stranger.
-- Nothing gives away the stranger, or a print that hasn't come up. Two nights that differ only in who the stranger is have the same marks, words and tune, through a whole song and a wasted wash. So do two tides that differ in the two who are hidden once the third has been named.
+- Nothing gives away the stranger, or a print that hasn't come up. Two nights that differ only in who the stranger is have the same marks, words and tune, through a whole song and a wasted wash. So do two tides that differ in the two who are hidden once the third has been named. While no print is on show, the offer of the next verse goes by just what the players have been told.
 - The wash shows each night's own visitor in the stranger's chair, or a neighbour's own secret. It never goes over a guest who's still drawn nearer the chair that they left. A lost night shows both, and Sunday has Dad and all six visitors. On a tide each wash adds one visitor, whose white crayon follows them from seat to seat.
-- A lost night's path is the one that its print took, and none of its numbers touch, for every path that the test's songs give. No trail between any two seats meets the lamp, an arrow, the print or Eilidh's count.
+- A lost night's path is the one that its print took, and none of its numbers touch each other or a name, for every path that the test's songs give. The names are drawn last, and keep off the visitors' eyes. No trail between any two seats meets the lamp, an arrow, the print or Eilidh's count.
 
-Most tests of the picture run the real drawing code on tracing paper (picture/tracing.tests), which keeps each mark in order. It shows that what the players go by is drawn after the table or the guest that it lies on, but not what else may cover it. picture.tests reads pixels from the real canvas, for the dark, the print, the turn sign, a trail, the closing rings, a tick, a whisper, who sits where, each visitor, one who sits on, a lost night, a path and Sunday.
+Most tests of the picture run the real drawing code on tracing paper (picture/tracing.tests), which keeps each mark in order. It shows that what the players go by is drawn after the table or the guest that it lies on, but not what else may cover it. picture.tests reads pixels from the real canvas, for the dark, the print, the turn sign, a trail, the closing rings, a tick, a whisper, who sits where, each visitor, one who sits on, a lost night and its names, a path, the moon and Sunday.
 
 Whether the drawing looks right was checked by eye. Tests check when each beat is cued and that each turn and change of seats is sounded once, however the song is held. The sound's pitches and levels were measured once, and so was a turn's ringing out through a pause, but nobody has listened to it.
 
@@ -111,4 +114,4 @@ Whether the drawing looks right was checked by eye. Tests check when each beat i
 
 In site/src, rules/ is the game, with no vars or views. picture/ draws it, from a Frame and through the Paper port, sound/ sings it, and story/ has the words. session.stet holds the night that's being played, and the other files there are views and saved progress. There are no picture, font or sound files, apart from the tab's icon.
 
-The page uses Stet's look, icons and dialog. It leaves out widgets/shortcuts, since the players' keys go by their place on the keyboard and not by their letters, and widgets/tabs, since choosing a day starts that night again rather than showing a panel, and the arrow keys belong to Calum.
+The page uses Stet's look, icons and dialog. It leaves out widgets/shortcuts, since the players' keys go by their place on the keyboard and not by their letters, and Esc and N are a line each beside them, and widgets/tabs, since choosing a day starts that night again rather than showing a panel, and the arrow keys belong to Calum.
