@@ -222,11 +222,20 @@ pub fn Rhythm.unmask(edit self, sitter: Int) {
   proved require @waulking.circle.is_hidden(sitter) and @waulking.part is :verses | :hush
   claim @has_unmasked(old self, sitter)
 
+  spec latest = @sightings.last()
   @sightings.retain(sighting => sighting.suspect() != sitter)
+  prove if latest?.suspect() != sitter { @sightings.last() == latest }
   @waulking.unmask(sitter)
 
   // An earlier verse's print mustn't go on show in place of one that has dried.
   if @waulking.circle.dried_by() is not none { @last_sighting_verse = 0 }
+
+  // So a print that stays on show is the same one, and is another's.
+  prove if @last_sighting_verse == @waulking.verse_number and latest is some(sighting) {
+    sighting.suspect() != sitter and @waulking.circle.is_since_gutter(sighting)
+  }
+
+  prove if @last_sighting_verse == @waulking.verse_number { @sightings.last() == latest }
 }
 
 pub fn Rhythm.can_cut_verse(self) -> Bool { @waulking.can_cut_verse(@fresh_sighting() is not none) }
