@@ -61,31 +61,53 @@ Once all six nights are won, Sunday tells of the spring tide, and each day's ope
 
 ### Proved
 
-These are proved of the code in site/src/rules and progress.stet, for calls that return.
+These are proved of the code in site/src/rules and progress.stet, for calls that return. The proofs stop there. That the page gives the rules the right keys and times, shows what they say and saves when it should is only tested.
 
-- However the browser stalls, and whatever is pressed, the clock gives out at most 250 ms of song between one frame and the next.
-- In steps of that size, the cloth is passed once as each beat ends, and at no other time. Each pass moves it exactly one seat, the way that the rules gave for that beat, and the print moves with it.
-- The cloth never turns back, and nobody changes seats, unless the rules call it on that beat. The exception is the chorus, which sets off sunwise when there's nothing left to count.
-- There's exactly one stranger, or three different ones on a tide. They're the same sitters all night, and are never in a player's seat. The lamp gutters as each verse begins, and only then, and the print is left in front of the hidden stranger whose turn it is.
-- Honest counting always finds the stranger who left the print. Counting back from any print that comes up leads to where its maker sat when the lamp guttered, whatever turns and changes of seat there have been.
-- For the print that's on show, the seats and the way that are left once opposite passes cancel lead to where a hidden stranger sat at its gutter. No print that's kept for Eilidh to go by is a named visitor's. Putting that into words is only tested.
-- There are enough prints. One is enough to be sure of its maker. The song can't run out until each stranger who's still hidden has had a print under each player's hands in two different verses of a tide, or in all four of an ordinary night. That holds whichever verses are cut.
-- A verse can be cut only while a tide's visitor is being met, in one of the first five verses, with others still hidden. It always can be then, if the verse's print has dried. That it can in the other cases above is only tested.
-- Choosing the next verse moves nothing on the table, and changes neither the clock nor any count of thumps landed or due. That verse then ends with its bar, and the next sets off the way that the cloth was going. Every other verse runs to its last beat, and until one is cut, each is sung just as it was composed.
-- During the verses, a print comes up exactly when it's in front of a player whose first thump of that beat is within 170 ms of its middle. A key press that only arrives after the next pass counts for neither beat.
-- While the song isn't held for a wash, whispering is open just when a hidden stranger's print has come up, or the song has ended. Only a player's own whisper names a seat for them, and it's the one that they're pointing at. Pointing again takes it back, and so does its sitter's changing seats. On the beat in which two guests change places, neither seat can be named.
-- Nobody is washed over unless both players name their seat, though a lost night ends by showing the strangers. If whispering is open and both name a hidden stranger's seat, that stranger is found, which uses no water on a tide. If both name a real neighbour it costs a wash. Nobody is washed twice.
-- Finding a stranger dries the print on the cloth just if it's theirs, and forgets their prints and nobody else's. It moves nothing, and only the last to be found leads to the chorus.
-- A real neighbour is never unmasked, and a stranger is never cleared. A night is won only by finding every stranger, and lost only by wasting both of its two washes. The rules give a stranger's name out only when they've been found or the night is lost.
-- The shell or pearl for naming is earned exactly when every stranger has been found, and the second when that wasted no wash. The one for keeping time is never earned before the chorus ends, and on a tide it's earned just when each player has landed two in three of the thumps that were due. Counting how many were due is only tested.
-- Recording shells or pearls keeps the better of the old and the new, lowers no day's best, and leaves the other kind alone. That the page records them when it should is only tested.
-- A pass never lengthens the tweed or slows the song. Once a tide's fourth verse has ended, and until its chorus, the tweed is 280 inches and the beat is at its quickest, whichever verses were cut.
+**The song and the cloth**
 
-No index, sum or requirement in the rules can fail either, short of a count running out of numbers. That leaves four calls of `panic`, which are **checked at run time**: a table has neighbours, every sitter has a seat, a stranger who's being named is among the hidden, and no song lasts two million years. The rest of the page isn't proved not to panic.
+- However the browser stalls, and whatever is pressed, the song goes on by at most 250 ms between one frame and the next.
+- The cloth is passed once as each beat ends, and at no other time. Each pass moves it exactly one seat, the way that was called for that beat, and the print moves with it.
+- The cloth never turns back, and nobody changes seats, unless it's called on that beat. The exception is the chorus, which sets off sunwise.
+- A pass never lengthens the tweed or slows the song. From the end of a tide's fourth verse until its chorus, the tweed is 280 inches and the beat is at its quickest, whichever verses were cut.
 
-The **compiler checks**, by the claims in app.stet, that the picture, the words and the sound never call the functions that say who a stranger is or where the print lies, and never use the rules' own counting back. The exceptions give out only those who've been named, a lost night's strangers and its print's maker, and whether the next verse is on offer. That the offer gives nothing away is only tested. A new way to ask, such as comparing the table with a made-up one, is left to the tests. The compiler also checks that only the drawing loop tells the clock of a frame, and that only the players' choice of the next verse cuts one short.
+**Prints**
 
-The proofs stop at the rules. That the page gives them the right keys and times, and shows what they say, is only tested.
+- There's exactly one stranger, or three different ones on a tide. They're the same sitters all night, and are never in a player's seat.
+- The lamp gutters as each verse begins, and only then. The print is left in front of the hidden stranger whose turn it is.
+- During the verses, a print comes up exactly when it's in front of a player whose first thump of that beat is within 170 ms of the beat's middle. A key press that only arrives after the next pass counts for neither beat.
+- Honest counting always finds the stranger. Counting back from any print that comes up leads to where its maker sat when the lamp guttered, whatever turns and changes of seat there have been.
+- Letting opposite passes cancel, as Eilidh does, leads to the same chair. No print that's kept for her to go by is a named visitor's.
+- There are enough prints, whichever verses are cut. The song can't run out until each hidden stranger has had a print under each player's hands in two verses of a tide, or in all four of an ordinary night.
+
+**Naming**
+
+- Unless the song is held for a wash, whispering is open just when a hidden stranger's print has come up, or the song has ended. That a pause shuts it is only tested.
+- A player can whisper only for themselves, and only the seat that they're pointing at. Pointing again takes the whisper back, and so does that sitter's changing seats. On the beat in which two guests change places, neither seat can be named.
+- Nobody is washed over unless both players name their seat, and nobody is washed twice.
+- If both name a hidden stranger, that stranger is found, which uses no water on a tide. If both name a real neighbour, it costs a wash. A wash never mistakes one for the other.
+- Finding a stranger moves nothing. The print on the cloth dries just if it's theirs, and only their prints stop counting. Only the last to be found leads to the chorus.
+- A night is won only by finding every stranger, and lost only by wasting both washes. A stranger is made known only once they're found or the night is lost.
+
+**On to the next verse**
+
+- A verse can be cut only on a tide, in its first five verses, while the song is held for a wash and someone is still hidden. It always can be then, if the wash found a visitor and the verse's print has dried. The rest of when it's offered is only tested, including that it never is after a wasted wash.
+- Choosing it moves nothing on the table, and changes neither the clock nor any count of thumps landed or due.
+- The verse then ends with its bar, and the next sets off the way that the cloth was going.
+- Every other verse runs to its last beat, unless the night is settled first. Until one is cut, each is sung just as it was composed.
+
+**Shells and pearls**
+
+- The first is earned exactly when every stranger has been found, and the second when that wasted no wash.
+- The one for keeping time is never earned before the chorus ends. On a tide it's earned just when each player's score is at least two thumps in three. That the score has the whole night's thumps, both landed and due, is only tested.
+- Recording them keeps the better of the old and the new, and lowers no day's best. Shells and pearls never change each other.
+
+No index, sum or requirement in the rules can fail, short of a count running out of numbers. That leaves out night.stet, whose choice of which visitor comes next is only tested, and four calls of `panic`, which are **checked at run time**: a table has neighbours, every sitter has a seat, a stranger who's being named is among the hidden, and no song lasts two million years. The rest of the page isn't proved not to panic.
+
+The **compiler checks** three more things, by the claims in app.stet.
+
+- The picture, the words and the sound never ask the rules who a stranger is or where the print lies, or have them count back. They may ask who has been named, who a lost night's strangers were and which left its print, and whether the next verse is on offer. That nothing gives the secret away by some other route, such as that offer, is only tested.
+- Only the drawing loop tells the clock of a frame.
+- A verse is cut only by way of `session.go_to_next_verse`. That just N and its button call it is only tested.
 
 ### Only tested
 
