@@ -1,0 +1,125 @@
+#!/usr/bin/env node
+// A page test can't restart the browser's graphics, so this does, on the built site. The page's
+// clock stands still meanwhile, so the picture has to come back the same to the last pixel.
+import assert from "node:assert/strict";
+import { withTab } from "./support/chromium.mjs";
+
+// Frames keep coming, but the time that they and the keys give moves only when `frame` moves it.
+function prepare() {
+  const nights = ["monday", "tuesday", "wednesday", "thursday", "friday", "saturday"];
+  const shells = Object.fromEntries(nights.map(night => [night, 1]));
+  localStorage.setItem("one-too-many-singing", JSON.stringify({ shells, is_muted: true }));
+
+  const requestFrame = requestAnimationFrame;
+  window.now = 0;
+  window.requestAnimationFrame = draw => requestFrame(() => draw(now));
+  Object.defineProperty(Event.prototype, "timeStamp", { get: () => now });
+  window.frame = step => new Promise(done => {
+    now += step;
+    requestFrame(() => setTimeout(done));
+  });
+}
+
+await withTab(prepare, async ({ browser, send, run, load }) => {
+  const frame = (step = 0) => run(step => frame(step), step);
+  const text = selector => run(it => document.querySelector(it)?.textContent, selector);
+  const heading = () => text(".story h2");
+  const words = () => text(".story p");
+
+  async function choose(label) {
+    await run(label => {
+      const buttons = [...document.querySelectorAll("button")];
+      buttons.find(it => (it.ariaLabel ?? it.textContent).startsWith(label)).click();
+    }, label);
+    await frame();
+  }
+
+  async function press(...codes) {
+    for (const code of codes) {
+      for (const type of ["keyDown", "keyUp"]) {
+        await send("Input.dispatchKeyEvent", { type, code, key: code });
+      }
+    }
+  }
+
+  async function playUntil(isDone) {
+    for (let frames = 0; !(await isDone()); frames++) {
+      assert(frames < 200, `the song is stuck at "${await heading()}"`);
+      await frame(250);
+    }
+  }
+
+  async function nextBeat() {
+    await playUntil(async () => !(await text(".due")));
+    await playUntil(() => text(".due"));
+  }
+
+  // Thumps up a print, counts back as Eilidh says on a Monday, and waits for the paint to dry.
+  async function nameStranger() {
+    let told;
+    while (!(told = (await words()).match(/under (\w+)’s hands after (\d+)/))) {
+      await nextBeat();
+      await press("KeyS", "ArrowDown");
+    }
+
+    const seat = ((told[1] === "Calum" ? 4 : 0) + 16 - Number(told[2])) % 8;
+    await press(...Array(seat).fill("KeyD"), ...Array(seat + 4).fill("ArrowRight"));
+    await press("KeyW", "ArrowUp");
+    await frame(6000);
+    assert.match(await heading(), /^That isn’t/);
+  }
+
+  async function picture() {
+    await frame();
+    const clip = await run(() => document.querySelector("canvas").getBoundingClientRect().toJSON());
+    return (await send("Page.captureScreenshot", { clip: { ...clip, scale: 1 } })).data;
+  }
+
+  async function restartGraphics() {
+    await run(() => {
+      const canvas = document.querySelector("canvas");
+      window.restored = new Promise(done => canvas.addEventListener("contextrestored", done));
+    });
+    await browser("Browser.crashGpuProcess");
+    await run(() => restored.then(() => {}));
+  }
+
+  // It has to be back by the first frame that the browser can draw.
+  async function expectToOutlast(upset, scene) {
+    const [before, story] = [await picture(), await text(".story")];
+    await upset();
+    assert((await picture()) === before, `${scene} didn't come back as it was`);
+    assert.equal(await text(".story"), story);
+  }
+
+  await choose("Monday");
+  await choose("Start the song");
+  for (let beat = 0; beat < 6; beat++) await nextBeat();
+  await press("KeyS", "ArrowDown");
+  assert.equal(await heading(), "Verse 1 of 4");
+  await choose("Pause");
+  await expectToOutlast(restartGraphics, "Monday, paused after one pass,");
+  await choose("Carry on");
+  await nameStranger();
+  await choose("Finish the cloth together");
+  await playUntil(async () => (await heading()) === "The cloth is done");
+
+  await choose("Monday");
+  await choose("Spring tide");
+  await choose("Start the song");
+  await nameStranger();
+  await choose("Make room and carry on");
+  await choose("Pause");
+  for (const time of ["first", "second"]) {
+    await frame(10_000);
+    await expectToOutlast(restartGraphics, `The ${time} time, a tide with a visitor`);
+  }
+
+  // Sunday hasn't been drawn until now, so it's compared with a fresh page's.
+  await choose("Sunday");
+  const [sunday, time] = [await picture(), await run(() => now)];
+  await load();
+  await frame(time);
+  await choose("Sunday");
+  assert((await picture()) === sunday, "Sunday wasn't whole after a restart");
+});
