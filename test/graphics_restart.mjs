@@ -2,6 +2,7 @@
 // A page test can't restart the browser's graphics, so this does, on the built site. The page's
 // clock stands still meanwhile, so the picture has to come back the same to the last pixel.
 import assert from "node:assert/strict";
+import { setTimeout as sleep } from "node:timers/promises";
 import { withTab } from "./support/chromium.mjs";
 
 // Frames keep coming, but the time that they and the keys give moves only when `frame` moves it.
@@ -84,6 +85,23 @@ await withTab(prepare, async ({ browser, send, run, load }) => {
     await run(() => restored.then(() => {}));
   }
 
+  // Chromium puts a hidden tab's canvases to sleep, and then tells it nothing of a restart.
+  async function restartWhileHidden() {
+    const { targetId } = await browser("Target.createTarget", { url: "about:blank" });
+    await sleep(3000);
+    assert(await run(() => document.hidden));
+    await browser("Browser.crashGpuProcess");
+    await sleep(1000);
+    await browser("Target.closeTarget", { targetId });
+    await send("Page.bringToFront");
+
+    // If they were still awake, the restart only begins now.
+    await sleep(1000);
+    while (await run(() => document.querySelector("canvas").getContext("2d").isContextLost())) {
+      await frame();
+    }
+  }
+
   // It has to be back by the first frame that the browser can draw.
   async function expectToOutlast(upset, scene) {
     const [before, story] = [await picture(), await text(".story")];
@@ -92,15 +110,21 @@ await withTab(prepare, async ({ browser, send, run, load }) => {
     assert.equal(await text(".story"), story);
   }
 
+  await expectToOutlast(restartGraphics, "The cover");
+
   await choose("Monday");
   await choose("Start the song");
-  for (let beat = 0; beat < 6; beat++) await nextBeat();
+  await nextBeat();
+  await expectToOutlast(restartGraphics, "A song that's going on");
+  for (let beat = 0; beat < 5; beat++) await nextBeat();
   await press("KeyS", "ArrowDown");
   assert.equal(await heading(), "Verse 1 of 4");
   await choose("Pause");
   await expectToOutlast(restartGraphics, "Monday, paused after one pass,");
   await choose("Carry on");
   await nameStranger();
+  await expectToOutlast(restartGraphics, "The sea");
+  await expectToOutlast(restartWhileHidden, "In a hidden tab, the sea");
   await choose("Finish the cloth together");
   await playUntil(async () => (await heading()) === "The cloth is done");
 
@@ -122,4 +146,5 @@ await withTab(prepare, async ({ browser, send, run, load }) => {
   await frame(time);
   await choose("Sunday");
   assert((await picture()) === sunday, "Sunday wasn't whole after a restart");
+  await expectToOutlast(restartGraphics, "Sunday");
 });

@@ -178,3 +178,25 @@ test "the song waits for a browser that stalls, so that no pass goes by unseen" 
   wait(4s)
   expect heading(tab) == "Verse 1 of 4"
 }
+
+test "the song waits while the browser can't draw, and then goes on by itself from the same beat" {
+  tab = open_page()
+  tab.click("Start the song")
+  for _ in 0..each(5, 6) { wait_for_beat(tab) }
+  (told, beats) = (players.words(tab), Band.sing.calls.size)
+  tab.fire_event(css("canvas"), "contextlost")
+  for _ in 0..20 {
+    wait(1s)
+    for key in ["s", "down"] { tab.press(key) }
+    expect players.words(tab) == told and Band.sing.calls.size == beats
+  }
+
+  // The players get a breath in which to find their place.
+  tab.fire_event(css("canvas"), "contextrestored")
+  wait(900ms)
+  expect not players.is_thump_lit(tab)
+  wait(200ms)
+  expect players.is_thump_lit(tab) and players.words(tab) == told
+  while not players.words(tab).starts_with("A print came up") { thump_next_beat(tab) }
+  expect heading(tab) == "Verse 1 of 4"
+}

@@ -1,6 +1,6 @@
 // Someone who counts by ear goes by the calls, so holding the song mustn't change them.
 import random
-import test_tabs { BrowserTab, wait }
+import test_tabs { BrowserTab, css, wait }
 import ./picture/easel { Easel }
 import ./players { NoBand, NoEasel, count_honestly, heading, open_page, waste_a_wash, words }
 import ./rules/night { Night }
@@ -47,7 +47,7 @@ test "a wasted wash just after a call doesn't repeat it" {
   expect_fridays_calls(tab)
 }
 
-type Hold = pause | help | hidden_tab | sound_off_and_on
+type Hold = pause | help | hidden_tab | sound_off_and_on | lost_picture
 
 fn interrupt(tab: BrowserTab, hold: Hold) {
   match hold {
@@ -65,9 +65,14 @@ fn interrupt(tab: BrowserTab, hold: Hold) {
       tab.click("Sound is on")
       tab.click("Sound is off")
     }
+    :lost_picture => {
+      tab.fire_event(css("canvas"), "contextlost")
+      wait(2s)
+      tab.fire_event(css("canvas"), "contextrestored")
+    }
   }
 
-  if hold != :sound_off_and_on { tab.press("space") }
+  if hold is :pause | :help | :hidden_tab { tab.press("space") }
 }
 
 test "a call is sounded just when the words first tell of it, however the song is held" {

@@ -11,6 +11,8 @@ const flags = [
   // This is a GPU that's drawn in software, and is started again however often it crashes.
   "--enable-gpu", "--use-angle=swiftshader", "--enable-unsafe-swiftshader",
   "--ignore-gpu-blocklist", "--disable-gpu-process-crash-limit",
+  // A hidden tab's canvases go to sleep at once, and not some minutes later.
+  "--disable-features=Canvas2DHibernationDefer",
   // Root can't have the sandbox.
   ...(process.getuid() === 0 ? ["--no-sandbox"] : []),
 ];
