@@ -6,7 +6,7 @@ It's written in Stet, whose pages are experimental. It has only been tried in Ch
 
     stet run --watch    # serves it at http://127.0.0.1:8080, and needs Node 22.15 or later
     stet prove
-    stet test           # some tests need Chromium
+    stet test --scripts # some tests need Chromium
     stet release        # writes the site to site/dist
 
 ## How to play
@@ -25,8 +25,9 @@ Space moves the story on, and Esc pauses. On a tide, N goes on to the next verse
 - **A night is saved as soon as both name the stranger,** with its shell for naming and any for being right first time. The shell for keeping time waits for the chorus's end. The days along the top show the win only once the words do. Choosing a day starts it without asking.
 - **When a print has gone both ways,** the words say that opposite passes cancel. If Eilidh is counting, she adds how many seats to go from the finder, and which way. She never names the sitter. If any guests have changed seats since that print's gutter, the words say to follow whoever sat there then.
 - **A print from the last verse outlasts the song.** Its count, its advice and any label stay until the night is settled. After a wasted wash, the words give them again as soon as they've said who it was, and the label comes back with the print on carrying on. For an earlier verse's print Eilidh repeats just the passes, and only while everyone sits where they did at its gutter.
-- **Each turn and each change of seats is sounded once,** whether the song is held by a pause, the help, a hidden tab or a wasted wash, and a call that has begun rings out. The chorus sets off sunwise with no call.
+- **Each turn and each change of seats is sounded once,** whether the song is held by a pause, the help, a hidden tab, a restart of the graphics or a wasted wash, and a call that has begun rings out. The chorus sets off sunwise with no call.
 - **The picture and the keys keep their place and size** from the count-in until the night is settled. They and all the words fit on a screen of 360×640, 800×600 or 1280×800. If a smaller screen or a wider font leaves the caption too little room, it scrolls.
+- **If the browser's graphics restart, the picture comes back by itself,** as it was. A song that's going on waits for it, and for a second more, and then carries on. One that's paused stays paused.
 - **A missed print dries at the next gutter,** so that two are never confused.
 - **The thump's window is always 170 ms each way,** so late on Saturday, hammering sometimes lands in it. A thump that the browser delivers after the next pass counts for neither beat.
 - **A lost night draws its working.** The print's path runs from the chair where it was left to its finder, with each pass numbered and each turn marked. If its maker has moved since, a dashed arrow joins that chair to where they sit now. It appears with the words, in place of the arrows and the trails. With no print to go by there's no path.
@@ -119,7 +120,8 @@ The **compiler checks** three more things, by the claims in app.stet.
 - The page keeps the focus all night, which a thump needs if it's to be judged by when its key was pressed. Space moves the story on whatever was clicked last. A test's browser can't deliver a key late or during a stall, so those two were tried by hand.
 - The tweed goes from 360 inches to 280, and every chair comes closer to every other.
 - A night earns a shell for naming the visitor, one for being right first time, and one for landing two thumps in three. Naming the stranger before a beat's thump isn't a miss. The best is kept in the browser, and each win opens the next night. A win outlasts a reload or a choice of day from the moment that the stranger is named, and the days don't show it before the words do.
-- The song waits while it's paused, the help is open, the tab is hidden or frames are slow to come.
+- The song waits while it's paused, the help is open, the tab is hidden, the browser can't draw or frames are slow to come.
+- After a restart of the graphics, the next frame is the same to the last pixel, and the night can still be won. test/graphics_restart.mjs crashes Chromium's GPU process under the cover, Monday, a tide and Sunday, and in a hidden tab. That GPU is drawn in software, and no real driver or phone was tried.
 - The words tell of every gutter, turn and change of seats. Test players who go only by the words and the lit keys win the whole week.
 - A reader who does just what Eilidh says gets to the stranger, on every beat that a print is on show, once the song has ended and after a wasted wash. On a tide she goes by the latest print whose maker is hidden, and the words keep count of the hidden.
 - The picture and the keys hold still, and the words fit, through Friday, Saturday and Saturday's tide on those three screens. A pause, a wash, the longest caption and the two choices after a naming are tried on four more as well. That's with the font that the test's browser has.

@@ -70,10 +70,14 @@ await withTab(prepare, async ({ browser, send, run, load }) => {
     assert.match(await heading(), /^That isn’t/);
   }
 
+  // This leaves out the edge, since the browser doesn't always round the corners alike.
   async function picture() {
     await frame();
-    const clip = await run(() => document.querySelector("canvas").getBoundingClientRect().toJSON());
-    return (await send("Page.captureScreenshot", { clip: { ...clip, scale: 1 } })).data;
+    const clip = await run(() => {
+      const { x, y, width, height } = document.querySelector("canvas").getBoundingClientRect();
+      return { x: x + 6, y: y + 6, width: width - 12, height: height - 12, scale: 1 };
+    });
+    return (await send("Page.captureScreenshot", { clip })).data;
   }
 
   async function restartGraphics() {

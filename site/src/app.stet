@@ -49,9 +49,15 @@ live picture_words = match session.leaf {
 }
 
 fn animate(canvas: HTMLCanvasElement) {
+  canvas.on_contextlost(_ => session.lose_picture())
+  canvas.on_contextrestored(_ => {
+    easel.start_afresh()
+    session.regain_picture()
+  })
+
   loop {
     session.catch_up_to_frame(await Window.next_frame())
-    Easel.draw(canvas)
+    if session.has_picture { Easel.draw(canvas) }
   }
 }
 

@@ -88,7 +88,7 @@ test "a call is sounded just when the words first tell of it, however the song i
   tab.click("Start the song")
 
   var told = calls_heard()
-  while heading(tab) != "The song has ended" {
+  loop {
     before = words(tab)
     wait(100ms)
     now = words(tab)
@@ -97,6 +97,7 @@ test "a call is sounded just when the words first tell of it, however the song i
     }
 
     expect calls_heard() == told
+    if heading(tab) == "The song has ended" { break }
 
     // Holds come at any time, but most often as the words change.
     if rng.below(if now == before { 30 } else { 2 }) == 0 {

@@ -17,6 +17,7 @@ const wash_time = 2200.0
 pub var leaf = Leaf.cover
 pub var game = new_game(:monday, :ordinary)
 pub var is_paused = false
+pub var has_picture = true
 var clock = Timekeeper()
 var last_blows = Map<Player, Blow>()
 var sighted_at = 0.0
@@ -26,7 +27,7 @@ var held_until = 0.0
 var shells_before_wash = 0
 
 live now = @clock.now
-pub live is_moving = @game.is_singing() and not @is_paused and @now >= @held_until
+pub live is_moving = @game.is_singing() and not @is_paused and @has_picture and @now >= @held_until
 pub live is_washing = @last_wash is some(wash) and @now < wash.time + wash_time
 pub live offers_next_verse = @game.can_cut_verse() and not @is_washing
 pub live counts_aloud = @game.night() == :monday or progress.wants_count
@@ -111,6 +112,17 @@ task pause_when_left {
     await Window.wait_for(["blur", "visibilitychange"])
     pause()
   }
+}
+
+// The song waits while the browser can't draw, and then goes on by itself.
+pub fn lose_picture() {
+  @has_picture = false
+  conductor.stop()
+}
+
+pub fn regain_picture() {
+  @has_picture = true
+  @held_until = @now + breath
 }
 
 pub fn thump(player: Player, time: F64) {

@@ -12,7 +12,7 @@ const flags = [
   "--enable-gpu", "--use-angle=swiftshader", "--enable-unsafe-swiftshader",
   "--ignore-gpu-blocklist", "--disable-gpu-process-crash-limit",
   // A hidden tab's canvases go to sleep at once, and not some minutes later.
-  "--disable-features=Canvas2DHibernationDefer",
+  "--enable-features=Canvas2DHibernation", "--disable-features=Canvas2DHibernationDefer",
   // Root can't have the sandbox.
   ...(process.getuid() === 0 ? ["--no-sandbox"] : []),
 ];

@@ -11,6 +11,11 @@ var cutouts = Map<(Text, Int), HTMLCanvasElement>()
 // These are large, so only the latest is kept.
 var last_backdrop: (Text, HTMLCanvasElement)? = none
 
+pub fn forget() {
+  @cutouts = Map()
+  @last_backdrop = none
+}
+
 fn context_of(pen: Pen) -> Context { pen.context else panic("the page's pens have a canvas") }
 
 fn move_origin(context: Context, place: Point, scale: F64, tilt: F64) {

@@ -1,9 +1,11 @@
 // The drawing is behind a port, so that a test can play a whole week without painting each frame.
 import browser
 import ../session
+import ./canvas_paper
 import ./point { sheet_height, sheet_width }
 import ./scene
 import ./surface { Pen }
+import ./wash
 import ./wax { Context }
 
 pub port Easel {
@@ -25,6 +27,22 @@ fn fit(pen: Context) {
   }
 
   pen.set_transform(scale, 0, 0, scale, 0, 0)
+}
+
+// A restart of the browser's graphics wipes all that was drawn and kept. Once it's forgotten, the
+// next frame draws it again.
+pub fn start_afresh() {
+  canvas_paper.forget()
+  wash.forget()
+  wax.forget()
+}
+
+// A tab may never be told of a restart that came while it was hidden.
+task start_afresh_when_shown {
+  loop {
+    await Window.wait_for(["visibilitychange"])
+    start_afresh()
+  }
 }
 
 pub data CanvasEasel {}

@@ -10,6 +10,8 @@ import ./wax
 
 var paint: HTMLCanvasElement? = none
 
+pub fn forget() { @paint = none }
+
 fn blot(middle: Point, reach: F64, seed: F64) -> Text {
   loop_through(List.filled_by(17, index => {
     angle = F64(index) * tau / 17.0 + seed

@@ -13,6 +13,12 @@ pub type Pressure = hard | light
 var grains = Map<Pressure, HTMLCanvasElement>()
 var waxes = Map<(Text, Pressure), CanvasPattern>()
 
+pub fn forget() {
+  @grains = Map()
+  @waxes = Map()
+}
+
+// The browser may wipe it, so whatever keeps one has to let it go in `easel.start_afresh`.
 pub fn blank_sheet(width: Int, height: Int) -> Context {
   canvas = document.create_element("canvas")
   canvas.width = width
