@@ -3,7 +3,7 @@ import test_tabs { BoundingBox, BrowserTab, css, wait }
 import ./picture/easel { Easel }
 import ./players {
   LoadedDice, NoBand, NoEasel, count_and_look, count_next_print, heading, is_thump_lit,
-  name_together, open_page, open_tide, words,
+  name_together, open_page, open_tide, waste_a_wash, words,
 }
 import ./rules/night { Kind, Night }
 import ./rules/playing
@@ -13,7 +13,7 @@ import ./story/caption { caption_for }
 
 with test_tabs, Easel = NoEasel {}, Band = NoBand {}
 
-// A screen, and where the picture and the eight keys were on it during the count-in.
+// A screen, and where the picture and the eight keys were on it as the night began.
 data Screen { width: Int, height: Int, fixtures: List<BoundingBox> }
 
 fn fixtures_of(tab: BrowserTab) -> List<BoundingBox> {
@@ -22,7 +22,8 @@ fn fixtures_of(tab: BrowserTab) -> List<BoundingBox> {
 
 fn measure(tab: BrowserTab, width: Int, height: Int) -> Screen {
   tab.resize(width, height)
-  expect heading(tab).starts_with("Find the beat") and fixtures_of(tab).size == 9
+  expect tab.is_visible("Start the song") or heading(tab).starts_with("Find the beat")
+  expect fixtures_of(tab).size == 9
   Screen { width, height, fixtures: fixtures_of(tab) }
 }
 
@@ -267,4 +268,81 @@ test "both choices fit beside a second visitor's words, with a new verse already
   expect words(tab).char_count() >= longest_beside_two_choices - 15
   expect tab.count(css(".choices button")) == 2
   expect_to_fit_all(tab, screens)
+}
+
+const words_box = ".story [role=status]"
+
+// All that's pressed or watched is on the screen, and the words have a box of their own.
+fn expect_in_reach(tab: BrowserTab, screen: Screen) {
+  tab.resize(screen.width, screen.height)
+
+  // This would move them, if the page could scroll.
+  tab.scroll_by(css("canvas"), 0, 500)
+  expect fixtures_of(tab) == screen.fixtures
+  expect screen.fixtures.all(box => box.height >= 44.0)
+  whole = BoundingBox { x: 0.0, y: 0.0, width: F64(screen.width), height: F64(screen.height) }
+  boxes =
+    screen.fixtures + tab.bounding_boxes(css("header button, .choices > *, .story li, {words_box}"))
+  for index, box in boxes {
+    expect is_inside(box, whole) and not boxes[..index].any(other => box.overlaps(other))
+  }
+}
+
+fn shows_heading(tab: BrowserTab) -> Bool {
+  is_inside(tab.bounding_box(css(".story h2")), tab.bounding_box(css(words_box)))
+}
+
+// `last` has the words that were last looked at, and `scrolled` counts those that had to be.
+data Reader { phones: List<Screen>, others: List<Screen>, last: Text = "", scrolled: Int = 0 }
+
+// New words have to start at their top. They're left scrolled to their end, on the last phone.
+fn Reader.look(edit self, tab: BrowserTab) {
+  now = heading(tab) + words(tab)
+  if now == @last { return }
+  @last = now
+  expect shows_heading(tab)
+  expect_to_fit_all(tab, @others)
+  for phone in @phones { expect_in_reach(tab, phone) }
+  tab.scroll_by(css(words_box), 0, 500)
+  (text, room) = (tab.bounding_box(css(".story p")), tab.bounding_box(css(words_box)))
+  expect text.y + text.height <= room.y + room.height + 1.0
+  if not shows_heading(tab) { @scrolled += 1 }
+}
+
+test "on a short phone, all is in reach from the opening page of Saturday's tide to its win"
+    with Random = LoadedDice { seed: 2 } {
+  set_time_limit(480s)
+  tab = open_tide(night: :saturday, has_touch: true)
+  tab.set_frame_rate(5)
+  var reader = Reader {
+    others: [measure(tab, 1280, 800), measure(tab, 800, 600), measure(tab, 360, 640)],
+    phones: [measure(tab, 375, 553), measure(tab, 360, 560), measure(tab, 360, 550)],
+  }
+
+  tab.tap("Ask Eilidh to count")
+  reader.look(tab)
+  tab.tap("Start the song")
+  for named in 0..3 {
+    suspect = count_and_look(tab, () => reader.look(tab)).suspect
+    if named == 0 {
+      waste_a_wash(tab, suspect)
+      expect heading(tab).starts_with("It’s only")
+      reader.look(tab)
+      tab.tap("Say sorry and carry on")
+      reader.look(tab)
+    }
+
+    name_together(tab, suspect)
+    reader.look(tab)
+    wait(3s)
+    expect named > 0 or tab.is_visible("On to the next verse")
+    reader.look(tab)
+    tab.tap(css("#onward"))
+    reader.look(tab)
+  }
+
+  wait(16s)
+  expect heading(tab) == "The cloth is done"
+  reader.look(tab)
+  expect reader.scrolled >= 3
 }

@@ -39,8 +39,9 @@ pub fn open_page(night: Night = :monday, best: Int = 0) -> BrowserTab {
 // A save in which all six nights are won, with two shells each.
 pub const won_week = `{"shells": {"monday": 2, "tuesday": 2, "wednesday": 2, "thursday": 2, "friday": 2, "saturday": 2}}`
 
-pub fn open_tide(night: Night = :monday) -> BrowserTab {
+pub fn open_tide(night: Night = :monday, has_touch: Bool = false) -> BrowserTab {
   tab = open_blank_tab()
+  if has_touch { tab.add_touch_screen() }
   tab.store(:local, "one-too-many-singing", won_week)
   tab.set_frame_rate(10)
   tab.visit("/")
