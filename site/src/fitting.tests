@@ -346,3 +346,59 @@ test "on a short phone, all is in reach from the opening page of Saturday's tide
   reader.look(tab)
   expect reader.scrolled >= 3
 }
+
+// These are on each side of every height at which the style sheet changes, with the header in one,
+// two and three rows.
+const upright_sizes = [
+  (360, 550), (430, 550), (550, 550), (412, 590), (360, 613), (360, 623), (623, 623), (360, 624),
+  (360, 767), (767, 767), (360, 768), (768, 768), (959, 959), (960, 960),
+]
+
+// The box for the words has to show their heading and two lines, however much is beside them.
+fn expect_in_reach_on_all(tab: BrowserTab, screens: [Screen]) {
+  for screen in screens {
+    expect_in_reach(tab, screen)
+    expect shows_heading(tab) and tab.bounding_box(css(words_box)).height >= 60.0
+  }
+}
+
+test "on any upright screen from 360 by 550 up, all is in reach on each kind of page" {
+  set_time_limit(480s)
+  tab = open_tide(has_touch: each(true, false))
+  screens = upright_sizes.map(((width, height)) => measure(tab, width, height))
+  expect_in_reach_on_all(tab, screens)
+  tab.click("Start the song")
+  for _ in 0..3 {
+    name_together(tab, count_next_print(tab).suspect)
+    wait(3s)
+    if tab.is_visible("On to the next verse") { expect_in_reach_on_all(tab, screens) }
+    tab.press("space")
+  }
+
+  // Nobody thumps in the chorus, so there's most to say of the pearls.
+  wait(16s)
+  expect tab.has_text(css(".story ul"), "aim for two in three each")
+  expect_in_reach_on_all(tab, screens)
+  for day in ["Wednesday, 2 shells", "Sunday"] {
+    tab.click(day)
+    expect_in_reach_on_all(tab, screens)
+  }
+
+  tab.reload()
+  expect tab.is_visible("Pull up two chairs")
+  expect_in_reach_on_all(tab, screens)
+}
+
+test "words stay where they're scrolled to, and new ones start at their top" {
+  set_time_limit(120s)
+  tab = open_tide()
+  tab.resize(320, 480)
+  for day in ["Tuesday, 2 shells", "Sunday", "Saturday, 2 shells", "Sunday"] {
+    tab.click(day)
+    expect shows_heading(tab)
+    tab.scroll_by(css(words_box), 0, 500)
+    tab.click(css(".toolbar button", showing: "Sound"))
+    wait(1s)
+    expect not shows_heading(tab)
+  }
+}
