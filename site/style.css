@@ -368,6 +368,41 @@ dialog.help {
   }
 }
 
+/* Once the drawing is as small as it can be, it's the caption that gives way to the keys. */
+@media (height < 39rem) and (orientation: portrait) {
+  main {
+    grid-template-rows: auto minmax(9rem, 1fr) auto;
+    row-gap: 0.1rem;
+  }
+
+  main > footer {
+    grid-template-rows: minmax(0, 13.9rem) auto;
+    min-height: 16.5rem;
+  }
+
+  .story {
+    gap: 0.15rem;
+    min-height: 0;
+  }
+
+  /* These close up, to leave the words as much as they can. */
+  .choices {
+    gap: 0.15rem 0.5rem;
+  }
+
+  .choices button {
+    padding-inline: 0.5rem;
+  }
+
+  .choices,
+  .choices button,
+  .choices label,
+  .story .shells {
+    font-size: 0.85rem;
+    line-height: 1.15;
+  }
+}
+
 /* On a phone that's held sideways, the pads go on either side of the drawing. */
 @media (height < 34rem) and (orientation: landscape) {
   :root {

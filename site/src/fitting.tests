@@ -3,7 +3,7 @@ import test_tabs { BoundingBox, BrowserTab, css, wait }
 import ./picture/easel { Easel }
 import ./players {
   LoadedDice, NoBand, NoEasel, count_and_look, count_next_print, heading, is_thump_lit,
-  name_together, open_page, open_tide, waste_a_wash, words,
+  name_together, open_page, open_tide, wait_for_beat, waste_a_wash, words,
 }
 import ./rules/night { Kind, Night }
 import ./rules/playing
@@ -330,6 +330,12 @@ test "on a short phone, all is in reach from the opening page of Saturday's tide
       reader.look(tab)
       tab.tap("Say sorry and carry on")
       reader.look(tab)
+    } else {
+      // Her advice is long, and changes with each beat's news.
+      for _ in 0..4 {
+        wait_for_beat(tab)
+        reader.look(tab)
+      }
     }
 
     name_together(tab, suspect)
@@ -354,11 +360,11 @@ const upright_sizes = [
   (360, 767), (767, 767), (360, 768), (768, 768), (959, 959), (960, 960),
 ]
 
-// The box for the words has to show their heading and two lines, however much is beside them.
+// The box for the words has to show their heading and a line or two, however much is beside them.
 fn expect_in_reach_on_all(tab: BrowserTab, screens: [Screen]) {
   for screen in screens {
     expect_in_reach(tab, screen)
-    expect shows_heading(tab) and tab.bounding_box(css(words_box)).height >= 60.0
+    expect shows_heading(tab) and tab.bounding_box(css(words_box)).height >= 64.0
   }
 }
 
@@ -368,6 +374,9 @@ test "on any upright screen from 360 by 550 up, all is in reach on each kind of 
   screens = upright_sizes.map(((width, height)) => measure(tab, width, height))
   expect_in_reach_on_all(tab, screens)
   tab.click("Start the song")
+
+  // With two verses missed, there's most to say of the pearls.
+  wait(20s)
   for _ in 0..3 {
     name_together(tab, count_next_print(tab).suspect)
     wait(3s)
@@ -375,7 +384,6 @@ test "on any upright screen from 360 by 550 up, all is in reach on each kind of 
     tab.press("space")
   }
 
-  // Nobody thumps in the chorus, so there's most to say of the pearls.
   wait(16s)
   expect tab.has_text(css(".story ul"), "aim for two in three each")
   expect_in_reach_on_all(tab, screens)

@@ -15,8 +15,14 @@ live words = match session.leaf {
 }
 
 pub view Story() {
+  task start_at_top {
+    restart on @words
+
+    Window.scroll("words", 0, 0)
+  }
+
   <section class="story">
-    <div role="status"><h2>{@words.heading}</h2><p>{@words.words}</p></div>
+    <div id="words" role="status"><h2>{@words.heading}</h2><p>{@words.words}</p></div>
     if session.leaf == :kitchen and session.game.stage == :won { <Shells game={session.game}/> }
     // This keeps the focus when its button goes, so that Tab leads to Pause.
     <div class="choices" tabindex="-1">
