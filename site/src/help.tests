@@ -28,3 +28,48 @@ test "the help opens at its heading and its first step, even once it's been read
   tab.click("Carry on")
   expect heading(tab) == "Find the beat"
 }
+
+type Means = mouse | finger | keyboard
+
+fn use(tab: BrowserTab, means: Means, button: Str) {
+  match means {
+    :mouse => tab.click(button)
+    :finger => tab.tap(button)
+    :keyboard => tab.press_in(button, "enter")
+  }
+}
+
+fn read_on(tab: BrowserTab, means: Means) {
+  match means {
+    :mouse => tab.scroll_by(css("dialog"), 0, 200)
+    :finger => {
+      tab.finger_down(css("dialog"), 100, 250)
+      tab.finger_move(css("dialog"), 100, 50)
+      tab.finger_up()
+    }
+    :keyboard => for _ in 0..5 { tab.press("down") }
+  }
+
+  wait(1s)
+}
+
+test "on any screen and by any means, the help opens at its top, reads to its end and shuts" {
+  set_time_limit(240s)
+  means = each(Means.all)
+  tab = players.open_tide(has_touch: means == :finger)
+  for (width, height) in [(360, 550), (640, 360), (768, 1024), (1024, 600), (1920, 1080)] {
+    tab.resize(width, height)
+    for by_escape in [false, true] {
+      use(tab, means, "How to play")
+      expect is_in_sight(tab, css("dialog h2"))
+      for _ in 0..12 {
+        if not is_in_sight(tab, "Close") { read_on(tab, means) }
+      }
+
+      expect is_in_sight(tab, "Close")
+      if by_escape { tab.press("escape") } else { use(tab, means, "Close") }
+      expect tab.count(css("dialog")) == 0 and tab.is_focused("Start the song")
+      wait(1s)
+    }
+  }
+}
