@@ -28,6 +28,7 @@ Space moves the story on, and Esc pauses. On a tide, N goes on to the next verse
 - **Each turn and each change of seats is sounded once,** whether the song is held by a pause, the help, a hidden tab, a restart of the graphics or a wasted wash, and a call that has begun rings out. The chorus sets off sunwise with no call.
 - **The picture and the keys keep their place and size** through a night. On any upright screen from 360×550 up, they're all on the screen with no dragging, along with the days, the help, the sound button and the story's choices. The keys there are at least 44 px high.
 - **The words have the room that's left,** and scroll only if they need more. New words start at their top. Until the night is settled, they all fit on a screen of 360×640, 800×600 or 1280×800, unless the font is wider.
+- **"How to play" opens at its heading,** every time. Esc and "Close" shut it.
 - **If the browser's graphics restart, the picture comes back by itself,** as it was. A song that's going on waits for it, and for a second more, and then carries on. One that's paused stays paused.
 - **A missed print dries at the next gutter,** so that two are never confused.
 - **The thump's window is always 170 ms each way,** so late on Saturday, hammering sometimes lands in it. A thump that the browser delivers after the next pass counts for neither beat.
@@ -126,6 +127,7 @@ The **compiler checks** three more things, by the claims in app.stet.
 - The words tell of every gutter, turn and change of seats. Test players who go only by the words and the lit keys win the whole week.
 - A reader who does just what Eilidh says gets to the stranger, on every beat that a print is on show, once the song has ended and after a wasted wash. On a tide she goes by the latest print whose maker is hidden, and the words keep count of the hidden.
 - The picture and the keys hold still, and the words fit, through Friday, Saturday and Saturday's tide on those three screens. A pause, a wash, the longest caption and the two choices after a naming are tried on four more as well. That's with the font that the test's browser has.
+- The help opens at its heading on nine screens, and can be read to its end by mouse, finger or keyboard.
 - All is in reach, and the page doesn't scroll, through Saturday's tide on three short phones, and on each kind of page at fourteen upright sizes, with a touch screen and without.
 - The picture can be counted by. The cloth is drawn moving one seat a pass, the way that the arrows and the hands go, and lies still through a wasted wash. Each turn has its sign, the dark falls on the gutter, and the ring closes just as the thump is due. Eilidh's count, a print's label, the trails, the ticks and the whispers' rings are true. A test player who goes only by the picture finds the stranger.
 - Nothing gives away the stranger, or a print that hasn't come up. Two nights that differ only in who the stranger is have the same marks, words and tune, through a whole song and a wasted wash. So do two tides that differ in the two who are hidden once the third has been named. While no print is on show, the offer of the next verse goes by just what the players have been told.

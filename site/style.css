@@ -25,8 +25,9 @@ main {
   padding: 0.5rem 1rem 0.7rem;
 }
 
-/* These only hold the focus for the players' keys. */
+/* These only hold the focus, and aren't controls. */
 main:focus,
+.help h2:focus,
 .choices:focus {
   outline: none;
 }

@@ -2,7 +2,8 @@ import widgets/dialog
 
 pub view Help(on.close) {
   <dialog.Dialog class="help" aria-label="How to play" on.close={on.close()}>
-    <h2>"How to play"</h2>
+    // The dialog scrolls to whatever has the focus, which would otherwise be Close.
+    <h2 tabindex="-1" autofocus>"How to play"</h2>
     <p>
       "You’re Ishbel and Calum, at the two ends of the table. One of your neighbours came up out of the sea."
     </p>
