@@ -49,3 +49,31 @@ test "the words clear on Wednesday a box that they ticked on Tuesday, for good" 
   tab.click("Wednesday, 2 shells")
   expect not tab.is_checked(box)
 }
+
+type Press = click_words | click_box | tap_words | tap_box | space_on_box
+
+fn make(tab: BrowserTab, press: Press) {
+  match press {
+    :click_words => tab.click(css(".choices label"))
+    :click_box => tab.click(css(".choices input"))
+    :tap_words => tab.tap(css(".choices label"))
+    :tap_box => tab.tap(css(".choices input"))
+    :space_on_box => tab.press_in(box, "space")
+  }
+}
+
+test "whatever came before it, each press changes the box and the save, and leaves Space a job" {
+  set_time_limit(240s)
+  tab = open_tuesday(won_week)
+  var is_ticked = false
+  for first in Press.all {
+    for press in Press.all.flat_map(second => [first, second, second]) {
+      make(tab, press)
+      is_ticked = not is_ticked
+      expect tab.is_checked(box) == is_ticked
+      saved = tab.stored(:local, "one-too-many-singing") else ""
+      expect saved.contains(`"wants_count":true`) == is_ticked
+      expect tab.is_focused(if press == :space_on_box { box } else { "Start the song" })
+    }
+  }
+}
