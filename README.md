@@ -127,6 +127,7 @@ The **compiler checks** three more things, by the claims in app.stet.
 - The words tell of every gutter, turn and change of seats. Test players who go only by the words and the lit keys win the whole week.
 - A reader who does just what Eilidh says gets to the stranger, on every beat that a print is on show, once the song has ended and after a wasted wash. On a tide she goes by the latest print whose maker is hidden, and the words keep count of the hidden.
 - The picture and the keys hold still, and the words fit, through Friday, Saturday and Saturday's tide on those three screens. A pause, a wash, the longest caption and the two choices after a naming are tried on four more as well. That's with the font that the test's browser has.
+- Each click or tap on "Ask Eilidh to count", or on its box, changes the box and is saved.
 - The help opens at its heading on nine screens, and can be read to its end by mouse, finger or keyboard.
 - All is in reach, and the page doesn't scroll, through Saturday's tide on three short phones, and on each kind of page at fourteen upright sizes, with a touch screen and without.
 - The picture can be counted by. The cloth is drawn moving one seat a pass, the way that the arrows and the hands go, and lies still through a wasted wash. Each turn has its sign, the dark falls on the gutter, and the ring closes just as the thump is due. Eilidh's count, a print's label, the trails, the ticks and the whispers' rings are true. A test player who goes only by the picture finds the stranger.

@@ -44,17 +44,7 @@ view Choices(night: Night) {
   match session.game.stage {
     :waiting => {
       <Onward label="Start the song" on.press={session.sing()}/>
-      if night != :monday {
-        <label>
-          <input
-            type="checkbox"
-            checked={progress.wants_count}
-            on.click={if event.click_count > 0 { focus_onward() }}
-            on.change={progress.set_wants_count(checked)}
-          />
-          "Ask Eilidh to count"
-        </label>
-      }
+      if night != :monday { <AskToCount/> }
       if is_tide {
         <span class="measure" role="img" aria-label="Best so far, {pearls_in_words(night)}">
           "Best so far "<Pearls night={night}/>
@@ -94,6 +84,25 @@ view Choices(night: Night) {
     :lost if is_tide => <OnToTide label="Try this tide again" night={night}/>
     :lost => <Onward label="Try this night again" on.press={session.begin(night)}/>
   }
+}
+
+// A click gives the focus back, but not until the change is heard. A box that loses the focus any
+// sooner is put back as it was.
+view AskToCount() {
+  var is_by_pointer = false
+
+  <label>
+    <input
+      type="checkbox"
+      checked={progress.wants_count}
+      on.click={@is_by_pointer = event.click_count > 0}
+      on.change={
+        progress.set_wants_count(checked)
+        if @is_by_pointer { focus_onward() }
+      }
+    />
+    "Ask Eilidh to count"
+  </label>
 }
 
 // It takes the focus, so that Space or Enter always moves the story on.
