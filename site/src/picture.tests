@@ -353,3 +353,36 @@ test "every tide has a full moon, and an ordinary night keeps its crescent" {
 
   expect moon_in_window(tab) == "full"
 }
+
+// The strangers are in seats 11, 10 and 9, and the second to be named is Auntie Partan.
+test "there's no paint or white crayon on a label that's beside Auntie Partan"
+    with Random = players.LoadedDice { seed: 14 } {
+  set_time_limit(240s)
+  tab = open_tide(night: :tuesday)
+  tab.set_frame_rate(5)
+  tab.click("Ask Eilidh to count")
+  tab.click("Start the song")
+  suspects = List.filled_by(2, _ => count_next_print(tab).suspect)
+  for name in suspects.reversed() {
+    name_together(tab, name)
+    wait(3s)
+    tab.press("space")
+  }
+
+  expect tab.name_of(css("canvas")).ends_with("(Auntie Partan)")
+  tab.set_frame_rate(4)
+  while players.heading(tab) != "Verse 5 of 6 (one still hidden)" { wait(250ms) }
+  expect count_next_print(tab).finder == "Ishbel"
+  scale = tab.bounding_box(css("canvas")).width / 1400.0
+  number = layout_shown(tab).cloth(0.0, outward: -96) + at(-34, 24)
+  for _ in 0..8 {
+    wait(250ms)
+    pixels = List.filled_by(64, index => {
+      place = (number + at(F64(index % 8), F64(index / 8)) * 2.0) * scale
+      tab.color_at(css("canvas"), place.x, place.y)
+    })
+
+    expect pixels.count(pixel => pixel.r < 110) >= 8
+    expect pixels.all(pixel => pixel.b < 235 and pixel.b < pixel.r + 10)
+  }
+}

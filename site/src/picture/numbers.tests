@@ -1,0 +1,112 @@
+// The numbers that the players count by can always be read.
+import ../rules/playing { bring_up, go_to, name_together, play_until_print, tide_with }
+import ../rules/ring { Player }
+import ./colours
+import ./frame { Frame, Wash }
+import ./lettering
+import ./onlooker { Picture, along, clearance, look_at }
+import ./point { Point, at }
+import ./tracing { Mark }
+
+// A print's label, and the running counts with the names of their ways.
+fn is_counted_by(mark: Mark) -> Bool {
+  mark.kind == :words
+    and (mark.text.ends_with(" back")
+      or mark.text.to_int() is not none
+      or mark.text is "sunwise" | "widdershins")
+}
+
+// The corners and the middles of the sides of the box that these words fill.
+fn outline_of(words: Mark) -> List<Point> {
+  reach = at(lettering.width_of(words.text, words.width), words.width) * words.grip.scale / 2.0
+  [-1.0, 0.0, 1.0].flat_map(
+    x => [-1.0, 0.0, 1.0].map(y => words.grip.origin + at(x * reach.x, y * reach.y))
+  )
+}
+
+// Inside a shape with no dents, a point is on the same side of every edge.
+fn is_under(patch: Mark, words: Mark) -> Bool {
+  if patch.kind != :solid or patch.colour != colours.paper { return false }
+  edge = along(patch)
+  outline_of(words).all(point => {
+    turns = List.filled_by(edge.size - 1, index => {
+      (from, to) = (edge[index] - point, edge[index + 1] - point)
+      from.x * to.y - from.y * to.x
+    })
+
+    turns.all(turn => turn >= 0.0) or turns.all(turn => turn <= 0.0)
+  })
+}
+
+// Gives the numbers. Each has to be on clean paper, with nothing but the others in front of it.
+fn read_numbers(picture: Picture) -> List<Text> {
+  numbers = picture.marks.filter(is_counted_by)
+  first = picture.marks.size - numbers.size
+  expect picture.marks[first..].all(is_counted_by)
+  patches = picture.marks[first - numbers.size..first]
+  for words in numbers {
+    expect patches.any(patch => is_under(patch, words))
+    for other in numbers.filter(other => other != words) {
+      expect outline_of(other).all(point => clearance(words, point) > 4.0)
+    }
+  }
+
+  numbers.map(words => words.text)
+}
+
+fn meet(edit moment: Frame, sitter: Int) {
+  while moment.game.is_changing(moment.game.circle().seat_of(sitter)) { play_on(edit moment, 100) }
+  moment.last_wash = Wash { sitter, time: moment.now }
+  name_together(edit moment.game, moment.game.circle().seat_of(sitter))
+  moment.now += 3000.0
+  moment.game.sing()
+  moment.sung_at = moment.now
+}
+
+fn play_on(edit moment: Frame, time: Size) {
+  moment.game.advance(time)
+  moment.now += F64(time)
+}
+
+test "Auntie Partan's claw leaves Ishbel's label readable, to the end of the song and after" {
+  var moment = Frame { game: tide_with(:tuesday, [8, 11, 9]), counts_aloud: true }
+  for (verse, passes, sitter) in [(1, 4, 8), (2, 1, 11)] {
+    bring_up(edit moment.game, :left, verse, passes)
+    meet(edit moment, sitter)
+  }
+
+  bring_up(edit moment.game, :left, 6, 3)
+  moment.sighted_at = moment.now
+  while moment.game.is_singing() {
+    play_on(edit moment, 90)
+    expect read_numbers(look_at(moment)).has("3 back")
+  }
+
+  expect moment.game.part() == :hush and read_numbers(look_at(moment)) == ["3 back"]
+}
+
+test "visitors beside both players hide neither player's label nor either count, at 280 inches" {
+  player = each(Player.all)
+
+  // Whoever will be in these seats for verse 5 is made a stranger. The third leaves its print.
+  var rehearsal = playing.begin(:saturday, kind: :tide)
+  go_to(edit rehearsal, 5, 0)
+  seats = [13, 8, (player.seat(14) - 2).floor_mod(14)]
+  strangers = seats.map(seat => rehearsal.circle().sitters[seat])
+  var moment = Frame { game: tide_with(:saturday, strangers), counts_aloud: true }
+  for sitter in strangers[..2] {
+    play_until_print(edit moment.game)
+    meet(edit moment, sitter)
+  }
+
+  bring_up(edit moment.game, player, 5, 2)
+  moment.sighted_at = moment.now
+  expect moment.game.rhythm.tweed.inches() == 280
+  var shown = List<Text>()
+  while not shown.has("widdershins") {
+    play_on(edit moment, 70)
+    shown = read_numbers(look_at(moment))
+    expect shown.has("2 back") and shown.has("sunwise")
+    expect [13, 8].map(seat => moment.game.circle().sitters[seat]) == strangers[..2]
+  }
+}
