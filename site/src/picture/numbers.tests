@@ -1,5 +1,9 @@
 // The numbers that the players count by can always be read.
-import ../rules/playing { bring_up, go_to, name_together, play_until_print, tide_with }
+import random
+import ../rules/night { Night }
+import ../rules/playing {
+  bring_up, go_to, hidden_seats, name_together, next_thump, play_until_print, tide_with,
+}
 import ../rules/ring { Player }
 import ./colours
 import ./frame { Frame, Wash }
@@ -108,5 +112,33 @@ test "visitors beside both players hide neither player's label nor either count,
     shown = read_numbers(look_at(moment))
     expect shown.has("2 back") and shown.has("sunwise")
     expect [13, 8].map(seat => moment.game.circle().sitters[seat]) == strangers[..2]
+  }
+}
+
+test "every number is readable in any frame of any tide, whoever is named and whoever walks by" (
+  night: Night,
+  seed: u32,
+) {
+  set_time_limit(240s)
+  var rng = random.new(seed)
+  var moment = Frame { game: playing.begin(night, seed: seed, kind: :tide), counts_aloud: true }
+  while moment.game.is_singing() {
+    next_thump(edit moment.game)
+    if moment.game.thump(Player.all[rng.below(2)]) == :raised_print {
+      moment.sighted_at = moment.now
+    }
+
+    for player in Player.all { moment.game.point(player, :sunwise) }
+    hidden = hidden_seats(moment.game)
+    if moment.game.can_whisper() and hidden.size > 1 and rng.below(4) == 0 {
+      meet(edit moment, moment.game.circle().sitters[hidden[rng.below(hidden.size)]])
+    }
+
+    moment.now += 400.0
+    if rng.below(3) > 0 { continue }
+    var later = copy moment
+    play_on(edit later, rng.below(later.game.rhythm.beat_length()))
+    is_counting = later.game.part() == :verses and not later.game.rhythm.waulking.is_guttering()
+    expect read_numbers(look_at(later)).size >= if is_counting { 2 } else { 0 }
   }
 }
