@@ -34,6 +34,7 @@ Space moves the story on, and Esc pauses. On a tide, N goes on to the next verse
 - **The thump's window is always 170 ms each way,** so late on Saturday, hammering sometimes lands in it. A thump that the browser delivers after the next pass counts for neither beat.
 - **A lost night draws its working.** The print's path runs from the chair where it was left to its finder, with each pass numbered and each turn marked. If its maker has moved since, a dashed arrow joins that chair to where they sit now. It appears with the words, in place of the arrows and the trails. With no print to go by there's no path.
 - **Every name can be read once a night is lost,** in front of the paint and the path, and clear of the path's numbers. If Auntie Partan is on the far side, hers slides down below her eyes.
+- **A print's label and Eilidh's running count are on clean paper,** in front of everything, so no visitor or passing guest hides them. They fade out with the lamp at a gutter.
 - **Each trail has its own colour and lane,** clear of the lamp and Eilidh's count. The arrows are outside the loop, between the seats.
 - **Names are written in front of the players' rings,** and a ring stops short of its own sitter's name.
 
@@ -131,16 +132,17 @@ The **compiler checks** three more things, by the claims in app.stet.
 - The help opens at its heading on nine screens, and can be read to its end by mouse, finger or keyboard.
 - All is in reach, and the page doesn't scroll, through Saturday's tide on three short phones, and on each kind of page at fourteen upright sizes, with a touch screen and without.
 - The picture can be counted by. The cloth is drawn moving one seat a pass, the way that the arrows and the hands go, and lies still through a wasted wash. Each turn has its sign, the dark falls on the gutter, and the ring closes just as the thump is due. Eilidh's count, a print's label, the trails, the ticks and the whispers' rings are true. A test player who goes only by the picture finds the stranger.
+- Nothing is drawn over a print's label or Eilidh's count, and they don't touch each other, at any moment of the tides that are tried.
 - Nothing gives away the stranger, or a print that hasn't come up. Two nights that differ only in who the stranger is have the same marks, words and tune, through a whole song and a wasted wash. So do two tides that differ in the two who are hidden once the third has been named. While no print is on show, the offer of the next verse goes by just what the players have been told.
 - The wash shows each night's own visitor in the stranger's chair, or a neighbour's own secret. It never goes over a guest who's still drawn nearer the chair that they left. A lost night shows both, and Sunday has Dad and all six visitors. On a tide each wash adds one visitor, whose white crayon follows them from seat to seat.
 - A lost night's path is the one that its print took, and none of its numbers touch each other or a name, for every path that the test's songs give. The names are drawn last, and keep off the visitors' eyes. No trail between any two seats meets the lamp, an arrow, the print or Eilidh's count.
 
-Most tests of the picture run the real drawing code on tracing paper (picture/tracing.tests), which keeps each mark in order. It shows that what the players go by is drawn after the table or the guest that it lies on, but not what else may cover it. picture.tests reads pixels from the real canvas, for the dark, the print, the turn sign, a trail, the closing rings, a tick, a whisper, who sits where, each visitor, one who sits on, a lost night and its names, a path, the moon and Sunday.
+Most tests of the picture run the real drawing code on tracing paper (picture/tracing.tests), which keeps each mark in order. It shows that what the players go by is drawn after the table or the guest that it lies on. Apart from the label and the count, it doesn't show what else may cover it. picture.tests reads pixels from the real canvas, for the dark, the print, the turn sign, a trail, the closing rings, a tick, a whisper, who sits where, each visitor, one who sits on, a label beside one, a lost night and its names, a path, the moon and Sunday.
 
 Whether the drawing looks right was checked by eye. Tests check when each beat is cued and that each turn and change of seats is sounded once, however the song is held. The sound's pitches and levels were measured once, and so was a turn's ringing out through a pause, but nobody has listened to it.
 
 ## The code
 
-In site/src, rules/ is the game, with no vars or views. picture/ draws it, from a Frame and through the Paper port, sound/ sings it, and story/ has the words. session.stet holds the night that's being played, and the other files there are views and saved progress. There are no picture, font or sound files, apart from the tab's icon.
+In site/src, rules/ is the game, with no vars or views. picture/ draws it, from a Frame and through the Paper port, sound/ sings it, and story/ has the words. session.stet holds the night that's being played, and the other files there are views and saved progress. test/ has the one script, which runs on the built site. There are no picture, font or sound files, apart from the tab's icon.
 
 The page uses Stet's look, icons and dialog. It leaves out widgets/shortcuts, since the players' keys go by their place on the keyboard and not by their letters, and Esc and N are a line each beside them, and widgets/tabs, since choosing a day starts that night again rather than showing a panel, and the arrow keys belong to Calum.

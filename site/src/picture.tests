@@ -374,7 +374,7 @@ test "there's no paint or white crayon on a label that's beside Auntie Partan"
   while players.heading(tab) != "Verse 5 of 6 (one still hidden)" { wait(250ms) }
   expect count_next_print(tab).finder == "Ishbel"
   scale = tab.bounding_box(css("canvas")).width / 1400.0
-  number = layout_shown(tab).cloth(0.0, outward: -96) + at(-34, 24)
+  number = layout_shown(tab).cloth(0.0, outward: -84) + at(-34, 24)
   for _ in 0..8 {
     wait(250ms)
     pixels = List.filled_by(64, index => {

@@ -60,6 +60,14 @@ pub fn width_of(text: Str, height: F64) -> F64 {
   width * height / letter_height
 }
 
+pub data Label { text: Text, place: Point, height: F64, colour: Text }
+
+pub fn Label.is_clear_of(self, other: Label) -> Bool {
+  gap = @place - other.place
+  gap.x.abs() > (width_of(@text, @height) + width_of(other.text, other.height)) / 2.0 + 9.0
+    or gap.y.abs() > (@height + other.height) / 2.0 + 5.0
+}
+
 // The strokes of a line of text, from its top left corner.
 pub fn strokes_of(text: Str, height: F64) -> Path2D {
   scale = height / letter_height

@@ -2,9 +2,9 @@
 import ../rules/game { Game }
 import ../rules/ring { Player, Way }
 import ./colours { black, brown, green, paper }
-import ./crayon { dashed_line, line, oval, placed, shape }
+import ./crayon { dashed_line, line, loop_through, oval, placed, shape, solid }
 import ./layout { centre }
-import ./lettering { write }
+import ./lettering { Label, width_of, write }
 import ./looks { colour_of }
 import ./motion { layout_of }
 import ./point { at }
@@ -39,24 +39,39 @@ pub fn draw_ticks(pen: Pen, game: Game) {
 }
 
 // The running count goes on, so the print that came up is labelled with its own.
-fn label_print(pen: Pen, game: Game) {
-  sighting = game.rhythm.fresh_sighting() else return
-  if sighting.has_gone_both_ways() { return }
-  place = layout_of(game).cloth(F64(sighting.seat), outward: -96) + at(0, 31)
-  write(pen, "{sighting.passes.size} back", place, 14)
+fn print_label(game: Game) -> Label? {
+  sighting = try game.rhythm.fresh_sighting()
+  if sighting.has_gone_both_ways() { return none }
+  place = layout_of(game).cloth(F64(sighting.seat), outward: -84) + at(0, 31)
+  Label { text: "{sighting.passes.size} back", place, height: 14.0, colour: black }
 }
 
 // The passes since the lamp guttered, with the sunwise ones on the lamp's left.
-pub fn draw_count(pen: Pen, game: Game) {
-  if game.stage != :playing { return }
-  label_print(pen, game)
-  if game.part() != :verses { return }
+fn running_counts(game: Game) -> List<Label> {
+  var labels = List<Label>()
+  if game.part() != :verses { return labels }
   for way in Way.all {
     count = game.circle().passes.count(pass => pass == way)
     if count == 0 and way != game.rhythm.waulking.last_way() { continue }
-    placed(pen, centre - at(135.0 * F64(way.step), 0), () => {
-      write(pen, "{count}", at(0, -10), 42, colour: black)
-      write(pen, way.name, at(0, 28), 12, colour: brown)
-    })
+    place = centre - at(135.0 * F64(way.step), 0)
+    labels.push(Label { text: "{count}", place: place + at(0, -10), height: 42.0, colour: black })
+    labels.push(Label { text: way.name, place: place + at(0, 28), height: 12.0, colour: brown })
   }
+
+  labels
+}
+
+// Clean paper keeps a label readable, whoever sits or walks behind it.
+fn rub_clean(pen: Pen, label: Label) {
+  (x, y) = (width_of(label.text, label.height) / 2.0 + 6.0, label.height / 2.0 + 5.0)
+  edge = [at(-x, -y), at(0, -y), at(x, -y), at(x, 0), at(x, y), at(0, y), at(-x, y), at(-x, 0)]
+  solid(pen, loop_through(edge.map(point => label.place + point)), paper)
+}
+
+// All the clean paper goes down first, so that one label's can't cover another's words.
+pub fn draw_count(pen: Pen, game: Game) {
+  var labels = running_counts(game)
+  if print_label(game) is some(label) { labels.push(label) }
+  for it in labels { rub_clean(pen, it) }
+  for it in labels { write(pen, it.text, it.place, it.height, colour: it.colour) }
 }

@@ -53,6 +53,11 @@ fn draw_night(pen: Pen, frame: Frame) {
   for player in Player.all { marks.draw_finger(pen, game, player) }
   if is_choosing { company.draw_names(pen, game) }
   draw_signs(pen, frame, poses)
+
+  // Nothing goes over the numbers that the players count by. They sink with the lamp.
+  if frame.counts_aloud {
+    faded(pen, 1.0 - signs.gloom(game), () => marks.draw_count(pen, game))
+  }
 }
 
 // From 0 to 1. The words wait for the paint, and so does whatever goes with them.
@@ -98,7 +103,6 @@ fn draw_kitchen(pen: Pen, frame: Frame, poses: [Pose]) {
     trails.draw(pen, game)
   })
 
-  if frame.counts_aloud { marks.draw_count(pen, game) }
   company.draw(pen, game, poses)
 }
 

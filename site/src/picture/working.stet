@@ -5,7 +5,7 @@ import ../rules/ring { Way }
 import ./colours { green, maroon, navy, paper, red }
 import ./crayon { bordered, curve_through, dashed_line, line, oval, placed, solid }
 import ./layout { Layout, centre }
-import ./lettering { width_of, write }
+import ./lettering { Label, width_of, write }
 import ./motion { layout_of }
 import ./point { Point, at }
 import ./signs
@@ -99,14 +99,6 @@ fn draw_move(pen: Pen, layout: Layout, from: Int, to: Int) {
   line(pen, path, colour: paper, width: 12.0)
   dashed_line(pen, path, green, 6.0)
   draw_arrowhead(pen, centre, end, green)
-}
-
-data Label { text: Text, place: Point, height: F64, colour: Text }
-
-fn Label.is_clear_of(self, other: Label) -> Bool {
-  gap = @place - other.place
-  gap.x.abs() > (width_of(@text, @height) + width_of(other.text, other.height)) / 2.0 + 9.0
-    or gap.y.abs() > (@height + other.height) / 2.0 + 5.0
 }
 
 // The lanes crowd together at the table's ends, so a label takes the first of its places that's
