@@ -27,7 +27,7 @@ Space moves the story on, and Esc pauses. On a tide, N goes on to the next verse
 - **A print from the last verse outlasts the song.** Its count, its advice and any label stay until the night is settled. After a wasted wash, the words give them again as soon as they've said who it was, and the label comes back with the print on carrying on. For an earlier verse's print Eilidh repeats just the passes, and only while everyone sits where they did at its gutter.
 - **Each turn and each change of seats is sounded once,** whether the song is held by a pause, the help, a hidden tab, a restart of the graphics or a wasted wash, and a call that has begun rings out. The chorus sets off sunwise with no call.
 - **The picture and the keys keep their place and size** through a night. On any upright screen from 360×550 up, they're all on the screen with no dragging, along with the days, the help, the sound button and the story's choices. The keys there are at least 44 px high.
-- **The words have the room that's left,** and scroll only if they need more. New words start at their top. Until the night is settled, they all fit on a screen of 360×640, 800×600 or 1280×800, unless the font is wider.
+- **The words have the room that's left,** and scroll only if they need more. New words start at their top. Until the night is settled, they all fit on a screen of 360×640, 800×600 or 1280×800. A wider font, or a touch screen's taller buttons, may make the longest scroll.
 - **"How to play" opens at its heading,** every time. Esc and "Close" shut it.
 - **If the browser's graphics restart, the picture comes back by itself,** as it was. A song that's going on waits for it, and for a second more, and then carries on. One that's paused stays paused.
 - **A missed print dries at the next gutter,** so that two are never confused.
@@ -124,15 +124,15 @@ The **compiler checks** three more things, by the claims in app.stet.
 - The tweed goes from 360 inches to 280, and every chair comes closer to every other.
 - A night earns a shell for naming the visitor, one for being right first time, and one for landing two thumps in three. Naming the stranger before a beat's thump isn't a miss. The best is kept in the browser, and each win opens the next night. A win outlasts a reload or a choice of day from the moment that the stranger is named, and the days don't show it before the words do.
 - The song waits while it's paused, the help is open, the tab is hidden, the browser can't draw or frames are slow to come.
-- After a restart of the graphics, the next frame is the same to the last pixel, and the night can still be won. test/graphics_restart.mjs crashes Chromium's GPU process under the cover, Monday, a tide and Sunday, and in a hidden tab. That GPU is drawn in software, and no real driver or phone was tried.
+- After a restart of the graphics, the next frame is the same to the last pixel, and the night can still be won. test/graphics_restart.mjs crashes Chromium's GPU process under the cover, Monday, a tide and Sunday, and in a hidden tab. That GPU is drawn in software, and no real driver or phone was tried. Timed by hand on it, the picture was back within a second and a half.
 - The words tell of every gutter, turn and change of seats. Test players who go only by the words and the lit keys win the whole week.
 - A reader who does just what Eilidh says gets to the stranger, on every beat that a print is on show, once the song has ended and after a wasted wash. On a tide she goes by the latest print whose maker is hidden, and the words keep count of the hidden.
 - The picture and the keys hold still, and the words fit, through Friday, Saturday and Saturday's tide on those three screens. A pause, a wash, the longest caption and the two choices after a naming are tried on four more as well. That's with the font that the test's browser has.
 - Each click or tap on "Ask Eilidh to count", or on its box, changes the box and is saved.
 - The help opens at its heading on nine screens, and can be read to its end by mouse, finger or keyboard.
-- All is in reach, and the page doesn't scroll, through Saturday's tide on three short phones, and on each kind of page at fourteen upright sizes, with a touch screen and without.
+- All is in reach, and the page doesn't scroll, through Saturday's tide on three short phones, and on the cover, opening pages, a naming, a win and Sunday at fourteen upright sizes, with a touch screen and without. New words start at their top.
 - The picture can be counted by. The cloth is drawn moving one seat a pass, the way that the arrows and the hands go, and lies still through a wasted wash. Each turn has its sign, the dark falls on the gutter, and the ring closes just as the thump is due. Eilidh's count, a print's label, the trails, the ticks and the whispers' rings are true. A test player who goes only by the picture finds the stranger.
-- Nothing is drawn over a print's label or Eilidh's count, and they don't touch each other, at any moment of the tides that are tried.
+- Nothing is drawn over a print's label or Eilidh's count, and they don't touch each other, in frames that are picked at random from random tides.
 - Nothing gives away the stranger, or a print that hasn't come up. Two nights that differ only in who the stranger is have the same marks, words and tune, through a whole song and a wasted wash. So do two tides that differ in the two who are hidden once the third has been named. While no print is on show, the offer of the next verse goes by just what the players have been told.
 - The wash shows each night's own visitor in the stranger's chair, or a neighbour's own secret. It never goes over a guest who's still drawn nearer the chair that they left. A lost night shows both, and Sunday has Dad and all six visitors. On a tide each wash adds one visitor, whose white crayon follows them from seat to seat.
 - A lost night's path is the one that its print took, and none of its numbers touch each other or a name, for every path that the test's songs give. The names are drawn last, and keep off the visitors' eyes. No trail between any two seats meets the lamp, an arrow, the print or Eilidh's count.
