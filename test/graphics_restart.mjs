@@ -3,38 +3,9 @@
 // clock stands still meanwhile, so the picture has to come back the same to the last pixel.
 import assert from "node:assert/strict";
 import { setTimeout as sleep } from "node:timers/promises";
-import { withTab } from "./support/chromium.mjs";
+import { withGame } from "./support/game.mjs";
 
-// Frames keep coming, but the time that they and the keys give moves only when `frame` moves it.
-function prepare() {
-  const nights = ["monday", "tuesday", "wednesday", "thursday", "friday", "saturday"];
-  const shells = Object.fromEntries(nights.map(night => [night, 1]));
-  localStorage.setItem("one-too-many-singing", JSON.stringify({ shells, is_muted: true }));
-
-  const requestFrame = requestAnimationFrame;
-  window.now = 0;
-  window.requestAnimationFrame = draw => requestFrame(() => draw(now));
-  Object.defineProperty(Event.prototype, "timeStamp", { get: () => now });
-  window.frame = step => new Promise(done => {
-    now += step;
-    requestFrame(() => setTimeout(done));
-  });
-}
-
-await withTab(prepare, async ({ browser, send, run, load }) => {
-  const frame = (step = 0) => run(step => frame(step), step);
-  const text = selector => run(it => document.querySelector(it)?.textContent, selector);
-  const heading = () => text(".story h2");
-  const words = () => text(".story p");
-
-  async function choose(label) {
-    await run(label => {
-      const buttons = [...document.querySelectorAll("button")];
-      buttons.find(it => (it.ariaLabel ?? it.textContent).startsWith(label)).click();
-    }, label);
-    await frame();
-  }
-
+await withGame(async ({ browser, send, run, load, frame, text, heading, words, choose }) => {
   async function press(...codes) {
     for (const code of codes) {
       for (const type of ["keyDown", "keyUp"]) {

@@ -200,3 +200,16 @@ test "the song waits while the browser can't draw, and then goes on by itself fr
   while not players.words(tab).starts_with("A print came up") { thump_next_beat(tab) }
   expect heading(tab) == "Verse 1 of 4"
 }
+
+test "a key with Ctrl, Alt or Meta is left to the browser, and Esc pauses no song that has ended" {
+  tab = open_page()
+  tab.click("Start the song")
+  wait(70s)
+  for key in ["ctrl+d", "alt+d", "meta+d", "escape"] {
+    tab.press(key)
+    expect tab.texts(css(".pad h2")) == ["Ishbel", "Calum"] and heading(tab) == "The song has ended"
+  }
+
+  tab.press("shift+d")
+  expect tab.texts(css(".pad h2")) == ["Ishbel points at Morag", "Calum"]
+}

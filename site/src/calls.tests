@@ -105,3 +105,22 @@ test "a call is sounded just when the words first tell of it, however the song i
     }
   }
 }
+
+// Monday's stranger is Kirsty, who is three seats before Ishbel.
+test "a mistimed thump is heard as a fumble, and one that brings up a print is followed by its chime"
+    with Random = players.LoadedDice { seed: 74 } {
+  tab = open_page()
+  tab.click("Start the song")
+  wait(100ms)
+  tab.press("s")
+  players.wait_for_beat(tab)
+  tab.press("down")
+  expect Band.play.calls.map(call => call.args.effect) == [:fumble(:left), :thump(:right)]
+
+  // These are the rest of the count-in, the thump in the dark and the three passes.
+  for _ in 0..3 + 1 + 3 { players.wait_for_beat(tab) }
+  tab.press("s")
+  expect words(tab).starts_with("A print came up under Ishbel’s hands after 3 passes")
+  expect Band.play.calls.map(call => call.args.effect)
+    == [:fumble(:left), :thump(:right), :thump(:left), :print]
+}

@@ -116,3 +116,20 @@ test "of two tabs that play a night at once, the better win is kept" with Band =
   expect heading(slower).starts_with("That isn’t")
   expect standing(slower, :monday) == (2, true) and standing(quicker, :monday) == (2, true)
 }
+
+test "a win that can't be saved is warned of, and play goes on"
+    with Band = NoBand {}, Random = players.LoadedDice { seed: 74 } {
+  tab = open_page()
+  tab.set_storage_full(true)
+  expect count_honestly(tab).suspect == "Kirsty"
+  name_together(tab, "Kirsty")
+  wait(3s)
+  expect tab.is_visible("Your changes couldn't be saved on this device.")
+  expect tab.is_enabled("Dismiss") and tab.is_enabled("Monday, 2 shells")
+  sung = Band.sing.calls.size
+  tab.click("Finish the cloth together")
+  wait(16s)
+  expect Band.sing.calls.size == sung + 12
+  tab.click("On to Tuesday")
+  expect heading(tab) == "Tuesday: A crowded table"
+}
