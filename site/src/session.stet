@@ -149,7 +149,7 @@ pub fn whisper(player: Player) {
   if @game.stage == :playing { return conductor.play(:whisper) }
   @last_wash = Wash { sitter, time: @now }
   @shells_before_wash = progress.shells(@game.night())
-  if @game.stage == :unmasked { save_shells() }
+  if @game.stage == :met_all { save_shells() }
   conductor.stop()
   conductor.play(:wash)
 }

@@ -72,7 +72,7 @@ view Choices(night: Night) {
         </button>
       }
     }
-    :unmasked => <Onward label="Finish the cloth together" on.press={session.sing()}/>
+    :met_all => <Onward label="Finish the cloth together" on.press={session.sing()}/>
     :won if is_tide and night.next() is some(next) => <OnToTide
       label="On to {next.title}’s tide"
       night={next}

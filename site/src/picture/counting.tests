@@ -154,7 +154,7 @@ test "a player who goes only by the picture finds the stranger, in any verse" (
   suspect = faces[(picture.prints()[0] - moved.round().to_int_clamped()).floor_mod(faces.size)]
   game.advance(600_000)
   name_together(edit game, picture_of(game).faces().find(suspect) else panic("nobody leaves"))
-  expect game.stage == :unmasked
+  expect game.stage == :met_all
 }
 
 test "naming the stranger just as they get up to change chairs doesn't waste a wash" {

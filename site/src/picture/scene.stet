@@ -75,7 +75,7 @@ fn lean_in(pen: Pen, frame: Frame) {
   game = frame.game
   named = frame.last_wash else return
   if game.stage == :lost or not frame.may_zoom { return }
-  closeness = if game.stage is :mistaken | :met | :unmasked {
+  closeness = if game.stage is :mistaken | :met | :met_all {
     ease(frame.seconds_since(named.time), 0.0, 0.8)
   } else {
     1.0 - ease(frame.seconds_since(frame.sung_at), 0.0, 0.7)

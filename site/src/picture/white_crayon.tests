@@ -55,7 +55,7 @@ test "the wash shows that night's visitor in the stranger's chair, to the end" (
   seat = stranger_seat(moment.game)
   expect visitors(look_at(moment)) == [] and puddles(look_at(moment)).size == 0
   wash_over(edit moment, seat)
-  for stage in [game.Stage.unmasked, :playing, :playing, :won] {
+  for stage in [game.Stage.met_all, :playing, :playing, :won] {
     picture = look_at(moment)
     expect moment.game.stage == stage
     expect visitors(picture) == [(night, seat)] and puddles(picture) == Set.of([seat])
@@ -65,7 +65,7 @@ test "the wash shows that night's visitor in the stranger's chair, to the end" (
     expect picture.lines(white).count(mark => mark.width == 7.0) == 10
     expect picture.all(:cutout, "fish").size > 0
     moment.game.sing()
-    moment.game.advance(if stage == :unmasked { 1000 } else { 5500 })
+    moment.game.advance(if stage == :met_all { 1000 } else { 5500 })
   }
 }
 

@@ -14,8 +14,8 @@ import ./whispers { Whispers }
 pub const washes_a_night = 2
 
 // The song is held while a wash is looked at, whether it's `mistaken`, has `met` a visitor while
-// others are still hidden, or has `unmasked` the last of them.
-pub type Stage = waiting | playing | mistaken | met | unmasked | won | lost
+// others are still hidden, or has `met_all` of them.
+pub type Stage = waiting | playing | mistaken | met | met_all | won | lost
 
 // On a tide, the same three things earn pearls.
 pub type Shell = named | first_wash | kept_time
@@ -27,19 +27,15 @@ pub type Game {
   // These are the sitters who were named by mistake.
   pub readonly cleared: List<Int> = [],
 }
-  // A wash never lies, about a neighbour or about a stranger.
+  // A wash never clears a stranger. Circle claims that it never unmasks a neighbour.
   claim every sitter in @cleared { not @rhythm.waulking.circle.is_stranger(sitter) }
-  claim every sitter in @rhythm.waulking.circle.named {
-    @rhythm.waulking.circle.is_stranger(sitter)
-  }
-  // Finding every stranger is the only way to win, and running out of water the only way to lose.
-  claim (@stage is :unmasked | :won or @rhythm.waulking.part is :chorus | :done)
+  // Finding every stranger is the only way to win.
+  claim (@stage is :met_all | :won or @rhythm.waulking.part is :chorus | :done)
     == (@rhythm.waulking.circle.hidden_count() == 0)
-  claim if @stage is :met | :unmasked { @rhythm.waulking.part is :verses | :hush }
-  claim (@stage == :lost) == (@cleared.size >= washes_a_night)
+  claim if @stage is :met | :met_all { @rhythm.waulking.part is :verses | :hush }
   // Once the chorus is over, the night is won.
   claim (@stage == :won) == (@rhythm.waulking.part == :done)
-  // There are two washes a night.
+  // Wasting both of the night's washes is the only way to lose.
   claim (@stage == :lost) == (@cleared.size == 2) and @cleared.size <= 2
   claim @whispers.seats == @rhythm.night.seats
   // No seat is named while it could mean either of two guests, so no wash goes over the wrong one.
@@ -119,10 +115,10 @@ pub fn Game.sing(edit self) {
   claim @has_same_washes(old self) and @whispers == old @whispers
   claim identical(@circle(), old @circle())
   claim @stage == if old @stage is :won | :lost { old @stage } else { :playing }
-  claim if old @stage == :unmasked { @part() == :chorus } else { identical(@rhythm, old @rhythm) }
+  claim if old @stage == :met_all { @part() == :chorus } else { identical(@rhythm, old @rhythm) }
 
-  if @stage == :unmasked { @rhythm.begin_chorus() }
-  if @stage is :waiting | :mistaken | :met | :unmasked { @stage = :playing }
+  if @stage == :met_all { @rhythm.begin_chorus() }
+  if @stage is :waiting | :mistaken | :met | :met_all { @stage = :playing }
 }
 
 pub fn Game.can_cut_verse(self) -> Bool {
@@ -287,7 +283,7 @@ pub fn Game.whisper(edit self, player: Player) {
   claim if old @can_whisper()
       and old @whispers.would_agree(player)
       and (old @circle()).is_hidden(@circle().sitters[seat]) {
-    @stage == if @has_named_all() { :unmasked } else { :met }
+    @stage == if @has_named_all() { :met_all } else { :met }
   }
 
   // The song stays where it was, and only a stranger who's found has their prints forgotten.
@@ -319,7 +315,7 @@ pub fn Game.whisper(edit self, player: Player) {
   @whispers = Whispers(@night().seats)
   if @circle().is_stranger(sitter) {
     @rhythm.unmask(sitter)
-    @stage = if @rhythm.waulking.circle.hidden_count() == 0 { :unmasked } else { :met }
+    @stage = if @rhythm.waulking.circle.hidden_count() == 0 { :met_all } else { :met }
   } else {
     @cleared.push(sitter)
     @stage = if @cleared.size < washes_a_night { :mistaken } else { :lost }

@@ -21,7 +21,7 @@ test "one print from any verse is enough for an honest counter" (
 
   game.advance(600_000)
   name_together(edit game, game.circle().sitters.find(faces[seat % night.seats]) else 0)
-  expect game.stage == :unmasked
+  expect game.stage == :met_all
 }
 
 test "nothing happens until the song is started, and nobody is named before a print" {
@@ -42,7 +42,7 @@ test "two different whispers name nobody, and nor does one said twice" {
   name(edit game, :right, innocent_seats(game)[0])
   expect game.stage == :playing and game.known_strangers() == []
   name(edit game, :right, stranger_seat(game))
-  expect game.stage == :unmasked and game.known_strangers() == [stranger_seat(game)]
+  expect game.stage == :met_all and game.known_strangers() == [stranger_seat(game)]
 }
 
 test "the players can't name each other, or waste water on someone who's been cleared" {

@@ -173,7 +173,7 @@ test "it isn't offered on an ordinary night" (night: Night, seed: u32) {
   play_until_print(edit game)
   if game.rhythm.waulking.swap() is not none { next_thump(edit game) }
   name_together(edit game, stranger_seat(game))
-  expect game.stage == :unmasked
+  expect game.stage == :met_all
   expect_no_offer(game)
 }
 

@@ -35,8 +35,8 @@ pub type Rhythm {
   last_sighting_verse: Int = 0,
   into_beat: Size = 0,
   have_thumped: List<Player> = [],
-  // These players made or missed their thump in the beat that the chorus cut short.
-  due_in_cut_beat: List<Player> = [],
+  // These players made or missed their thump in the beat that was left unfinished for the chorus.
+  due_in_unfinished_beat: List<Player> = [],
 }
   claim @waulking.song.seats == @night.seats
   claim if @waulking.part == :count_in { @sightings.is_empty() }
@@ -90,7 +90,7 @@ pub fn Rhythm.is_thump_due(self) -> Bool {
 
 // Each beat calls for a thump from each player.
 pub fn Rhythm.thumps_due(self, player: Player) -> Int {
-  Int(@beats_sung) + if @due_in_cut_beat.has(player) { 1 } else { 0 }
+  Int(@beats_sung) + if @due_in_unfinished_beat.has(player) { 1 } else { 0 }
 }
 
 // The latest print to come up, unless the lamp has guttered or its maker has been named since.
@@ -261,7 +261,7 @@ pub fn Rhythm.begin_chorus(edit self) {
   claim @waulking.part == :chorus and identical(@waulking.circle, old @waulking.circle)
 
   has_gone_by = not @waulking.is_over() and @since_thump() > leeway
-  @due_in_cut_beat = if has_gone_by { [:left, :right] } else { @have_thumped }
+  @due_in_unfinished_beat = if has_gone_by { [:left, :right] } else { @have_thumped }
   @waulking.begin_chorus()
   @tweed.finish_in(chorus_beats)
   @into_beat = 0

@@ -38,7 +38,7 @@ test "each print leads to a visitor, and only the third brings the chorus" {
   game.sing()
   bring_up(edit game, :left, 3, 3)
   name_together(edit game, 5)
-  expect game.stage == :unmasked and game.known_strangers() == [2, 7, 5] and game.washes_left() == 2
+  expect game.stage == :met_all and game.known_strangers() == [2, 7, 5] and game.washes_left() == 2
   game.sing()
   expect game.part() == :chorus
 }
@@ -71,7 +71,7 @@ test "the strangers take turns, and can all be named once the song has ended" {
   }
 
   name_together(edit game, 7)
-  expect game.stage == :unmasked
+  expect game.stage == :met_all
 }
 
 test "a stranger who's named on another's print is found, and loses their turns" {
@@ -168,7 +168,7 @@ test "a tide agrees with a plain model, whoever is named and when" (
       } else if order.has(sitter) {
         named.push(sitter)
         if cloth.has(some(sitter)) { cloth.fill(none) }
-        if named.size == 3 { :unmasked } else { :met }
+        if named.size == 3 { :met_all } else { :met }
       } else {
         wasted.push(sitter)
         if wasted.size == 2 { :lost } else { :mistaken }

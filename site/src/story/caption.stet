@@ -41,7 +41,7 @@ pub fn caption_for(game: Game, counts_aloud: Bool) -> Caption {
     :waiting => Caption { heading: "{night.title}: {chapter.title}", words: chapter.opening }
     :playing => while_playing(game, counts_aloud)
     :mistaken => after_mistake(game, counts_aloud)
-    :met | :unmasked => after_naming(game, counts_aloud)
+    :met | :met_all => after_naming(game, counts_aloud)
     :won => Caption {
       heading: "The cloth is done",
       words: if is_tide { tide(night).parting } else { chapter.parting },
