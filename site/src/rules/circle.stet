@@ -23,6 +23,9 @@ pub fn Sighting.way_back(self) -> (Int, Way) {
   if ahead > 0 { (ahead, :widdershins) } else { (-ahead, :sunwise) }
 }
 
+// A print is sure to reach both players, unless a cut verse may have kept it from one of them.
+pub data Print { maker: Int, is_sure: Bool = true }
+
 // A sitter is known by the number of the seat in which they began the night.
 pub type Circle {
   pub readonly seats: SeatCount,
@@ -39,11 +42,9 @@ pub type Circle {
   strangers: List<Int>,
   // These are the rest of the strangers, in the order that they'll leave their next prints.
   hidden: List<Int>,
-  // This is who left each print so far.
-  makers: List<Int> = [],
-  // And so is this, but with none for a print that a cut verse may have kept from a player.
-  sure_makers: List<Int?> = [],
-  print: Int? = none,
+  // These are all the prints so far, and this is where the latest lies until it dries.
+  prints: List<Print> = [],
+  print_at: Int? = none,
 }
   claim @sitters.size == @seats and @sitters_at_gutter.size == @seats
   claim -@passes_made <= @travel <= @passes_made
@@ -58,24 +59,27 @@ pub type Circle {
     @strangers.has(sitter) == (@hidden.has(sitter) or @named.has(sitter))
       and not (@hidden.has(sitter) and @named.has(sitter))
   }
-  claim every maker in @makers { @strangers.has(maker) }
+  claim every print in @prints { @strangers.has(print.maker) }
   // The latest print stays on the cloth for just as long as its maker is hidden.
-  claim (@print is not none) == (@makers.last() is some(maker) and @hidden.has(maker))
+  claim (@print_at is not none) == (@prints.last() is some(print) and @hidden.has(print.maker))
   // Wherever it has got to, counting back from there finds the stranger who left it.
-  claim if @print is some(seat) {
-    0 <= seat < @seats and @makers.last() == @sitters_at_gutter[count_back(seat, @passes, @seats)]
+  claim if @print_at is some(seat) {
+    0 <= seat < @seats
+      and @prints.last()?.maker == @sitters_at_gutter[count_back(seat, @passes, @seats)]
   }
-  claim @sure_makers.size == @makers.size
-    and every index, sure in @sure_makers { sure is none or sure == @makers[index] }
   // Each hidden stranger has left two sure prints, or has the turns to do so in six verses.
   claim @strangers.size <= 3
   claim every place, sitter in @hidden {
-    match @sure_makers.count(maker => maker == sitter) {
-      0 => @makers.size + place + @hidden.size < 6
-      1 => @makers.size + place < 6
+    match sure_prints_by(sitter, @prints) {
+      0 => @prints.size + place + @hidden.size < 6
+      1 => @prints.size + place < 6
       else => true
     }
   }
+
+pub spec fn sure_prints_by(sitter: Int, prints: [Print]) -> Int {
+  prints.count(print => print.is_sure and print.maker == sitter)
+}
 
 pub spec fn are_different(sitters: [Int]) -> Bool {
   every later in 0..sitters.size {
@@ -90,7 +94,7 @@ pub spec fn can_be_strangers(sitters: [Int], seats: SeatCount) -> Bool {
 // The strangers take turns in this order.
 pub fn Circle.new(seats: SeatCount, strangers: [Int]) -> Circle {
   proved require can_be_strangers(strangers, seats) and strangers.size <= 3
-  claim result.turns() == strangers and result.named.is_empty() and result.print is none
+  claim result.turns() == strangers and result.named.is_empty() and result.print_at is none
 
   sitters = List.filled_by(seats, seat => seat)
   Circle { seats, sitters, sitters_at_gutter: sitters, strangers, hidden: strangers }
@@ -106,9 +110,9 @@ pub fn Circle.hidden_count(self) -> Int { @hidden.size }
 
 // The visitor whose naming dried the latest print, if it has dried.
 pub fn Circle.dried_by(self) -> Int? {
-  claim if result is some(sitter) { @named.has(sitter) and @print is none }
+  claim if result is some(sitter) { @named.has(sitter) and @print_at is none }
 
-  maker = try @makers.last()
+  maker = try @prints.last()?.maker
   if @named.has(maker) { maker } else { none }
 }
 
@@ -116,50 +120,46 @@ pub fn Circle.seat_of(self, sitter: Int) -> Int {
   @sitters.find(sitter) else panic("every sitter has a seat")
 }
 
-pub fn Circle.has_print_at(self, seat: Int) -> Bool { @print == seat }
+pub fn Circle.has_print_at(self, seat: Int) -> Bool { @print_at == seat }
 
-pub fn Circle.print_seat(self) -> Int? { @print }
+pub fn Circle.print_seat(self) -> Int? { @print_at }
 
 pub spec fn Circle.turns(self) -> [Int] { @hidden }
 
-pub spec fn Circle.print_makers(self) -> [Int] { @makers }
-
-pub spec fn Circle.sure_print_makers(self) -> [Int?] { @sure_makers }
+pub spec fn Circle.prints_so_far(self) -> [Print] { @prints }
 
 pub spec fn Circle.has_same_strangers(self, other: Circle) -> Bool { @strangers == other.strangers }
 
 // The print is in front of the stranger whose turn it was, who goes to the back of the queue, and
 // the count starts from here.
 pub spec fn Circle.has_new_print(self, before: Circle) -> Bool {
-  maker = before.hidden.first() else return @passes.is_empty() and @print is none
+  maker = before.hidden.first() else return @passes.is_empty() and @print_at is none
   @passes.is_empty()
     and @sitters_at_gutter == @sitters
-    and @makers == before.makers + [maker]
-    and @sure_makers == before.sure_makers + [some(maker)]
+    and @prints == before.prints + [Print { maker, is_sure: true }]
     and @hidden == before.hidden[1..] + [maker]
     and every seat in 0..@seats { @has_print_at(seat) == (@sitters[seat] == maker) }
 }
 
 // This stranger has been found. Their own print has dried, and nothing else has changed.
 pub spec fn Circle.has_unmasked(self, before: Circle, sitter: Int) -> Bool {
-  identical(self, Circle { ..before, named: @named, hidden: @hidden, print: @print })
+  identical(self, Circle { ..before, named: @named, hidden: @hidden, print_at: @print_at })
     and @named == before.named + [sitter]
     and (any place, turn in before.hidden {
       turn == sitter and @hidden == before.hidden[..place] + before.hidden[place + 1..]
     })
-    and @print == if @makers.last() == sitter { none } else { before.print }
+    and @print_at == if @prints.last()?.maker == sitter { none } else { before.print_at }
 }
 
 // The print has gone one seat this way, and the count has one more pass in it.
 pub spec fn Circle.has_carried_print(self, before: Circle, way: Way) -> Bool {
   @passes == before.passes + [way]
-    and @makers == before.makers
-    and @sure_makers == before.sure_makers
+    and @prints == before.prints
     and @hidden == before.hidden
     and @sitters_at_gutter == before.sitters_at_gutter
-    and match before.print {
-      some(seat) => @print == (seat + way.step).floor_mod(@seats)
-      none => @print is none
+    and match before.print_at {
+      some(seat) => @print_at == (seat + way.step).floor_mod(@seats)
+      none => @print_at is none
     }
 }
 
@@ -173,7 +173,9 @@ pub spec fn Circle.has_swapped(self, before: Circle, first: Int, second: Int) ->
 
 // Nothing differs but which prints are relied on.
 pub spec fn Circle.has_same_table(self, other: Circle) -> Bool {
-  identical(self, Circle { ..other, sure_makers: @sure_makers })
+  identical(self, Circle { ..other, prints: @prints })
+    and @prints.size == other.prints.size
+    and every index, print in @prints { print.maker == other.prints[index].maker }
 }
 
 // The sighting is of the print that's on the cloth now, and not of one from an earlier verse.
@@ -189,23 +191,22 @@ pub fn Circle.gutter(edit self) {
   claim @travel == old @travel and @sitters == old @sitters
   claim @has_same_strangers(old self) and @named == old @named
 
-  @print = if @hidden.first() is some(next) { @seat_of(next) } else { none }
+  @print_at = if @hidden.first() is some(next) { @seat_of(next) } else { none }
   @passes = []
   @sitters_at_gutter = @sitters
   if @hidden.is_empty() { return }
   maker = @hidden.remove(0)
   @hidden.push(maker)
-  @makers.push(maker)
-  @sure_makers.push(maker)
+  @prints.push(Print { maker })
 }
 
 // Whether every hidden stranger would still leave two sure prints on a tide, without the latest.
 // They take turns, so the answer doesn't depend on who they are.
 pub fn Circle.can_spare_print(self) -> Bool {
-  if @print is none { return true }
-  latest = @makers.size - 1
-  earlier = @sure_makers[..latest].count(maker => maker == @makers[latest])
-  earlier + (Kind.tide.verses - @makers.size) / @hidden.size >= 2
+  if @print_at is none { return true }
+  latest = @prints.size - 1
+  earlier = @prints[..latest].count(print => print.is_sure and print.maker == @prints[latest].maker)
+  earlier + (Kind.tide.verses - @prints.size) / @hidden.size >= 2
 }
 
 // The latest print goes on round the table, but is no longer relied on to reach anyone.
@@ -213,7 +214,7 @@ pub fn Circle.spare_print(edit self) {
   proved require @can_spare_print()
   claim @has_same_table(old self)
 
-  if @print is not none { @sure_makers[@makers.size - 1] = none }
+  if @print_at is not none { @prints[@prints.size - 1].is_sure = false }
 }
 
 pub fn Circle.unmask(edit self, sitter: Int) {
@@ -222,7 +223,7 @@ pub fn Circle.unmask(edit self, sitter: Int) {
 
   _ = @hidden.remove(@hidden.find(sitter) else panic("they're hidden"))
   @named.push(sitter)
-  if @makers.last() == sitter { @print = none }
+  if @prints.last()?.maker == sitter { @print_at = none }
 }
 
 pub fn Circle.pass(edit self, way: Way) {
@@ -230,7 +231,7 @@ pub fn Circle.pass(edit self, way: Way) {
   claim @passes_made == old @passes_made + 1
   claim @sitters == old @sitters and @has_same_strangers(old self) and @named == old @named
 
-  if @print is some(seat) { @print = next_seat(seat, way, @seats) }
+  if @print_at is some(seat) { @print_at = next_seat(seat, way, @seats) }
   @passes.push(way)
   @travel += way.step
   @passes_made += 1
@@ -250,7 +251,7 @@ pub fn Circle.bring_up(self, seat: Int) -> Sighting? {
   claim if result is some(sighting) {
     sighting.seat == seat
       and sighting.passes == @passes
-      and @makers.last() == sighting.suspect()
+      and @prints.last()?.maker == sighting.suspect()
       and @is_hidden(sighting.suspect())
   }
 

@@ -56,7 +56,7 @@ pub type Rhythm {
   claim @last_sighting_verse <= @waulking.verse_number
   claim if @last_sighting_verse == @waulking.verse_number and @sightings.last() is some(sighting) {
     @waulking.circle.is_since_gutter(sighting)
-      and @waulking.circle.print_makers().last() == sighting.suspect()
+      and @waulking.circle.prints_so_far().last()?.maker == sighting.suspect()
   }
 
 pub fn Rhythm.new(night: Night, take song: Song, strangers: [Int]) -> Rhythm {

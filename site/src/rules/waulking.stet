@@ -2,7 +2,7 @@
 // once every stranger has been found. This knows nothing of clocks, keys or whispers.
 must only panic explicitly
 
-import ./circle { Circle, can_be_strangers }
+import ./circle { Circle, can_be_strangers, sure_prints_by }
 import ./ring { Player, SeatCount, Way }
 import ./song { Song, Swap, Verse, beats_in_bar }
 
@@ -35,7 +35,7 @@ pub type Waulking {
     @song.kind == :tide and 1 <= number <= @verse_number and number < 6
   }
   claim if @song.kind != :tide {
-    every sure in @circle.sure_print_makers() { sure is not none }
+    every print in @circle.prints_so_far() { print.is_sure }
   }
   claim if @part is :verses | :hush {
     // Until a verse is cut, each is sung just as it was composed.
@@ -47,13 +47,13 @@ pub type Waulking {
   }
   claim @circle.hidden_count() + @circle.named.size == if @song.kind == :tide { 3 } else { 1 }
   // Each verse has had its print, while there's anyone to leave one.
-  claim @circle.print_makers().size == @verse_number or @circle.hidden_count() == 0
+  claim @circle.prints_so_far().size == @verse_number or @circle.hidden_count() == 0
   claim if @part == :verses { @verse.goes_right_round(@song.seats) }
   // Each hidden stranger's sure print has reached each player, or will before its verse is over.
   claim if @part is :verses | :hush {
-    every index, sure in @circle.sure_print_makers() {
+    every index, print in @circle.prints_so_far() {
       every player: Player {
-        if sure is some(maker) and @circle.is_hidden(maker) {
+        if print.is_sure and @circle.is_hidden(print.maker) {
           @chances.has(Chance { verse_number: index + 1, player })
             or (@part == :verses
               and index + 1 == @verse_number
@@ -66,8 +66,7 @@ pub type Waulking {
   // player's hands in two different verses, or in all four of an ordinary night's.
   claim if @part == :hush {
     @verse_number == @song.verses.size and every sitter in @circle.turns() {
-      @circle.sure_print_makers().count(maker => maker == sitter)
-        >= if @song.kind == :tide { 2 } else { 4 }
+      sure_prints_by(sitter, @circle.prints_so_far()) >= if @song.kind == :tide { 2 } else { 4 }
     }
   }
 
