@@ -54,9 +54,11 @@ pub type Rhythm {
   }
   // A print that's still on show was left at the latest gutter, so it goes with the players' count.
   claim @last_sighting_verse <= @waulking.verse_number
-  claim if @last_sighting_verse == @waulking.verse_number and @sightings.last() is some(sighting) {
-    @waulking.circle.is_since_gutter(sighting)
-      and @waulking.circle.prints_so_far().last()?.maker == sighting.suspect()
+  claim if @last_sighting_verse == @waulking.verse_number and @waulking.circle.dried_by() is none {
+    if @sightings.last() is some(sighting) {
+      @waulking.circle.is_since_gutter(sighting)
+        and @waulking.circle.prints_so_far().last()?.maker == sighting.suspect()
+    }
   }
 
 pub fn Rhythm.new(night: Night, take song: Song, strangers: [Int]) -> Rhythm {
@@ -104,8 +106,10 @@ pub fn Rhythm.fresh_sighting(self) -> Sighting? {
     @waulking.circle.is_hidden(sighting.sitters_at_gutter[chair])
   }
 
-  is_fresh = @waulking.part is :verses | :hush and @last_sighting_verse == @waulking.verse_number
-  if is_fresh { @sightings.last() } else { none }
+  has_come_up = @waulking.part is :verses | :hush and @last_sighting_verse == @waulking.verse_number
+
+  // An earlier verse's print mustn't go on show in place of one that has dried.
+  if has_come_up and @waulking.circle.dried_by() is none { @sightings.last() } else { none }
 }
 
 spec fn Rhythm.is_beat_after(self, before: Rhythm) -> Bool {
@@ -210,12 +214,7 @@ pub spec fn Rhythm.has_unmasked(self, before: Rhythm, sitter: Int) -> Bool {
     and @fresh_sighting()
       == (if before.fresh_sighting()?.suspect() == sitter { none } else { before.fresh_sighting() })
     and @waulking.is_same_beat(before.waulking)
-    and identical(self, Rhythm {
-      ..before,
-      waulking: @waulking,
-      sightings: @sightings,
-      last_sighting_verse: @last_sighting_verse,
-    })
+    and identical(self, Rhythm { ..before, waulking: @waulking, sightings: @sightings })
 }
 
 pub fn Rhythm.unmask(edit self, sitter: Int) {
@@ -226,16 +225,6 @@ pub fn Rhythm.unmask(edit self, sitter: Int) {
   @sightings.retain(sighting => sighting.suspect() != sitter)
   prove if latest?.suspect() != sitter { @sightings.last() == latest }
   @waulking.unmask(sitter)
-
-  // An earlier verse's print mustn't go on show in place of one that has dried.
-  if @waulking.circle.dried_by() is not none { @last_sighting_verse = 0 }
-
-  // So a print that stays on show is the same one, and is another's.
-  prove if @last_sighting_verse == @waulking.verse_number and latest is some(sighting) {
-    sighting.suspect() != sitter and @waulking.circle.is_since_gutter(sighting)
-  }
-
-  prove if @last_sighting_verse == @waulking.verse_number { @sightings.last() == latest }
 }
 
 pub fn Rhythm.can_cut_verse(self) -> Bool { @waulking.can_cut_verse(@fresh_sighting() is not none) }
