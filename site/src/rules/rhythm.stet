@@ -227,7 +227,14 @@ pub fn Rhythm.unmask(edit self, sitter: Int) {
   @waulking.unmask(sitter)
 }
 
-pub fn Rhythm.can_cut_verse(self) -> Bool { @waulking.can_cut_verse(@fresh_sighting() is not none) }
+// The players see the answer, so it mustn't give away a print that isn't on show.
+pub fn Rhythm.can_cut_verse(self) -> Bool {
+  if @fresh_sighting() is none {
+    @waulking.can_cut_without_looking()
+  } else {
+    @waulking.can_cut_verse()
+  }
+}
 
 // The clock, the tweed and the tally of thumps stay as they were.
 pub spec fn Rhythm.has_cut_verse(self, before: Rhythm) -> Bool {

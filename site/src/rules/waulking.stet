@@ -136,13 +136,21 @@ fn Waulking.reaches_by_bar_end(self, player: Player) -> Bool {
   @beat >= @verse.opening.size and 0 < passes < @bar_end() - @beat
 }
 
-// A cut mustn't leave a hidden stranger short of prints. Nor may the answer give away a print that
-// isn't on show, so one of those is taken to need the whole lap.
-pub fn Waulking.can_cut_verse(self, is_print_on_show: Bool) -> Bool {
-  if @song.kind != :tide or @part != :verses or @verse_number == @song.verses.size { return false }
-  @circle.can_spare_print()
-    or @bar_end() >= @verse.opening.size + @song.seats
-    or (is_print_on_show and Player.all.all(player => @reaches_by_bar_end(player)))
+fn Waulking.has_verse_to_cut(self) -> Bool {
+  @song.kind == :tide and @part == :verses and @verse_number < @song.verses.size
+}
+
+// Whether a cut would leave every hidden stranger enough prints, wherever the latest one lies. It
+// would if that print can be spared, or if the cloth will have gone right round.
+pub fn Waulking.can_cut_without_looking(self) -> Bool {
+  @has_verse_to_cut()
+    and (@circle.can_spare_print() or @bar_end() >= @verse.opening.size + @song.seats)
+}
+
+// It also would if the print, from where it lies, will have reached both players.
+pub fn Waulking.can_cut_verse(self) -> Bool {
+  @can_cut_without_looking()
+    or (@has_verse_to_cut() and Player.all.all(player => @reaches_by_bar_end(player)))
 }
 
 // The song stays just where it is, and so does all that's on the table.
@@ -154,7 +162,7 @@ pub spec fn Waulking.has_cut_verse(self, before: Waulking) -> Bool {
 
 // Has the verse end with the bar that's being sung.
 pub fn Waulking.cut_verse(edit self) {
-  proved require @can_cut_verse(true)
+  proved require @can_cut_verse()
   claim @has_cut_verse(old self)
 
   if @circle.can_spare_print() { @circle.spare_print() }
