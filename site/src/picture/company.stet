@@ -3,6 +3,7 @@ import math { pi }
 import ../rules/game { Game }
 import ../rules/ring { is_neighbour_seat }
 import ../story/islanders { islander_at }
+import ../story/visitors { visitor_behind }
 import ./colours
 import ./crayon { placed, solid }
 import ./cutout { paste }
@@ -13,6 +14,7 @@ import ./looks { colour_of }
 import ./motion { layout_of }
 import ./point { Point, at, wobble }
 import ./surface { Pen }
+import ./white_crayon { has_eye_stalks }
 
 // `lift` is how high this sitter's hands are, from 0 to 1.
 pub fn pose_at(game: Game, seat: Int, lift: F64, seconds: F64) -> Pose {
@@ -68,10 +70,10 @@ pub fn name_place(layout: Layout, seat: Int) -> Point {
   layout.chair(seat) + at(0, if layout.is_far_side(seat) { -101.0 } else { 82.0 })
 }
 
-// Auntie Partan's eyes are on stalks, just where a name is written on the far side.
+// Eyes on stalks are just where a name is written on the far side.
 fn has_eyes_behind_name(game: Game, seat: Int) -> Bool {
-  others = game.known_strangers().find(game.circle().sitters[seat]) else return false
-  game.night().visitor_after(others) == :wednesday and layout_of(game).is_far_side(seat)
+  visitor = visitor_behind(game, game.circle().sitters[seat]) else return false
+  has_eye_stalks(visitor) and layout_of(game).is_far_side(seat)
 }
 
 fn draw_name(pen: Pen, game: Game, seat: Int, unmasked: F64) {

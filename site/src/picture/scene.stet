@@ -1,7 +1,7 @@
 // Puts the whole picture together, from the back to the front.
-import ../rules/night { Night }
 import ../rules/ring { Player }
 import ../story/islanders { Islander, islander }
+import ../story/visitors { Visitor, visitor_behind }
 import ./company
 import ./crayon { faded }
 import ./eilidh
@@ -106,7 +106,7 @@ fn draw_kitchen(pen: Pen, frame: Frame, poses: [Pose]) {
   company.draw(pen, game, poses)
 }
 
-type Secret = neighbour(Islander) | visitor(Night)
+type Secret = neighbour(Islander) | visitor(Visitor)
 
 // The paint that went over one sitter, `age` seconds ago.
 data Brushful { secret: Secret, pose: Pose, age: F64, spread: F64 = 1.0 }
@@ -120,8 +120,8 @@ fn brushfuls(frame: Frame, poses: [Pose], last: Wash) -> List<Brushful> {
     all.push(Brushful { secret, pose: poses[game.circle().seat_of(last.sitter)], age })
   }
 
-  for others, sitter in game.known_strangers() {
-    secret = Secret.visitor(game.night().visitor_after(others))
+  for sitter in game.known_strangers() {
+    secret = Secret.visitor(visitor_behind(game, sitter) else panic("they're known"))
     var brushful = Brushful { secret, pose: poses[game.circle().seat_of(sitter)], age }
     if not game.circle().named.has(sitter) {
       // On a night that's lost, the last drips find the strangers afterward.
@@ -159,7 +159,8 @@ fn draw_washes(pen: Pen, frame: Frame, poses: [Pose]) {
   for it in all {
     wash.where_wet(pen, it.pose.place, it.age, () => match it.secret {
       :neighbour(neighbour) => white_crayon.draw_secret(pen, neighbour, it.pose)
-      :visitor(night) => white_crayon.draw_visitor(pen, night, it.pose, seconds, spread: it.spread)
+      :visitor(visitor) =>
+        white_crayon.draw_visitor(pen, visitor, it.pose, seconds, spread: it.spread)
     })
   }
 }

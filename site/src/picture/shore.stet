@@ -1,6 +1,6 @@
 // The house by the sea: at night on the cover, and in the sun when the week is over.
-import ../rules/night { Night }
 import ../story/islanders { Islander }
+import ../story/visitors { Visitor }
 import ./colours {
   black, blue, brown, green, grey, ice, lime, navy, orange, paper, red, silver, sky, tan, teal,
   white, yellow,
@@ -35,7 +35,7 @@ pub fn draw_cover(pen: Pen, seconds: F64) {
   placed(pen, at(1060, 520.0 + 7.0 * seconds.sin()), scale: 1.5, () => {
     pose = Pose { place: at(0, 0), hands: [at(-92, 26), at(92, 26)], tilt: -0.12 }
     line(pen, "M-42 8Q-62 34 -84 28M42 8Q62 34 84 28", colour: white, width: 3.4)
-    white_crayon.draw_visitor(pen, :monday, pose, seconds)
+    white_crayon.draw_visitor(pen, :seal_wife, pose, seconds)
   })
 }
 
@@ -104,10 +104,10 @@ pub fn draw_sunday(pen: Pen, seconds: F64) {
     shape(pen, "M30 10l62 -4l3 34l-62 5Z", tabletop.dyes(:friday).0)
   })
 
-  for index, night in Night.all {
+  for index, visitor in Visitor.all {
     bob = 6.0 * (seconds * 1.4 + F64(index)).sin()
     place = at(790.0 + 106.0 * F64(index), 570.0 + 72.0 * F64(index % 2) + bob)
-    placed(pen, place, scale: 0.75, () => white_crayon.draw_head(pen, night, seconds))
+    placed(pen, place, scale: 0.75, () => white_crayon.draw_head(pen, visitor, seconds))
   }
 
   for index, islander in [Islander.peigi, :angus, :morag, :calum, :ishbel] {

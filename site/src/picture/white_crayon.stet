@@ -1,6 +1,6 @@
 // What was there all along, in white crayon on white paper.
-import ../rules/night { Night }
 import ../story/islanders { Islander }
+import ../story/visitors { Visitor }
 import ./colours { navy, white }
 import ./crayon { line, oval, placed, shade, solid }
 import ./cutout { paste }
@@ -11,23 +11,25 @@ import ./surface { Pen }
 const fish = "M-20 0Q0 -18 20 0L32 -9V9L20 0Q0 18 -20 0ZM-10 -2h.1M0 -6q4 6 0 12"
 
 // Each visitor's head, measured from the middle of the borrowed face.
-table head_of(night: Night) -> Str {
-  :monday    => "M-36 26C-56 -66 56 -66 36 26M-6 5h12l-6 7ZM0 12q-5 12 -15 4M0 12q5 12 15 4M-16 -27h.1M-4 -33h.1M9 -29h.1M19 -24h.1"
-  :tuesday   => "M0 44C-46 20 -38 -36 0 -36C38 -36 46 20 0 44M-18 -31q-16 -14 -10 -36M-26 -44l-20 -10M0 -36q-8 -20 3 -40M-2 -54l-12 -14M18 -31q16 -14 12 -38M27 -44l20 -12M-12 22q6 -6 12 0t12 0M-50 -56a4 4 0 1 0 .1 -.1M46 -61a4 4 0 1 0 .1 -.1"
-  :wednesday => "M-50 2C-46 -46 46 -46 50 2C30 42 -30 42 -50 2ZM-14 -32l-7 -24M14 -32l7 -24M-46 -12Q-70 -20 -68 -42C-90 -48 -86 -72 -74 -78L-68 -58L-56 -74C-46 -62 -52 -44 -68 -42M46 -12Q70 -20 68 -42C90 -48 86 -72 74 -78L68 -58L56 -74C46 -62 52 -44 68 -42M-14 16l7 6l7 -6l7 6l7 -6"
-  :thursday  => "M-28 30C-46 -10 -24 -44 0 -44C24 -44 46 -10 28 30M-33 -12l-28 -22l4 17l-12 7l34 12M33 -12l28 -22l-4 17l12 7l-34 12M-12 -42l2 -22l8 10l6 -20l5 19l9 -8l-5 21M-22 14Q0 36 22 14"
-  :friday    => "M-44 4C-48 -54 48 -54 44 4C42 54 -42 54 -44 4ZM-32 14Q0 24 32 14Q0 56 -32 14l9 13l5 -10l7 16l6 -14l5 16l5 -16l6 14l7 -16l5 10l9 -13M0 -39C0 -84 56 -88 58 -60a10 11 0 1 0 .1 0M76 -49h10M72 -64l8 -7M72 -34l8 7M40 -52l-8 -1"
-  :saturday  => "M-30 30C-66 -60 66 -60 30 30M-28 -31l-12 -34l20 14l4 -22l11 18l5 -24l5 24l11 -18l4 22l20 -14l-12 34M-14 18Q0 30 14 18M-24 -20q8 -7 18 0M24 -20q-8 -7 -18 0"
+table head_of(visitor: Visitor) -> Str {
+  :seal_wife       => "M-36 26C-56 -66 56 -66 36 26M-6 5h12l-6 7ZM0 12q-5 12 -15 4M0 12q5 12 15 4M-16 -27h.1M-4 -33h.1M9 -29h.1M19 -24h.1"
+  :tangle_man      => "M0 44C-46 20 -38 -36 0 -36C38 -36 46 20 0 44M-18 -31q-16 -14 -10 -36M-26 -44l-20 -10M0 -36q-8 -20 3 -40M-2 -54l-12 -14M18 -31q16 -14 12 -38M27 -44l20 -12M-12 22q6 -6 12 0t12 0M-50 -56a4 4 0 1 0 .1 -.1M46 -61a4 4 0 1 0 .1 -.1"
+  :auntie_partan   => "M-50 2C-46 -46 46 -46 50 2C30 42 -30 42 -50 2ZM-14 -32l-7 -24M14 -32l7 -24M-46 -12Q-70 -20 -68 -42C-90 -48 -86 -72 -74 -78L-68 -58L-56 -74C-46 -62 -52 -44 -68 -42M46 -12Q70 -20 68 -42C90 -48 86 -72 74 -78L68 -58L56 -74C46 -62 52 -44 68 -42M-14 16l7 6l7 -6l7 6l7 -6"
+  :conger_boy      => "M-28 30C-46 -10 -24 -44 0 -44C24 -44 46 -10 28 30M-33 -12l-28 -22l4 17l-12 7l34 12M33 -12l28 -22l-4 17l12 7l-34 12M-12 -42l2 -22l8 10l6 -20l5 19l9 -8l-5 21M-22 14Q0 36 22 14"
+  :lantern_widow   => "M-44 4C-48 -54 48 -54 44 4C42 54 -42 54 -44 4ZM-32 14Q0 24 32 14Q0 56 -32 14l9 13l5 -10l7 16l6 -14l5 16l5 -16l6 14l7 -16l5 10l9 -13M0 -39C0 -84 56 -88 58 -60a10 11 0 1 0 .1 0M76 -49h10M72 -64l8 -7M72 -34l8 7M40 -52l-8 -1"
+  :grandmother_ebb => "M-30 30C-66 -60 66 -60 30 30M-28 -31l-12 -34l20 14l4 -22l11 18l5 -24l5 24l11 -18l4 22l20 -14l-12 34M-14 18Q0 30 14 18M-24 -20q8 -7 18 0M24 -20q-8 -7 -18 0"
 }
 
+pub fn has_eye_stalks(visitor: Visitor) -> Bool { visitor == :auntie_partan }
+
 // The rest of each visitor, measured from the middle of the chest.
-table body_of(night: Night) -> Str {
-  :monday    => "M-36 -6C-62 30 -34 56 -9 62L-34 80Q-10 86 0 72Q10 86 34 80L9 62C34 56 62 30 36 -6M-22 24h.1M-8 44h.1M14 28h.1M26 16h.1M16 44h.1"
-  :tuesday   => "M-20 6q-22 30 -14 50q-4 14 -30 20M-8 14q-8 30 -4 44q-4 14 -18 26M8 14q8 30 4 44q4 14 18 26M20 6q22 30 14 50q4 14 30 20M0 16v66M-22 26q22 10 44 0M-28 42q28 12 56 0"
-  :wednesday => "M-34 4C-48 66 48 66 34 4M-28 22h56M-24 36h48M-35 14l-38 -2l-16 30M-32 30l-30 8l-8 32M-22 44l-20 14v26M35 14l38 -2l16 30M32 30l30 8l8 32M22 44l20 14v26"
-  :thursday  => "M-28 -2C-30 40 40 30 30 52C20 66 -30 44 -56 56C-84 72 -96 40 -80 20C-112 36 -92 94 -52 76C-20 64 44 98 58 54C64 24 26 22 28 -2M40 20l12 -8l2 16l14 -2l-6 16l12 8l-16 8"
-  :friday    => "M-36 0Q-62 40 -16 60L-38 86Q0 72 38 86L16 60Q62 40 36 0M-30 24q8 12 15 0q8 12 15 0q8 12 15 0q8 12 15 0M-22 40q8 12 15 0q8 12 15 0q8 12 15 0M-10 66l-6 10M10 66l6 10"
-  :saturday  => "M-30 -2C-36 40 -84 50 -88 22c0 -16 20 -14 16 -2M-20 14C-24 70 -76 84 -78 60c0 -12 16 -10 14 0M-8 20C-4 70 -20 94 -36 84c-8 -8 4 -16 9 -9M30 -2C36 40 84 50 88 22c0 -16 -20 -14 -16 -2M20 14C24 70 76 84 78 60c0 -12 -16 -10 -14 0M8 20C4 70 20 94 36 84c8 -8 -4 -16 -9 -9"
+table body_of(visitor: Visitor) -> Str {
+  :seal_wife       => "M-36 -6C-62 30 -34 56 -9 62L-34 80Q-10 86 0 72Q10 86 34 80L9 62C34 56 62 30 36 -6M-22 24h.1M-8 44h.1M14 28h.1M26 16h.1M16 44h.1"
+  :tangle_man      => "M-20 6q-22 30 -14 50q-4 14 -30 20M-8 14q-8 30 -4 44q-4 14 -18 26M8 14q8 30 4 44q4 14 18 26M20 6q22 30 14 50q4 14 30 20M0 16v66M-22 26q22 10 44 0M-28 42q28 12 56 0"
+  :auntie_partan   => "M-34 4C-48 66 48 66 34 4M-28 22h56M-24 36h48M-35 14l-38 -2l-16 30M-32 30l-30 8l-8 32M-22 44l-20 14v26M35 14l38 -2l16 30M32 30l30 8l8 32M22 44l20 14v26"
+  :conger_boy      => "M-28 -2C-30 40 40 30 30 52C20 66 -30 44 -56 56C-84 72 -96 40 -80 20C-112 36 -92 94 -52 76C-20 64 44 98 58 54C64 24 26 22 28 -2M40 20l12 -8l2 16l14 -2l-6 16l12 8l-16 8"
+  :lantern_widow   => "M-36 0Q-62 40 -16 60L-38 86Q0 72 38 86L16 60Q62 40 36 0M-30 24q8 12 15 0q8 12 15 0q8 12 15 0q8 12 15 0M-22 40q8 12 15 0q8 12 15 0q8 12 15 0M-10 66l-6 10M10 66l6 10"
+  :grandmother_ebb => "M-30 -2C-36 40 -84 50 -88 22c0 -16 20 -14 16 -2M-20 14C-24 70 -76 84 -78 60c0 -12 16 -10 14 0M-8 20C-4 70 -20 94 -36 84c-8 -8 4 -16 9 -9M30 -2C36 40 84 50 88 22c0 -16 -20 -14 -16 -2M20 14C24 70 76 84 78 60c0 -12 -16 -10 -14 0M8 20C4 70 20 94 36 84c8 -8 -4 -16 -9 -9"
 }
 
 // A real neighbour has something hidden too, but it's nothing to be afraid of.
@@ -57,10 +59,10 @@ pub fn draw_secret(pen: Pen, islander: Islander, pose: Pose) {
 
 // A visitor who sits on at the table has no `spread`, and keeps clear of their neighbours and
 // of what's drawn on it.
-pub fn draw_visitor(pen: Pen, night: Night, pose: Pose, seconds: F64, spread: F64 = 1.0) {
+pub fn draw_visitor(pen: Pen, visitor: Visitor, pose: Pose, seconds: F64, spread: F64 = 1.0) {
   size = figure.size * (0.8 + 0.2 * spread)
-  placed(pen, pose.place, scale: size, () => trace(pen, body_of(night)))
-  placed(pen, pose.face(), scale: size, tilt: pose.tilt, () => { draw_head(pen, night, seconds) })
+  placed(pen, pose.place, scale: size, () => trace(pen, body_of(visitor)))
+  placed(pen, pose.face(), scale: size, tilt: pose.tilt, () => { draw_head(pen, visitor, seconds) })
 
   for index, hand in pose.hands {
     forearm = hand - pose.elbow(index)
@@ -77,12 +79,12 @@ pub fn draw_visitor(pen: Pen, night: Night, pose: Pose, seconds: F64, spread: F6
   }
 }
 
-pub fn draw_head(pen: Pen, night: Night, seconds: F64) {
-  trace(pen, head_of(night))
+pub fn draw_head(pen: Pen, visitor: Visitor, seconds: F64) {
+  trace(pen, head_of(visitor))
   trace(pen, "M-14 8Q-44 -2 -72 4M-14 11Q-46 10 -72 22M-14 14Q-40 20 -58 38", width: 2.0)
   trace(pen, "M14 8Q44 -2 72 4M14 11Q46 10 72 22M14 14Q40 20 58 38", width: 2.0)
   for side in [-1.0, 1.0] {
-    draw_eye(pen, if night == :wednesday { at(side * 22.0, -62) } else { at(side * 14.0, -6) })
+    draw_eye(pen, if has_eye_stalks(visitor) { at(side * 22.0, -62) } else { at(side * 14.0, -6) })
     placed(pen, at(side * 32.0, -24), tilt: side * 2.45, () => draw_weed(pen, 6, seconds + side))
   }
 }

@@ -1,4 +1,5 @@
 import ../rules/game { Game }
+import ../rules/night { Night }
 import ../rules/playing {
   begin, bring_up, hidden_seats, innocent_seats, mondays_tide, name_together, next_thump,
   play_until_print, stranger_seat,
@@ -23,13 +24,22 @@ fn wash_over(edit moment: Frame, seat: Int) {
   moment.now += 6000.0
 }
 
+table visitor_on(night: Night) -> Visitor {
+  :monday    => :seal_wife
+  :tuesday   => :tangle_man
+  :wednesday => :auntie_partan
+  :thursday  => :conger_boy
+  :friday    => :lantern_widow
+  :saturday  => :grandmother_ebb
+}
+
 // Each visitor who's drawn, and the chair that they're in.
-fn visitors(picture: Picture) -> List<(Night, Int)> {
-  Night.all.flat_map(night => {
-    heads = picture.all(:line, head_of(night)).map(mark => picture.chair_near(mark.grip.origin))
-    expect picture.all(:line, body_of(night)).map(mark => picture.chair_near(mark.grip.origin))
+fn visitors(picture: Picture) -> List<(Visitor, Int)> {
+  Visitor.all.flat_map(visitor => {
+    heads = picture.all(:line, head_of(visitor)).map(mark => picture.chair_near(mark.grip.origin))
+    expect picture.all(:line, body_of(visitor)).map(mark => picture.chair_near(mark.grip.origin))
       == heads
-    heads.map(seat => (night, seat))
+    heads.map(seat => (visitor, seat))
   })
 }
 
@@ -43,7 +53,7 @@ fn puddles(picture: Picture) -> Set<Int> {
 }
 
 test "no two visitors have the same head or body, and no two neighbours the same secret" {
-  expect Set.of(Night.all.flat_map(night => ["{head_of(night)}", "{body_of(night)}"])).size == 12
+  expect Set.of(Visitor.all.flat_map(it => ["{head_of(it)}", "{body_of(it)}"])).size == 12
   expect Set.of(Islander.all[Int(Islander.morag)..].map(it => "{secret_of(it)}")).size == 12
 }
 
@@ -58,8 +68,9 @@ test "the wash shows that night's visitor in the stranger's chair, to the end" (
   for stage in [game.Stage.met_all, :playing, :playing, :won] {
     picture = look_at(moment)
     expect moment.game.stage == stage
-    expect visitors(picture) == [(night, seat)] and puddles(picture) == Set.of([seat])
-    expect picture.lines(white).any(mark => mark.text == head_of(night) and mark.grip.clip == "")
+    expect visitors(picture) == [(visitor_on(night), seat)] and puddles(picture) == Set.of([seat])
+    expect picture.lines(white)
+      .any(mark => mark.text == head_of(visitor_on(night)) and mark.grip.clip == "")
 
     // These are the tips of ten long fingers, and the fish that were there all along.
     expect picture.lines(white).count(mark => mark.width == 7.0) == 10
@@ -80,7 +91,7 @@ test "a wasted wash shows a neighbour's own secret, and a second shows the stran
     picture = look_at(moment)
     [secret] = picture.all(:line, secret_of(islander_at(moment.game, seat))) else panic("it shows")
     expect (secret.grip.origin - picture.chairs()[seat]).length() < 100.0
-    expect visitors(picture) == if wasted == 0 { [] } else { [(night, stranger)] }
+    expect visitors(picture) == if wasted == 0 { [] } else { [(visitor_on(night), stranger)] }
     expect puddles(picture) == if wasted == 0 { Set.of([seat]) } else { Set.of([seat, stranger]) }
     expect picture.all(:cutout, "fish") == []
     moment.game.sing()
@@ -94,19 +105,19 @@ test "the view closes in on whoever is washed, and keeps them on the sheet" (
 ) {
   var moment = Frame { ..after_song(night, seed), may_zoom: true }
   wash_over(edit moment, stranger_seat(moment.game))
-  [head] = look_at(moment).all(:line, head_of(night)) else panic("there's one visitor")
+  [head] = look_at(moment).all(:line, head_of(visitor_on(night))) else panic("there's one visitor")
   expect head.grip.scale > 1.5
   expect 100.0 < head.grip.origin.x < sheet_width - 100.0
   expect 100.0 < head.grip.origin.y < sheet_height - 100.0
 }
 
 test "Dad and all six visitors are drawn on Sunday, and the cover gives only the first away" {
-  (leaf, nights) = each((frame.Leaf.cover, 1), (:sunday, 6))
+  (leaf, count) = each((frame.Leaf.cover, 1), (:sunday, 6))
   marks = marks_of(Frame { game: Game(:monday, 1), leaf }, is_detailed: true).filter(
     mark => 0.0 < mark.grip.origin.x < sheet_width and 0.0 < mark.grip.origin.y < sheet_height
   )
-  expect Night.all.filter(night => marks.any(mark => mark.text == head_of(night)))
-    == Night.all[..nights]
+  expect Visitor.all.filter(visitor => marks.any(mark => mark.text == head_of(visitor)))
+    == Visitor.all[..count]
   for name in ["dad's head", "sail", "Just enough"] {
     expect marks.any(mark => mark.text == name) == (leaf == :sunday)
   }
@@ -122,11 +133,11 @@ test "each wash on a tide adds one visitor, and only the third brings the sea" (
   night: Night,
   seed: u32,
 ) {
-  var moment = Frame { game: begin(night, seed: seed, kind: :tide) }, shown = Set<(Night, Int)>()
+  var moment = Frame { game: begin(night, seed: seed, kind: :tide) }, shown = Set<(Visitor, Int)>()
   moment.game.advance(600_000)
   for others, seat in hidden_seats(moment.game) {
     wash_over(edit moment, seat)
-    shown.add((Night.all[(Int(night) + others) % 6], seat))
+    shown.add((visitor_on(Night.all[(Int(night) + others) % 6]), seat))
     for _ in 0..2 {
       picture = look_at(moment, is_detailed: true)
       expect Set.of(visitors(picture)) == shown
@@ -146,10 +157,10 @@ test "a lost tide shows all three, and those who were named are there all along"
     wash_over(edit moment, seat)
   }
 
-  expect visitors(look_at(moment)) == [(:monday, 7), (:tuesday, 2), (:wednesday, 5)]
+  expect visitors(look_at(moment)) == [(:seal_wife, 7), (:tangle_man, 2), (:auntie_partan, 5)]
   expect look_at(moment).all(:cutout, "fish") == []
   moment.now -= 5900.0
-  expect visitors(look_at(moment)) == [(:monday, 7)]
+  expect visitors(look_at(moment)) == [(:seal_wife, 7)]
 }
 
 test "the cloth lies still while a visitor is met, and the print stays only if it's another's" {
@@ -179,7 +190,7 @@ test "a named visitor takes their white crayon to a new seat, and leaves the old
     next_thump(edit moment.game)
     for player in Player.all { _ = moment.game.thump(player) }
     picture = look_at(moment)
-    [body] = picture.all(:line, body_of(:thursday)) else panic("they're drawn once")
+    [body] = picture.all(:line, body_of(:conger_boy)) else panic("they're drawn once")
     [guest] = picture.all(:cutout, "{islander(:thursday, visitor).name}'s body")
       else panic("so is the guest")
     expect body.grip.origin == guest.grip.origin
@@ -188,7 +199,7 @@ test "a named visitor takes their white crayon to a new seat, and leaves the old
   for _ in 0..2 { next_thump(edit moment.game) }
   new_seat = moment.game.circle().seat_of(visitor)
   picture = look_at(moment)
-  expect visitors(picture) == [(:thursday, new_seat)] and puddles(picture) == Set.of([new_seat])
+  expect visitors(picture) == [(:conger_boy, new_seat)] and puddles(picture) == Set.of([new_seat])
   expect picture.faces()[old_seat] == islander_at(moment.game, old_seat).name
 
   expect moment.game.can_whisper()

@@ -1,4 +1,6 @@
 // The six nights of the week's waulking, and how hard each one is. There's none on a Sunday.
+must only panic explicitly
+
 import ./ring { SeatCount }
 
 // How long a thump and its pass take together, in milliseconds.
@@ -17,12 +19,6 @@ pub table Night | title: Str | seats: SeatCount | turns: u8 | swaps: u8 | slowes
 }
 
 pub fn Night.next(self) -> Night? { Night.all.get(Int(self) + 1) }
-
-// The night whose visitor is met after this many others. They go by the order of naming, so that
-// who one turns out to be says nothing of the rest.
-pub fn Night.visitor_after(self, others: Int) -> Night {
-  Night.all[(Int(self) + others) % Night.all.size]
-}
 
 // Each day has an ordinary night, and a longer one on the spring tide.
 pub table Kind | verses: Size | strangers: Size {

@@ -6,6 +6,7 @@ import ./gossip { gossip_about }
 import ./islanders { islander, islander_at, played_by }
 import ./spring_tide { tide }
 import ./tale
+import ./visitors { visitor_behind }
 
 pub data Caption { heading: Text, words: Text }
 
@@ -93,9 +94,11 @@ fn after_naming(game: Game, counts_aloud: Bool) -> Caption {
   circle = game.circle()
   others = circle.named.size - 1
   sitter = circle.named[others]
-  chapter = tale.chapter(game.night().visitor_after(others))
-  heading = "That isn’t {name_of(game, sitter)}. It’s {chapter.visitor}!"
-  if game.kind() != :tide { return Caption { heading, words: chapter.request } }
+  visitor = visitor_behind(game, sitter) else panic("they've just been named")
+  heading = "That isn’t {name_of(game, sitter)}. It’s {visitor.called}!"
+  if game.kind() != :tide {
+    return Caption { heading, words: tale.chapter(game.night()).request }
+  }
 
   drying = if circle.dried_by() == sitter {
     " The print on the cloth was theirs, and dries at once."
@@ -271,8 +274,8 @@ expect describe_passes([:widdershins, :sunwise, :widdershins])
 // The picture, for someone who can't see it.
 pub fn describe_table(game: Game) -> Text {
   names = game.circle().sitters.map(sitter => {
-    if game.kind() == :tide and game.known_strangers().find(sitter) is some(others) {
-      "{name_of(game, sitter)} ({tale.chapter(game.night().visitor_after(others)).visitor})"
+    if game.kind() == :tide and visitor_behind(game, sitter) is some(visitor) {
+      "{name_of(game, sitter)} ({visitor.called})"
     } else {
       name_of(game, sitter)
     }

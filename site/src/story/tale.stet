@@ -12,7 +12,7 @@ pub const epilogue =
     + "so they had to come and ask. We still put out one chair too many. "
     + "Now it’s the spring tide, and they’re back for the singing. Choose a day to join them."
 
-pub data Chapter { title: Text, opening: Text, visitor: Text, request: Text, parting: Text }
+pub data Chapter { title: Text, opening: Text, request: Text, parting: Text }
 
 pub fn chapter(night: Night) -> Chapter {
   match night {
@@ -21,7 +21,6 @@ pub fn chapter(night: Night) -> Chapter {
       opening: "When the lamp gutters, the stranger leaves a handprint on the cloth. It travels unseen, one seat "
         + "with each pass, until one of you thumps it up. Count the passes, count back that many seats, "
         + "and both whisper who it was. Tonight I’ll count with you.",
-      visitor: "the Seal Wife",
       request: "Sea folk can’t ask for a thing until they’ve been named, so she’s very glad you did. "
         + "She wants enough tweed to wrap two feet. She hasn’t any feet. "
         + "“Well, you’ve hands,” says Ishbel, “and the cloth’s not done.”",
@@ -32,7 +31,6 @@ pub fn chapter(night: Night) -> Chapter {
       opening: "Word has got round, and twelve sit down. Nobody’s frightened, but everyone has brought baking. "
         + "The print has further to travel tonight, and the song is quicker. "
         + "The thump in the dark is nought, and the next one is one.",
-      visitor: "the Tangle Man",
       request: "He drips politely, and someone slides a bucket under him. He’d like enough for a bonnet, please, "
         + "to fit a head much like Calum’s. It has to be cloth that warm hands have worked. "
         + "They’ve tried weaving weed, and it’s no use.",
@@ -42,7 +40,6 @@ pub fn chapter(night: Night) -> Chapter {
       title: "Widdershins",
       opening: "The cloth has a twist in it, so once in each verse we call “Turn!” and send it back the other way. "
         + "The print goes back too. Two passes on and three back leaves it one seat behind where it began.",
-      visitor: "Auntie Partan",
       request: "That explains why she came in sideways. She wants mittens, and she’s brought the measurements, "
         + "knotted in a fishing line. The left one needs only half a thumb. "
         + "Ishbel puts down the cloth and goes very quiet.",
@@ -53,7 +50,6 @@ pub fn chapter(night: Night) -> Chapter {
       opening: "There’s a draught, and everyone keeps offering everyone else the warm seat. "
         + "Counting back finds the chair that the print came from. "
         + "If its sitter has moved since the lamp guttered, follow them, and name the seat they’re in now.",
-      visitor: "the Conger Boy",
       request: "He’s hardly older than me, and he’s been told not to tell. He needs a whole coat, quickly, "
         + "because somebody has a cough. To pay for it he puts a brass button on the table. "
         + "I know that button. I cut my teeth on it.",
@@ -64,7 +60,6 @@ pub fn chapter(night: Night) -> Chapter {
       opening: "The wind is lifting the thatch, and twelve people have walked through it to get here. "
         + "Tonight the cloth turns and the guests change chairs. "
         + "It might help if one of you counts, and the other watches who moves.",
-      visitor: "the Lantern Widow",
       request: "She lives too deep for talking, so she hums. It’s the tune Dad made up for putting me to bed, "
         + "and she has it nearly right. Then she draws a boat in the wet on the table, "
         + "with a hole in it the size of a good thick patch.",
@@ -75,7 +70,6 @@ pub fn chapter(night: Night) -> Chapter {
       opening: "Fourteen chairs, and every scrap of wool on the island. The cloth turns twice in each verse, "
         + "nobody can sit still, and it’s the quickest song we know. "
         + "The tide has come right up to the door, and is waiting there.",
-      visitor: "Grandmother Ebb",
       request: "She’s older than the island, and she has wiped all her feet. She says this is the last time "
         + "they’ll trouble us, and she’s sorry, but she needs the whole cloth. "
         + "She’d like it cut with three corners.",
