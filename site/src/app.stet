@@ -12,7 +12,7 @@ import ./rules/timekeeper { Timekeeper }
 import ./rules/waulking { Waulking }
 import ./session
 import ./sound/band { Band, BrowserBand }
-import ./story/caption { describe_table }
+import ./story/description { describe_table }
 import ./storybook { Story, focus_onward }
 import ./toolbar { Toolbar }
 import ./week { Week }
@@ -43,9 +43,9 @@ claim never uses Waulking.cut_verse except [session.go_to_next_verse]
 claim never uses Timekeeper.step_to_frame except [animate]
 
 live picture_words = match session.leaf {
-  :cover => "A crayon drawing of a house at night. Wet footprints lead up to it from the sea."
+  :cover => description.of_the_cover
   :kitchen => describe_table(session.game)
-  :sunday => "A crayon drawing of Dad sailing home under a tweed sail, with six visitors alongside."
+  :sunday => description.of_sunday
 }
 
 fn animate(canvas: HTMLCanvasElement) {

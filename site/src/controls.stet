@@ -2,8 +2,8 @@
 import icons { Icon }
 import ./rules/ring { Player }
 import ./session
-import ./story/caption { finger_words }
 import ./story/islanders { played_by }
+import ./story/pointing { finger_words }
 
 table Move | label: Str {
   whisper  | "whisper"

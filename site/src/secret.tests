@@ -6,7 +6,9 @@ import ./rules/night { Night }
 import ./rules/playing { go_to, name, name_together, next_thump, play_until_print, tide_with }
 import ./rules/ring { Player, neighbour_seats }
 import ./sound/tunes { phrase_for }
-import ./story/caption { caption_for, describe_table, finger_words }
+import ./story/caption { caption_for }
+import ./story/description { describe_table }
+import ./story/pointing { finger_words }
 
 fn expect_alike(worlds: [Frame], is_detailed: Bool = false) {
   expect marks_of(worlds[0], is_detailed: is_detailed)

@@ -1,9 +1,9 @@
 // The words under the picture. They're told by Eilidh, who is seven and drew it.
-import ../rules/circle { Sighting }
 import ../rules/game { Game, Shell }
-import ../rules/ring { Player, Way }
+import ../rules/ring { Player }
+import ./advice { closing_advice, fresh_advice, reminder, working }
 import ./gossip { gossip_about }
-import ./islanders { islander, islander_at, played_by }
+import ./islanders { islander, islander_at, name_of, played_by }
 import ./spring_tide { tide }
 import ./tale
 import ./visitors { visitor_behind }
@@ -88,8 +88,6 @@ fn with_count(game: Game, heading: Str) -> Text {
   "{heading} ({in_words(game.circle().hidden_count())} still hidden)"
 }
 
-fn name_of(game: Game, sitter: Int) -> Text { islander(game.night(), sitter).called }
-
 fn after_naming(game: Game, counts_aloud: Bool) -> Caption {
   circle = game.circle()
   others = circle.named.size - 1
@@ -130,13 +128,6 @@ fn after_mistake(game: Game, counts_aloud: Bool) -> Caption {
       + coming_verse(game)
       + (closing_advice(game, counts_aloud) else ""),
   }
-}
-
-// The players can see from this where their count went astray.
-fn working(game: Game, print: Str) -> Text? {
-  sighting = try game.rhythm.sightings.last()
-  "{print} reached {finder(game, sighting)} after {describe_passes(sighting.passes)}, "
-    + "from where {name_of(game, try game.known_maker())} sat when the lamp guttered."
 }
 
 fn after_loss(game: Game) -> Caption {
@@ -188,12 +179,9 @@ fn verse_words(game: Game, counts_aloud: Bool) -> Text {
   }
 
   if game.rhythm.waulking.is_guttering() { return "The lamp gutters! Count the passes from now." }
-  sighting = game.rhythm.fresh_sighting()
-    else return "A cold print is going round unseen. Keep thumping, and count the passes."
-      + reminder(game, counts_aloud)
-
-  "A print came up under {finder(game, sighting)}’s hands{count_words(sighting, counts_aloud)}! "
-    + "{advice(game, sighting, counts_aloud)}, and both whisper who left it."
+  if fresh_advice(game, counts_aloud) is some(words) { return words }
+  "A cold print is going round unseen. Keep thumping, and count the passes."
+    + reminder(game, counts_aloud)
 }
 
 // Once all three are named, it's the chorus that's coming.
@@ -205,93 +193,10 @@ fn coming_verse(game: Game) -> Str {
   }
 }
 
-// Once the song has ended, a print from its last verse is still there to go by.
-fn closing_advice(game: Game, counts_aloud: Bool) -> Text? {
-  if game.part() != :hush { return none }
-  sighting = try game.rhythm.fresh_sighting()
-  " The last print reached {finder(game, sighting)}{count_words(sighting, counts_aloud)}. "
-    + "{advice(game, sighting, counts_aloud)}."
-}
-
-fn count_words(sighting: Sighting, counts_aloud: Bool) -> Text {
-  if counts_aloud { " after {describe_passes(sighting.passes)}" } else { "" }
-}
-
-// How to get from a print to whoever left it.
-fn advice(game: Game, sighting: Sighting, counts_aloud: Bool) -> Text {
-  name = finder(game, sighting)
-  (seats, way) = sighting.way_back()
-  route = if not sighting.has_gone_both_ways() {
-    "Go back the way it came from {name}, a seat for each pass"
-  } else if counts_aloud {
-    "Opposite passes cancel, so go {seats.with_noun("seat", "seats")} {way.name} from {name}"
-  } else {
-    "Opposite passes cancel, so go back from {name} by those that are left"
-  }
-
-  if sighting.sitters_at_gutter == game.circle().sitters { return route }
-  "{route}, then follow whoever sat there at the gutter"
-}
-
-fn reminder(game: Game, counts_aloud: Bool) -> Text {
-  sighting = game.rhythm.sightings.last() else return ""
-
-  // Once anyone has changed seats, an old count on its own could lead to the wrong neighbour.
-  if not counts_aloud or sighting.sitters_at_gutter != game.circle().sitters { return "" }
-
-  // On a tide, a later print may have come up and stopped counting.
-  print = if game.kind() == :tide { "An earlier print" } else { "The last one" }
-  " {print} reached {finder(game, sighting)} after {describe_passes(sighting.passes)}."
-}
-
 // What has happened on this beat that changes the count.
 fn news(game: Game) -> Text {
   waulking = game.rhythm.waulking
   turn = if waulking.is_turning() { " Turn!" } else { "" }
   swap = waulking.swap() else return turn
   "{turn} {islander_at(game, swap.first).called} and {islander_at(game, swap.second).called} change seats."
-}
-
-fn finder(game: Game, sighting: Sighting) -> Text { islander(game.night(), sighting.seat).called }
-
-// As in "2 passes sunwise and 3 widdershins".
-fn describe_passes(passes: [Way]) -> Text {
-  first_way = passes.first() else return "no passes"
-  count = passes.count(way => way == first_way)
-  words = "{count.with_noun("pass", "passes")} {first_way.name}"
-  if count == passes.size {
-    words
-  } else {
-    "{words} and {passes.size - count} {first_way.opposite().name}"
-  }
-}
-
-expect describe_passes([:sunwise]) == "1 pass sunwise"
-
-expect describe_passes([:widdershins, :sunwise, :widdershins])
-  == "2 passes widdershins and 1 sunwise"
-
-// The picture, for someone who can't see it.
-pub fn describe_table(game: Game) -> Text {
-  names = game.circle().sitters.map(sitter => {
-    if game.kind() == :tide and visitor_behind(game, sitter) is some(visitor) {
-      "{name_of(game, sitter)} ({visitor.called})"
-    } else {
-      name_of(game, sitter)
-    }
-  })
-
-  "A child’s crayon drawing of the table. Sunwise from the left: {names.join(", ")}"
-}
-
-// The heading over a player's keys.
-pub fn finger_words(game: Game, player: Player) -> Text {
-  name = played_by(player).called
-  finger = game.whispers.finger(player)
-  if not game.can_whisper() or finger.seat == player.seat(game.night().seats) { return name }
-  if game.is_changing(finger.seat) { return "{name}: wait till they sit" }
-  suspect = islander_at(game, finger.seat).called
-  if game.cleared.has(game.circle().sitters[finger.seat]) { return "{name}: it isn’t {suspect}" }
-  if game.circle().named.has(game.circle().sitters[finger.seat]) { return "{name}: already named" }
-  if finger.has_whispered { "{name} whispers “{suspect}”" } else { "{name} points at {suspect}" }
 }

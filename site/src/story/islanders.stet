@@ -37,6 +37,8 @@ pub fn islander(night: Night, sitter: Int) -> Islander {
   neighbours[(place + 5 * Int(night)) % neighbours.size]
 }
 
+pub fn name_of(game: Game, sitter: Int) -> Text { islander(game.night(), sitter).called }
+
 pub fn islander_at(game: Game, seat: Int) -> Islander {
   islander(game.night(), game.circle().sitters[seat])
 }
