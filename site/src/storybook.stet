@@ -145,10 +145,10 @@ view Shells(game: Game) {
       <li class.earned={game.has_earned(shell)}>
         if is_tide {
           <span class="pearl" class.earned={game.has_earned(shell)}></span>
-          {caption.pearl_words(game, shell)}
+          {caption.prize_words(game, shell)}
         } else {
           <Icon name={icons.shell}/>
-          {caption.shell_words(game, shell)}
+          {caption.prize_words(game, shell)}
         }
       </li>
     }

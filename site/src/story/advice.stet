@@ -3,6 +3,7 @@ import ../rules/circle { Sighting }
 import ../rules/game { Game }
 import ../rules/ring { Way }
 import ./islanders { name_of }
+import ./telling { telling_of }
 
 // This is said for as long as the verse's own print is on show.
 pub fn fresh_advice(game: Game, counts_aloud: Bool) -> Text? {
@@ -25,9 +26,7 @@ pub fn reminder(game: Game, counts_aloud: Bool) -> Text {
 
   // Once anyone has changed seats, an old count on its own could lead to the wrong neighbour.
   if not counts_aloud or sighting.sitters_at_gutter != game.circle().sitters { return "" }
-
-  // On a tide, a later print may have come up and stopped counting.
-  print = if game.kind() == :tide { "An earlier print" } else { "The last one" }
+  print = telling_of(game.kind()).old_print
   " {print} reached {finder(game, sighting)} after {describe_passes(sighting.passes)}."
 }
 

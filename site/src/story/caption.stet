@@ -1,11 +1,10 @@
 // The words under the picture. They're told by Eilidh, who is seven and drew it.
 import ../rules/game { Game, Shell }
-import ../rules/ring { Player }
 import ./advice { closing_advice, fresh_advice, reminder, working }
 import ./gossip { gossip_about }
-import ./islanders { islander, islander_at, name_of, played_by }
-import ./spring_tide { tide }
+import ./islanders { islander, islander_at, name_of }
 import ./tale
+import ./telling { Chapter, telling_of }
 import ./visitors { visitor_behind }
 
 pub data Caption { heading: Text, words: Text }
@@ -31,90 +30,49 @@ pub const while_washing = Caption {
 }
 
 pub fn caption_for(game: Game, counts_aloud: Bool) -> Caption {
-  night = game.night()
-  is_tide = game.kind() == :tide
-  chapter = tale.chapter(night)
   match game.stage {
-    :waiting if is_tide => Caption {
-      heading: "{night.title}’s tide: {tide(night).title}",
-      words: tide(night).opening,
-    }
-    :waiting => Caption { heading: "{night.title}: {chapter.title}", words: chapter.opening }
+    :waiting => before_the_song(game)
     :playing => while_playing(game, counts_aloud)
     :mistaken => after_mistake(game, counts_aloud)
     :met | :met_all => after_naming(game, counts_aloud)
-    :won => Caption {
-      heading: "The cloth is done",
-      words: if is_tide { tide(night).parting } else { chapter.parting },
-    }
-    :lost => if is_tide { after_lost_tide(game) } else { after_loss(game) }
+    :won => Caption { heading: "The cloth is done", words: chapter_of(game).parting }
+    :lost => after_loss(game)
   }
 }
 
-pub fn shell_words(game: Game, shell: Shell) -> Text {
-  thumps = "{game.rhythm.thumps_in_time.total()} of {game.thumps_due()} thumps in time"
-  match shell {
-    :named => "Visitor named"
-    :first_wash => if game.has_earned(shell) { "Right first time" } else { "One wash wasted" }
-    :kept_time => if game.has_earned(shell) { thumps } else { "{thumps} (aim for two in three)" }
+// A line in the list of what a win has earned, or missed.
+pub fn prize_words(game: Game, prize: Shell) -> Text {
+  prizes = telling_of(game.kind()).prizes
+  is_earned = game.has_earned(prize)
+  match prize {
+    :named => prizes.all_named
+    :first_wash => if is_earned { prizes.none_wasted } else { "One wash wasted" }
+    :kept_time => if is_earned { prizes.score(game) } else { "{prizes.score(game)} ({prizes.aim})" }
   }
 }
 
-pub fn pearl_words(game: Game, pearl: Shell) -> Text {
-  counts = Player.all.map(
-    player => "{played_by(player).called} {game.rhythm.thumps_in_time.of(player)} of {game.rhythm.thumps_due(player)}"
-  )
-  thumps = "In time: {counts.join(", ")}"
-  match pearl {
-    :named => "All three named"
-    :first_wash => if game.has_earned(pearl) { "No wash wasted" } else { "One wash wasted" }
-    :kept_time => if game.has_earned(pearl) {
-      thumps
-    } else {
-      "{thumps} (aim for two in three each)"
-    }
-  }
-}
+fn chapter_of(game: Game) -> Chapter { telling_of(game.kind()).chapter(game.night()) }
 
-table in_words(count: Int) -> Str {
-  1    => "one"
-  2    => "two"
-  else => "three"
-}
-
-// On a tide, a heading keeps count of the strangers.
 fn with_count(game: Game, heading: Str) -> Text {
-  if game.kind() != :tide { return heading }
-  "{heading} ({in_words(game.circle().hidden_count())} still hidden)"
+  heading + telling_of(game.kind()).heading_count(game.circle())
+}
+
+fn before_the_song(game: Game) -> Caption {
+  chapter = chapter_of(game)
+  Caption {
+    heading: "{telling_of(game.kind()).occasion(game.night())}: {chapter.title}",
+    words: chapter.opening,
+  }
 }
 
 fn after_naming(game: Game, counts_aloud: Bool) -> Caption {
   circle = game.circle()
-  others = circle.named.size - 1
-  sitter = circle.named[others]
-  visitor = visitor_behind(game, sitter) else panic("they've just been named")
-  heading = "That isn’t {name_of(game, sitter)}. It’s {visitor.called}!"
-  if game.kind() != :tide {
-    return Caption { heading, words: tale.chapter(game.night()).request }
-  }
-
-  drying = if circle.dried_by() == sitter {
-    " The print on the cloth was theirs, and dries at once."
-  } else {
-    ""
-  }
-
-  count = match circle.hidden_count() {
-    0 => " That’s all three."
-    1 => " One is still hidden."
-    else => " Two are still hidden."
-  }
-
+  latest = circle.named.size - 1
+  visitor = visitor_behind(game, circle.named[latest]) else panic("they've just been named")
   Caption {
-    heading,
-    words: tide(game.night()).greetings[others]
-      + drying
-      + count
+    heading: "That isn’t {name_of(game, circle.named[latest])}. It’s {visitor.called}!",
+    words: chapter_of(game).greetings[latest]
+      + telling_of(game.kind()).naming_count(circle)
       + coming_verse(game)
       + (closing_advice(game, counts_aloud) else ""),
   }
@@ -131,22 +89,9 @@ fn after_mistake(game: Game, counts_aloud: Bool) -> Caption {
 }
 
 fn after_loss(game: Game) -> Caption {
-  lesson = working(game, "The last print")
-    else "No print came up, so we could only guess. A thump has to land just as the ring closes."
-  Caption {
-    heading: "It was wearing {name_of(game, game.known_strangers()[0])}’s face",
-    words: "My jar is empty, and it slips away to the shore unnamed. {lesson} Never mind. It’ll be back.",
-  }
-}
-
-fn after_lost_tide(game: Game) -> Caption {
-  names = game.known_strangers().map(sitter => name_of(game, sitter))
-  lesson = working(game, "The last print that counted")
-    else "We had no print to go by, so we could only guess."
-  Caption {
-    heading: "The tide goes out with {in_words(game.circle().hidden_count())} unnamed",
-    words: "My jar is empty. They were wearing the faces of {names[0]}, {names[1]} and {names[2]}. {lesson} Never mind. It always comes in again.",
-  }
+  loss = telling_of(game.kind()).loss(game)
+  lesson = working(game, loss.print) else loss.no_print
+  Caption { heading: loss.heading, words: "{loss.escape} {lesson} Never mind. {loss.comfort}" }
 }
 
 fn while_playing(game: Game, counts_aloud: Bool) -> Caption {

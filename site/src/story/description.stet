@@ -1,6 +1,7 @@
 // The picture, for someone who can't see it.
 import ../rules/game { Game }
 import ./islanders { name_of }
+import ./telling { telling_of }
 import ./visitors { visitor_behind }
 
 pub const of_the_cover =
@@ -10,8 +11,9 @@ pub const of_sunday =
   "A crayon drawing of Dad sailing home under a tweed sail, with six visitors alongside."
 
 pub fn describe_table(game: Game) -> Text {
+  describes_visitors = telling_of(game.kind()).describes_visitors
   names = game.circle().sitters.map(sitter => {
-    if game.kind() == :tide and visitor_behind(game, sitter) is some(visitor) {
+    if describes_visitors and visitor_behind(game, sitter) is some(visitor) {
       "{name_of(game, sitter)} ({visitor.called})"
     } else {
       name_of(game, sitter)

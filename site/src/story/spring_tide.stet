@@ -1,13 +1,73 @@
 // The spring tide's story, in which the visitors come back for the singing.
+import ../rules/circle { Circle }
+import ../rules/game { Game }
 import ../rules/night { Night }
+import ../rules/ring { Player }
+import ./islanders { name_of, played_by }
+import ./telling { Chapter, Loss, Prizes, Telling }
 
-// `greetings` has what each visitor says, in the order that they're met. Eilidh's advice may have
-// to follow one, so they're short.
-pub data Tide { title: Text, opening: Text, greetings: List<Text>, parting: Text }
+pub const tide = Telling {
+  after_day: "’s tide",
+  noun: "tide",
+  chapter,
+  // It may not be the last, since a later one may have come up and stopped counting.
+  old_print: "An earlier print",
+  loss,
+  prizes: Prizes {
+    called: "Pearls",
+    all_named: "All three named",
+    none_wasted: "No wash wasted",
+    score,
+    aim: "aim for two in three each",
+  },
+  heading_count,
+  naming_count,
+  describes_visitors: true,
+}
 
-pub fn tide(night: Night) -> Tide {
+table in_words(count: Int) -> Str {
+  1    => "one"
+  2    => "two"
+  else => "three"
+}
+
+fn heading_count(circle: Circle) -> Text { " ({in_words(circle.hidden_count())} still hidden)" }
+
+fn naming_count(circle: Circle) -> Text {
+  count = match circle.hidden_count() {
+    0 => " That’s all three."
+    1 => " One is still hidden."
+    else => " Two are still hidden."
+  }
+
+  if circle.dried_by() != circle.named.last() { return count }
+  " The print on the cloth was theirs, and dries at once.{count}"
+}
+
+fn loss(game: Game) -> Loss {
+  names = game.known_strangers().map(sitter => name_of(game, sitter))
+  Loss {
+    heading: "The tide goes out with {in_words(game.circle().hidden_count())} unnamed",
+    escape: "My jar is empty. They were wearing the faces of {names[0]}, {names[1]} and {names[2]}.",
+    print: "The last print that counted",
+    no_print: "We had no print to go by, so we could only guess.",
+    comfort: "It always comes in again.",
+  }
+}
+
+fn score(game: Game) -> Text {
+  rhythm = game.rhythm
+  counts = Player.all.map(player => {
+    "{played_by(player).called} {rhythm.thumps_in_time.of(player)} of {rhythm.thumps_due(player)}"
+  })
+
+  "In time: {counts.join(", ")}"
+}
+
+// Eilidh's advice may have to follow a greeting, so they're short.
+fn chapter(night: Night) -> Chapter {
   match night {
-    :monday => Tide {
+    :monday => Chapter {
       title: "Three too many",
       opening: "The moon is full, the sea is over the step, and there are three too many singing. "
         + "They take turns to leave a print, one in each verse. Name all three. It uses no water if you’re right.",
@@ -18,7 +78,7 @@ pub fn tide(night: Night) -> Tide {
       ],
       parting: "Dad walks them down to the water, and they all hum the last line differently.",
     }
-    :tuesday => Tide {
+    :tuesday => Chapter {
       title: "More baking",
       opening: "Twelve sit down, and three of the cakes taste of seaweed. Nobody likes to ask whose they are. "
         + "There are six verses, and the last two are as quick as we can go.",
@@ -29,7 +89,7 @@ pub fn tide(night: Night) -> Tide {
       ],
       parting: "They take the crumbs home for the herring, who have heard so much about us.",
     }
-    :wednesday => Tide {
+    :wednesday => Chapter {
       title: "Ebb and flow",
       opening: "The cloth turns back once in each verse, and three of our neighbours seem very used to that. "
         + "Opposite passes still cancel, whoever left the print.",
@@ -40,7 +100,7 @@ pub fn tide(night: Night) -> Tide {
       ],
       parting: "They go out with the tide, come back in with it to say thank you, and go out again.",
     }
-    :thursday => Tide {
+    :thursday => Chapter {
       title: "Wet chairs",
       opening: "Everyone’s changing seats again, because three of the chairs are damp. "
         + "A visitor who’s been named goes on moving with the rest, so keep your eye on whoever sat there at the gutter.",
@@ -51,7 +111,7 @@ pub fn tide(night: Night) -> Tide {
       ],
       parting: "We dry the chairs by the fire. The Conger Boy has left me a button of my own.",
     }
-    :friday => Tide {
+    :friday => Chapter {
       title: "Flat calm",
       opening: "There isn’t a breath of wind, so they can hear us for miles down. "
         + "The cloth turns, the guests change chairs, and three voices are holding the long notes much too long.",
@@ -62,7 +122,7 @@ pub fn tide(night: Night) -> Tide {
       ],
       parting: "Long after the lamp is out, we can hear the chorus going on under the bay.",
     }
-    :saturday => Tide {
+    :saturday => Chapter {
       title: "The top of the tide",
       opening: "It’s the highest tide of the year, and there are fish in the porch. "
         + "Fourteen chairs, two turns in each verse, and six verses of our quickest song. Dad says he’ll hold the door.",
