@@ -2,9 +2,10 @@
 import icons { Icon }
 import ./progress
 import ./rules/game { Game, Shell }
-import ./rules/night { Night }
+import ./rules/night { Kind, Night }
 import ./session
 import ./story/caption { caption_for }
+import ./story/telling { telling_of }
 
 live words = match session.leaf {
   :cover => caption.on_the_cover
@@ -23,7 +24,7 @@ pub view Story() {
 
   <section class="story">
     <div id="words" role="status"><h2>{@words.heading}</h2><p>{@words.words}</p></div>
-    if session.leaf == :kitchen and session.game.stage == :won { <Shells game={session.game}/> }
+    if session.leaf == :kitchen and session.game.stage == :won { <Prizes game={session.game}/> }
     // This keeps the focus when its button goes, so that Tab leads to Pause.
     <div class="choices" tabindex="-1">
       match session.leaf {
@@ -31,32 +32,23 @@ pub view Story() {
           label="Pull up two chairs"
           on.press={session.turn_to(progress.next_night else :monday)}
         />
-        :kitchen => if not session.is_washing { <Choices night={session.game.night()}/> }
+        :kitchen => if not session.is_washing {
+          <Choices night={session.game.night()} kind={session.game.kind()}/>
+        }
         :sunday => <Onward label="Tell it again" on.press={session.begin(:monday)}/>
       }
     </div>
   </section>
 }
 
-view Choices(night: Night) {
-  is_tide = session.game.kind() == :tide
+view Choices(night: Night, kind: Kind) {
+  telling = telling_of(kind)
 
   match session.game.stage {
     :waiting => {
       <Onward label="Start the song" on.press={session.sing()}/>
       if night != :monday { <AskToCount/> }
-      if is_tide {
-        <span class="measure" role="img" aria-label="Best so far, {pearls_in_words(night)}">
-          "Best so far "<Pearls night={night}/>
-        </span>
-      } else if progress.next_night is none {
-        <button
-          aria-label="Spring tide, {pearls_in_words(night)}"
-          on.click={session.begin(night, kind: :tide)}
-        >
-          "Spring tide"<Pearls night={night}/>
-        </button>
-      }
+      <TideOffer night={night} kind={kind}/>
     }
     :playing if session.is_paused => <Onward label="Carry on" on.press={session.sing()}/>
     :playing => {
@@ -73,16 +65,40 @@ view Choices(night: Night) {
       }
     }
     :met_all => <Onward label="Finish the cloth together" on.press={session.sing()}/>
-    :won if is_tide and night.next() is some(next) => <OnToTide
-      label="On to {next.title}’s tide"
-      night={next}
+    :won if night.next() is some(next) => <Onward
+      label="On to {telling.occasion(next)}"
+      pearls={best_pearls(next, kind)}
+      on.press={session.begin(next, kind: kind)}
     />
-    :won => <Onward
-      label="On to {night.next()?.title else "Sunday"}"
-      on.press={session.turn_to(night.next())}
+    :won => <Onward label="On to Sunday" on.press={session.turn_to(none)}/>
+    :lost => <Onward
+      label="Try this {telling.noun} again"
+      pearls={best_pearls(night, kind)}
+      on.press={session.begin(night, kind: kind)}
     />
-    :lost if is_tide => <OnToTide label="Try this tide again" night={night}/>
-    :lost => <Onward label="Try this night again" on.press={session.begin(night)}/>
+  }
+}
+
+// Whatever leads to a tide shows its best. An ordinary night's shells are along the top instead.
+fn best_pearls(night: Night, kind: Kind) -> Int? {
+  if kind == :tide { progress.pearls(night) } else { none }
+}
+
+// Once the week is won, a day's opening page offers its tide. The tide's own page shows its best.
+view TideOffer(night: Night, kind: Kind) {
+  pearls = progress.pearls(night)
+
+  if kind == :tide {
+    <span class="measure" role="img" aria-label={with_pearls("Best so far", pearls)}>
+      "Best so far "<Pearls count={pearls}/>
+    </span>
+  } else if progress.next_night is none {
+    <button
+      aria-label={with_pearls("Spring tide", pearls)}
+      on.click={session.begin(night, kind: :tide)}
+    >
+      "Spring tide"<Pearls count={pearls}/>
+    </button>
   }
 }
 
@@ -106,50 +122,42 @@ view AskToCount() {
 }
 
 // It takes the focus, so that Space or Enter always moves the story on.
-view Onward(label: Str, on.press) {
-  <button id="onward" class="primary" autofocus on.click={on.press()}>{label}</button>
-}
-
-view OnToTide(label: Str, night: Night) {
+view Onward(label: Str, pearls: Int? = none, on.press) {
   <button
     id="onward"
     class="primary"
     autofocus
-    aria-label="{label}, {pearls_in_words(night)}"
-    on.click={session.begin(night, kind: :tide)}
+    aria-label={pearls.map(count => with_pearls(label, count))}
+    on.click={on.press()}
   >
-    {label}<Pearls night={night}/>
+    {label}
+    if pearls is some(count) { <Pearls count={count}/> }
   </button>
-}
-
-fn pearls_in_words(night: Night) -> Text { progress.pearls(night).with_noun("pearl", "pearls") }
-
-// The best that this day's tide has earned.
-view Pearls(night: Night) {
-  <span class="pearls">
-    for index in 0..Shell.all.size {
-      <span class="pearl" class.earned={index < progress.pearls(night)}></span>
-    }
-  </span>
 }
 
 // Gives it the focus back after a click elsewhere. Doing so any sooner would stop a drag from
 // selecting the words.
 pub fn focus_onward() { Window.focus("onward") }
 
-view Shells(game: Game) {
-  is_tide = game.kind() == :tide
+fn with_pearls(label: Str, count: Int) -> Text { "{label}, {count.with_noun("pearl", "pearls")}" }
 
-  <ul class="shells" aria-label="{if is_tide { "Pearls" } else { "Shells" }} left on the doorstep">
-    for shell in Shell.all {
-      <li class.earned={game.has_earned(shell)}>
-        if is_tide {
-          <span class="pearl" class.earned={game.has_earned(shell)}></span>
-          {caption.prize_words(game, shell)}
-        } else {
-          <Icon name={icons.shell}/>
-          {caption.prize_words(game, shell)}
+view Pearls(count: Int) {
+  <span class="pearls">
+    for index in 0..Shell.all.size { <Pearl is_earned={index < count}/> }
+  </span>
+}
+
+view Pearl(is_earned: Bool) { <span class="pearl" class.earned={is_earned}></span> }
+
+view Prizes(game: Game) {
+  <ul class="shells" aria-label="{telling_of(game.kind()).prizes.called} left on the doorstep">
+    for prize in Shell.all {
+      <li class.earned={game.has_earned(prize)}>
+        match game.kind() {
+          :ordinary => <Icon name={icons.shell}/>
+          :tide => <Pearl is_earned={game.has_earned(prize)}/>
         }
+        {caption.prize_words(game, prize)}
       </li>
     }
   </ul>
