@@ -1,6 +1,6 @@
 // The night that's being played, and the clock that drives it. Times are in milliseconds, on the
 // clock that frames and key presses share.
-import ./picture/frame { Blow, Frame, Leaf, Wash }
+import ./picture/frame { Blow, Frame, Leaf, Wash, wash_time }
 import ./progress
 import ./rules/game { Game, Shell }
 import ./rules/night { Kind, Night }
@@ -10,9 +10,6 @@ import ./sound/conductor
 
 // After a pause, the players get this long to find their keys again.
 const breath = 1000.0
-
-// The words wait this long for the paint, so as not to spoil it.
-const wash_time = 2200.0
 
 pub var leaf = Leaf.cover
 pub var game = new_game(:monday, :ordinary)

@@ -54,10 +54,10 @@ pub fn draw(pen: Pen, game: Game, poses: [Pose]) {
   for seat, pose in poses { figure.draw(pen, islander_at(game, seat), pose) }
 }
 
-// `unmasked` goes from 0 to 1 as the paint shows a lost night's strangers.
-pub fn draw_names(pen: Pen, game: Game, unmasked: F64 = 0.0) {
+// `loss_shown` goes from 0 to 1 as the paint shows a lost night's strangers.
+pub fn draw_names(pen: Pen, game: Game, loss_shown: F64) {
   for seat in 0..game.night().seats {
-    if motion.walker(game, seat) is none { draw_name(pen, game, seat, unmasked) }
+    if motion.walker(game, seat) is none { draw_name(pen, game, seat, loss_shown) }
   }
 }
 
@@ -76,7 +76,7 @@ fn has_eyes_behind_name(game: Game, seat: Int) -> Bool {
   has_eye_stalks(visitor) and layout_of(game).is_far_side(seat)
 }
 
-fn draw_name(pen: Pen, game: Game, seat: Int, unmasked: F64) {
+fn draw_name(pen: Pen, game: Game, seat: Int, loss_shown: F64) {
   sitter = islander_at(game, seat)
   colour = match sitter {
     :ishbel => colour_of(:left)
@@ -85,7 +85,7 @@ fn draw_name(pen: Pen, game: Game, seat: Int, unmasked: F64) {
   }
 
   name = sitter.called
-  drop = if unmasked > 0.0 and has_eyes_behind_name(game, seat) { 43.0 * unmasked } else { 0.0 }
+  drop = if loss_shown > 0.0 and has_eyes_behind_name(game, seat) { 43.0 * loss_shown } else { 0.0 }
   placed(pen, name_place(layout_of(game), seat) + at(0, drop), () => {
     paste(pen, name, at(52, 14), sheet => {
       // A strip of clean paper keeps it readable, whatever passes behind.

@@ -1,28 +1,23 @@
 // Puts the whole picture together, from the back to the front.
+import ../rules/game { Game }
 import ../rules/ring { Player }
-import ../story/islanders { Islander, islander }
-import ../story/visitors { Visitor, visitor_behind }
+import ./brushfuls
 import ./company
 import ./crayon { faded }
 import ./eilidh
 import ./figure { Pose }
-import ./frame { Frame, Wash }
+import ./frame { Frame }
 import ./layout { centre }
 import ./marks
 import ./motion
 import ./point { at, ease, sheet_height, sheet_width }
-import ./surface { Paper, Pen }
 import ./room
 import ./shore
 import ./signs
+import ./surface { Paper, Pen }
 import ./tabletop
 import ./trails
-import ./wash
-import ./white_crayon
 import ./working
-
-// In seconds. Any wash has finished running by then.
-const long_ago = 60.0
 
 pub fn draw(pen: Pen, frame: Frame) {
   match frame.leaf {
@@ -32,42 +27,47 @@ pub fn draw(pen: Pen, frame: Frame) {
   }
 }
 
+type Layer = kitchen | washes | working | suspects | names | signs | numbers
+
+// A night's layers, from the back to the front. A wash goes over the names, except while there's a
+// seat to choose, or once the night is lost and the words give them. Nothing goes over the numbers
+// that the players count by.
+fn layers_of(game: Game) -> List<Layer> {
+  match game.stage {
+    :playing if game.has_named_all() => [:kitchen, :names, :washes, :suspects, :signs, :numbers]
+    :playing => [:kitchen, :washes, :suspects, :names, :signs, :numbers]
+    :lost => [:kitchen, :washes, :working, :names]
+    :waiting | :mistaken | :met | :met_all | :won => [:kitchen, :names, :washes]
+  }
+}
+
 fn draw_night(pen: Pen, frame: Frame) {
   game = frame.game
   poses = List.filled_by(
     game.night().seats,
     seat => company.pose_at(game, seat, lift_at(frame, seat), frame.seconds_since(0.0)),
   )
+
   lean_in(pen, frame)
-  draw_kitchen(pen, frame, poses)
-
-  // A wash goes over the names, but nothing does while there's a seat to choose, or once the night
-  // is lost and the words give them.
-  is_choosing = game.stage == :playing and not game.has_named_all()
-  if not is_choosing and game.stage != :lost { company.draw_names(pen, game) }
-  draw_washes(pen, frame, poses)
-  faded(pen, working_shown(frame), () => working.draw(pen, game))
-  if game.stage == :lost { company.draw_names(pen, game, unmasked: words_shown(frame)) }
-  if game.stage != :playing { return }
-  marks.draw_ticks(pen, game)
-  for player in Player.all { marks.draw_finger(pen, game, player) }
-  if is_choosing { company.draw_names(pen, game) }
-  draw_signs(pen, frame, poses)
-
-  // Nothing goes over the numbers that the players count by. They sink with the lamp.
-  if frame.counts_aloud {
-    faded(pen, 1.0 - signs.gloom(game), () => marks.draw_count(pen, game))
+  for layer in layers_of(game) {
+    match layer {
+      :kitchen => draw_kitchen(pen, frame, poses)
+      :washes => brushfuls.draw(pen, frame, poses)
+      :working => faded(pen, working_shown(frame), () => working.draw(pen, game))
+      :suspects => draw_suspects(pen, game)
+      :names => company.draw_names(pen, game, loss_shown(frame))
+      :signs => draw_signs(pen, frame, poses)
+      :numbers => draw_numbers(pen, frame)
+    }
   }
 }
 
-// From 0 to 1. The words wait for the paint, and so does whatever goes with them.
-fn words_shown(frame: Frame) -> F64 {
-  last = frame.last_wash else return 0.0
-  ease(frame.seconds_since(last.time), 2.2, 3.0)
+fn loss_shown(frame: Frame) -> F64 {
+  if frame.game.stage == :lost { frame.words_shown() } else { 0.0 }
 }
 
 fn working_shown(frame: Frame) -> F64 {
-  if frame.game.known_maker() is none { 0.0 } else { words_shown(frame) }
+  if frame.game.known_maker() is none { 0.0 } else { frame.words_shown() }
 }
 
 // The view closes in on a sitter who's been named, and draws back when the song goes on.
@@ -106,63 +106,9 @@ fn draw_kitchen(pen: Pen, frame: Frame, poses: [Pose]) {
   company.draw(pen, game, poses)
 }
 
-type Secret = neighbour(Islander) | visitor(Visitor)
-
-// The paint that went over one sitter, `age` seconds ago.
-data Brushful { secret: Secret, pose: Pose, age: F64, spread: F64 = 1.0 }
-
-fn brushfuls(frame: Frame, poses: [Pose], last: Wash) -> List<Brushful> {
-  game = frame.game
-  age = frame.seconds_since(last.time)
-  var all = List<Brushful>()
-  if game.stage is :mistaken | :lost {
-    secret = Secret.neighbour(islander(game.night(), last.sitter))
-    all.push(Brushful { secret, pose: poses[game.circle().seat_of(last.sitter)], age })
-  }
-
-  for sitter in game.known_strangers() {
-    secret = Secret.visitor(visitor_behind(game, sitter) else panic("they're known"))
-    var brushful = Brushful { secret, pose: poses[game.circle().seat_of(sitter)], age }
-    if not game.circle().named.has(sitter) {
-      // On a night that's lost, the last drips find the strangers afterward.
-      brushful.age -= 1.6
-    } else if sitter != last.sitter {
-      brushful.age = long_ago
-      brushful.spread = 0.0
-    } else if game.stage == :playing and not game.has_named_all() {
-      brushful.spread = 1.0 - ease(frame.seconds_since(frame.sung_at), 0.0, 0.7)
-    }
-
-    all.push(brushful)
-  }
-
-  all
-}
-
-fn draw_washes(pen: Pen, frame: Frame, poses: [Pose]) {
-  last = frame.last_wash else return
-  seconds = frame.seconds_since(0.0)
-  if frame.game.has_named_all() {
-    wash.over_sheet(
-      pen,
-      frame.seconds_since(last.time) - 1.8,
-      () => white_crayon.draw_sea(pen, seconds),
-    )
-  }
-
-  // Wax won't take paint, so one sitter's puddle mustn't dim the next one's crayon.
-  all = brushfuls(frame, poses, last)
-  for it in all {
-    wash.where_wet(pen, it.pose.place, it.age, () => wash.puddle(pen, it.pose.place, it.spread))
-  }
-
-  for it in all {
-    wash.where_wet(pen, it.pose.place, it.age, () => match it.secret {
-      :neighbour(neighbour) => white_crayon.draw_secret(pen, neighbour, it.pose)
-      :visitor(visitor) =>
-        white_crayon.draw_visitor(pen, visitor, it.pose, seconds, spread: it.spread)
-    })
-  }
+fn draw_suspects(pen: Pen, game: Game) {
+  marks.draw_ticks(pen, game)
+  for player in Player.all { marks.draw_finger(pen, game, player) }
 }
 
 fn draw_signs(pen: Pen, frame: Frame, poses: [Pose]) {
@@ -174,6 +120,12 @@ fn draw_signs(pen: Pen, frame: Frame, poses: [Pose]) {
   for player, blow in frame.last_blows {
     signs.draw_verdict(pen, game, player, blow.thump, frame.seconds_since(blow.time))
   }
+}
+
+// They sink with the lamp.
+fn draw_numbers(pen: Pen, frame: Frame) {
+  if not frame.counts_aloud { return }
+  faded(pen, 1.0 - signs.gloom(frame.game), () => marks.draw_count(pen, frame.game))
 }
 
 // The neighbours never miss a beat, but a player's hands stay up until their key is pressed.
