@@ -1,6 +1,7 @@
 // The child's capital letters, which are drawn stroke by stroke and so need no font.
 import browser
 import ./colours
+import ./crayon { solid }
 import ./point { Point, wobble }
 import ./surface { Paper, Pen }
 
@@ -66,6 +67,13 @@ pub fn Label.is_clear_of(self, other: Label) -> Bool {
   gap = @place - other.place
   gap.x.abs() > (width_of(@text, @height) + width_of(other.text, other.height)) / 2.0 + 9.0
     or gap.y.abs() > (@height + other.height) / 2.0 + 5.0
+}
+
+// `patch` gives the shape that's rubbed clean behind a label. All the clean paper goes down first,
+// so that one label's can't cover another's words.
+pub fn write_on_clean_paper(pen: Pen, labels: [Label], patch: fn(Label) -> Text) {
+  for it in labels { solid(pen, patch(it), colours.paper) }
+  for it in labels { write(pen, it.text, it.place, it.height, colour: it.colour) }
 }
 
 // The strokes of a line of text, from its top left corner.

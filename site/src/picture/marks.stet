@@ -1,10 +1,9 @@
-// What the child adds to help with the reckoning: rings round suspects, ticks, and her count.
+// What the child adds to help with the reckoning: rings round suspects, and ticks on the cleared.
 import ../rules/game { Game }
-import ../rules/ring { Player, Way }
-import ./colours { black, brown, green, paper }
-import ./crayon { dashed_line, line, loop_through, oval, placed, shape, solid }
-import ./layout { centre }
-import ./lettering { Label, width_of, write }
+import ../rules/ring { Player }
+import ./colours { green, paper }
+import ./crayon { dashed_line, line, oval, placed, shape }
+import ./lettering { write }
 import ./looks { colour_of }
 import ./motion { layout_of }
 import ./point { at }
@@ -36,42 +35,4 @@ pub fn draw_ticks(pen: Pen, game: Game) {
       line(pen, "M-9 0l6 8l12 -16", colour: green, width: 5.0)
     })
   }
-}
-
-// The running count goes on, so the print that came up is labelled with its own.
-fn print_label(game: Game) -> Label? {
-  sighting = try game.rhythm.fresh_sighting()
-  if sighting.has_gone_both_ways() { return none }
-  place = layout_of(game).cloth(F64(sighting.seat), outward: -84) + at(0, 31)
-  Label { text: "{sighting.passes.size} back", place, height: 14.0, colour: black }
-}
-
-// The passes since the lamp guttered, with the sunwise ones on the lamp's left.
-fn running_counts(game: Game) -> List<Label> {
-  var labels = List<Label>()
-  if game.part() != :verses { return labels }
-  for way in Way.all {
-    count = game.circle().passes.count(pass => pass == way)
-    if count == 0 and way != game.rhythm.waulking.last_way() { continue }
-    place = centre - at(135.0 * F64(way.step), 0)
-    labels.push(Label { text: "{count}", place: place + at(0, -10), height: 42.0, colour: black })
-    labels.push(Label { text: way.name, place: place + at(0, 28), height: 12.0, colour: brown })
-  }
-
-  labels
-}
-
-// Clean paper keeps a label readable, whoever sits or walks behind it.
-fn rub_clean(pen: Pen, label: Label) {
-  (x, y) = (width_of(label.text, label.height) / 2.0 + 6.0, label.height / 2.0 + 5.0)
-  edge = [at(-x, -y), at(0, -y), at(x, -y), at(x, 0), at(x, y), at(0, y), at(-x, y), at(-x, 0)]
-  solid(pen, loop_through(edge.map(point => label.place + point)), paper)
-}
-
-// All the clean paper goes down first, so that one label's can't cover another's words.
-pub fn draw_count(pen: Pen, game: Game) {
-  var labels = running_counts(game)
-  if print_label(game) is some(label) { labels.push(label) }
-  for it in labels { rub_clean(pen, it) }
-  for it in labels { write(pen, it.text, it.place, it.height, colour: it.colour) }
 }

@@ -7,6 +7,7 @@ import ../rules/rhythm { Thump }
 import ../rules/ring { is_neighbour_seat }
 import ../story/islanders { islander }
 import ./frame { Blow, Frame }
+import ./layout { centre }
 import ./onlooker { Picture, along, clearance, crayon_of, look_at }
 
 fn picture_of(game: Game, counts_aloud: Bool = true) -> Picture {

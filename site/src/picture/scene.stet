@@ -10,6 +10,7 @@ import ./frame { Frame }
 import ./layout { centre }
 import ./marks
 import ./motion
+import ./numbers
 import ./point { at, ease, sheet_height, sheet_width }
 import ./room
 import ./shore
@@ -125,7 +126,7 @@ fn draw_signs(pen: Pen, frame: Frame, poses: [Pose]) {
 // They sink with the lamp.
 fn draw_numbers(pen: Pen, frame: Frame) {
   if not frame.counts_aloud { return }
-  faded(pen, 1.0 - signs.gloom(frame.game), () => marks.draw_count(pen, frame.game))
+  faded(pen, 1.0 - signs.gloom(frame.game), () => numbers.draw(pen, frame.game))
 }
 
 // The neighbours never miss a beat, but a player's hands stay up until their key is pressed.

@@ -3,9 +3,9 @@ import ../rules/circle { Sighting }
 import ../rules/game { Game }
 import ../rules/ring { Way }
 import ./colours { green, maroon, navy, paper, red }
-import ./crayon { bordered, curve_through, dashed_line, line, oval, placed, solid }
+import ./crayon { bordered, curve_through, dashed_line, line, oval, placed }
 import ./layout { Layout, centre }
-import ./lettering { Label, width_of, write }
+import ./lettering { Label, width_of, write_on_clean_paper }
 import ./motion { layout_of }
 import ./point { Point, at }
 import ./signs
@@ -134,14 +134,9 @@ fn labels_of(track: Track, legs: [Leg]) -> List<Label> {
   labels
 }
 
-// All the clean paper goes down first, so that one label's can't cover another's words.
-fn draw_labels(pen: Pen, labels: [Label]) {
-  for it in labels {
-    across = max(width_of(it.text, it.height) / 2.0 + 6.0, 16.0)
-    solid(pen, oval(it.place.x, it.place.y, across, it.height - 2.0), paper)
-  }
-
-  for it in labels { write(pen, it.text, it.place, it.height, colour: it.colour) }
+fn oval_round(label: Label) -> Text {
+  across = max(width_of(label.text, label.height) / 2.0 + 6.0, 16.0)
+  oval(label.place.x, label.place.y, across, label.height - 2.0)
 }
 
 pub fn draw(pen: Pen, game: Game) {
@@ -165,5 +160,5 @@ pub fn draw(pen: Pen, game: Game) {
     draw_arrowhead(pen, track.at(leg, 0.85), track.at(leg, 1.0), colour_of(leg.way))
   }
 
-  draw_labels(pen, labels_of(track, legs))
+  write_on_clean_paper(pen, labels_of(track, legs), oval_round)
 }
