@@ -3,6 +3,7 @@ import browser
 import ./lettering
 import ./point { Point, at, sheet_width }
 import ./surface { Paper, Pen }
+import ./watercolour
 import ./wax { Context }
 
 // Each is kept by its name, and by how many pixels it has to a unit of the sheet.
@@ -76,9 +77,7 @@ pub CanvasPaper is Paper {
   }
 
   fn solid(self, pen: Pen, path: Str, colour: Str) {
-    context = context_of(pen)
-    context.fill_style = colour
-    context.fill(Path2D(path))
+    watercolour.flood(context_of(pen), path, colour)
   }
 
   fn write(self, pen: Pen, text: Str, place: Point, height: F64, colour: Str) {
@@ -88,6 +87,25 @@ pub CanvasPaper is Paper {
     move_origin(context, place - at(width, height) / 2.0, 1.0, 0.0)
     wax.pick_up(context, colour, 1.0 + height * 0.11)
     context.stroke(strokes)
+    context.restore()
+  }
+
+  fn rim(self, pen: Pen, path: Str, colour: Str, width: F64) {
+    watercolour.draw_rim(context_of(pen), path, colour, width)
+  }
+
+  fn tint(self, pen: Pen) { watercolour.tint(context_of(pen)) }
+
+  fn glow(self, pen: Pen, middle: Point, inner: F64, outer: F64, squash: F64, colour: Str) {
+    context = context_of(pen)
+    context.save()
+    context.translate(middle.x, middle.y)
+    context.scale(1.0, squash)
+    light = context.create_radial_gradient(0, 0, inner, 0, 0, outer)
+    light.add_color_stop(0, colour)
+    light.add_color_stop(1, "{colour}00")
+    context.fill_style = light
+    context.fill_rect(-outer, -outer, 2.0 * outer, 2.0 * outer)
     context.restore()
   }
 

@@ -79,6 +79,14 @@ pub fn oval(x: F64, y: F64, across: F64, down: F64) -> Text {
   }))
 }
 
+// A ragged round patch, such as paint makes.
+pub fn blot(middle: Point, reach: F64, seed: F64) -> Text {
+  loop_through(List.filled_by(17, index => {
+    angle = F64(index) * tau / 17.0 + seed
+    middle + at(angle.cos(), angle.sin()) * reach * (1.0 + 0.16 * wobble(angle))
+  }))
+}
+
 // A line that goes to and fro across a box, to fill it in a hurry.
 pub fn scribble(corner: Point, size: Point, gap: F64) -> Text {
   strokes = (size.x / gap).to_int_clamped(1, 1000)

@@ -5,7 +5,7 @@ import ./canvas_paper
 import ./point { sheet_height, sheet_width }
 import ./scene
 import ./surface { Pen }
-import ./wash
+import ./watercolour
 import ./wax { Context }
 
 pub port Easel {
@@ -33,7 +33,7 @@ fn fit(pen: Context) {
 // next frame draws it again.
 pub fn start_afresh() {
   canvas_paper.forget()
-  wash.forget()
+  watercolour.forget()
   wax.forget()
 }
 

@@ -1,5 +1,4 @@
 // The kitchen behind the table. It never moves, so it's drawn once and kept.
-import browser
 import ../rules/night { Kind }
 import ./colours {
   black, brown, green, grey, navy, orange, paper, pink, red, rust, sky, tan, teal, white, yellow,
@@ -7,8 +6,7 @@ import ./colours {
 import ./crayon { faded, line, oval, placed, scribble, shade, shape, solid }
 import ./cutout { backdrop }
 import ./point { at, sheet_height, sheet_width, whole_sheet }
-import ./surface { Pen }
-import ./wax { Context }
+import ./surface { Paper, Pen }
 
 // It's kept by its name, so each moon needs its own.
 pub fn draw(pen: Pen, kind: Kind) {
@@ -42,22 +40,10 @@ fn draw_shadows(pen: Pen) {
     })
   }
 
-  if pen.context is some(context) { clear_lamplight(context) }
+  Paper.glow(pen, at(sheet_width, sheet_height) / 2.0, 560.0, 900.0, 0.6, paper)
   for reach in [500.0, 570.0, 630.0] {
     faded(pen, 0.13, () => shade(pen, oval(700, 350, reach, reach * 0.54), yellow))
   }
-}
-
-fn clear_lamplight(pen: Context) {
-  pen.save()
-  pen.translate(sheet_width / 2.0, sheet_height / 2.0)
-  pen.scale(1.0, 0.6)
-  light = pen.create_radial_gradient(0, 0, 560, 0, 0, 900)
-  light.add_color_stop(0, paper)
-  light.add_color_stop(1, "{paper}00")
-  pen.fill_style = light
-  pen.fill_rect(-900, -900, 1800, 1800)
-  pen.restore()
 }
 
 fn moon(kind: Kind) -> Text {

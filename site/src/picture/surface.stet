@@ -3,7 +3,7 @@
 import browser
 import ./point { Point }
 
-// A pen that's only tracing has no canvas.
+// Only the page's own Paper uses the canvas. A pen that's tracing has none.
 pub data Pen { context: CanvasRenderingContext2D? = none }
 
 pub port Paper {
@@ -11,6 +11,13 @@ pub port Paper {
   shade(pen: Pen, path: Str, colour: Str)
   solid(pen: Pen, path: Str, colour: Str)
   write(pen: Pen, text: Str, place: Point, height: F64, colour: Str)
+
+  // These aren't crayon. A rim is a smooth line where paint has dried, and `tint` lays watercolour
+  // over the whole sheet. A glow is an oval of colour that fades out from `inner` to `outer`
+  // across, and is `squash` times as high as it's wide.
+  rim(pen: Pen, path: Str, colour: Str, width: F64)
+  tint(pen: Pen)
+  glow(pen: Pen, middle: Point, inner: F64, outer: F64, squash: F64, colour: Str)
 
   // `restore` undoes each move, fade, dash and clip since the matching `save`.
   save(pen: Pen)

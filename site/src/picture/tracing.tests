@@ -1,6 +1,6 @@
 // Tracing paper, which runs the real drawing code and keeps each mark that it makes.
 import ./frame { Frame }
-import ./point { Point, at }
+import ./point { Point, at, whole_sheet }
 import ./scene
 import ./surface { Paper, Pen }
 
@@ -19,7 +19,7 @@ fn Grip.on_sheet(self, point: Point) -> Point {
   @origin + at(point.x * cos - point.y * sin, point.x * sin + point.y * cos) * @scale
 }
 
-pub type Kind = line | shade | solid | words | cutout
+pub type Kind = line | shade | solid | words | rim | tint | glow | cutout
 
 // `text` is a path, the words that were written, or a cutout's name.
 pub data Mark { kind: Kind, text: Text, grip: Grip, colour: Text = "", width: F64 = 0.0 }
@@ -58,6 +58,19 @@ Tracing is Paper {
   fn write(edit self, _pen: Pen, text: Str, place: Point, height: F64, colour: Str) {
     grip = Grip { ..@grip, origin: @grip.on_sheet(place) }
     @marks.push(Mark { kind: :words, text, grip, colour, width: height })
+  }
+
+  fn rim(edit self, _pen: Pen, path: Str, colour: Str, width: F64) {
+    @marks.push(Mark { kind: :rim, text: path, grip: @grip, colour, width })
+  }
+
+  fn tint(edit self, _pen: Pen) {
+    @marks.push(Mark { kind: :tint, text: whole_sheet, grip: @grip })
+  }
+
+  fn glow(edit self, _pen: Pen, middle: Point, _inner: F64, outer: F64, _squash: F64, colour: Str) {
+    grip = Grip { ..@grip, origin: @grip.on_sheet(middle) }
+    @marks.push(Mark { kind: :glow, text: "", grip, colour, width: 2.0 * outer })
   }
 
   fn save(edit self, _pen: Pen) { @saved.push(@grip) }
