@@ -12,6 +12,28 @@
   color-scheme: dark;
 }
 
+/* These are the sizes in a wide window. The layouts at the end of this file change them. */
+:root {
+  --page-gap: 0.6rem;
+  --page-margins: 0.5rem 0.7rem;
+  --title-type: 1.25rem;
+  --header-gaps: 0.3rem 1.5rem;
+  --day-width: 3.3rem;
+  --footer-gaps: 0.8rem 1.5rem;
+  --pad-width: 14rem;
+  --pad-heading-type: 1.05rem;
+  --key-height: 3.2rem;
+  --key-type: 0.9rem;
+  --words-type: 1.1rem;
+  --words-leading: 1.35;
+
+  /* A caption has room for its heading, a row of choices and its longest words. Those take four
+     lines across a wide window, and six in a narrower column, or eight in the closed-up type. */
+  --wide-caption: 10.9rem;
+  --narrow-caption: 13.9rem;
+  --caption-height: var(--wide-caption);
+}
+
 body {
   background: var(--night);
   color: var(--cream);
@@ -20,9 +42,10 @@ body {
 main {
   display: grid;
   grid-template: auto minmax(12rem, 1fr) auto / minmax(0, 1fr);
-  gap: 0.6rem;
+  gap: var(--page-gap);
   height: 100dvh;
-  padding: 0.5rem 1rem 0.7rem;
+  padding-block: var(--page-margins);
+  padding-inline: 1rem;
 }
 
 /* These only hold the focus, and aren't controls. */
@@ -33,7 +56,7 @@ main:focus,
 }
 
 h1 {
-  font-size: 1.25rem;
+  font-size: var(--title-type);
   font-style: italic;
   font-weight: 400;
 }
@@ -55,8 +78,8 @@ canvas {
 
 main > footer {
   display: grid;
-  grid-template-columns: 14rem minmax(0, 48rem) 14rem;
-  gap: 0.8rem 1.5rem;
+  grid-template-columns: var(--pad-width) minmax(0, 48rem) var(--pad-width);
+  gap: var(--footer-gaps);
   justify-content: center;
 }
 
@@ -67,7 +90,7 @@ main > footer {
   display: grid;
   grid-template-rows: minmax(0, 1fr) auto;
   gap: 0.3rem;
-  min-height: 10.9rem;
+  min-height: var(--caption-height);
   text-align: center;
 }
 
@@ -84,8 +107,8 @@ main > footer {
 
 .story [role="status"] p {
   margin-top: 0.15rem;
-  font-size: 1.1rem;
-  line-height: 1.35;
+  font-size: var(--words-type);
+  line-height: var(--words-leading);
   text-wrap: pretty;
 }
 
@@ -113,7 +136,11 @@ button.primary {
 /* A pad is laid out like the keys that it stands for. */
 .pad {
   display: grid;
-  grid-template: "name name name" auto ". whisper ." 3.2rem "back thump on" 3.2rem / 1fr 1.15fr 1fr;
+  grid-template:
+    "name name name" auto
+    ". whisper ." var(--key-height)
+    "back thump on" var(--key-height)
+    / 1fr 1.15fr 1fr;
   gap: 0.25rem;
   align-content: start;
   text-align: center;
@@ -127,7 +154,7 @@ button.primary {
   contain: inline-size;
   grid-area: name;
   color: var(--player);
-  font-size: 1.05rem;
+  font-size: var(--pad-heading-type);
   letter-spacing: 0;
   white-space: nowrap;
 }
@@ -141,7 +168,7 @@ button.primary {
   border-bottom-width: 4px;
   border-radius: 8px;
   color: var(--cream);
-  font-size: 0.9rem;
+  font-size: var(--key-type);
   line-height: 1.15;
   text-align: center;
   touch-action: none;
@@ -170,7 +197,7 @@ button.primary {
 main > header {
   display: flex;
   flex-wrap: wrap;
-  gap: 0.3rem 1.5rem;
+  gap: var(--header-gaps);
   align-items: center;
   justify-content: space-between;
 }
@@ -185,7 +212,7 @@ main > header {
   gap: 0.1rem;
   justify-content: center;
   justify-items: center;
-  width: 3.3rem;
+  width: var(--day-width);
   padding: 0.15rem 0 0.25rem;
   border-radius: 6px;
   font-size: 1rem;
@@ -196,12 +223,18 @@ main > header {
   background: #ffffff20;
 }
 
-.week .shells {
+/* The best that a day has earned, under its name. */
+.day-shells {
+  display: flex;
+  flex-wrap: wrap;
   gap: 1px;
+  justify-content: center;
+  color: var(--dim);
   font-size: 0.7rem;
 }
 
-.shells {
+/* The list of what a win has earned, and what it missed. */
+.prizes {
   display: flex;
   flex-wrap: wrap;
   gap: 0 1.4rem;
@@ -212,18 +245,20 @@ main > header {
   font-size: 1rem;
 }
 
-.shells > * {
+.day-shells > *,
+.prizes > li {
   display: flex;
   gap: 0.35rem;
   align-items: center;
 }
 
-.shells > :not(.earned) svg {
-  opacity: 0.35;
+/* In both, a shell is lit if it's been earned. */
+:is(.day-shells, .prizes) .earned {
+  color: var(--lamp);
 }
 
-.shells .earned {
-  color: var(--lamp);
+:is(.day-shells, .prizes) > :not(.earned) svg {
+  opacity: 0.35;
 }
 
 .pearls {
@@ -288,59 +323,48 @@ dialog.help {
   font: 700 0.85rem/1.4 system-ui, sans-serif;
 }
 
-@media (width < 76rem) {
-  main > footer {
-    grid-template-columns: 13rem minmax(0, 48rem) 13rem;
-    column-gap: 1rem;
-  }
+/* No screen has more than one of these four layouts, and a wide window has none. */
 
-  .story {
-    min-height: 13.9rem;
-  }
-}
-
-/* A small window or a short phone makes room for the caption by closing up everything else. */
-@media (width < 60rem) and (height >= 34rem) and (orientation: landscape),
-  (height < 48rem) and (orientation: portrait) {
-  main {
-    gap: 0.3rem;
-    padding-block: 0.3rem;
-  }
-
-  h1 {
-    font-size: 1.1rem;
-  }
-
-  main > header {
-    gap: 0 0.4rem;
-  }
-
-  main > footer {
-    grid-template-columns: 11rem minmax(0, 48rem) 11rem;
-    row-gap: 0.2rem;
-  }
-
-  .story [role="status"] p {
-    font-size: 0.95rem;
-    line-height: 1.25;
-  }
-
-  .week button {
-    width: 2.75rem;
-  }
-
-  .pad {
-    grid-template-rows: auto 2.75rem 2.75rem;
-  }
-
-  .pad h2,
-  .pad button {
-    font-size: 0.85rem;
+/* 1. A middling window, such as 1024 by 768. */
+@media (60rem <= width < 76rem) and (height >= 34rem) {
+  :root {
+    --footer-gaps: 0.8rem 1rem;
+    --pad-width: 13rem;
+    --caption-height: var(--narrow-caption);
   }
 }
 
-/* On a narrow screen the caption goes above the pads, which sit under the players' thumbs. */
+/* 2. A small window, such as 800 by 600. It closes up everything else to make room for the
+   caption. */
+@media (width < 60rem) and (height >= 34rem) and (orientation: landscape) {
+  :root {
+    --page-gap: 0.3rem;
+    --page-margins: 0.3rem;
+    --title-type: 1.1rem;
+    --header-gaps: 0 0.4rem;
+    --day-width: 2.75rem;
+    --footer-gaps: 0.2rem 1rem;
+    --pad-width: 11rem;
+    --pad-heading-type: 0.85rem;
+    --key-height: 2.75rem;
+    --key-type: 0.85rem;
+    --words-type: 0.95rem;
+    --words-leading: 1.25;
+    --caption-height: var(--narrow-caption);
+  }
+}
+
+/* 3. An upright phone or tablet, such as 390 by 844. The caption goes above the pads, which sit
+   under the players' thumbs. */
 @media (width < 60rem) and (orientation: portrait) {
+  :root {
+    --day-width: 2.75rem;
+    --footer-gaps: 0.8rem;
+    --pad-heading-type: 0.8rem;
+    --key-type: 0.8rem;
+    --caption-height: var(--narrow-caption);
+  }
+
   main {
     grid-template-rows: auto minmax(9rem, 50vw) 1fr;
     padding-inline: 0.4rem;
@@ -352,66 +376,77 @@ dialog.help {
 
   main > footer {
     grid-template: 1fr auto / 1fr 1fr;
-    column-gap: 0.8rem;
   }
 
   .story {
     grid-area: 1 / 1 / 2 / 3;
   }
 
-  .week button {
-    width: 2.75rem;
-  }
+  /* A shorter one, such as 360 by 640, closes up as a small window does. */
+  @media (height < 48rem) {
+    :root {
+      --page-gap: 0.3rem;
+      --page-margins: 0.3rem;
+      --title-type: 1.1rem;
+      --header-gaps: 0 0.4rem;
+      --footer-gaps: 0.2rem 0.8rem;
+      --key-height: 2.75rem;
+      --words-type: 0.95rem;
+      --words-leading: 1.25;
+    }
 
-  .pad h2,
-  .pad button {
-    font-size: 0.8rem;
+    /* On the shortest, such as 360 by 550, the drawing is as small as it can be, so it's the
+       caption that gives way to the keys. */
+    @media (height < 39rem) {
+      main {
+        grid-template-rows: auto minmax(9rem, 1fr) auto;
+        row-gap: 0.1rem;
+      }
+
+      /* This leaves room for the pads, a heading, a line of words, and two rows of a touch
+         screen's choices. */
+      main > footer {
+        grid-template-rows: minmax(0, var(--caption-height)) auto;
+        min-height: 16.5rem;
+      }
+
+      .story {
+        gap: 0.15rem;
+        min-height: 0;
+      }
+
+      /* These close up, to leave the words as much as they can. */
+      .choices {
+        gap: 0.15rem 0.5rem;
+      }
+
+      .choices button {
+        padding-inline: 0.5rem;
+      }
+
+      .choices,
+      .choices button,
+      .choices label,
+      .prizes {
+        font-size: 0.85rem;
+        line-height: 1.15;
+      }
+    }
   }
 }
 
-/* Once the drawing is as small as it can be, it's the caption that gives way to the keys. */
-@media (height < 39rem) and (orientation: portrait) {
-  main {
-    grid-template-rows: auto minmax(9rem, 1fr) auto;
-    row-gap: 0.1rem;
-  }
-
-  main > footer {
-    grid-template-rows: minmax(0, 13.9rem) auto;
-    min-height: 16.5rem;
-  }
-
-  .story {
-    gap: 0.15rem;
-    min-height: 0;
-  }
-
-  /* These close up, to leave the words as much as they can. */
-  .choices {
-    gap: 0.15rem 0.5rem;
-  }
-
-  .choices button {
-    padding-inline: 0.5rem;
-  }
-
-  .choices,
-  .choices button,
-  .choices label,
-  .story .shells {
-    font-size: 0.85rem;
-    line-height: 1.15;
-  }
-}
-
-/* On a phone that's held sideways, the pads go on either side of the drawing. */
+/* 4. A phone that's held sideways, such as 640 by 360. The pads go beside the drawing. */
 @media (height < 34rem) and (orientation: landscape) {
   :root {
+    --pad-width: 13rem;
+
+    /* The caption runs right across, with just room for its heading, four lines and the choices. */
+    --caption-height: 10.3rem;
     font-size: 12px;
   }
 
   main {
-    grid-template: auto minmax(12rem, 1fr) auto / 13rem minmax(0, 1fr) 13rem;
+    grid-template-columns: var(--pad-width) minmax(0, 1fr) var(--pad-width);
     row-gap: 0.2rem;
   }
 
@@ -423,10 +458,6 @@ dialog.help {
   .pad-left { grid-area: 2 / 1 }
   .sheet { grid-area: 2 / 2 }
   .pad-right { grid-area: 2 / 3 }
+  .story { grid-area: 3 / 1 / 4 / 4 }
   .pad { align-content: center }
-
-  .story {
-    grid-area: 3 / 1 / 4 / 4;
-    min-height: 10.3rem;
-  }
 }

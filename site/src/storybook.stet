@@ -150,7 +150,7 @@ view Pearls(count: Int) {
 view Pearl(is_earned: Bool) { <span class="pearl" class.earned={is_earned}></span> }
 
 view Prizes(game: Game) {
-  <ul class="shells" aria-label="{telling_of(game.kind()).prizes.called} left on the doorstep">
+  <ul class="prizes" aria-label="{telling_of(game.kind()).prizes.called} left on the doorstep">
     for prize in Shell.all {
       <li class.earned={game.has_earned(prize)}>
         match game.kind() {

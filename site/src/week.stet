@@ -18,7 +18,7 @@ pub view Week() {
         on.click={session.begin(night)}
       >
         {night.title.first_bytes(3)}
-        <span class="shells">
+        <span class="day-shells">
           for index in 0..Shell.all.size {
             <span class.earned={index < shells}><Icon name={icons.shell}/></span>
           }
@@ -32,7 +32,7 @@ pub view Week() {
       disabled={not are_won(Night.all)}
       on.click={session.turn_to(none)}
     >
-      "Sun"<span class="shells"><Icon name={icons.sunrise}/></span>
+      "Sun"<span class="day-shells"><Icon name={icons.sunrise}/></span>
     </button>
   </nav>
 }
