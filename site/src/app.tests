@@ -1,8 +1,8 @@
 import test_tabs { css, open_blank_tab, wait }
 import ./picture/easel { Easel }
 import ./players {
-  NoBand, NoEasel, count_honestly, heading, name_together, open_page, thump_next_beat,
-  wait_for_beat,
+  NoBand, NoEasel, count_honestly, heading, name_together, open_page, sit_out_chorus, sit_out_song,
+  thump_next_beat, wait_for_beat, wait_for_paint,
 }
 import ./sound/band { Band }
 
@@ -80,11 +80,11 @@ test "naming the stranger brings the wash, and then the chorus" {
   name_together(tab, suspect)
   tab.press("space")
   expect heading(tab) == "You both whispered the same name"
-  wait(3s)
+  wait_for_paint()
   expect heading(tab).starts_with("That isn’t {suspect}")
   tab.press("space")
   expect heading(tab) == "All together now"
-  wait(16s)
+  sit_out_chorus()
   expect heading(tab) == "The cloth is done"
 }
 
@@ -93,11 +93,11 @@ test "one mistake is forgiven, and a second ends the night and shows the working
   reckoning = count_honestly(tab)
   innocents = ["Morag", "Angus", "Peigi"].filter(name => name != reckoning.suspect)
   name_together(tab, innocents[0])
-  wait(3s)
+  wait_for_paint()
   expect heading(tab) == "It’s only {innocents[0]}"
   tab.click("Say sorry and carry on")
   name_together(tab, innocents[1])
-  wait(3s)
+  wait_for_paint()
   expect heading(tab) == "It was wearing {reckoning.suspect}’s face"
   expect players.words(tab).contains("reached {reckoning.finder} after {reckoning.sunwise} pass")
   tab.click("Try this night again")
@@ -121,14 +121,14 @@ test "on Friday, Eilidh's last count is still there to win by when the song has 
   while heading(tab) != "Verse 4 of 4" { wait_for_beat(tab) }
   faces = players.company(tab)
   while not players.words(tab).starts_with("A print came up") { thump_next_beat(tab) }
-  wait(20s)
+  sit_out_song()
   words = players.words(tab)
   expect heading(tab) == "The song has ended" and words.contains("follow whoever sat there")
   advice = words.cut_text("so go ").1 else panic("she says where to go")
   [number, _, way, _, finder] = advice.cut(',').0.words().list() else panic("and from whom")
   seats = (number.to_int() else panic("it's a count")) * if way == "sunwise" { 1 } else { -1 }
   name_together(tab, faces[(players.seat_of(tab, finder) + seats).floor_mod(12)])
-  wait(3s)
+  wait_for_paint()
   expect heading(tab).ends_with("It’s the Lantern Widow!")
 }
 
@@ -136,7 +136,7 @@ test "a song that nobody thumps still shrinks the tweed, and ends with a chance 
   tab = open_page()
   tab.click("Start the song")
   expect tab.is_visible("The tweed is 360 inches round")
-  wait(70s)
+  sit_out_song()
 
   // That was 52 of the night's 64 passes, which take off 80 inches in all.
   expect heading(tab) == "The song has ended" and tab.is_visible("The tweed is 295 inches round")
@@ -204,7 +204,7 @@ test "the song waits while the browser can't draw, and then goes on by itself fr
 test "a key with Ctrl, Alt or Meta is left to the browser, and Esc pauses no song that has ended" {
   tab = open_page()
   tab.click("Start the song")
-  wait(70s)
+  sit_out_song()
   for key in ["ctrl+d", "alt+d", "meta+d", "escape"] {
     tab.press(key)
     expect tab.texts(css(".pad h2")) == ["Ishbel", "Calum"] and heading(tab) == "The song has ended"

@@ -1,7 +1,7 @@
 // The box that asks Eilidh to count.
 import test_tabs { BrowserTab, css, open_blank_tab, wait }
 import ./picture/easel { Easel }
-import ./players { NoBand, NoEasel, count_next_print, heading, won_week, words }
+import ./players { NoBand, NoEasel, count_next_print, heading, save_key, won_week, words }
 import ./sound/band { Band }
 
 with test_tabs, Easel = NoEasel {}, Band = NoBand {}
@@ -12,7 +12,7 @@ const box = "Ask Eilidh to count"
 fn open_tuesday(save: Str) -> BrowserTab {
   tab = open_blank_tab()
   tab.add_touch_screen()
-  tab.store(:local, "one-too-many-singing", save)
+  tab.store(:local, save_key, save)
   tab.set_frame_rate(5)
   tab.visit("/")
   tab.click(css(".week button", showing: "Tue"))
@@ -71,7 +71,7 @@ test "whatever came before it, each press changes the box and the save, and leav
       make(tab, press)
       is_ticked = not is_ticked
       expect tab.is_checked(box) == is_ticked
-      saved = tab.stored(:local, "one-too-many-singing") else ""
+      saved = tab.stored(:local, save_key) else ""
       expect saved.contains(`"wants_count":true`) == is_ticked
       expect tab.is_focused(if press == :space_on_box { box } else { "Start the song" })
     }

@@ -2,7 +2,9 @@
 import random
 import test_tabs { BrowserTab, css, wait }
 import ./picture/easel { Easel }
-import ./players { NoBand, NoEasel, count_honestly, heading, open_page, waste_a_wash, words }
+import ./players {
+  NoBand, NoEasel, count_honestly, heading, open_page, sit_out_song, waste_a_wash, words,
+}
 import ./rules/night { Night }
 import ./sound/band { Band, Effect }
 
@@ -18,7 +20,7 @@ fn wait_for_call(tab: BrowserTab) {
 }
 
 fn expect_fridays_calls(tab: BrowserTab) {
-  wait(90s)
+  sit_out_song()
   expect heading(tab) == "The song has ended"
   expect calls_heard().count(call => call == :turn) == 4
   expect calls_heard().count(call => call == :chairs) == 12

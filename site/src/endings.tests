@@ -1,8 +1,9 @@
 // What the page says once a night is lost or won. Nobody thumps, so there's no print to go by.
-import test_tabs { BrowserTab, css, wait }
+import test_tabs { BrowserTab, css }
 import ./picture/easel { Easel }
 import ./players {
-  LoadedDice, NoBand, NoEasel, heading, name_together, open_page, open_tide, words,
+  LoadedDice, NoBand, NoEasel, heading, name_together, open_page, open_tide, sit_out_chorus,
+  sit_out_song, wait_for_paint, words,
 }
 import ./sound/band { Band }
 
@@ -11,9 +12,9 @@ with test_tabs, Easel = NoEasel {}, Band = NoBand {}, Random = LoadedDice { seed
 
 fn waste_a_wash_after_the_song(tab: BrowserTab) {
   tab.click("Start the song")
-  wait(90s)
+  sit_out_song()
   name_together(tab, "Morag")
-  wait(3s)
+  wait_for_paint()
   tab.click("Say sorry and carry on")
 }
 
@@ -23,18 +24,18 @@ fn lose(tab: BrowserTab) {
   expect tab.texts(css(".pad-left h2")) == ["Ishbel: it isn’t Morag"]
   tab.press("a")
   name_together(tab, "Peigi")
-  wait(3s)
+  wait_for_paint()
 }
 
 fn win(tab: BrowserTab, strangers: [Str]) {
   waste_a_wash_after_the_song(tab)
   for name in strangers {
     name_together(tab, name)
-    wait(3s)
+    wait_for_paint()
     tab.press("space")
   }
 
-  wait(16s)
+  sit_out_chorus()
 }
 
 test "a night that's lost with no print says whose face it wore, and how to bring one up" {

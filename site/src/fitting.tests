@@ -3,7 +3,8 @@ import test_tabs { BoundingBox, BrowserTab, css, wait }
 import ./picture/easel { Easel }
 import ./players {
   LoadedDice, NoBand, NoEasel, count_and_look, count_next_print, heading, is_thump_lit,
-  name_together, open_page, open_tide, wait_for_beat, waste_a_wash, words,
+  name_together, open_page, open_tide, sit_out_chorus, wait_for_beat, wait_for_paint, waste_a_wash,
+  words,
 }
 import ./rules/night { Kind, Night }
 import ./rules/playing
@@ -174,7 +175,7 @@ test "nothing that's said or done before the night is settled moves the page, on
   // There's most to say about Angus.
   name_together(tab, "Angus")
   expect_to_fit_all(tab, screens)
-  wait(3s)
+  wait_for_paint()
   expect words(tab).char_count() >= longest_caption - 10
   expect_to_fit_all(tab, screens)
   tab.click("Say sorry and carry on")
@@ -204,7 +205,7 @@ test "the page holds still and fits through Saturday's tide, with two named and 
 
   name_together(tab, suspects[2])
   expect_to_fit_all(tab, screens)
-  wait(3s)
+  wait_for_paint()
   expect heading(tab) == "That isn’t {suspects[2]}. It’s Grandmother Ebb!"
     and words(tab).contains("dries")
   expect_to_fit_all(tab, screens)
@@ -217,7 +218,7 @@ test "the page holds still and fits through Saturday's tide, with two named and 
     else panic("one is real")
   for (name, told) in [("{innocent}", "It’s only"), (suspects[1], "the Seal Wife!")] {
     name_together(tab, name)
-    wait(3s)
+    wait_for_paint()
     expect heading(tab).contains(told) and words(tab).contains("The last print reached")
     expect_to_fit_all(tab, screens)
     tab.press("space")
@@ -230,7 +231,7 @@ test "the page holds still and fits through Saturday's tide, with two named and 
   }
 
   name_together(tab, suspects[0])
-  wait(3s)
+  wait_for_paint()
   expect heading(tab).ends_with("It’s the Tangle Man!")
 }
 
@@ -244,7 +245,7 @@ test "both choices and all the words fit once Grandmother Ebb is named by her ow
   reckoning = count_next_print(tab)
   expect heading(tab).starts_with("Verse 1") and reckoning.sunwise + reckoning.widdershins == 8
   name_together(tab, reckoning.suspect)
-  wait(3s)
+  wait_for_paint()
   expect heading(tab).ends_with("Grandmother Ebb!") and tab.count(css(".choices button")) == 2
   expect_to_fit_all(tab, screens)
   tab.click("On to the next verse")
@@ -261,10 +262,10 @@ test "both choices fit beside a second visitor's words, with a new verse already
   screens = sizes.map(((width, height)) => measure(tab, width, height))
   _ = count_next_print(tab)
   name_together(tab, "Flora")
-  wait(3s)
+  wait_for_paint()
   tab.press("n")
   name_together(tab, "Angus")
-  wait(3s)
+  wait_for_paint()
   expect words(tab).char_count() >= longest_beside_two_choices - 15
   expect tab.count(css(".choices button")) == 2
   expect_to_fit_all(tab, screens)
@@ -340,14 +341,14 @@ test "on a short phone, all is in reach from the opening page of Saturday's tide
 
     name_together(tab, suspect)
     reader.look(tab)
-    wait(3s)
+    wait_for_paint()
     expect named > 0 or tab.is_visible("On to the next verse")
     reader.look(tab)
     tab.tap(css("#onward"))
     reader.look(tab)
   }
 
-  wait(16s)
+  sit_out_chorus()
   expect heading(tab) == "The cloth is done"
   reader.look(tab)
   expect reader.scrolled >= 3
@@ -379,12 +380,12 @@ test "on any upright screen from 360 by 550 up, all is in reach on each kind of 
   wait(20s)
   for _ in 0..3 {
     name_together(tab, count_next_print(tab).suspect)
-    wait(3s)
+    wait_for_paint()
     if tab.is_visible("On to the next verse") { expect_in_reach_on_all(tab, screens) }
     tab.press("space")
   }
 
-  wait(16s)
+  sit_out_chorus()
   expect tab.has_text(css(".story ul"), "aim for two in three each")
   expect_in_reach_on_all(tab, screens)
   for day in ["Wednesday, 2 shells", "Sunday"] {

@@ -1,9 +1,11 @@
 // A key that's pressed while nothing has the focus is sent on to the page as a new event, which is
 // stamped with when it arrived. So a thump is judged by when it was made only while the page has
 // the focus. A test's browser can't deliver a key late, so these look at the focus.
-import test_tabs { BrowserTab, css, wait }
+import test_tabs { BrowserTab, css }
 import ./picture/easel { Easel }
-import ./players { NoBand, NoEasel, count_honestly, name_together, open_page }
+import ./players {
+  NoBand, NoEasel, count_honestly, name_together, open_page, sit_out_chorus, wait_for_paint,
+}
 import ./sound/band { Band }
 
 with test_tabs, Easel = NoEasel {}, Band = NoBand {}
@@ -77,11 +79,11 @@ fn play_tuesday(tab: BrowserTab, go_on: fn()) {
   suspect = count_honestly(tab).suspect
   for name in [if suspect == "Una" { "Flora" } else { "Una" }, suspect] {
     name_together(tab, name)
-    wait(3s)
+    wait_for_paint()
     go_on()
   }
 
-  wait(16s)
+  sit_out_chorus()
   go_on()
   expect players.heading(tab) == "Wednesday: Widdershins"
 }

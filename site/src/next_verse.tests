@@ -3,7 +3,7 @@ import test_tabs { BrowserTab, becomes_true, css, wait }
 import ./picture/easel { Easel }
 import ./players {
   LoadedDice, NoBand, NoEasel, company, count_honestly, count_next_print, heading, name_together,
-  open_page, open_tide, thump_next_beat, wait_for_beat, words,
+  open_page, open_tide, thump_next_beat, thump_through_chorus, wait_for_beat, wait_for_paint, words,
 }
 import ./sound/band { Band }
 
@@ -30,7 +30,7 @@ test "N waits for the words, and then the verse ends with its bar, even after a 
   tab = meet_angus()
   tab.press("n")
   expect heading(tab) == "You both whispered the same name" and choices(tab) == []
-  wait(3s)
+  wait_for_paint()
   expect heading(tab) == "That isn’t Angus. It’s the Seal Wife!" and not words(tab).contains(coming)
   expect tab.is_focused("Make room and carry on") and tab.has_text(next_verse, "N")
   tab.press(each("n", "shift+n"))
@@ -58,7 +58,7 @@ test "a pair who go on each time have 28 thumps due, and a pair who carry on hav
   (goes_on, thumps) = each((true, 28), (false, 44))
   tab = meet_angus()
   for (name, passes) in [("Flora", 1), ("Kirsty", 3)] {
-    wait(3s)
+    wait_for_paint()
     if not goes_on {
       tab.press("space")
     } else if name == "Flora" {
@@ -74,11 +74,10 @@ test "a pair who go on each time have 28 thumps due, and a pair who carry on hav
     name_together(tab, name)
   }
 
-  wait(3s)
+  wait_for_paint()
   expect choices(tab) == ["Finish the cloth together"]
   tab.press("space")
-  for _ in 0..12 { thump_next_beat(tab) }
-  wait(1s)
+  thump_through_chorus(tab)
   expect tab.texts(css("li.earned")) == [
     "All three named",
     "No wash wasted",
@@ -91,11 +90,11 @@ test "a wash before the gutter doesn't undo the choice, and the words still tell
   tab = open_tide()
   _ = count_honestly(tab)
   name_together(tab, "Flora")
-  wait(3s)
+  wait_for_paint()
   tab.press("n")
   expect words(tab).starts_with("A print came up") and words(tab).contains(coming)
   name_together(tab, name)
-  wait(3s)
+  wait_for_paint()
   expect words(tab).contains(coming) and choices(tab).size == offers
   tab.press("space")
   wait_for_breath(tab)
@@ -121,7 +120,7 @@ test "where it isn't on offer it isn't shown, and N changes nothing" {
   while not heading(tab).starts_with(until) { wait(1s) }
   expect_n_to_do_nothing(tab)
   name_together(tab, name)
-  wait(3s)
+  wait_for_paint()
   expect choices(tab) == [only_choice]
   expect_n_to_do_nothing(tab)
   tab.press("space")
@@ -137,7 +136,7 @@ fn expect_n_to_do_nothing(tab: BrowserTab) {
 test "the help tells of it, and N does nothing there, or when it's only being held down" {
   tab = meet_angus()
   tab.key_down("n")
-  wait(3s)
+  wait_for_paint()
   tab.key_repeat("n")
   tab.key_up("n")
   tab.click("How to play")
@@ -155,7 +154,7 @@ test "the changes of seat that are cut are never told or sounded"
   reckoning = count_honestly(tab)
   expect (reckoning.finder, reckoning.sunwise, reckoning.suspect) == ("Calum", 1, company(tab)[4])
   name_together(tab, reckoning.suspect)
-  wait(3s)
+  wait_for_paint()
   tab.press("n")
   wait_for_breath(tab)
 

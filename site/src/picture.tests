@@ -7,12 +7,16 @@ import ./picture/layout { Layout }
 import ./picture/point { Point, at }
 import ./picture/trails { Lane, route }
 import ./players {
-  count_honestly, count_next_print, name_together, open_page, open_tide, seat_of, wait_for_beat,
-  waste_a_wash,
+  count_honestly, count_next_print, name_together, open_page, open_tide, seat_of, sit_out_chorus,
+  wait_for_beat, wait_for_paint, waste_a_wash,
 }
 import ./rules/night { Night }
 
 with test_tabs
+
+// By then the paint has run as far as it will, even over the whole sheet or a lost night's
+// strangers.
+fn wait_for_last_drips() { wait(6s) }
 
 // The average colour round a place on the 1400 by 700 sheet, since crayon is speckled.
 fn colour_near(tab: BrowserTab, x: F64, y: F64) -> TestColor {
@@ -59,14 +63,14 @@ test "the print is drawn by whoever found it, and the wash over whoever was name
   innocent = if reckoning.suspect == "Peigi" { "Flora" } else { "Peigi" }
   tab.set_reduced_motion(true)
   name_together(tab, innocent)
-  wait(3s)
+  wait_for_paint()
   expect washed(tab) == [innocent]
 
   tab.press("space")
   name_together(tab, reckoning.suspect)
   wait(1900ms)
   expect washed(tab) == [reckoning.suspect]
-  wait(3s)
+  wait_for_paint()
   expect washed(tab).size == 6
 }
 
@@ -161,14 +165,14 @@ test "each night's visitor shows through the paint, and the last of them brings 
 
   name_together(tab, suspect)
   tab.set_frame_rate(1)
-  wait(6s)
+  wait_for_last_drips()
   opposite = players.company(tab)[(seat_of(tab, suspect) + night.seats / 2) % night.seats]
   expect shows_visitor(tab, layout, suspect) and not shows_visitor(tab, layout, opposite)
   if night != :saturday { return }
 
   tab.set_frame_rate(4)
   tab.click("Finish the cloth together")
-  wait(13s)
+  sit_out_chorus()
   tab.click("On to Sunday")
   wait(500ms)
   (sail, sun) = (colour_near(tab, 1060, 300), colour_near(tab, 1296, 96))
@@ -184,10 +188,10 @@ test "on a lost night the last drips find the stranger, and the rest of the kitc
   innocents = ["Morag", "Peigi", "Flora"].filter(name => name != suspect)
   tab.set_frame_rate(2)
   name_together(tab, innocents[0])
-  wait(3s)
+  wait_for_paint()
   tab.click("Say sorry and carry on")
   name_together(tab, innocents[1])
-  wait(7s)
+  wait_for_last_drips()
   expect Set.of(washed(tab)) == Set.of([suspect, "{innocents[1]}"])
   expect shows_visitor(tab, layout, suspect) and not shows_visitor(tab, layout, innocents[1])
 
@@ -213,7 +217,7 @@ test "a wasted wash goes over the chair that a guest has moved to" {
   guest = at_first[old_seat]
   (from, to) = (layout_shown(tab).chair(old_seat), layout_shown(tab).chair(seat_of(tab, guest)))
   name_together(tab, guest)
-  wait(3s)
+  wait_for_paint()
   expect is_cold(tab, to.x + 60.0, to.y - 30.0) and not is_cold(tab, from.x + 60.0, from.y - 30.0)
 }
 
@@ -303,7 +307,7 @@ test "a visitor stays at the table in white crayon, and a lost tide has all thre
   layout = layout_shown(tab)
   name_together(tab, suspects[0])
   tab.set_frame_rate(2)
-  wait(3s)
+  wait_for_paint()
   tab.click("Make room and carry on")
   tab.click("Pause")
   wait(1s)
@@ -313,7 +317,7 @@ test "a visitor stays at the table in white crayon, and a lost tide has all thre
   for innocent in neighbours.filter(name => not suspects.has(name))[..2] {
     tab.press("space")
     name_together(tab, innocent)
-    wait(6s)
+    wait_for_last_drips()
   }
 
   // Auntie Partan is met third, and her eyes are on stalks.
@@ -365,7 +369,7 @@ test "there's no paint or white crayon on a label that's beside Auntie Partan"
   suspects = List.filled_by(2, _ => count_next_print(tab).suspect)
   for name in suspects.reversed() {
     name_together(tab, name)
-    wait(3s)
+    wait_for_paint()
     tab.press("space")
   }
 

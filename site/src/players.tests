@@ -20,12 +20,14 @@ pub NoEasel is Easel {
   fn draw(self, _canvas: HTMLCanvasElement) {}
 }
 
+pub const save_key = "one-too-many-singing"
+
 // Few frames keep a whole song quick to play. `best` is the shells that this night already has.
 pub fn open_page(night: Night = :monday, best: Int = 0) -> BrowserTab {
   tab = open_blank_tab()
   var won = Night.all[..Int(night)].map(earlier => "\"{earlier.name}\": 1")
   if best > 0 { won.push("\"{night.name}\": {best}") }
-  tab.store(:local, "one-too-many-singing", "\{\"shells\": \{{won.join(", ")}}}")
+  tab.store(:local, save_key, "\{\"shells\": \{{won.join(", ")}}}")
   tab.set_frame_rate(10)
   tab.visit("/")
   tab.click("Pull up two chairs")
@@ -42,7 +44,7 @@ pub const won_week = `{"shells": {"monday": 2, "tuesday": 2, "wednesday": 2, "th
 pub fn open_tide(night: Night = :monday, has_touch: Bool = false) -> BrowserTab {
   tab = open_blank_tab()
   if has_touch { tab.add_touch_screen() }
-  tab.store(:local, "one-too-many-singing", won_week)
+  tab.store(:local, save_key, won_week)
   tab.set_frame_rate(10)
   tab.visit("/")
   tab.click("{night.title}, 2 shells")
@@ -65,6 +67,19 @@ pub fn thump_next_beat(tab: BrowserTab) {
   wait_for_beat(tab)
   tab.press("s")
   tab.press("down")
+}
+
+// The words tell what a wash has shown only once its paint has run.
+pub fn wait_for_paint() { wait(3s) }
+
+// This is long enough for any ordinary night's verses, or for Monday's tide.
+pub fn sit_out_song() { wait(90s) }
+
+pub fn sit_out_chorus() { wait(16s) }
+
+pub fn thump_through_chorus(tab: BrowserTab) {
+  for _ in 0..12 { thump_next_beat(tab) }
+  wait(1s)
 }
 
 // The names round the table, sunwise from Ishbel. A visitor goes by the one that they borrowed.
@@ -128,16 +143,16 @@ pub fn waste_a_wash(tab: BrowserTab, suspect: Str, wash: Int = 0) {
   innocents = company(tab)
     .filter(name => not ["Ishbel", "Calum", suspect].has(name) and not words(tab).contains(name))
   name_together(tab, innocents.sorted()[wash])
-  wait(3s)
+  wait_for_paint()
 }
 
 // Finds the stranger, and sits through the chorus without thumping.
 pub fn win_the_night(tab: BrowserTab) -> Reckoning {
   reckoning = count_honestly(tab)
   name_together(tab, reckoning.suspect)
-  wait(3s)
+  wait_for_paint()
   tab.click("Finish the cloth together")
-  wait(16s)
+  sit_out_chorus()
   reckoning
 }
 

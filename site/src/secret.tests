@@ -3,7 +3,9 @@ import ./picture/frame { Blow, Frame, Wash }
 import ./picture/tracing { marks_of }
 import ./rules/game { Game, with_strangers }
 import ./rules/night { Night }
-import ./rules/playing { go_to, name, name_together, next_thump, play_until_print, tide_with }
+import ./rules/playing {
+  go_to, name, name_together, next_thump, play_until_print, sing_to_the_end, tide_with,
+}
 import ./rules/ring { Player, neighbour_seats }
 import ./sound/tunes { phrase_for }
 import ./story/caption { caption_for }
@@ -128,7 +130,7 @@ test "nor does it tell where that stranger came in the order, beyond whose the l
   })
 
   for edit world in worlds { world.game.sing() }
-  wait(edit worlds, 600_000)
+  for edit world in worlds { sing_to_the_end(edit world.game) }
   for sitter in each([2, 7], [5, 2]) { wash_alike(edit worlds, sitter) }
 }
 

@@ -3,7 +3,7 @@ import test_tabs { BrowserTab, css, open_tab, role, wait }
 import ./picture/easel { Easel }
 import ./players {
   NoBand, NoEasel, company, count_next_print, heading, name_together, open_page, open_tide,
-  thump_next_beat, win_the_night, words,
+  sit_out_chorus, sit_out_song, thump_through_chorus, wait_for_paint, win_the_night, words,
 }
 import ./rules/night { Night }
 import ./sound/band { Band }
@@ -13,7 +13,7 @@ with test_tabs, Easel = NoEasel {}, Band = NoBand {}
 // Starts the song, and names this many strangers by their prints. The last wash is left running.
 fn name_strangers(tab: BrowserTab, count: Int) {
   for named in 0..count {
-    if named > 0 { wait(3s) }
+    if named > 0 { wait_for_paint() }
     if tab.is_visible(css("#onward")) { tab.click(css("#onward")) }
     name_together(tab, count_next_print(tab).suspect)
   }
@@ -71,11 +71,10 @@ test "a perfect tide earns three pearls, which outlast a worse one and leave the
   set_time_limit(240s)
   tab = open_tide()
   name_strangers(tab, 3)
-  wait(3s)
+  wait_for_paint()
   tab.press("space")
   expect heading(tab) == "All together now"
-  for _ in 0..12 { thump_next_beat(tab) }
-  wait(1s)
+  thump_through_chorus(tab)
   expect tab.texts(css("li.earned"))[..2] == ["All three named", "No wash wasted"]
   expect offer_on(:monday) == "Spring tide, 3 pearls"
   tab.click("On to Tuesday’s tide, 0 pearls")
@@ -88,9 +87,9 @@ test "a perfect tide earns three pearls, which outlast a worse one and leave the
   tab.click("Start the song")
   wait(15s)
   name_strangers(tab, 3)
-  wait(3s)
+  wait_for_paint()
   tab.press("space")
-  wait(16s)
+  sit_out_chorus()
   expect tab.texts(css("li:not(.earned)"))[0].ends_with("(aim for two in three each)")
   expect offer_on(:monday) == "Spring tide, 3 pearls"
 }
@@ -99,10 +98,9 @@ test "a perfect ordinary night earns no pearls" {
   tab = open_tide()
   tab.click("Monday, 2 shells")
   name_strangers(tab, 1)
-  wait(3s)
+  wait_for_paint()
   tab.press("space")
-  for _ in 0..12 { thump_next_beat(tab) }
-  wait(1s)
+  thump_through_chorus(tab)
   expect tab.is_focused("On to Tuesday")
   expect offer_on(:monday, shells: "3 shells") == "Spring tide, 0 pearls"
 }
@@ -111,9 +109,9 @@ test "winning Saturday's tide leads to Sunday" {
   set_time_limit(120s)
   tab = open_tide(night: :saturday)
   name_strangers(tab, 3)
-  wait(3s)
+  wait_for_paint()
   tab.press("space")
-  wait(16s)
+  sit_out_chorus()
   tab.click("On to Sunday")
   expect heading(tab) == "Sunday: Dad"
 }
@@ -127,7 +125,7 @@ test "a lost tide earns no pearls, and is offered again" {
   for name in [suspects[0], innocents[0], innocents[1]] {
     if tab.is_visible(css("#onward")) { tab.press("space") }
     name_together(tab, name)
-    wait(3s)
+    wait_for_paint()
   }
 
   expect heading(tab) == "The tide goes out with two unnamed"
@@ -142,7 +140,7 @@ test "the song is taken up on the beat where a visitor was named, and every beat
   wait(20s)
   tab.press("space")
   expect heading(tab) == "Verse 1 of 6 (two still hidden)"
-  wait(90s)
+  sit_out_song()
   expect heading(tab) == "The song has ended (two still hidden)"
   expect tab.is_visible("The tweed is 280 inches round")
   lengths = Band.sing.calls.map(call => call.args.beat_length)
@@ -157,7 +155,6 @@ test "of two tabs that play at once, one keeps its pearls and the other its shel
   name_strangers(ordinary, 1)
   name_strangers(tide, 3)
   ordinary.press("space")
-  for _ in 0..12 { thump_next_beat(ordinary) }
-  wait(1s)
+  thump_through_chorus(ordinary)
   expect offer_on(:monday, shells: "3 shells") == "Spring tide, 2 pearls"
 }

@@ -1,6 +1,6 @@
 import test_tabs { css, wait }
 import ./picture/easel { Easel }
-import ./players { NoBand, NoEasel, count_honestly, heading, open_page }
+import ./players { NoBand, NoEasel, count_honestly, heading, open_page, sit_out_song }
 import ./sound/band { Band }
 
 with test_tabs, Easel = NoEasel {}, Band = NoBand {}
@@ -8,7 +8,7 @@ with test_tabs, Easel = NoEasel {}, Band = NoBand {}
 test "every beat is sung once, each quicker than the last, with one voice alone in the dark" {
   tab = open_page()
   tab.click("Start the song")
-  wait(70s)
+  sit_out_song()
   beats = Band.sing.calls.map(call => call.args)
   expect beats.size == 52 and beats[0].beat_length == 1300
   for index, beat in beats {
@@ -54,7 +54,7 @@ test "the help says what becomes of a missed print" {
 test "each turn and each change of seats is heard once" {
   tab = open_page(night: :friday)
   tab.click("Start the song")
-  wait(90s)
+  sit_out_song()
   effects = Band.play.calls.map(call => call.args.effect)
   expect effects.count(effect => effect == :turn) == 4
   expect effects.count(effect => effect == :chairs) == 12 and effects.size == 16
@@ -63,7 +63,7 @@ test "each turn and each change of seats is heard once" {
 test "keys that are pressed in the help name nobody, even once the song has ended" {
   tab = open_page()
   tab.click("Start the song")
-  wait(70s)
+  sit_out_song()
   for key in ["d", "d", "d", "w", "left"] { tab.press(key) }
   tab.click("How to play")
   tab.press("up")

@@ -1,8 +1,8 @@
-import test_tabs { css, open_blank_tab, wait }
+import test_tabs { css, open_blank_tab }
 import ./picture/easel { Easel }
 import ./players {
-  NoBand, NoEasel, company, count_honestly, heading, name_together, open_page, thump_next_beat,
-  win_the_night,
+  NoBand, NoEasel, company, count_honestly, heading, name_together, open_page, save_key,
+  thump_through_chorus, wait_for_paint, win_the_night,
 }
 import ./rules/night { Night }
 import ./sound/band { Band }
@@ -32,10 +32,9 @@ test "a perfect night earns three shells, which outlast a worse try and a reload
   expect tab.is_disabled("Tuesday, 0 shells")
   reckoning = count_honestly(tab)
   name_together(tab, reckoning.suspect)
-  wait(3s)
+  wait_for_paint()
   tab.press("space")
-  for _ in 0..12 { thump_next_beat(tab) }
-  wait(1s)
+  thump_through_chorus(tab)
 
   // Both thumped for the count-in, the gutter, each pass of the print, and the chorus.
   thumps = 2 * (4 + 1 + reckoning.sunwise + 12)
@@ -61,7 +60,7 @@ test "choosing a night in the middle of a wash starts it afresh, ready for Space
 
 test "a save that can't be read starts the week again" {
   tab = open_blank_tab()
-  tab.store(:local, "one-too-many-singing", each("nonsense", `{"shells": {"monday": 99}}`))
+  tab.store(:local, save_key, each("nonsense", `{"shells": {"monday": 99}}`))
   tab.visit("/")
   tab.click("Pull up two chairs")
   expect heading(tab) == "Monday: Cold hands"

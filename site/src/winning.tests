@@ -3,7 +3,8 @@ import random
 import test_tabs { BrowserTab, css, open_tab, wait }
 import ./picture/easel { Easel }
 import ./players {
-  NoBand, NoEasel, count_honestly, heading, name_together, open_page, thump_next_beat, waste_a_wash,
+  NoBand, NoEasel, count_honestly, heading, name_together, open_page, sit_out_chorus,
+  thump_next_beat, wait_for_paint, waste_a_wash,
 }
 import ./rules/night { Night }
 import ./sound/band { Band }
@@ -22,7 +23,7 @@ test "a win is kept at once, and shown when the words tell it" {
   expect heading(tab) == "You both whispered the same name"
   expect tab.is_enabled("Monday, 0 shells") and tab.is_disabled("Tuesday, 0 shells")
   if scene != :washing {
-    wait(3s)
+    wait_for_paint()
     expect heading(tab).starts_with("That isn’t")
     expect tab.is_enabled("Monday, 2 shells") and tab.is_enabled("Tuesday, 0 shells")
   }
@@ -112,7 +113,7 @@ test "of two tabs that play a night at once, the better win is kept" with Band =
   slower.press("space")
   name_together(quicker, count_honestly(quicker).suspect)
   name_together(slower, suspect)
-  wait(3s)
+  wait_for_paint()
   expect heading(slower).starts_with("That isn’t")
   expect standing(slower, :monday) == (2, true) and standing(quicker, :monday) == (2, true)
 }
@@ -123,12 +124,12 @@ test "a win that can't be saved is warned of, and play goes on"
   tab.set_storage_full(true)
   expect count_honestly(tab).suspect == "Kirsty"
   name_together(tab, "Kirsty")
-  wait(3s)
+  wait_for_paint()
   expect tab.is_visible("Your changes couldn't be saved on this device.")
   expect tab.is_enabled("Dismiss") and tab.is_enabled("Monday, 2 shells")
   sung = Band.sing.calls.size
   tab.click("Finish the cloth together")
-  wait(16s)
+  sit_out_chorus()
   expect Band.sing.calls.size == sung + 12
   tab.click("On to Tuesday")
   expect heading(tab) == "Tuesday: A crowded table"

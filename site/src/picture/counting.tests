@@ -2,7 +2,8 @@
 import ../rules/game { Game, Stage }
 import ../rules/night { Night }
 import ../rules/playing {
-  begin, innocent_seats, name_together, next_thump, play_until_print, stranger_seat,
+  begin, innocent_seats, name_together, next_thump, play_until_print, sing_to_the_end,
+  stranger_seat,
 }
 import ../rules/ring { Player }
 import ../story/islanders { islander }
@@ -152,7 +153,7 @@ test "a player who goes only by the picture finds the stranger, in any verse" (
   }
 
   suspect = faces[(picture.prints()[0] - moved.round().to_int_clamped()).floor_mod(faces.size)]
-  game.advance(600_000)
+  sing_to_the_end(edit game)
   name_together(edit game, picture_of(game).faces().find(suspect) else panic("nobody leaves"))
   expect game.stage == :met_all
 }

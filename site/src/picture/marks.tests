@@ -1,7 +1,7 @@
 import ../rules/night { Kind, Night }
 import ../rules/playing {
-  begin, bring_up, name_and_cut, tide_with, innocent_seats, name_together, next_thump,
-  play_until_print, stranger_seat, with_print_under_calum,
+  begin, bring_up, innocent_seats, name_and_cut, name_together, next_thump, play_until_print,
+  sing_to_the_end, stranger_seat, tide_with, with_print_under_calum,
 }
 import ../rules/rhythm { Thump }
 import ../rules/ring { is_neighbour_seat }
@@ -70,7 +70,7 @@ test "Eilidh's count, the print and its label agree with a tally of the passes" 
 test "the last verse's print still has its label when the song has ended" {
   var game = with_print_under_calum(:monday, 0, 4)
   expect labels(picture_of(game)) == ["2 back"]
-  game.advance(600_000)
+  sing_to_the_end(edit game)
   expect game.part() == :hush and labels(picture_of(game)) == ["2 back"]
 }
 
@@ -163,7 +163,7 @@ test "a guest can be followed from chair to chair, and is seated and named by th
 test "a ring goes round the seat that a player points at, and is whole once they've whispered" {
   (night, player) = (each(Night.monday, :saturday), each(Player.left, :right))
   var game = begin(night)
-  game.advance(600_000)
+  sing_to_the_end(edit game)
   for presses in 1..=night.seats {
     seat = (player.seat(night.seats) + presses) % night.seats
     game.point(player, :sunwise)
@@ -191,7 +191,7 @@ test "a cleared neighbour keeps their tick wherever they sit, and the jar has on
   if game.is_changing(seat) { next_thump(edit game) }
   name_together(edit game, seat)
   game.sing()
-  game.advance(600_000)
+  sing_to_the_end(edit game)
 
   picture = look_at(Frame { game }, is_detailed: true)
   ticks = picture.lines(green).filter(mark => mark.width == 5.0)
@@ -258,7 +258,7 @@ test "all that the players go by is drawn after the table, and what's on a guest
 test "a ring misses its own sitter's name, and every name is on clean paper in front of the rings" {
   (night, kind) = (each(Night.monday, :wednesday, :saturday), each(Kind.all))
   var game = begin(night, kind: kind)
-  game.advance(600_000)
+  sing_to_the_end(edit game)
   for _ in 0..night.seats {
     for player in Player.all { game.point(player, :sunwise) }
     game.whisper(:left)

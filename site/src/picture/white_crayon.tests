@@ -2,7 +2,7 @@ import ../rules/game { Game }
 import ../rules/night { Night }
 import ../rules/playing {
   begin, bring_up, hidden_seats, innocent_seats, mondays_tide, name_together, next_thump,
-  play_until_print, stranger_seat,
+  play_until_print, sing_to_the_end, stranger_seat,
 }
 import ../rules/ring { Player }
 import ../story/islanders { islander, islander_at }
@@ -14,7 +14,7 @@ import ./tracing { marks_of }
 // By now most guests have changed seats, on the nights when they do.
 fn after_song(night: Night, seed: Int) -> Frame {
   var game = begin(night, seed: seed)
-  game.advance(600_000)
+  sing_to_the_end(edit game)
   Frame { game }
 }
 
@@ -134,7 +134,7 @@ test "each wash on a tide adds one visitor, and only the third brings the sea" (
   seed: u32,
 ) {
   var moment = Frame { game: begin(night, seed: seed, kind: :tide) }, shown = Set<(Visitor, Int)>()
-  moment.game.advance(600_000)
+  sing_to_the_end(edit moment.game)
   for others, seat in hidden_seats(moment.game) {
     wash_over(edit moment, seat)
     shown.add((visitor_on(Night.all[(Int(night) + others) % 6]), seat))
@@ -211,7 +211,7 @@ test "a named visitor takes their white crayon to a new seat, and leaves the old
 
 test "a visitor who sits on keeps their paint off everyone else" (seed: u32) {
   var moment = Frame { game: begin(:saturday, seed: seed, kind: :tide) }
-  moment.game.advance(600_000)
+  sing_to_the_end(edit moment.game)
   seat = hidden_seats(moment.game)[seed % 3]
   wash_over(edit moment, seat)
   carry_on(edit moment)

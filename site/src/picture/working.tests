@@ -1,7 +1,7 @@
 import ../rules/night { Kind, Night }
 import ../rules/playing {
-  begin, bring_up, innocent_seats, mondays_tide, name_together, next_thump, with_print_under_calum,
-  tide_with,
+  begin, bring_up, innocent_seats, mondays_tide, name_together, next_thump, sing_to_the_end,
+  tide_with, with_print_under_calum,
 }
 import ../rules/ring { Player, is_neighbour_seat, neighbour_seats }
 import ../story/islanders { Islander }
@@ -132,7 +132,7 @@ test "a lost night's names are in front with no path too, and keep off the visit
   seed: u32,
 ) {
   var game = begin(night, seed: seed, kind: kind)
-  game.advance(600_000)
+  sing_to_the_end(edit game)
   if kind == :tide {
     name_together(edit game, playing.hidden_seats(game)[seed % 3])
     game.sing()
@@ -150,7 +150,7 @@ test "a lost night's names are in front with no path too, and keep off the visit
 
 test "there's no path without a print, or before the paint has run" {
   var game = begin(:friday)
-  game.advance(600_000)
+  sing_to_the_end(edit game)
   picture = lose(game)
   expect passes_drawn(picture) == [] and picture.words() == [] and picture.trails().size == 3
   expect passes_drawn(lose(with_print_under_calum(:friday, 70, 1), after: 2200.0)) == []
@@ -170,7 +170,7 @@ test "there's no path if the only print was a named visitor's" {
   bring_up(edit game, :right, 1, 2)
   name_together(edit game, 2)
   game.sing()
-  game.advance(600_000)
+  sing_to_the_end(edit game)
   expect passes_drawn(lose(game)) == []
 }
 
@@ -197,7 +197,7 @@ test "the path is the one that the print took, however long, and leads on to whe
     if path.size == 1 { maker = game.circle().sitters[path[0]] }
     if Player.all.any(player => game.thump(player) == :raised_print) {
       var later = copy game
-      if seed % 2 == 0 { later.advance(600_000) }
+      if seed % 2 == 0 { sing_to_the_end(edit later) }
       picture = lose(later)
       expect seats_passed(picture) == path and picture.all(:words, "turn").size == turns
       seat = later.circle().seat_of(maker)

@@ -1,5 +1,6 @@
 import ./playing {
-  begin, innocent_seats, name, name_together, next_thump, play_until_print, stranger_seat,
+  begin, innocent_seats, name, name_together, next_thump, play_until_print, sing_to_the_end,
+  stranger_seat,
 }
 
 // This player goes only by what can be seen, and retraces the passes one at a time.
@@ -19,7 +20,7 @@ test "one print from any verse is enough for an honest counter" (
     expect game.is_singing() and not game.rhythm.waulking.is_guttering()
   }
 
-  game.advance(600_000)
+  sing_to_the_end(edit game)
   name_together(edit game, game.circle().sitters.find(faces[seat % night.seats]) else 0)
   expect game.stage == :met_all
 }

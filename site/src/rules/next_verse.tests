@@ -5,7 +5,7 @@ import ./game { Game, Shell }
 import ./night { Night }
 import ./playing {
   begin, bring_up, go_to, hidden_seats, mondays_tide, name_and_cut, name_together, next_thump,
-  play_until_print, stranger_seat, tide_with,
+  play_until_print, sing_to_the_end, stranger_seat, tide_with,
 }
 import ./ring { Player, Way, neighbour_seats }
 
@@ -182,7 +182,7 @@ test "it isn't offered while singing, after a wasted wash, in the last verse or 
   var tide = mondays_tide()
   bring_up(edit tide, :right, 1, 2)
   expect_no_offer(tide)
-  if verse <= 6 { go_to(edit tide, verse, 3) } else { tide.advance(600_000) }
+  if verse <= 6 { go_to(edit tide, verse, 3) } else { sing_to_the_end(edit tide) }
   name_together(edit tide, seat)
   expect tide.stage == stage
   expect_no_offer(tide)

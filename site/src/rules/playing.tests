@@ -15,6 +15,9 @@ pub fn next_thump(edit game: Game) {
   expect game.rhythm.since_thump() == 0 or not game.is_singing()
 }
 
+// Nobody thumps for the rest of the verses, or of the chorus.
+pub fn sing_to_the_end(edit game: Game) { game.advance(600_000) }
+
 pub fn play_until_print(edit game: Game) {
   while not game.can_whisper() {
     next_thump(edit game)

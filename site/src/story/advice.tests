@@ -4,7 +4,7 @@ import ../rules/game { Shell }
 import ../rules/night { Night }
 import ../rules/playing {
   begin, bring_up, go_to, hidden_seats, innocent_seats, mondays_tide, name_together, next_thump,
-  stranger_seat, with_print_under_calum,
+  sing_to_the_end, stranger_seat, with_print_under_calum,
 }
 import ../rules/ring { Player, neighbour_seats }
 import ./caption { before_news, caption_for }
@@ -135,7 +135,7 @@ test "doing what Eilidh says leads to the stranger, for as long as a print is on
 
 test "the last verse's count and advice outlast the song, and a wasted wash" {
   var game = with_print_under_calum(:friday, 28, 4)
-  game.advance(600_000)
+  sing_to_the_end(edit game)
   kept = " The last print reached Calum after 2 passes widdershins and 5 sunwise. "
     + "Opposite passes cancel, so go 3 seats widdershins from Calum, "
     + "then follow whoever sat there at the gutter."
@@ -149,7 +149,7 @@ test "the last verse's count and advice outlast the song, and a wasted wash" {
 
 test "once guests have moved, the song ends with no count for an earlier verse's print" {
   var game = with_print_under_calum(:thursday, 1, 3)
-  game.advance(600_000)
+  sing_to_the_end(edit game)
   expect game.rhythm.sightings[0].sitters_at_gutter != game.circle().sitters
   expect caption_for(game, true).words
     == "Nobody gets up. There will be no more prints, so talk it over, and both whisper the same seat."
@@ -157,7 +157,7 @@ test "once guests have moved, the song ends with no count for an earlier verse's
 
 test "if Eilidh wasn't asked to count, the song ends with her advice and no count" {
   var game = with_print_under_calum(:thursday, 1, 4)
-  game.advance(600_000)
+  sing_to_the_end(edit game)
   expect caption_for(game, false).words
     == "Nobody gets up. There will be no more prints, so talk it over, and both whisper the same seat. "
       + "The last print reached Calum. Go back the way it came from Calum, a seat for each pass, "
@@ -218,7 +218,7 @@ test "naming the last print's maker once the song has ended takes away its count
   var game = mondays_tide()
   bring_up(edit game, :right, 5, 5)
   bring_up(edit game, :right, 6, 7)
-  game.advance(600_000)
+  sing_to_the_end(edit game)
   expect caption_for(game, true).words.contains("The last print reached Calum after 7 passes")
   name_together(edit game, 5)
   expect not caption_for(game, true).words.contains("reached")

@@ -1,6 +1,7 @@
 import ../rules/night { Kind, Night }
 import ../rules/playing {
   begin, bring_up, go_to, hidden_seats, mondays_tide, name, name_together, next_thump,
+  sing_to_the_end,
 }
 import ./description { describe_table }
 import ./pointing { finger_words }
@@ -74,7 +75,7 @@ test "each tide has its day's visitor and the next two days', and nothing in it 
       var game = Game(night, 1, kind: kind)
       said.add(caption_for(game, false).words)
       game.sing()
-      game.advance(600_000)
+      sing_to_the_end(edit game)
       for index, seat in hidden_seats(game) {
         name_together(edit game, seat)
         expect caption_for(game, false).heading.ends_with("It’s {visitors[Int(night) + index]}!")
@@ -82,7 +83,7 @@ test "each tide has its day's visitor and the next two days', and nothing in it 
         game.sing()
       }
 
-      game.advance(600_000)
+      sing_to_the_end(edit game)
       said.add(caption_for(game, false).words)
     }
   }
