@@ -1,10 +1,11 @@
 // Two nights that differ only in who the stranger is have to look, read and sound the same.
-import ./picture/frame { Blow, Frame, Wash }
+import ./picture/frame { Blow, Frame }
+import ./picture/moments { play_on, wash_over }
 import ./picture/tracing { marks_of }
 import ./rules/game { Game, with_strangers }
 import ./rules/night { Night }
 import ./rules/playing {
-  go_to, name, name_together, next_thump, play_until_print, sing_to_the_end, tide_with,
+  name, name_together, next_thump, play_until_print, sing_to_the_end, tide_with,
 }
 import ./rules/ring { Player, neighbour_seats }
 import ./sound/tunes { phrase_for }
@@ -30,11 +31,8 @@ fn expect_alike(worlds: [Frame], is_detailed: Bool = false) {
   }
 }
 
-fn wait(edit worlds: List<Frame>, time: Int) {
-  for edit world in worlds {
-    world.game.advance(time)
-    world.now += F64(time)
-  }
+fn wait(edit worlds: List<Frame>, time: Size) {
+  for edit world in worlds { play_on(edit world, time) }
 }
 
 // A thump that would bring a print up in either world is left out, since that's meant to tell.
@@ -47,6 +45,21 @@ fn thump_in_vain(edit worlds: List<Frame>, player: Player) {
   }
 
   worlds = tried
+}
+
+// Compares the worlds at each second of a wash, and again as the song is taken up.
+fn wash_alike(edit worlds: List<Frame>, sitter: Int, seconds: Int = 4) {
+  for edit world in worlds {
+    wash_over(edit world, world.game.circle().seat_of(sitter), watch: 0)
+  }
+
+  for _ in 0..seconds {
+    wait(edit worlds, 1000)
+    expect_alike(worlds, is_detailed: true)
+  }
+
+  for edit world in worlds { world.game.sing() }
+  expect_alike(worlds)
 }
 
 test "nothing gives the stranger or the print away, through a whole song and a wasted wash" {
@@ -72,22 +85,13 @@ test "nothing gives the stranger or the print away, through a whole song and a w
     }
 
     innocent = neighbour_seats(night.seats).filter(sitter => not strangers.has(sitter))[0]
-    for player in Player.all {
-      expect_alike(worlds)
-      for edit world in worlds {
-        name(edit world.game, player, world.game.circle().seat_of(innocent))
-      }
+    for edit world in worlds {
+      name(edit world.game, :left, world.game.circle().seat_of(innocent))
     }
 
-    expect worlds[0].game.stage == :mistaken and worlds[0].game.rhythm.thumps_in_time.total() > 0
-    for edit world in worlds { world.last_wash = Wash { sitter: innocent, time: world.now } }
-    for _ in 0..8 {
-      wait(edit worlds, 1000)
-      expect_alike(worlds, is_detailed: true)
-    }
-
-    for edit world in worlds { world.game.sing() }
     expect_alike(worlds)
+    wash_alike(edit worlds, innocent, seconds: 8)
+    expect worlds[0].game.cleared == [innocent] and worlds[0].game.rhythm.thumps_in_time.total() > 0
   }
 }
 
@@ -169,19 +173,4 @@ fn expect_offers_alike(take game: Game, strangers: [Int], told: Str, edit offers
       expect_offers_alike(named, strangers, now, edit offers)
     }
   }
-}
-
-fn wash_alike(edit worlds: List<Frame>, sitter: Int) {
-  for edit world in worlds {
-    name_together(edit world.game, world.game.circle().seat_of(sitter))
-    world.last_wash = Wash { sitter, time: world.now }
-  }
-
-  for _ in 0..4 {
-    wait(edit worlds, 1000)
-    expect_alike(worlds, is_detailed: true)
-  }
-
-  for edit world in worlds { world.game.sing() }
-  expect_alike(worlds)
 }

@@ -7,12 +7,9 @@ import ../rules/playing {
 }
 import ../rules/ring { Player }
 import ../story/islanders { islander }
-import ./frame { Frame }
 import ./motion
-import ./onlooker { Picture, look_at, way_round }
+import ./onlooker { picture_of, way_round }
 import ./point { Point }
-
-fn picture_of(game: Game) -> Picture { look_at(Frame { game, now: 60_000.0 }) }
 
 fn at_first_thump(night: Night) -> Game {
   var game = begin(night)

@@ -8,11 +8,7 @@ import ../rules/ring { is_neighbour_seat }
 import ../story/islanders { islander }
 import ./frame { Blow, Frame }
 import ./layout { centre }
-import ./onlooker { Picture, along, clearance, crayon_of, look_at }
-
-fn picture_of(game: Game, counts_aloud: Bool = true) -> Picture {
-  look_at(Frame { game, now: 60_000.0, counts_aloud })
-}
+import ./onlooker { Picture, along, clearance, crayon_of, look_at, picture_of }
 
 fn labels(picture: Picture) -> List<Text> {
   picture.words().map(mark => mark.text).filter(text => text.ends_with(" back"))
@@ -42,7 +38,7 @@ test "Eilidh's count, the print and its label agree with a tally of the passes" 
       label = if sunwise > 0 and widdershins > 0 { [] } else { ["{sunwise + widdershins} back"] }
     }
 
-    picture = picture_of(game)
+    picture = picture_of(game, counts_aloud: true)
     expect (picture.count_of(:sunwise) else 0) == sunwise
     expect (picture.count_of(:widdershins) else 0) == widdershins
     expect picture.prints() == prints and labels(picture) == label
@@ -56,22 +52,24 @@ test "Eilidh's count, the print and its label agree with a tally of the passes" 
   }
 
   // The last verse's print and its label stay until the night is settled, whether it's won or lost.
-  expect picture_of(game).prints() == prints and labels(picture_of(game)) == label
-  expect labels(picture_of(game, counts_aloud: false)) == []
+  expect picture_of(game, counts_aloud: true).prints() == prints
+    and labels(picture_of(game, counts_aloud: true)) == label
+  expect labels(picture_of(game)) == []
   name_together(edit game, innocent_seats(game)[0])
   game.sing()
-  expect picture_of(game).prints() == prints and labels(picture_of(game)) == label
+  expect picture_of(game, counts_aloud: true).prints() == prints
+    and labels(picture_of(game, counts_aloud: true)) == label
   name_together(edit game, [stranger_seat(game), innocent_seats(game)[1]][seed % 2])
-  expect labels(picture_of(game)) == []
+  expect labels(picture_of(game, counts_aloud: true)) == []
   game.sing()
-  expect labels(picture_of(game)) == []
+  expect labels(picture_of(game, counts_aloud: true)) == []
 }
 
 test "the last verse's print still has its label when the song has ended" {
   var game = with_print_under_calum(:monday, 0, 4)
-  expect labels(picture_of(game)) == ["2 back"]
+  expect labels(picture_of(game, counts_aloud: true)) == ["2 back"]
   sing_to_the_end(edit game)
-  expect game.part() == :hush and labels(picture_of(game)) == ["2 back"]
+  expect game.part() == :hush and labels(picture_of(game, counts_aloud: true)) == ["2 back"]
 }
 
 test "Eilidh writes no count unless she's counting aloud" {
@@ -99,7 +97,7 @@ test "a trail joins just the seats whose guests have changed places since the gu
     }
 
     if not moved.is_empty() { moves.push(moved) }
-    expect picture_of(game).trails() == moves
+    expect picture_of(game, counts_aloud: true).trails() == moves
   }
 }
 
@@ -109,7 +107,7 @@ test "the changes of seat that are cut have no trails, and nobody gets up for th
   name_and_cut(edit game, 4)
   for _ in 2..16 {
     next_thump(edit game)
-    picture = picture_of(game)
+    picture = picture_of(game, counts_aloud: true)
     trails.push(picture.trails().size)
 
     // A guest has no name while they're on their feet.
@@ -141,7 +139,7 @@ test "a guest can be followed from chair to chair, and is seated and named by th
   night = each(Night.thursday, :friday, :saturday)
   var game = begin(night), last_places = Map<Int, point.Point>()
   while game.rhythm.waulking.verse_number < 3 {
-    picture = picture_of(game)
+    picture = picture_of(game, counts_aloud: true)
     for seat, sitter in game.circle().sitters {
       guest = islander(night, sitter)
       [body] = picture.all(:cutout, "{guest.name}'s body") else panic("each is drawn once")
@@ -168,7 +166,7 @@ test "a ring goes round the seat that a player points at, and is whole once they
     seat = (player.seat(night.seats) + presses) % night.seats
     game.point(player, :sunwise)
     for has_whispered in [false, is_neighbour_seat(seat, night.seats)] {
-      picture = picture_of(game)
+      picture = picture_of(game, counts_aloud: true)
       rings = picture.lines(crayon_of(player))
         .filter(mark => mark.width > 5.0 and mark.text.ends_with("Z"))
       expect rings.map(ring => (picture.chair_near(ring.grip.origin), ring.grip.is_dashed))
@@ -219,9 +217,9 @@ test "a thump's verdict is written beside whoever made it, and fades" {
 test "the chairs are drawn closer together with every pass" {
   var game = begin(each(Night.monday, :saturday))
   while game.is_singing() {
-    before = picture_of(game).chairs()
+    before = picture_of(game, counts_aloud: true).chairs()
     next_thump(edit game)
-    after = picture_of(game).chairs()
+    after = picture_of(game, counts_aloud: true).chairs()
     for seat in 1..after.size {
       expect (after[seat] - after[seat - 1]).length() < (before[seat] - before[seat - 1]).length()
     }
@@ -238,7 +236,7 @@ test "all that the players go by is drawn after the table, and what's on a guest
 
   name_together(edit game, innocent_seats(game)[0])
   game.sing()
-  whole = picture_of(game)
+  whole = picture_of(game, counts_aloud: true)
   table_end = whole.marks.find_last_where(mark => mark.text == "M-13 -9L0 0L-13 9")
     else panic("the arrows finish the table")
   over_table = Picture { ..whole, marks: whole.marks[table_end..] }

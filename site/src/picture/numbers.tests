@@ -1,13 +1,12 @@
 // The numbers that the players count by can always be read.
 import random
 import ../rules/night { Night }
-import ../rules/playing {
-  bring_up, go_to, hidden_seats, name_together, next_thump, play_until_print, tide_with,
-}
+import ../rules/playing { bring_up, go_to, hidden_seats, next_thump, play_until_print, tide_with }
 import ../rules/ring { Player }
 import ./colours
-import ./frame { Frame, Wash }
+import ./frame { Frame }
 import ./lettering
+import ./moments { carry_on, play_on, until_words, wash_over }
 import ./onlooker { Picture, along, clearance, look_at }
 import ./point { Point, at }
 import ./tracing { Mark }
@@ -58,18 +57,11 @@ fn read_numbers(picture: Picture) -> List<Text> {
   numbers.map(words => words.text)
 }
 
+// Names a stranger as soon as they're seated, and takes the song up at once.
 fn meet(edit moment: Frame, sitter: Int) {
   while moment.game.is_changing(moment.game.circle().seat_of(sitter)) { play_on(edit moment, 100) }
-  moment.last_wash = Wash { sitter, time: moment.now }
-  name_together(edit moment.game, moment.game.circle().seat_of(sitter))
-  moment.now += 3000.0
-  moment.game.sing()
-  moment.sung_at = moment.now
-}
-
-fn play_on(edit moment: Frame, time: Size) {
-  moment.game.advance(time)
-  moment.now += F64(time)
+  wash_over(edit moment, moment.game.circle().seat_of(sitter), watch: until_words)
+  carry_on(edit moment, breath: 0)
 }
 
 test "Auntie Partan's claw leaves Ishbel's label readable, to the end of the song and after" {

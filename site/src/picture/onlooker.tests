@@ -1,4 +1,5 @@
 // Reads a traced picture as a player would, by the shapes, colours and places of its marks.
+import ../rules/game { Game }
 import ../rules/ring { Player, Way }
 import ./colours
 import ./frame { Frame }
@@ -19,6 +20,11 @@ pub fn look_at(frame: Frame, is_detailed: Bool = false) -> Picture {
     marks: marks[backdrop..].filter(mark => mark.grip.opacity > 0.3),
     ruler: Layout { seats: frame.game.night().seats, share: frame.game.rhythm.tweed.share() },
   }
+}
+
+// The picture with no wash, and long after any print rose or any verdict was written.
+pub fn picture_of(game: Game, counts_aloud: Bool = false) -> Picture {
+  look_at(Frame { game, now: 60_000.0, counts_aloud })
 }
 
 pub fn Picture.all(self, kind: Kind, text: Str) -> List<Mark> {

@@ -3,7 +3,7 @@ import ../rules/playing { begin, next_thump }
 import ../rules/ring { Player, neighbour_seats }
 import ./colours
 import ./frame { Frame }
-import ./onlooker { Picture, along, clearance, look_at }
+import ./onlooker { Picture, along, clearance, look_at, picture_of }
 import ./tracing { Grip, Mark }
 
 // What Eilidh has written on the table.
@@ -35,7 +35,7 @@ test "no trail meets the lamp, an arrow, the print or Eilidh's count, and no two
   while game.is_singing() {
     next_thump(edit game)
     for player in Player.all { _ = game.thump(player) }
-    picture = look_at(Frame { game, now: 60_000.0, counts_aloud: true })
+    picture = picture_of(game, counts_aloud: true)
     for trail in picture.trail_lines() { expect_in_the_clear(picture, trail) }
     expect Set.of(picture.trail_lines().map(trail => trail.colour)).size == picture.trails().size
   }
@@ -52,7 +52,7 @@ test "every lane between every two seats is in the clear, however far the tweed 
     for player in Player.all { _ = game.thump(player) }
   }
 
-  picture = look_at(Frame { game, now: 60_000.0, counts_aloud: true })
+  picture = picture_of(game, counts_aloud: true)
   expect counts(picture).size >= 3 and picture.prints().size == 1
   for lane in Lane.all {
     for first in neighbour_seats(night.seats) {

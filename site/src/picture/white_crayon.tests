@@ -6,7 +6,8 @@ import ../rules/playing {
 }
 import ../rules/ring { Player }
 import ../story/islanders { islander, islander_at }
-import ./frame { Frame, Wash }
+import ./frame { Frame }
+import ./moments { carry_on, wash_over }
 import ./onlooker { Picture, look_at }
 import ./point { sheet_width }
 import ./tracing { marks_of }
@@ -16,12 +17,6 @@ fn after_song(night: Night, seed: Int) -> Frame {
   var game = begin(night, seed: seed)
   sing_to_the_end(edit game)
   Frame { game }
-}
-
-fn wash_over(edit moment: Frame, seat: Int) {
-  moment.last_wash = Wash { sitter: moment.game.circle().sitters[seat], time: moment.now }
-  name_together(edit moment.game, seat)
-  moment.now += 6000.0
 }
 
 table visitor_on(night: Night) -> Visitor {
@@ -121,12 +116,6 @@ test "Dad and all six visitors are drawn on Sunday, and the cover gives only the
   for name in ["dad's head", "sail", "Just enough"] {
     expect marks.any(mark => mark.text == name) == (leaf == :sunday)
   }
-}
-
-fn carry_on(edit moment: Frame) {
-  moment.game.sing()
-  moment.sung_at = moment.now
-  moment.now += 1000.0
 }
 
 test "each wash on a tide adds one visitor, and only the third brings the sea" (

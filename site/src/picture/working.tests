@@ -6,20 +6,20 @@ import ../rules/playing {
 import ../rules/ring { Player, is_neighbour_seat, neighbour_seats }
 import ../story/islanders { Islander }
 import ./company
-import ./frame { Frame, Wash }
+import ./frame { Frame }
+import ./moments { carry_on, until_dry, wash_over }
 import ./onlooker { Picture, along, clearance, look_at, nearest }
 import ./tracing { Mark }
 
 // Wastes both washes, and looks at the picture this many milliseconds later.
-fn lose(take game: Game, after: F64 = 6000.0) -> Picture {
+fn lose(take game: Game, after: Size = until_dry) -> Picture {
   seats = innocent_seats(game).filter(seat => not game.is_changing(seat))
-  for seat in seats[..2] {
-    name_together(edit game, seat)
-    game.sing()
-  }
-
-  expect game.stage == :lost
-  look_at(Frame { game, now: after, last_wash: Wash { sitter: game.cleared[1], time: 0.0 } })
+  var moment = Frame { game }
+  wash_over(edit moment, seats[0], watch: 0)
+  carry_on(edit moment, breath: 0)
+  wash_over(edit moment, seats[1], watch: after)
+  expect moment.game.stage == :lost
+  look_at(moment)
 }
 
 fn passes_drawn(picture: Picture) -> List<Mark> {
@@ -110,17 +110,16 @@ test "a lost Friday shows the print's path, with its turn, and all seven numbers
 }
 
 test "all twelve names and the path's numbers can be read on a lost Friday's tide" {
-  var game = tide_with(:friday, [2, 4, 10], seed: 1485)
-  bring_up(edit game, :left, 1, 8)
+  var moment = Frame { game: tide_with(:friday, [2, 4, 10], seed: 1485) }
+  bring_up(edit moment.game, :left, 1, 8)
   for seat in [8, 3] {
-    name_together(edit game, seat)
-    game.sing()
+    carry_on(edit moment, breath: 0)
+    wash_over(edit moment, seat, watch: 0)
   }
 
-  expect game.stage == :lost and playing.hidden_seats(game) == [2, 4, 10]
-  wash = Wash { sitter: game.cleared[1], time: 0.0 }
+  expect moment.game.stage == :lost and playing.hidden_seats(moment.game) == [2, 4, 10]
   for now in [0.0, 2200.0, 3000.0, 9000.0] {
-    picture = look_at(Frame { game, now, last_wash: wash })
+    picture = look_at(Frame { ..moment, now })
     expect names_in_front(picture).size == 12
     if now >= 3000.0 { expect_readable(picture) }
   }
@@ -153,7 +152,7 @@ test "there's no path without a print, or before the paint has run" {
   sing_to_the_end(edit game)
   picture = lose(game)
   expect passes_drawn(picture) == [] and picture.words() == [] and picture.trails().size == 3
-  expect passes_drawn(lose(with_print_under_calum(:friday, 70, 1), after: 2200.0)) == []
+  expect passes_drawn(lose(with_print_under_calum(:friday, 70, 1), after: 2200)) == []
 }
 
 test "a lost tide's path is of the latest print whose maker is hidden" {
