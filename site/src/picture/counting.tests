@@ -21,7 +21,7 @@ test "the seats go clockwise, and each sitter holds the cloth in front of their 
   for night in Night.all {
     picture = picture_of(Game(night, 1))
     expect picture.chairs() == List.filled_by(night.seats, seat => picture.ruler.chair(seat))
-    arms = picture.marks.filter(mark => mark.kind == :line and mark.width == 11.0)
+    arms = picture.arms()
     expect arms.size == 2 * night.seats
     for arm in arms {
       [shoulder, _, hand] = arm.points() else panic("an arm has an elbow")

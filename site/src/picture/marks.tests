@@ -8,10 +8,8 @@ import ../rules/ring { is_neighbour_seat }
 import ../story/islanders { islander }
 import ./frame { Blow, Frame }
 import ./layout { centre }
-import ./onlooker { Picture, along, clearance, crayon_of, look_at, picture_of }
-
-fn labels(picture: Picture) -> List<Text> {
-  picture.words().map(mark => mark.text).filter(text => text.ends_with(" back"))
+import ./onlooker {
+  Picture, along, clearance, crayon_of, is_arrowhead, is_bold_line_of, is_head, look_at, picture_of,
 }
 
 test "Eilidh's count, the print and its label agree with a tally of the passes" (
@@ -41,7 +39,7 @@ test "Eilidh's count, the print and its label agree with a tally of the passes" 
     picture = picture_of(game, counts_aloud: true)
     expect (picture.count_of(:sunwise) else 0) == sunwise
     expect (picture.count_of(:widdershins) else 0) == widdershins
-    expect picture.prints() == prints and labels(picture) == label
+    expect picture.prints() == prints and picture.print_labels() == label
     for text in label {
       expect picture.all(:words, text).map(mark => mark.grip.origin.x < centre.x) == [prints == [0]]
     }
@@ -53,23 +51,23 @@ test "Eilidh's count, the print and its label agree with a tally of the passes" 
 
   // The last verse's print and its label stay until the night is settled, whether it's won or lost.
   expect picture_of(game, counts_aloud: true).prints() == prints
-    and labels(picture_of(game, counts_aloud: true)) == label
-  expect labels(picture_of(game)) == []
+    and picture_of(game, counts_aloud: true).print_labels() == label
+  expect picture_of(game).print_labels() == []
   name_together(edit game, innocent_seats(game)[0])
   game.sing()
   expect picture_of(game, counts_aloud: true).prints() == prints
-    and labels(picture_of(game, counts_aloud: true)) == label
+    and picture_of(game, counts_aloud: true).print_labels() == label
   name_together(edit game, [stranger_seat(game), innocent_seats(game)[1]][seed % 2])
-  expect labels(picture_of(game, counts_aloud: true)) == []
+  expect picture_of(game, counts_aloud: true).print_labels() == []
   game.sing()
-  expect labels(picture_of(game, counts_aloud: true)) == []
+  expect picture_of(game, counts_aloud: true).print_labels() == []
 }
 
 test "the last verse's print still has its label when the song has ended" {
   var game = with_print_under_calum(:monday, 0, 4)
-  expect labels(picture_of(game, counts_aloud: true)) == ["2 back"]
+  expect picture_of(game, counts_aloud: true).print_labels() == ["2 back"]
   sing_to_the_end(edit game)
-  expect game.part() == :hush and labels(picture_of(game, counts_aloud: true)) == ["2 back"]
+  expect game.part() == :hush and picture_of(game, counts_aloud: true).print_labels() == ["2 back"]
 }
 
 test "Eilidh writes no count unless she's counting aloud" {
@@ -78,7 +76,7 @@ test "Eilidh writes no count unless she's counting aloud" {
   is_asked = each(false, true)
   picture = picture_of(game, counts_aloud: is_asked)
   expect (picture.count_of(:sunwise) is not none) == is_asked
-  expect labels(picture).is_empty() != is_asked and picture.prints().size == 1
+  expect picture.print_labels().is_empty() != is_asked and picture.prints().size == 1
 }
 
 test "a trail joins just the seats whose guests have changed places since the gutter" (seed: u32) {
@@ -167,8 +165,7 @@ test "a ring goes round the seat that a player points at, and is whole once they
     game.point(player, :sunwise)
     for has_whispered in [false, is_neighbour_seat(seat, night.seats)] {
       picture = picture_of(game, counts_aloud: true)
-      rings = picture.lines(crayon_of(player))
-        .filter(mark => mark.width > 5.0 and mark.text.ends_with("Z"))
+      rings = picture.rings_of(player)
       expect rings.map(ring => (picture.chair_near(ring.grip.origin), ring.grip.is_dashed))
         == [(seat, not has_whispered)]
       expect picture.all(:words, "psst").is_empty() != has_whispered
@@ -192,7 +189,7 @@ test "a cleared neighbour keeps their tick wherever they sit, and the jar has on
   sing_to_the_end(edit game)
 
   picture = look_at(Frame { game }, is_detailed: true)
-  ticks = picture.lines(green).filter(mark => mark.width == 5.0)
+  ticks = picture.ticks()
   expect ticks.map(tick => picture.faces()[picture.chair_near(tick.grip.origin)])
     == [neighbour.name]
   expect picture.all(:words, "1 wash").size == 1
@@ -237,16 +234,14 @@ test "all that the players go by is drawn after the table, and what's on a guest
   name_together(edit game, innocent_seats(game)[0])
   game.sing()
   whole = picture_of(game, counts_aloud: true)
-  table_end = whole.marks.find_last_where(mark => mark.text == "M-13 -9L0 0L-13 9")
-    else panic("the arrows finish the table")
+  table_end = whole.marks.find_last_where(is_arrowhead) else panic("the arrows finish the table")
   over_table = Picture { ..whole, marks: whole.marks[table_end..] }
   expect over_table.trails() == whole.trails() and over_table.trails() != []
-  expect labels(over_table).size == 1 and over_table.count_of(:sunwise) is not none
+  expect over_table.print_labels().size == 1 and over_table.count_of(:sunwise) is not none
 
-  guests_end = whole.marks.find_last_where(mark => mark.text.ends_with("'s head"))
-    else panic("there are guests")
+  guests_end = whole.marks.find_last_where(is_head) else panic("there are guests")
   over_guests = Picture { ..whole, marks: whole.marks[max(table_end, guests_end)..] }
-  expect over_guests.prints().size == 1 and over_guests.lines(green).any(mark => mark.width == 5.0)
+  expect over_guests.prints().size == 1 and over_guests.ticks() != []
   for player in Player.all {
     expect over_guests.ring(player) == 1.0
     expect over_guests.lines(crayon_of(player)).any(mark => mark.grip.is_dashed)
@@ -262,9 +257,8 @@ test "a ring misses its own sitter's name, and every name is on clean paper in f
     game.whisper(:left)
     picture = look_at(Frame { game }, is_detailed: true)
     for player in Player.all {
-      front = picture.marks.find_last_where(
-        mark => mark.colour == crayon_of(player) and mark.kind == :line and mark.width > 5.0
-      ) else panic("there's a ring")
+      front = picture.marks.find_last_where(mark => is_bold_line_of(mark, player))
+        else panic("there's a ring")
       ring = picture.marks[front]
       expect ring.text.ends_with("Z")
       for seat, sitter in game.circle().sitters {

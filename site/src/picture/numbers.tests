@@ -7,16 +7,14 @@ import ./colours
 import ./frame { Frame }
 import ./lettering
 import ./moments { carry_on, play_on, until_words, wash_over }
-import ./onlooker { Picture, along, clearance, look_at }
+import ./onlooker { Picture, along, clearance, is_print_label, look_at }
 import ./point { Point, at }
 import ./tracing { Mark }
 
 // A print's label, and the running counts with the names of their ways.
 fn is_counted_by(mark: Mark) -> Bool {
-  mark.kind == :words
-    and (mark.text.ends_with(" back")
-      or mark.text.to_int() is not none
-      or mark.text is "sunwise" | "widdershins")
+  is_count = mark.text.to_int() is not none or mark.text is "sunwise" | "widdershins"
+  is_print_label(mark) or (mark.kind == :words and is_count)
 }
 
 // The corners and the middles of the sides of the box that these words fill.

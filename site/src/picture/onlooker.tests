@@ -107,17 +107,26 @@ pub fn way_round(from: Point, to: Point) -> Way {
   if first.x * second.y > first.y * second.x { :sunwise } else { :widdershins }
 }
 
+// This is the head of an arrow that shows the way of the next pass.
+pub fn is_arrowhead(mark: Mark) -> Bool { mark.kind == :line and mark.text == "M-13 -9L0 0L-13 9" }
+
 // Which way each arrowhead points.
 pub fn Picture.arrows(self) -> List<Way> {
-  @all(:line, "M-13 -9L0 0L-13 9").map(head => {
+  @marks.filter(is_arrowhead).map(head => {
     points = head.points()
     way_round(points[0].toward(points[2], 0.5), points[1])
   })
 }
 
+pub fn is_head(mark: Mark) -> Bool { mark.kind == :cutout and mark.text.ends_with("'s head") }
+
+pub fn Picture.arms(self) -> List<Mark> {
+  @marks.filter(mark => mark.kind == :line and mark.width == 11.0)
+}
+
 // The sign has to be in front of the lamp and the company.
 pub fn Picture.calls_turn(self) -> Bool {
-  front = @marks.find_last_where(mark => mark.text.ends_with("'s head")) else panic("nobody's here")
+  front = @marks.find_last_where(is_head) else panic("nobody's here")
   @marks[front..].any(mark => mark.kind == :words and mark.text == "turn!")
 }
 
@@ -140,9 +149,22 @@ pub fn Picture.ring(self, player: Player) -> F64? {
   ring.grip.scale / target.grip.scale
 }
 
+// A player's rings are bold lines in their own colour, and so are their sleeves.
+pub fn is_bold_line_of(mark: Mark, player: Player) -> Bool {
+  mark.kind == :line and mark.colour == crayon_of(player) and mark.width > 5.0
+}
+
+pub fn Picture.rings_of(self, player: Player) -> List<Mark> {
+  @marks.filter(mark => is_bold_line_of(mark, player) and mark.text.ends_with("Z"))
+}
+
+pub fn Picture.ticks(self) -> List<Mark> { @lines(colours.green).filter(mark => mark.width == 5.0) }
+
+pub fn Picture.handprints(self) -> List<Mark> { @lines(colours.ice) }
+
 // The seats that have a handprint in front of them.
 pub fn Picture.prints(self) -> List<Int> {
-  @lines(colours.ice).map(mark => {
+  @handprints().map(mark => {
     spots = List.filled_by(@ruler.seats, seat => @ruler.cloth(F64(seat), outward: -90))
     nearest(spots, mark.grip.origin)
   })
@@ -150,12 +172,18 @@ pub fn Picture.prints(self) -> List<Int> {
 
 // Whose head is drawn at each chair, by the name that an Islander has in the code.
 pub fn Picture.faces(self) -> List<Text> {
-  heads = @marks.filter(mark => mark.kind == :cutout and mark.text.ends_with("'s head"))
+  heads = @marks.filter(is_head)
   places = heads.map(head => head.grip.origin)
   @chairs().map(chair => heads[nearest(places, chair)].text.replace("'s head", ""))
 }
 
 pub fn Picture.words(self) -> List<Mark> { @marks.filter(mark => mark.kind == :words) }
+
+pub fn is_print_label(mark: Mark) -> Bool { mark.kind == :words and mark.text.ends_with(" back") }
+
+pub fn Picture.print_labels(self) -> List<Text> {
+  @marks.filter(is_print_label).map(mark => mark.text)
+}
 
 // The number that's written just above the name of this way.
 pub fn Picture.count_of(self, way: Way) -> Int? {
@@ -175,4 +203,36 @@ pub fn Picture.trails(self) -> List<List<Int>> {
     points = trail.points()
     [@seat_before(points[0]), @seat_before(points[points.size - 1])].sorted()
   })
+}
+
+// Each is one layer of the paint that has gathered over a sitter.
+pub fn Picture.puddles(self) -> List<Mark> {
+  @marks.filter(mark => mark.colour.starts_with("#1f86b8"))
+}
+
+// The chairs that have a puddle over them.
+pub fn Picture.wet_chairs(self) -> Set<Int> {
+  Set.of(@puddles().map(puddle => {
+    var total = Point {}
+    for corner in puddle.points() { total += corner }
+    @chair_near(total / F64(puddle.points().size))
+  }))
+}
+
+// These two are a visitor's.
+pub fn Picture.fingertips(self) -> List<Mark> {
+  @lines(colours.white).filter(mark => mark.width == 7.0)
+}
+
+pub fn Picture.pupils(self) -> List<Mark> {
+  @marks.filter(mark => mark.kind == :solid and mark.colour == colours.navy)
+}
+
+// The passes of a lost night's path, in order.
+pub fn Picture.passes(self) -> List<Mark> {
+  @marks.filter(mark => mark.kind == :line and mark.width == 6.5 and mark.text.contains("Q"))
+}
+
+pub fn Picture.has_arrowhead(self, pass: Mark, tip: Point) -> Bool {
+  @lines(pass.colour).any(head => head.width == 5.2 and (head.grip.origin - tip).length() < 0.1)
 }

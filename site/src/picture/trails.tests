@@ -1,9 +1,8 @@
 import ../rules/night { Night }
 import ../rules/playing { begin, next_thump }
 import ../rules/ring { Player, neighbour_seats }
-import ./colours
 import ./frame { Frame }
-import ./onlooker { Picture, along, clearance, look_at, picture_of }
+import ./onlooker { Picture, along, clearance, is_arrowhead, look_at, picture_of }
 import ./tracing { Grip, Mark }
 
 // What Eilidh has written on the table.
@@ -19,8 +18,8 @@ fn is_on_lamp(point: Point) -> Bool {
 
 fn expect_in_the_clear(picture: Picture, trail: Mark) {
   written = counts(picture)
-  arrows = picture.all(:line, "M-13 -9L0 0L-13 9").map(mark => mark.grip.origin)
-  prints = picture.lines(colours.ice).map(mark => mark.grip.origin)
+  arrows = picture.marks.filter(is_arrowhead).map(mark => mark.grip.origin)
+  prints = picture.handprints().map(mark => mark.grip.origin)
   for point in along(trail) {
     expect not is_on_lamp(point) and written.all(words => clearance(words, point) > 4.0)
     expect (arrows + prints).all(place => (place - point).length() > 34.0)

@@ -38,15 +38,6 @@ fn visitors(picture: Picture) -> List<(Visitor, Int)> {
   })
 }
 
-// The chairs that have a puddle of paint over them.
-fn puddles(picture: Picture) -> Set<Int> {
-  Set.of(picture.marks.filter(mark => mark.colour.starts_with("#1f86b8")).map(puddle => {
-    var total = Point {}
-    for corner in puddle.points() { total += corner }
-    picture.chair_near(total / F64(puddle.points().size))
-  }))
-}
-
 test "no two visitors have the same head or body, and no two neighbours the same secret" {
   expect Set.of(Visitor.all.flat_map(it => ["{head_of(it)}", "{body_of(it)}"])).size == 12
   expect Set.of(Islander.all[Int(Islander.morag)..].map(it => "{secret_of(it)}")).size == 12
@@ -58,17 +49,18 @@ test "the wash shows that night's visitor in the stranger's chair, to the end" (
 ) {
   var moment = after_song(night, seed)
   seat = stranger_seat(moment.game)
-  expect visitors(look_at(moment)) == [] and puddles(look_at(moment)).size == 0
+  expect visitors(look_at(moment)) == [] and look_at(moment).wet_chairs().size == 0
   wash_over(edit moment, seat)
   for stage in [game.Stage.met_all, :playing, :playing, :won] {
     picture = look_at(moment)
     expect moment.game.stage == stage
-    expect visitors(picture) == [(visitor_on(night), seat)] and puddles(picture) == Set.of([seat])
+    expect visitors(picture) == [(visitor_on(night), seat)]
+      and picture.wet_chairs() == Set.of([seat])
     expect picture.lines(white)
       .any(mark => mark.text == head_of(visitor_on(night)) and mark.grip.clip == "")
 
     // These are the tips of ten long fingers, and the fish that were there all along.
-    expect picture.lines(white).count(mark => mark.width == 7.0) == 10
+    expect picture.fingertips().size == 10
     expect picture.all(:cutout, "fish").size > 0
     moment.game.sing()
     moment.game.advance(if stage == :met_all { 1000 } else { 5500 })
@@ -87,10 +79,11 @@ test "a wasted wash shows a neighbour's own secret, and a second shows the stran
     [secret] = picture.all(:line, secret_of(islander_at(moment.game, seat))) else panic("it shows")
     expect (secret.grip.origin - picture.chairs()[seat]).length() < 100.0
     expect visitors(picture) == if wasted == 0 { [] } else { [(visitor_on(night), stranger)] }
-    expect puddles(picture) == if wasted == 0 { Set.of([seat]) } else { Set.of([seat, stranger]) }
+    expect picture.wet_chairs()
+      == if wasted == 0 { Set.of([seat]) } else { Set.of([seat, stranger]) }
     expect picture.all(:cutout, "fish") == []
     moment.game.sing()
-    expect (puddles(look_at(moment)).size == 0) == (wasted == 0)
+    expect (look_at(moment).wet_chairs().size == 0) == (wasted == 0)
   }
 }
 
@@ -130,7 +123,7 @@ test "each wash on a tide adds one visitor, and only the third brings the sea" (
     for _ in 0..2 {
       picture = look_at(moment, is_detailed: true)
       expect Set.of(visitors(picture)) == shown
-        and puddles(picture) == Set.of(visitors(picture).map(it => it.1))
+        and picture.wet_chairs() == Set.of(visitors(picture).map(it => it.1))
       expect picture.all(:cutout, "fish").is_empty() == (others < 2)
       expect picture.all(:words, "2 washes").size == 1
       carry_on(edit moment)
@@ -188,7 +181,8 @@ test "a named visitor takes their white crayon to a new seat, and leaves the old
   for _ in 0..2 { next_thump(edit moment.game) }
   new_seat = moment.game.circle().seat_of(visitor)
   picture = look_at(moment)
-  expect visitors(picture) == [(:conger_boy, new_seat)] and puddles(picture) == Set.of([new_seat])
+  expect visitors(picture) == [(:conger_boy, new_seat)]
+    and picture.wet_chairs() == Set.of([new_seat])
   expect picture.faces()[old_seat] == islander_at(moment.game, old_seat).name
 
   expect moment.game.can_whisper()
@@ -205,7 +199,7 @@ test "a visitor who sits on keeps their paint off everyone else" (seed: u32) {
   wash_over(edit moment, seat)
   carry_on(edit moment)
   picture = look_at(moment)
-  for paint in picture.marks.filter(mark => mark.colour.starts_with("#1f86b8")) {
+  for paint in picture.puddles() {
     for other, chair in picture.chairs() {
       expect other == seat or paint.points().all(point => (point - chair).length() > 20.0)
     }

@@ -22,10 +22,6 @@ fn lose(take game: Game, after: Size = until_dry) -> Picture {
   look_at(moment)
 }
 
-fn passes_drawn(picture: Picture) -> List<Mark> {
-  picture.marks.filter(mark => mark.kind == :line and mark.width == 6.5 and mark.text.contains("Q"))
-}
-
 // Whatever lane it's in, a pass starts and ends in line with a seat.
 fn seat_at(picture: Picture, point: Point) -> Int {
   seats = picture.ruler.seats
@@ -40,7 +36,7 @@ fn seat_at(picture: Picture, point: Point) -> Int {
 // end.
 fn seats_passed(picture: Picture) -> List<Int> {
   var seats = List<Int>()
-  for index, pass in passes_drawn(picture) {
+  for index, pass in picture.passes() {
     points = along(pass)
     (from, to) = (points[0], points[points.size - 1])
     if index == 0 { seats.push(seat_at(picture, from)) }
@@ -48,8 +44,7 @@ fn seats_passed(picture: Picture) -> List<Int> {
     seats.push(seat_at(picture, to))
     [number] = picture.all(:words, "{index + 1}") else panic("each pass is numbered once")
     expect points.any(point => (point - number.grip.origin).length() < 6.0)
-    expect picture.lines(pass.colour)
-      .any(head => head.width == 5.2 and (head.grip.origin - to).length() < 0.1)
+    expect picture.has_arrowhead(pass, to)
   }
 
   seats
@@ -139,7 +134,7 @@ test "a lost night's names are in front with no path too, and keep off the visit
 
   picture = lose(game)
   expect_apart(names_in_front(picture))
-  pupils = picture.marks.filter(mark => mark.kind == :solid and mark.colour == navy)
+  pupils = picture.pupils()
   expect pupils.size == 2 * kind.strangers
   for name in picture.marks.filter(is_name) {
     written = Mark { ..name, width: 15.0 }
@@ -151,8 +146,8 @@ test "there's no path without a print, or before the paint has run" {
   var game = begin(:friday)
   sing_to_the_end(edit game)
   picture = lose(game)
-  expect passes_drawn(picture) == [] and picture.words() == [] and picture.trails().size == 3
-  expect passes_drawn(lose(with_print_under_calum(:friday, 70, 1), after: 2200)) == []
+  expect picture.passes() == [] and picture.words() == [] and picture.trails().size == 3
+  expect lose(with_print_under_calum(:friday, 70, 1), after: 2200).passes() == []
 }
 
 test "a lost tide's path is of the latest print whose maker is hidden" {
@@ -170,7 +165,7 @@ test "there's no path if the only print was a named visitor's" {
   name_together(edit game, 2)
   game.sing()
   sing_to_the_end(edit game)
-  expect passes_drawn(lose(game)) == []
+  expect lose(game).passes() == []
 }
 
 test "the path is the one that the print took, however long, and leads on to where its maker is now" (
