@@ -1,59 +1,35 @@
-// From the count-in until the night is settled, the page holds still and fits the screen.
-import test_tabs { BoundingBox, BrowserTab, css, wait }
+// The page's layout: it holds still through a night, and all of it is on the screen.
+import test_tabs { BrowserTab, css, wait }
 import ./picture/easel { Easel }
 import ./players {
   LoadedDice, NoBand, NoEasel, count_and_look, count_next_print, heading, is_thump_lit,
   name_together, open_page, open_tide, sit_out_chorus, wait_for_beat, wait_for_paint, waste_a_wash,
   words,
 }
-import ./rules/night { Kind, Night }
-import ./rules/playing
-import ./rules/ring { Player }
+import ./rules/night { Night }
+import ./screens {
+  Reader, Screen, expect_in_reach, expect_to_fit, screens_of, shows_heading, words_box,
+}
 import ./sound/band { Band }
-import ./story/caption { caption_for }
+import ./story/lengths { longest_beside_two_choices, longest_caption }
 
 with test_tabs, Easel = NoEasel {}, Band = NoBand {}
 
-// A screen, and where the picture and the eight keys were on it as the night began.
-data Screen { width: Int, height: Int, fixtures: List<BoundingBox> }
+// The words always fit on these, and may have to scroll on the short ones.
+const roomy_sizes = [(800, 600), (360, 640), (1280, 800)]
+const short_sizes = [(375, 553), (360, 560), (360, 550)]
 
-fn fixtures_of(tab: BrowserTab) -> List<BoundingBox> {
-  tab.bounding_boxes(css("canvas, .pad button"))
-}
+// There's at least one for each of the style sheet's layouts.
+const layout_sizes = [
+  (360, 640), (800, 600), (1280, 800), (390, 844), (768, 1024), (1024, 768), (640, 360),
+]
 
-fn measure(tab: BrowserTab, width: Int, height: Int) -> Screen {
-  tab.resize(width, height)
-  expect tab.is_visible("Start the song") or heading(tab).starts_with("Find the beat")
-  expect fixtures_of(tab).size == 9
-  Screen { width, height, fixtures: fixtures_of(tab) }
-}
-
-fn is_inside(inner: BoundingBox, outer: BoundingBox) -> Bool {
-  outer.x <= inner.x <= outer.x + outer.width - inner.width
-    and outer.y <= inner.y <= outer.y + outer.height - inner.height
-}
-
-fn expect_to_fit(tab: BrowserTab, screen: Screen) {
-  expect fixtures_of(tab) == screen.fixtures
-  whole = BoundingBox { x: 0.0, y: 0.0, width: F64(screen.width), height: F64(screen.height) }
-  caption = tab.bounding_boxes(css(".story h2, .story p"))
-  boxes = screen.fixtures + caption + tab.bounding_boxes(css(".pad h2, .choices > *, header > *"))
-  for index, box in boxes {
-    expect is_inside(box, whole) and not boxes[..index].any(other => box.overlaps(other))
-  }
-
-  // Nor may any words run out of their own box.
-  expect not Player.all.any(player => tab.overflows_horizontally(css(".pad-{player.name} h2")))
-  room = tab.bounding_box(css(".story [role=status]"))
-  expect caption.all(box => is_inside(box, room))
-}
-
-fn expect_to_fit_all(tab: BrowserTab, screens: [Screen]) {
-  for screen in screens {
-    tab.resize(screen.width, screen.height)
-    expect_to_fit(tab, screen)
-  }
-}
+// These are on each side of every height at which the style sheet changes, with the header in one,
+// two and three rows.
+const upright_sizes = [
+  (360, 550), (430, 550), (550, 550), (412, 590), (360, 613), (360, 623), (623, 623), (360, 624),
+  (360, 767), (767, 767), (360, 768), (768, 768), (959, 959), (960, 960),
+]
 
 fn start_with_count(night: Night) -> BrowserTab {
   tab = open_page(night: night)
@@ -78,87 +54,34 @@ fn thump_to_the_end(tab: BrowserTab, look: fn()) {
   }
 }
 
+// The box for the words has to show their heading and a line or two, however much is beside them.
+fn expect_in_reach_on_all(tab: BrowserTab, screens: [Screen]) {
+  for screen in screens {
+    expect_in_reach(tab, screen)
+    expect shows_heading(tab) and tab.bounding_box(css(words_box)).height >= 64.0
+  }
+}
+
 test "the picture and the keys hold still, and the words fit, while Eilidh counts a whole song" {
   set_time_limit(480s)
   tab = start_with_count(each(Night.friday, :saturday))
-  screens = [measure(tab, 800, 600), measure(tab, 360, 640), measure(tab, 1280, 800)]
+  screens = screens_of(tab, roomy_sizes)
   thump_to_the_end(tab, () => {
     for key in ["d", "left"] { tab.press(key) }
-    expect_to_fit_all(tab, screens)
+    expect_to_fit(tab, screens)
   })
 
   expect words(tab).contains("Opposite passes cancel")
-  expect_to_fit_all(tab, screens)
+  expect_to_fit(tab, screens)
 }
-
-// This is in characters. The page is tried below with a caption that's all but as long.
-const longest_caption = 320
-
-test "no caption is longer than the page has room for, until the night is settled" (
-  night: Night,
-  kind: Kind,
-  seed: u32,
-  player: Player,
-) {
-  var game = playing.begin(night, seed: seed, kind: kind)
-  while game.is_singing() {
-    playing.next_thump(edit game)
-    _ = game.thump(player)
-    expect caption_for(game, true).words.char_count() <= longest_caption
-  }
-
-  for seat in playing.innocent_seats(game) {
-    var tried = copy game
-    playing.name_together(edit tried, seat)
-    expect caption_for(tried, true).words.char_count() <= longest_caption
-  }
-
-  // Each visitor but the last has their say while the night is still to be settled.
-  for seat in playing.hidden_seats(game)[1..] {
-    playing.name_together(edit game, seat)
-    expect caption_for(game, true).words.char_count() <= longest_caption
-    game.sing()
-  }
-}
-
-// The second choice may take a row from the caption. The page is tried below with one that's all
-// but as long as this.
-const longest_beside_two_choices = 190
-
-test "the words still have room once the next verse is offered or chosen" (
-  night: Night,
-  seed: u32,
-) {
-  var game = playing.begin(night, seed: seed, kind: :tide)
-  while game.is_singing() {
-    playing.next_thump(edit game)
-    _ = game.thump(Player.all[seed % 2])
-    if not game.can_whisper() { continue }
-    var tried = copy game
-    for seat in playing.hidden_seats(game).reversed()[..2] + playing.innocent_seats(game)[..1] {
-      if not tried.can_whisper() { break }
-      playing.name_together(edit tried, seat)
-      room = if tried.can_cut_verse() { longest_beside_two_choices } else { longest_caption }
-      expect caption_for(tried, true).words.char_count() <= room
-      tried.cut_verse()
-      tried.sing()
-      expect caption_for(tried, true).words.char_count() <= longest_caption
-    }
-  }
-}
-
-// There's at least one for each of the style sheet's layouts.
-const sizes = [
-  (360, 640), (800, 600), (1280, 800), (390, 844), (768, 1024), (1024, 768), (640, 360),
-]
 
 test "nothing that's said or done before the night is settled moves the page, on any layout" {
   set_time_limit(480s)
   tab = start_with_count(:saturday)
-  screens = sizes.map(((width, height)) => measure(tab, width, height))
+  screens = screens_of(tab, layout_sizes)
   for button in ["Pause", "Sound is on", "Sound is off", "Carry on"] {
     tab.click(button)
-    expect_to_fit_all(tab, screens)
+    expect_to_fit(tab, screens)
   }
 
   while heading(tab) != "Verse 4 of 4" { wait(2s) }
@@ -168,25 +91,18 @@ test "nothing that's said or done before the night is settled moves the page, on
   for _ in 0..Night.saturday.seats {
     for keys in [["d", "right"], ["w", "up"]] {
       for key in keys { tab.press(key) }
-      expect_to_fit_all(tab, screens)
+      expect_to_fit(tab, screens)
     }
   }
 
   // There's most to say about Angus.
   name_together(tab, "Angus")
-  expect_to_fit_all(tab, screens)
+  expect_to_fit(tab, screens)
   wait_for_paint()
   expect words(tab).char_count() >= longest_caption - 10
-  expect_to_fit_all(tab, screens)
+  expect_to_fit(tab, screens)
   tab.click("Say sorry and carry on")
-  expect_to_fit_all(tab, screens)
-}
-
-// Measuring is slow, so it's left out when the words are the same as last time.
-fn expect_new_words_to_fit(tab: BrowserTab, screens: [Screen], edit last: Text) {
-  now = heading(tab) + words(tab)
-  if now != last { expect_to_fit_all(tab, screens) }
-  last = now
+  expect_to_fit(tab, screens)
 }
 
 test "the page holds still and fits through Saturday's tide, with two named and a wash wasted" {
@@ -195,23 +111,21 @@ test "the page holds still and fits through Saturday's tide, with two named and 
   tab.set_frame_rate(5)
   tab.click("Ask Eilidh to count")
   tab.click("Start the song")
-  screens = [measure(tab, 800, 600), measure(tab, 360, 640), measure(tab, 1280, 800)]
-  var last = "", suspects = List<Text>()
+  screens = screens_of(tab, roomy_sizes)
+  var reader = Reader { roomy: screens }, suspects = List<Text>()
   for _ in 0..3 {
-    suspects.push(
-      count_and_look(tab, () => expect_new_words_to_fit(tab, screens, edit last)).suspect
-    )
+    suspects.push(count_and_look(tab, () => reader.look(tab)).suspect)
   }
 
   name_together(tab, suspects[2])
-  expect_to_fit_all(tab, screens)
+  expect_to_fit(tab, screens)
   wait_for_paint()
   expect heading(tab) == "That isn’t {suspects[2]}. It’s Grandmother Ebb!"
     and words(tab).contains("dries")
-  expect_to_fit_all(tab, screens)
+  expect_to_fit(tab, screens)
   tab.click("Make room and carry on")
-  thump_to_the_end(tab, () => expect_new_words_to_fit(tab, screens, edit last))
-  expect_to_fit_all(tab, screens)
+  thump_to_the_end(tab, () => reader.look(tab))
+  expect_to_fit(tab, screens)
 
   // The last verse's print is the first suspect's, so its advice follows all that's said.
   innocent = ["Angus", "Roddy", "Peigi", "Donald"].first_where(name => not suspects.has(name))
@@ -220,14 +134,14 @@ test "the page holds still and fits through Saturday's tide, with two named and 
     name_together(tab, name)
     wait_for_paint()
     expect heading(tab).contains(told) and words(tab).contains("The last print reached")
-    expect_to_fit_all(tab, screens)
+    expect_to_fit(tab, screens)
     tab.press("space")
-    expect_to_fit_all(tab, screens)
+    expect_to_fit(tab, screens)
   }
 
   for _ in 0..Night.saturday.seats {
     for key in ["d", "right"] { tab.press(key) }
-    if tab.has_text(css(".pad h2"), "already named") { expect_to_fit_all(tab, screens) }
+    if tab.has_text(css(".pad h2"), "already named") { expect_to_fit(tab, screens) }
   }
 
   name_together(tab, suspects[0])
@@ -241,16 +155,16 @@ test "both choices and all the words fit once Grandmother Ebb is named by her ow
   tab = open_tide(night: :saturday)
   tab.set_frame_rate(5)
   tab.click("Start the song")
-  screens = sizes.map(((width, height)) => measure(tab, width, height))
+  screens = screens_of(tab, layout_sizes)
   reckoning = count_next_print(tab)
   expect heading(tab).starts_with("Verse 1") and reckoning.sunwise + reckoning.widdershins == 8
   name_together(tab, reckoning.suspect)
   wait_for_paint()
   expect heading(tab).ends_with("Grandmother Ebb!") and tab.count(css(".choices button")) == 2
-  expect_to_fit_all(tab, screens)
+  expect_to_fit(tab, screens)
   tab.click("On to the next verse")
   expect words(tab).contains("A new verse is coming.")
-  expect_to_fit_all(tab, screens)
+  expect_to_fit(tab, screens)
 }
 
 // Monday's first print is Angus's, and Flora is a stranger too.
@@ -259,7 +173,7 @@ test "both choices fit beside a second visitor's words, with a new verse already
   set_time_limit(240s)
   tab = open_tide()
   tab.click("Start the song")
-  screens = sizes.map(((width, height)) => measure(tab, width, height))
+  screens = screens_of(tab, layout_sizes)
   _ = count_next_print(tab)
   name_together(tab, "Flora")
   wait_for_paint()
@@ -268,46 +182,7 @@ test "both choices fit beside a second visitor's words, with a new verse already
   wait_for_paint()
   expect words(tab).char_count() >= longest_beside_two_choices - 15
   expect tab.count(css(".choices button")) == 2
-  expect_to_fit_all(tab, screens)
-}
-
-const words_box = ".story [role=status]"
-
-// All that's pressed or watched is on the screen, and the words have a box of their own.
-fn expect_in_reach(tab: BrowserTab, screen: Screen) {
-  tab.resize(screen.width, screen.height)
-
-  // This would move them, if the page could scroll.
-  tab.scroll_by(css("canvas"), 0, 500)
-  expect fixtures_of(tab) == screen.fixtures
-  expect screen.fixtures.all(box => box.height >= 44.0)
-  whole = BoundingBox { x: 0.0, y: 0.0, width: F64(screen.width), height: F64(screen.height) }
-  boxes =
-    screen.fixtures + tab.bounding_boxes(css("header button, .choices > *, .story li, {words_box}"))
-  for index, box in boxes {
-    expect is_inside(box, whole) and not boxes[..index].any(other => box.overlaps(other))
-  }
-}
-
-fn shows_heading(tab: BrowserTab) -> Bool {
-  is_inside(tab.bounding_box(css(".story h2")), tab.bounding_box(css(words_box)))
-}
-
-// `last` has the words that were last looked at, and `scrolled` counts those that had to be.
-data Reader { phones: List<Screen>, others: List<Screen>, last: Text = "", scrolled: Int = 0 }
-
-// New words have to start at their top. They're left scrolled to their end, on the last phone.
-fn Reader.look(edit self, tab: BrowserTab) {
-  now = heading(tab) + words(tab)
-  if now == @last { return }
-  @last = now
-  expect shows_heading(tab)
-  expect_to_fit_all(tab, @others)
-  for phone in @phones { expect_in_reach(tab, phone) }
-  tab.scroll_by(css(words_box), 0, 500)
-  (text, room) = (tab.bounding_box(css(".story p")), tab.bounding_box(css(words_box)))
-  expect text.y + text.height <= room.y + room.height + 1.0
-  if not shows_heading(tab) { @scrolled += 1 }
+  expect_to_fit(tab, screens)
 }
 
 test "on a short phone, all is in reach from the opening page of Saturday's tide to its win"
@@ -315,10 +190,7 @@ test "on a short phone, all is in reach from the opening page of Saturday's tide
   set_time_limit(480s)
   tab = open_tide(night: :saturday, has_touch: true)
   tab.set_frame_rate(5)
-  var reader = Reader {
-    others: [measure(tab, 1280, 800), measure(tab, 800, 600), measure(tab, 360, 640)],
-    phones: [measure(tab, 375, 553), measure(tab, 360, 560), measure(tab, 360, 550)],
-  }
+  var reader = Reader { roomy: screens_of(tab, roomy_sizes), short: screens_of(tab, short_sizes) }
 
   tab.tap("Ask Eilidh to count")
   reader.look(tab)
@@ -354,25 +226,10 @@ test "on a short phone, all is in reach from the opening page of Saturday's tide
   expect reader.scrolled >= 3
 }
 
-// These are on each side of every height at which the style sheet changes, with the header in one,
-// two and three rows.
-const upright_sizes = [
-  (360, 550), (430, 550), (550, 550), (412, 590), (360, 613), (360, 623), (623, 623), (360, 624),
-  (360, 767), (767, 767), (360, 768), (768, 768), (959, 959), (960, 960),
-]
-
-// The box for the words has to show their heading and a line or two, however much is beside them.
-fn expect_in_reach_on_all(tab: BrowserTab, screens: [Screen]) {
-  for screen in screens {
-    expect_in_reach(tab, screen)
-    expect shows_heading(tab) and tab.bounding_box(css(words_box)).height >= 64.0
-  }
-}
-
 test "on any upright screen from 360 by 550 up, all is in reach on each kind of page" {
   set_time_limit(480s)
   tab = open_tide(has_touch: each(true, false))
-  screens = upright_sizes.map(((width, height)) => measure(tab, width, height))
+  screens = screens_of(tab, upright_sizes)
   expect_in_reach_on_all(tab, screens)
   tab.click("Start the song")
 
