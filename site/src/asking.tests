@@ -1,7 +1,9 @@
 // The box that asks Eilidh to count.
 import test_tabs { BrowserTab, css, open_blank_tab, wait }
 import ./picture/easel { Easel }
-import ./players { NoBand, NoEasel, count_next_print, heading, save_key, won_week, words }
+import ./players {
+  NoBand, NoEasel, count_honestly, count_next_print, heading, open_page, save_key, won_week, words,
+}
 import ./sound/band { Band }
 
 with test_tabs, Easel = NoEasel {}, Band = NoBand {}
@@ -76,4 +78,13 @@ test "whatever came before it, each press changes the box and the save, and leav
       expect tab.is_focused(if press == :space_on_box { box } else { "Start the song" })
     }
   }
+}
+
+test "after Monday, Eilidh counts only if she's asked, and then she counts both ways" {
+  tab = open_page(night: :wednesday)
+  is_asked = each(false, true)
+  if is_asked { tab.click("Ask Eilidh to count") }
+  reckoning = count_honestly(tab)
+  count = "after {reckoning.sunwise} passes sunwise and {reckoning.widdershins} widdershins"
+  expect words(tab).contains(if is_asked { "hands {count}!" } else { "hands!" })
 }

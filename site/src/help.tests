@@ -1,6 +1,6 @@
 import test_tabs { BrowserTab, css, wait }
 import ./picture/easel { Easel }
-import ./players { NoBand, NoEasel, heading, open_page }
+import ./players { NoBand, NoEasel, heading, open_page, sit_out_song }
 import ./sound/band { Band }
 
 with test_tabs, Easel = NoEasel {}, Band = NoBand {}
@@ -72,4 +72,36 @@ test "on any screen and by any means, the help opens at its top, reads to its en
       wait(1s)
     }
   }
+}
+
+test "reading the help holds the song, and silences it" {
+  tab = open_page()
+  tab.click("Start the song")
+  hushes = Band.hush.calls.size
+  tab.click("How to play")
+  expect Band.hush.calls.size == hushes + 1
+  wait(20s)
+  tab.press("escape")
+  expect tab.is_focused("Carry on")
+  tab.press("space")
+  expect heading(tab) == "Find the beat"
+}
+
+test "the help says what becomes of a missed print" {
+  tab = open_page()
+  tab.click("How to play")
+  expect tab.has_text(css("dialog"), "A missed print dries at the next gutter.")
+}
+
+test "keys that are pressed in the help name nobody, even once the song has ended" {
+  tab = open_page()
+  tab.click("Start the song")
+  sit_out_song()
+  for key in ["d", "d", "d", "w", "left"] { tab.press(key) }
+  tab.click("How to play")
+  tab.press("up")
+  tab.click("Close")
+  expect heading(tab) == "The song has ended"
+  tab.press("up")
+  expect heading(tab) == "You both whispered the same name"
 }

@@ -1,15 +1,63 @@
-// Someone who counts by ear goes by the calls, so holding the song mustn't change them.
+// What's heard: the song's beats, the players' thumps, and the calls of turns and changes of seat.
 import random
 import test_tabs { BrowserTab, css, wait }
 import ./picture/easel { Easel }
 import ./players {
-  NoBand, NoEasel, count_honestly, heading, open_page, sit_out_song, waste_a_wash, words,
+  LoadedDice, NoBand, NoEasel, count_honestly, heading, open_page, sit_out_song, wait_for_beat,
+  waste_a_wash, words,
 }
 import ./rules/night { Night }
 import ./sound/band { Band, Effect }
 
 with test_tabs, Easel = NoEasel {}, Band = NoBand {}
 
+test "every beat is sung once, each quicker than the last, with one voice alone in the dark" {
+  tab = open_page()
+  tab.click("Start the song")
+  sit_out_song()
+  beats = Band.sing.calls.map(call => call.args)
+  expect beats.size == 52 and beats[0].beat_length == 1300
+  for index, beat in beats {
+    expect (beat.phrase.singers == :stranger) == [4, 16, 28, 40].has(index)
+    expect index == 0 or beat.beat_length < beats[index - 1].beat_length
+
+    // The cue comes in the first frame of the beat, and aims at its middle.
+    expect beat.beat_length / 2 - 101 <= beat.delay <= beat.beat_length / 2
+  }
+}
+
+test "with the sound off nothing is played, even after a reload" {
+  tab = open_page()
+  tab.click("Sound is on")
+  tab.reload()
+  tab.click("Pull up two chairs")
+  _ = count_honestly(tab)
+  expect Band.sing.calls.is_empty() and Band.play.calls.is_empty()
+  tab.click("Sound is off")
+  tab.press("d")
+  expect Band.play.calls.map(call => call.args.effect) == [:point]
+}
+
+// Monday's stranger is Kirsty, who is three seats before Ishbel.
+test "a mistimed thump is heard as a fumble, and one that brings up a print is followed by its chime"
+    with Random = LoadedDice { seed: 74 } {
+  tab = open_page()
+  tab.click("Start the song")
+  wait(100ms)
+  tab.press("s")
+  wait_for_beat(tab)
+  tab.press("down")
+  expect Band.play.calls.map(call => call.args.effect) == [:fumble(:left), :thump(:right)]
+
+  // These are the rest of the count-in, the thump in the dark and the three passes.
+  for _ in 0..3 + 1 + 3 { wait_for_beat(tab) }
+  tab.press("s")
+  expect words(tab).starts_with("A print came up under Ishbel’s hands after 3 passes")
+  expect Band.play.calls.map(call => call.args.effect)
+    == [:fumble(:left), :thump(:right), :thump(:left), :print]
+}
+
+// Someone who counts by ear goes by the calls, so holding the song mustn't change them.
 fn calls_heard() -> List<Effect> {
   Band.play.calls.map(call => call.args.effect).filter(effect => effect is :turn | :chairs)
 }
@@ -24,6 +72,15 @@ fn expect_fridays_calls(tab: BrowserTab) {
   expect heading(tab) == "The song has ended"
   expect calls_heard().count(call => call == :turn) == 4
   expect calls_heard().count(call => call == :chairs) == 12
+}
+
+test "each turn and each change of seats is heard once" {
+  tab = open_page(night: :friday)
+  tab.click("Start the song")
+  sit_out_song()
+  effects = Band.play.calls.map(call => call.args.effect)
+  expect effects.count(effect => effect == :turn) == 4
+  expect effects.count(effect => effect == :chairs) == 12 and effects.size == 16
 }
 
 test "a pause just after each call repeats none of them" {
@@ -106,23 +163,4 @@ test "a call is sounded just when the words first tell of it, however the song i
       interrupt(tab, Hold.all[rng.below(Hold.all.size)])
     }
   }
-}
-
-// Monday's stranger is Kirsty, who is three seats before Ishbel.
-test "a mistimed thump is heard as a fumble, and one that brings up a print is followed by its chime"
-    with Random = players.LoadedDice { seed: 74 } {
-  tab = open_page()
-  tab.click("Start the song")
-  wait(100ms)
-  tab.press("s")
-  players.wait_for_beat(tab)
-  tab.press("down")
-  expect Band.play.calls.map(call => call.args.effect) == [:fumble(:left), :thump(:right)]
-
-  // These are the rest of the count-in, the thump in the dark and the three passes.
-  for _ in 0..3 + 1 + 3 { players.wait_for_beat(tab) }
-  tab.press("s")
-  expect words(tab).starts_with("A print came up under Ishbel’s hands after 3 passes")
-  expect Band.play.calls.map(call => call.args.effect)
-    == [:fumble(:left), :thump(:right), :thump(:left), :print]
 }

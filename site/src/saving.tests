@@ -1,10 +1,11 @@
-// A night whose stranger has been named stays won.
+// The shells that a night earns, and how they're saved. Once its stranger is named, it stays won.
 import random
-import test_tabs { BrowserTab, css, open_tab, wait }
+import test_tabs { BrowserTab, css, open_blank_tab, open_tab, wait }
 import ./picture/easel { Easel }
 import ./players {
-  NoBand, NoEasel, count_honestly, heading, name_together, open_page, sit_out_chorus,
-  thump_next_beat, wait_for_paint, waste_a_wash,
+  LoadedDice, NoBand, NoEasel, count_honestly, heading, name_together, open_page, save_key,
+  sit_out_chorus, thump_next_beat, thump_through_chorus, wait_for_paint, waste_a_wash,
+  win_the_night, words,
 }
 import ./rules/night { Night }
 import ./sound/band { Band }
@@ -119,7 +120,7 @@ test "of two tabs that play a night at once, the better win is kept" with Band =
 }
 
 test "a win that can't be saved is warned of, and play goes on"
-    with Band = NoBand {}, Random = players.LoadedDice { seed: 74 } {
+    with Band = NoBand {}, Random = LoadedDice { seed: 74 } {
   tab = open_page()
   tab.set_storage_full(true)
   expect count_honestly(tab).suspect == "Kirsty"
@@ -133,4 +134,37 @@ test "a win that can't be saved is warned of, and play goes on"
   expect Band.sing.calls.size == sung + 12
   tab.click("On to Tuesday")
   expect heading(tab) == "Tuesday: A crowded table"
+}
+
+test "a perfect night earns three shells, which outlast a worse try and a reload"
+    with Band = NoBand {} {
+  tab = open_page()
+  expect tab.is_disabled("Tuesday, 0 shells")
+  reckoning = count_honestly(tab)
+  name_together(tab, reckoning.suspect)
+  wait_for_paint()
+  tab.press("space")
+  thump_through_chorus(tab)
+
+  // Both thumped for the count-in, the gutter, each pass of the print, and the chorus.
+  thumps = 2 * (4 + 1 + reckoning.sunwise + 12)
+  expect tab.texts(css("li.earned"))
+    == ["Visitor named", "Right first time", "{thumps} of {thumps} thumps in time"]
+
+  tab.click("Monday, 3 shells")
+  made = 2 * (4 + 1 + win_the_night(tab).sunwise)
+  expect tab.texts(css("li:not(.earned)"))
+    == ["{made} of {made + 24} thumps in time (aim for two in three)"]
+  tab.reload()
+  tab.click("Pull up two chairs")
+  expect heading(tab) == "Tuesday: A crowded table"
+  expect tab.is_enabled("Monday, 3 shells") and tab.is_disabled("Wednesday, 0 shells")
+}
+
+test "a save that can't be read starts the week again" with Band = NoBand {} {
+  tab = open_blank_tab()
+  tab.store(:local, save_key, each("nonsense", `{"shells": {"monday": 99}}`))
+  tab.visit("/")
+  tab.click("Pull up two chairs")
+  expect heading(tab) == "Monday: Cold hands"
 }
