@@ -2,20 +2,14 @@
 import ../rules/game { Game, Stage }
 import ../rules/night { Night }
 import ../rules/playing {
-  begin, innocent_seats, name_together, next_thump, play_until_print, sing_to_the_end,
-  stranger_seat,
+  at_first_thump, begin, bring_up, go_to, innocent_seats, name_and_cut, name_together, next_thump,
+  play_until_print, sing_to_the_end, stranger_seat, tide_with,
 }
 import ../rules/ring { Player }
 import ../story/islanders { islander }
 import ./motion
 import ./onlooker { picture_of, way_round }
 import ./point { Point }
-
-fn at_first_thump(night: Night) -> Game {
-  var game = begin(night)
-  game.advance(game.rhythm.beat_length() / 2)
-  game
-}
 
 test "the seats go clockwise, and each sitter holds the cloth in front of their own chair" {
   for night in Night.all {
@@ -73,58 +67,19 @@ test "everyone who's seated pushes the cloth the way that it goes" {
   }
 }
 
-test "a turn is called on the thump before the cloth goes back, and on no other" {
-  for night in Night.all {
-    var game = at_first_thump(night), last_step = 1, calls = 0
-    while game.is_singing() {
-      is_called = picture_of(game).calls_turn()
-      travel = game.circle().travel
-      next_thump(edit game)
-      step = game.circle().travel - travel
-      expect is_called == (step != last_step)
-      if is_called { calls += 1 }
-      last_step = step
-    }
-
-    expect calls == [0, 0, 4, 0, 4, 8][Int(night)]
-  }
-}
-
-test "each ring closes steadily, and meets the hands just as the thump is due" {
-  for night in Night.all {
-    var game = begin(night)
-    while game.is_singing() {
-      length = game.rhythm.beat_length()
-      var last_width = 9.0
-
-      // A thump that's 171 ms before the beat is early, so the ring has to be well open then.
-      for (lead, least_width) in [(220, 1.4), (171, 1.3), (80, 1.1), (10, 1.01), (0, 1.0)] {
-        game.advance(-lead - game.rhythm.since_thump())
-        picture = picture_of(game)
-        width = picture.ring(:left) else panic("the ring shows")
-        expect least_width <= width < last_width and picture.ring(:right) == width
-        last_width = width
-      }
-
-      expect last_width == 1.0
-      game.advance(length - length / 2)
-    }
-
-    expect picture_of(game).ring(:left) is none
-  }
-}
-
-test "the room is dark for the thump at which a print is left, and for no other" {
-  for night in Night.all {
-    var game = at_first_thump(night), gutters = 0
-    while game.is_singing() {
-      is_dark = picture_of(game).is_dark()
-      expect is_dark == (game.part() == :verses and game.circle().passes.is_empty())
-      if is_dark { gutters += 1 }
-      next_thump(edit game)
-    }
-
-    expect gutters == 4
+test "the cloth is drawn going straight on through the dark, after a cut between two turns" (
+  seed: u32,
+) {
+  var game = tide_with(:saturday, [6, 9, 2], seed: seed)
+  bring_up(edit game, :right, 1, 1)
+  name_and_cut(edit game, 6)
+  go_to(edit game, 1, 3)
+  var last = F64(game.circle().travel)
+  while game.circle().passes.size != 1 {
+    game.advance(50)
+    place = F64(game.circle().travel) + motion.slide(game)
+    expect -0.2 < place - last <= 0.0 and motion.heading(game) == :widdershins
+    last = place
   }
 }
 

@@ -1,15 +1,85 @@
-// The numbers that the players count by can always be read.
+// The numbers that the players count by are true, and can always be read.
 import random
 import ../rules/night { Night }
-import ../rules/playing { bring_up, go_to, hidden_seats, next_thump, play_until_print, tide_with }
+import ../rules/playing {
+  begin, bring_up, go_to, hidden_seats, innocent_seats, name_together, next_thump, play_until_print,
+  sing_to_the_end, stranger_seat, tide_with, with_print_under_calum,
+}
 import ../rules/ring { Player }
 import ./colours
 import ./frame { Frame }
 import ./lettering
 import ./moments { carry_on, play_on, until_words, wash_over }
-import ./onlooker { Picture, along, clearance, is_print_label, look_at }
+import ./onlooker { Picture, along, clearance, is_print_label, look_at, picture_of }
 import ./point { Point, at }
 import ./tracing { Mark }
+
+test "Eilidh's count, the print and its label agree with a tally of the passes" (
+  night: Night,
+  seed: u32,
+) {
+  set_time_limit(120s)
+  var game = begin(night, seed: seed), sunwise = 0, widdershins = 0
+  var prints = List<Int>(), label = List<Text>()
+  while game.part() != :verses { next_thump(edit game) }
+  while game.is_singing() {
+    if game.rhythm.waulking.is_guttering() {
+      sunwise = 0
+      widdershins = 0
+      prints = []
+      label = []
+    }
+
+    for player in Player.all {
+      if game.thump(player) != :raised_print { continue }
+      prints = [player.seat(night.seats)]
+
+      // No one number is right for a print that has gone both ways.
+      label = if sunwise > 0 and widdershins > 0 { [] } else { ["{sunwise + widdershins} back"] }
+    }
+
+    picture = picture_of(game, counts_aloud: true)
+    expect (picture.count_of(:sunwise) else 0) == sunwise
+    expect (picture.count_of(:widdershins) else 0) == widdershins
+    expect picture.prints() == prints and picture.print_labels() == label
+    for text in label {
+      expect picture.all(:words, text).map(mark => mark.grip.origin.x < centre.x) == [prints == [0]]
+    }
+
+    travel = game.circle().travel
+    next_thump(edit game)
+    if game.circle().travel > travel { sunwise += 1 } else { widdershins += 1 }
+  }
+
+  // The last verse's print and its label stay until the night is settled, whether it's won or lost.
+  expect picture_of(game, counts_aloud: true).prints() == prints
+    and picture_of(game, counts_aloud: true).print_labels() == label
+  expect picture_of(game).print_labels() == []
+  name_together(edit game, innocent_seats(game)[0])
+  game.sing()
+  expect picture_of(game, counts_aloud: true).prints() == prints
+    and picture_of(game, counts_aloud: true).print_labels() == label
+  name_together(edit game, [stranger_seat(game), innocent_seats(game)[1]][seed % 2])
+  expect picture_of(game, counts_aloud: true).print_labels() == []
+  game.sing()
+  expect picture_of(game, counts_aloud: true).print_labels() == []
+}
+
+test "the last verse's print still has its label when the song has ended" {
+  var game = with_print_under_calum(:monday, 0, 4)
+  expect picture_of(game, counts_aloud: true).print_labels() == ["2 back"]
+  sing_to_the_end(edit game)
+  expect game.part() == :hush and picture_of(game, counts_aloud: true).print_labels() == ["2 back"]
+}
+
+test "Eilidh writes no count unless she's counting aloud" {
+  var game = begin(:tuesday)
+  play_until_print(edit game)
+  is_asked = each(false, true)
+  picture = picture_of(game, counts_aloud: is_asked)
+  expect (picture.count_of(:sunwise) is not none) == is_asked
+  expect picture.print_labels().is_empty() != is_asked and picture.prints().size == 1
+}
 
 // A print's label, and the running counts with the names of their ways.
 fn is_counted_by(mark: Mark) -> Bool {

@@ -1,9 +1,48 @@
 import ../rules/night { Night }
-import ../rules/playing { begin, next_thump }
+import ../rules/playing { begin, bring_up, name_and_cut, next_thump, tide_with }
 import ../rules/ring { Player, neighbour_seats }
+import ../story/islanders { islander }
 import ./frame { Frame }
 import ./onlooker { Picture, along, clearance, is_arrowhead, look_at, picture_of }
 import ./tracing { Grip, Mark }
+
+test "a trail joins just the seats whose guests have changed places since the gutter" (seed: u32) {
+  set_time_limit(120s)
+  var game = begin([Night.thursday, :friday, :saturday][seed % 3], seed: seed)
+  var moves = List<List<Int>>()
+  while game.rhythm.waulking.verse_number < 3 {
+    sitters = game.circle().sitters
+    next_thump(edit game)
+    moved = List
+      .filled_by(sitters.size, seat => seat)
+      .filter(seat => game.circle().sitters[seat] != sitters[seat])
+    if game.rhythm.waulking.is_guttering() {
+      expect moves.size >= 3 or game.rhythm.waulking.verse_number == 1
+      moves = []
+    }
+
+    if not moved.is_empty() { moves.push(moved) }
+    expect picture_of(game, counts_aloud: true).trails() == moves
+  }
+}
+
+test "the changes of seat that are cut have no trails, and nobody gets up for them" {
+  var game = tide_with(:thursday, [4, 7, 2]), trails = List<Int>()
+  bring_up(edit game, :right, 1, 1)
+  name_and_cut(edit game, 4)
+  for _ in 2..16 {
+    next_thump(edit game)
+    picture = picture_of(game, counts_aloud: true)
+    trails.push(picture.trails().size)
+
+    // A guest has no name while they're on their feet.
+    named =
+      game.circle().sitters.count(it => picture.all(:cutout, islander(:thursday, it).called) != [])
+    expect named == if game.circle().passes.size % 4 < 2 { 10 } else { 8 }
+  }
+
+  expect trails == [1, 1, 0, 0, 1, 1, 1, 1, 2, 2, 2, 2, 3, 3]
+}
 
 // What Eilidh has written on the table.
 fn counts(picture: Picture) -> List<Mark> {

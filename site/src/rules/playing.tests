@@ -9,6 +9,12 @@ pub fn begin(night: Night, seed: Int = 1, kind: Kind = :ordinary) -> Game {
   game
 }
 
+pub fn at_first_thump(night: Night) -> Game {
+  var game = begin(night)
+  game.advance(game.rhythm.beat_length() / 2)
+  game
+}
+
 pub fn next_thump(edit game: Game) {
   game.advance(game.rhythm.beat_length().ceil_div(2) - game.rhythm.since_thump())
   game.advance(game.rhythm.beat_length() / 2)
