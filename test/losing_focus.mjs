@@ -11,7 +11,9 @@ await withGame(async ({ send, run, frame, heading, words, choose }) => {
   await frame(250);
   assert.equal(await heading(), "Find the beat");
 
-  await run(() => document.body.appendChild(document.createElement("iframe")).contentWindow.focus());
+  await run(() => {
+    document.body.appendChild(document.createElement("iframe")).contentWindow.focus();
+  });
   await frame();
   assert(!(await run(() => document.hidden)));
   assert.equal(await heading(), "A sip of tea");
